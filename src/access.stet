@@ -2,10 +2,49 @@
 // these functions, and don't test the caller themselves.
 part of state
 
-// The exercises that an instructor has set, newest first, with their ids.
-pub fn State.exercises_set_by(self, staff: Staff) -> List<(Text, Exercise)> {
-  @exercises
-    .all_with_key(it => it.instructor, staff.id)
-    .reversed()
-    .map(row => (row.key(), row.value()))
+// ## An instructor's exercises
+
+// An exercise that the caller has set. Only this module can make one, so no export can skip the
+// test.
+pub check Teaching { pub readonly id: Text, pub readonly exercise: Exercise }
+
+pub fn State.teaching(self, staff: Staff, id: Str) -> Teaching {
+  claim succeeds == (@exercises.row(id)?.instructor_id == staff.id)
+
+  exercise = @exercises.get(id) else fail no_such_exercise()
+  if exercise.instructor_id != staff.id { fail no_such_exercise() }
+  Teaching { id, exercise }
+}
+
+// A stranger gets this too, so that they can't tell which exercises exist.
+fn no_such_exercise() -> calls.CallError {
+  calls.not_found("That exercise has been deleted, or you aren't part of it.")
+}
+
+// The ids of the exercises that an instructor has set, newest first.
+pub fn State.set_by(self, staff: Staff) -> List<Text> {
+  @exercises.all_with_key(it => it.instructor, staff.id).reversed().keys()
+}
+
+pub fn State.plan(self, teaching: Teaching) -> Plan {
+  stored = @earthquakes.get(teaching.id) else panic("an exercise is saved with its epicenter")
+  earthquake = stored.read(private_rows.read_as(teaching.exercise.instructor_id))
+    else panic("an epicenter is owned by its exercise's instructor")
+  Plan { setup: teaching.exercise.setup, epicenter: earthquake.epicenter }
+}
+
+pub fn State.add_exercise(edit self, staff: Staff, id: Str, plan: Plan) {
+  @exercises.insert(id, Exercise { instructor_id: staff.id, setup: plan.setup })
+  @earthquakes.insert(id, Private(staff.id, Earthquake { epicenter: plan.epicenter }))
+}
+
+pub fn State.save_plan(edit self, teaching: Teaching, plan: Plan) {
+  @exercises.put(teaching.id, Exercise { ..teaching.exercise, setup: plan.setup })
+  earthquake = Earthquake { epicenter: plan.epicenter }
+  @earthquakes.put(teaching.id, Private(teaching.exercise.instructor_id, earthquake))
+}
+
+pub fn State.remove_exercise(edit self, teaching: Teaching) {
+  @exercises.remove(teaching.id)
+  @earthquakes.remove(teaching.id)
 }

@@ -1,10 +1,52 @@
-// An instructor's exercises.
-import server/backend { Staff }
-import ./state { Stage, State }
+// Setting an exercise, and taking it through its stages.
+import calls { Edit }
+import server/backend { Staff, Tx }
+import ../share/setup { Plan }
+import ./state { Exercise, Stage, State }
 
 pub data Listed { key id: Text, title: Text, stage: Stage }
 
 export query list(staff: Staff, db: State) -> List<Listed> {
-  db.exercises_set_by(staff)
-    .map(((id, exercise)) => Listed { id, title: exercise.title, stage: exercise.stage })
+  db.set_by(staff).map(id => {
+    exercise = db.teaching(staff, id).exercise
+    Listed { id, title: exercise.setup.title, stage: exercise.stage }
+  })
+}
+
+export query plan(staff: Staff, db: State, id: Text) -> Plan { db.plan(db.teaching(staff, id)) }
+
+// Returns the new exercise's id.
+export mutation create(staff: Staff, edit db: State, edit tx: Tx, new_plan: Plan) -> Text {
+  check_layout(new_plan)
+  id = tx.new_id()
+  db.add_exercise(staff, id, new_plan)
+  id
+}
+
+export mutation revise(staff: Staff, edit db: State, id: Text, change: Edit<Plan>) -> Plan {
+  teaching = db.teaching(staff, id)
+  check_not_started(teaching.exercise, "changed")
+  new_plan = change.over(db.plan(teaching))
+  check_layout(new_plan)
+  db.save_plan(teaching, new_plan)
+  new_plan
+}
+
+export mutation delete(staff: Staff, edit db: State, id: Text) {
+  teaching = db.teaching(staff, id)
+  check_not_started(teaching.exercise, "deleted")
+  db.remove_exercise(teaching)
+}
+
+fn check_layout(proposed: Plan) {
+  Plan { setup: layout, epicenter } = proposed
+  if setup.layout_problem(layout.grid_size, layout.stations, epicenter) is some(problem) {
+    fail calls.invalid(problem)
+  }
+}
+
+fn check_not_started(exercise: Exercise, verb: Str) {
+  if exercise.stage != :preparing {
+    fail calls.invalid("This exercise has started, so it can't be {verb}.")
+  }
 }

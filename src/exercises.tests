@@ -1,6 +1,8 @@
 import test_tabs
 import server/scenarios
-import ./account { joined }
+import ../share/grid { at }
+import ../share/setup { sample_plan }
+import ./account { joined, signed_in }
 import ./main { play }
 import ./people { invited }
 
@@ -9,5 +11,48 @@ test "only an instructor has a list of exercises, which starts empty" with scena
     (ines, _) = invited("Ines", :instructor)
     expect ines.open_tab("/").is_visible("You haven't set an exercise yet.")
     expect joined("Ann").send(Server.exercises.list()) fails e and e.kind is :forbidden
+  })
+}
+
+test "an instructor sets an exercise, revises it and deletes it" with scenarios {
+  play(() => {
+    (ines, _) = invited("Ines", :instructor)
+    id = ines.send(Server.exercises.create(sample_plan()))
+    moved = sample_plan(epicenter: at(20, 30))
+    _ = ines.send(Server.exercises.revise(id, Edit.of(sample_plan(), moved)))
+    expect ines.send(Server.exercises.plan(id)) == moved
+
+    // A form that was opened before that change can't undo it.
+    stale = Edit.of(sample_plan(), sample_plan(epicenter: at(90, 90)))
+    expect ines.send(Server.exercises.revise(id, stale)) fails _
+    expect ines.send(Server.exercises.plan(id)) == moved
+
+    ines.send(Server.exercises.delete(id))
+    expect ines.send(Server.exercises.list()).is_empty()
+  })
+}
+
+test "an exercise that couldn't be solved isn't saved" with scenarios {
+  play(() => {
+    (ines, _) = invited("Ines", :instructor)
+    off_grid = sample_plan(epicenter: at(250, 30))
+    expect ines.send(Server.exercises.create(off_grid)) fails e
+      and e.message == "The epicenter is off the grid."
+
+    id = ines.send(Server.exercises.create(sample_plan()))
+    expect ines.send(Server.exercises.revise(id, Edit.of(sample_plan(), off_grid))) fails e
+      and e.message == "The epicenter is off the grid."
+  })
+}
+
+test "another instructor, even an admin, can't see or change an exercise" with scenarios {
+  play(() => {
+    id = invited("Ines", :instructor).0.send(Server.exercises.create(sample_plan()))
+    admin = signed_in("admin")
+    change = Edit.of(sample_plan(), sample_plan(epicenter: at(20, 30)))
+    expect admin.send(Server.exercises.list()).is_empty()
+    expect admin.send(Server.exercises.plan(id)) fails e and e.kind is :not_found
+    expect admin.send(Server.exercises.revise(id, change)) fails e and e.kind is :not_found
+    expect admin.send(Server.exercises.delete(id)) fails e and e.kind is :not_found
   })
 }

@@ -1,28 +1,58 @@
-// These tests break each rule in `State.rules` on purpose. The mutations never do, so nothing else
+// These tests break each rule in rules.stet on purpose. The mutations never do, so nothing else
 // would notice if a rule were weakened or removed.
+import ../share/grid { at }
+import ../share/setup { sample_plan }
 
-// Returns whether the rules let `user_id` make this edit, starting from a State in which Ines has
-// set one exercise.
-fn is_allowed(user_id: Str, role: Int = 0, make_edit: fn(edit State)) -> Bool {
-  var before = State {}
-  before.exercises.insert("quake", Exercise { instructor_id: "ines", title: "Quake" })
-  var after = copy before, tx = saved_state.fake_tx(user_id, Moment.epoch(), role)
+// Ines has set one exercise.
+fn sample_state(stage: Stage) -> State {
+  var db = State {}
+  db.exercises.insert("quake", set_by("ines", stage))
+  db.earthquakes.insert("quake", quake_at(at(80, 110)))
+  db
+}
+
+fn quake_at(epicenter: Point) -> Private<Earthquake> { Private("ines", Earthquake { epicenter }) }
+
+fn set_by(instructor_id: Str, stage: Stage = :preparing) -> Exercise {
+  Exercise { instructor_id, setup: sample_plan().setup, stage }
+}
+
+// Returns the name of the rule that stops `user_id` from making this edit, or none if it's allowed.
+// Ines and Ivan are instructors.
+fn refusal(before: State, user_id: Str, make_edit: fn(edit State)) -> Text? {
+  role = if user_id is "ines" | "ivan" { Role.instructor } else { Role.student }
+  var after = copy before, tx = saved_state.fake_tx(user_id, Moment.epoch(), role.rank())
   make_edit(edit after)
   saved_state.run_rules(before, after, edit tx)
-  tx.broken_rule is none  // It's an Error, whose text() is the rule's message, or else its name.
+  tx.broken_rule.map(error => "{error.text()}")
 }
 
 test "only staff can set someone else's name" {
-  expect is_allowed("ann", current => current.names.put("ann", "Ann"))
-  expect not is_allowed("bo", current => current.names.put("ann", "Ann"))
-  expect is_allowed("bo", Role.instructor.rank(), current => current.names.put("ann", "Ann"))
+  expect refusal(State {}, each("ann", "ines"), db => db.names.put("ann", "Ann")) is none
+  expect refusal(State {}, "bo", db => db.names.put("ann", "Ann")) is not none
 }
 
 test "only its own instructor can set or change an exercise" {
-  rank = Role.instructor.rank()
-  by_ines = Exercise { instructor_id: "ines", title: "Tremor" }
-  expect is_allowed("ines", rank, db => db.exercises.put(each("quake", "new"), by_ines))
-  expect not is_allowed("ines", db => db.exercises.put("new", by_ines))
-  expect not is_allowed("ivan", rank, db => db.exercises.put(each("quake", "new"), by_ines))
-  expect not is_allowed("ivan", rank, db => db.exercises.remove("quake"))
+  (before, rule) =
+    (sample_state(:preparing), "only its own instructor can set or change an exercise")
+  expect refusal(before, "ivan", db => db.exercises.put("new", set_by("ivan"))) is none
+  expect refusal(before, "ann", db => db.exercises.put("new", set_by("ann"))) == rule
+  expect refusal(before, "ivan", db => db.exercises.put("new", set_by("ines"))) == rule
+  expect refusal(before, "ivan", db => db.exercises.put("quake", set_by("ivan"))) == rule
+  expect refusal(before, "ivan", db => db.exercises.remove("quake")) == rule
+  expect refusal(before, "ivan", db => db.earthquakes.put("quake", quake_at(at(1, 1)))) == rule
+}
+
+test "an exercise is fixed once it starts" {
+  stage = each(Stage.preparing, Stage.running, Stage.closed)
+  var revised = set_by("ines", stage)
+  revised.setup.distance_tolerance = 50
+  change = each(0..3)
+  outcome = refusal(sample_state(stage), "ines", db => match change {
+    0 => db.exercises.put("quake", revised)
+    1 => db.earthquakes.put("quake", quake_at(at(1, 1)))
+    else => db.exercises.remove("quake")
+  })
+
+  expect outcome == if stage == :preparing { none } else { "an exercise is fixed once it starts" }
 }

@@ -1,0 +1,60 @@
+// What an instructor decides about an exercise.
+import ./grid { GridSize, Km, Point }
+import ./waves { Rule, Seconds }
+
+// It takes three circles to fix a point.
+pub const least_stations = 3
+pub const most_stations = 6
+
+// A station is known by its place in the exercise's list, and is shown as a letter.
+pub type Station = Int where 0 <= it < most_stations
+
+pub fn letter(station: Int) -> Text { "{Char('A' + station)}" }
+
+pub type Title = Text
+  where not it.is_blank() and it.char_count() <= 80, "Enter a title of up to 80 characters."
+
+pub type Briefing = Text where it.char_count() <= 1_000, "Keep this to 1,000 characters."
+pub type Tolerance = Km where 0.5 <= it <= 100, "Enter from 0.5 to 100 km."
+
+// The part that students may see.
+pub data Setup {
+  title: Title,
+  briefing: Briefing,
+  grid_size: GridSize,
+  stations: List<Point>,
+  rule: Rule,
+  distance_tolerance: Tolerance,
+  location_tolerance: Tolerance,
+} where least_stations <= stations.size <= most_stations, "Place from 3 to 6 stations."
+
+pub data Plan { setup: Setup, epicenter: Point }
+
+// Says why a team couldn't find this earthquake, or returns none if any three of its stations
+// could.
+pub fn layout_problem(grid_size: GridSize, stations: [Point], epicenter: Point) -> Text? {
+  if not epicenter.is_on_grid(grid_size) { return "The epicenter is off the grid." }
+  if stations.find_where(point => not point.is_on_grid(grid_size)) is some(station) {
+    return "Station {letter(station)} is off the grid."
+  }
+
+  (a, b, c) = try three_in_line(stations)
+  names = "{letter(a)}, {letter(b)} and {letter(c)}"
+  "Stations {names} are on one line, so their circles can't fix a point. Move one of them."
+}
+
+fn three_in_line(stations: [Point]) -> (Int, Int, Int)? {
+  for c in 0..stations.size {
+    for b in 0..c {
+      for a in 0..b {
+        if grid.are_in_line(stations[a], stations[b], stations[c]) { return (a, b, c) }
+      }
+    }
+  }
+
+  none
+}
+
+pub fn Setup.delay_at(self, station: Station, epicenter: Point) -> Seconds {
+  @rule.delay(epicenter, @stations[station])
+}

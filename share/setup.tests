@@ -1,0 +1,32 @@
+import ./grid { at }
+
+// The stations are 50, 100, 65 and 75 km from the epicenter, so at 8 km for each second their
+// delays are 6.25, 12.50, 8.13 and 9.38 s.
+pub fn sample_plan(epicenter: Point = at(80, 110)) -> Plan {
+  setup = Setup {
+    title: "Basin quake",
+    briefing: "",
+    grid_size: 200,
+    stations: [at(50, 150), at(160, 170), at(55, 50), at(152, 89)],
+    rule: :factor(8),
+    distance_tolerance: 2,
+    location_tolerance: 5,
+  }
+
+  Plan { setup, epicenter }
+}
+
+test "each station has its own delay" {
+  Plan { setup, epicenter } = sample_plan()
+  expect [0, 1, 2, 3].map(station => setup.delay_at(station, epicenter)) == [6.25, 12.5, 8.13, 9.38]
+}
+
+test "a layout is refused if something is off the grid, or any three stations are in line" {
+  corners = [at(0, 0), at(100, 0), at(0, 100)]
+  expect layout_problem(100, corners, at(50, 50)) is none
+  expect layout_problem(100, corners, at(50, 101)) == "The epicenter is off the grid."
+  expect layout_problem(99, corners, at(50, 50)) == "Station B is off the grid."
+  expect layout_problem(100, corners + [at(50, 50)], at(9, 9)) is some(problem)
+    and problem.starts_with("Stations B, C and D are on one line")
+  expect layout_problem(100, corners + [at(0, 0)], at(9, 9)) is not none
+}
