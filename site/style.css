@@ -11,3 +11,46 @@
 .sign-in-again::backdrop { background: var(--background) }
 fieldset[name=code] { display: contents }
 .short-form { max-width: 28rem }
+
+/* Each station has one color, on the map and off it. */
+.station-0 { --station: light-dark(#1d63c4, #7db1ff) }
+.station-1 { --station: light-dark(#157f4a, #5fd39a) }
+.station-2 { --station: light-dark(#8a3fc2, #cf9bf7) }
+.station-3 { --station: light-dark(#9a6700, #e8bd55) }
+.station-4 { --station: light-dark(#c22f77, #f78fc0) }
+.station-5 { --station: light-dark(#0b7a88, #5fd0de) }
+.station-chip {
+  display: inline-grid; place-items: center; flex: none; width: 1.75rem; height: 1.75rem;
+  border-radius: 0.45rem; background: var(--station); color: var(--card); font-weight: 700;
+}
+.star { width: 1.75rem; color: var(--primary-text); fill: currentColor }
+
+/* The map */
+.map { display: block; width: 100%; height: auto; user-select: none }
+.map.draggable { touch-action: none; cursor: grab }
+.map .paper { fill: light-dark(#fffdf8, #1b1815); stroke: var(--muted-foreground) }
+.map .rule { stroke: var(--muted-foreground); opacity: 0.1 }
+.map .rule.major { opacity: 0.25 }
+.map text { fill: var(--muted-foreground); font-size: 12px; text-anchor: middle }
+.map .tick.north { text-anchor: end }
+.station-marker path { fill: var(--station); stroke: var(--card); stroke-width: 1.5; stroke-linejoin: round }
+.map .station-marker text { fill: var(--card); font-size: 13px; font-weight: 700 }
+.epicenter path { fill: var(--primary-text); stroke: var(--card); stroke-width: 1.5 }
+
+/* A column of work, with the map kept in view beside it. */
+.beside-map { display: grid; gap: 2rem; align-items: start }
+.map-pane { display: grid; gap: 0.5rem; margin: 0 }
+.map-pane figcaption { color: var(--muted-foreground); font-size: 0.875rem; text-align: center }
+@media (width >= 56rem) {
+  .beside-map { grid-template-columns: minmax(0, 26rem) minmax(0, 1fr) }
+  .beside-map > .map-pane { position: sticky; top: 4.5rem; max-width: calc(100dvh - 10rem); min-width: 24rem }
+}
+
+/* Setting an exercise */
+.card h2 { font-size: 1.05rem }
+.pair { display: grid; grid-template-columns: 1fr 1fr; gap: 0.75rem }
+.grid-choice { align-items: end }
+.positions { display: grid; grid-template-columns: auto 1fr 1fr; gap: 0.4rem 0.75rem; align-items: center }
+.positions input, .pair input { width: 100% }
+.positions > .row { flex-wrap: nowrap }
+form:has(> .beside-map) { max-width: none }

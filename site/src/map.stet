@@ -1,0 +1,72 @@
+// The grid, and what's drawn on it. The grid is always 500 units across, whatever its size in
+// kilometers, so that markers and labels keep their size.
+import ../../share/grid { Coordinate, GridSize, Km, Point }
+import ../../share/setup { letter }
+import ./words { plain, position }
+
+const side = 500.0
+const axis_room = 48.0  // to the left of the grid, and below it
+const margin = 22.0     // to the right of it, and above it
+const whole_side = axis_room + side + margin
+
+fn scaled(length: Km, size: GridSize) -> F64 { F64(length.units) * side / F64(10 * size) }
+fn x_of(point: Point, size: GridSize) -> F64 { scaled(point.east, size) }
+fn y_of(point: Point, size: GridSize) -> F64 { side - scaled(point.north, size) }
+
+// The point under the pointer, for a handler on a GridMap, in whole kilometers.
+pub fn point_under(event: PointerEvent, size: GridSize) -> Point {
+  across = (event.x / event.width * whole_side - axis_room) / side
+  down = (event.y / event.height * whole_side - margin) / side
+  point_at_share(across, 1.0 - down, size)
+}
+
+// The point that's this share of the way across the grid and up it, or else the nearest one on it.
+pub fn point_at_share(across: F64, up: F64, size: GridSize) -> Point {
+  Point { east: whole_km(across, size), north: whole_km(up, size) }
+}
+
+fn whole_km(share: F64, size: GridSize) -> Coordinate {
+  Km((share * F64(size)).round().to_int_clamped(0, size))
+}
+
+pub view GridMap(size: GridSize, children: view(), ...svg) {
+  <svg class="map" viewBox="{-axis_room} {-margin} {whole_side} {whole_side}" role="img" ...>
+    <rect class="paper" width={side} height={side}/>
+    for step in 0..=20 {
+      offset = F64(step) * side / 20.0
+      <line class="rule" class.major={step % 2 == 0} x1={offset} x2={offset} y2={side}/>
+      <line class="rule" class.major={step % 2 == 0} y1={offset} y2={offset} x2={side}/>
+      if step % 2 == 0 {
+        label = plain(Km.units(size * step / 2))
+        <text class="tick east" x={offset} y={side + 18.0}>{label}</text>
+        <text class="tick north" x="-8" y={side - offset + 4.0}>{label}</text>
+      }
+    }
+    <text class="axis" x={side / 2.0} y={side + 40.0}>"km east"</text>
+    <text class="axis" transform="translate(-37 {side / 2.0}) rotate(-90)">"km north"</text>
+    children()
+  </svg>
+}
+
+pub view StationMarker(size: GridSize, station: Int, point: Point) {
+  <g
+    class="station-marker station-{station}"
+    transform="translate({x_of(point, size)} {y_of(point, size)})"
+  >
+    <title>"Station {letter(station)}, {position(point)}"</title>
+    <path d="M0 -18 L16 10 L-16 10 Z"/>
+    <text y="6">{letter(station)}</text>
+  </g>
+}
+
+pub view EpicenterMarker(size: GridSize, point: Point) {
+  <g class="epicenter" transform="translate({x_of(point, size)} {y_of(point, size)})">
+    <title>"Epicenter, {position(point)}"</title>
+    <path d="M0 -15 L4 -5 L14.3 -4.6 L6.3 2 L8.8 12.1 L0 6.5 L-8.8 12.1 L-6.3 2 L-14.3 -4.6 L-4 -5 Z"/>
+  </g>
+}
+
+// A station's letter in its color, as on the map.
+pub view StationChip(station: Int) {
+  <span class="station-chip station-{station}">{letter(station)}</span>
+}

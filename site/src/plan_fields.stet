@@ -1,0 +1,211 @@
+// The fields of an exercise, beside a map on which its stations and epicenter can be dragged.
+import editing { Draft }
+import icons { Icon }
+import ../../share/grid { GridSize, Point }
+import ../../share/setup { Plan, Setup, layout_problem, least_stations, letter, most_stations }
+import ../../share/waves { Rule }
+import ./layout { Field }
+import ./map { EpicenterMarker, GridMap, StationChip, StationMarker, point_under }
+import ./scatter
+
+const grid_sizes: List<GridSize> = [50, 100, 200, 500, 1_000]
+
+pub view PlanFields(edit plan: Draft<Plan>) {
+  <div class="beside-map">
+    <div class="stack">
+      <Field label="Title" value={edit @plan.setup.title} required/>
+      <label>
+        "Briefing for students"
+        <textarea value={edit @plan.setup.briefing} placeholder="Optional"></textarea>
+      </label>
+      <PositionFields plan={edit @plan}/>
+      <RuleFields rule={edit @plan.setup.rule}/>
+      <ToleranceFields setup={edit @plan.setup}/>
+    </div>
+    <LayoutMap plan={edit @plan}/>
+  </div>
+}
+
+view PositionFields(edit plan: Draft<Plan>) {
+  live size: GridSize = @plan.setup.grid_size.value() else 200
+  live count = @plan.setup.stations.size
+
+  fn scatter_all() {
+    @plan.epicenter.set(scatter.epicenter(@size))
+    for i in 0..@count { @plan.setup.stations[i].set(scatter.station(i, @size)) }
+  }
+
+  <section class="card stack">
+    <h2>"Earthquake and stations"</h2>
+    <div class="row grid-choice">
+      <label>
+        "Grid"
+        <select value={edit @plan.setup.grid_size}>
+          for choice in grid_sizes { <option value="{choice}">"{choice} × {choice} km"</option> }
+        </select>
+      </label>
+      <button type="button" class="end" on.click={scatter_all()}>
+        <Icon name={icons.shuffle}/>"Scatter"
+      </button>
+    </div>
+    <div class="positions">
+      <span></span>
+      <small>"km east"</small>
+      <small>"km north"</small>
+      <span class="row"><Icon name={icons.star} class="star"/>"Epicenter"</span>
+      <PointFields name="Epicenter" point={edit @plan.epicenter}/>
+      for i, _ in @plan.setup.stations key i {
+        <span class="row"><StationChip station={i}/>"Station"</span>
+        <PointFields name="Station {letter(i)}" point={edit @plan.setup.stations[i]}/>
+      }
+    </div>
+    <div class="row">
+      <button
+        type="button"
+        disabled={@count >= most_stations}
+        on.click={
+          point = scatter.station(@count, @size)
+          @plan.setup.stations.push(Draft.of(point))
+        }
+      >
+        "Add a station"
+      </button>
+      <button
+        type="button"
+        disabled={@count <= least_stations}
+        on.click={_ = @plan.setup.stations.pop()}
+      >
+        "Remove the last"
+      </button>
+    </div>
+    <small class="muted">
+      "A team has from three members to one for each station. With five or more, any class divides up."
+    </small>
+  </section>
+}
+
+view PointFields(name: Str, edit point: Draft<Point>) {
+  <div>
+    <input aria-label="{name}, km east" inputmode="decimal" value={edit @point.east} required/>
+  </div>
+  <div>
+    <input aria-label="{name}, km north" inputmode="decimal" value={edit @point.north} required/>
+  </div>
+}
+
+view RuleFields(edit rule: Draft<Rule>) {
+  <section class="card stack">
+    <h2>"From delay to distance"</h2>
+    <label>
+      "Students are given"
+      <select value={edit @rule}>
+        <option value="factor">"One factor to multiply by"</option>
+        <option value="speeds">"The speeds of both waves"</option>
+      </select>
+    </label>
+    if @rule.factor.is_on() {
+      <Field
+        label="Km for each second of delay"
+        inputmode="decimal"
+        value={edit @rule.factor}
+        required
+      />
+    } else {
+      <div class="pair">
+        <Field
+          label="P wave (km/s)"
+          inputmode="decimal"
+          placeholder="6"
+          value={edit @rule.speeds.p}
+          required
+        />
+        <Field
+          label="S wave (km/s)"
+          inputmode="decimal"
+          placeholder="3.5"
+          value={edit @rule.speeds.s}
+          required
+        />
+      </div>
+    }
+  </section>
+}
+
+view ToleranceFields(edit setup: Draft<Setup>) {
+  <section class="card stack">
+    <h2>"Full marks within"</h2>
+    <div class="pair">
+      <Field
+        label="A distance (km)"
+        inputmode="decimal"
+        value={edit @setup.distance_tolerance}
+        required
+      />
+      <Field
+        label="A location (km)"
+        inputmode="decimal"
+        value={edit @setup.location_tolerance}
+        required
+      />
+    </div>
+    <small class="muted">"An answer within twice that gets half marks."</small>
+  </section>
+}
+
+type Marker = epicenter | station(Int)
+
+// A press takes hold of the nearest marker, so a finger needn't land right on one.
+view LayoutMap(edit plan: Draft<Plan>) {
+  live size: GridSize = @plan.setup.grid_size.value() else 200
+  live stations = @plan.setup.stations.map(point => point.value())
+  live epicenter = @plan.epicenter.value()
+  live problem = problem_so_far(@size, @stations, @epicenter)
+  var held: Marker? = none
+
+  fn move_held(to: Point) {
+    match @held {
+      some(:epicenter) => @plan.epicenter.set(to)
+      some(:station(i)) => @plan.setup.stations[i].set(to)
+      none => {}
+    }
+  }
+
+  <figure class="map-pane">
+    <GridMap
+      size={@size}
+      class="draggable"
+      aria-label="The stations and the epicenter"
+      on.pointerdown={@held = nearest_marker(point_under(event, @size), @stations, @epicenter)}
+      on.pointermove={move_held(point_under(event, @size))}
+      on.pointerup={@held = none}
+      on.pointercancel={@held = none}
+    >
+      for i, station in @stations key i {
+        if station is some(point) {
+          <StationMarker size={@size} station={i} point={point}/>
+        }
+      }
+      if @epicenter is some(point) { <EpicenterMarker size={@size} point={point}/> }
+    </GridMap>
+    if @problem is some(problem) { <p class="alert warning" role="status">{problem}</p> }
+    <figcaption>
+      "Drag a station or the star. Students won't see the star until you close the exercise."
+    </figcaption>
+  </figure>
+}
+
+// A point is none while one of its fields is blank or half typed.
+fn problem_so_far(size: GridSize, stations: [Point?], epicenter: Point?) -> Text? {
+  if stations.has(none) { return none }
+  layout_problem(size, stations.filter_map(point => point), try epicenter)
+}
+
+fn nearest_marker(pressed: Point, stations: [Point?], epicenter: Point?) -> Marker? {
+  var markers: List<(Marker, Point)> = []
+  if epicenter is some(point) { markers.push((:epicenter, point)) }
+  for i, station in stations {
+    if station is some(point) { markers.push((:station(i), point)) }
+  }
+
+  markers.min_by(((_, point)) => point.squared_distance(pressed))?.0
+}

@@ -1,0 +1,63 @@
+// The screens where an instructor sets an exercise, or revises one that hasn't started.
+import editing { Draft }
+import router
+import ../../share/setup { Plan }
+import ../../src/account
+import ../../src/exercises
+import ./layout { Shell }
+import ./plan_fields { PlanFields }
+import ./scatter
+
+view NewExerciseScreen() at "/new" in Shell {
+  live is_staff = await Server.account.is_staff()
+  var suggestion = scatter.first_plan()
+
+  <title>"New exercise"</title>
+  if @is_staff {
+    <h1>"New exercise"</h1>
+    <NewPlanForm start={@suggestion}/>
+  } else {
+    <h1>"Only an instructor can set an exercise."</h1>
+  }
+}
+
+view NewPlanForm(start: Plan) {
+  var draft = Draft.of(start)
+
+  <form
+    edits={edit @draft}
+    key={1}
+    on.submit={
+      _ = await Server.exercises.create(form)
+      router.push("/")
+    }
+  >
+    <PlanFields plan={edit @draft}/>
+    <footer>
+      <button class="primary">"Create exercise"</button>
+      <button type="button" on.click={router.push("/")}>"Cancel"</button>
+    </footer>
+  </form>
+}
+
+view ReviseScreen(id: Text) at "/teach/{id}/edit" in Shell {
+  live plan = await Server.exercises.plan(id)
+  var draft = Draft.of(@plan)
+
+  <title>"Edit {@plan.setup.title}"</title>
+  <h1>"Edit exercise"</h1>
+  <form
+    edits={edit @draft}
+    key={id}
+    on.submit={
+      await Server.exercises.revise(id, form)
+      router.push("/")
+    }
+  >
+    <PlanFields plan={edit @draft}/>
+    <footer>
+      <button class="primary">"Save changes"</button>
+      <button type="button" on.click={router.push("/")}>"Cancel"</button>
+    </footer>
+  </form>
+}

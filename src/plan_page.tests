@@ -1,0 +1,73 @@
+// An instructor sets an exercise through the page.
+import test_tabs { css }
+import server/scenarios
+import ../share/grid { at }
+import ../share/setup { sample_plan }
+import ../share/waves { Rule, WaveSpeeds }
+import ./account { joined }
+import ./exercises
+import ./main { play }
+import ./people { invited }
+
+with scenarios, test_tabs
+
+test "an instructor sets an exercise by typing and by dragging" {
+  play(() => {
+    (ines, _) = invited("Ines", :instructor)
+    tab = ines.open_tab("/")
+    tab.click("New exercise")
+    tab.type("Title", "Rift quake")
+    tab.click("Remove the last")
+    tab.type("Epicenter, km east", "100")
+    tab.type("Epicenter, km north", "100")
+    tab.type("Students are given", "The speeds of both waves")
+    tab.type("P wave (km/s)", "6")
+    tab.type("S wave (km/s)", "3.5")
+
+    // A kilometer is 2.5 units, and north is up.
+    tab.point_at(css(".map"), 250.0, 250.0)
+    tab.pointer_down()
+    tab.point_at(css(".map"), 200.0, 150.0)
+    tab.pointer_up()
+    tab.click("Create exercise")
+
+    saved = ines.send(Server.exercises.plan(ines.send(Server.exercises.list())[0].id))
+    expect saved.setup.title == "Rift quake" and saved.setup.stations.size == 4
+    expect saved.epicenter == at(80, 140)
+    expect saved.setup.rule == Rule.speeds(WaveSpeeds { p: 6, s: 3.5 })
+  })
+}
+
+test "the form explains a layout or a rule that can't be used" {
+  play(() => {
+    (ines, _) = invited("Ines", :instructor)
+    id = ines.send(Server.exercises.create(sample_plan()))
+    tab = ines.open_tab("/teach/{id}/edit")
+    expect tab.attribute(css(".station-marker.station-0"), "transform") == "translate(125 125)"
+
+    tab.type("Station D, km east", "60")
+    tab.type("Station D, km north", "-50")
+    tab.click("Save changes")
+    expect tab.is_visible("Enter a position on the grid.")
+    tab.type("Station D, km east", "105")
+    tab.type("Station D, km north", "160")
+    expect tab.has_text(css(".map-pane"), "Stations A, B and D are on one line")
+
+    tab.type("Station D, km north", "20")
+    tab.type("Students are given", "The speeds of both waves")
+    tab.type("P wave (km/s)", "3.5")
+    tab.type("S wave (km/s)", "6")
+    tab.click("Save changes")
+    expect tab.has_text(css("form"), "The P wave has to be faster")
+    expect ines.send(Server.exercises.plan(id)) == sample_plan()
+  })
+}
+
+test "a student isn't offered the form, and can't send it" {
+  play(() => {
+    ann = joined("Ann")
+    expect not ann.open_tab("/").is_visible("New exercise")
+    expect ann.open_tab("/new").is_visible("Only an instructor can set an exercise.")
+    expect ann.send(Server.exercises.create(sample_plan())) fails e and e.kind is :forbidden
+  })
+}
