@@ -54,3 +54,15 @@ fieldset[name=code] { display: contents }
 .positions input, .pair input { width: 100% }
 .positions > .row { flex-wrap: nowrap }
 form:has(> .beside-map) { max-width: none }
+
+/* The first screen */
+.card-grid {
+  display: grid; grid-template-columns: repeat(auto-fill, minmax(min(19rem, 100%), 1fr)); gap: 1rem;
+  margin: 0; padding: 0; list-style: none;
+}
+.card-grid:empty { display: none }
+.exercise-card { display: grid; gap: 0.4rem; height: 100%; color: inherit; text-decoration: none; overflow-wrap: anywhere }
+.exercise-card:hover { border-color: var(--primary) }
+.join-form { display: flex; flex-flow: row wrap; align-items: end; gap: 0.75rem; max-width: none }
+.join-form > p { flex: 1 1 18rem; align-self: center; color: var(--muted-foreground) }
+.join-form input { width: 11rem; font-family: ui-monospace, monospace; letter-spacing: 0.08em; text-transform: uppercase }

@@ -33,8 +33,8 @@ pub fn State.plan(self, teaching: Teaching) -> Plan {
   Plan { setup: teaching.exercise.setup, epicenter: earthquake.epicenter }
 }
 
-pub fn State.add_exercise(edit self, staff: Staff, id: Str, plan: Plan) {
-  @exercises.insert(id, Exercise { instructor_id: staff.id, setup: plan.setup })
+pub fn State.add_exercise(edit self, staff: Staff, id: Str, code: Str, plan: Plan) {
+  @exercises.insert(id, Exercise { instructor_id: staff.id, code, setup: plan.setup })
   @earthquakes.insert(id, Private(staff.id, Earthquake { epicenter: plan.epicenter }))
 }
 
@@ -47,4 +47,57 @@ pub fn State.save_plan(edit self, teaching: Teaching, plan: Plan) {
 pub fn State.remove_exercise(edit self, teaching: Teaching) {
   @exercises.remove(teaching.id)
   @earthquakes.remove(teaching.id)
+  for ids in @enrollments.all().under(teaching.id).keys() { @enrollments.remove(ids) }
+}
+
+// By their ids.
+pub fn State.students(self, teaching: Teaching) -> Map<Text, Enrollment> {
+  var students = Map<Text, Enrollment>()
+  for row in @enrollments.all().under(teaching.id) { students[row.key().1] = row.value() }
+  students
+}
+
+pub fn State.remove_student(edit self, teaching: Teaching, student_id: Str) {
+  @enrollments.remove((teaching.id, student_id))
+}
+
+// ## A student's exercises
+
+// An exercise that the caller has joined.
+pub check Attending {
+  pub readonly id: Text,
+  pub readonly exercise: Exercise,
+  pub readonly student_id: Text,
+}
+
+pub fn State.attending(self, user: User, id: Str) -> Attending {
+  claim if succeeds { @enrollments.row((id, user.id)) is not none }
+
+  if not @enrollments.has((id, user.id)) { fail no_such_exercise() }
+  exercise = @exercises.get(id) else fail no_such_exercise()
+  Attending { id, exercise, student_id: user.id }
+}
+
+// The ids of the exercises that someone has joined, newest first.
+pub fn State.joined_by(self, user: User) -> List<Text> {
+  @enrollments.all_with_key(it => it.student, user.id).reversed().keys().map(ids => ids.0)
+}
+
+// Knowing its code is what lets someone into an exercise. Returns the exercise's id.
+pub fn State.enroll(edit self, user: User, code: Str, email: Str) -> Text {
+  (id, exercise) = @exercises.find(it => it.code, code) else fail calls.invalid(
+    "No exercise has that code. Check it with your instructor.",
+    field: "code",
+  )
+  if @enrollments.has((id, user.id)) { return id }
+  if exercise.instructor_id == user.id {
+    fail calls.invalid("You set this exercise, so you can't take part in it.", field: "code")
+  }
+
+  if exercise.stage == :closed {
+    fail calls.invalid("That exercise has closed.", field: "code")
+  }
+
+  @enrollments.insert((id, user.id), Enrollment { email })
+  id
 }

@@ -1,15 +1,17 @@
 // Setting an exercise, and taking it through its stages.
 import calls { Edit }
 import server/backend { Staff, Tx }
-import ../share/setup { Plan }
+import ../share/setup { Plan, Setup }
+import ./join_code
 import ./state { Exercise, Stage, State }
 
-pub data Listed { key id: Text, title: Text, stage: Stage }
+pub data Listed { key id: Text, title: Text, stage: Stage, student_count: Int }
 
 export query list(staff: Staff, db: State) -> List<Listed> {
   db.set_by(staff).map(id => {
-    exercise = db.teaching(staff, id).exercise
-    Listed { id, title: exercise.setup.title, stage: exercise.stage }
+    teaching = db.teaching(staff, id)
+    Exercise { setup: Setup { title, .. }, stage, .. } = teaching.exercise
+    Listed { id, title, stage, student_count: db.students(teaching).size }
   })
 }
 
@@ -19,7 +21,7 @@ export query plan(staff: Staff, db: State, id: Text) -> Plan { db.plan(db.teachi
 export mutation create(staff: Staff, edit db: State, edit tx: Tx, new_plan: Plan) -> Text {
   check_layout(new_plan)
   id = tx.new_id()
-  db.add_exercise(staff, id, new_plan)
+  db.add_exercise(staff, id, join_code.from_seed(tx.new_id()), new_plan)
   id
 }
 

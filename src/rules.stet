@@ -8,7 +8,7 @@ pub State is saved_state.Stored {
   staff_role = Role.instructor.rank()  // The lowest rank for an export that takes `Staff`.
 
   fn rules(before: State, after: State, edit tx: saved_state.Tx) {
-    State { names, exercises, earthquakes } = after
+    State { names, exercises, earthquakes, enrollments } = after
     is_staff = tx.role >= Role.instructor.rank()
 
     only_own_name = names.all_changes(before.names, (member_id, _, _) => member_id == tx.user_id)
@@ -33,6 +33,13 @@ pub State is saved_state.Stored {
       })
 
     tx.guard_rule("an exercise is fixed once it starts", is_fixed)
+
+    joins_fairly = enrollments.all_changes(before.enrollments, (ids, _, enrollment) => {
+      is_instructor = before.instructor_of(ids.0) == tx.user_id
+      if enrollment is none { is_instructor } else { ids.1 == tx.user_id and not is_instructor }
+    })
+
+    tx.guard_rule("students join by themselves, and only the instructor removes one", joins_fairly)
   }
 }
 

@@ -4,7 +4,7 @@ part access
 part rules
 
 import calls
-import server/backend { Staff }
+import server/backend { Staff, User }
 import server/members
 import server/private_rows { Private }
 import server/saved_state
@@ -20,12 +20,24 @@ pub type UserName = Text
 // Students join while an exercise is being prepared, and get their delays when it starts to run.
 pub type Stage = preparing | running | closed
 
-pub data Exercise { instructor_id: Text, setup: Setup, stage: Stage = :preparing }
+pub data Exercise { instructor_id: Text, code: Text, setup: Setup, stage: Stage = :preparing }
 
-pub data ExerciseIndexes { instructor: store.Index<Text> }
+pub data ExerciseIndexes { instructor: store.Index<Text>, code: store.Index<Text> }
 
 pub ExerciseIndexes is store.Indexes<Text, Exercise> {
-  fn add_keys(edit self, _id: Text, exercise: Exercise) { @instructor.add(exercise.instructor_id) }
+  fn add_keys(edit self, _id: Text, exercise: Exercise) {
+    @instructor.add(exercise.instructor_id)
+    @code.add_unique(exercise.code)
+  }
+}
+
+// The address lets an instructor tell two students of one name apart.
+pub data Enrollment { email: Text }
+
+pub data EnrollmentIndexes { student: store.Index<Text> }
+
+pub EnrollmentIndexes is store.Indexes<(Text, Text), Enrollment> {
+  fn add_keys(edit self, ids: (Text, Text), _enrollment: Enrollment) { @student.add(ids.1) }
 }
 
 pub data Earthquake { epicenter: Point }
@@ -38,6 +50,10 @@ pub type State {
 
   // By exercise. Each is owned by the exercise's instructor.
   earthquakes: store.Table<Text, Private<Earthquake>> = store.Table(),
+
+  // By exercise and student.
+  enrollments: store.Table<(Text, Text), Enrollment, store.InMemory, EnrollmentIndexes> =
+    store.Table(),
 }
 
 pub State is store.Tables

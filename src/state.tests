@@ -3,18 +3,23 @@
 import ../share/grid { at }
 import ../share/setup { sample_plan }
 
-// Ines has set one exercise.
+// Ines has set one exercise, and Ann, Bo, Cy and Di have joined it.
 fn sample_state(stage: Stage) -> State {
   var db = State {}
   db.exercises.insert("quake", set_by("ines", stage))
   db.earthquakes.insert("quake", quake_at(at(80, 110)))
+  for id in ["ann", "bo", "cy", "di"] { enroll(edit db, id) }
   db
+}
+
+fn enroll(edit db: State, student_id: Str) {
+  db.enrollments.put(("quake", student_id), Enrollment { email: "{student_id}@example.com" })
 }
 
 fn quake_at(epicenter: Point) -> Private<Earthquake> { Private("ines", Earthquake { epicenter }) }
 
 fn set_by(instructor_id: Str, stage: Stage = :preparing) -> Exercise {
-  Exercise { instructor_id, setup: sample_plan().setup, stage }
+  Exercise { instructor_id, code: "{instructor_id}'s code", setup: sample_plan().setup, stage }
 }
 
 // Returns the name of the rule that stops `user_id` from making this edit, or none if it's allowed.
@@ -55,4 +60,14 @@ test "an exercise is fixed once it starts" {
   })
 
   expect outcome == if stage == :preparing { none } else { "an exercise is fixed once it starts" }
+}
+
+test "students join by themselves, and only the instructor removes one" {
+  before = sample_state(:preparing)
+  rule = "students join by themselves, and only the instructor removes one"
+  expect refusal(before, "ed", db => enroll(edit db, "ed")) is none
+  expect refusal(before, each("ann", "ines"), db => enroll(edit db, "ed")) == rule
+  expect refusal(before, "ines", db => enroll(edit db, "ines")) == rule
+  expect refusal(before, "ines", db => db.enrollments.remove(("quake", "di"))) is none
+  expect refusal(before, each("ann", "ivan"), db => db.enrollments.remove(("quake", "di"))) == rule
 }
