@@ -1,0 +1,114 @@
+// One team's work, from its first distance to its location. Each step refuses in words that a
+// student would understand, and claims exactly when it's accepted.
+import calls
+import ../share/grid { Km, Point }
+import ../share/setup { Station, letter }
+
+// A distance may be far too long for the grid. That's a mistake to be marked, and not refused.
+pub type Distance = Km where 0 <= it <= 100_000, "Enter a distance from 0 to 100,000 km."
+
+// A member's place at a station. `first` is the distance that's marked.
+pub data Seat { student_id: Text, first: Distance? = none }
+
+// A second distance is kept here, so that it can't take the place of the first.
+pub data Redo { station: Station, asked_by: Text, distance: Distance? = none }
+
+pub data Answer { point: Point, named_by: Text }
+
+// A station that has no seat isn't used by this team.
+pub data Team { seats: Map<Station, Seat> = Map(), redo: Redo? = none, answer: Answer? = none }
+
+pub fn Team.owns(self, student_id: Str, station: Station) -> Bool {
+  @seats.get(station)?.student_id == student_id
+}
+
+pub fn Team.has_member(self, student_id: Str) -> Bool {
+  claim result == any _, seat in @seats { seat.student_id == student_id }
+
+  @seats.any((_, seat) => seat.student_id == student_id)
+}
+
+pub fn Team.is_all_in(self) -> Bool {
+  claim result == (@seats.size > 0 and every _, seat in @seats { seat.first is not none })
+
+  @seats.size > 0 and @seats.all((_, seat) => seat.first is not none)
+}
+
+pub fn Team.has_no_work(self) -> Bool {
+  @seats.all((_, seat) => seat.first is none) and @redo is none and @answer is none
+}
+
+pub fn Team.send_first(edit self, student_id: Str, station: Station, distance: Distance) {
+  claim succeeds == ((old @seats).get(station) == some(Seat { student_id, first: none }))
+  claim if succeeds { @seats.get(station)?.first == distance }
+
+  @check_owner(student_id, station)
+  if @seats.get(station)?.first is some(first) {
+    fail calls.invalid("You've already sent {first} km for this station.")
+  }
+
+  @seats[station] = Seat { student_id, first: distance }
+}
+
+pub fn Team.ask_redo(edit self, student_id: Str, station: Station) {
+  claim succeeds
+    == (old @has_member(student_id)
+      and old @is_all_in()
+      and old @redo is none
+      and (old @seats).has(station))
+  claim if succeeds { @redo == some(Redo { station, asked_by: student_id }) }
+
+  @check_ready(student_id)
+  if @redo is some(redo) {
+    fail calls.invalid(
+      "Your team has already used its one redo, on station {letter(redo.station)}."
+    )
+  }
+
+  if not @seats.has(station) { fail calls.invalid("Nobody in your team has that station.") }
+  @redo = Redo { station, asked_by: student_id }
+}
+
+pub fn Team.send_redo(edit self, student_id: Str, station: Station, distance: Distance) {
+  claim succeeds
+    == (old @owns(student_id, station)
+      and old @redo is some(asked)
+      and asked.station == station
+      and asked.distance is none)
+  claim if succeeds { @redo?.distance == distance }
+
+  @check_owner(student_id, station)
+  redo = @redo else fail not_asked()
+  if redo.station != station { fail not_asked() }
+  if redo.distance is some(sent) {
+    fail calls.invalid("You've already sent {sent} km as your redo.")
+  }
+
+  @redo = Redo { ..redo, distance }
+}
+
+// A redo that's still awaited doesn't hold this up, since its owner may have left the room.
+pub fn Team.name_location(edit self, student_id: Str, point: Point) {
+  claim succeeds == (old @has_member(student_id) and old @is_all_in())
+  claim if succeeds { @answer?.point == point }
+
+  @check_ready(student_id)
+  @answer = Answer { point, named_by: student_id }
+}
+
+fn Team.check_owner(self, student_id: Str, station: Station) {
+  if not @owns(student_id, station) {
+    fail calls.forbidden("Station {letter(station)} isn't yours, so you can't enter its distance.")
+  }
+}
+
+fn Team.check_ready(self, student_id: Str) {
+  if not @has_member(student_id) { fail calls.forbidden("You aren't in this team.") }
+  if not @is_all_in() {
+    fail calls.invalid("Wait until everyone in your team has sent a distance.")
+  }
+}
+
+fn not_asked() -> calls.CallError {
+  calls.invalid("Your team hasn't asked you to redo your distance.")
+}
