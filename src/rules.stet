@@ -8,7 +8,7 @@ pub State is saved_state.Stored {
   staff_role = Role.instructor.rank()  // The lowest rank for an export that takes `Staff`.
 
   fn rules(before: State, after: State, edit tx: saved_state.Tx) {
-    State { names, exercises, earthquakes, enrollments } = after
+    State { names, exercises, earthquakes, enrollments, teams: _ } = after
     is_staff = tx.role >= Role.instructor.rank()
 
     only_own_name = names.all_changes(before.names, (member_id, _, _) => member_id == tx.user_id)
@@ -34,13 +34,86 @@ pub State is saved_state.Stored {
 
     tx.guard_rule("an exercise is fixed once it starts", is_fixed)
 
+    moves_forward = exercises.all_changes(before.exercises, (_, was, now) => {
+      match (was?.stage, now?.stage) {
+        (some(:closed), _) => false
+        (some(:running), stage) => stage == :running or stage == :closed
+        (_, stage) => stage != :closed
+      }
+    })
+
+    tx.guard_rule("an exercise runs once, and stays closed", moves_forward)
+
     joins_fairly = enrollments.all_changes(before.enrollments, (ids, _, enrollment) => {
       is_instructor = before.instructor_of(ids.0) == tx.user_id
       if enrollment is none { is_instructor } else { ids.1 == tx.user_id and not is_instructor }
     })
 
     tx.guard_rule("students join by themselves, and only the instructor removes one", joins_fairly)
+
+    by_owners = all_team_changes(before, after, (_, was, now) => {
+      team_rules.distances_are_from(tx.user_id, was, now)
+    })
+
+    tx.guard_rule("only a station's owner can enter its distance", by_owners)
+
+    firsts_stay =
+      all_team_changes(before, after, (_, was, now) => team_rules.keeps_firsts(was, now))
+    tx.guard_rule("a first distance is never changed or removed", firsts_stay)
+
+    one_redo = all_team_changes(before, after, (_, was, now) => team_rules.keeps_redo(was, now))
+    tx.guard_rule("a team gets one redo", one_redo)
+
+    by_members = all_team_changes(before, after, (_, was, now) => {
+      team_rules.decisions_are_from(tx.user_id, was, now)
+    })
+
+    tx.guard_rule("only a member decides for a team, once all of its distances are in", by_members)
+
+    by_instructor = all_team_changes(before, after, (id, was, now) => {
+      team_rules.keeps_owners(was, now)
+        or (before.instructor_of(id) == tx.user_id and not was.is_all_in())
+    })
+
+    tx.guard_rule(
+      "only the instructor gives out stations, until a team has seen its circles",
+      by_instructor,
+    )
+
+    in_time = all_team_changes(before, after, (id, _, now) => {
+      before.stage_of(id) == :running or (before.stage_of(id) == :preparing and now.has_no_work())
+    })
+
+    tx.guard_rule("work is only taken while the exercise is running", in_time)
   }
+
+  // Unlike the rules above, these are also tested on all the rows that a new release starts with.
+  fn invariants(before: State, after: State, edit checks: saved_state.Checks) {
+    one_each = after.teams.all_changes(before.teams, (_, _, now) => {
+      now is not some(team) or team_rules.has_one_station_each(team)
+    })
+
+    checks.guard_rule("each member has one station", one_each)
+
+    are_enrolled = after.teams.all_changes(before.teams, (ids, _, now) => {
+      now is not some(team)
+        or team.seats.all((_, seat) => after.enrollments.has((ids.0, seat.student_id)))
+    })
+      and after.enrollments.all_changes(before.enrollments, (ids, _, now) => {
+        now is not none or after.teams.count_by(it => it.member, ids) == 0
+      })
+
+    checks.guard_rule("a team's members have joined its exercise", are_enrolled)
+  }
+}
+
+// Tests each team that changed, given its exercise's id. One that didn't exist, or no longer does,
+// counts as empty.
+fn all_team_changes(before: State, after: State, rule: fn(Str, Team, Team) -> Bool) -> Bool {
+  after.teams.all_changes(
+    before.teams,
+    (ids, was, now) => rule(ids.0, was else Team {}, now else Team {}),
+  )
 }
 
 fn State.instructor_of(self, id: Str) -> Text? { @exercises.get(id)?.instructor_id }

@@ -12,6 +12,8 @@ import server/store
 import ../share/grid { Point }
 import ../share/setup { Plan, Setup }
 import ./roles { Role }
+import ./team { Team }
+import ./team_rules
 
 // A form shows the message that follows each `where`.
 pub type UserName = Text
@@ -40,6 +42,16 @@ pub EnrollmentIndexes is store.Indexes<(Text, Text), Enrollment> {
   fn add_keys(edit self, ids: (Text, Text), _enrollment: Enrollment) { @student.add(ids.1) }
 }
 
+// A student is found by their exercise's id and their own. That key is unique, so nobody is in two
+// of an exercise's teams.
+pub data TeamIndexes { member: store.Index<(Text, Text)> }
+
+pub TeamIndexes is store.Indexes<(Text, Int), Team> {
+  fn add_keys(edit self, ids: (Text, Int), team: Team) {
+    for _, seat in team.seats { @member.add_unique((ids.0, seat.student_id)) }
+  }
+}
+
 pub data Earthquake { epicenter: Point }
 
 // Apart from the names, these tables can only be reached through access.stet.
@@ -54,6 +66,9 @@ pub type State {
   // By exercise and student.
   enrollments: store.Table<(Text, Text), Enrollment, store.InMemory, EnrollmentIndexes> =
     store.Table(),
+
+  // By exercise and the team's number.
+  teams: store.Table<(Text, Int), Team, store.InMemory, TeamIndexes> = store.Table(),
 }
 
 pub State is store.Tables

@@ -2,6 +2,7 @@
 // would notice if a rule were weakened or removed.
 import ../share/grid { at }
 import ../share/setup { sample_plan }
+import ./team { Answer, Redo, Seat, sample_team }
 
 // Ines has set one exercise, and Ann, Bo, Cy and Di have joined it.
 fn sample_state(stage: Stage) -> State {
@@ -62,6 +63,13 @@ test "an exercise is fixed once it starts" {
   expect outcome == if stage == :preparing { none } else { "an exercise is fixed once it starts" }
 }
 
+test "an exercise runs once, and stays closed" {
+  (from, to) = (each(Stage.all), each(Stage.all))
+  outcome = refusal(sample_state(from), "ines", db => db.exercises.put("quake", set_by("ines", to)))
+  is_fair = from == to or (from, to) is (:preparing, :running) | (:running, :closed)
+  expect outcome == if is_fair { none } else { "an exercise runs once, and stays closed" }
+}
+
 test "students join by themselves, and only the instructor removes one" {
   before = sample_state(:preparing)
   rule = "students join by themselves, and only the instructor removes one"
@@ -70,4 +78,94 @@ test "students join by themselves, and only the instructor removes one" {
   expect refusal(before, "ines", db => enroll(edit db, "ines")) == rule
   expect refusal(before, "ines", db => db.enrollments.remove(("quake", "di"))) is none
   expect refusal(before, each("ann", "ivan"), db => db.enrollments.remove(("quake", "di"))) == rule
+}
+
+// ## Teams
+
+// Like `refusal`, for an edit to the exercise's one team.
+fn team_refusal(
+  start: Team,
+  user_id: Str,
+  stage: Stage = :running,
+  make_edit: fn(edit Team),
+) -> Text? {
+  var before = sample_state(stage), edited = copy start
+  before.teams.put(("quake", 1), start)
+  make_edit(edit edited)
+  refusal(before, user_id, db => db.teams.put(("quake", 1), edited))
+}
+
+fn send_as_cy(edit team: Team) { team.seats[2] = Seat { student_id: "cy", first: 70 } }
+
+fn with_redo(station: Int, distance: team.Distance? = none) -> Team {
+  Team { ..sample_team(3), redo: Redo { station, asked_by: "ann", distance } }
+}
+
+test "only a station's owner can enter its distance" {
+  rule = "only a station's owner can enter its distance"
+  expect team_refusal(sample_team(2), "cy", send_as_cy) is none
+  expect team_refusal(sample_team(2), each("ann", "ines"), send_as_cy) == rule
+  expect team_refusal(sample_team(2), "di", it => it.seats[2] = Seat {
+    student_id: "di",
+    first: 70,
+  }) == rule
+
+  expect team_refusal(with_redo(1), "bo", it => it = with_redo(1, 70)) is none
+  expect team_refusal(with_redo(1), "ann", it => it = with_redo(1, 70)) == rule
+}
+
+test "a first distance is never changed or removed" {
+  rule = "a first distance is never changed or removed"
+  expect team_refusal(sample_team(3), "cy", send_as_cy) == rule
+  expect team_refusal(sample_team(2), "bo", it => it = sample_team(1)) == rule
+  expect team_refusal(sample_team(2), "ines", it => _ = it.seats.swap_remove(0)) == rule
+
+  var before = sample_state(:running)
+  before.teams.put(("quake", 1), sample_team(1))
+  expect refusal(before, "ines", db => db.teams.remove(("quake", 1))) == rule
+}
+
+test "a team gets one redo" {
+  rule = "a team gets one redo"
+  expect team_refusal(sample_team(3), "ann", it => it = with_redo(1)) is none
+  expect team_refusal(with_redo(1), "ann", it => it = with_redo(2)) == rule
+  expect team_refusal(with_redo(1), "ann", it => it.redo = none) == rule
+  expect team_refusal(with_redo(1, 70), "bo", it => it = with_redo(1, each(none, some(71)))) == rule
+}
+
+test "only a member decides for a team, once all of its distances are in" {
+  rule = "only a member decides for a team, once all of its distances are in"
+  (by_ann, by_di) =
+    (Answer { point: at(1, 2), named_by: "ann" }, Answer { point: at(1, 2), named_by: "di" })
+  expect team_refusal(sample_team(3), "ann", it => it.answer = by_ann) is none
+  expect team_refusal(sample_team(2), "ann", it => it.answer = by_ann) == rule
+  expect team_refusal(sample_team(3), "bo", it => it.answer = by_ann) == rule
+  expect team_refusal(sample_team(3), "di", it => it.answer = by_di) == rule
+  expect team_refusal(sample_team(2), "ann", it => it.redo = with_redo(1).redo) == rule
+  expect team_refusal(sample_team(3), each("bo", "di"), it => it = with_redo(1)) == rule
+}
+
+test "only the instructor gives out stations, until a team has seen its circles" {
+  rule = "only the instructor gives out stations, until a team has seen its circles"
+  di = Seat { student_id: "di" }
+  expect team_refusal(sample_team(2), "ines", it => it.seats[each(2, 3)] = di) is none
+  expect team_refusal(sample_team(2), each("di", "ivan"), it => it.seats[each(2, 3)] = di) == rule
+  expect team_refusal(sample_team(2), "ann", it => _ = it.seats.swap_remove(2)) == rule
+  expect team_refusal(sample_team(3), "ines", it => it.seats[3] = di) == rule
+}
+
+test "work is only taken while the exercise is running" {
+  expect team_refusal(sample_team(2), "cy", stage: each(Stage.preparing, Stage.closed), send_as_cy)
+    == "work is only taken while the exercise is running"
+}
+
+test "each member has one station, and has joined the exercise" {
+  expect team_refusal(sample_team(0), "ines", it => it.seats[3] = Seat { student_id: "ann" })
+    == "each member has one station"
+
+  rule = "a team's members have joined its exercise"
+  expect team_refusal(sample_team(0), "ines", it => it.seats[3] = Seat { student_id: "ed" }) == rule
+  var before = sample_state(:running)
+  before.teams.put(("quake", 1), sample_team(0))
+  expect refusal(before, "ines", db => db.enrollments.remove(("quake", "ann"))) == rule
 }
