@@ -44,17 +44,57 @@ pub fn State.save_plan(edit self, teaching: Teaching, plan: Plan) {
   @earthquakes.put(teaching.id, Private(teaching.exercise.instructor_id, earthquake))
 }
 
+pub fn State.set_stage(edit self, teaching: Teaching, stage: Stage) {
+  @exercises.put(teaching.id, Exercise { ..teaching.exercise, stage })
+}
+
 pub fn State.remove_exercise(edit self, teaching: Teaching) {
   @exercises.remove(teaching.id)
   @earthquakes.remove(teaching.id)
+  for ids in @teams.all().under(teaching.id).keys() { @teams.remove(ids) }
   for ids in @enrollments.all().under(teaching.id).keys() { @enrollments.remove(ids) }
 }
 
-// By their ids.
-pub fn State.students(self, teaching: Teaching) -> Map<Text, Enrollment> {
-  var students = Map<Text, Enrollment>()
-  for row in @enrollments.all().under(teaching.id) { students[row.key().1] = row.value() }
-  students
+// ## An instructor's students and teams
+
+pub fn State.student_count(self, teaching: Teaching) -> Int {
+  @enrollments.count_under(teaching.id)
+}
+
+pub fn State.enrollment(self, teaching: Teaching, student_id: Str) -> Enrollment? {
+  @enrollments.get((teaching.id, student_id))
+}
+
+// The ids of the students who have no station.
+pub fn State.waiting(self, teaching: Teaching) -> List<Text> {
+  everyone = @enrollments.all().under(teaching.id).keys().map(ids => ids.1)
+  everyone.filter(student_id => @station_of(teaching, student_id) is none)
+}
+
+// A student's team number and station.
+pub fn State.station_of(self, teaching: Teaching, student_id: Str) -> (Int, Station)? {
+  (ids, team) = try @teams.find(it => it.member, (teaching.id, student_id))
+  (ids.1, try team.station_of(student_id))
+}
+
+// By their numbers, in order.
+pub fn State.teams_in(self, teaching: Teaching) -> Map<Int, Team> {
+  var teams = Map<Int, Team>()
+  for row in @teams.all().under(teaching.id) { teams[row.key().1] = row.value() }
+  teams
+}
+
+pub fn State.team_in(self, teaching: Teaching, number: Int) -> Team? {
+  @teams.get((teaching.id, number))
+}
+
+// A team that has no members is removed.
+pub fn State.save_team(edit self, teaching: Teaching, number: Int, team: Team) {
+  if team.seats.is_empty() {
+    @teams.remove((teaching.id, number))
+  } else {
+    @teams.put((teaching.id, number), team)
+  }
 }
 
 pub fn State.remove_student(edit self, teaching: Teaching, student_id: Str) {

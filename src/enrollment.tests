@@ -6,6 +6,7 @@ import ./exercises
 import ./main { play }
 import ./people { invited }
 import ./roster
+import ./seating
 
 test "a student joins by a code, however it's typed, and only once" with scenarios, test_tabs {
   play(() => {
@@ -46,7 +47,7 @@ test "an exercise leaves a student's list if they're removed or it's deleted" wi
     code = ines.send(Server.roster.show(id)).code
     for student in [copy ann, copy bo] { _ = student.send(Server.enrollment.join(code)) }
 
-    ines.send(Server.roster.remove(id, ann_id))
+    ines.send(Server.seating.remove(id, ann_id))
     expect ann.send(Server.enrollment.list()).is_empty()
     expect bo.send(Server.enrollment.list()).size == 1
     ines.send(Server.exercises.delete(id))

@@ -1,7 +1,7 @@
 // Setting an exercise, and taking it through its stages.
 import calls { Edit }
 import server/backend { Staff, Tx }
-import ../share/setup { Plan, Setup }
+import ../share/setup { Plan, Setup, least_stations }
 import ./join_code
 import ./state { Exercise, Stage, State }
 
@@ -11,7 +11,7 @@ export query list(staff: Staff, db: State) -> List<Listed> {
   db.set_by(staff).map(id => {
     teaching = db.teaching(staff, id)
     Exercise { setup: Setup { title, .. }, stage, .. } = teaching.exercise
-    Listed { id, title, stage, student_count: db.students(teaching).size }
+    Listed { id, title, stage, student_count: db.student_count(teaching) }
   })
 }
 
@@ -27,16 +27,41 @@ export mutation create(staff: Staff, edit db: State, edit tx: Tx, new_plan: Plan
 
 export mutation revise(staff: Staff, edit db: State, id: Text, change: Edit<Plan>) -> Plan {
   teaching = db.teaching(staff, id)
-  check_not_started(teaching.exercise, "changed")
+  teaching.exercise.check_not_started("it can't be changed")
   new_plan = change.over(db.plan(teaching))
   check_layout(new_plan)
   db.save_plan(teaching, new_plan)
+
+  // Whoever had a station that's gone goes back to wait.
+  for number in db.teams_in(teaching).keys() {
+    var team = db.team_in(teaching, number) else continue
+    team.seats.retain((station, _) => station < new_plan.setup.stations.size)
+    db.save_team(teaching, number, team)
+  }
+
   new_plan
+}
+
+// Gives each team member their delay.
+export mutation start(staff: Staff, edit db: State, id: Text) {
+  teaching = db.teaching(staff, id)
+  teaching.exercise.check_not_started("there's no need to start it again")
+  teams = db.teams_in(teaching)
+  if teams.is_empty() { fail calls.invalid("Make at least one team first.") }
+  for number, team in teams {
+    if team.seats.size < least_stations {
+      fail calls.invalid(
+        "Team {number} needs at least three members, since it takes three circles to fix a point."
+      )
+    }
+  }
+
+  db.set_stage(teaching, :running)
 }
 
 export mutation delete(staff: Staff, edit db: State, id: Text) {
   teaching = db.teaching(staff, id)
-  check_not_started(teaching.exercise, "deleted")
+  teaching.exercise.check_not_started("it can't be deleted")
   db.remove_exercise(teaching)
 }
 
@@ -44,11 +69,5 @@ fn check_layout(proposed: Plan) {
   Plan { setup: layout, epicenter } = proposed
   if setup.layout_problem(layout.grid_size, layout.stations, epicenter) is some(problem) {
     fail calls.invalid(problem)
-  }
-}
-
-fn check_not_started(exercise: Exercise, verb: Str) {
-  if exercise.stage != :preparing {
-    fail calls.invalid("This exercise has started, so it can't be {verb}.")
   }
 }

@@ -1,27 +1,63 @@
-// Who is in an exercise, as its instructor sees it. Nothing here gives the epicenter away, so the
-// screen that shows it can be projected.
+// Who is in an exercise and how far each team has got, as its instructor sees it. Nothing here
+// gives the epicenter away, so the screen that shows it can be projected.
 import server/backend { Staff }
+import ../share/setup { Station }
 import ./account
-import ./state { Stage, State }
+import ./state { Stage, State, Teaching }
+import ./team { Team }
 
 pub data Student { key id: Text, name: Text, email: Text }
 
-pub data Roster { title: Text, stage: Stage, code: Text, waiting: List<Student> }
+// One of a team's stations, which is free if it has no owner.
+pub data Place { team: Int, station: Station, owner: Student?, is_in: Bool }
+
+pub type Progress = calculating | comparing | redoing | located
+
+pub data ListedTeam { key number: Int, places: List<Place>, progress: Progress }
+
+pub data Roster {
+  title: Text,
+  stage: Stage,
+  code: Text,
+  station_count: Int,
+  teams: List<ListedTeam>,
+  waiting: List<Student>,
+}
 
 export query show(staff: Staff, db: State, id: Text) -> Roster {
   teaching = db.teaching(staff, id)
-  var waiting = db.students(teaching).map((student_id, enrollment) => Student {
-    id: student_id,
-    name: account.name_of(db, student_id),
-    email: enrollment.email,
+  exercise = teaching.exercise
+  station_count = exercise.setup.stations.size
+  teams = db.teams_in(teaching).map((number, team) => ListedTeam {
+    number,
+    places: List.filled_by(station_count, station => place(db, teaching, number, team, station)),
+    progress: progress(team),
   })
 
-  waiting.sort_by(student => student.name.lower_ascii())
-  exercise = teaching.exercise
-  Roster { title: exercise.setup.title, stage: exercise.stage, code: exercise.code, waiting }
+  waiting = db.waiting(teaching).map(student_id => student(db, teaching, student_id))
+  Roster {
+    title: exercise.setup.title,
+    stage: exercise.stage,
+    code: exercise.code,
+    station_count,
+    teams,
+    waiting: waiting.sorted_by(it => it.name.lower_ascii()),
+  }
 }
 
-// For someone who joined by mistake.
-export mutation remove(staff: Staff, edit db: State, id: Text, student_id: Text) {
-  db.remove_student(db.teaching(staff, id), student_id)
+pub fn place(db: State, teaching: Teaching, number: Int, team: Team, station: Station) -> Place {
+  seat = team.seats.get(station)
+  owner = seat.map(it => student(db, teaching, it.student_id))
+  Place { team: number, station, owner, is_in: seat?.first is not none }
+}
+
+pub fn student(db: State, teaching: Teaching, id: Str) -> Student {
+  enrollment = db.enrollment(teaching, id) else panic("a team's members have joined its exercise")
+  Student { id, name: account.name_of(db, id), email: enrollment.email }
+}
+
+fn progress(team: Team) -> Progress {
+  if not team.is_all_in() { return :calculating }
+  if team.redo is some(redo) and redo.distance is none { return :redoing }
+  if team.answer is none { :comparing } else { :located }
 }

@@ -10,7 +10,7 @@ import server/private_rows { Private }
 import server/saved_state
 import server/store
 import ../share/grid { Point }
-import ../share/setup { Plan, Setup }
+import ../share/setup { Plan, Setup, Station }
 import ./roles { Role }
 import ./team { Team }
 import ./team_rules
@@ -23,6 +23,16 @@ pub type UserName = Text
 pub type Stage = preparing | running | closed
 
 pub data Exercise { instructor_id: Text, code: Text, setup: Setup, stage: Stage = :preparing }
+
+pub fn Exercise.check_not_started(self, consequence: Str) {
+  if @stage != :preparing {
+    fail calls.invalid("This exercise has started, so {consequence}.")
+  }
+}
+
+pub fn Exercise.check_not_closed(self) {
+  if @stage == :closed { fail calls.invalid("This exercise has closed.") }
+}
 
 pub data ExerciseIndexes { instructor: store.Index<Text>, code: store.Index<Text> }
 

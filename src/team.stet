@@ -28,6 +28,20 @@ pub fn Team.has_member(self, student_id: Str) -> Bool {
   @seats.any((_, seat) => seat.student_id == student_id)
 }
 
+pub fn Team.station_of(self, student_id: Str) -> Station? {
+  claim if result is some(station) {
+    @owns(student_id, station)
+  } else {
+    not @has_member(student_id)
+  }
+
+  for station, seat in @seats {
+    if seat.student_id == student_id { return station }
+  }
+
+  none
+}
+
 pub fn Team.is_all_in(self) -> Bool {
   claim result == (@seats.size > 0 and every _, seat in @seats { seat.first is not none })
 

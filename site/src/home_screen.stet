@@ -60,6 +60,7 @@ view Summary(title: Str, stage: Stage, detail: Str) {
 }
 
 view JoinForm(code: Str, is_main: Bool) {
+  // allow(unchecked-edit): the code comes from a link, and joining replaces nothing.
   <form
     class="card join-form"
     on.submit={

@@ -10,19 +10,21 @@ import ./scatter
 
 view NewExerciseScreen() at "/new" in Shell {
   live is_staff = await Server.account.is_staff()
-  var suggestion = scatter.first_plan()
+  var suggestion: Plan? = none
+
+  task suggest { @suggestion = scatter.first_plan() }
 
   <title>"New exercise"</title>
   if @is_staff {
     <h1>"New exercise"</h1>
-    <NewPlanForm start={@suggestion}/>
+    if @suggestion is some(start) { <NewPlanForm start={start}/> }
   } else {
     <h1>"Only an instructor can set an exercise."</h1>
   }
 }
 
 view NewPlanForm(start: Plan) {
-  var draft = Draft.of(start)
+  var draft = Draft<Plan>.blank().preset((edit blank) => blank.set(start))
 
   <form
     edits={edit @draft}

@@ -1,0 +1,67 @@
+// The class that most scenes begin with.
+import calls { Seen }
+import server/scenarios { TestClient }
+import ../share/setup { Plan, sample_plan }
+import ./account { joined }
+import ./enrollment
+import ./exercises
+import ./people { invited }
+import ./roster { Place, Roster }
+import ./seating
+
+// Ines is the instructor of the exercise `id`.
+pub data Class { id: Text, ines: TestClient, students: Map<Text, TestClient> = Map() }
+
+// These students have joined the exercise, and are waiting for a team.
+pub fn waiting_class(names: [Str], plan: Plan = sample_plan()) -> Class {
+  (ines, _) = invited("Ines", :instructor)
+  var class = Class { id: ines.send(Server.exercises.create(plan)), ines }
+  for name in names { _ = class.admit(name) }
+  class
+}
+
+// The exercise is running. The first students are team 1, with stations A, B, C and so on in order.
+pub fn running_class(names: [Str] = ["Ann", "Bo", "Cy"], team_size: Int = 3) -> Class {
+  class = waiting_class(names)
+  class.form_teams(names, team_size)
+  class.ines.send(Server.exercises.start(class.id))
+  class
+}
+
+pub fn Class.form_teams(self, names: [Str], size: Int) {
+  @ines.send(Server.seating.deal(@id, size))
+  for i, name in names { @assign(i / size + 1, i % size, name) }
+}
+
+pub fn Class.admit(edit self, name: Str) -> TestClient {
+  student = joined(name)
+  _ = student.send(Server.enrollment.join(@roster().code))
+  @students[name] = copy student
+  student
+}
+
+pub fn Class.student(self, name: Str) -> TestClient {
+  @students.get(name) else panic("they aren't in the class")
+}
+
+pub fn Class.roster(self) -> Roster { @ines.send(Server.roster.show(@id)) }
+
+pub fn Class.id_of(self, name: Str) -> Text {
+  roster = @roster()
+  seated = roster.teams.flat_map(team => team.places.filter_map(place => place.owner))
+  (seated + roster.waiting).first_where(it => it.name == name)?.id else panic("they haven't joined")
+}
+
+pub fn Class.place(self, team: Int, station: Int) -> Place {
+  @roster().teams.first_where(it => it.number == team)?.places[station] else panic("no such team")
+}
+
+// With no name, this frees the station.
+pub fn Class.assign(self, team: Int, station: Int, name: Str?) {
+  @ines.send(Server.seating.assign(@id, Seen.of(@place(team, station)), name.map(it => @id_of(it))))
+}
+
+// Each team's owners in the order of the stations, as in "Ann Bo - Cy".
+pub fn Class.lineup(self) -> List<Text> {
+  @roster().teams.map(team => team.places.map(place => place.owner?.name else "-").join(" "))
+}
