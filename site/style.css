@@ -66,3 +66,19 @@ form:has(> .beside-map) { max-width: none }
 .join-form { display: flex; flex-flow: row wrap; align-items: end; gap: 0.75rem; max-width: none }
 .join-form > p { flex: 1 1 18rem; align-self: center; color: var(--muted-foreground) }
 .join-form input { width: 11rem; font-family: ui-monospace, monospace; letter-spacing: 0.08em; text-transform: uppercase }
+
+/* Running an exercise */
+.lobby { display: grid; gap: 1rem }
+@media (width >= 48rem) { .lobby { grid-template-columns: 21rem minmax(0, 1fr) } }
+.lobby .stack, .team-card { align-content: start }
+.join-code { color: var(--primary-text); font: 700 2.75rem/1.1 ui-monospace, monospace; white-space: nowrap }
+.waiting, .places { margin: 0; padding: 0; list-style: none }
+.waiting { display: flex; flex-wrap: wrap; gap: 0.4rem }
+.waiting:empty { display: none }
+.waiting li { display: flex; align-items: center; padding-inline-start: 0.75rem; border-radius: 1rem; background: var(--muted) }
+.deal select { width: auto; flex: none }
+.places { display: grid; gap: 0.35rem }
+.places > li { display: flex; align-items: center; gap: 0.6rem; min-height: 2rem }
+.places .name { flex: 1; min-width: 0; overflow-wrap: anywhere }
+.owner-dialog { width: 28rem }
+.owner-dialog [role=listbox] { max-height: 16rem; overflow-y: auto }

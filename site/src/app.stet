@@ -9,6 +9,7 @@ import ./people_screen
 import ./plan_screens
 import ./reset_screens
 import ./sign_in { SignInForm }
+import ./teach_screen
 
 // The page's settings, which an ordinary app leaves as they are.
 const config = site.Config {}

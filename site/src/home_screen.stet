@@ -45,7 +45,7 @@ view SetExercises() {
     for exercise in all {
       students = exercise.student_count.with_noun("student", "students")
       <li>
-        <a class="card exercise-card" href="/teach/{exercise.id}/edit">
+        <a class="card exercise-card" href="/teach/{exercise.id}">
           <Summary title={exercise.title} stage={exercise.stage} detail={students}/>
         </a>
       </li>

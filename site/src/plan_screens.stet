@@ -30,8 +30,8 @@ view NewPlanForm(start: Plan) {
     edits={edit @draft}
     key={1}
     on.submit={
-      _ = await Server.exercises.create(form)
-      router.push("/")
+      id = await Server.exercises.create(form)
+      router.push("/teach/{id}")
     }
   >
     <PlanFields plan={edit @draft}/>
@@ -53,13 +53,13 @@ view ReviseScreen(id: Text) at "/teach/{id}/edit" in Shell {
     key={id}
     on.submit={
       await Server.exercises.revise(id, form)
-      router.push("/")
+      router.push("/teach/{id}")
     }
   >
     <PlanFields plan={edit @draft}/>
     <footer>
       <button class="primary">"Save changes"</button>
-      <button type="button" on.click={router.push("/")}>"Cancel"</button>
+      <button type="button" on.click={router.push("/teach/{id}")}>"Cancel"</button>
     </footer>
   </form>
 }

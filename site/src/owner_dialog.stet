@@ -1,0 +1,94 @@
+// Where an instructor chooses who has one of a team's stations.
+import calls
+import text_search
+import widgets/combobox
+import widgets/dialog
+import ../../share/setup { least_stations, letter }
+import ../../src/roster { ListedTeam, Place, Roster, Student }
+import ../../src/seating
+
+// `whereabouts` is where the student is now.
+data Candidate { student: Student, whereabouts: Text }
+
+pub view OwnerDialog(id: Text, roster: Roster, team: ListedTeam, place: Place, on.close) {
+  live decision = calls.deciding_on(place)
+  live heading = "Station {letter(place.station)} of team {place.team}"
+  live matches =
+    candidates(roster, place).filter(it => text_search.contains(it.student.name, @search))
+  var search = ""
+
+  action give_to(student_id: Text?) {
+    skip if running
+
+    await Server.seating.assign(id, @decision.seen, student_id)
+    await on.close()
+  }
+
+  <dialog.Dialog aria-label={@heading} class="owner-dialog" on.close={on.close()}>
+    <div class="stack">
+      <h2>{@heading}</h2>
+      <combobox.Combobox
+        aria-label="Give it to"
+        placeholder="Give it to…"
+        mode={:always_open}
+        text={@search}
+        options={@matches}
+        no_options={
+          if @search.is_empty() {
+            "Nobody is waiting for a station."
+          } else {
+            "Nobody has that name."
+          }
+        }
+        on.input={@search = value}
+        on.pick={give_to(value.student.id)}
+      >
+        view row(candidate) {
+          <span>{candidate.student.name}</span>
+          <small class="muted end">{candidate.whereabouts}</small>
+        }
+      </combobox.Combobox>
+      if roster.stage == :running
+          and place.owner is not none
+          and cost_of_freeing(team, place) is some(cost) {
+        <p class="alert warning">{cost}</p>
+      }
+      <div class="row">
+        if place.owner is some(owner) {
+          <button on.click={give_to(none)}>"Take it from {owner.name}"</button>
+        }
+        <button class="end" on.click={on.close()}>"Cancel"</button>
+      </div>
+    </div>
+  </dialog.Dialog>
+}
+
+// Whoever has seen a delay keeps their station, so students only trade before the start.
+fn candidates(roster: Roster, place: Place) -> List<Candidate> {
+  var found = roster.waiting.map(student => Candidate { student, whereabouts: "Waiting" })
+  if roster.stage != :preparing { return found }
+  for other in roster.teams.flat_map(team => team.places) {
+    if other != place and other.owner is some(student) {
+      found.push(Candidate {
+        student,
+        whereabouts: "Team {other.team}, station {letter(other.station)}",
+      })
+    }
+  }
+
+  found
+}
+
+fn cost_of_freeing(team: ListedTeam, place: Place) -> Text? {
+  rest = team.places.filter(other => other != place and other.owner is not none)
+  var costs: List<Text> = []
+  if rest.size < least_stations {
+    costs.push("The team would have too few circles to fix a point.")
+  }
+
+  if not rest.is_empty() and rest.all(other => other.is_in) {
+    costs.push("It would see its circles at once, and nobody could join it after that.")
+  }
+
+  if costs.is_empty() { none } else { "Think before leaving this station free. {costs.join(" ")}" }
+}

@@ -1,0 +1,61 @@
+// Where an instructor runs one exercise.
+import router
+import widgets/dialog
+import ../../src/exercises
+import ../../src/roster { Roster }
+import ./layout { Shell }
+import ./teams_panel { TeamsPanel }
+import ./words { StageBadge }
+
+view TeachScreen(id: Text) at "/teach/{id}" in Shell {
+  live roster = await Server.roster.show(id)
+
+  <title>{@roster.title}</title>
+  <header>
+    <hgroup>
+      <h1>{@roster.title}</h1>
+      <p><StageBadge stage={@roster.stage}/></p>
+    </hgroup>
+    if @roster.stage == :preparing { <PreparingButtons id={id} roster={@roster}/> }
+  </header>
+  <TeamsPanel id={id} roster={@roster}/>
+}
+
+view PreparingButtons(id: Text, roster: Roster) {
+  action start() {
+    skip if running
+
+    left_out = match roster.waiting.size {
+      0 => ""
+      1 => " One student has no station yet."
+      else => " {roster.waiting.size} students have no station yet."
+    }
+
+    detail =
+      "Each team member gets their delay, and the exercise can no longer be edited.{left_out}"
+    if await dialog.confirm("Start {roster.title}?", detail: detail, accept: "Start") {
+      await Server.exercises.start(id)
+    }
+  }
+
+  action delete() {
+    skip if running
+
+    detail = "It goes from the list of every student who has joined."
+    if await dialog.confirm(
+      "Delete {roster.title}?",
+      detail: detail,
+      accept: "Delete it",
+      is_destructive: true,
+    ) {
+      await Server.exercises.delete(id)
+      router.push("/")
+    }
+  }
+
+  <button class="ghost" on.click={delete()}>"Delete"</button>
+  <a class="button" href="/teach/{id}/edit">"Edit"</a>
+  <button class="primary" disabled={roster.teams.is_empty()} on.click={start()}>
+    "Start exercise"
+  </button>
+}

@@ -1,0 +1,65 @@
+// An instructor forms teams through the page.
+import test_tabs { becomes_true, css, wait }
+import server/scenarios
+import ./account { joined }
+import ./classroom { waiting_class }
+import ./main { play }
+
+with scenarios, test_tabs
+
+test "an instructor watches the class join, deals it, trades two students and starts" {
+  play(() => {
+    var class = waiting_class(["Cy", "Ann"])
+    tab = class.ines.open_tab("/")
+    expect tab.texts(css(".exercise-card")) == ["Not started Basin quake 2 students"]
+    tab.click(css(".exercise-card"))
+    expect tab.texts(css(".join-code")) == [class.roster().code]
+    expect tab.is_disabled("Start exercise") and not tab.is_visible("Deal into teams")
+
+    for name in ["Bo", "Di", "Ed", "Flo", "Gus"] { _ = class.admit(name) }
+    expect becomes_true(2s, () => tab.is_visible("7 waiting for a station"))
+    expect tab.texts(css(".waiting span")) == ["Ann", "Bo", "Cy", "Di", "Ed", "Flo", "Gus"]
+    wait(1s)
+    tab.click("Remove Gus")
+    tab.click("Remove")
+    tab.type("Team size", "About 3 each")
+    tab.click("Deal into teams")
+    expect tab.is_visible("2 teams") and tab.is_visible("0 waiting for a station")
+
+    for i, name in ["Ann", "Bo", "Cy", "Di", "Ed", "Flo"] { class.assign(i / 3 + 1, i % 3, name) }
+    wait(2s)
+    tab.click("Change station B of team 1")
+    tab.type("Give it to", "fl")
+    expect tab.texts(css("[role=option]")) == ["Flo Team 2, station C"]
+    tab.press("enter")
+    expect tab.texts(css(".places .name")) == ["Ann", "Flo", "Cy", "Free", "Di", "Ed", "Bo", "Free"]
+
+    tab.click("Start exercise")
+    tab.click("Start")
+    expect tab.is_visible("Running") and not tab.is_visible("Edit")
+    expect tab.texts(css(".team-card .badge")) == ["0 of 3 in", "0 of 3 in"]
+  })
+}
+
+test "the copied link fills in the code" {
+  play(() => {
+    class = waiting_class([])
+    tab = class.ines.open_tab("/teach/{class.id}")
+    tab.click("Copy a link")
+    address = "/?code={class.roster().code}"
+    expect tab.copied() is some(link) and link.starts_with("http") and link.ends_with(address)
+    joined("Ann").open_tab(address).click("Join")
+    expect class.roster().waiting.map(it => it.name) == ["Ann"]
+  })
+}
+
+test "an instructor deletes an exercise" {
+  play(() => {
+    class = waiting_class(["Ann", "Bo", "Cy"])
+    class.form_teams(["Ann", "Bo", "Cy"], 3)
+    tab = class.ines.open_tab("/teach/{class.id}")
+    tab.click("Delete")
+    tab.click("Delete it")
+    expect tab.is_visible("You haven't set an exercise yet.")
+  })
+}
