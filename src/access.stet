@@ -2,6 +2,12 @@
 // these functions, and don't test the caller themselves.
 part of state
 
+// A claim in main.stet lists the functions that may call this.
+fn State.epicenter(self, id: Str) -> Point {
+  stored = @earthquakes.get(id) else panic("an exercise is saved with its earthquake")
+  stored.read(private_rows.read_as(stored.owner))?.epicenter else panic("that's its owner")
+}
+
 // ## An instructor's exercises
 
 // An exercise that the caller has set. Only this module can make one, so no export can skip the
@@ -27,10 +33,7 @@ pub fn State.set_by(self, staff: Staff) -> List<Text> {
 }
 
 pub fn State.plan(self, teaching: Teaching) -> Plan {
-  stored = @earthquakes.get(teaching.id) else panic("an exercise is saved with its epicenter")
-  earthquake = stored.read(private_rows.read_as(teaching.exercise.instructor_id))
-    else panic("an epicenter is owned by its exercise's instructor")
-  Plan { setup: teaching.exercise.setup, epicenter: earthquake.epicenter }
+  Plan { setup: teaching.exercise.setup, epicenter: @epicenter(teaching.id) }
 }
 
 pub fn State.add_exercise(edit self, staff: Staff, id: Str, code: Str, plan: Plan) {
@@ -73,8 +76,8 @@ pub fn State.waiting(self, teaching: Teaching) -> List<Text> {
 
 // A student's team number and station.
 pub fn State.station_of(self, teaching: Teaching, student_id: Str) -> (Int, Station)? {
-  (ids, team) = try @teams.find(it => it.member, (teaching.id, student_id))
-  (ids.1, try team.station_of(student_id))
+  place = try @place_of(teaching.id, student_id)
+  (place.number, place.station)
 }
 
 // By their numbers, in order.
@@ -140,4 +143,40 @@ pub fn State.enroll(edit self, user: User, code: Str, email: Str) -> Text {
 
   @enrollments.insert((id, user.id), Enrollment { email })
   id
+}
+
+// ## A student's team
+
+pub data OwnPlace { number: Int, team: Team, station: Station }
+
+fn State.place_of(self, id: Str, student_id: Str) -> OwnPlace? {
+  (ids, team) = try @teams.find(it => it.member, (id, student_id))
+  OwnPlace { number: ids.1, team, station: try team.station_of(student_id) }
+}
+
+pub fn State.own_place(self, attending: Attending) -> OwnPlace? {
+  claim if result is some(own) { own.team.owns(attending.student_id, own.station) }
+
+  @place_of(attending.id, attending.student_id)
+}
+
+// Until the exercise closes, this one number is all that a student gets from the epicenter.
+pub fn State.own_delay(self, attending: Attending) -> Seconds? {
+  if attending.exercise.stage == :preparing { return none }
+  own = try @own_place(attending)
+  attending.exercise.setup.delay_at(own.station, @epicenter(attending.id))
+}
+
+pub fn Attending.may_see_circles(self, team: Team) -> Bool {
+  team.has_member(@student_id) and (team.is_all_in() or @exercise.stage == :closed)
+}
+
+// Takes a step in the student's own team, if the exercise is running.
+pub fn State.work_in_team(edit self, attending: Attending, step: fn(edit Team) fails calls.CallError) {
+  attending.exercise.check_not_closed()
+  if attending.exercise.stage == :preparing { fail calls.invalid("This exercise hasn't started yet.") }
+  var own = @own_place(attending)
+    else fail calls.forbidden("You have no station in this exercise, so ask your instructor for one.")
+  step(edit own.team)
+  @teams.put((attending.id, own.number), own.team)
 }

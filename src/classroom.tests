@@ -1,6 +1,7 @@
 // The class that most scenes begin with.
 import calls { Seen }
 import server/scenarios { TestClient }
+import ../share/grid { Km, Point }
 import ../share/setup { Plan, sample_plan }
 import ./account { joined }
 import ./enrollment
@@ -8,6 +9,8 @@ import ./exercises
 import ./people { invited }
 import ./roster { Place, Roster }
 import ./seating
+import ./team { Distance }
+import ./worksheet { Assignment }
 
 // Ines is the instructor of the exercise `id`.
 pub data Class { id: Text, ines: TestClient, students: Map<Text, TestClient> = Map() }
@@ -64,4 +67,28 @@ pub fn Class.assign(self, team: Int, station: Int, name: Str?) {
 // Each team's owners in the order of the stations, as in "Ann Bo - Cy".
 pub fn Class.lineup(self) -> List<Text> {
   @roster().teams.map(team => team.places.map(place => place.owner?.name else "-").join(" "))
+}
+
+// ## What students do
+
+pub fn Class.assignment(self, name: Str) -> Assignment {
+  @student(name).send(Server.worksheet.show(@id)).assignment else panic("they have no station")
+}
+
+pub fn Class.send_distance(self, name: Str, distance: Distance) {
+  @student(name).send(Server.worksheet.send_distance(@id, @assignment(name).station, distance))
+}
+
+pub fn Class.send_distances(self, distances: [(Str, Distance)]) {
+  for (name, distance) in distances { @send_distance(name, distance) }
+}
+
+pub fn Class.name_location(self, name: Str, point: Point) {
+  seen = Seen.of(@assignment(name).board?.location?.point)
+  @student(name).send(Server.worksheet.name_location(@id, seen, point))
+}
+
+// The circles that a student is sent.
+pub fn Class.radii(self, name: Str) -> List<Km> {
+  @assignment(name).board?.circles.map(circle => circle.radius) else []
 }

@@ -16,8 +16,9 @@ import ./people
 import ./routes
 import ./state { database }
 
-// Only this function can look inside a saved epicenter.
-claim never uses private_rows.read_as except [state.State.plan]
+// An epicenter only leaves its table by way of these: its instructor's plan, and a student's own
+// delay.
+claim never uses private_rows.read_as except [state.State.plan, state.State.own_delay]
 
 fn main() {
   system.private_file_modes()  // so that this machine's other users can't read what it saves

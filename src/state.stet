@@ -11,6 +11,7 @@ import server/saved_state
 import server/store
 import ../share/grid { Point }
 import ../share/setup { Plan, Setup, Station }
+import ../share/waves { Seconds }
 import ./roles { Role }
 import ./team { Team }
 import ./team_rules

@@ -48,6 +48,14 @@ pub fn Team.is_all_in(self) -> Bool {
   @seats.size > 0 and @seats.all((_, seat) => seat.first is not none)
 }
 
+// The stations that have owners, in order.
+pub fn Team.stations(self) -> List<Station> { @seats.keys().sorted() }
+
+// A station's second distance, if it was asked for and has been sent.
+pub fn Team.redone(self, station: Station) -> Distance? {
+  if @redo?.station == station { @redo?.distance } else { none }
+}
+
 pub fn Team.has_no_work(self) -> Bool {
   @seats.all((_, seat) => seat.first is none) and @redo is none and @answer is none
 }

@@ -1,0 +1,100 @@
+// What a student sees of an exercise, and the steps that they take in it.
+import calls { Seen }
+import server/backend { User }
+import ../share/grid { Km, Point }
+import ../share/setup { Setup, Station }
+import ../share/waves { Seconds }
+import ./account
+import ./board { Board }
+import ./state { Attending, Stage, State }
+import ./team { Distance }
+
+pub data Member { key station: Station, name: Text, is_in: Bool }
+
+pub data Assignment {
+  team: Int,
+  members: List<Member>,
+  station: Station,
+  delay: Seconds?,  // none until the exercise starts
+  first: Km?,
+  board: Board?,  // none until the student may see their teammates' circles
+}
+
+// `assignment` is none while the student waits for a station.
+pub data Worksheet { setup: Setup, instructor: Text, stage: Stage, assignment: Assignment? }
+
+export query show(user: User, db: State, id: Text) -> Worksheet {
+  attending = db.attending(user, id)
+  exercise = attending.exercise
+  Worksheet {
+    setup: exercise.setup,
+    instructor: account.name_of(db, exercise.instructor_id),
+    stage: exercise.stage,
+    assignment: assignment(db, attending),
+  }
+}
+
+fn assignment(db: State, attending: Attending) -> Assignment? {
+  own = try db.own_place(attending)
+  members = own.team.seats.map((station, seat) => Member {
+    station,
+    name: account.name_of(db, seat.student_id),
+    is_in: seat.first is not none,
+  })
+
+  Assignment {
+    team: own.number,
+    members: members.sorted_by(member => member.station),
+    station: own.station,
+    delay: db.own_delay(attending),
+    first: own.team.seats.get(own.station)?.first,
+    board: if attending.may_see_circles(own.team) { board.of(db, own.team) } else { none },
+  }
+}
+
+// The page says which station it showed, since the instructor may have given the student another.
+export mutation send_distance(
+  user: User,
+  edit db: State,
+  id: Text,
+  station: Station,
+  distance: Distance,
+) {
+  db.work_in_team(db.attending(user, id), team => team.send_first(user.id, station, distance))
+}
+
+export mutation ask_redo(user: User, edit db: State, id: Text, station: Station) {
+  db.work_in_team(db.attending(user, id), team => team.ask_redo(user.id, station))
+}
+
+export mutation send_redo(
+  user: User,
+  edit db: State,
+  id: Text,
+  station: Station,
+  distance: Distance,
+) {
+  db.work_in_team(db.attending(user, id), team => team.send_redo(user.id, station, distance))
+}
+
+// `seen` is the team's location as the student saw it, so they can't replace a teammate's unseen.
+export mutation name_location(
+  user: User,
+  edit db: State,
+  id: Text,
+  seen: Seen<Point?>,
+  point: Point,
+) {
+  attending = db.attending(user, id)
+  if not point.is_on_grid(attending.exercise.setup.grid_size) {
+    fail calls.invalid("That location is off the grid.")
+  }
+
+  db.work_in_team(attending, team => {
+    seen.check_unchanged(
+      team.answer?.point,
+      message: "A teammate has just named a location. Look at theirs before you replace it.",
+    )
+    team.name_location(user.id, point)
+  })
+}
