@@ -35,6 +35,9 @@ fieldset[name=code] { display: contents }
 .map .tick.north { text-anchor: end }
 .station-marker path { fill: var(--station); stroke: var(--card); stroke-width: 1.5; stroke-linejoin: round }
 .map .station-marker text { fill: var(--card); font-size: 13px; font-weight: 700 }
+.map .unused { opacity: 0.3 }
+.range { fill: var(--station); fill-opacity: 0.05; stroke: var(--station); stroke-width: 2 }
+.range.replaced { fill: none; stroke-width: 1.25; stroke-dasharray: 4 5; opacity: 0.7 }
 .epicenter path { fill: var(--primary-text); stroke: var(--card); stroke-width: 1.5 }
 
 /* A column of work, with the map kept in view beside it. */
@@ -82,3 +85,21 @@ form:has(> .beside-map) { max-width: none }
 .places .name { flex: 1; min-width: 0; overflow-wrap: anywhere }
 .owner-dialog { width: 28rem }
 .owner-dialog [role=listbox] { max-height: 16rem; overflow-y: auto }
+
+/* A student's worksheet */
+.briefing { max-width: 48rem; white-space: pre-line; overflow-wrap: anywhere }
+.seismogram { display: block; width: 100% }
+.seismogram .delay { fill: var(--station); opacity: 0.1 }
+.seismogram polyline { fill: none; stroke: var(--foreground); stroke-linejoin: round }
+.seismogram line { stroke: var(--muted-foreground) }
+.seismogram .arrival { stroke: var(--station); stroke-width: 1.5 }
+.seismogram text { fill: var(--muted-foreground); font-size: 12px; text-anchor: middle }
+.seismogram .wave { fill: var(--station); font-size: 14px; font-weight: 700 }
+.givens { display: grid; grid-template-columns: auto 1fr; align-items: baseline; gap: 0.35rem 1rem; margin: 0 }
+.givens dt { color: var(--muted-foreground) }
+.givens dd { margin: 0; font-variant-numeric: tabular-nums }
+.givens small { display: block }
+.figure { font-size: 1.6rem; font-weight: 700 }
+.distance-field { display: grid; grid-template-columns: minmax(0, 1fr) auto; align-items: end; gap: 0.5rem; margin: 0; padding: 0; border: 0 }
+.distance-field .field-error { grid-column: 1 / -1 }
+.station-card form { gap: 0.5rem }

@@ -172,11 +172,19 @@ pub fn Attending.may_see_circles(self, team: Team) -> Bool {
 }
 
 // Takes a step in the student's own team, if the exercise is running.
-pub fn State.work_in_team(edit self, attending: Attending, step: fn(edit Team) fails calls.CallError) {
+pub fn State.work_in_team(
+  edit self,
+  attending: Attending,
+  step: fn(edit Team) fails calls.CallError,
+) {
   attending.exercise.check_not_closed()
-  if attending.exercise.stage == :preparing { fail calls.invalid("This exercise hasn't started yet.") }
-  var own = @own_place(attending)
-    else fail calls.forbidden("You have no station in this exercise, so ask your instructor for one.")
+  if attending.exercise.stage == :preparing {
+    fail calls.invalid("This exercise hasn't started yet.")
+  }
+
+  var own = @own_place(attending) else fail calls.forbidden(
+    "You have no station in this exercise, so ask your instructor for one."
+  )
   step(edit own.team)
   @teams.put((attending.id, own.number), own.team)
 }

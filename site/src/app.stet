@@ -10,6 +10,7 @@ import ./plan_screens
 import ./reset_screens
 import ./sign_in { SignInForm }
 import ./teach_screen
+import ./worksheet_screen
 
 // The page's settings, which an ordinary app leaves as they are.
 const config = site.Config {}

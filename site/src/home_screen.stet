@@ -1,4 +1,5 @@
 // The first screen lists the exercises that someone has set or joined.
+import router
 import ../../src/account
 import ../../src/enrollment
 import ../../src/exercises
@@ -64,8 +65,9 @@ view JoinForm(code: Str, is_main: Bool) {
   <form
     class="card join-form"
     on.submit={
-      _ = await Server.enrollment.join(form)
+      id = await Server.enrollment.join(form)
       form.reset()
+      router.push("/exercises/{id}")
     }
   >
     <p>

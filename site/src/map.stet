@@ -1,7 +1,7 @@
 // The grid, and what's drawn on it. The grid is always 500 units across, whatever its size in
 // kilometers, so that markers and labels keep their size.
 import ../../share/grid { Coordinate, GridSize, Km, Point }
-import ../../share/setup { letter }
+import ../../share/setup { Setup, Station, letter }
 import ./words { plain, position }
 
 const side = 500.0
@@ -57,6 +57,30 @@ pub view StationMarker(size: GridSize, station: Int, point: Point) {
     <path d="M0 -18 L16 10 L-16 10 Z"/>
     <text y="6">{letter(station)}</text>
   </g>
+}
+
+// All of an exercise's stations. If a team has `used` only some, the rest are faint.
+pub view Stations(setup: Setup, used: List<Station>? = none) {
+  for station, point in setup.stations key station {
+    <g class.unused={used is some(stations) and not stations.has(station)}>
+      <StationMarker size={setup.grid_size} station={station} point={point}/>
+    </g>
+  }
+}
+
+// The inner <svg> cuts the circle off at the edge of the grid.
+pub view RangeCircle(setup: Setup, station: Station, radius: Km, is_replaced: Bool = false) {
+  live center = setup.stations[station]
+
+  <svg width={side} height={side}>
+    <circle
+      class="range station-{station}"
+      class.replaced={is_replaced}
+      cx={x_of(@center, setup.grid_size)}
+      cy={y_of(@center, setup.grid_size)}
+      r={scaled(radius, setup.grid_size)}
+    />
+  </svg>
 }
 
 pub view EpicenterMarker(size: GridSize, point: Point) {

@@ -1,10 +1,15 @@
 // How lengths, points and stages are written.
-import ../../share/grid { Km, Point }
+import ../../share/grid { Point }
 import ../../src/state { Stage }
 
-// Leaves the ".0" off a whole number.
-pub fn plain(length: Km) -> Text {
-  if length.units % 10 == 0 { "{length.units / 10}" } else { "{length}" }
+// Leaves off the zeros after the point, as in "8" or "3.5".
+pub fn plain<D: Decimal>(number: D) -> Text {
+  var text = number.text()
+  while text.has('.') and (text.ends_with("0") or text.ends_with(".")) {
+    text.truncate(text.size - 1)
+  }
+
+  text
 }
 
 pub fn position(point: Point) -> Text {

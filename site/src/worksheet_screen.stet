@@ -1,0 +1,68 @@
+// Where a student works on one exercise.
+import ../../src/worksheet { Assignment, Worksheet }
+import ./layout { Shell }
+import ./map { GridMap, RangeCircle, Stations }
+import ./members_card { MembersCard }
+import ./station_card { FirstDistanceForm, StationCard }
+import ./words { StageBadge, plain }
+
+view WorksheetScreen(id: Text) at "/exercises/{id}" in Shell {
+  live sheet = await Server.worksheet.show(id)
+
+  <title>{@sheet.setup.title}</title>
+  <header>
+    <hgroup>
+      <h1>{@sheet.setup.title}</h1>
+      <p><StageBadge stage={@sheet.stage}/>" Set by {@sheet.instructor}"</p>
+    </hgroup>
+  </header>
+  if not @sheet.setup.briefing.is_blank() { <p class="briefing">{@sheet.setup.briefing}</p> }
+  <Calculating id={id} sheet={@sheet}/>
+}
+
+// Everything up to the moment that the team's last distance comes in.
+view Calculating(id: Text, sheet: Worksheet) {
+  live setup = sheet.setup
+
+  <div class="beside-map">
+    <div class="stack">
+      if sheet.assignment is some(own) {
+        <OwnStation id={id} sheet={sheet} own={own} key={own.station}/>
+        <MembersCard own={own} has_started={sheet.stage != :preparing}/>
+      } else {
+        <p class="empty">
+          "You've joined. {sheet.instructor} will put you in a team, and this page will show it."
+        </p>
+      }
+    </div>
+    <figure class="map-pane">
+      <GridMap size={@setup.grid_size} aria-label="The stations">
+        if sheet.assignment is some(own) and own.first is some(radius) {
+          <RangeCircle setup={@setup} station={own.station} radius={radius}/>
+        }
+        <Stations setup={@setup} used={sheet.assignment?.members.map(it => it.station)}/>
+      </GridMap>
+      <figcaption>"Your teammates' circles appear once everyone has sent a distance."</figcaption>
+    </figure>
+  </div>
+}
+
+view OwnStation(id: Text, sheet: Worksheet, own: Assignment) {
+  if own.delay is some(delay) {
+    <StationCard setup={sheet.setup} station={own.station} delay={delay}>
+      if own.first is some(first) {
+        <p class="alert success" role="status">"You sent {plain(first)} km."</p>
+      } else {
+        <FirstDistanceForm
+          id={id}
+          station={own.station}
+          tolerance={sheet.setup.distance_tolerance}
+        />
+      }
+    </StationCard>
+  } else {
+    <p class="empty">
+      "You'll get your station's delay when {sheet.instructor} starts the exercise."
+    </p>
+  }
+}
