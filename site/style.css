@@ -38,6 +38,9 @@ fieldset[name=code] { display: contents }
 .map .unused { opacity: 0.3 }
 .range { fill: var(--station); fill-opacity: 0.05; stroke: var(--station); stroke-width: 2 }
 .range.replaced { fill: none; stroke-width: 1.25; stroke-dasharray: 4 5; opacity: 0.7 }
+.pin path { fill: var(--card); stroke: var(--foreground); stroke-width: 1.5 }
+.pin circle, .pin.named path { fill: var(--foreground) }
+.pin.named circle { fill: var(--card) }
 .epicenter path { fill: var(--primary-text); stroke: var(--card); stroke-width: 1.5 }
 
 /* A column of work, with the map kept in view beside it. */
@@ -103,3 +106,12 @@ form:has(> .beside-map) { max-width: none }
 .distance-field { display: grid; grid-template-columns: minmax(0, 1fr) auto; align-items: end; gap: 0.5rem; margin: 0; padding: 0; border: 0 }
 .distance-field .field-error { grid-column: 1 / -1 }
 .station-card form { gap: 0.5rem }
+
+/* Comparing circles */
+@media (width < 56rem) { .map-pane.leads { order: -1 } }
+.map.pickable { cursor: crosshair }
+.circles > li { min-height: 2.5rem }
+.fit { display: block; color: var(--muted-foreground) }
+.radius { font-weight: 600; font-variant-numeric: tabular-nums; white-space: nowrap }
+.radius del { color: var(--muted-foreground); font-weight: 400 }
+.redo-news { font-size: 0.875rem }

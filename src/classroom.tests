@@ -1,5 +1,6 @@
 // The class that most scenes begin with.
 import calls { Seen }
+import test_tabs { BrowserTab }
 import server/scenarios { TestClient }
 import ../share/grid { Km, Point }
 import ../share/setup { Plan, sample_plan }
@@ -70,6 +71,10 @@ pub fn Class.lineup(self) -> List<Text> {
 }
 
 // ## What students do
+
+pub fn Class.worksheet(self, name: Str) -> BrowserTab {
+  @student(name).open_tab("/exercises/{@id}")
+}
 
 pub fn Class.assignment(self, name: Str) -> Assignment {
   @student(name).send(Server.worksheet.show(@id)).assignment else panic("they have no station")

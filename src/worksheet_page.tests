@@ -50,7 +50,7 @@ test "a rule of two speeds is spelled out" {
     class.ines.send(Server.exercises.start(class.id))
 
     // In 50 km, the S wave takes 14.286 s and the P wave 8.333 s.
-    expect class.student("Ann").open_tab("/exercises/{class.id}").texts(css(".givens dd"))
+    expect class.worksheet("Ann").texts(css(".givens dd"))
       == ["5.95 s", "distance = delay × Vp × Vs ÷ (Vp − Vs) Vp = 6 km/s, Vs = 3.5 km/s"]
   })
 }
@@ -58,7 +58,7 @@ test "a rule of two speeds is spelled out" {
 test "a slip of the fingers isn't sent" {
   play(() => {
     class = running_class()
-    tab = class.student("Ann").open_tab("/exercises/{class.id}")
+    tab = class.worksheet("Ann")
     for typed in ["fifty", "-50", "50.04"] {
       tab.type("Distance to the earthquake", typed)
       tab.click("Send distance")
@@ -76,7 +76,7 @@ test "a slip of the fingers isn't sent" {
 test "a distance whose reply is lost is sent once, with no complaint" {
   play(() => {
     class = running_class()
-    tab = class.student("Ann").open_tab("/exercises/{class.id}")
+    tab = class.worksheet("Ann")
     tab.set_network(:lost_reply(1))
     send_by_form(tab, "50")
     test_tabs.wait(30s)
@@ -87,7 +87,7 @@ test "a distance whose reply is lost is sent once, with no complaint" {
 test "a distance worked out for one station isn't taken for another" {
   play(() => {
     class = running_class()
-    tab = class.student("Ann").open_tab("/exercises/{class.id}")
+    tab = class.worksheet("Ann")
     tab.type("Distance to the earthquake", "50")
     tab.click("Send distance")
     class.assign(1, 0, none)

@@ -90,6 +90,19 @@ pub view EpicenterMarker(size: GridSize, point: Point) {
   </g>
 }
 
+// A team's location, or a point that one member is trying out.
+pub view Pin(size: GridSize, point: Point, is_named: Bool) {
+  <g
+    class="pin"
+    class.named={is_named}
+    transform="translate({x_of(point, size)} {y_of(point, size)})"
+  >
+    <title>"Pin, {position(point)}"</title>
+    <path d="M0 0 C-3 -9 -9 -13 -9 -20 A9 9 0 1 1 9 -20 C9 -13 3 -9 0 0 Z"/>
+    <circle cy="-20" r="3.25"/>
+  </g>
+}
+
 // A station's letter in its color, as on the map.
 pub view StationChip(station: Int) {
   <span class="station-chip station-{station}">{letter(station)}</span>

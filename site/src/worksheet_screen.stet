@@ -1,5 +1,6 @@
 // Where a student works on one exercise.
 import ../../src/worksheet { Assignment, Worksheet }
+import ./comparing { Comparing }
 import ./layout { Shell }
 import ./map { GridMap, RangeCircle, Stations }
 import ./members_card { MembersCard }
@@ -17,7 +18,11 @@ view WorksheetScreen(id: Text) at "/exercises/{id}" in Shell {
     </hgroup>
   </header>
   if not @sheet.setup.briefing.is_blank() { <p class="briefing">{@sheet.setup.briefing}</p> }
-  <Calculating id={id} sheet={@sheet}/>
+  if @sheet.assignment is some(own) and own.board is some(board) {
+    <Comparing id={id} setup={@sheet.setup} own={own} board={board}/>
+  } else {
+    <Calculating id={id} sheet={@sheet}/>
+  }
 }
 
 // Everything up to the moment that the team's last distance comes in.

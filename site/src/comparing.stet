@@ -1,0 +1,105 @@
+// Once all of a team's distances are in, it compares its circles and names a location.
+import calls
+import extra/zoomable { Zoomable }
+import ../../share/grid { Coordinate, Point }
+import ../../share/setup { Setup }
+import ../../src/board { Board, Location }
+import ../../src/worksheet { Assignment }
+import ./board_map { BoardMap }
+import ./circles_card { CirclesCard }
+import ./layout { Field }
+import ./map { point_under }
+import ./station_card { DistanceField, StationCard }
+import ./words { plain, position }
+
+pub view Comparing(id: Text, setup: Setup, own: Assignment, board: Board) {
+  var east: Coordinate? = none
+  var north: Coordinate? = none
+  live pin = point_of(@east, @north)
+  live must_redo = board.redo is some(redo) and redo.station == own.station and not redo.is_sent
+
+  fn move_pin(to: Point) { (@east, @north) = (to.east, to.north) }
+
+  <div class="beside-map">
+    <div class="stack">
+      if @must_redo {
+        <RedoCard id={id} setup={setup} own={own} asked_by={board.redo?.asked_by else ""}/>
+      }
+      <CirclesCard
+        id={id}
+        setup={setup}
+        own={own}
+        board={board}
+        pin={if @pin is none { board.location?.point } else { @pin }}
+      />
+      <LocationCard id={id} location={board.location} east={edit @east} north={edit @north}/>
+      if not @must_redo and own.delay is some(delay) {
+        <StationCard setup={setup} station={own.station} delay={delay}>
+          <p class="muted">"You're marked on your first distance, {plain(own.first else 0)} km."</p>
+        </StationCard>
+      }
+    </div>
+    <figure class="map-pane leads">
+      <Zoomable label="Your team's circles">
+        <BoardMap
+          setup={setup}
+          board={board}
+          pin={@pin}
+          class="pickable"
+          aria-label="Your team's circles"
+          on.click={move_pin(point_under(event, setup.grid_size))}
+        />
+      </Zoomable>
+      <figcaption>
+        "Click where the circles cross to try a pin there. Only you see it until you name it."
+      </figcaption>
+    </figure>
+  </div>
+}
+
+fn point_of(east: Coordinate?, north: Coordinate?) -> Point? {
+  Point { east: try east, north: try north }
+}
+
+view RedoCard(id: Text, setup: Setup, own: Assignment, asked_by: Str) {
+  delay = own.delay else return
+  first = own.first else return
+
+  <p class="alert warning" role="status">"{asked_by} has asked you to redo your distance."</p>
+  <StationCard setup={setup} station={own.station} delay={delay}>
+    <form on.submit={await Server.worksheet.send_redo(id, own.station, form)}>
+      <DistanceField label="Your second distance" button="Send redo"/>
+      <small class="muted">
+        "It replaces your circle for the team. You're still marked on your first, {plain(first)} km."
+      </small>
+    </form>
+  </StationCard>
+}
+
+view LocationCard(id: Text, location: Location?, edit east: Coordinate?, edit north: Coordinate?) {
+  live decision = calls.deciding_on(location?.point)
+
+  <form
+    class="card location-card"
+    on.submit={
+      point = point_of(@east, @north) else return
+      await Server.worksheet.name_location(id, @decision.seen, point)
+      (@east, @north) = (none, none)
+    }
+  >
+    <h2>"Where was the earthquake?"</h2>
+    if location is some(named) {
+      <p class="alert success" role="status">"{named.named_by} named {position(named.point)}."</p>
+    }
+    <div class="pair">
+      <Field label="Km east" inputmode="decimal" autocomplete="off" value={edit @east} required/>
+      <Field label="Km north" inputmode="decimal" autocomplete="off" value={edit @north} required/>
+    </div>
+    <button class.primary={location is none}>
+      if location is none { "Name this location" } else { "Move it here" }
+    </button>
+    <small class="muted">
+      "This is the whole team's answer. Any of you can move it until the exercise closes."
+    </small>
+  </form>
+}

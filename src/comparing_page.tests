@@ -1,0 +1,125 @@
+// A team compares its circles through the page. On the map, a kilometer is 2.5 units.
+import test_tabs { BrowserTab, becomes_true, css, wait }
+import server/scenarios
+import ../share/grid { at }
+import ./classroom { Class, running_class }
+import ./main { play }
+
+with scenarios, test_tabs
+
+// Bo's distance should be 100 km.
+fn class_with_a_slip() -> Class {
+  class = running_class()
+  class.send_distances([("Ann", 50), ("Bo", 80), ("Cy", 65)])
+  class
+}
+
+// Each circle as its center and radius.
+fn drawn(tab: BrowserTab, selector: Str) -> Text {
+  ["cx", "cy", "r"].map(name => tab.attribute(css(selector), name) else "").join(" ")
+}
+
+test "the circles appear with the last distance, and a redo replaces one of them" {
+  play(() => {
+    class = running_class()
+    class.send_distances([("Ann", 50), ("Bo", 80)])
+    (ann, bo) = (class.worksheet("Ann"), class.worksheet("Bo"))
+    expect ann.count(css(".range")) == 1
+    class.send_distance("Cy", 65)
+    expect becomes_true(2s, () => ann.count(css(".range")) == 3)
+    expect [0, 1, 2].map(n => drawn(ann, ".range.station-{n}"))
+      == ["125 125 125", "400 75 200", "137.5 375 162.5"]
+    expect ann.texts(css(".radius")) == ["50 km", "80 km", "65 km"]
+
+    wait(1s)
+    ann.click("Ask Bo to redo")
+    ann.click("Use our redo")
+    expect ann.is_visible("Ann asked Bo to redo their distance, which hasn't come yet.")
+    expect not ann.is_visible("Ask Cy to redo") and not ann.is_visible("Send redo")
+    expect becomes_true(2s, () => bo.is_visible("Ann has asked you to redo your distance."))
+    wait(1s)
+    bo.type("Your second distance", "100")
+    bo.click("Send redo")
+    expect bo.is_visible("You're marked on your first distance, 80 km.")
+
+    expect becomes_true(2s, () => ann.texts(css(".radius")) == ["50 km", "80 100 km", "65 km"])
+    expect drawn(ann, ".range.replaced") == "400 75 200"
+    expect drawn(ann, ".range.station-1:not(.replaced)") == "400 75 250"
+  })
+}
+
+test "when three members reach for the redo, one gets it and the others are told" {
+  play(() => {
+    class = class_with_a_slip()
+    (ann, bo, cy) = (class.worksheet("Ann"), class.worksheet("Bo"), class.worksheet("Cy"))
+    ann.click("Ask Bo to redo")
+    bo.click("Ask Cy to redo")
+    cy.click("Ask Ann to redo")
+
+    // Cy confirms first, but Ann's request overtakes that. Bo is still reading the question.
+    cy.set_network(:late_request(5s))
+    cy.click("Use our redo")
+    ann.click("Use our redo")
+    wait(10s)
+    expect cy.has_text(css("body"), "Your team has already used its one redo, on station B.")
+    expect not bo.is_visible("Use our redo") and bo.is_visible("Redo used")
+    expect class.assignment("Cy").board?.redo?.station == 1
+  })
+}
+
+test "a pin shows how far each circle is from it, and becomes the team's location" {
+  play(() => {
+    class = class_with_a_slip()
+    (ann, cy) = (class.worksheet("Ann"), class.worksheet("Cy"))
+    ann.type("Km east", "50")
+    ann.type("Km north", "110")
+    expect ann.texts(css(".fit"))
+      == ["10 km past the pin", "45.3 km short of the pin", "4.8 km past the pin"]
+    ann.type("Km east", "80")
+    expect ann.texts(css(".fit"))
+      == ["Right on the pin", "20 km short of the pin", "Right on the pin"]
+    expect cy.count(css(".pin")) == 0
+
+    ann.click("Name this location")
+    expect becomes_true(2s, () => cy.is_visible("Ann named 80 km east, 110 km north."))
+    expect cy.attribute(css(".pin.named"), "transform") == "translate(200 225)"
+  })
+}
+
+test "a click on the map puts the pin there, even when it's zoomed in" {
+  play(() => {
+    tab = class_with_a_slip().worksheet("Ann")
+    tab.point_at(css(".map"), 200.0, 225.0)
+    tab.pointer_down()
+    tab.pointer_up()
+    expect (tab.value("Km east"), tab.value("Km north")) == ("80.0", "110.0")
+
+    tab.click("Zoom in")
+    tab.point_at(css(".map"), 300.0, 275.0)
+    tab.pointer_down()
+    tab.pointer_up()
+    expect (tab.value("Km east"), tab.value("Km north")) == ("120.0", "90.0")
+
+    // Dragging only moves the map.
+    tab.pointer_down()
+    tab.point_at(css(".map"), 250.0, 250.0)
+    tab.pointer_up()
+    expect (tab.value("Km east"), tab.value("Km north")) == ("120.0", "90.0")
+  })
+}
+
+test "a member is stopped once if a teammate names a location as they type" {
+  play(() => {
+    class = class_with_a_slip()
+    class.name_location("Bo", at(70, 100))
+    tab = class.worksheet("Ann")
+    tab.type("Km east", "80")
+    tab.type("Km north", "110")
+    class.name_location("Cy", at(81, 111))
+    wait(2s)
+    tab.click("Move it here")
+    expect tab.is_visible("Cy named 81 km east, 111 km north.")
+    tab.click("Move it here")
+    expect tab.is_visible("Ann named 80 km east, 110 km north.")
+  })
+}
