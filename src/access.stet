@@ -167,6 +167,13 @@ pub fn State.own_delay(self, attending: Attending) -> Seconds? {
   attending.exercise.setup.delay_at(own.station, @epicenter(attending.id))
 }
 
+pub fn State.revealed_plan(self, attending: Attending) -> Plan? {
+  claim (result is not none) == (attending.exercise.stage == :closed)
+
+  if attending.exercise.stage != :closed { return none }
+  Plan { setup: attending.exercise.setup, epicenter: @epicenter(attending.id) }
+}
+
 pub fn Attending.may_see_circles(self, team: Team) -> Bool {
   team.has_member(@student_id) and (team.is_all_in() or @exercise.stage == :closed)
 }
@@ -177,11 +184,7 @@ pub fn State.work_in_team(
   attending: Attending,
   step: fn(edit Team) fails calls.CallError,
 ) {
-  attending.exercise.check_not_closed()
-  if attending.exercise.stage == :preparing {
-    fail calls.invalid("This exercise hasn't started yet.")
-  }
-
+  attending.exercise.check_running()
   var own = @own_place(attending) else fail calls.forbidden(
     "You have no station in this exercise, so ask your instructor for one."
   )

@@ -11,7 +11,7 @@ import ./people { invited }
 import ./roster { Place, Roster }
 import ./seating
 import ./team { Distance }
-import ./worksheet { Assignment }
+import ./worksheet { Assignment, Outcome }
 
 // Ines is the instructor of the exercise `id`.
 pub data Class { id: Text, ines: TestClient, students: Map<Text, TestClient> = Map() }
@@ -70,6 +70,8 @@ pub fn Class.lineup(self) -> List<Text> {
   @roster().teams.map(team => team.places.map(place => place.owner?.name else "-").join(" "))
 }
 
+pub fn Class.close(self) { @ines.send(Server.exercises.close(@id)) }
+
 // ## What students do
 
 pub fn Class.worksheet(self, name: Str) -> BrowserTab {
@@ -78,6 +80,10 @@ pub fn Class.worksheet(self, name: Str) -> BrowserTab {
 
 pub fn Class.assignment(self, name: Str) -> Assignment {
   @student(name).send(Server.worksheet.show(@id)).assignment else panic("they have no station")
+}
+
+pub fn Class.outcome(self, name: Str) -> Outcome? {
+  @student(name).send(Server.worksheet.show(@id)).outcome
 }
 
 pub fn Class.send_distance(self, name: Str, distance: Distance) {

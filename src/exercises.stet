@@ -59,6 +59,13 @@ export mutation start(staff: Staff, edit db: State, id: Text) {
   db.set_stage(teaching, :running)
 }
 
+// Ends the work, and shows the students the epicenter and their marks.
+export mutation close(staff: Staff, edit db: State, id: Text) {
+  teaching = db.teaching(staff, id)
+  teaching.exercise.check_running()
+  db.set_stage(teaching, :closed)
+}
+
 export mutation delete(staff: Staff, edit db: State, id: Text) {
   teaching = db.teaching(staff, id)
   teaching.exercise.check_not_started("it can't be deleted")

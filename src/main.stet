@@ -16,9 +16,13 @@ import ./people
 import ./routes
 import ./state { database }
 
-// An epicenter only leaves its table by way of these: its instructor's plan, and a student's own
-// delay.
-claim never uses private_rows.read_as except [state.State.plan, state.State.own_delay]
+// An epicenter only leaves its table in its instructor's plan, as a student's own delay, or once
+// its exercise has closed.
+claim never uses private_rows.read_as except [
+  state.State.plan,
+  state.State.own_delay,
+  state.State.revealed_plan,
+]
 
 fn main() {
   system.private_file_modes()  // so that this machine's other users can't read what it saves

@@ -5,6 +5,7 @@ import ./account
 import ./account_mail
 import ./enrollment
 import ./exercises
+import ./marks
 import ./people
 import ./reset
 import ./roster
@@ -24,6 +25,7 @@ pub fn add(edit router: backend.Router) {
   account.add_routes(edit router)
   enrollment.add_routes(edit router)
   exercises.add_routes(edit router)
+  marks.add_routes(edit router)
   people.add_routes(edit router)
   reset.add_routes(edit router)
   roster.add_routes(edit router)

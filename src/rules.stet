@@ -51,6 +51,10 @@ pub State is saved_state.Stored {
 
     tx.guard_rule("students join by themselves, and only the instructor removes one", joins_fairly)
 
+    class_is_fixed =
+      enrollments.all_changes(before.enrollments, (ids, _, _) => before.stage_of(ids.0) != :closed)
+    tx.guard_rule("nobody joins or leaves an exercise that has closed", class_is_fixed)
+
     by_owners = all_team_changes(before, after, (_, was, now) => {
       team_rules.distances_are_from(tx.user_id, was, now)
     })

@@ -35,6 +35,11 @@ pub fn Exercise.check_not_closed(self) {
   if @stage == :closed { fail calls.invalid("This exercise has closed.") }
 }
 
+pub fn Exercise.check_running(self) {
+  if @stage == :preparing { fail calls.invalid("This exercise hasn't started yet.") }
+  @check_not_closed()
+}
+
 pub data ExerciseIndexes { instructor: store.Index<Text>, code: store.Index<Text> }
 
 pub ExerciseIndexes is store.Indexes<Text, Exercise> {

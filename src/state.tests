@@ -80,6 +80,13 @@ test "students join by themselves, and only the instructor removes one" {
   expect refusal(before, each("ann", "ivan"), db => db.enrollments.remove(("quake", "di"))) == rule
 }
 
+test "nobody joins or leaves an exercise that has closed" {
+  (before, rule) = (sample_state(:closed), "nobody joins or leaves an exercise that has closed")
+  expect refusal(sample_state(:running), "ed", db => enroll(edit db, "ed")) is none
+  expect refusal(before, "ed", db => enroll(edit db, "ed")) == rule
+  expect refusal(before, "ines", db => db.enrollments.remove(("quake", "di"))) == rule
+}
+
 // ## Teams
 
 // Like `refusal`, for an edit to the exercise's one team.

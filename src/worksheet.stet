@@ -6,6 +6,7 @@ import ../share/setup { Setup, Station }
 import ../share/waves { Seconds }
 import ./account
 import ./board { Board }
+import ./marking { CalculationMark, LocationMark }
 import ./state { Attending, Stage, State }
 import ./team { Distance }
 
@@ -20,8 +21,16 @@ pub data Assignment {
   board: Board?,  // none until the student may see their teammates' circles
 }
 
-// `assignment` is none while the student waits for a station.
-pub data Worksheet { setup: Setup, instructor: Text, stage: Stage, assignment: Assignment? }
+// A student who had no station has no marks.
+pub data Outcome { epicenter: Point, calculation: CalculationMark?, location: LocationMark? }
+
+pub data Worksheet {
+  setup: Setup,
+  instructor: Text,
+  stage: Stage,
+  assignment: Assignment?,  // none while the student waits for a station
+  outcome: Outcome?,        // none until the exercise closes
+}
 
 export query show(user: User, db: State, id: Text) -> Worksheet {
   attending = db.attending(user, id)
@@ -31,6 +40,7 @@ export query show(user: User, db: State, id: Text) -> Worksheet {
     instructor: account.name_of(db, exercise.instructor_id),
     stage: exercise.stage,
     assignment: assignment(db, attending),
+    outcome: outcome(db, attending),
   }
 }
 
@@ -49,6 +59,16 @@ fn assignment(db: State, attending: Attending) -> Assignment? {
     delay: db.own_delay(attending),
     first: own.team.seats.get(own.station)?.first,
     board: if attending.may_see_circles(own.team) { board.of(db, own.team) } else { none },
+  }
+}
+
+fn outcome(db: State, attending: Attending) -> Outcome? {
+  plan = try db.revealed_plan(attending)
+  own = db.own_place(attending)
+  Outcome {
+    epicenter: plan.epicenter,
+    calculation: own.map(it => marking.calculation(plan, it.team, it.station)),
+    location: own.map(it => marking.location(plan, it.team)),
   }
 }
 

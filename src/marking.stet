@@ -1,0 +1,68 @@
+// The two marks. They're worked out from the saved work whenever they're shown, and never stored.
+import ../share/grid { Km, Point }
+import ../share/setup { Plan, Station, Tolerance }
+import ../share/waves { Seconds }
+import ./team { Team }
+
+pub type Mark = full | half | zero | missing
+
+// `correct` is what the rule gives for the delay that the student was shown, so they don't pay for
+// how that was rounded. `error` is negative if their distance is too short.
+pub data CalculationMark { delay: Seconds, correct: Km, first: Km?, error: Km?, mark: Mark }
+
+pub data LocationMark { point: Point?, error: Km?, mark: Mark }
+
+fn mark_for(error: Km?, tolerance: Tolerance) -> Mark {
+  claim (result == :missing) == (error is none)
+  claim (result == :full) == (error is some(km) and -tolerance <= km <= tolerance)
+  claim (result == :zero) == (error is some(km) and (km > tolerance * 2 or km < -tolerance * 2))
+
+  size = error?.abs() else return :missing
+  if size <= tolerance { :full } else if size <= tolerance * 2 { :half } else { :zero }
+}
+
+pub fn calculation(plan: Plan, team: Team, station: Station) -> CalculationMark {
+  claim result.correct == plan.setup.rule.distance(plan.setup.delay_at(station, plan.epicenter))
+  claim (result.mark == :full)
+    == (team.seats.get(station)?.first is some(sent)
+      and (sent - result.correct).abs() <= plan.setup.distance_tolerance)
+
+  delay = plan.setup.delay_at(station, plan.epicenter)
+  correct = plan.setup.rule.distance(delay)
+  first = team.seats.get(station)?.first
+  error = first.map(distance => distance - correct)
+  CalculationMark {
+    delay,
+    correct,
+    first,
+    error,
+    mark: mark_for(error, plan.setup.distance_tolerance),
+  }
+}
+
+pub fn location(plan: Plan, team: Team) -> LocationMark {
+  claim (result.mark == :full)
+    == (team.answer is some(answer)
+      and answer.point.distance_to(plan.epicenter) <= plan.setup.location_tolerance)
+
+  point = team.answer?.point
+  error = point.map(named => named.distance_to(plan.epicenter))
+  LocationMark { point, error, mark: mark_for(error, plan.setup.location_tolerance) }
+}
+
+// Nobody's own mark is raised or lowered by a redo, a teammate's distance or the team's location.
+pub proof fn own_mark_rests_on_first_distance(
+  plan: Plan,
+  team: Team,
+  other: Team,
+  station: Station,
+) {
+  require team.seats.get(station)?.first == other.seats.get(station)?.first
+  claim calculation(plan, team, station) == calculation(plan, other, station)
+}
+
+// A team that finds the earthquake loses nothing for its members' slips.
+pub proof fn team_mark_rests_on_location(plan: Plan, team: Team, other: Team) {
+  require team.answer?.point == other.answer?.point
+  claim location(plan, team) == location(plan, other)
+}
