@@ -58,6 +58,6 @@ pub fn student(db: State, teaching: Teaching, id: Str) -> Student {
 
 fn progress(team: Team) -> Progress {
   if not team.is_all_in() { return :calculating }
-  if team.redo is some(redo) and redo.distance is none { return :redoing }
-  if team.answer is none { :comparing } else { :located }
+  if team.answer is not none { return :located }
+  if team.redo is some(redo) and redo.distance is none { :redoing } else { :comparing }
 }

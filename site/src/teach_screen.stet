@@ -17,6 +17,7 @@ view TeachScreen(id: Text) at "/teach/{id}" in Shell {
       <p><StageBadge stage={@roster.stage}/></p>
     </hgroup>
     if @roster.stage == :preparing { <PreparingButtons id={id} roster={@roster}/> }
+    if @roster.stage == :running { <CloseButton id={id} roster={@roster}/> }
   </header>
   <TeamsPanel id={id} roster={@roster}/>
 }
@@ -58,4 +59,23 @@ view PreparingButtons(id: Text, roster: Roster) {
   <button class="primary" disabled={roster.teams.is_empty()} on.click={start()}>
     "Start exercise"
   </button>
+}
+
+view CloseButton(id: Text, roster: Roster) {
+  action close() {
+    skip if running
+
+    unfinished = match roster.teams.count(team => team.progress != :located) {
+      0 => ""
+      1 => "1 team hasn't named a location. "
+      count => "{count} teams haven't named a location. "
+    }
+
+    detail = "{unfinished}Students will see the epicenter and their marks, so it can't be reopened."
+    if await dialog.confirm("Close {roster.title}?", detail: detail, accept: "Close it") {
+      await Server.exercises.close(id)
+    }
+  }
+
+  <button class="primary" on.click={close()}>"Close exercise"</button>
 }

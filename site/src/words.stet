@@ -1,5 +1,6 @@
-// How lengths, points and stages are written.
-import ../../share/grid { Point }
+// How lengths, points, stages and marks are written.
+import ../../share/grid { Km, Point }
+import ../../src/marking { Mark }
 import ../../src/state { Stage }
 
 // Leaves off the zeros after the point, as in "8" or "3.5".
@@ -14,6 +15,34 @@ pub fn plain<D: Decimal>(number: D) -> Text {
 
 pub fn position(point: Point) -> Text {
   "{plain(point.east)} km east, {plain(point.north)} km north"
+}
+
+pub fn miss(error: Km) -> Text {
+  if error > 0 { return "{plain(error)} km too long" }
+  if error < 0 { "{plain(-error)} km too short" } else { "exactly right" }
+}
+
+pub fn scale(tolerance: Km) -> Text {
+  "Full marks within {plain(tolerance)} km, and half within {plain(tolerance * 2)} km."
+}
+
+pub table mark_label(mark: Mark) -> Str {
+  :full    => "Full marks"
+  :half    => "Half marks"
+  :zero    => "No marks"
+  :missing => "Not sent"
+}
+
+pub view MarkBadge(mark: Mark, ...span) {
+  <span
+    class="badge mark"
+    class.success={mark == :full}
+    class.warning={mark == :half}
+    class.danger={mark == :zero}
+    ...
+  >
+    {mark_label(mark)}
+  </span>
 }
 
 pub view StageBadge(stage: Stage) {

@@ -4,6 +4,7 @@ import ./comparing { Comparing }
 import ./layout { Shell }
 import ./map { GridMap, RangeCircle, Stations }
 import ./members_card { MembersCard }
+import ./results { Results }
 import ./station_card { FirstDistanceForm, StationCard }
 import ./words { StageBadge, plain }
 
@@ -18,7 +19,9 @@ view WorksheetScreen(id: Text) at "/exercises/{id}" in Shell {
     </hgroup>
   </header>
   if not @sheet.setup.briefing.is_blank() { <p class="briefing">{@sheet.setup.briefing}</p> }
-  if @sheet.assignment is some(own) and own.board is some(board) {
+  if @sheet.outcome is some(outcome) {
+    <Results setup={@sheet.setup} own={@sheet.assignment} outcome={outcome}/>
+  } else if @sheet.assignment is some(own) and own.board is some(board) {
     <Comparing id={id} setup={@sheet.setup} own={own} board={board}/>
   } else {
     <Calculating id={id} sheet={@sheet}/>

@@ -1,0 +1,59 @@
+// Students see their marks through the page. On the map, a kilometer is 2.5 units.
+import test_tabs { becomes_true, css }
+import server/scenarios
+import ../share/grid { at }
+import ./classroom { running_class }
+import ./main { play }
+import ./worksheet
+
+with scenarios, test_tabs
+
+test "closing shows a student the epicenter and two separate marks" {
+  play(() => {
+    class = running_class()
+    class.send_distances([("Ann", 50), ("Bo", 80), ("Cy", 68)])
+    class.student("Ann").send(Server.worksheet.ask_redo(class.id, 1))
+    class.student("Bo").send(Server.worksheet.send_redo(class.id, 1, 100))
+    class.name_location("Cy", at(83, 114))
+    bo = class.worksheet("Bo")
+    expect bo.count(css(".epicenter")) == 0 and not bo.received_text().contains(`"epicenter":`)
+
+    ines = class.ines.open_tab("/teach/{class.id}")
+    ines.click("Close exercise")
+    ines.click("Close it")
+    expect becomes_true(2s, () => bo.is_visible("Closed"))
+    expect bo.received_text().contains(`"epicenter":`)
+    expect bo.attribute(css(".epicenter"), "transform") == "translate(200 225)"
+    expect bo.is_visible("The star is the true epicenter, at 80 km east, 110 km north.")
+    expect bo.texts(css(".own-mark dd")) == ["12.50 s", "100 km", "80 km, 20 km too short"]
+    expect bo.texts(css(".team-mark dd")) == ["83 km east, 114 km north", "5 km"]
+    expect bo.texts(css(".mark")) == ["No marks", "Full marks"]
+    expect bo.has_text(css(".own-mark"), "Full marks within 2 km, and half within 4 km. Your redo")
+    expect bo.has_text(css(".team-mark"), "Full marks within 5 km, and half within 10 km.")
+    expect bo.count(css("main form")) == 0
+
+    cy = class.worksheet("Cy")
+    expect cy.texts(css(".own-mark dd")) == ["8.13 s", "65 km", "68 km, 3 km too long"]
+    expect cy.texts(css(".mark")) == ["Half marks", "Full marks"]
+    expect not cy.has_text(css(".own-mark"), "Your redo")
+  })
+}
+
+test "an exercise can close on a team that hasn't finished" {
+  play(() => {
+    var class = running_class()
+    _ = class.admit("Di")
+    class.send_distance("Ann", 50)
+    ines = class.ines.open_tab("/teach/{class.id}")
+    ines.click("Close exercise")
+    expect ines.has_text(css("dialog"), "1 team hasn't named a location.")
+    ines.click("Close it")
+
+    expect class.worksheet("Ann").texts(css(".mark")) == ["Full marks", "Not sent"]
+    bo = class.worksheet("Bo")
+    expect bo.texts(css(".mark")) == ["Not sent", "Not sent"] and bo.count(css(".range")) == 1
+    di = class.worksheet("Di")
+    expect di.count(css(".mark")) == 0 and di.count(css(".range")) == 0
+    expect di.count(css(".epicenter")) == 1
+  })
+}
