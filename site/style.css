@@ -115,3 +115,8 @@ form:has(> .beside-map) { max-width: none }
 .radius { font-weight: 600; font-variant-numeric: tabular-nums; white-space: nowrap }
 .radius del { color: var(--muted-foreground); font-weight: 400 }
 .redo-news { font-size: 0.875rem }
+
+/* Marks */
+.email { display: block; color: var(--muted-foreground); font-weight: 400 }
+.team-map { --gap: 0.5rem; align-content: start }
+.team-map .map text:is(.tick, .axis) { font-size: 16px }

@@ -1,13 +1,23 @@
 // Where an instructor runs one exercise.
 import router
 import widgets/dialog
+import widgets/tabs
 import ../../src/exercises
+import ../../src/marks
 import ../../src/roster { Roster }
 import ./layout { Shell }
+import ./maps_panel { MapsPanel }
+import ./marks_panel { MarksPanel }
 import ./teams_panel { TeamsPanel }
 import ./words { StageBadge }
 
-view TeachScreen(id: Text) at "/teach/{id}" in Shell {
+table Tab | label: Str {
+  teams   | "Teams"
+  marks   | "Marks"
+  maps    | "Maps"
+}
+
+view TeachScreen(id: Text, edit tab: Tab = :teams) at "/teach/{id}" in Shell {
   live roster = await Server.roster.show(id)
 
   <title>{@roster.title}</title>
@@ -19,7 +29,37 @@ view TeachScreen(id: Text) at "/teach/{id}" in Shell {
     if @roster.stage == :preparing { <PreparingButtons id={id} roster={@roster}/> }
     if @roster.stage == :running { <CloseButton id={id} roster={@roster}/> }
   </header>
-  <TeamsPanel id={id} roster={@roster}/>
+  <tabs.Tabs
+    id="parts"
+    aria-label="Parts of the exercise"
+    items={Tab.all}
+    selected={@tab}
+    on.select={@tab = value}
+  >
+    view label(item) { {item.label} }
+  </tabs.Tabs>
+  <tabs.Panel id="parts" class="stack teach-panel">
+    if @tab == :teams {
+      <TeamsPanel id={id} roster={@roster}/>
+    } else {
+      <Answers id={id} tab={@tab} is_closed={@roster.stage == :closed}/>
+    }
+  </tabs.Panel>
+}
+
+// The epicenter is only fetched for these two tabs, so the first is safe to show to the class.
+view Answers(id: Text, tab: Tab, is_closed: Bool) {
+  live markbook = Server.marks.show(id)
+
+  if not is_closed {
+    <p class="alert warning">
+      "Students can't see this until you close the exercise, so keep it off the projector."
+    </p>
+  }
+
+  book = @markbook else return
+
+  if tab == :marks { <MarksPanel book={book}/> } else { <MapsPanel book={book}/> }
 }
 
 view PreparingButtons(id: Text, roster: Roster) {

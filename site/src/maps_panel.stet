@@ -1,0 +1,35 @@
+// Each team's circles beside the true epicenter, for the instructor to go through with the class.
+import ../../share/setup { Plan }
+import ../../src/marks { MarkedTeam, Markbook }
+import ./board_map { BoardMap }
+import ./words { MarkBadge, plain, position }
+
+pub view MapsPanel(book: Markbook) {
+  <p>"The epicenter is at {position(book.plan.epicenter)}."</p>
+  if book.teams.is_empty() { <p class="empty">"Each team's map will be here."</p> }
+  <ul class="card-grid">
+    for team in book.teams { <TeamMap plan={book.plan} team={team}/> }
+  </ul>
+}
+
+view TeamMap(plan: Plan, team: MarkedTeam) {
+  <li class="card stack team-map">
+    <div class="row">
+      <h3>"Team {team.number}"</h3><MarkBadge mark={team.location.mark} class="end"/>
+    </div>
+    <BoardMap
+      setup={plan.setup}
+      board={team.board}
+      epicenter={plan.epicenter}
+      aria-label="Team {team.number}'s circles"
+    />
+    <p>
+      if team.location.point is some(point) and team.location.error is some(error) {
+        "Named {position(point)}, {plain(error)} km off."
+      } else {
+        "No location named."
+      }
+    </p>
+    <small class="muted">{team.members.map(member => member.student.name).join(", ")}</small>
+  </li>
+}

@@ -1,0 +1,84 @@
+// An instructor reads the marks through the page. On the map, a kilometer is 2.5 units.
+import test_tabs { css }
+import server/scenarios
+import ../share/grid { at }
+import ./classroom { Class, running_class }
+import ./main { play }
+import ./worksheet
+
+with scenarios, test_tabs
+
+// Team 1 has finished after a redo, team 2 is waiting for Flo, and Gus came too late.
+fn busy_class() -> Class {
+  var class = running_class(["Ann", "Bo", "Cy", "Di", "Ed", "Flo"])
+  _ = class.admit("=Gus")
+  class.send_distances([("Ann", 50), ("Bo", 80), ("Cy", 68), ("Di", 49.5), ("Ed", 101)])
+  class.student("Ann").send(Server.worksheet.ask_redo(class.id, 1))
+  class.student("Bo").send(Server.worksheet.send_redo(class.id, 1, 100))
+  class.name_location("Cy", at(86, 118))
+  class
+}
+
+test "the table and the spreadsheet have each student's two marks" {
+  play(() => {
+    class = busy_class()
+    tab = class.ines.open_tab("/teach/{class.id}")
+    expect tab.texts(css(".team-card .badge")) == ["Location named", "2 of 3 in"]
+    expect not tab.received_text().contains(`"epicenter":`)  // This tab can be projected.
+
+    tab.click("Marks")
+    expect tab.texts(css(".stats dd")) == [
+      "3 of 6",
+      "1 half, 1 wrong, 1 not sent",
+      "0 of 2",
+      "1 half, 0 wrong, 1 not sent",
+      "1 of 2",
+    ]
+    expect tab.texts(css("tbody tr")) == [
+      "Ann ann@example.com 1 A 50.0 50.0 0.0 Full marks 10.0 Half marks",
+      "Bo bo@example.com 1 B 100.0 80.0 -20.0 No marks 100.0 10.0 Half marks",
+      "Cy cy@example.com 1 C 65.0 68.0 3.0 Half marks 10.0 Half marks",
+      "Di di@example.com 2 A 50.0 49.5 -0.5 Full marks Not sent",
+      "Ed ed@example.com 2 B 100.0 101.0 1.0 Full marks Not sent",
+      "Flo flo@example.com 2 C 65.0 Not sent Not sent",
+      "=Gus =gus@example.com No station",
+    ]
+
+    tab.click("Download CSV")
+    expect tab.downloads()[0].name == "Basin quake marks.csv"
+    expect tab.downloads()[0].text().replace(`"`, "").lines()[1..] == [
+      `Ann,ann@example.com,1,A,6.25,50.0,50.0,0.0,1,,10.0,0.5`,
+      `Bo,bo@example.com,1,B,12.50,100.0,80.0,-20.0,0,100.0,10.0,0.5`,
+      `Cy,cy@example.com,1,C,8.13,65.0,68.0,3.0,0.5,,10.0,0.5`,
+      `Di,di@example.com,2,A,6.25,50.0,49.5,-0.5,1,,,`,
+      `Ed,ed@example.com,2,B,12.50,100.0,101.0,1.0,1,,,`,
+      `Flo,flo@example.com,2,C,8.13,65.0,,,,,,`,
+      `'=Gus,'=gus@example.com,,,,,,,,,,`,
+    ]
+  })
+}
+
+test "each team's map has its own circles and pin" {
+  play(() => {
+    class = busy_class()
+    tab = class.ines.open_tab("/teach/{class.id}?tab=maps")
+    expect tab.texts(css(".team-map > p"))
+      == ["Named 86 km east, 118 km north, 10 km off.", "No location named."]
+    expect tab.count(css(".team-map:first-child .range")) == 4
+    expect tab.attribute(css(".team-map:last-child .range.station-1"), "r") == "252.5"
+    expect tab.attribute(css(".pin"), "transform") == "translate(215 205)"
+    expect tab.attribute(css(".team-map:last-child .epicenter"), "transform")
+      == "translate(200 225)"
+  })
+}
+
+test "an exercise that nobody has joined has empty marks and maps" {
+  play(() => {
+    class = classroom.waiting_class([])
+    tab = class.ines.open_tab("/teach/{class.id}?tab=marks")
+    expect tab.is_visible("Nobody has joined yet.")
+    tab.click("Maps")
+    expect tab.is_visible("Each team's map will be here.")
+    expect tab.has_text(css(".alert"), "keep it off the projector")
+  })
+}
