@@ -10,6 +10,7 @@
 .sign-in-again > .row { order: -1 }
 .sign-in-again::backdrop { background: var(--background) }
 fieldset[name=code] { display: contents }
+hgroup > .row { margin-top: 0.5rem }
 .short-form { max-width: 28rem }
 
 /* Each station has one color, on the map and off it. */
@@ -32,15 +33,16 @@ fieldset[name=code] { display: contents }
 .map .rule { stroke: var(--muted-foreground); opacity: 0.1 }
 .map .rule.major { opacity: 0.25 }
 .map text { fill: var(--muted-foreground); font-size: 12px; text-anchor: middle }
+@media (width < 36rem) { .map text { font-size: 17px } }
 .map .tick.north { text-anchor: end }
 .station-marker path { fill: var(--station); stroke: var(--card); stroke-width: 1.5; stroke-linejoin: round }
 .map .station-marker text { fill: var(--card); font-size: 13px; font-weight: 700 }
 .map .unused { opacity: 0.3 }
 .range { fill: var(--station); fill-opacity: 0.05; stroke: var(--station); stroke-width: 2 }
 .range.replaced { fill: none; stroke-width: 1.25; stroke-dasharray: 4 5; opacity: 0.7 }
-.pin path { fill: var(--card); stroke: var(--foreground); stroke-width: 1.5 }
-.pin circle, .pin.named path { fill: var(--foreground) }
-.pin.named circle { fill: var(--card) }
+.pin path { fill: none; stroke: var(--muted-foreground); stroke-width: 1.75 }
+.pin.named path { stroke: var(--foreground); stroke-width: 2.5 }
+.map .pin .halo { stroke: var(--card); stroke-width: 5 }
 .epicenter path { fill: var(--primary-text); stroke: var(--card); stroke-width: 1.5 }
 
 /* A column of work, with the map kept in view beside it. */
@@ -53,7 +55,7 @@ fieldset[name=code] { display: contents }
 }
 
 /* Setting an exercise */
-.card h2 { font-size: 1.05rem }
+.card :is(h2, h3) { font-size: 1.05rem }
 .pair { display: grid; grid-template-columns: 1fr 1fr; gap: 0.75rem }
 .grid-choice { align-items: end }
 .positions { display: grid; grid-template-columns: auto 1fr 1fr; gap: 0.4rem 0.75rem; align-items: center }
@@ -68,9 +70,11 @@ form:has(> .beside-map) { max-width: none }
 }
 .card-grid:empty { display: none }
 .exercise-card { display: grid; gap: 0.4rem; height: 100%; color: inherit; text-decoration: none; overflow-wrap: anywhere }
+.exercise-card > * { margin: 0 }
 .exercise-card:hover { border-color: var(--primary) }
 .join-form { display: flex; flex-flow: row wrap; align-items: end; gap: 0.75rem; max-width: none }
-.join-form > p { flex: 1 1 18rem; align-self: center; color: var(--muted-foreground) }
+.join-form > button { align-self: end }
+.join-form > p { flex: 1 1 18rem; max-width: none; margin: 0; align-self: center; color: var(--muted-foreground) }
 .join-form input { width: 11rem; font-family: ui-monospace, monospace; letter-spacing: 0.08em; text-transform: uppercase }
 
 /* Running an exercise */
@@ -90,7 +94,7 @@ form:has(> .beside-map) { max-width: none }
 .owner-dialog [role=listbox] { max-height: 16rem; overflow-y: auto }
 
 /* A student's worksheet */
-.briefing { max-width: 48rem; white-space: pre-line; overflow-wrap: anywhere }
+.briefing { max-width: 48rem; margin-bottom: 1.5rem; white-space: pre-line; overflow-wrap: anywhere }
 .seismogram { display: block; width: 100% }
 .seismogram .delay { fill: var(--station); opacity: 0.1 }
 .seismogram polyline { fill: none; stroke: var(--foreground); stroke-linejoin: round }
@@ -104,11 +108,14 @@ form:has(> .beside-map) { max-width: none }
 .givens small { display: block }
 .figure { font-size: 1.6rem; font-weight: 700 }
 .distance-field { display: grid; grid-template-columns: minmax(0, 1fr) auto; align-items: end; gap: 0.5rem; margin: 0; padding: 0; border: 0 }
+.distance-field .input { padding-inline-end: 0.75rem }
 .distance-field .field-error { grid-column: 1 / -1 }
 .station-card form { gap: 0.5rem }
 
 /* Comparing circles */
 @media (width < 56rem) { .map-pane.leads { order: -1 } }
+.roomy-zoom { padding-bottom: 1.5rem }  /* for its buttons, which would cover the axis */
+.redo-alert { max-width: none; margin-bottom: 1.5rem }
 .map.pickable { cursor: crosshair }
 .circles > li { min-height: 2.5rem }
 .fit { display: block; color: var(--muted-foreground) }
@@ -118,5 +125,6 @@ form:has(> .beside-map) { max-width: none }
 
 /* Marks */
 .email { display: block; color: var(--muted-foreground); font-weight: 400 }
+.team-map p { margin: 0 }
 .team-map { --gap: 0.5rem; align-content: start }
 .team-map .map text:is(.tick, .axis) { font-size: 16px }

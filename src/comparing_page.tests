@@ -40,6 +40,7 @@ test "the circles appear with the last distance, and a redo replaces one of them
     wait(1s)
     bo.type("Your second distance", "100")
     bo.click("Send redo")
+    bo.click("Send it")
     expect bo.is_visible("You're marked on your first distance, 80 km.")
 
     expect becomes_true(2s, () => ann.texts(css(".radius")) == ["50 km", "80 100 km", "65 km"])
@@ -121,5 +122,34 @@ test "a member is stopped once if a teammate names a location as they type" {
     expect tab.is_visible("Cy named 81 km east, 111 km north.")
     tab.click("Move it here")
     expect tab.is_visible("Ann named 80 km east, 110 km north.")
+  })
+}
+
+test "a circle that misses the grid altogether is pointed out" {
+  play(() => {
+    // The corners that are farthest from A and B are 212.1 and 233.5 km away.
+    class = running_class()
+    class.send_distances([("Ann", 212), ("Bo", 234), ("Cy", 65)])
+    expect class.worksheet("Cy").texts(css(".circles .name"))
+      == ["Ann", "Bo Too large to show on the grid", "Cy (you)"]
+  })
+}
+
+test "freeing an absent student's station lets the rest go on, with a warning to each" {
+  play(() => {
+    class = running_class()
+    class.send_distances([("Ann", 50), ("Bo", 100)])
+    ines = class.ines.open_tab("/teach/{class.id}")
+    ines.click("Change station C of team 1")
+    expect ines.has_text(
+      css("dialog"),
+      "too few circles to fix a point. It would see its circles at once",
+    )
+    ines.click("Take it from Cy")
+    expect ines.texts(css(".team-card .badge")) == ["Comparing circles"]
+
+    ann = class.worksheet("Ann")
+    expect ann.count(css(".range")) == 2 and ann.has_text(css(".alert"), "fewer than three circles")
+    expect class.worksheet("Cy").count(css(".range")) == 0
   })
 }

@@ -1,6 +1,6 @@
 // Each member's distance, how well it fits a point, and the team's one redo.
 import widgets/dialog
-import ../../share/grid { Point }
+import ../../share/grid { Km, Point }
 import ../../share/setup { Setup, least_stations }
 import ../../src/board { Board, Circle }
 import ../../src/worksheet { Assignment }
@@ -22,7 +22,11 @@ pub view CirclesCard(id: Text, setup: Setup, own: Assignment, board: Board, pin:
           <span class="name">
             {circle.owner}
             if circle.station == own.station { <span class="muted">" (you)"</span> }
-            if pin is some(point) { <small class="fit">{fit(setup, circle, point)}</small> }
+            if covers_grid(setup, circle) {
+              <small class="fit">"Too large to show on the grid"</small>
+            } else if pin is some(point) {
+              <small class="fit">{fit(setup, circle, point)}</small>
+            }
           </span>
           <Radius circle={circle}/>
           if board.redo is none { <RedoButton id={id} circle={circle}/> }
@@ -60,6 +64,16 @@ view RedoButton(id: Text, circle: Circle) {
   }
 
   <button class="small" aria-label="Ask {circle.owner} to redo" on.click={ask()}>"Redo"</button>
+}
+
+fn covers_grid(setup: Setup, circle: Circle) -> Bool {
+  (center, size) = (setup.stations[circle.station], Km(setup.grid_size))
+  far_corner = Point {
+    east: if center.east * 2 < size { size } else { 0 },
+    north: if center.north * 2 < size { size } else { 0 },
+  }
+
+  circle.radius > center.distance_to(far_corner)
 }
 
 fn fit(setup: Setup, circle: Circle, pin: Point) -> Text {

@@ -9,21 +9,32 @@ import ./board_map { BoardMap }
 import ./circles_card { CirclesCard }
 import ./layout { Field }
 import ./map { point_under }
-import ./station_card { DistanceField, StationCard }
+import ./station_card { RedoForm, StationCard }
 import ./words { plain, position }
 
 pub view Comparing(id: Text, setup: Setup, own: Assignment, board: Board) {
   var east: Coordinate? = none
   var north: Coordinate? = none
   live pin = point_of(@east, @north)
-  live must_redo = board.redo is some(redo) and redo.station == own.station and not redo.is_sent
+  live awaited_by = if board.redo is some(redo)
+      and redo.station == own.station
+      and not redo.is_sent {
+    some(redo.asked_by)
+  } else {
+    none
+  }
 
   fn move_pin(to: Point) { (@east, @north) = (to.east, to.north) }
 
+  if @awaited_by is some(name) {
+    <p class="alert warning redo-alert" role="status">
+      "{name} has asked you to redo your distance."
+    </p>
+  }
   <div class="beside-map">
     <div class="stack">
-      if @must_redo {
-        <RedoCard id={id} setup={setup} own={own} asked_by={board.redo?.asked_by else ""}/>
+      if @awaited_by is not none {
+        <OwnStation id={id} setup={setup} own={own} is_redoing={true}/>
       }
       <CirclesCard
         id={id}
@@ -33,14 +44,12 @@ pub view Comparing(id: Text, setup: Setup, own: Assignment, board: Board) {
         pin={if @pin is none { board.location?.point } else { @pin }}
       />
       <LocationCard id={id} location={board.location} east={edit @east} north={edit @north}/>
-      if not @must_redo and own.delay is some(delay) {
-        <StationCard setup={setup} station={own.station} delay={delay}>
-          <p class="muted">"You're marked on your first distance, {plain(own.first else 0)} km."</p>
-        </StationCard>
+      if @awaited_by is none {
+        <OwnStation id={id} setup={setup} own={own} is_redoing={false}/>
       }
     </div>
     <figure class="map-pane leads">
-      <Zoomable label="Your team's circles">
+      <Zoomable class="roomy-zoom" label="Your team's circles">
         <BoardMap
           setup={setup}
           board={board}
@@ -61,18 +70,13 @@ fn point_of(east: Coordinate?, north: Coordinate?) -> Point? {
   Point { east: try east, north: try north }
 }
 
-view RedoCard(id: Text, setup: Setup, own: Assignment, asked_by: Str) {
+view OwnStation(id: Text, setup: Setup, own: Assignment, is_redoing: Bool) {
   delay = own.delay else return
   first = own.first else return
 
-  <p class="alert warning" role="status">"{asked_by} has asked you to redo your distance."</p>
   <StationCard setup={setup} station={own.station} delay={delay}>
-    <form on.submit={await Server.worksheet.send_redo(id, own.station, form)}>
-      <DistanceField label="Your second distance" button="Send redo"/>
-      <small class="muted">
-        "It replaces your circle for the team. You're still marked on your first, {plain(first)} km."
-      </small>
-    </form>
+    if is_redoing { <RedoForm id={id} station={own.station}/> }
+    <p class="muted">"You're marked on your first distance, {plain(first)} km."</p>
   </StationCard>
 }
 
@@ -80,7 +84,8 @@ view LocationCard(id: Text, location: Location?, edit east: Coordinate?, edit no
   live decision = calls.deciding_on(location?.point)
 
   <form
-    class="card location-card"
+    class="card"
+    data-never-store=""
     on.submit={
       point = point_of(@east, @north) else return
       await Server.worksheet.name_location(id, @decision.seen, point)

@@ -5,7 +5,7 @@ import ../../share/setup { Setup, Station, letter }
 import ./words { plain, position }
 
 const side = 500.0
-const axis_room = 48.0  // to the left of the grid, and below it
+const axis_room = 58.0  // to the left of the grid, and below it
 const margin = 22.0     // to the right of it, and above it
 const whole_side = axis_room + side + margin
 
@@ -13,7 +13,7 @@ fn scaled(length: Km, size: GridSize) -> F64 { F64(length.units) * side / F64(10
 fn x_of(point: Point, size: GridSize) -> F64 { scaled(point.east, size) }
 fn y_of(point: Point, size: GridSize) -> F64 { side - scaled(point.north, size) }
 
-// The point under the pointer, for a handler on a GridMap, in whole kilometers.
+// The point under the pointer, for a handler on a GridMap.
 pub fn point_under(event: PointerEvent, size: GridSize) -> Point {
   across = (event.x / event.width * whole_side - axis_room) / side
   down = (event.y / event.height * whole_side - margin) / side
@@ -22,11 +22,14 @@ pub fn point_under(event: PointerEvent, size: GridSize) -> Point {
 
 // The point that's this share of the way across the grid and up it, or else the nearest one on it.
 pub fn point_at_share(across: F64, up: F64, size: GridSize) -> Point {
-  Point { east: whole_km(across, size), north: whole_km(up, size) }
+  Point { east: snapped(across, size), north: snapped(up, size) }
 }
 
-fn whole_km(share: F64, size: GridSize) -> Coordinate {
-  Km((share * F64(size)).round().to_int_clamped(0, size))
+// On a large grid, a pixel is too coarse to pick out a tenth of a kilometer.
+fn snapped(share: F64, size: GridSize) -> Coordinate {
+  step = if size <= 100 { 1 } else { 10 }
+  steps = 10 * size / step
+  Km.units(step * (share * F64(steps)).round().to_int_clamped(0, steps))
 }
 
 pub view GridMap(size: GridSize, children: view(), ...svg) {
@@ -38,12 +41,12 @@ pub view GridMap(size: GridSize, children: view(), ...svg) {
       <line class="rule" class.major={step % 2 == 0} y1={offset} y2={offset} x2={side}/>
       if step % 2 == 0 {
         label = plain(Km.units(size * step / 2))
-        <text class="tick east" x={offset} y={side + 18.0}>{label}</text>
+        <text class="tick east" x={offset} y={side + 20.0}>{label}</text>
         <text class="tick north" x="-8" y={side - offset + 4.0}>{label}</text>
       }
     }
-    <text class="axis" x={side / 2.0} y={side + 40.0}>"km east"</text>
-    <text class="axis" transform="translate(-37 {side / 2.0}) rotate(-90)">"km north"</text>
+    <text class="axis" x={side / 2.0} y={side + 44.0}>"km east"</text>
+    <text class="axis" transform="translate(-45 {side / 2.0}) rotate(-90)">"km north"</text>
     children()
   </svg>
 }
@@ -90,6 +93,10 @@ pub view EpicenterMarker(size: GridSize, point: Point) {
   </g>
 }
 
+// It's open in the middle, so that the circles and the star show through.
+const crosshair =
+  "M-11 0 a11 11 0 1 0 22 0 a11 11 0 1 0 -22 0 M0 -18 V-6 M0 6 V18 M-18 0 H-6 M6 0 H18"
+
 // A team's location, or a point that one member is trying out.
 pub view Pin(size: GridSize, point: Point, is_named: Bool) {
   <g
@@ -98,8 +105,8 @@ pub view Pin(size: GridSize, point: Point, is_named: Bool) {
     transform="translate({x_of(point, size)} {y_of(point, size)})"
   >
     <title>"Pin, {position(point)}"</title>
-    <path d="M0 0 C-3 -9 -9 -13 -9 -20 A9 9 0 1 1 9 -20 C9 -13 3 -9 0 0 Z"/>
-    <circle cy="-20" r="3.25"/>
+    <path class="halo" d={crosshair}/>
+    <path d={crosshair}/>
   </g>
 }
 

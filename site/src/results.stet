@@ -53,7 +53,7 @@ view CalculationCard(setup: Setup, result: CalculationMark, was_redone: Bool) {
     <small class="muted">
       {scale(setup.distance_tolerance)}
       if was_redone {
-        " Your redo helped your team, but it's your first distance that's marked."
+        " Your redo went on the team's map, but it's your first distance that's marked."
       }
     </small>
   </section>

@@ -28,7 +28,7 @@ pub view StationCard(setup: Setup, station: Station, delay: Seconds, children: v
   </section>
 }
 
-view RuleText(rule: Rule) {
+pub view RuleText(rule: Rule) {
   match rule {
     :factor(factor) => "distance = delay × {plain(factor)} km/s"
     :speeds(speeds) => {
@@ -45,11 +45,7 @@ pub view FirstDistanceForm(id: Text, station: Station, tolerance: Km) {
     // The instructor may give the student another station while the question is open.
     asked_about = station
     detail = "This is the distance that you're marked on, and it can't be changed."
-    if await dialog.confirm(
-      "Send {plain(distance)} km for station {letter(station)}?",
-      detail: detail,
-      accept: "Send it",
-    ) {
+    if await confirm_sending(distance, station, detail) {
       await Server.worksheet.send_distance(id, asked_about, distance)
     }
   }
@@ -60,7 +56,30 @@ pub view FirstDistanceForm(id: Text, station: Station, tolerance: Km) {
   </form>
 }
 
-pub view DistanceField(label: Str, button: Str) {
+pub view RedoForm(id: Text, station: Station) {
+  action send(distance: Distance) {
+    skip if running
+
+    if await confirm_sending(
+      distance,
+      station,
+      "It replaces your circle, and there's no third try.",
+    ) {
+      await Server.worksheet.send_redo(id, station, distance)
+    }
+  }
+
+  <form on.submit={send(form)}>
+    <DistanceField label="Your second distance" button="Send redo"/>
+  </form>
+}
+
+fn confirm_sending(distance: Km, station: Station, detail: Str) -> Bool {
+  question = "Send {plain(distance)} km for station {letter(station)}?"
+  await dialog.confirm(question, detail: detail, accept: "Send it")
+}
+
+view DistanceField(label: Str, button: Str) {
   <fieldset name="distance" class="distance-field">
     <label>
       {label}

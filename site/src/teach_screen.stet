@@ -24,7 +24,7 @@ view TeachScreen(id: Text, edit tab: Tab = :teams) at "/teach/{id}" in Shell {
   <header>
     <hgroup>
       <h1>{@roster.title}</h1>
-      <p><StageBadge stage={@roster.stage}/></p>
+      <p class="row"><StageBadge stage={@roster.stage}/></p>
     </hgroup>
     if @roster.stage == :preparing { <PreparingButtons id={id} roster={@roster}/> }
     if @roster.stage == :running { <CloseButton id={id} roster={@roster}/> }

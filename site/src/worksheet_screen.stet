@@ -15,7 +15,7 @@ view WorksheetScreen(id: Text) at "/exercises/{id}" in Shell {
   <header>
     <hgroup>
       <h1>{@sheet.setup.title}</h1>
-      <p><StageBadge stage={@sheet.stage}/>" Set by {@sheet.instructor}"</p>
+      <p class="row"><StageBadge stage={@sheet.stage}/>"Set by {@sheet.instructor}"</p>
     </hgroup>
   </header>
   if not @sheet.setup.briefing.is_blank() { <p class="briefing">{@sheet.setup.briefing}</p> }
