@@ -128,3 +128,13 @@ form:has(> .beside-map) { max-width: none }
 .team-map p { margin: 0 }
 .team-map { --gap: 0.5rem; align-content: start }
 .team-map .map text:is(.tick, .axis) { font-size: 16px }
+
+/* The welcome screen */
+.welcome {
+  display: grid; grid-template-columns: repeat(auto-fit, minmax(min(20rem, 100%), 1fr)); align-items: center;
+  gap: 3rem; max-width: 60rem; min-height: 100dvh; margin-inline: auto; padding: 2rem 1.25rem;
+}
+.welcome > .stack > h1 { font-size: 2.5rem }
+.welcome .lead { color: var(--muted-foreground); font-size: 1.15rem }
+.triangulation { max-width: 22rem }
+@media (width < 46rem) { .triangulation { display: none } .welcome { gap: 1.5rem; align-content: start } }

@@ -86,10 +86,13 @@ pub view RangeCircle(setup: Setup, station: Station, radius: Km, is_replaced: Bo
   </svg>
 }
 
+pub const star =
+  "M0 -15 L4 -5 L14.3 -4.6 L6.3 2 L8.8 12.1 L0 6.5 L-8.8 12.1 L-6.3 2 L-14.3 -4.6 L-4 -5 Z"
+
 pub view EpicenterMarker(size: GridSize, point: Point) {
   <g class="epicenter" transform="translate({x_of(point, size)} {y_of(point, size)})">
     <title>"Epicenter, {position(point)}"</title>
-    <path d="M0 -15 L4 -5 L14.3 -4.6 L6.3 2 L8.8 12.1 L0 6.5 L-8.8 12.1 L-6.3 2 L-14.3 -4.6 L-4 -5 Z"/>
+    <path d={star}/>
   </g>
 }
 
