@@ -62,6 +62,12 @@ test "each team's map has its own circles and pin" {
   play(() => {
     class = busy_class()
     tab = class.ines.open_tab("/teach/{class.id}?tab=maps")
+    expect tab.texts(css(".plan-summary dd")) == [
+      "80 km east, 110 km north",
+      "distance = delay × 8 km/s",
+      "Full marks within 2 km, and half within 4 km.",
+      "Full marks within 5 km, and half within 10 km.",
+    ]
     expect tab.texts(css(".team-map > p"))
       == ["Named 86 km east, 118 km north, 10 km off.", "No location named."]
     expect tab.count(css(".team-map:first-child .range")) == 4

@@ -5,6 +5,7 @@ import ../share/grid { at }
 import ../share/setup { sample_plan }
 import ../share/waves { Rule, WaveSpeeds }
 import ./account { joined }
+import ./classroom { running_class }
 import ./exercises
 import ./main { play }
 import ./people { invited }
@@ -69,5 +70,18 @@ test "a student isn't offered the form, and can't send it" {
     expect not ann.open_tab("/").is_visible("New exercise")
     expect ann.open_tab("/new").is_visible("Only an instructor can set an exercise.")
     expect ann.send(Server.exercises.create(sample_plan())) fails e and e.kind is :forbidden
+  })
+}
+
+test "an exercise is used again with a new epicenter, a new code and no students" {
+  play(() => {
+    class = running_class()
+    tab = class.ines.open_tab("/teach/{class.id}")
+    tab.click("Use again")
+    tab.click("Create exercise")
+    expect tab.is_visible("0 waiting for a station") and not tab.is_visible(class.roster().code)
+
+    copied = class.ines.send(Server.exercises.plan(class.ines.send(Server.exercises.list())[0].id))
+    expect copied.setup == sample_plan().setup and copied.epicenter != sample_plan().epicenter
   })
 }

@@ -2,10 +2,20 @@
 import ../../share/setup { Plan }
 import ../../src/marks { MarkedTeam, Markbook }
 import ./board_map { BoardMap }
-import ./words { MarkBadge, plain, position }
+import ./station_card { RuleText }
+import ./words { MarkBadge, plain, position, scale }
 
 pub view MapsPanel(book: Markbook) {
-  <p>"The epicenter is at {position(book.plan.epicenter)}."</p>
+  <dl class="givens plan-summary">
+    <dt>"Epicenter"</dt>
+    <dd>{position(book.plan.epicenter)}</dd>
+    <dt>"Rule"</dt>
+    <dd><RuleText rule={book.plan.setup.rule}/></dd>
+    <dt>"A distance"</dt>
+    <dd>{scale(book.plan.setup.distance_tolerance)}</dd>
+    <dt>"A location"</dt>
+    <dd>{scale(book.plan.setup.location_tolerance)}</dd>
+  </dl>
   if book.teams.is_empty() { <p class="empty">"Each team's map will be here."</p> }
   <ul class="card-grid">
     for team in book.teams { <TeamMap plan={book.plan} team={team}/> }

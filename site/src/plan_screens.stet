@@ -23,6 +23,28 @@ view NewExerciseScreen() at "/new" in Shell {
   }
 }
 
+// The last class has seen the old epicenter, so a copy gets a new one.
+view CopyScreen(id: Text) at "/teach/{id}/copy" in Shell {
+  live original = await Server.exercises.plan(id)
+  var suggestion: Plan? = none
+
+  task suggest {
+    @suggestion = Plan {
+      setup: @original.setup,
+      epicenter: scatter.epicenter(@original.setup.grid_size),
+    }
+  }
+
+  <title>"New exercise"</title>
+  <header>
+    <hgroup>
+      <h1>"New exercise"</h1>
+      <p>"This has the stations and rule of {@original.setup.title}, and a new epicenter."</p>
+    </hgroup>
+  </header>
+  if @suggestion is some(start) { <NewPlanForm start={start}/> }
+}
+
 view NewPlanForm(start: Plan) {
   var draft = Draft<Plan>.blank().preset((edit blank) => blank.set(start))
 

@@ -27,6 +27,7 @@ view TeachScreen(id: Text, edit tab: Tab = :teams) at "/teach/{id}" in Shell {
       <p class="row"><StageBadge stage={@roster.stage}/></p>
     </hgroup>
     if @roster.stage == :preparing { <PreparingButtons id={id} roster={@roster}/> }
+    if @roster.stage != :preparing { <a class="button" href="/teach/{id}/copy">"Use again"</a> }
     if @roster.stage == :running { <CloseButton id={id} roster={@roster}/> }
   </header>
   <tabs.Tabs
