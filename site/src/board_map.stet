@@ -22,12 +22,12 @@ pub view BoardMap(
       <RangeCircle setup={setup} station={circle.station} radius={circle.radius}/>
     }
     <Stations setup={setup} used={board.circles.map(circle => circle.station)}/>
-    if epicenter is some(point) { <EpicenterMarker size={@size} point={point}/> }
     if board.location is some(location) {
       <Pin size={@size} point={location.point} is_named={true}/>
     }
     if pin is some(point) and pin != board.location?.point {
       <Pin size={@size} point={point} is_named={false}/>
     }
+    if epicenter is some(point) { <EpicenterMarker size={@size} point={point}/> }
   </GridMap>
 }

@@ -85,7 +85,6 @@ view LocationCard(id: Text, location: Location?, edit east: Coordinate?, edit no
 
   <form
     class="card"
-    data-never-store=""
     on.submit={
       point = point_of(@east, @north) else return
       await Server.worksheet.name_location(id, @decision.seen, point)
