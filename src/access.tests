@@ -1,25 +1,53 @@
+import calls { Edit }
 import server/access_test { Customer }
-import server/scenarios { anonymous }
+import server/request_search
+import server/scenarios { TestClient, anonymous }
 import server/two_worlds
+import ../share/grid { at }
+import ../share/setup { sample_plan }
+import ../share/waves { WaveSpeeds }
 import ./account { joined, signed_in }
+import ./classroom { Class }
+import ./enrollment
+import ./exercises
 import ./main { play }
 import ./people { invited }
+import ./seating
+import ./worksheet
 
-// This fails if a user can see or change what's another's, or use what's only for staff. It finds
-// each export by itself, so keep it when you replace the example. If the app is meant to share
-// something, list that here.
-test "each route keeps users apart" with scenarios {
-  set_time_limit(5m)
+with scenarios
+
+// This fails if a student can see or change another class's data, or use what's only for staff. It
+// finds each export by itself.
+test "each route keeps users apart" {
+  set_time_limit(10m)
   access_test.run(play, set_up_users, [
     :shared("/_calls/account/join"),
     :shared("/_calls/reset/*"),
+    :shared_input("/_calls/enrollment/join", "code"),
   ])
 }
 
-// The test above lets a `:shared` route send anything. This one plays a scene twice, changing only
-// a secret, and fails if any route then sends an outsider something different. Copy it for each
-// thing that your app hides, such as a private title or a bid.
-test "only staff can tell what a member's email address is" with scenarios {
+// The test above lets staff see everything. Here an instructor is kept to their own class.
+test "each route keeps instructors apart" {
+  set_time_limit(10m)
+  access_test.run(play, set_up_instructor, [
+    :shared("/_calls/account/join"),
+    :shared("/_calls/reset/*"),
+    :shared("/_calls/people/*"),
+    :shared_input("/_calls/enrollment/join", "code"),
+  ])
+}
+
+// A search takes about ten seconds, so this has a few fixed seeds.
+test "no request breaks a rule or panics" {
+  set_time_limit(10m)
+  request_search.run(play, request_search.Seed(each(0..3)), set_up_instructor)
+}
+
+// This plays a scene twice, changing only a secret, and fails if any route then sends an outsider
+// something different. secrets.tests does the same for what an exercise hides.
+test "only staff can tell what a member's email address is" {
   set_time_limit(5m)
   two_worlds.run(play, worlds => {
     (admin, (bo, _)) = (signed_in("admin"), invited("bo"))
@@ -32,27 +60,60 @@ test "only staff can tell what a member's email address is" with scenarios {
   })
 }
 
+const only_for_staff: List<Text> = [
+  "/_calls/exercises/*", "/_calls/marks/*", "/_calls/people/*", "/_calls/roster/*",
+  "/_calls/seating/*",
+]
+
 // List what a lower role may use after `except`, so that a route that's added later is refused too.
 const only_for_admins = """
   /_calls/people/* except /_calls/people/list /_calls/people/invite /_calls/people/withdraw
   /_calls/people/set_disabled
   """
 
-// This is called for each of two users, on one server. If the test can't make an export work, it
-// prints a line to add here, and a release waits for that.
+// This is called for each of two classes, on one server.
 fn set_up_users(name: Str) -> Customer {
-  (user, signed_out, admin) = (joined(name), joined("old-{name}"), signed_in("admin"))
+  (signed_out, admin) = (joined("old-{name}"), signed_in("admin"))
   expect signed_out.post("/_calls/sign_out", "").status() == 204
   ((clerk, _), (leaver, leaver_id)) =
     (invited("clerk-{name}", :instructor), invited("left-{name}", :instructor))
+  _ = leaver.send(Server.exercises.create(sample_plan()))
   Customer {
-    people: [user],
-    staff: [copy admin, copy clerk],  // They may see every user's data.
-    staff_only: [
-      "/_calls/people/*", "/_calls/exercises/*", "/_calls/marks/*", "/_calls/roster/*",
-      "/_calls/seating/*",
-    ],
+    people: teach(clerk, name),
+    staff: [copy admin, copy clerk],
+    staff_only: only_for_staff,
     refused: [(signed_out, "/_calls/account/my_name"), (clerk, only_for_admins)],
     leavers: [(leaver, admin.new_call(Server.people.set_disabled(leaver_id, true)))],
   }
+}
+
+fn set_up_instructor(name: Str) -> Customer {
+  (instructor, _) = invited("teacher-{name}", :instructor)
+  Customer { people: [copy instructor] + teach(instructor, name) }
+}
+
+// Takes a team through every step, leaves two more exercises unstarted, and returns the students.
+fn teach(instructor: TestClient, name: Str) -> List<TestClient> {
+  var plan = sample_plan()
+  plan.setup.title = "{name}'s quake"
+  var class = Class { id: instructor.send(Server.exercises.create(plan)), ines: copy instructor }
+  (ann, bo, cy) = ("ann-{name}", "bo-{name}", "cy-{name}")
+  students = [class.admit(ann), class.admit(bo), class.admit(cy)]
+  class.form_teams([ann, bo, cy], 3)
+  instructor.send(Server.exercises.start(class.id))
+  class.send_distances([(ann, 50), (bo, 80), (cy, 65)])
+  students[0].send(Server.worksheet.ask_redo(class.id, 1))
+  students[1].send(Server.worksheet.send_redo(class.id, 1, 100))
+  class.name_location(ann, at(80, 110))
+
+  next = Class { id: instructor.send(Server.exercises.create(plan)), ines: copy instructor }
+  for student in students { _ = student.send(Server.enrollment.join(next.roster().code)) }
+  instructor.send(Server.seating.remove(next.id, next.id_of(cy)))
+  _ = students[2].send(Server.enrollment.join(next.roster().code))
+  next.form_teams([ann, bo, cy], 3)
+  var revised = copy plan
+  revised.setup.rule = :speeds(WaveSpeeds { p: 6, s: 3.5 })
+  _ = instructor.send(Server.exercises.revise(next.id, Edit.of(plan, revised)))
+  _ = instructor.send(Server.exercises.create(revised))
+  students
 }

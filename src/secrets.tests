@@ -1,0 +1,77 @@
+// Each test plays a scene twice, changing only a secret, and fails if any route then sends an
+// outsider something different.
+import calls { Edit, Seen }
+import server/scenarios { anonymous }
+import server/two_worlds
+import ../share/grid { at }
+import ../share/setup { sample_plan }
+import ./account { signed_in }
+import ./classroom { running_class, waiting_class }
+import ./exercises
+import ./main { play }
+import ./worksheet
+
+with scenarios
+
+test "a student can't tell two epicenters apart if both give their own delay" {
+  set_time_limit(10m)
+  two_worlds.run(play, worlds => {
+    var class = waiting_class(["Ann", "Bo", "Cy"])
+    class.form_teams(["Ann", "Bo", "Cy"], 3)
+    waiting = class.admit("Di")
+
+    // Both are 50 km from Ann's station, and only the first fits her team's work.
+    (first, second) = (sample_plan(epicenter: at(80, 110)), sample_plan(epicenter: at(10, 180)))
+    _ = worlds.secretly_either(
+      owner: class.ines,
+      outsiders: [class.student("Ann"), waiting, signed_in("admin"), anonymous()],
+      () => class.ines.post_call(Server.exercises.revise(class.id, Edit.of(first, first))),
+      () => class.ines.post_call(Server.exercises.revise(class.id, Edit.of(first, second))),
+    )
+
+    class.ines.send(Server.exercises.start(class.id))
+    class.send_distances([("Ann", 50), ("Bo", 80), ("Cy", 65)])
+    class.student("Ann").send(Server.worksheet.ask_redo(class.id, 0))
+    class.name_location("Ann", at(80, 110))
+  })
+}
+
+test "a teammate's distance is hidden while another is still out" {
+  set_time_limit(10m)
+  two_worlds.run(play, worlds => {
+    class = running_class()
+    class.send_distance("Bo", 100)
+    ann = class.student("Ann")
+    _ = worlds.secretly_either(
+      owner: ann,
+      outsiders: [class.student("Bo")],
+      () => ann.post_call(Server.worksheet.send_distance(class.id, 0, 50)),
+      () => ann.post_call(Server.worksheet.send_distance(class.id, 0, 70)),
+    )
+
+    // A refusal mustn't give it away either.
+    bo = class.student("Bo")
+    _ = bo.post_call(Server.worksheet.send_distance(class.id, 0, 50))
+    _ = bo.post_call(Server.worksheet.ask_redo(class.id, 0))
+    _ = bo.post_call(Server.worksheet.name_location(class.id, Seen.of(none), at(80, 110)))
+  })
+}
+
+test "another team's work stays hidden, even after the exercise closes" {
+  set_time_limit(10m)
+  is_closed = each(false, true)
+  two_worlds.run(play, worlds => {
+    class = running_class(["Ann", "Bo", "Cy", "Di", "Ed", "Flo"])
+    class.send_distances([("Bo", 100), ("Cy", 65), ("Di", 50), ("Ed", 100), ("Flo", 65)])
+    ann = class.student("Ann")
+    _ = worlds.secretly(owner: ann, outsiders: [class.student("Di")], () => {
+      class.send_distance("Ann", 50)
+      ann.send(Server.worksheet.ask_redo(class.id, 1))
+      ann.post_call(Server.worksheet.name_location(class.id, Seen.of(none), at(80, 110)))
+    })
+
+    class.student("Di").send(Server.worksheet.ask_redo(class.id, 0))
+    class.student("Di").send(Server.worksheet.send_redo(class.id, 0, 51))
+    if is_closed { class.close() }
+  })
+}
