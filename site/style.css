@@ -116,7 +116,7 @@ form:has(> .beside-map) { max-width: none }
 @media (width < 56rem) { .map-pane.leads { order: -1 } }
 .roomy-zoom { padding-bottom: 1.5rem }  /* for its buttons, which would cover the axis */
 .redo-alert { max-width: none; margin-bottom: 1.5rem }
-.map.pickable { cursor: crosshair }
+.pickable { cursor: crosshair }
 .circles > li { min-height: 2.5rem }
 .fit { display: block; color: var(--muted-foreground) }
 .radius { font-weight: 600; font-variant-numeric: tabular-nums; white-space: nowrap }

@@ -14,11 +14,18 @@ fn State.epicenter(self, id: Str) -> Point {
 // test.
 pub check Teaching { pub readonly id: Text, pub readonly exercise: Exercise }
 
-pub fn State.teaching(self, staff: Staff, id: Str) -> Teaching {
-  claim succeeds == (@exercises.row(id)?.instructor_id == staff.id)
+pub fn State.teaching(self, staff: Staff, id: Str) -> Teaching { @teaching_by(staff.id, id) }
+
+// The same for a mutation. The rules go by `tx.user_id`, so their proofs need this to do so too.
+pub fn State.managing(self, tx: saved_state.Tx, id: Str) -> Teaching {
+  @teaching_by(tx.user_id, id)
+}
+
+fn State.teaching_by(self, user_id: Str, id: Str) -> Teaching {
+  claim succeeds == (@exercises.row(id)?.instructor_id == user_id)
 
   exercise = @exercises.get(id) else fail no_such_exercise()
-  if exercise.instructor_id != staff.id { fail no_such_exercise() }
+  if exercise.instructor_id != user_id { fail no_such_exercise() }
   Teaching { id, exercise }
 }
 
@@ -36,9 +43,9 @@ pub fn State.plan(self, teaching: Teaching) -> Plan {
   Plan { setup: teaching.exercise.setup, epicenter: @epicenter(teaching.id) }
 }
 
-pub fn State.add_exercise(edit self, staff: Staff, id: Str, code: Str, plan: Plan) {
-  @exercises.insert(id, Exercise { instructor_id: staff.id, code, setup: plan.setup })
-  @earthquakes.insert(id, Private(staff.id, Earthquake { epicenter: plan.epicenter }))
+pub fn State.add_exercise(edit self, tx: saved_state.Tx, id: Str, code: Str, plan: Plan) {
+  @exercises.insert(id, Exercise { instructor_id: tx.user_id, code, setup: plan.setup })
+  @earthquakes.insert(id, Private(tx.user_id, Earthquake { epicenter: plan.epicenter }))
 }
 
 pub fn State.save_plan(edit self, teaching: Teaching, plan: Plan) {
@@ -54,7 +61,7 @@ pub fn State.set_stage(edit self, teaching: Teaching, stage: Stage) {
 pub fn State.remove_exercise(edit self, teaching: Teaching) {
   @exercises.remove(teaching.id)
   @earthquakes.remove(teaching.id)
-  for ids in @teams.all().under(teaching.id).keys() { @teams.remove(ids) }
+  @free_stations(teaching, from: 0)
   for ids in @enrollments.all().under(teaching.id).keys() { @enrollments.remove(ids) }
 }
 
@@ -91,13 +98,32 @@ pub fn State.team_in(self, teaching: Teaching, number: Int) -> Team? {
   @teams.get((teaching.id, number))
 }
 
-// A team that has no members is removed.
-pub fn State.save_team(edit self, teaching: Teaching, number: Int, team: Team) {
-  if team.seats.is_empty() {
-    @teams.remove((teaching.id, number))
-  } else {
-    @teams.put((teaching.id, number), team)
+pub fn State.add_team(edit self, teaching: Teaching, number: Int, team: Team) {
+  require team.has_no_work()
+
+  @teams.insert((teaching.id, number), team)
+}
+
+// Gives one of a team's stations to a student, or frees it.
+pub fn State.set_owner(edit self, teaching: Teaching, number: Int, station: Station, owner: Text?) {
+  var team = @teams.get((teaching.id, number)) else Team {}
+  team.set_owner(station, owner)
+  @save_team((teaching.id, number), team)
+}
+
+// Frees this station and the later ones in every team, in an exercise that hasn't started.
+pub fn State.free_stations(edit self, teaching: Teaching, from: Int) {
+  for ids in @teams.keys_in(:under(teaching.id)) {
+    var team = @teams.get(ids) else continue
+    if not team.has_no_work() { panic("no work is taken before the start") }
+    team.seats.retain((station, _) => station < from)
+    @save_team(ids, team)
   }
+}
+
+// A team that has no members is removed.
+fn State.save_team(edit self, ids: (Text, Int), team: Team) {
+  if team.seats.is_empty() { @teams.remove(ids) } else { @teams.put(ids, team) }
 }
 
 pub fn State.remove_student(edit self, teaching: Teaching, student_id: Str) {
@@ -150,8 +176,9 @@ pub fn State.enroll(edit self, user: User, code: Str, email: Str) -> Text {
 pub data OwnPlace { number: Int, team: Team, station: Station }
 
 fn State.place_of(self, id: Str, student_id: Str) -> OwnPlace? {
-  (ids, team) = try @teams.find(it => it.member, (id, student_id))
-  OwnPlace { number: ids.1, team, station: try team.station_of(student_id) }
+  ((_, number), _) = try @teams.find(it => it.member, (id, student_id))
+  team = try @teams.get((id, number))  // A proof can't tell which exercise the index's row is in.
+  OwnPlace { number, team, station: try team.station_of(student_id) }
 }
 
 pub fn State.own_place(self, attending: Attending) -> OwnPlace? {

@@ -18,33 +18,35 @@ export query list(staff: Staff, db: State) -> List<Listed> {
 export query plan(staff: Staff, db: State, id: Text) -> Plan { db.plan(db.teaching(staff, id)) }
 
 // Returns the new exercise's id.
-export mutation create(staff: Staff, edit db: State, edit tx: Tx, new_plan: Plan) -> Text {
+export mutation create(_: Staff, edit db: State, edit tx: Tx, new_plan: Plan) -> Text {
   check_layout(new_plan)
   id = tx.new_id()
-  db.add_exercise(staff, id, join_code.from_seed(tx.new_id()), new_plan)
+  code = join_code.from_seed(tx.new_id())
+  db.add_exercise(tx, id, code, new_plan)
   id
 }
 
-export mutation revise(staff: Staff, edit db: State, id: Text, change: Edit<Plan>) -> Plan {
-  teaching = db.teaching(staff, id)
+export mutation revise(
+  _: Staff,
+  edit db: State,
+  edit tx: Tx,
+  id: Text,
+  change: Edit<Plan>,
+) -> Plan {
+  teaching = db.managing(tx, id)
   teaching.exercise.check_not_started("it can't be changed")
   new_plan = change.over(db.plan(teaching))
   check_layout(new_plan)
   db.save_plan(teaching, new_plan)
 
   // Whoever had a station that's gone goes back to wait.
-  for number in db.teams_in(teaching).keys() {
-    var team = db.team_in(teaching, number) else continue
-    team.seats.retain((station, _) => station < new_plan.setup.stations.size)
-    db.save_team(teaching, number, team)
-  }
-
+  db.free_stations(teaching, from: new_plan.setup.stations.size)
   new_plan
 }
 
 // Gives each team member their delay.
-export mutation start(staff: Staff, edit db: State, id: Text) {
-  teaching = db.teaching(staff, id)
+export mutation start(_: Staff, edit db: State, edit tx: Tx, id: Text) {
+  teaching = db.managing(tx, id)
   teaching.exercise.check_not_started("there's no need to start it again")
   teams = db.teams_in(teaching)
   if teams.is_empty() { fail calls.invalid("Make at least one team first.") }
@@ -60,14 +62,14 @@ export mutation start(staff: Staff, edit db: State, id: Text) {
 }
 
 // Ends the work, and shows the students the epicenter and their marks.
-export mutation close(staff: Staff, edit db: State, id: Text) {
-  teaching = db.teaching(staff, id)
+export mutation close(_: Staff, edit db: State, edit tx: Tx, id: Text) {
+  teaching = db.managing(tx, id)
   teaching.exercise.check_running()
   db.set_stage(teaching, :closed)
 }
 
-export mutation delete(staff: Staff, edit db: State, id: Text) {
-  teaching = db.teaching(staff, id)
+export mutation delete(_: Staff, edit db: State, edit tx: Tx, id: Text) {
+  teaching = db.managing(tx, id)
   teaching.exercise.check_not_started("it can't be deleted")
   db.remove_exercise(teaching)
 }

@@ -2,7 +2,7 @@
 import ../share/grid { Km, Point }
 import ../share/setup { Plan, Station, Tolerance }
 import ../share/waves { Seconds }
-import ./team { Team }
+import ./team { Distance, Team }
 
 pub type Mark = full | half | zero | missing
 
@@ -27,9 +27,12 @@ pub fn calculation(plan: Plan, team: Team, station: Station) -> CalculationMark 
     == (team.seats.get(station)?.first is some(sent)
       and (sent - result.correct).abs() <= plan.setup.distance_tolerance)
 
+  mark_distance(plan, station, team.seats.get(station)?.first)
+}
+
+fn mark_distance(plan: Plan, station: Station, first: Distance?) -> CalculationMark {
   delay = plan.setup.delay_at(station, plan.epicenter)
   correct = plan.setup.rule.distance(delay)
-  first = team.seats.get(station)?.first
   error = first.map(distance => distance - correct)
   CalculationMark {
     delay,
@@ -57,6 +60,7 @@ pub proof fn own_mark_rests_on_first_distance(
   other: Team,
   station: Station,
 ) {
+  require station < plan.setup.stations.size
   require team.seats.get(station)?.first == other.seats.get(station)?.first
   claim calculation(plan, team, station) == calculation(plan, other, station)
 }

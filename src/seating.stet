@@ -5,11 +5,10 @@ import ../share/setup { Station, letter }
 import ./dealing { TeamSize }
 import ./roster { Place }
 import ./state { State, Teaching }
-import ./team { Seat, Team }
 
 // Makes new teams of the students who are waiting, which suits a group of latecomers too.
-export mutation deal(staff: Staff, edit db: State, edit tx: Tx, id: Text, size: TeamSize) {
-  teaching = db.teaching(staff, id)
+export mutation deal(_: Staff, edit db: State, edit tx: Tx, id: Text, size: TeamSize) {
+  teaching = db.managing(tx, id)
   teaching.exercise.check_not_closed()
   stations = teaching.exercise.setup.stations.size
   dealt = dealing.deal(db.waiting(teaching), stations, size, seed: tx.new_id())
@@ -18,29 +17,34 @@ export mutation deal(staff: Staff, edit db: State, edit tx: Tx, id: Text, size: 
   }
 
   last_number = db.teams_in(teaching).keys().max() else 0
-  for i, team in dealt { db.save_team(teaching, last_number + 1 + i, team) }
+  for i, team in dealt { db.add_team(teaching, last_number + 1 + i, team) }
 }
 
 // Sends everyone back to wait.
-export mutation clear(staff: Staff, edit db: State, id: Text) {
-  teaching = db.teaching(staff, id)
+export mutation clear(_: Staff, edit db: State, edit tx: Tx, id: Text) {
+  teaching = db.managing(tx, id)
   teaching.exercise.check_not_started("its teams can't be cleared")
-  for number in db.teams_in(teaching).keys() { db.save_team(teaching, number, Team {}) }
+  db.free_stations(teaching, from: 0)
 }
 
 // Gives a station to a student, or frees it. It's one change, so that a team that's only waiting
 // for an absent member doesn't see its circles before the new one has sent theirs.
 export mutation assign(
-  staff: Staff,
+  _: Staff,
   edit db: State,
+  edit tx: Tx,
   id: Text,
   seen: Seen<Place>,
   student_id: Text?,
 ) {
-  teaching = db.teaching(staff, id)
+  teaching = db.managing(tx, id)
+  teaching.exercise.check_not_closed()
   (number, station) = (seen.value.team, seen.value.station)
   team = db.team_in(teaching, number) else fail calls.invalid("That team no longer exists.")
-  check_can_change(teaching, team, station)
+  if station >= teaching.exercise.setup.stations.size {
+    fail calls.invalid("This exercise has no station {letter(station)}.")
+  }
+
   seen.check_unchanged(roster.place(db, teaching, number, team, station))
 
   if student_id is some(newcomer) {
@@ -51,45 +55,20 @@ export mutation assign(
     // Before the start, a student who has another station trades it for this one.
     if db.station_of(teaching, newcomer) is some((their_team, their_station)) {
       teaching.exercise.check_not_started("only a waiting student can be given a station")
-      set_owner(edit db, teaching, their_team, their_station, team.seats.get(station)?.student_id)
+      db.set_owner(teaching, their_team, their_station, team.seats.get(station)?.student_id)
     }
   }
 
-  set_owner(edit db, teaching, number, station, student_id)
+  db.set_owner(teaching, number, station, student_id)
 }
 
 // For someone who joined by mistake.
-export mutation remove(staff: Staff, edit db: State, id: Text, student_id: Text) {
-  teaching = db.teaching(staff, id)
+export mutation remove(_: Staff, edit db: State, edit tx: Tx, id: Text, student_id: Text) {
+  teaching = db.managing(tx, id)
   teaching.exercise.check_not_closed()
   if db.station_of(teaching, student_id) is not none {
     fail calls.invalid("That student has a station, so free it first.")
   }
 
   db.remove_student(teaching, student_id)
-}
-
-fn check_can_change(teaching: Teaching, team: Team, station: Station) {
-  teaching.exercise.check_not_closed()
-  if station >= teaching.exercise.setup.stations.size {
-    fail calls.invalid("This exercise has no station {letter(station)}.")
-  }
-
-  if team.seats.get(station)?.first is not none {
-    fail calls.invalid("That station's distance is in, so it stays with its owner.")
-  }
-
-  if team.is_all_in() {
-    fail calls.invalid("That team has seen its circles, so nobody can join it.")
-  }
-}
-
-fn set_owner(edit db: State, teaching: Teaching, number: Int, station: Station, owner: Text?) {
-  var team = db.team_in(teaching, number) else Team {}
-  match owner {
-    some(student_id) => team.seats[station] = Seat { student_id }
-    none => _ = team.seats.swap_remove(station)
-  }
-
-  db.save_team(teaching, number, team)
 }

@@ -145,11 +145,16 @@ test "only a member decides for a team, once all of its distances are in" {
   (by_ann, by_di) =
     (Answer { point: at(1, 2), named_by: "ann" }, Answer { point: at(1, 2), named_by: "di" })
   expect team_refusal(sample_team(3), "ann", it => it.answer = by_ann) is none
-  expect team_refusal(sample_team(2), "ann", it => it.answer = by_ann) == rule
   expect team_refusal(sample_team(3), "bo", it => it.answer = by_ann) == rule
   expect team_refusal(sample_team(3), "di", it => it.answer = by_di) == rule
-  expect team_refusal(sample_team(2), "ann", it => it.redo = with_redo(1).redo) == rule
   expect team_refusal(sample_team(3), each("bo", "di"), it => it = with_redo(1)) == rule
+
+  // A Team can't hold a decision while a distance is out, so these come with the last distance.
+  early = each(
+    Team { ..sample_team(3), answer: Answer { point: at(1, 2), named_by: "cy" } },
+    Team { ..sample_team(3), redo: Redo { station: 1, asked_by: "cy" } },
+  )
+  expect team_refusal(sample_team(2), "cy", it => it = copy early) == rule
 }
 
 test "only the instructor gives out stations, until a team has seen its circles" {

@@ -17,6 +17,13 @@ pub data Answer { point: Point, named_by: Text }
 
 // A station that has no seat isn't used by this team.
 pub data Team { seats: Map<Station, Seat> = Map(), redo: Redo? = none, answer: Answer? = none }
+  where (redo is none and answer is none) or are_all_in(seats)
+
+fn are_all_in(seats: Map<Station, Seat>) -> Bool {
+  claim result == (seats.size > 0 and every _, seat in seats { seat.first is not none })
+
+  seats.size > 0 and seats.all((_, seat) => seat.first is not none)
+}
 
 pub fn Team.owns(self, student_id: Str, station: Station) -> Bool {
   @seats.get(station)?.student_id == student_id
@@ -42,11 +49,7 @@ pub fn Team.station_of(self, student_id: Str) -> Station? {
   none
 }
 
-pub fn Team.is_all_in(self) -> Bool {
-  claim result == (@seats.size > 0 and every _, seat in @seats { seat.first is not none })
-
-  @seats.size > 0 and @seats.all((_, seat) => seat.first is not none)
-}
+pub fn Team.is_all_in(self) -> Bool { are_all_in(@seats) }
 
 // The stations that have owners, in order.
 pub fn Team.stations(self) -> List<Station> { @seats.keys().sorted() }
@@ -58,6 +61,25 @@ pub fn Team.redone(self, station: Station) -> Distance? {
 
 pub fn Team.has_no_work(self) -> Bool {
   @seats.all((_, seat) => seat.first is none) and @redo is none and @answer is none
+}
+
+// The instructor gives a station to a student, or frees it.
+pub fn Team.set_owner(edit self, station: Station, owner: Text?) {
+  claim succeeds == ((old @seats).get(station)?.first is none and not old @is_all_in())
+  claim if succeeds { @seats.get(station)?.student_id == owner }
+
+  if @seats.get(station)?.first is not none {
+    fail calls.invalid("That station's distance is in, so it stays with its owner.")
+  }
+
+  if @is_all_in() {
+    fail calls.invalid("That team has seen its circles, so nobody can join it.")
+  }
+
+  match owner {
+    some(student_id) => @seats[station] = Seat { student_id }
+    none => _ = @seats.swap_remove(station)
+  }
 }
 
 pub fn Team.send_first(edit self, student_id: Str, station: Station, distance: Distance) {

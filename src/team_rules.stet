@@ -38,6 +38,10 @@ pub fn decisions_are_from(user_id: Str, was: Team, now: Team) -> Bool {
     and (now.answer == was.answer or (may_decide and now.answer?.named_by == user_id))
 }
 
+pub fn adds_no_work(was: Team, now: Team) -> Bool {
+  now.redo == was.redo and now.answer == was.answer and keeps_firsts(now, was)
+}
+
 pub fn keeps_owners(was: Team, now: Team) -> Bool {
   (every station, seat in was.seats { now.seats.get(station)?.student_id == seat.student_id })
     and every station, _ in now.seats { was.seats.has(station) }

@@ -50,14 +50,14 @@ pub view Comparing(id: Text, setup: Setup, own: Assignment, board: Board) {
     </div>
     <figure class="map-pane leads">
       <Zoomable class="roomy-zoom" label="Your team's circles">
-        <BoardMap
-          setup={setup}
-          board={board}
-          pin={@pin}
+        // From the keyboard, the pin is placed with the location's two fields.
+        <div
           class="pickable"
-          aria-label="Your team's circles"
+          role="presentation"
           on.click={move_pin(point_under(event, setup.grid_size))}
-        />
+        >
+          <BoardMap setup={setup} board={board} pin={@pin} aria-label="Your team's circles"/>
+        </div>
       </Zoomable>
       <figcaption>
         "Click where the circles cross to try a pin there. Only you see it until you name it."

@@ -13,7 +13,7 @@ fn scaled(length: Km, size: GridSize) -> F64 { F64(length.units) * side / F64(10
 fn x_of(point: Point, size: GridSize) -> F64 { scaled(point.east, size) }
 fn y_of(point: Point, size: GridSize) -> F64 { side - scaled(point.north, size) }
 
-// The point under the pointer, for a handler on a GridMap.
+// The point under the pointer, for a handler on a GridMap or on a box that just fits one.
 pub fn point_under(event: PointerEvent, size: GridSize) -> Point {
   across = (event.x / event.width * whole_side - axis_room) / side
   down = (event.y / event.height * whole_side - margin) / side
@@ -65,7 +65,7 @@ pub view StationMarker(size: GridSize, station: Int, point: Point) {
 // All of an exercise's stations. If a team has `used` only some, the rest are faint.
 pub view Stations(setup: Setup, used: List<Station>? = none) {
   for station, point in setup.stations key station {
-    <g class.unused={used is some(stations) and not stations.has(station)}>
+    <g class.unused={used is some(stations) and not stations.has(Station(station))}>
       <StationMarker size={setup.grid_size} station={station} point={point}/>
     </g>
   }
