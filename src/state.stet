@@ -2,6 +2,7 @@
 // are held in memory, and each change is synced to a log on disk before the reply is sent.
 part access
 part rules
+part secrecy
 
 import calls
 import server/backend { Staff, User }
@@ -15,6 +16,7 @@ import ../share/waves { Seconds }
 import ./roles { Role }
 import ./team { Team }
 import ./team_rules
+import ./worksheet
 
 // A form shows the message that follows each `where`.
 pub type UserName = Text

@@ -33,6 +33,9 @@ pub data Worksheet {
 }
 
 export query show(user: User, db: State, id: Text) -> Worksheet {
+  // The epicenter and the marks come with the close, and no sooner.
+  claim if succeeds { (result.outcome is not none) == (result.stage == :closed) }
+
   attending = db.attending(user, id)
   exercise = attending.exercise
   Worksheet {
@@ -45,6 +48,12 @@ export query show(user: User, db: State, id: Text) -> Worksheet {
 }
 
 fn assignment(db: State, attending: Attending) -> Assignment? {
+  // A student is sent no circles while a teammate is still working.
+  claim if result?.board is not none and attending.exercise.stage != :closed {
+    db.own_place(attending) is some(place)
+      and every _, seat in place.team.seats { seat.first is not none }
+  }
+
   own = try db.own_place(attending)
   members = own.team.seats.map((station, seat) => Member {
     station,
