@@ -30,11 +30,13 @@ test "the circles appear with the last distance, and a redo replaces one of them
     expect [0, 1, 2].map(n => drawn(ann, ".range.station-{n}"))
       == ["125 125 125", "400 75 200", "137.5 375 162.5"]
     expect ann.texts(css(".radius")) == ["50 km", "80 km", "65 km"]
+    expect ann.texts(css(".unused text")) == ["D"]
 
     wait(1s)
     ann.click("Ask Bo to redo")
     ann.click("Use our redo")
     expect ann.is_visible("Ann asked Bo to redo their distance, which hasn't come yet.")
+    expect class.ines.open_tab("/teach/{class.id}").is_visible("Redo asked for")
     expect not ann.is_visible("Ask Cy to redo") and not ann.is_visible("Send redo")
     expect becomes_true(2s, () => bo.is_visible("Ann has asked you to redo your distance."))
     wait(1s)

@@ -30,6 +30,7 @@ test "closing shows a student the epicenter and two separate marks" {
     expect bo.texts(css(".mark")) == ["No marks", "Full marks"]
     expect bo.has_text(css(".own-mark"), "Full marks within 2 km, and half within 4 km. Your redo")
     expect bo.has_text(css(".team-mark"), "Full marks within 5 km, and half within 10 km.")
+    expect bo.texts(css(".places li")) == ["A Ann 50 km", "B Bo 80 100 km", "C Cy 68 km"]
     expect bo.count(css("main form")) == 0
 
     cy = class.worksheet("Cy")
