@@ -1,5 +1,6 @@
 // The rules that every change has to follow, whichever mutation, job or sign-up made it. If one is
-// broken, nothing is saved. state.tests breaks each of them on purpose.
+// broken, nothing is saved, and each `proved require` shows that no mutation breaks one.
+// state.tests breaks each of them on purpose.
 part of state
 
 pub State is saved_state.Stored {
@@ -12,8 +13,8 @@ pub State is saved_state.Stored {
     is_staff = tx.role >= Role.instructor.rank()
 
     only_own_name = names.all_changes(before.names, (member_id, _, _) => member_id == tx.user_id)
-    kept = tx.keeps_rule("only staff can set someone else's name", only_own_name or is_staff)
-    proved require kept
+    kept_names = tx.keeps_rule("only staff can set someone else's name", only_own_name or is_staff)
+    proved require kept_names
 
     is_own_exercise = exercises.all_changes(before.exercises, (_, was, now) => {
       is_staff
@@ -24,9 +25,9 @@ pub State is saved_state.Stored {
         before.instructor_of(id) == tx.user_id or after.instructor_of(id) == tx.user_id
       })
 
-    kept_is_own_exercise =
+    kept_ownership =
       tx.keeps_rule("only its own instructor can set or change an exercise", is_own_exercise)
-    proved require kept_is_own_exercise
+    proved require kept_ownership
 
     is_fixed = exercises.all_changes(before.exercises, (_, was, now) => {
       was is none or was?.stage == :preparing or now?.setup == was?.setup
@@ -35,8 +36,8 @@ pub State is saved_state.Stored {
         before.stage_of(id) is none or before.stage_of(id) == :preparing
       })
 
-    kept_is_fixed = tx.keeps_rule("an exercise is fixed once it starts", is_fixed)
-    proved require kept_is_fixed
+    kept_plans = tx.keeps_rule("an exercise is fixed once it starts", is_fixed)
+    proved require kept_plans
 
     moves_forward = exercises.all_changes(before.exercises, (_, was, now) => {
       match (was?.stage, now?.stage) {
@@ -46,62 +47,62 @@ pub State is saved_state.Stored {
       }
     })
 
-    kept_moves_forward = tx.keeps_rule("an exercise runs once, and stays closed", moves_forward)
-    proved require kept_moves_forward
+    kept_stages = tx.keeps_rule("an exercise runs once, and stays closed", moves_forward)
+    proved require kept_stages
 
     joins_fairly = enrollments.all_changes(before.enrollments, (ids, _, enrollment) => {
       is_instructor = before.instructor_of(ids.0) == tx.user_id
       if enrollment is none { is_instructor } else { ids.1 == tx.user_id and not is_instructor }
     })
 
-    kept_joins_fairly = tx.keeps_rule(
+    kept_joining = tx.keeps_rule(
       "students join by themselves, and only the instructor removes one",
       joins_fairly,
     )
-    proved require kept_joins_fairly
+    proved require kept_joining
 
     class_is_fixed =
       enrollments.all_changes(before.enrollments, (ids, _, _) => before.stage_of(ids.0) != :closed)
-    kept_class_is_fixed =
+    kept_classes =
       tx.keeps_rule("nobody joins or leaves an exercise that has closed", class_is_fixed)
-    proved require kept_class_is_fixed
+    proved require kept_classes
 
     by_owners = all_team_changes(before, after, (_, was, now) => {
       team_rules.distances_are_from(tx.user_id, was, now)
     })
 
-    kept_by_owners = tx.keeps_rule("only a station's owner can enter its distance", by_owners)
-    proved require kept_by_owners
+    kept_senders = tx.keeps_rule("only a station's owner can enter its distance", by_owners)
+    proved require kept_senders
 
     firsts_stay =
       all_team_changes(before, after, (_, was, now) => team_rules.keeps_firsts(was, now))
-    kept_firsts_stay = tx.keeps_rule("a first distance is never changed or removed", firsts_stay)
-    proved require kept_firsts_stay
+    kept_firsts = tx.keeps_rule("a first distance is never changed or removed", firsts_stay)
+    proved require kept_firsts
 
     one_redo = all_team_changes(before, after, (_, was, now) => team_rules.keeps_redo(was, now))
-    kept_one_redo = tx.keeps_rule("a team gets one redo", one_redo)
-    proved require kept_one_redo
+    kept_redos = tx.keeps_rule("a team gets one redo", one_redo)
+    proved require kept_redos
 
     by_members = all_team_changes(before, after, (_, was, now) => {
       team_rules.decisions_are_from(tx.user_id, was, now)
     })
 
-    kept_by_members = tx.keeps_rule(
+    kept_decisions = tx.keeps_rule(
       "only a member decides for a team, once all of its distances are in",
       by_members,
     )
-    proved require kept_by_members
+    proved require kept_decisions
 
     by_instructor = all_team_changes(before, after, (id, was, now) => {
       team_rules.keeps_owners(was, now)
         or (before.instructor_of(id) == tx.user_id and not was.is_all_in())
     })
 
-    kept_by_instructor = tx.keeps_rule(
+    kept_seating = tx.keeps_rule(
       "only the instructor gives out stations, until a team has seen its circles",
       by_instructor,
     )
-    proved require kept_by_instructor
+    proved require kept_seating
 
     in_time = all_team_changes(before, after, (id, was, now) => match before.stage_of(id) {
       some(:running) => true
@@ -109,8 +110,8 @@ pub State is saved_state.Stored {
       else => false
     })
 
-    kept_in_time = tx.keeps_rule("work is only taken while the exercise is running", in_time)
-    proved require kept_in_time
+    kept_timing = tx.keeps_rule("work is only taken while the exercise is running", in_time)
+    proved require kept_timing
   }
 
   // Unlike the rules above, these are also tested on all the rows that a new release starts with.

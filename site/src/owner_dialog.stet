@@ -63,7 +63,7 @@ pub view OwnerDialog(id: Text, roster: Roster, team: ListedTeam, place: Place, o
   </dialog.Dialog>
 }
 
-// Whoever has seen a delay keeps their station, so students only trade before the start.
+// Students only trade before the start, since after it each would have seen two delays.
 fn candidates(roster: Roster, place: Place) -> List<Candidate> {
   var found = roster.waiting.map(student => Candidate { student, whereabouts: "Waiting" })
   if roster.stage != :preparing { return found }
