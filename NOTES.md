@@ -6,6 +6,7 @@ The brief is silent on these. Each says what the app does today.
 - **Is a team's location final?** No. Any member can move it until the exercise closes, so one hasty click can't fix a team's mark. Nobody learns whether it's right before then.
 - **Does a team see each other's delays?** No, only the circles. Otherwise one member could do everyone's sums.
 - **What if a member never sends a distance?** The instructor gives that station to a student who is waiting, or frees it. The team then goes on with the circles that it has, even if that's fewer than three.
+- **What if an instructor leaves?** Only they can see or close their exercises, so one that's running stays open until an admin gives them back their role.
 - **What is a mark?** Full within the instructor's tolerance, half within twice that, and otherwise none. A student's two marks are never added together.
 
 ## Rules that must always hold
@@ -32,3 +33,15 @@ The brief is silent on these. Each says what the app does today.
 - The earthquake, the stations, the rule and the tolerances are fixed once the exercise starts.
 - Work is only taken while the exercise is running, and a closed exercise never changes or reopens.
 - Once a team has seen its circles, its members stay as they are.
+
+## Other rules
+- A distance is marked against what the rule gives for the delay as it was shown, so nobody pays for its rounding. Delays are given to 0.01 s, and distances to 0.1 km.
+- A location is marked on its distance from the epicenter, rounded to 0.1 km. It has to be on the grid, but a distance may be far too long for it.
+- A member may ask for their own redo, and a team may ask after it has named a location. A redo that's still awaited doesn't stop it naming one.
+- No three stations may be on one line, and a rule may give at most 20 km for each second of delay.
+- To start, every team needs three members. A team that's smaller than the list of stations is dealt the first ones.
+- Students can join until the close. After the start, only one who is waiting can be given a station, in a team that's still calculating or in a new team.
+- A student whose station is taken away goes back to waiting, and sees a second delay if they're given another. Only a waiting student can be removed, and the code lets them join again.
+- An exercise can only be edited or deleted before it starts. Taking a station off its map sends that station's owners back to wait.
+- The instructor sees the marks while the exercise runs. Their Teams tab shows no distances or epicenter, so it can be projected.
+- The spreadsheet gives a mark as 1, 0.5 or 0, and leaves it blank if the work wasn't sent.
