@@ -54,7 +54,7 @@ view Answers(id: Text, tab: Tab, is_closed: Bool) {
 
   if not is_closed {
     <p class="alert warning">
-      "Students can't see this until you close the exercise, so keep it off the projector."
+      "This gives the answers away, so keep it off the projector until you close the exercise."
     </p>
   }
 
