@@ -1,9 +1,14 @@
 // The rule that turns the delay between an earthquake's P wave and its S wave into a distance.
+part waves_proofs
+
 import ./grid { Km, Point }
 
 pub type Seconds = Decimal(2)
 pub type KmPerSecond = Decimal(2)
 pub type Speed = KmPerSecond where 1 <= it <= 20, "Enter a number from 1 to 20."
+
+// The largest grid's diagonal is 1,414.2 km, and each kilometer adds a second at most.
+const longest_delay: Seconds = 1_500
 
 // If the speeds were any closer, a delay in hundredths of a second couldn't fix a distance to a
 // tenth of a kilometer.
@@ -17,7 +22,7 @@ pub type Rule = factor(Speed) | speeds(WaveSpeeds)
 // The waves draw `seconds` apart in each `km` that they travel. It's a fraction, so that a rule of
 // two speeds is exact too.
 data Pace { km: Int, seconds: Int }
-  where 1 <= km <= 4_000_000 and 1 <= seconds <= 200_000 and km <= 20 * seconds
+  where 1 <= km <= 4_000_000 and 1 <= seconds <= 200_000 and seconds <= km <= 20 * seconds
 
 fn Rule.pace(self) -> Pace {
   match self {
@@ -28,13 +33,45 @@ fn Rule.pace(self) -> Pace {
 
 // What a station records, to the nearest hundredth of a second.
 pub fn Rule.delay(self, epicenter: Point, station: Point) -> Seconds {
-  meters = (10_000 * epicenter.squared_distance(station)).isqrt()
+  claim never panics
+  claim 0 <= result <= longest_delay
+  claim @is_nearest_delay(result, epicenter, station)
+
+  // Distances are in tenths and this delay is in two-hundredths, which is a factor of 20.
+  squared = 20 * 20 * epicenter.squared_distance(station)
   pace = @pace()
-  Seconds.units(divide_rounding(meters * pace.seconds, 10 * pace.km))
+  half_hundredths = scale_root(squared, pace)
+  delay = Seconds.units((half_hundredths + 1) / 2)
+  proof delay_fits(self, delay, epicenter, station, half_hundredths)
+  delay
+}
+
+// The root of `squared`, times the pace's seconds for each km, and rounded down. The root is taken
+// last, so that nothing is rounded twice.
+fn scale_root(squared: Int, pace: Pace) -> Int {
+  require 0 <= squared <= 80_000_000_000
+  claim never panics
+  claim 0 <= result <= 300_000
+  claim square(result * pace.km) <= squared * square(pace.seconds) < square((result + 1) * pace.km)
+
+  (above, below) = (pace.seconds * pace.seconds, pace.km * pace.km)
+  prove 1 <= above <= below
+  prove squared * above <= squared * below
+  scaled = i128(squared) * above / below
+  prove scaled * below <= squared * above < (scaled + 1) * below
+  prove 0 <= scaled <= squared
+  root = Int(scaled).isqrt()
+  prove root * root * below <= scaled * below
+  prove (scaled + 1) * below <= (root + 1) * (root + 1) * below
+  root
 }
 
 // What a student should get from that delay, to the nearest tenth of a kilometer.
 pub fn Rule.distance(self, delay: Seconds) -> Km {
+  require 0 <= delay <= longest_delay
+  claim never panics
+  claim @is_nearest_distance(result, delay)
+
   pace = @pace()
   Km.units(divide_rounding(delay.units * pace.km, 10 * pace.seconds))
 }
@@ -45,4 +82,42 @@ fn divide_rounding(amount: Int, divisor: Int) -> Int {
   claim -divisor < 2 * (result * divisor - amount) <= divisor
 
   (2 * amount + divisor).floor_div(2 * divisor)
+}
+
+// ## What the sums have to give
+// These follow the formulas that a student is shown, and share nothing with the code above.
+
+// Whether `halves` two-hundredths of a second are no more than the exact delay. That's the distance
+// over the factor, or distance / Vs − distance / Vp. Both sides are squared, to avoid the root.
+spec fn Rule.takes_at_least(self, halves: Int, epicenter: Point, station: Point) -> Bool {
+  across = epicenter.east.units - station.east.units
+  up = epicenter.north.units - station.north.units
+  squared = 4_000_000 * (across * across + up * up)
+  halves <= 0 or match self {
+    :factor(factor) => square(halves * factor.units) <= squared
+    :speeds(WaveSpeeds { p, s }) =>
+      square(halves * p.units * s.units) <= squared * square(p.units - s.units)
+  }
+}
+
+spec fn square(n: Int) -> Int { n * n }
+
+pub spec fn Rule.is_nearest_delay(self, delay: Seconds, epicenter: Point, station: Point) -> Bool {
+  @takes_at_least(2 * delay.units - 1, epicenter, station)
+    and not @takes_at_least(2 * delay.units + 1, epicenter, station)
+}
+
+// Whether `halves` twentieths of a kilometer are no more than delay × factor, or than
+// delay × Vp × Vs ÷ (Vp − Vs).
+spec fn Rule.gives_at_least(self, halves: Int, delay: Seconds) -> Bool {
+  match self {
+    :factor(factor) => 500 * halves <= delay.units * factor.units
+    :speeds(WaveSpeeds { p, s }) =>
+      500 * halves * (p.units - s.units) <= delay.units * p.units * s.units
+  }
+}
+
+pub spec fn Rule.is_nearest_distance(self, distance: Km, delay: Seconds) -> Bool {
+  @gives_at_least(2 * distance.units - 1, delay)
+    and not @gives_at_least(2 * distance.units + 1, delay)
 }
