@@ -176,6 +176,14 @@ pub fn State.enroll(edit self, user: User, code: Str, email: Str) -> Text {
 pub data OwnPlace { number: Int, team: Team, station: Station }
 
 fn State.place_of(self, id: Str, student_id: Str) -> OwnPlace? {
+  claim if result is some(own) {
+    @saved_team(id, own.number) is some(team)
+      and identical(team, own.team)
+      and @is_seated_at(id, student_id, own.number, own.station)
+  } else {
+    @has_no_station(id, student_id)
+  }
+
   ((_, number), _) = try @teams.find(it => it.member, (id, student_id))
   team = try @teams.get((id, number))  // A proof can't tell which exercise the index's row is in.
   OwnPlace { number, team, station: try team.station_of(student_id) }
@@ -189,6 +197,13 @@ pub fn State.own_place(self, attending: Attending) -> OwnPlace? {
 
 // Until the exercise closes, this one number is all that a student gets from the epicenter.
 pub fn State.own_delay(self, attending: Attending) -> Seconds? {
+  claim if result is some(delay) and @saved_exercise(attending.id) == attending.exercise {
+    attending.exercise.stage != :preparing
+      and @own_place(attending) is some(own)
+      and @is_seated_at(attending.id, attending.student_id, own.number, own.station)
+      and @is_delay_at(attending.id, own.station, delay)
+  }
+
   if attending.exercise.stage == :preparing { return none }
   own = try @own_place(attending)
   attending.exercise.setup.delay_at(own.station, @epicenter(attending.id))

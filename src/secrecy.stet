@@ -1,20 +1,48 @@
-// A proof that a student's worksheet doesn't give the epicenter away. Nothing calls this.
+// Proofs that a student's worksheet doesn't give a secret away. Nothing calls these.
 part of state
 
-// Until an exercise closes, moving its epicenter anywhere that gives a student the same delay makes
-// no difference to their worksheet.
-pub fn hides_epicenter(edit db: State, user: User, id: Text, elsewhere: Point) -> Bool
+type Reply<T, E> = sent(T) | refused(E)
+
+fn reply_to<T, E>(call: fn() -> T fails E) -> Reply<T, E> {
+  :sent(call() catch refusal { return :refused(refusal) })
+}
+
+// Until an exercise closes, moving its epicenter anywhere that gives a student's own station the
+// same delay makes no difference to their worksheet. So before the start, or to someone who has no
+// station, no move makes any difference.
+pub fn hides_epicenter(db: State, user: User, id: Text, elsewhere: Point) -> ProofOnly<Bool>
     fails nothing {
   claim result
 
-  attending = db.attending(user, id) catch _ { return true }
-  if attending.exercise.stage == :closed { return true }
-  (delay, sheet) = (db.own_delay(attending), worksheet.show(user, db, id) catch _ { return false })
+  exercise = db.exercises.get(id) else return proof_only(true)
+  if exercise.stage == :closed { return proof_only(true) }
+  spec has_same_delay = exercise.stage == :preparing
+    or every station, point in exercise.setup.stations {
+      every number: Int {
+        if db.is_seated_at(id, user.id, number, station) {
+          db.saved_epicenter(id) is some(epicenter)
+            and exercise.setup.rule.delay(epicenter, point)
+              == exercise.setup.rule.delay(elsewhere, point)
+        }
+      }
+    }
 
-  db.earthquakes.put(id, Private(attending.exercise.instructor_id, Earthquake {
-    epicenter: elsewhere,
-  }))
+  moved =
+    db.with_earthquake(id, Private(exercise.instructor_id, Earthquake { epicenter: elsewhere }))
+  before = reply_to(() => worksheet.show(user, db, id))
+  after = reply_to(() => worksheet.show(user, moved, id))
 
-  db.own_delay(attending) != delay
-    or (worksheet.show(user, db, id) catch _ { return false }) == sheet
+  // Only the delay reads the epicenter.
+  attending = db.attending(user, id) catch _ { return proof_only(identical(before, after)) }
+  (delay, new_delay) = (db.own_delay(attending), moved.own_delay(attending))
+  prove moved.saved_epicenter(id) == elsewhere
+  prove if has_same_delay { delay == new_delay }
+  prove if delay == new_delay { identical(before, after) }
+  proof_only(not has_same_delay or identical(before, after))
+}
+
+fn State.with_earthquake(self, id: Str, earthquake: Private<Earthquake>) -> State {
+  var changed = copy self
+  changed.earthquakes.put(id, earthquake)
+  changed
 }

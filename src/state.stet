@@ -1,6 +1,7 @@
 // What the server saves. rules.stet says how that may change, and access.stet who may see it. Rows
 // are held in memory, and each change is synced to a log on disk before the reply is sent.
 part access
+part facts
 part rules
 part secrecy
 
@@ -66,6 +67,12 @@ pub data TeamIndexes { member: store.Index<(Text, Text)> }
 
 pub TeamIndexes is store.Indexes<(Text, Int), Team> {
   fn add_keys(edit self, ids: (Text, Int), team: Team) {
+    claim every key: (Text, Text) {
+      @member.has(key)
+        == ((old @member).has(key)
+          or (key.0 == ids.0 and any _, seat in team.seats { seat.student_id == key.1 }))
+    }
+
     for _, seat in team.seats { @member.add_unique((ids.0, seat.student_id)) }
   }
 }

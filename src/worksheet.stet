@@ -36,6 +36,24 @@ export query show(user: User, db: State, id: Text) -> Worksheet {
   // The epicenter and the marks come with the close, and no sooner.
   claim if succeeds { (result.outcome is not none) == (result.stage == :closed) }
 
+  claim succeeds == (db.has_joined(id, user.id) and db.saved_exercise(id) is not none)
+  claim if succeeds {
+    db.saved_exercise(id) is some(saved)
+      and result.stage == saved.stage
+      and result.setup == saved.setup
+  }
+
+  // A student is shown the station that they own, and from the start, that station's delay.
+  claim if succeeds {
+    match result.assignment {
+      none => db.has_no_station(id, user.id)
+      some(own) => db.is_seated_at(id, user.id, own.team, own.station) and match own.delay {
+        none => result.stage == :preparing
+        some(delay) => result.stage != :preparing and db.is_delay_at(id, own.station, delay)
+      }
+    }
+  }
+
   attending = db.attending(user, id)
   exercise = attending.exercise
   Worksheet {

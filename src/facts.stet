@@ -1,0 +1,35 @@
+// What's saved, as claims read it. These go straight to the tables, and share nothing with the
+// functions in access.stet that they judge. No code that runs can call them.
+part of state
+
+pub spec fn State.saved_exercise(self, id: Str) -> Exercise? { @exercises.row(id) }
+pub spec fn State.saved_team(self, id: Str, number: Int) -> Team? { @teams.row((id, number)) }
+
+pub spec fn State.saved_epicenter(self, id: Str) -> Point? {
+  stored = try @earthquakes.row(id)
+  stored.read(private_rows.read_as(stored.owner))?.epicenter
+}
+
+pub spec fn State.has_joined(self, id: Str, student_id: Str) -> Bool {
+  @enrollments.row((id, student_id)) is not none
+}
+
+pub spec fn State.is_seated_at(self, id: Str, student_id: Str, number: Int, station: Int) -> Bool {
+  @saved_team(id, number) is some(team)
+    and any owned, seat in team.seats { owned == station and seat.student_id == student_id }
+}
+
+pub spec fn State.has_no_station(self, id: Str, student_id: Str) -> Bool {
+  every number: Int {
+    @saved_team(id, number) is not some(team)
+      or every _, seat in team.seats { seat.student_id != student_id }
+  }
+}
+
+// Whether this is the delay, to the nearest hundredth, from the exercise's epicenter to a station.
+pub spec fn State.is_delay_at(self, id: Str, station: Int, delay: Seconds) -> Bool {
+  @saved_exercise(id) is some(exercise)
+    and @saved_epicenter(id) is some(epicenter)
+    and exercise.setup.stations.get(station) is some(point)
+    and exercise.setup.rule.is_nearest_delay(delay, epicenter, point)
+}
