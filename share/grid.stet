@@ -22,11 +22,18 @@ pub fn Point.squared_distance(self, other: Point) -> Int {
 
 // To the nearest tenth of a kilometer.
 pub fn Point.distance_to(self, other: Point) -> Km {
-  spec doubled = 2 * result.units
-  claim result >= 0 and 4 * @squared_distance(other) < (doubled + 1) * (doubled + 1)
-  claim result == 0 or (doubled - 1) * (doubled - 1) <= 4 * @squared_distance(other)
+  claim @is_nearest_distance(result, other)
 
   Km.units(((4 * @squared_distance(other)).isqrt() + 1) / 2)
+}
+
+// This counts in twentieths of a kilometer, and compares squares.
+pub spec fn Point.is_nearest_distance(self, distance: Km, other: Point) -> Bool {
+  (across, up) = (2 * (@east.units - other.east.units), 2 * (@north.units - other.north.units))
+  (squared, doubled) = (across * across + up * up, 2 * distance.units)
+  distance >= 0
+    and squared < (doubled + 1) * (doubled + 1)
+    and (distance == 0 or (doubled - 1) * (doubled - 1) <= squared)
 }
 
 // Two points that coincide are in line with any third.

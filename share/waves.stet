@@ -54,16 +54,7 @@ fn scale_root(squared: Int, pace: Pace) -> Int {
   claim 0 <= result <= 300_000
   claim square(result * pace.km) <= squared * square(pace.seconds) < square((result + 1) * pace.km)
 
-  (above, below) = (pace.seconds * pace.seconds, pace.km * pace.km)
-  prove 1 <= above <= below
-  prove squared * above <= squared * below
-  scaled = i128(squared) * above / below
-  prove scaled * below <= squared * above < (scaled + 1) * below
-  prove 0 <= scaled <= squared
-  root = Int(scaled).isqrt()
-  prove root * root * below <= scaled * below
-  prove (scaled + 1) * below <= (root + 1) * (root + 1) * below
-  root
+  Int(i128(squared) * (pace.seconds * pace.seconds) / (pace.km * pace.km)).isqrt()
 }
 
 // What a student should get from that delay, to the nearest tenth of a kilometer.

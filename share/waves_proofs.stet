@@ -13,12 +13,9 @@ pub proof fn right_circle_passes_the_epicenter(rule: Rule, epicenter: Point, sta
   squared = epicenter.squared_distance(station)
   in_pace(rule, 2 * delay.units - 1, epicenter, station)
   in_pace(rule, 2 * delay.units + 1, epicenter, station)
-  prove 5 * (halves - 1) * pace.seconds <= delay.units * pace.km < 5 * (halves + 1) * pace.seconds
-  prove (2 * delay.units + 1) * pace.km <= 10 * (halves + 3) * pace.seconds
   squares_grow((2 * delay.units + 1) * pace.km, 10 * (halves + 3) * pace.seconds)
   cancel_square(4 * squared, square(halves + 3), 10 * pace.seconds)
   if halves > 3 {
-    prove 10 * (halves - 3) * pace.seconds <= (2 * delay.units - 1) * pace.km
     squares_grow(10 * (halves - 3) * pace.seconds, (2 * delay.units - 1) * pace.km)
     cancel_square(square(halves - 3), 4 * squared, 10 * pace.seconds)
   }
@@ -40,8 +37,6 @@ proof fn delay_fits(rule: Rule, delay: Seconds, epicenter: Point, station: Point
   if delay > 0 {
     squares_grow((2 * delay.units - 1) * pace.km, halves * pace.km)
   }
-
-  squares_grow((halves + 1) * pace.km, (2 * delay.units + 1) * pace.km)
 }
 
 // Restates either kind of rule as its pace.

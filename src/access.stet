@@ -77,7 +77,22 @@ pub fn State.enrollment(self, teaching: Teaching, student_id: Str) -> Enrollment
 
 // The ids of the students who have no station.
 pub fn State.waiting(self, teaching: Teaching) -> List<Text> {
-  everyone = @enrollments.all().under(teaching.id).keys().map(ids => ids.1)
+  claim every student_id: Text {
+    result.has(student_id)
+      == (@has_joined(teaching.id, student_id) and @has_no_station(teaching.id, student_id))
+  }
+
+  joined = @enrollments.keys_in(:under(teaching.id))
+  everyone = joined.map(ids => ids.1)
+  prove every ids in joined { ids.0 == teaching.id and @has_joined(teaching.id, ids.1) }
+  prove every student_id: Text {
+    if @has_joined(teaching.id, student_id) { joined.has((teaching.id, student_id)) }
+  }
+
+  prove every student_id: Text {
+    everyone.has(student_id) == @has_joined(teaching.id, student_id)
+  }
+
   everyone.filter(student_id => @station_of(teaching, student_id) is none)
 }
 
@@ -89,8 +104,26 @@ pub fn State.station_of(self, teaching: Teaching, student_id: Str) -> (Int, Stat
 
 // By their numbers, in order.
 pub fn State.teams_in(self, teaching: Teaching) -> Map<Int, Team> {
+  claim every number: Int {
+    identical(result.get(number), @saved_team(teaching.id, number))
+  }
+
   var teams = Map<Int, Team>()
-  for row in @teams.all().under(teaching.id) { teams[row.key().1] = row.value() }
+  for row in @teams.all().under(teaching.id) {
+    invariant every number: Int {
+      identical(
+        teams.get(number),
+        if _rest.rows_left().has((teaching.id, number)) {
+          none
+        } else {
+          @saved_team(teaching.id, number)
+        },
+      )
+    }
+
+    teams[row.key().1] = row.value()
+  }
+
   teams
 }
 

@@ -10,6 +10,16 @@ pub spec fn State.saved_epicenter(self, id: Str) -> Point? {
   stored.read(private_rows.read_as(stored.owner))?.epicenter
 }
 
+pub spec fn State.is_saved_plan(self, id: Str, plan: Plan) -> Bool {
+  @saved_exercise(id) is some(exercise)
+    and identical(exercise.setup, plan.setup)
+    and @saved_epicenter(id) == plan.epicenter
+}
+
+pub spec fn State.saved_email(self, id: Str, student_id: Str) -> Text? {
+  @enrollments.row((id, student_id))?.email
+}
+
 pub spec fn State.has_joined(self, id: Str, student_id: Str) -> Bool {
   @enrollments.row((id, student_id)) is not none
 }

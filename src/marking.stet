@@ -26,6 +26,7 @@ pub fn calculation(plan: Plan, team: Team, station: Station) -> CalculationMark 
   claim (result.mark == :full)
     == (team.seats.get(station)?.first is some(sent)
       and (sent - result.correct).abs() <= plan.setup.distance_tolerance)
+  claim result.is_for(plan, station, team.seats.get(station)?.first)
 
   mark_distance(plan, station, team.seats.get(station)?.first)
 }
@@ -47,10 +48,47 @@ pub fn location(plan: Plan, team: Team) -> LocationMark {
   claim (result.mark == :full)
     == (team.answer is some(answer)
       and answer.point.distance_to(plan.epicenter) <= plan.setup.location_tolerance)
+  claim result.is_for(plan, team.answer?.point)
 
   point = team.answer?.point
   error = point.map(named => named.distance_to(plan.epicenter))
   LocationMark { point, error, mark: mark_for(error, plan.setup.location_tolerance) }
+}
+
+// ## What the marks have to be
+// The worksheet and the markbook claim these of every mark that they send.
+
+// Whether each figure is right for someone who sent `first` from this station.
+pub spec fn CalculationMark.is_for(self, plan: Plan, station: Int, first: Distance?) -> Bool {
+  plan.setup.stations.get(station) is some(point)
+    and plan.setup.rule.is_nearest_delay(@delay, plan.epicenter, point)
+    and plan.setup.rule.is_nearest_distance(@correct, @delay)
+    and @first == first
+    and match first {
+      none => @error is none and @mark == :missing
+      some(sent) => @error is some(error)
+        and error.units == sent.units - @correct.units
+        and is_earned(@mark, error.units.abs(), plan.setup.distance_tolerance)
+    }
+}
+
+// Whether each figure is right for a team that named this point.
+pub spec fn LocationMark.is_for(self, plan: Plan, named: Point?) -> Bool {
+  @point == named and match named {
+    none => @error is none and @mark == :missing
+    some(point) => @error is some(error)
+      and point.is_nearest_distance(error, plan.epicenter)
+      and is_earned(@mark, error.units, plan.setup.location_tolerance)
+  }
+}
+
+spec fn is_earned(mark: Mark, tenths_out: Int, tolerance: Tolerance) -> Bool {
+  match mark {
+    :full => tenths_out <= tolerance.units
+    :half => tolerance.units < tenths_out <= 2 * tolerance.units
+    :zero => 2 * tolerance.units < tenths_out
+    :missing => false
+  }
 }
 
 // Nobody's own mark is raised or lowered by a redo, a teammate's distance or the team's location.

@@ -5,7 +5,8 @@ import ../share/setup { Plan, Station }
 import ./board { Board }
 import ./marking { CalculationMark, LocationMark }
 import ./roster { Student }
-import ./state { State }
+import ./state { State, Teaching }
+import ./team { Team }
 
 pub data MarkedMember {
   student: Student,
@@ -24,22 +25,69 @@ pub data MarkedTeam {
 pub data Markbook { plan: Plan, teams: List<MarkedTeam>, without_station: List<Student> }
 
 export query show(staff: Staff, db: State, id: Text) -> Markbook {
+  claim succeeds == (db.saved_exercise(id)?.instructor_id == staff.id)
+  claim if succeeds { db.is_saved_plan(id, result.plan) }
+
+  // Every team is listed, with the marks for its own work.
+  claim if succeeds {
+    every listed in result.teams {
+      db.saved_team(id, listed.number) is some(team)
+        and is_marked(db, id, result.plan, listed, team)
+    }
+  }
+
+  claim if succeeds {
+    every number: Int {
+      db.saved_team(id, number) is none or any listed in result.teams { listed.number == number }
+    }
+  }
+
+  // So is everyone else who joined.
+  claim if succeeds {
+    every student_id: Text {
+      result.without_station.any(student => student.id == student_id)
+        == (db.has_joined(id, student_id) and db.has_no_station(id, student_id))
+    }
+  }
+
   teaching = db.teaching(staff, id)
   plan = db.plan(teaching)
-  teams = db.teams_in(teaching).map((number, team) => MarkedTeam {
-    number,
-    members: team.seats
-      .map((station, seat) => MarkedMember {
-        student: roster.student(db, teaching, seat.student_id),
-        station,
-        calculation: marking.calculation(plan, team, station),
-        redone: team.redone(station),
-      })
-      .sorted_by(member => member.station),
-    board: board.of(db, team),
-    location: marking.location(plan, team),
-  })
-
+  teams = db.teams_in(teaching).map((number, team) => marked_team(db, teaching, plan, number, team))
   without_station = db.waiting(teaching).map(student_id => roster.student(db, teaching, student_id))
   Markbook { plan, teams, without_station }
+}
+
+fn marked_team(db: State, teaching: Teaching, plan: Plan, number: Int, team: Team) -> MarkedTeam {
+  claim result.number == number and is_marked(db, teaching.id, plan, result, team)
+
+  members = team.seats.map((station, seat) => MarkedMember {
+    student: roster.student(db, teaching, seat.student_id),
+    station,
+    calculation: marking.calculation(plan, team, station),
+    redone: team.redone(station),
+  })
+
+  MarkedTeam {
+    number,
+    members: members.sorted_by(member => member.station),
+    board: board.of(db, team),
+    location: marking.location(plan, team),
+  }
+}
+
+spec fn is_marked(db: State, id: Str, plan: Plan, listed: MarkedTeam, team: Team) -> Bool {
+  listed.location.is_for(plan, team.answer?.point)
+    and listed.members.size == team.seats.size
+    and (every station, _ in team.seats {
+      any member in listed.members { member.station == station }
+    })
+    and every member in listed.members {
+      team.seats.get(member.station) is some(seat)
+        and member.student.id == seat.student_id
+        and member.student.name == (db.names.row(seat.student_id) else "")
+        and member.student.email == db.saved_email(id, seat.student_id)
+        and member.calculation.is_for(plan, member.station, seat.first)
+        and member.redone
+          == if team.redo?.station == member.station { team.redo?.distance } else { none }
+    }
 }

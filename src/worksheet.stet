@@ -2,7 +2,7 @@
 import calls { Seen }
 import server/backend { User }
 import ../share/grid { Km, Point }
-import ../share/setup { Setup, Station }
+import ../share/setup { Plan, Setup, Station }
 import ../share/waves { Seconds }
 import ./account
 import ./board { Board }
@@ -54,6 +54,8 @@ export query show(user: User, db: State, id: Text) -> Worksheet {
     }
   }
 
+  claim if succeeds and result.outcome is some(shown) { has_own_marks(db, id, result, shown) }
+
   attending = db.attending(user, id)
   exercise = attending.exercise
   Worksheet {
@@ -62,6 +64,19 @@ export query show(user: User, db: State, id: Text) -> Worksheet {
     stage: exercise.stage,
     assignment: assignment(db, attending),
     outcome: outcome(db, attending),
+  }
+}
+
+// The marks are for the first distance at the student's own station, and their own team's location.
+spec fn has_own_marks(db: State, id: Str, sheet: Worksheet, shown: Outcome) -> Bool {
+  plan = Plan { setup: sheet.setup, epicenter: shown.epicenter }
+  db.is_saved_plan(id, plan) and match sheet.assignment {
+    none => shown.calculation is none and shown.location is none
+    some(own) => db.saved_team(id, own.team) is some(team)
+      and shown.calculation is some(calculation)
+      and calculation.is_for(plan, own.station, team.seats.get(own.station)?.first)
+      and shown.location is some(location)
+      and location.is_for(plan, team.answer?.point)
   }
 }
 
