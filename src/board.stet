@@ -1,6 +1,6 @@
 // A team's circles and what it has decided, as they're shown once all of its distances are in.
 import ../share/grid { Km, Point }
-import ../share/setup { Station }
+import ../share/setup { Station, most_stations }
 import ./account
 import ./state { State }
 import ./team { Team }
@@ -13,8 +13,10 @@ pub data Location { point: Point, named_by: Text }
 pub data Board { circles: List<Circle>, redo: AskedRedo?, location: Location? }
 
 pub fn of(db: State, team: Team) -> Board {
+  claim result.shows(db, team)
+
   Board {
-    circles: team.stations().filter_map(station => circle(db, team, station)),
+    circles: circles(db, team),
     redo: team.redo.map(redo => AskedRedo {
       station: redo.station,
       asked_by: account.name_of(db, redo.asked_by),
@@ -27,6 +29,25 @@ pub fn of(db: State, team: Team) -> Board {
   }
 }
 
+fn circles(db: State, team: Team) -> List<Circle> {
+  claim are_circles_of(result, db, team)
+
+  var found = List<Circle>()
+  for station in 0..most_stations {
+    invariant every earlier in found {
+      earlier.station < station and earlier.is_drawn_for(db, team)
+    }
+
+    invariant every done, seat in team.seats {
+      done >= station or seat.first is none or any earlier in found { earlier.station == done }
+    }
+
+    if circle(db, team, station) is some(drawn) { found.push(drawn) }
+  }
+
+  found
+}
+
 fn circle(db: State, team: Team, station: Station) -> Circle? {
   seat = try team.seats.get(station)
   (owner, first) = (account.name_of(db, seat.student_id), try seat.first)
@@ -34,4 +55,46 @@ fn circle(db: State, team: Team, station: Station) -> Circle? {
     some(second) => Circle { station, owner, radius: second, replaced: first }
     none => Circle { station, owner, radius: first, replaced: none }
   }
+}
+
+// ## What a board has to show
+
+// Whether this has the team's own circles, redo and location.
+pub spec fn Board.shows(self, db: State, team: Team) -> Bool {
+  opaque
+  are_circles_of(@circles, db, team)
+    and match team.redo {
+      none => @redo is none
+      some(redo) => @redo is some(shown)
+        and shown.station == redo.station
+        and shown.asked_by == db.saved_name(redo.asked_by)
+        and shown.is_sent == (redo.distance is not none)
+    }
+    and match team.answer {
+      none => @location is none
+      some(answer) => @location is some(shown)
+        and shown.point == answer.point
+        and shown.named_by == db.saved_name(answer.named_by)
+    }
+}
+
+// There's one circle for each distance, in the order of the stations.
+spec fn are_circles_of(drawn: [Circle], db: State, team: Team) -> Bool {
+  (every circle in drawn { circle.is_drawn_for(db, team) })
+    and (every i in 1..drawn.size { drawn[i - 1].station < drawn[i].station })
+    and (every station, seat in team.seats {
+      seat.first is none or any circle in drawn { circle.station == station }
+    })
+}
+
+// A circle has its owner's first distance, unless the redo was sent for that very station.
+spec fn Circle.is_drawn_for(self, db: State, team: Team) -> Bool {
+  team.seats.get(@station) is some(seat)
+    and seat.first is some(first)
+    and @owner == db.saved_name(seat.student_id)
+    and if team.redo is some(redo) and redo.station == @station and redo.distance is some(second) {
+      @radius == second and @replaced == first
+    } else {
+      @radius == first and @replaced is none
+    }
 }

@@ -2,6 +2,7 @@
 // functions in access.stet that they judge. No code that runs can call them.
 part of state
 
+pub spec fn State.saved_name(self, user_id: Str) -> Text { @names.row(user_id) else "" }
 pub spec fn State.saved_exercise(self, id: Str) -> Exercise? { @exercises.row(id) }
 pub spec fn State.saved_team(self, id: Str, number: Int) -> Team? { @teams.row((id, number)) }
 

@@ -60,6 +60,7 @@ pub fn location(plan: Plan, team: Team) -> LocationMark {
 
 // Whether each figure is right for someone who sent `first` from this station.
 pub spec fn CalculationMark.is_for(self, plan: Plan, station: Int, first: Distance?) -> Bool {
+  opaque
   plan.setup.stations.get(station) is some(point)
     and plan.setup.rule.is_nearest_delay(@delay, plan.epicenter, point)
     and plan.setup.rule.is_nearest_distance(@correct, @delay)
@@ -74,6 +75,7 @@ pub spec fn CalculationMark.is_for(self, plan: Plan, station: Int, first: Distan
 
 // Whether each figure is right for a team that named this point.
 pub spec fn LocationMark.is_for(self, plan: Plan, named: Point?) -> Bool {
+  opaque
   @point == named and match named {
     none => @error is none and @mark == :missing
     some(point) => @error is some(error)

@@ -77,6 +77,7 @@ fn marked_team(db: State, teaching: Teaching, plan: Plan, number: Int, team: Tea
 
 spec fn is_marked(db: State, id: Str, plan: Plan, listed: MarkedTeam, team: Team) -> Bool {
   listed.location.is_for(plan, team.answer?.point)
+    and listed.board.shows(db, team)
     and listed.members.size == team.seats.size
     and (every station, _ in team.seats {
       any member in listed.members { member.station == station }
@@ -84,7 +85,7 @@ spec fn is_marked(db: State, id: Str, plan: Plan, listed: MarkedTeam, team: Team
     and every member in listed.members {
       team.seats.get(member.station) is some(seat)
         and member.student.id == seat.student_id
-        and member.student.name == (db.names.row(seat.student_id) else "")
+        and member.student.name == db.saved_name(seat.student_id)
         and member.student.email == db.saved_email(id, seat.student_id)
         and member.calculation.is_for(plan, member.station, seat.first)
         and member.redone

@@ -51,9 +51,6 @@ pub fn Team.station_of(self, student_id: Str) -> Station? {
 
 pub fn Team.is_all_in(self) -> Bool { are_all_in(@seats) }
 
-// The stations that have owners, in order.
-pub fn Team.stations(self) -> List<Station> { @seats.keys().sorted() }
-
 // A station's second distance, if it was asked for and has been sent.
 pub fn Team.redone(self, station: Station) -> Distance? {
   if @redo?.station == station { @redo?.distance } else { none }

@@ -8,7 +8,7 @@ import ./account
 import ./board { Board }
 import ./marking { CalculationMark, LocationMark }
 import ./state { Attending, Stage, State }
-import ./team { Distance }
+import ./team { Distance, Team }
 
 pub data Member { key station: Station, name: Text, is_in: Bool }
 
@@ -54,6 +54,10 @@ export query show(user: User, db: State, id: Text) -> Worksheet {
     }
   }
 
+  claim if succeeds and result.assignment is some(own) {
+    db.saved_team(id, own.team) is some(team) and own.shows(db, team, result.stage)
+  }
+
   claim if succeeds and result.outcome is some(shown) { has_own_marks(db, id, result, shown) }
 
   attending = db.attending(user, id)
@@ -65,6 +69,23 @@ export query show(user: User, db: State, id: Text) -> Worksheet {
     assignment: assignment(db, attending),
     outcome: outcome(db, attending),
   }
+}
+
+// The distance is the student's own, and the members and circles are this team's. The circles are
+// sent just when all of its distances are in, or the exercise has closed.
+spec fn Assignment.shows(self, db: State, team: Team, stage: Stage) -> Bool {
+  may_compare = stage == :closed or every _, seat in team.seats { seat.first is not none }
+  @first == team.seats.get(@station)?.first
+    and @members.size == team.seats.size
+    and (every station, _ in team.seats {
+      any member in @members { member.station == station }
+    })
+    and (every member in @members {
+      team.seats.get(member.station) is some(seat)
+        and member.name == db.saved_name(seat.student_id)
+        and member.is_in == (seat.first is not none)
+    })
+    and if @board is some(shown) { may_compare and shown.shows(db, team) } else { not may_compare }
 }
 
 // The marks are for the first distance at the student's own station, and their own team's location.
