@@ -146,12 +146,38 @@ pub fn State.set_owner(edit self, teaching: Teaching, number: Int, station: Stat
 
 // Frees this station and the later ones in every team, in an exercise that hasn't started.
 pub fn State.free_stations(edit self, teaching: Teaching, from: Int) {
-  for ids in @teams.keys_in(:under(teaching.id)) {
+  claim every ids: (Text, Int) {
+    if ids.0 == teaching.id {
+      is_freed(@teams.row(ids), from)
+    } else {
+      identical(@teams.row(ids), (old @teams).row(ids))
+    }
+  }
+
+  keys = @teams.keys_in(:under(teaching.id))
+  for done, ids in keys {
+    invariant every i in 0..done { is_freed(@teams.row(keys[i]), from) }
+    invariant every other: (Text, Int) {
+      if other.0 == teaching.id {
+        @teams.row(other) is none or keys.has(other)
+      } else {
+        identical(@teams.row(other), (old @teams).row(other))
+      }
+    }
+
     var team = @teams.get(ids) else continue
     if not team.has_no_work() { panic("no work is taken before the start") }
     team.seats.retain((station, _) => station < from)
     @save_team(ids, team)
   }
+}
+
+spec fn is_freed(saved: Team?, from: Int) -> Bool {
+  saved is not some(team)
+    or (team.redo is none
+      and team.answer is none
+      and from > 0
+      and every station, _ in team.seats { station < from })
 }
 
 // A team that has no members is removed.

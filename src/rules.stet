@@ -131,8 +131,40 @@ pub State is saved_state.Stored {
       })
 
     checks.guard_rule("a team's members have joined its exercise", are_enrolled)
+
+    have_stations = all_teams_fit(before, after, team_rules.has_only_stations_of)
+    kept_stations =
+      checks.keeps_rule("a team's stations are ones that its exercise has", have_stations)
+    proved require kept_stations
+
+    are_on_grid = all_teams_fit(before, after, team_rules.is_on_grid_of)
+    kept_locations = checks.keeps_rule("a team's location is on its exercise's grid", are_on_grid)
+    proved require kept_locations
+
+    have_owners = all_team_changes(before, after, (_, was, now) => {
+      team_rules.redo_has_owner(now) or not team_rules.redo_has_owner(was)
+    })
+
+    kept_owners = checks.keeps_rule("a redo is for a station that has an owner", have_owners)
+    proved require kept_owners
+
+    // Those three only read what changed, which is enough to keep them true of every team.
+    proved require if before.has_sound_teams() and checks.have_passed() { after.has_sound_teams() }
   }
 }
+
+spec fn State.has_sound_teams(self) -> Bool {
+  every ids: (Text, Int) {
+    if @teams.row(ids) is some(team) {
+      @exercises.row(ids.0) is some(exercise)
+        and team_rules.has_only_stations_of(exercise.setup, team)
+        and team_rules.is_on_grid_of(exercise.setup, team)
+        and team_rules.redo_has_owner(team)
+    }
+  }
+}
+
+pub proof fn new_state_is_sound() { claim State {}.has_sound_teams() }
 
 // Tests each team that changed, given its exercise's id. One that didn't exist, or no longer does,
 // counts as empty.
@@ -141,6 +173,27 @@ fn all_team_changes(before: State, after: State, rule: fn(Str, Team, Team) -> Bo
     before.teams,
     (ids, was, now) => rule(ids.0, was else Team {}, now else Team {}),
   )
+}
+
+// Tests each team that changed against its exercise's setup, and all of an exercise's teams if that
+// changed. A proof starts from any rows at all, so a team that already didn't fit is let off. No
+// such team can be saved, since a new one counts as having fitted.
+fn all_teams_fit(before: State, after: State, fits: fn(Setup, Team) -> Bool) -> Bool {
+  after.teams.all_changes(before.teams, (ids, was, now) => {
+    now is not some(team)
+      or after.is_fit(ids.0, team, fits)
+      or (was is some(earlier) and not before.is_fit(ids.0, earlier, fits))
+  })
+    and after.exercises.all_changes(before.exercises, (id, was, now) => {
+      was is none
+        or was?.setup == now?.setup
+        or after.teams.keys_in(:under(id))
+          .all(ids => after.teams.get(ids) is not some(team) or after.is_fit(id, team, fits))
+    })
+}
+
+fn State.is_fit(self, id: Str, team: Team, fits: fn(Setup, Team) -> Bool) -> Bool {
+  @exercises.get(id) is some(exercise) and fits(exercise.setup, team)
 }
 
 fn State.instructor_of(self, id: Str) -> Text? { @exercises.get(id)?.instructor_id }

@@ -181,3 +181,46 @@ test "each member has one station, and has joined the exercise" {
   before.teams.put(("quake", 1), sample_team(0))
   expect refusal(before, "ines", db => db.enrollments.remove(("quake", "ann"))) == rule
 }
+
+// Like `refusal`, for Ines's edit to the setup of an exercise that hasn't started.
+fn setup_refusal(team: Team, make_edit: fn(edit Setup)) -> Text? {
+  var before = sample_state(:preparing), revised = set_by("ines")
+  before.teams.put(("quake", 1), team)
+  make_edit(edit revised.setup)
+  refusal(before, "ines", db => db.exercises.put("quake", revised))
+}
+
+test "a team's stations are ones that its exercise has" {
+  rule = "a team's stations are ones that its exercise has"
+  di = Seat { student_id: "di" }
+  expect team_refusal(sample_team(0), "ines", it => it.seats[3] = di) is none
+  expect team_refusal(sample_team(0), "ines", it => it.seats[each(4, 5)] = di) == rule
+
+  var four = sample_team(0)
+  four.seats[3] = di
+  expect setup_refusal(sample_team(0), it => _ = it.stations.pop()) is none
+  expect setup_refusal(four, it => _ = it.stations.pop()) == rule
+
+  var before = sample_state(:preparing)
+  before.teams.put(("quake", 1), sample_team(0))
+  expect refusal(before, "ines", db => db.exercises.remove("quake")) == rule
+}
+
+fn with_location(point: Point) -> Team {
+  Team { ..sample_team(3), answer: Answer { point, named_by: "ann" } }
+}
+
+test "a team's location is on its exercise's grid" {
+  rule = "a team's location is on its exercise's grid"
+  off_grid = each(at(200.1, 0), at(0, 200.1))
+  expect team_refusal(sample_team(3), "ann", it => it = with_location(at(200, 200))) is none
+  expect team_refusal(sample_team(3), "ann", it => it = with_location(off_grid)) == rule
+  expect team_refusal(with_location(at(1, 2)), "ann", it => it = with_location(off_grid)) == rule
+  expect setup_refusal(with_location(at(200, 200)), it => it.grid_size = 199) == rule
+}
+
+test "a redo is for a station that has an owner" {
+  expect team_refusal(sample_team(3), "ann", it => it = with_redo(2)) is none
+  expect team_refusal(sample_team(3), "ann", it => it = with_redo(3))
+    == "a redo is for a station that has an owner"
+}

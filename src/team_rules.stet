@@ -1,5 +1,6 @@
 // How a team may change, as rules.stet tests it. Each function compares a team as it `was` with the
 // team as it is `now`, and knows nothing of the steps in team.stet that it judges.
+import ../share/setup { Setup }
 import ./team { Team }
 
 // Every new distance, whether a first or a redo, is for a station that was already this user's.
@@ -53,4 +54,17 @@ pub fn has_one_station_each(team: Team) -> Bool {
       station == other or seat.student_id != other_seat.student_id
     }
   }
+}
+
+pub fn has_only_stations_of(setup: Setup, team: Team) -> Bool {
+  every station, _ in team.seats { station < setup.stations.size }
+}
+
+pub fn is_on_grid_of(setup: Setup, team: Team) -> Bool {
+  point = team.answer?.point else return true
+  point.east.units <= 10 * setup.grid_size and point.north.units <= 10 * setup.grid_size
+}
+
+pub fn redo_has_owner(team: Team) -> Bool {
+  team.redo is not some(redo) or team.seats.has(redo.station)
 }
