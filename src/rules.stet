@@ -9,7 +9,7 @@ pub State is saved_state.Stored {
   staff_role = Role.instructor.rank()  // The lowest rank for an export that takes `Staff`.
 
   fn rules(before: State, after: State, edit tx: saved_state.Tx) {
-    State { names, exercises, earthquakes, enrollments, teams: _ } = after
+    State { names, exercises, earthquakes, enrollments, teams } = after
     is_staff = tx.role >= Role.instructor.rank()
 
     only_own_name = names.all_changes(before.names, (member_id, _, _) => member_id == tx.user_id)
@@ -112,6 +112,20 @@ pub State is saved_state.Stored {
 
     kept_timing = tx.keeps_rule("work is only taken while the exercise is running", in_time)
     proved require kept_timing
+
+    // Stations can be freed later, so this is only about how a team begins.
+    begin_with_three = exercises.all_changes(before.exercises, (id, _, _) => {
+      after.stage_of(id) != :running or before.stage_of(id) == :running or after.is_ready(id)
+    })
+      and teams.all_changes(before.teams, (ids, was, now) => {
+        was is not none
+          or now is not some(team)
+          or after.stage_of(ids.0) == :preparing
+          or team.seats.size >= 3
+      })
+
+    kept_sizes = tx.keeps_rule("a team starts with at least three members", begin_with_three)
+    proved require kept_sizes
   }
 
   // Unlike the rules above, these are also tested on all the rows that a new release starts with.
@@ -194,6 +208,12 @@ fn all_teams_fit(before: State, after: State, fits: fn(Setup, Team) -> Bool) -> 
 
 fn State.is_fit(self, id: Str, team: Team, fits: fn(Setup, Team) -> Bool) -> Bool {
   @exercises.get(id) is some(exercise) and fits(exercise.setup, team)
+}
+
+// Whether an exercise has teams, and each has three members.
+fn State.is_ready(self, id: Str) -> Bool {
+  keys = @teams.keys_in(:under(id))
+  not keys.is_empty() and keys.all(ids => @teams.get(ids) is some(team) and team.seats.size >= 3)
 }
 
 fn State.instructor_of(self, id: Str) -> Text? { @exercises.get(id)?.instructor_id }

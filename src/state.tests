@@ -13,6 +13,12 @@ fn sample_state(stage: Stage) -> State {
   db
 }
 
+fn with_team(stage: Stage, team: Team) -> State {
+  var db = sample_state(stage)
+  db.teams.put(("quake", 1), team)
+  db
+}
+
 fn enroll(edit db: State, student_id: Str) {
   db.enrollments.put(("quake", student_id), Enrollment { email: "{student_id}@example.com" })
 }
@@ -65,7 +71,11 @@ test "an exercise is fixed once it starts" {
 
 test "an exercise runs once, and stays closed" {
   (from, to) = (each(Stage.all), each(Stage.all))
-  outcome = refusal(sample_state(from), "ines", db => db.exercises.put("quake", set_by("ines", to)))
+  outcome = refusal(
+    with_team(from, sample_team(0)),
+    "ines",
+    db => db.exercises.put("quake", set_by("ines", to)),
+  )
   is_fair = from == to or (from, to) is (:preparing, :running) | (:running, :closed)
   expect outcome == if is_fair { none } else { "an exercise runs once, and stays closed" }
 }
@@ -184,10 +194,9 @@ test "each member has one station, and has joined the exercise" {
 
 // Like `refusal`, for Ines's edit to the setup of an exercise that hasn't started.
 fn setup_refusal(team: Team, make_edit: fn(edit Setup)) -> Text? {
-  var before = sample_state(:preparing), revised = set_by("ines")
-  before.teams.put(("quake", 1), team)
+  var revised = set_by("ines")
   make_edit(edit revised.setup)
-  refusal(before, "ines", db => db.exercises.put("quake", revised))
+  refusal(with_team(:preparing, team), "ines", db => db.exercises.put("quake", revised))
 }
 
 test "a team's stations are ones that its exercise has" {
@@ -201,8 +210,7 @@ test "a team's stations are ones that its exercise has" {
   expect setup_refusal(sample_team(0), it => _ = it.stations.pop()) is none
   expect setup_refusal(four, it => _ = it.stations.pop()) == rule
 
-  var before = sample_state(:preparing)
-  before.teams.put(("quake", 1), sample_team(0))
+  before = with_team(:preparing, sample_team(0))
   expect refusal(before, "ines", db => db.exercises.remove("quake")) == rule
 }
 
@@ -224,3 +232,25 @@ test "a redo is for a station that has an owner" {
   expect team_refusal(sample_team(3), "ann", it => it = with_redo(3))
     == "a redo is for a station that has an owner"
 }
+
+test "a team starts with at least three members" {
+  rule = "a team starts with at least three members"
+  var pair = sample_team(0), alone = Team {}
+  _ = pair.seats.swap_remove(2)
+  alone.seats[0] = Seat { student_id: "di" }
+
+  var one_short = with_team(:preparing, sample_team(0))
+  expect refusal(one_short, "ines", start_quake) is none
+  one_short.teams.put(("quake", 2), alone)
+  expect refusal(one_short, "ines", start_quake) == rule
+  expect refusal(with_team(:preparing, pair), "ines", start_quake) == rule
+  expect refusal(sample_state(:preparing), "ines", start_quake) == rule
+
+  // So does one that's made of latecomers, though any team may lose a member who is absent.
+  running = sample_state(:running)
+  expect refusal(running, "ines", db => db.teams.put(("quake", 1), sample_team(0))) is none
+  expect refusal(running, "ines", db => db.teams.put(("quake", 1), pair)) == rule
+  expect team_refusal(sample_team(0), "ines", it => it = copy pair) is none
+}
+
+fn start_quake(edit db: State) { db.exercises.put("quake", set_by("ines", :running)) }
