@@ -243,6 +243,13 @@ fn State.place_of(self, id: Str, student_id: Str) -> OwnPlace? {
     @has_no_station(id, student_id)
   }
 
+  // The index is unique, so it's their only team.
+  claim if result is some(own) {
+    every number: Int {
+      number == own.number or not @is_in_team(id, student_id, number)
+    }
+  }
+
   ((_, number), _) = try @teams.find(it => it.member, (id, student_id))
   team = try @teams.get((id, number))  // A proof can't tell which exercise the index's row is in.
   OwnPlace { number, team, station: try team.station_of(student_id) }

@@ -46,6 +46,17 @@ export mutation revise(
 
 // Gives each team member their delay.
 export mutation start(_: Staff, edit db: State, edit tx: Tx, id: Text) {
+  claim succeeds
+    == ((old db).saved_exercise(id) is some(was)
+      and was.instructor_id == old tx.user_id
+      and was.stage == :preparing
+      and (any number: Int { (old db).saved_team(id, number) is not none })
+      and every number: Int {
+        (old db).saved_team(id, number) is not some(team) or team.seats.size >= 3
+      })
+
+  claim if succeeds { db.saved_exercise(id)?.stage == :running }
+
   teaching = db.managing(tx, id)
   teaching.exercise.check_not_started("there's no need to start it again")
   teams = db.teams_in(teaching)
@@ -63,6 +74,12 @@ export mutation start(_: Staff, edit db: State, edit tx: Tx, id: Text) {
 
 // Ends the work, and shows the students the epicenter and their marks.
 export mutation close(_: Staff, edit db: State, edit tx: Tx, id: Text) {
+  claim succeeds
+    == ((old db).saved_exercise(id) is some(was)
+      and was.instructor_id == old tx.user_id
+      and was.stage == :running)
+  claim if succeeds { db.saved_exercise(id)?.stage == :closed }
+
   teaching = db.managing(tx, id)
   teaching.exercise.check_running()
   db.set_stage(teaching, :closed)

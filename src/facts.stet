@@ -30,11 +30,21 @@ pub spec fn State.is_seated_at(self, id: Str, student_id: Str, number: Int, stat
     and any owned, seat in team.seats { owned == station and seat.student_id == student_id }
 }
 
+pub spec fn State.is_in_team(self, id: Str, student_id: Str, number: Int) -> Bool {
+  @saved_team(id, number) is some(team)
+    and any _, seat in team.seats { seat.student_id == student_id }
+}
+
 pub spec fn State.has_no_station(self, id: Str, student_id: Str) -> Bool {
-  every number: Int {
-    @saved_team(id, number) is not some(team)
-      or every _, seat in team.seats { seat.student_id != student_id }
-  }
+  every number: Int { not @is_in_team(id, student_id, number) }
+}
+
+// Whether the exercise is running, and the student has joined it and is in the team with this
+// number.
+pub spec fn State.is_working_in(self, id: Str, student_id: Str, number: Int) -> Bool {
+  @saved_exercise(id)?.stage == :running
+    and @has_joined(id, student_id)
+    and @is_in_team(id, student_id, number)
 }
 
 // Whether this is the delay, to the nearest hundredth, from the exercise's epicenter to a station.

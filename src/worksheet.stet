@@ -8,7 +8,7 @@ import ./account
 import ./board { Board }
 import ./marking { CalculationMark, LocationMark }
 import ./state { Attending, Stage, State }
-import ./team { Distance, Team }
+import ./team { Distance, Redo, Seat, Team }
 
 pub data Member { key station: Station, name: Text, is_in: Bool }
 
@@ -135,6 +135,10 @@ fn outcome(db: State, attending: Attending) -> Outcome? {
   }
 }
 
+// ## A student's steps
+// A server that refused everything would keep the store's rules. So each step claims exactly when a
+// member's request is accepted, and that what they sent is what's saved.
+
 // The page says which station it showed, since the instructor may have given the student another.
 export mutation send_distance(
   user: User,
@@ -143,10 +147,30 @@ export mutation send_distance(
   station: Station,
   distance: Distance,
 ) {
+  claim every number: Int {
+    if (old db).is_working_in(id, user.id, number)
+        and (old db).saved_team(id, number) is some(was) {
+      succeeds == (was.seats.get(station) == Seat { student_id: user.id, first: none })
+        and if succeeds {
+          db.saved_team(id, number)?.seats.get(station)?.first == distance
+        }
+    }
+  }
+
   db.work_in_team(db.attending(user, id), team => team.send_first(user.id, station, distance))
 }
 
 export mutation ask_redo(user: User, edit db: State, id: Text, station: Station) {
+  claim every number: Int {
+    if (old db).is_working_in(id, user.id, number)
+        and (old db).saved_team(id, number) is some(was) {
+      succeeds == (was.is_all_in() and was.redo is none and was.seats.has(station))
+        and if succeeds {
+          db.saved_team(id, number)?.redo == Redo { station, asked_by: user.id }
+        }
+    }
+  }
+
   db.work_in_team(db.attending(user, id), team => team.ask_redo(user.id, station))
 }
 
@@ -157,6 +181,17 @@ export mutation send_redo(
   station: Station,
   distance: Distance,
 ) {
+  claim every number: Int {
+    if (old db).is_working_in(id, user.id, number)
+        and (old db).saved_team(id, number) is some(was) {
+      succeeds
+          == (was.seats.get(station)?.student_id == user.id
+            and was.redo?.station == station
+            and was.redo?.distance is none)
+        and if succeeds { db.saved_team(id, number)?.redo?.distance == distance }
+    }
+  }
+
   db.work_in_team(db.attending(user, id), team => team.send_redo(user.id, station, distance))
 }
 
@@ -168,6 +203,18 @@ export mutation name_location(
   seen: Seen<Point?>,
   point: Point,
 ) {
+  claim every number: Int {
+    if (old db).is_working_in(id, user.id, number)
+        and (old db).saved_team(id, number) is some(was) {
+      succeeds
+          == (was.is_all_in()
+            and seen.value == was.answer?.point
+            and (old db).saved_exercise(id) is some(exercise)
+            and point.is_on_grid(exercise.setup.grid_size))
+        and if succeeds { db.saved_team(id, number)?.answer?.point == point }
+    }
+  }
+
   attending = db.attending(user, id)
   if not point.is_on_grid(attending.exercise.setup.grid_size) {
     fail calls.invalid("That location is off the grid.")
