@@ -147,22 +147,15 @@ pub fn State.set_owner(edit self, teaching: Teaching, number: Int, station: Stat
 // Frees this station and the later ones in every team, in an exercise that hasn't started.
 pub fn State.free_stations(edit self, teaching: Teaching, from: Int) {
   claim every ids: (Text, Int) {
-    if ids.0 == teaching.id {
-      is_freed(@teams.row(ids), from)
-    } else {
-      identical(@teams.row(ids), (old @teams).row(ids))
-    }
+    (was, now) = ((old @teams).row(ids), @teams.row(ids))
+    if ids.0 == teaching.id { is_freed(was, now, from) } else { identical(was, now) }
   }
 
   keys = @teams.keys_in(:under(teaching.id))
   for done, ids in keys {
-    invariant every i in 0..done { is_freed(@teams.row(keys[i]), from) }
     invariant every other: (Text, Int) {
-      if other.0 == teaching.id {
-        @teams.row(other) is none or keys.has(other)
-      } else {
-        identical(@teams.row(other), (old @teams).row(other))
-      }
+      (was, now) = ((old @teams).row(other), @teams.row(other))
+      if keys[..done].has(other) { is_freed(was, now, from) } else { identical(was, now) }
     }
 
     var team = @teams.get(ids) else continue
@@ -172,12 +165,13 @@ pub fn State.free_stations(edit self, teaching: Teaching, from: Int) {
   }
 }
 
-spec fn is_freed(saved: Team?, from: Int) -> Bool {
-  saved is not some(team)
-    or (team.redo is none
-      and team.answer is none
-      and from > 0
-      and every station, _ in team.seats { station < from })
+spec fn is_freed(was: Team?, now: Team?, from: Int) -> Bool {
+  earlier = was else return now is none
+  team = now else return earlier.has_no_work()
+  earlier.has_no_work()
+    and team.has_no_work()
+    and from > 0
+    and every station, _ in team.seats { station < from }
 }
 
 // A team that has no members is removed.

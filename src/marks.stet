@@ -67,6 +67,8 @@ fn marked_team(db: State, teaching: Teaching, plan: Plan, number: Int, team: Tea
     redone: team.redone(station),
   })
 
+  // Sorting keeps each member, and so what's true of them.
+  prove are_marked(db, teaching.id, plan, members, team)
   MarkedTeam {
     number,
     members: members.sorted_by(member => member.station),
@@ -78,11 +80,16 @@ fn marked_team(db: State, teaching: Teaching, plan: Plan, number: Int, team: Tea
 spec fn is_marked(db: State, id: Str, plan: Plan, listed: MarkedTeam, team: Team) -> Bool {
   listed.location.is_for(plan, team.answer?.point)
     and listed.board.shows(db, team)
-    and listed.members.size == team.seats.size
+    and are_marked(db, id, plan, listed.members, team)
+}
+
+// Each member is listed once, under their own name, with the mark for their own first distance.
+spec fn are_marked(db: State, id: Str, plan: Plan, members: [MarkedMember], team: Team) -> Bool {
+  members.size == team.seats.size
     and (every station, _ in team.seats {
-      any member in listed.members { member.station == station }
+      any member in members { member.station == station }
     })
-    and every member in listed.members {
+    and every member in members {
       team.seats.get(member.station) is some(seat)
         and member.student.id == seat.student_id
         and member.student.name == db.saved_name(seat.student_id)

@@ -46,3 +46,39 @@ fn State.with_earthquake(self, id: Str, earthquake: Private<Earthquake>) -> Stat
   changed.earthquakes.put(id, earthquake)
   changed
 }
+
+// Whatever a team does makes no difference to the worksheet of a student who isn't in it.
+pub fn hides_other_team(
+  db: State,
+  user: User,
+  id: Text,
+  ids: (Text, Int),
+  other: Team,
+) -> ProofOnly<Bool> fails nothing {
+  claim result
+
+  spec is_theirs = ids.0 == id
+    and (db.is_in_team(id, user.id, ids.1)
+      or any _, seat in other.seats { seat.student_id == user.id })
+  changed = db.with_team(ids, other)
+  before = reply_to(() => worksheet.show(user, db, id))
+  after = reply_to(() => worksheet.show(user, changed, id))
+  attending = db.attending(user, id) catch _ { return proof_only(identical(before, after)) }
+  (own, new_own) = (db.own_place(attending), changed.own_place(attending))
+  prove is_theirs or every number: Int {
+    db.is_in_team(id, user.id, number) == changed.is_in_team(id, user.id, number)
+  }
+
+  prove is_theirs or own?.number == new_own?.number
+  prove is_theirs or identical(own?.team, new_own?.team)
+  prove is_theirs or identical(own, new_own)
+  (delay, new_delay) = (db.own_delay(attending), changed.own_delay(attending))
+  prove is_theirs or delay == new_delay
+  proof_only(is_theirs or identical(before, after))
+}
+
+fn State.with_team(self, ids: (Text, Int), team: Team) -> State {
+  var changed = copy self
+  changed.teams.put(ids, team)
+  changed
+}
