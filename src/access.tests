@@ -4,7 +4,7 @@ import server/request_search
 import server/scenarios { TestClient, anonymous }
 import server/two_worlds
 import ../share/grid { at }
-import ../share/setup { sample_plan }
+import ../share/setup { Plan, sample_plan }
 import ../share/waves { WaveSpeeds }
 import ./account { joined, signed_in }
 import ./classroom { Class }
@@ -14,6 +14,7 @@ import ./main { play }
 import ./people { invited }
 import ./seating
 import ./worksheet
+import ./roster
 
 with scenarios
 
@@ -57,6 +58,13 @@ test "only staff can tell what a member's email address is" {
       () => admin.post_call(Server.people.invite("Ann", "ann@example.com", :student)),
       () => admin.post_call(Server.people.invite("Ann", "amy@example.com", :student)),
     )
+
+    // The test can't make up arguments for these.
+    id = admin.send(Server.exercises.create(sample_plan()))
+    _ = bo.send(Server.enrollment.join(admin.send(Server.roster.show(id)).code))
+    _ = bo.post_call(Server.exercises.create(sample_plan()))
+    _ = bo.post_call(Server.exercises.revise(id, Edit.of(sample_plan(), sample_plan())))
+    _ = bo.post_call(Server.seating.deal(id, 3))
   })
 }
 
@@ -92,28 +100,49 @@ fn set_up_instructor(name: Str) -> Customer {
   Customer { people: [copy instructor] + teach(instructor, name) }
 }
 
-// Takes a team through every step, leaves two more exercises unstarted, and returns the students.
+// Leaves three exercises unstarted, takes a team through every step of a fourth, and returns the
+// students. The tests copy the first request that each route gets, so those are ones that would
+// still work afterward. They can make up a factor, but not a pair of speeds.
 fn teach(instructor: TestClient, name: Str) -> List<TestClient> {
   var plan = sample_plan()
   plan.setup.title = "{name}'s quake"
-  var class = Class { id: instructor.send(Server.exercises.create(plan)), ines: copy instructor }
+  var with_speeds = copy plan
+  with_speeds.setup.rule = :speeds(WaveSpeeds { p: 6, s: 3.5 })
   (ann, bo, cy) = ("ann-{name}", "bo-{name}", "cy-{name}")
-  students = [class.admit(ann), class.admit(bo), class.admit(cy)]
+  students = [joined(ann), joined(bo), joined(cy)]
+
+  // These students are left waiting, so they can be dealt again.
+  undealt = set_for(students, instructor, with_speeds)
+  _ = instructor.send(Server.exercises.revise(undealt.id, Edit.of(with_speeds, with_speeds)))
+  instructor.send(Server.seating.deal(undealt.id, 3))
+  instructor.send(Server.seating.clear(undealt.id))
+  instructor.send(Server.seating.remove(undealt.id, undealt.id_of(cy)))
+  _ = students[2].send(Server.enrollment.join(undealt.roster().code))
+
+  // A station can be given to its own owner any number of times.
+  dealt = set_for(students, instructor, plan)
+  instructor.send(Server.seating.deal(dealt.id, 3))
+  dealt.assign(1, 0, dealt.place(1, 0).owner?.name)
+  _ = instructor.send(Server.exercises.revise(dealt.id, Edit.of(plan, with_speeds)))
+  _ = set_for([], instructor, with_speeds)
+
+  var class = set_for(students, instructor, plan)
+  for i, student in [ann, bo, cy] { class.students[student] = copy students[i] }
   class.form_teams([ann, bo, cy], 3)
   instructor.send(Server.exercises.start(class.id))
   class.send_distances([(ann, 50), (bo, 80), (cy, 65)])
   students[0].send(Server.worksheet.ask_redo(class.id, 1))
   students[1].send(Server.worksheet.send_redo(class.id, 1, 100))
   class.name_location(ann, at(80, 110))
-
-  next = Class { id: instructor.send(Server.exercises.create(plan)), ines: copy instructor }
-  for student in students { _ = student.send(Server.enrollment.join(next.roster().code)) }
-  instructor.send(Server.seating.remove(next.id, next.id_of(cy)))
-  _ = students[2].send(Server.enrollment.join(next.roster().code))
-  next.form_teams([ann, bo, cy], 3)
-  var revised = copy plan
-  revised.setup.rule = :speeds(WaveSpeeds { p: 6, s: 3.5 })
-  _ = instructor.send(Server.exercises.revise(next.id, Edit.of(plan, revised)))
-  _ = instructor.send(Server.exercises.create(revised))
   students
+}
+
+// Sets an exercise, which these students join.
+fn set_for(students: [TestClient], instructor: TestClient, plan: Plan) -> Class {
+  class = Class { id: instructor.send(Server.exercises.create(plan)), ines: copy instructor }
+  for student in students {
+    _ = student.send(Server.enrollment.join(class.roster().code))
+  }
+
+  class
 }

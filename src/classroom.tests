@@ -32,6 +32,15 @@ pub fn running_class(names: [Str] = ["Ann", "Bo", "Cy"], team_size: Int = 3) -> 
   class
 }
 
+// Another exercise that's running, with the same students in teams of three.
+pub fn Class.next_exercise(self) -> Class {
+  next = Class { ..self, id: @ines.send(Server.exercises.create(sample_plan())) }
+  for _, student in @students { _ = student.send(Server.enrollment.join(next.roster().code)) }
+  next.form_teams(@students.keys().map(name => name[..]), 3)
+  @ines.send(Server.exercises.start(next.id))
+  next
+}
+
 pub fn Class.form_teams(self, names: [Str], size: Int) {
   @ines.send(Server.seating.deal(@id, size))
   for i, name in names { @assign(i / size + 1, i % size, name) }

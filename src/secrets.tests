@@ -39,7 +39,14 @@ test "a student can't tell two epicenters apart if both give their own delay" {
 test "a teammate's distance is hidden while another is still out" {
   set_time_limit(10m)
   two_worlds.run(play, worlds => {
-    class = running_class()
+    // Bo takes every step in an earlier exercise, so that the test has requests of his to copy.
+    earlier = running_class()
+    earlier.send_distances([("Ann", 50), ("Bo", 80), ("Cy", 65)])
+    earlier.student("Bo").send(Server.worksheet.ask_redo(earlier.id, 1))
+    earlier.student("Bo").send(Server.worksheet.send_redo(earlier.id, 1, 100))
+    earlier.name_location("Bo", at(80, 110))
+
+    class = earlier.next_exercise()
     class.send_distance("Bo", 100)
     ann = class.student("Ann")
     _ = worlds.secretly_either(
