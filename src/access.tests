@@ -1,4 +1,4 @@
-import calls { Edit }
+import calls { Edit, Seen }
 import server/access_test { Customer }
 import server/request_search
 import server/scenarios { TestClient, anonymous }
@@ -7,14 +7,13 @@ import ../share/grid { at }
 import ../share/setup { Plan, sample_plan }
 import ../share/waves { WaveSpeeds }
 import ./account { joined, signed_in }
-import ./classroom { Class }
+import ./classroom { Class, practiced_class }
 import ./enrollment
 import ./exercises
 import ./main { play }
 import ./people { invited }
 import ./seating
 import ./worksheet
-import ./roster
 
 with scenarios
 
@@ -51,7 +50,8 @@ test "no request breaks a rule or panics" {
 test "only staff can tell what a member's email address is" {
   set_time_limit(5m)
   two_worlds.run(play, worlds => {
-    (admin, (bo, _)) = (signed_in("admin"), invited("bo"))
+    class = practiced_class(["Bo", "Cy", "Di"])
+    (admin, bo) = (signed_in("admin"), class.student("Bo"))
     _ = worlds.secretly_either(
       owner: admin,
       outsiders: [bo, anonymous()],
@@ -60,11 +60,10 @@ test "only staff can tell what a member's email address is" {
     )
 
     // The test can't make up arguments for these.
-    id = admin.send(Server.exercises.create(sample_plan()))
-    _ = bo.send(Server.enrollment.join(admin.send(Server.roster.show(id)).code))
     _ = bo.post_call(Server.exercises.create(sample_plan()))
-    _ = bo.post_call(Server.exercises.revise(id, Edit.of(sample_plan(), sample_plan())))
-    _ = bo.post_call(Server.seating.deal(id, 3))
+    _ = bo.post_call(Server.exercises.revise(class.id, Edit.of(sample_plan(), sample_plan())))
+    _ = bo.post_call(Server.seating.deal(class.id, 3))
+    _ = bo.post_call(Server.seating.assign(class.id, Seen.of(class.place(1, 3)), none))
   })
 }
 

@@ -32,11 +32,21 @@ pub fn running_class(names: [Str] = ["Ann", "Bo", "Cy"], team_size: Int = 3) -> 
   class
 }
 
+// The first of these three has taken every step, so a generated test has their requests to copy.
+pub fn practiced_class(names: [Str]) -> Class {
+  class = running_class(names)
+  for name in names { class.send_distance(name, 60) }
+  class.student(names[0]).send(Server.worksheet.ask_redo(class.id, 0))
+  class.student(names[0]).send(Server.worksheet.send_redo(class.id, 0, 55))
+  class.name_location(names[0], grid.at(80, 110))
+  class
+}
+
 // Another exercise that's running, with the same students in teams of three.
-pub fn Class.next_exercise(self) -> Class {
+pub fn Class.next_exercise(self, names: [Str]) -> Class {
   next = Class { ..self, id: @ines.send(Server.exercises.create(sample_plan())) }
   for _, student in @students { _ = student.send(Server.enrollment.join(next.roster().code)) }
-  next.form_teams(@students.keys().map(name => name[..]), 3)
+  next.form_teams(names, 3)
   @ines.send(Server.exercises.start(next.id))
   next
 }

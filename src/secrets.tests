@@ -6,7 +6,7 @@ import server/two_worlds
 import ../share/grid { at }
 import ../share/setup { sample_plan }
 import ./account { signed_in }
-import ./classroom { running_class, waiting_class }
+import ./classroom { practiced_class, running_class, waiting_class }
 import ./exercises
 import ./main { play }
 import ./worksheet
@@ -39,14 +39,7 @@ test "a student can't tell two epicenters apart if both give their own delay" {
 test "a teammate's distance is hidden while another is still out" {
   set_time_limit(10m)
   two_worlds.run(play, worlds => {
-    // Bo takes every step in an earlier exercise, so that the test has requests of his to copy.
-    earlier = running_class()
-    earlier.send_distances([("Ann", 50), ("Bo", 80), ("Cy", 65)])
-    earlier.student("Bo").send(Server.worksheet.ask_redo(earlier.id, 1))
-    earlier.student("Bo").send(Server.worksheet.send_redo(earlier.id, 1, 100))
-    earlier.name_location("Bo", at(80, 110))
-
-    class = earlier.next_exercise()
+    class = practiced_class(["Bo", "Ann", "Cy"]).next_exercise(["Ann", "Bo", "Cy"])
     class.send_distance("Bo", 100)
     ann = class.student("Ann")
     _ = worlds.secretly_either(
