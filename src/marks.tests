@@ -1,4 +1,5 @@
 import calls { Seen }
+import sim
 import tasks
 import server/scenarios
 import ../share/grid { at }
@@ -69,7 +70,10 @@ test "only its instructor closes an exercise, and only once it has started" {
   })
 }
 
-test "a location that's sent as the exercise closes is either marked or refused" {
+test "a location that's sent as the exercise closes is either marked or refused" (
+  _order: sim.Seed,
+) {
+  set_time_limit(2m)
   play(() => {
     class = running_class()
     class.send_distances([("Ann", 50), ("Bo", 100), ("Cy", 65)])

@@ -1,3 +1,4 @@
+import sim
 import tasks
 import server/scenarios { anonymous, kill, start }
 import ../share/grid { at }
@@ -50,7 +51,9 @@ test "a team sees its circles when its own last distance is in, whatever other t
   })
 }
 
-test "a team gets one redo when all of its members ask at once" {
+// A scene is long, so `simulate` alone tries few orders. Each seed gives it another.
+test "a team gets one redo when all of its members ask at once" (_order: sim.Seed) {
+  set_time_limit(2m)
   play(() => {
     class = running_class()
     class.send_distances([("Ann", 50), ("Bo", 80), ("Cy", 65)])
@@ -68,7 +71,10 @@ test "a team gets one redo when all of its members ask at once" {
   })
 }
 
-test "of two distances that a student sends at once, one is kept and the other is refused" {
+test "of two distances that a student sends at once, one is kept and the other is refused" (
+  _order: sim.Seed,
+) {
+  set_time_limit(2m)
   play(() => {
     class = running_class()
     simulate(only: [], () => {

@@ -1,0 +1,142 @@
+// A team and its instructor all act at once, and the replies have to be those that a plain model
+// gives for some order of their requests. The model is written from NOTES.md, and shares no code
+// with the server.
+import calls { CallError, Seen }
+import concurrency_check { Timing }
+import sim
+import tasks
+import server/scenarios
+import ../share/grid { Km, at }
+import ./classroom { Class, running_class }
+import ./main { play }
+import ./worksheet
+
+with scenarios
+
+// A member is known by their station.
+const names = ["Ann", "Bo", "Cy"]
+
+// There are few numbers, so that steps often collide. A location is known by how far east it is.
+type Step =
+  | send(station: Int, km: Km)
+  | ask_redo(station: Int)
+  | send_redo(station: Int, km: Km)
+  | name(seen: Km?, east: Km)
+  | look
+  | close
+
+data Request { member: Int, step: Step }
+data View { first: Km?, radii: List<Km>?, redo: Int?, east: Km?, is_marked: Bool }
+type Answer = accepted | refused | shown(View)
+
+data Model {
+  firsts: List<Km?>,
+  redo: Int? = none,
+  redone: Km? = none,
+  east: Km? = none,
+  is_closed: Bool = false,
+}
+
+fn Model.answer(edit self, request: Request) -> Answer {
+  is_all_in = @firsts.all(first => first is not none)
+  match request.step {
+    :look => return :shown(@view(request.member, is_all_in or @is_closed))
+    _ if @is_closed => return :refused
+    :send(station, km) if station == request.member and @firsts[station] is none =>
+      @firsts[station] = km
+    :ask_redo(station) if is_all_in and @redo is none => @redo = station
+    :send_redo(station, km) if station == request.member and @redo == station and @redone is none =>
+      @redone = km
+    :name(seen, east) if is_all_in and seen == @east => @east = east
+    :close => @is_closed = true
+    else => return :refused
+  }
+
+  :accepted
+}
+
+fn Model.view(self, member: Int, has_circles: Bool) -> View {
+  radii = [0, 1, 2].filter_map(station => {
+    if @redo == station and @redone is not none { @redone } else { @firsts[station] }
+  })
+
+  View {
+    first: @firsts[member],
+    radii: if has_circles { radii } else { none },
+    redo: @redo,
+    east: @east,
+    is_marked: @is_closed,
+  }
+}
+
+fn ask_server(class: Class, request: Request) -> Answer {
+  (id, student) = (class.id, class.student(names[request.member]))
+  _ = match request.step {
+    :send(station, km) => student.send(Server.worksheet.send_distance(id, station, km))
+    :ask_redo(station) => student.send(Server.worksheet.ask_redo(id, station))
+    :send_redo(station, km) => student.send(Server.worksheet.send_redo(id, station, km))
+    :name(seen, east) => student.send(
+      Server.worksheet.name_location(id, Seen.of(seen.map(it => at(it, 0))), at(east, 0))
+    )
+    :close => class.close()
+    :look => {
+      sheet = student.send(Server.worksheet.show(id))
+      board = sheet.assignment?.board
+      return :shown(View {
+        first: sheet.assignment?.first,
+        radii: board.map(it => it.circles.map(circle => circle.radius)),
+        redo: board?.redo?.station,
+        east: board?.location?.point.east,
+        is_marked: sheet.outcome is not none,
+      })
+    }
+  } catch refusal {
+    // A broken rule's 500 isn't a refusal.
+    expect refusal.kind is :invalid | :forbidden
+    return :refused
+  }
+
+  :accepted
+}
+
+// A member mostly names their own station, so that most teams get far.
+fn any_step(member: Int) -> Step {
+  station = if Sim.below(5) == 0 { Sim.below(3) } else { member }
+  km = Km(50 + Sim.below(3))
+  match Sim.below(6) {
+    0 => :send(station, km)
+    1 => :ask_redo(Sim.below(3))
+    2 | 3 => :send_redo(station, km)
+    4 => :name(if Sim.below(2) == 0 { none } else { Km(50 + Sim.below(3)) }, km)
+    else => :look
+  }
+}
+
+// Each member's requests, and then the instructor's.
+fn requests_of(caller: Int) -> List<Request> {
+  if caller == 3 { return [Request { member: 0, step: :close }] }
+  steps =
+    [Step.send(caller, Km(60 + caller))] + List.filled_by(6, _ => any_step(caller)) + [Step.look]
+  steps.map(step => Request { member: caller, step })
+}
+
+test "whatever a team and its instructor do at once, they take turns" (_order: sim.Seed) {
+  set_time_limit(5m)
+  play(() => {
+    class = running_class(names)
+    close_after = 1ms * Sim.below(100)
+    history = concurrency_check.merge(tasks.map_index(4, caller => {
+      pace = Timing { gaps: if caller == 3 { [close_after] } else { [0ms, 0ms, 1ms, 5ms] } }
+      requests_of(caller)
+        .map(request => concurrency_check.call(request, pace, it => ask_server(class, it)))
+    }))
+
+    expect history.all(call => call.result is not none)
+    violation = concurrency_check.find_violation(
+      Model { firsts: [none, none, none] },
+      history,
+      (model, call) => model.answer(call.request) == call.result,
+    )
+    expect violation?.request is none
+  })
+}
