@@ -33,6 +33,8 @@ pub data Plan { setup: Setup, epicenter: Point }
 // Says why a team couldn't find this earthquake, or returns none if any three of its stations
 // could.
 pub fn layout_problem(grid_size: GridSize, stations: [Point], epicenter: Point) -> Text? {
+  claim (result is none) == can_be_solved(grid_size, stations, epicenter)
+
   if not epicenter.is_on_grid(grid_size) { return "The epicenter is off the grid." }
   if stations.find_where(point => not point.is_on_grid(grid_size)) is some(station) {
     return "Station {letter(station)} is off the grid."
@@ -43,7 +45,35 @@ pub fn layout_problem(grid_size: GridSize, stations: [Point], epicenter: Point) 
   "Stations {names} are on one line, so their circles can't fix a point. Move one of them."
 }
 
+// Everything is on the grid, and each three stations make a triangle that has some area.
+pub spec fn can_be_solved(grid_size: GridSize, stations: [Point], epicenter: Point) -> Bool {
+  is_inside(epicenter, grid_size)
+    and (every point in stations { is_inside(point, grid_size) })
+    and are_spread_out(stations)
+}
+
+spec fn is_inside(point: Point, grid_size: GridSize) -> Bool {
+  max(point.east.units, point.north.units) <= 10 * grid_size
+}
+
+spec fn are_spread_out(stations: [Point]) -> Bool {
+  every c in 0..stations.size {
+    every b in 0..c {
+      every a in 0..b { doubled_area(stations[a], stations[b], stations[c]) != 0 }
+    }
+  }
+}
+
+// The shoelace formula.
+spec fn doubled_area(a: Point, b: Point, c: Point) -> Int {
+  a.east.units * (b.north.units - c.north.units)
+    + b.east.units * (c.north.units - a.north.units)
+    + c.east.units * (a.north.units - b.north.units)
+}
+
 fn three_in_line(stations: [Point]) -> (Int, Int, Int)? {
+  claim (result is none) == are_spread_out(stations)
+
   for c in 0..stations.size {
     for b in 0..c {
       for a in 0..b {

@@ -44,11 +44,15 @@ pub fn State.plan(self, teaching: Teaching) -> Plan {
 }
 
 pub fn State.add_exercise(edit self, tx: saved_state.Tx, id: Str, code: Str, plan: Plan) {
+  proved require setup.can_be_solved(plan.setup.grid_size, plan.setup.stations, plan.epicenter)
+
   @exercises.insert(id, Exercise { instructor_id: tx.user_id, code, setup: plan.setup })
   @earthquakes.insert(id, Private(tx.user_id, Earthquake { epicenter: plan.epicenter }))
 }
 
 pub fn State.save_plan(edit self, teaching: Teaching, plan: Plan) {
+  proved require setup.can_be_solved(plan.setup.grid_size, plan.setup.stations, plan.epicenter)
+
   @exercises.put(teaching.id, Exercise { ..teaching.exercise, setup: plan.setup })
   earthquake = Earthquake { epicenter: plan.epicenter }
   @earthquakes.put(teaching.id, Private(teaching.exercise.instructor_id, earthquake))

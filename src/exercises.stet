@@ -15,7 +15,12 @@ export query list(staff: Staff, db: State) -> List<Listed> {
   })
 }
 
-export query plan(staff: Staff, db: State, id: Text) -> Plan { db.plan(db.teaching(staff, id)) }
+export query plan(staff: Staff, db: State, id: Text) -> Plan {
+  claim succeeds == (db.saved_exercise(id)?.instructor_id == staff.id)
+  claim if succeeds { db.is_saved_plan(id, result) }
+
+  db.plan(db.teaching(staff, id))
+}
 
 // Returns the new exercise's id.
 export mutation create(_: Staff, edit db: State, edit tx: Tx, new_plan: Plan) -> Text {

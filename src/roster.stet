@@ -1,6 +1,7 @@
 // Who is in an exercise and how far each team has got, as its instructor sees it. Nothing here
 // gives the epicenter away, so the screen that shows it can be projected.
 import server/backend { Staff }
+import server/private_rows
 import ../share/setup { Station }
 import ./account
 import ./state { Stage, State, Teaching }
@@ -25,6 +26,9 @@ pub data Roster {
 }
 
 export query show(staff: Staff, db: State, id: Text) -> Roster {
+  claim succeeds == (db.saved_exercise(id)?.instructor_id == staff.id)
+  claim never uses private_rows.read_as
+
   teaching = db.teaching(staff, id)
   exercise = teaching.exercise
   station_count = exercise.setup.stations.size
