@@ -21,6 +21,7 @@ pub fn team_count(students: Size, stations: TeamSize, wanted: TeamSize) -> Size 
 
 // Whoever doesn't fit is left out. The same seed always gives the same teams.
 pub fn deal(student_ids: [Text], stations: TeamSize, wanted: TeamSize, seed: Str) -> List<Team> {
+  claim result.size == team_count(student_ids.size, stations, wanted)
   claim every team in result { is_fresh(team, stations) }
 
   count = team_count(student_ids.size, stations, wanted)

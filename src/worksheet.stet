@@ -36,6 +36,7 @@ export query show(user: User, db: State, id: Text) -> Worksheet {
   // The epicenter and the marks come with the close, and no sooner.
   claim if succeeds { (result.outcome is not none) == (result.stage == :closed) }
 
+  // Whoever has joined is sent the exercise as it's saved.
   claim succeeds == (db.has_joined(id, user.id) and db.saved_exercise(id) is not none)
   claim if succeeds {
     db.saved_exercise(id) is some(saved)
@@ -54,6 +55,7 @@ export query show(user: User, db: State, id: Text) -> Worksheet {
     }
   }
 
+  // The rest is their own too, or their own team's.
   claim if succeeds and result.assignment is some(own) {
     db.saved_team(id, own.team) is some(team) and own.shows(db, team, result.stage)
   }
