@@ -8,6 +8,7 @@ The brief is silent on these. Each says what the app does today.
 - **What if a member never sends a distance?** The instructor gives that station to a student who is waiting, or frees it. The team then goes on with the circles that it has, even if that's fewer than three.
 - **What if an instructor leaves?** Only they can see or close their exercises, so one that's running stays open until an admin gives them back their role.
 - **What is a mark?** Full within the instructor's tolerance, half within twice that, and otherwise none. A student's two marks are never added together.
+- **Should a mark be stored at the close?** It isn't. Delays and marks are worked out whenever they're shown, so a release that changes the sums also changes them for exercises that have run.
 
 ## Rules that must always hold
 
@@ -33,13 +34,15 @@ The brief is silent on these. Each says what the app does today.
 - The earthquake, the stations, the rule and the tolerances are fixed once the exercise starts.
 - Work is only taken while the exercise is running, and a closed exercise never changes or reopens.
 - Once a team has seen its circles, its members stay as they are.
+- A team starts with at least three members, at stations that its exercise has. Its redo is for one of those that has an owner, and its location is on the grid.
+- A student's delay is their own station's, and their circles and marks are their own and their team's. A redo replaces only its own station's circle.
 
 ## Other rules
-- A distance is marked against what the rule gives for the delay as it was shown, so nobody pays for its rounding. Delays are given to 0.01 s, and distances to 0.1 km.
-- A location is marked on its distance from the epicenter, rounded to 0.1 km. It has to be on the grid, but a distance may be far too long for it.
+- A distance is marked against what the rule gives for the delay as it was shown, so nobody pays for its rounding. Delays are given to the nearest 0.01 s, and distances to the nearest 0.1 km. A half is rounded up.
+- A location is marked on its distance from the epicenter, rounded to 0.1 km. A distance may be far too long for the grid, and is marked like any other.
 - A member may ask for their own redo, and a team may ask after it has named a location. A redo that's still awaited doesn't stop it naming one.
 - No three stations may be on one line, and a rule may give at most 20 km for each second of delay.
-- To start, every team needs three members. A team that's smaller than the list of stations is dealt the first ones.
+- A team that's smaller than the list of stations is dealt the first ones.
 - Students can join until the close. After the start, only one who is waiting can be given a station, in a team that's still calculating or in a new team.
 - A student whose station is taken away goes back to waiting, and sees a second delay if they're given another. Only a waiting student can be removed, and the code lets them join again.
 - An exercise can only be edited or deleted before it starts. Taking a station off its map sends that station's owners back to wait.

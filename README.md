@@ -19,7 +19,7 @@ Open http://127.0.0.1:8081 and sign in as that admin, who can set exercises and 
     stet test --scripts    # runs the tests, some of them in Chromium
     stet accept            # records the saved types, after they change
 
-Start reading at src/team.stet, which has one team's steps. src/rules.stet says how saved data may change, src/access.stet who may see it, and src/marking.stet how it's marked. The screens are in site/src/, and share/ has the geometry that both sides use.
+Start reading at src/team.stet, which has one team's steps. src/rules.stet says how saved data may change, src/access.stet who may see it, and src/marking.stet how it's marked. Claims read the saved rows through src/facts.stet. The screens are in site/src/, and share/ has the geometry that both sides use.
 
 ## What's proved
 
@@ -28,23 +28,42 @@ For every mutation, including any that's added later:
 - A first distance is never changed or removed.
 - A team gets one redo, which is never taken back or moved, and whose distance is sent once.
 - Only a member can ask for a team's redo or name its location, and only once all of its distances are in.
+- A team's stations are ones that its exercise has, its redo is for a station that has an owner, and its location is on the grid.
+- An exercise only starts if it has teams, and each has at least three members. A team that's made later begins with at least three too.
 - Only an exercise's instructor can change it or give out its stations, and a team that's all in keeps its members.
-- An exercise's setup and epicenter are fixed once it starts. Work is only taken while it runs, and nothing in it changes once it has closed.
+- An exercise's setup and epicenter are fixed once it starts. Work is only taken while it runs, and nothing that's saved of it changes once it has closed.
 
-For the functions that decide:
-- A team accepts each step whenever those rules allow it. That the server then saves it is only tested.
-- A student's own mark depends on their first distance and on nothing else that the team does, and the team's mark depends only on its location. Each is full just when it's within its tolerance. That the right student's mark reaches the screen is only tested.
-- Until an exercise closes, a student's worksheet has no marks, and depends on the epicenter only through one number, their delay. That it's their own station's delay is only tested.
-- Until then, a worksheet's circles are left out while any of the team's distances is.
-- The number of teams that are dealt leaves at least three students for each, and has room for everyone if any number would. Dealing the students out is only tested.
+For the sums:
+- A delay is the nearest hundredth of a second to what the rule's formula gives, and the correct distance is the nearest tenth of a kilometer for that delay. So it's within 0.15 km of the station's true distance.
+- A mark is full within its tolerance, half within twice that, and otherwise none. Work that wasn't sent is marked as missing.
+- A student's own mark depends on their first distance and on nothing else that the team does, and the team's mark depends only on its location.
+
+For the worksheet that a student is sent:
+- It's sent to those who have joined, and nobody else. It has the student's own station and team, and from the start, that station's delay.
+- It has circles just when all of the team's distances are in, or the exercise has closed. They're that team's, one for each distance, and a redo replaces only its own station's.
+- It has the epicenter and the marks just when the exercise has closed. They're for the student's own first distance, and their own team's location.
+- Until then, it's the same for any two epicenters that give the student's own station the same delay. Before the start, or with no station, it's the same for all of them.
+- Nothing that another team does makes any difference to it.
+
+For the instructor:
+- Only an exercise's own instructor is sent its plan, its roster or its markbook, and the roster never reads the epicenter.
+- The markbook leaves out nobody who has joined. It gives each team member the mark for their own first distance, and each team its own circles and the mark for its own location.
+- Creating or revising an exercise only saves a plan that has everything on the grid, and no three stations on one line.
+- Each team that's dealt has at least three members. There are enough teams to fit everyone in, if any number would.
+
+So that refusing everything wouldn't pass:
+- A member's distance, redo or location is accepted whenever the rules allow it, and is saved as it was sent. An instructor's start or close is accepted whenever they allow that.
+
+**Where the proofs stop.** They go from the saved rows to what a query returns, and from a mutation's arguments to the rows. They take Stet's word for sign-in, the store and the transport, and say nothing of a call that panics or of how long one takes. The rules for every mutation are about this build's changes. Of rows that another build saved, a start only checks those in `State.invariants`.
 
 ## What's only checked or tested
 
 - That each student has one station, in an exercise that they've joined, is checked on every change.
-- That no other reply gives away the epicenter, a teammate's distance or another team's work is tested, by playing a scene with two different secrets and comparing the replies. So is keeping classes and instructors apart.
-- The sums from a distance to a delay and back are tested, against worked examples and against floating point.
-- Members who act at once, lost replies, restarts and screens that are out of date are tested in simulation.
-- Nothing about the page is proved. Its tests read back the figures, the lists and the positions on the map.
+- That no other reply or refusal gives away the epicenter or another team's work is tested, by playing a scene with two different secrets and comparing the replies. So is that a teammate's distance doesn't leak before the circles do. The compiler checks that the epicenter is only read for the plan, a student's own delay and a closed exercise.
+- Keeping classes and instructors apart on every route, and students off the staff's routes, is tested with generated requests. They can't make up a valid pair of wave speeds, so they only copy the set-up's.
+- That an instructor's other valid requests are accepted, that a deal uses every place that it can, and who may join or trade stations when, are tested in scenes.
+- Members who act at once are tested in simulation. With `--thorough`, each race runs in some 200 orders, and one compares a whole team and its instructor with a plain model. Lost replies, restarts and screens that are out of date have scenes of their own.
+- Nothing about the page or the spreadsheet is proved. Their tests read back the figures, the lists and the positions on the map.
 
 Nothing stops students from telling each other their delays. All of an exercise's teams have the same earthquake.
 
