@@ -45,6 +45,22 @@ test "an exercise that couldn't be solved isn't saved" with scenarios {
   })
 }
 
+test "an exercise isn't saved if its delays fit a second place just as well" with scenarios {
+  play(() => {
+    var plan = sample_plan(epicenter: at(160, 130))
+    plan.setup.stations = [at(20, 100), at(60, 100.1), at(180, 100)]
+    for epicenter in [at(160, 130), at(160, 70)] {
+      expect [0, 1, 2].map(it => plan.setup.delay_at(it, epicenter)) == [17.9, 13.05, 4.51]
+    }
+
+    (ines, _) = invited("Ines", :instructor)
+    expect ines.send(Server.exercises.create(plan)) fails e and e.message.contains("A, B and C")
+    id = ines.send(Server.exercises.create(sample_plan()))
+    expect ines.send(Server.exercises.revise(id, Edit.of(sample_plan(), plan))) fails e
+      and e.message.contains("A, B and C")
+  })
+}
+
 test "another instructor, even an admin, can't see or change an exercise" with scenarios {
   play(() => {
     id = invited("Ines", :instructor).0.send(Server.exercises.create(sample_plan()))
