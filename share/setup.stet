@@ -88,3 +88,27 @@ fn three_in_line(stations: [Point]) -> (Int, Int, Int)? {
 pub fn Setup.delay_at(self, station: Station, epicenter: Point) -> Seconds {
   @rule.delay(epicenter, @stations[station])
 }
+
+// A team that gets its sums right is never led to no marks. Whichever three stations it has, every
+// place that's on all of their circles is near enough to the epicenter for half marks or better.
+pub spec fn Plan.rewards_right_circles(self) -> Bool {
+  opaque
+  every place: Point {
+    every c in 0..@setup.stations.size {
+      every b in 0..c {
+        every a in 0..b {
+          if is_inside(place, @setup.grid_size)
+              and @is_on_right_circle(place, @setup.stations[a])
+              and @is_on_right_circle(place, @setup.stations[b])
+              and @is_on_right_circle(place, @setup.stations[c]) {
+            place.distance_to(@epicenter) <= @setup.location_tolerance * 2
+          }
+        }
+      }
+    }
+  }
+}
+
+spec fn Plan.is_on_right_circle(self, place: Point, station: Point) -> Bool {
+  place.distance_to(station) == @setup.rule.distance(@setup.rule.delay(@epicenter, station))
+}

@@ -97,6 +97,8 @@ export mutation delete(_: Staff, edit db: State, edit tx: Tx, id: Text) {
 }
 
 fn check_layout(proposed: Plan) {
+  claim if succeeds { proposed.rewards_right_circles() }
+
   Plan { setup: layout, epicenter } = proposed
   if setup.layout_problem(layout.grid_size, layout.stations, epicenter) is some(problem) {
     fail calls.invalid(problem)
