@@ -30,6 +30,7 @@ The brief is silent on these. Each says what the app does today.
 
 ### So that those mean something
 - Only an exercise's own instructor can change it, or say who has which station.
+- Three correct circles never meet at a place that would get no marks.
 - Nobody takes part in an exercise that they set.
 - The earthquake, the stations, the rule and the tolerances are fixed once the exercise starts.
 - Work is only taken while the exercise is running, and a closed exercise never changes or reopens.
@@ -41,7 +42,8 @@ The brief is silent on these. Each says what the app does today.
 - A distance is marked against what the rule gives for the delay as it was shown, so nobody pays for its rounding. Delays are given to the nearest 0.01 s, and distances to the nearest 0.1 km. A half is rounded up.
 - A location is marked on its distance from the epicenter, rounded to 0.1 km. A distance may be far too long for the grid, and is marked like any other.
 - A member may ask for their own redo, and a team may ask after it has named a location. A redo that's still awaited doesn't stop it naming one.
-- No three stations may be on one line, and a rule may give at most 20 km for each second of delay.
+- No three stations may be on one line. Nor may a place that would get no marks be as far from three of them as the epicenter is, to within 0.2 km. Both are checked when a plan is saved, and not again at the start.
+- A rule may give at most 20 km for each second of delay.
 - A team that's smaller than the list of stations is dealt the first ones.
 - Students can join until the close. After the start, only one who is waiting can be given a station, in a team that's still calculating or in a new team.
 - A student whose station is taken away goes back to waiting, and sees a second delay if they're given another. Only a waiting student can be removed, and the code lets them join again.

@@ -49,6 +49,7 @@ For the instructor:
 - Only an exercise's own instructor is sent its plan, its roster or its markbook, and the roster never reads the epicenter.
 - The markbook leaves out nobody who has joined. It gives each team member the mark for their own first distance, and each team its own circles and the mark for its own location.
 - Creating or revising an exercise only saves a plan that has everything on the grid, and no three stations on one line.
+- In a plan that's saved, any place that's on three stations' correct circles earns half marks or better. That's to the nearest 0.1 km, so it says nothing of a team whose distances are a little out, or that's left with fewer than three.
 - Each team that's dealt has at least three members. There are enough teams to fit everyone in, if any number would.
 
 So that refusing everything wouldn't pass:

@@ -1,5 +1,6 @@
 // What an instructor decides about an exercise.
 import ./grid { GridSize, Km, Point }
+import ./lookalike
 import ./waves { Rule, Seconds }
 
 // It takes three circles to fix a point.
@@ -31,22 +32,36 @@ pub data Setup {
 pub data Plan { setup: Setup, epicenter: Point }
 
 // Says why a team couldn't find this earthquake, or returns none if any three of its stations
-// could.
-pub fn layout_problem(grid_size: GridSize, stations: [Point], epicenter: Point) -> Text? {
-  claim (result is none) == can_be_solved(grid_size, stations, epicenter)
+// could. `tolerance` is the one for a location.
+pub fn layout_problem(
+  grid_size: GridSize,
+  stations: [Point],
+  epicenter: Point,
+  tolerance: Tolerance,
+) -> Text? {
+  claim (result is none)
+    == (is_well_placed(grid_size, stations, epicenter)
+      and not lookalike.exists(grid_size, stations, epicenter, tolerance * 2))
 
   if not epicenter.is_on_grid(grid_size) { return "The epicenter is off the grid." }
   if stations.find_where(point => not point.is_on_grid(grid_size)) is some(station) {
     return "Station {letter(station)} is off the grid."
   }
 
-  (a, b, c) = try three_in_line(stations)
-  names = "{letter(a)}, {letter(b)} and {letter(c)}"
-  "Stations {names} are on one line, so their circles can't fix a point. Move one of them."
+  if three_in_line(stations) is some(three) {
+    return "Stations {letters(three)} are on one line, so their circles can't fix a point. Move one of them."
+  }
+
+  (three, place) = try lookalike.find(grid_size, stations, epicenter, tolerance * 2)
+  "Stations {letters(three)} can't tell the epicenter from {place.east} km east, {place.north} km north, which would get no marks. Move one of them, or allow a location more room."
+}
+
+fn letters(three: (Int, Int, Int)) -> Text {
+  "{letter(three.0)}, {letter(three.1)} and {letter(three.2)}"
 }
 
 // Everything is on the grid, and each three stations make a triangle that has some area.
-pub spec fn can_be_solved(grid_size: GridSize, stations: [Point], epicenter: Point) -> Bool {
+pub spec fn is_well_placed(grid_size: GridSize, stations: [Point], epicenter: Point) -> Bool {
   is_inside(epicenter, grid_size)
     and (every point in stations { is_inside(point, grid_size) })
     and are_spread_out(stations)
@@ -111,4 +126,24 @@ pub spec fn Plan.rewards_right_circles(self) -> Bool {
 
 spec fn Plan.is_on_right_circle(self, place: Point, station: Point) -> Bool {
   place.distance_to(station) == @setup.rule.distance(@setup.rule.delay(@epicenter, station))
+}
+
+// A place that's on three right circles is as far from those stations as the epicenter is.
+pub proof fn no_lookalike_is_enough(plan: Plan) {
+  require not lookalike.exists(
+    plan.setup.grid_size,
+    plan.setup.stations,
+    plan.epicenter,
+    plan.setup.location_tolerance * 2,
+  )
+  claim plan.rewards_right_circles()
+
+  Plan { setup, epicenter } = plan
+  prove every station in setup.stations {
+    (
+      setup.rule.distance(setup.rule.delay(epicenter, station)) - epicenter.distance_to(station)
+    ).abs() <= 0.2
+  } by {
+    waves.right_distance_is_near(setup.rule, epicenter, station)
+  }
 }

@@ -23,10 +23,27 @@ test "each station has its own delay" {
 
 test "a layout is refused if something is off the grid, or any three stations are in line" {
   corners = [at(0, 0), at(100, 0), at(0, 100)]
-  expect layout_problem(100, corners, at(50, 50)) is none
-  expect layout_problem(100, corners, at(50, 101)) == "The epicenter is off the grid."
-  expect layout_problem(99, corners, at(50, 50)) == "Station B is off the grid."
-  expect layout_problem(100, corners + [at(50, 50)], at(9, 9)) is some(problem)
+  expect layout_problem(100, corners, at(50, 50), 5) is none
+  expect layout_problem(100, corners, at(50, 101), 5) == "The epicenter is off the grid."
+  expect layout_problem(99, corners, at(50, 50), 5) == "Station B is off the grid."
+  expect layout_problem(100, corners + [at(50, 50)], at(9, 9), 5) is some(problem)
     and problem.starts_with("Stations B, C and D are on one line")
-  expect layout_problem(100, corners + [at(0, 0)], at(9, 9)) is not none
+  expect layout_problem(100, corners + [at(0, 0)], at(9, 9), 5) is not none
+}
+
+test "stations that are bunched together need a wide tolerance for a distant earthquake" {
+  bunched = [at(10, 10), at(14, 10), at(10, 14)]
+  expect layout_problem(200, bunched, at(12, 12), 0.5) is none
+  expect layout_problem(200, bunched, at(150, 150), 20) is none
+  expect layout_problem(200, bunched, at(150, 150), 2) is some(problem)
+    and problem.starts_with("Stations A, B and C can't tell the epicenter from")
+}
+
+test "stations that are nearly in line will do if the mirror image is off the grid" {
+  along_edge = [at(20, 0), at(60, 0.1), at(180, 0)]
+  expect layout_problem(200, along_edge, at(160, 30), 5) is none
+
+  across = [at(20, 100), at(90, 20), at(60, 100.1), at(180, 100)]
+  expect layout_problem(200, across, at(160, 130), 5) is some(problem)
+    and problem.starts_with("Stations A, C and D can't tell the epicenter from")
 }

@@ -21,6 +21,18 @@ pub proof fn right_circle_passes_the_epicenter(rule: Rule, epicenter: Point, sta
   }
 }
 
+// The same, for a true distance that has been rounded too.
+pub proof fn right_distance_is_near(rule: Rule, epicenter: Point, station: Point) {
+  claim (rule.distance(rule.delay(epicenter, station)) - epicenter.distance_to(station)).abs()
+    <= 0.2
+
+  halves = 2 * rule.distance(rule.delay(epicenter, station)).units
+  rounded = 2 * epicenter.distance_to(station).units
+  right_circle_passes_the_epicenter(rule, epicenter, station)
+  if rounded > halves + 4 { squares_grow(halves + 4, rounded - 1) }
+  if rounded < halves - 4 { squares_grow(rounded + 1, halves - 3) }
+}
+
 // A delay that was rounded down to `halves` gives the nearest hundredth.
 proof fn delay_fits(rule: Rule, delay: Seconds, epicenter: Point, station: Point, halves: Int) {
   spec pace = rule.pace()

@@ -44,7 +44,7 @@ pub fn State.plan(self, teaching: Teaching) -> Plan {
 }
 
 pub fn State.add_exercise(edit self, tx: saved_state.Tx, id: Str, code: Str, plan: Plan) {
-  proved require setup.can_be_solved(plan.setup.grid_size, plan.setup.stations, plan.epicenter)
+  proved require setup.is_well_placed(plan.setup.grid_size, plan.setup.stations, plan.epicenter)
   proved require plan.rewards_right_circles()
 
   @exercises.insert(id, Exercise { instructor_id: tx.user_id, code, setup: plan.setup })
@@ -52,7 +52,7 @@ pub fn State.add_exercise(edit self, tx: saved_state.Tx, id: Str, code: Str, pla
 }
 
 pub fn State.save_plan(edit self, teaching: Teaching, plan: Plan) {
-  proved require setup.can_be_solved(plan.setup.grid_size, plan.setup.stations, plan.epicenter)
+  proved require setup.is_well_placed(plan.setup.grid_size, plan.setup.stations, plan.epicenter)
   proved require plan.rewards_right_circles()
 
   @exercises.put(teaching.id, Exercise { ..teaching.exercise, setup: plan.setup })

@@ -100,7 +100,10 @@ fn check_layout(proposed: Plan) {
   claim if succeeds { proposed.rewards_right_circles() }
 
   Plan { setup: layout, epicenter } = proposed
-  if setup.layout_problem(layout.grid_size, layout.stations, epicenter) is some(problem) {
+  if setup.layout_problem(layout.grid_size, layout.stations, epicenter, layout.location_tolerance)
+      is some(problem) {
     fail calls.invalid(problem)
   }
+
+  proof setup.no_lookalike_is_enough(proposed)
 }

@@ -53,6 +53,8 @@ test "the form explains a layout or a rule that can't be used" {
     tab.type("Station D, km east", "105")
     tab.type("Station D, km north", "160")
     expect tab.has_text(css(".map-pane"), "Stations A, B and D are on one line")
+    tab.type("Station D, km north", "160.1")
+    expect tab.has_text(css(".map-pane"), "Stations A, B and D can't tell the epicenter from")
 
     tab.type("Station D, km north", "20")
     tab.type("Students are given", "The speeds of both waves")

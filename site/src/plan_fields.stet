@@ -2,7 +2,9 @@
 import editing { Draft }
 import icons { Icon }
 import ../../share/grid { GridSize, Point }
-import ../../share/setup { Plan, Setup, layout_problem, least_stations, letter, most_stations }
+import ../../share/setup {
+  Plan, Setup, Tolerance, layout_problem, least_stations, letter, most_stations,
+}
 import ../../share/waves { Rule }
 import ./layout { Field }
 import ./map { EpicenterMarker, GridMap, StationChip, StationMarker, point_under }
@@ -159,7 +161,8 @@ view LayoutMap(edit plan: Draft<Plan>) {
   live size: GridSize = @plan.setup.grid_size.value() else 200
   live stations = @plan.setup.stations.map(point => point.value())
   live epicenter = @plan.epicenter.value()
-  live problem = problem_so_far(@size, @stations, @epicenter)
+  live tolerance: Tolerance = @plan.setup.location_tolerance.value() else 100  // the widest
+  live problem = problem_so_far(@size, @stations, @epicenter, @tolerance)
   var held: Marker? = none
 
   fn move_held(to: Point) {
@@ -195,9 +198,14 @@ view LayoutMap(edit plan: Draft<Plan>) {
 }
 
 // A point is none while one of its fields is blank or half typed.
-fn problem_so_far(size: GridSize, stations: [Point?], epicenter: Point?) -> Text? {
+fn problem_so_far(
+  size: GridSize,
+  stations: [Point?],
+  epicenter: Point?,
+  tolerance: Tolerance,
+) -> Text? {
   if stations.has(none) { return none }
-  layout_problem(size, stations.filter_map(point => point), try epicenter)
+  layout_problem(size, stations.filter_map(point => point), try epicenter, tolerance)
 }
 
 fn nearest_marker(pressed: Point, stations: [Point?], epicenter: Point?) -> Marker? {
