@@ -1,5 +1,5 @@
 // An instructor sets an exercise through the page.
-import test_tabs { css }
+import test_tabs { BrowserTab, css, wait }
 import server/scenarios
 import ../share/grid { at }
 import ../share/setup { sample_plan }
@@ -86,4 +86,26 @@ test "an exercise is used again with a new epicenter, a new code and no students
     copied = class.ines.send(Server.exercises.plan(class.ines.send(Server.exercises.list())[0].id))
     expect copied.setup == sample_plan().setup and copied.epicenter != sample_plan().epicenter
   })
+}
+
+test "a layout that hasn't been saved is still there after a reload" {
+  play(() => {
+    (ines, _) = invited("Ines", :instructor)
+    tab = ines.open_tab("/new")
+    tab.type("Title", "Rift quake")
+    tab.click("Add a station")
+    tab.type("Station F, km east", "12")
+    north = tab.value("Epicenter, km north")
+    wait(2s)
+    tab.reload()
+    resume(tab)
+    expect tab.value("Title") == "Rift quake" and tab.value("Epicenter, km north") == north
+    expect tab.value("Station F, km east") == "12"
+  })
+}
+
+// The form asks first if it has suggested another layout this time.
+fn resume(tab: BrowserTab) {
+  wait(2s)
+  if tab.is_visible("Continue here") { tab.click("Continue here") }
 }
