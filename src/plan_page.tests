@@ -1,11 +1,12 @@
 // An instructor sets an exercise through the page.
+import sim
 import test_tabs { BrowserTab, css, wait }
 import server/scenarios
 import ../share/grid { at }
 import ../share/setup { sample_plan }
 import ../share/waves { Rule, WaveSpeeds }
 import ./account { joined }
-import ./classroom { running_class }
+import ./classroom { running_class, waiting_class }
 import ./exercises
 import ./main { play }
 import ./people { invited }
@@ -101,6 +102,64 @@ test "a layout that hasn't been saved is still there after a reload" {
     resume(tab)
     expect tab.value("Title") == "Rift quake" and tab.value("Epicenter, km north") == north
     expect tab.value("Station F, km east") == "12"
+  })
+}
+
+type FormEdit = title | briefing | grid | scatter | add | remove | position | rule | tolerance
+type Interruption = reload | link_and_back | closed_tab
+
+fn make_edit(tab: BrowserTab, change: FormEdit) {
+  match change {
+    :title => tab.type("Title", "Rift quake")
+    :briefing => tab.type("Briefing for students", "Work alone at first.")
+    :grid => tab.type("Grid", "500 × 500 km")
+    :scatter => tab.click("Scatter")
+    :add => if not tab.is_disabled("Add a station") { tab.click("Add a station") }
+    :remove => if not tab.is_disabled("Remove the last") { tab.click("Remove the last") }
+    :position => tab.type("Station B, km north", "12.5")
+    :rule => tab.type("Students are given", "The speeds of both waves")
+    :tolerance => tab.type("A location (km)", "7")
+  }
+}
+
+fn contents(tab: BrowserTab) -> List<Text> {
+  var labels: List<Text> = [
+    "Title",
+    "Briefing for students",
+    "Grid",
+    "Students are given",
+    "A location (km)",
+  ]
+  stations = tab.texts(css(".positions .station-chip")).map(letter => "Station {letter}")
+  for point in stations + ["Epicenter"] { labels.extend(["{point}, km east", "{point}, km north"]) }
+  labels.map(label => tab.value(label))
+}
+
+test "each form for a plan gives back whatever was done to it" (_edits: sim.Seed) {
+  set_time_limit(5m)
+  play(() => {
+    class = waiting_class([])
+    for path in ["/new", "/teach/{class.id}/copy", "/teach/{class.id}/edit"] {
+      var tab = class.ines.open_tab(path)
+      make_edit(tab, if Sim.below(2) == 0 { :scatter } else { :add })
+      for _ in 0..Sim.below(5) { make_edit(tab, FormEdit.all[Sim.below(FormEdit.all.size)]) }
+      made = contents(tab)
+      wait(2s)
+      match Interruption.all[Sim.below(Interruption.all.size)] {
+        :reload => tab.reload()
+        :link_and_back => {
+          tab.click("Account")
+          tab.back()
+        }
+        :closed_tab => {
+          tab.close()
+          tab = class.ines.open_tab(path)
+        }
+      }
+
+      resume(tab)
+      expect contents(tab) == made
+    }
   })
 }
 
