@@ -1,5 +1,5 @@
 // An instructor sets an exercise through the page.
-import sim
+import random
 import test_tabs { BrowserTab, css, wait }
 import server/scenarios
 import ../share/grid { at }
@@ -135,17 +135,22 @@ fn contents(tab: BrowserTab) -> List<Text> {
   labels.map(label => tab.value(label))
 }
 
-test "each form for a plan gives back whatever was done to it" (_edits: sim.Seed) {
+test "each form for a plan gives back whatever was done to it" {
   set_time_limit(5m)
+  interruption = each(Interruption.all)
+
+  // A scene takes seconds, so this has a few fixed seeds.
+  var rng = random.new(u64(10 * Int(interruption) + each(0..4)))
   play(() => {
     class = waiting_class([])
     for path in ["/new", "/teach/{class.id}/copy", "/teach/{class.id}/edit"] {
       var tab = class.ines.open_tab(path)
-      make_edit(tab, if Sim.below(2) == 0 { :scatter } else { :add })
-      for _ in 0..Sim.below(5) { make_edit(tab, FormEdit.all[Sim.below(FormEdit.all.size)]) }
+      suggested = contents(tab)
+      for _ in 0..=rng.below(6) { make_edit(tab, FormEdit.all[rng.below(FormEdit.all.size)]) }
       made = contents(tab)
+      if made == suggested { continue }  // The edits undid each other, so there's nothing to keep.
       wait(2s)
-      match Interruption.all[Sim.below(Interruption.all.size)] {
+      match interruption {
         :reload => tab.reload()
         :link_and_back => {
           tab.click("Account")
@@ -160,6 +165,21 @@ test "each form for a plan gives back whatever was done to it" (_edits: sim.Seed
       resume(tab)
       expect contents(tab) == made
     }
+  })
+}
+
+test "a plan that was saved, canceled or signed out of doesn't come back" {
+  play(() => {
+    (ines, _) = invited("Ines", :instructor)
+    tab = ines.open_tab("/new")
+    tab.type("Title", "Rift quake")
+    wait(2s)
+    button = each("Create exercise", "Cancel", "Sign out")
+    tab.click(button)
+    if button == "Sign out" { account.sign_in_by_form(tab, "ines", "a-password") }
+    tab.visit("/new")
+    resume(tab)
+    expect tab.value("Title") == "Practice earthquake"
   })
 }
 

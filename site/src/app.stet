@@ -12,8 +12,8 @@ import ./teach_screen
 import ./welcome { Welcome }
 import ./worksheet_screen
 
-// The page's settings, which an ordinary app leaves as they are.
-const config = site.Config {}
+// An unsaved plan has an epicenter, and a student may be the next to use a classroom's computer.
+const config = site.Config { erase_unsent_at_sign_out: true }
 
 // This takes a screen's place if there's no such address, or if a query that the screen awaits is
 // refused.

@@ -1,4 +1,5 @@
 // The screens where an instructor sets an exercise, or revises one that hasn't started.
+import drafts
 import editing { Draft }
 import router
 import ../../share/setup { Plan }
@@ -56,10 +57,11 @@ view NewPlanForm(start: Plan) {
       router.push("/teach/{id}")
     }
   >
+    <drafts.Autosave name="plan"/>
     <PlanFields plan={edit @draft}/>
     <footer>
       <button class="primary">"Create exercise"</button>
-      <button type="button" on.click={router.push("/")}>"Cancel"</button>
+      <button type="button" on.click={form.reset(); router.push("/")}>"Cancel"</button>
     </footer>
   </form>
 }
@@ -78,10 +80,11 @@ view ReviseScreen(id: Text) at "/teach/{id}/edit" in Shell {
       router.push("/teach/{id}")
     }
   >
+    <drafts.Autosave name="plan"/>
     <PlanFields plan={edit @draft}/>
     <footer>
       <button class="primary">"Save changes"</button>
-      <button type="button" on.click={router.push("/teach/{id}")}>"Cancel"</button>
+      <button type="button" on.click={form.reset(); router.push("/teach/{id}")}>"Cancel"</button>
     </footer>
   </form>
 }
