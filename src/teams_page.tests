@@ -2,8 +2,9 @@
 import test_tabs { becomes_true, css, wait }
 import server/scenarios
 import ./account { joined }
-import ./classroom { waiting_class }
+import ./classroom { running_class, waiting_class }
 import ./main { play }
+import ./enrollment
 
 with scenarios, test_tabs
 
@@ -38,6 +39,23 @@ test "an instructor watches the class join, deals it, trades two students and st
     tab.click("Start")
     expect tab.is_visible("Running") and not tab.is_visible("Edit")
     expect tab.texts(css(".team-card .badge")) == ["0 of 3 in", "0 of 3 in"]
+  })
+}
+
+test "an instructor can tell which of two students of one name gets a station" {
+  play(() => {
+    class = running_class()
+    for mailbox in ["sam.lee", "sam.roy"] {
+      _ = joined(mailbox, shown_as: "Sam").send(Server.enrollment.join(class.roster().code))
+    }
+
+    tab = class.ines.open_tab("/teach/{class.id}")
+    tab.click("Change station C of team 1")
+    expect tab.texts(css("[role=option]"))
+      == ["Sam (sam.lee@example.com) Waiting", "Sam (sam.roy@example.com) Waiting"]
+    tab.type("Give it to", "roy")
+    tab.press("enter")
+    expect class.place(1, 2).owner?.email == "sam.roy@example.com"
   })
 }
 
