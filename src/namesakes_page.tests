@@ -1,0 +1,61 @@
+// Everyone in this class is called Sam, and no screen may leave it to a guess which one is meant.
+import test_tabs { BrowserTab, css }
+import unicode
+import server/scenarios
+import ./account { joined }
+import ./classroom { Class, waiting_class }
+import ./enrollment
+import ./exercises
+import ./main { play }
+import ./seating
+
+with scenarios, test_tabs
+
+const spellings = ["Sam", "Sam", "sam", "Sam ", "SAM", "Sam"]
+
+// The first three are a team, and the rest are waiting.
+fn class_of_sams() -> Class {
+  var class = waiting_class([])
+  for i, spelling in spellings {
+    student = joined("sam{i}", shown_as: spelling)
+    _ = student.send(Server.enrollment.join(class.roster().code))
+    class.students["sam{i}"] = student
+    if i == 2 { class.ines.send(Server.seating.deal(class.id, 3)) }
+  }
+
+  class
+}
+
+// Checks everything on the screen that can be pressed or picked, and every row of a list.
+fn expect_no_two_alike(tab: BrowserTab, least: Int) {
+  buttons = tab.screen().split('[').list()[1..].map(rest => Text(rest.cut(']').0))
+  lists = ["[role=option]", ".waiting li", ".team-card .name", ".circles li"]
+  var checked = 0
+  for labels in lists.map(selector => tab.texts(css(selector))) + [buttons] {
+    sams = labels.map(label => unicode.name_key(label)).filter(label => label.contains("sam"))
+    expect Set.of(sams).size == sams.size
+    checked += sams.size
+  }
+
+  expect checked >= least
+}
+
+test "the instructor can tell each student from the others" {
+  play(() => {
+    class = class_of_sams()
+    if each(false, true) { class.ines.send(Server.exercises.start(class.id)) }
+    tab = class.ines.open_tab("/teach/{class.id}")
+    expect_no_two_alike(tab, least: 9)
+    tab.click("Change station A of team 1")
+    expect_no_two_alike(tab, least: 4)
+  })
+}
+
+test "a team can tell whom it's asking for its one redo" {
+  play(() => {
+    class = class_of_sams()
+    class.ines.send(Server.exercises.start(class.id))
+    class.send_distances([("sam0", 50), ("sam1", 50), ("sam2", 50)])
+    expect_no_two_alike(class.worksheet("sam0"), least: 6)
+  })
+}
