@@ -49,5 +49,5 @@ The brief is silent on these. Each says what the app does today.
 - A student whose station is taken away goes back to waiting, and sees a second delay if they're given another. Only a waiting student can be removed, and the code lets them join again.
 - A plan that hasn't been saved stays on the instructor's device until they save it, cancel or sign out.
 - An exercise can only be edited or deleted before it starts. Taking a station off its map sends that station's owners back to wait.
-- The instructor sees the marks while the exercise runs. Their Teams tab shows no distances or epicenter, so it can be projected.
+- The instructor sees the marks while the exercise runs. Their Teams tab shows no distances or epicenter, so it can be projected. It shows an email address only where two students have the same name.
 - The spreadsheet gives a mark as 1, 0.5 or 0, and leaves it blank if the work wasn't sent.

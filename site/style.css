@@ -85,7 +85,7 @@ form:has(> .beside-map) { max-width: none }
 .waiting, .places { margin: 0; padding: 0; list-style: none }
 .waiting { display: flex; flex-wrap: wrap; gap: 0.4rem }
 .waiting:empty { display: none }
-.waiting li { display: flex; align-items: center; padding-inline-start: 0.75rem; border-radius: 1rem; background: var(--muted) }
+.waiting li { overflow-wrap: anywhere; display: flex; align-items: center; padding-inline-start: 0.75rem; border-radius: 1rem; background: var(--muted) }
 .deal select { width: auto; flex: none }
 .places { display: grid; gap: 0.35rem }
 .places > li { display: flex; align-items: center; gap: 0.6rem; min-height: 2rem }

@@ -33,11 +33,11 @@ test "the circles appear with the last distance, and a redo replaces one of them
     expect ann.texts(css(".unused text")) == ["D"]
 
     wait(1s)
-    ann.click("Ask Bo to redo")
+    ann.click("Ask Bo to redo station B")
     ann.click("Use our redo")
-    expect ann.is_visible("Ann asked Bo to redo their distance, which hasn't come yet.")
+    expect ann.is_visible("Ann asked Bo to redo station B, which hasn't come yet.")
     expect class.ines.open_tab("/teach/{class.id}").is_visible("Redo asked for")
-    expect not ann.is_visible("Ask Cy to redo") and not ann.is_visible("Send redo")
+    expect not ann.is_visible("Ask Cy to redo station C") and not ann.is_visible("Send redo")
     expect becomes_true(2s, () => bo.is_visible("Ann has asked you to redo your distance."))
     wait(1s)
     bo.type("Your second distance", "100")
@@ -55,9 +55,9 @@ test "when three members reach for the redo, one gets it and the others are told
   play(() => {
     class = class_with_a_slip()
     (ann, bo, cy) = (class.worksheet("Ann"), class.worksheet("Bo"), class.worksheet("Cy"))
-    ann.click("Ask Bo to redo")
-    bo.click("Ask Cy to redo")
-    cy.click("Ask Ann to redo")
+    ann.click("Ask Bo to redo station B")
+    bo.click("Ask Cy to redo station C")
+    cy.click("Ask Ann to redo station A")
 
     // Cy confirms first, but Ann's request overtakes that. Bo is still reading the question.
     cy.set_network(:late_request(5s))

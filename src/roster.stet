@@ -1,5 +1,6 @@
 // Who is in an exercise and how far each team has got, as its instructor sees it. Nothing here
 // gives the epicenter away, so the screen that shows it can be projected.
+import unicode
 import server/backend { Staff }
 import server/private_rows
 import ../share/setup { Station }
@@ -23,6 +24,7 @@ pub data Roster {
   station_count: Int,
   teams: List<ListedTeam>,
   waiting: List<Student>,
+  namesakes: List<Text>,  // the ids of those who have the same name as a classmate
 }
 
 export query show(staff: Staff, db: State, id: Text) -> Roster {
@@ -39,6 +41,7 @@ export query show(staff: Staff, db: State, id: Text) -> Roster {
   })
 
   waiting = db.waiting(teaching).map(student_id => student(db, teaching, student_id))
+  seated = teams.flat_map(team => team.places.filter_map(it => it.owner))
   Roster {
     title: exercise.setup.title,
     stage: exercise.stage,
@@ -46,7 +49,18 @@ export query show(staff: Staff, db: State, id: Text) -> Roster {
     station_count,
     teams,
     waiting: waiting.sorted_by(it => it.name.lower_ascii()),
+    namesakes: namesakes(seated + waiting),
   }
+}
+
+fn namesakes(students: [Student]) -> List<Text> {
+  var by_name = Map<Text, List<Text>>()
+  for it in students {
+    // A browser shows a run of spaces as one.
+    by_name.get_or_insert(unicode.name_key(it.name.words().list().join(" ")), []).push(it.id)
+  }
+
+  by_name.values().filter(ids => ids.size > 1).flat_map(ids => copy ids)
 }
 
 pub fn place(db: State, teaching: Teaching, number: Int, team: Team, station: Station) -> Place {

@@ -1,7 +1,7 @@
 // Each member's distance, how well it fits a point, and the team's one redo.
 import widgets/dialog
 import ../../share/grid { Km, Point }
-import ../../share/setup { Setup, least_stations }
+import ../../share/setup { Setup, least_stations, letter }
 import ../../src/board { Board, Circle }
 import ../../src/worksheet { Assignment }
 import ./map { StationChip }
@@ -50,12 +50,15 @@ pub view Radius(circle: Circle) {
 }
 
 view RedoButton(id: Text, circle: Circle) {
+  // Two members may have the same name.
+  live request = "Ask {circle.owner} to redo station {letter(circle.station)}"
+
   action ask() {
     skip if running
 
     detail = "Your team gets only one redo, so agree on it first."
     if await dialog.confirm(
-      "Ask {circle.owner} to redo their distance?",
+      "{@request}?",
       detail: detail,
       accept: "Use our redo",
     ) {
@@ -63,7 +66,7 @@ view RedoButton(id: Text, circle: Circle) {
     }
   }
 
-  <button class="small" aria-label="Ask {circle.owner} to redo" on.click={ask()}>"Redo"</button>
+  <button class="small" aria-label={@request} on.click={ask()}>"Redo"</button>
 }
 
 fn covers_grid(setup: Setup, circle: Circle) -> Bool {
@@ -90,6 +93,6 @@ fn redo_news(board: Board) -> Text {
   if redo.is_sent {
     "{owner} has redone their distance. The dashed circle is their first."
   } else {
-    "{redo.asked_by} asked {owner} to redo their distance, which hasn't come yet."
+    "{redo.asked_by} asked {owner} to redo station {letter(redo.station)}, which hasn't come yet."
   }
 }

@@ -6,6 +6,7 @@ import widgets/dialog
 import ../../share/setup { least_stations, letter }
 import ../../src/roster { ListedTeam, Place, Roster, Student }
 import ../../src/seating
+import ./words { name_in }
 
 // `whereabouts` is where the student is now.
 data Candidate { student: Student, whereabouts: Text }
@@ -14,7 +15,7 @@ pub view OwnerDialog(id: Text, roster: Roster, team: ListedTeam, place: Place, o
   live decision = calls.deciding_on(place)
   live heading = "Station {letter(place.station)} of team {place.team}"
   live matches =
-    candidates(roster, place).filter(it => text_search.contains(it.student.name, @search))
+    candidates(roster, place).filter(it => text_search.contains(name_in(roster, it.student), @search))
   var search = ""
 
   action give_to(student_id: Text?) {
@@ -44,7 +45,7 @@ pub view OwnerDialog(id: Text, roster: Roster, team: ListedTeam, place: Place, o
         on.pick={give_to(value.student.id)}
       >
         view row(candidate) {
-          <span>{candidate.student.name}</span>
+          <span>{name_in(roster, candidate.student)}</span>
           <small class="muted end">{candidate.whereabouts}</small>
         }
       </combobox.Combobox>
@@ -55,7 +56,7 @@ pub view OwnerDialog(id: Text, roster: Roster, team: ListedTeam, place: Place, o
       }
       <div class="row">
         if place.owner is some(owner) {
-          <button on.click={give_to(none)}>"Take it from {owner.name}"</button>
+          <button on.click={give_to(none)}>"Take it from {name_in(roster, owner)}"</button>
         }
         <button class="end" on.click={on.close()}>"Cancel"</button>
       </div>

@@ -8,6 +8,7 @@ import ../../src/roster { ListedTeam, Place, Progress, Roster }
 import ../../src/seating
 import ./map { StationChip }
 import ./owner_dialog { OwnerDialog }
+import ./words { name_in }
 
 pub view TeamsPanel(id: Text, roster: Roster) {
   if roster.stage != :closed {
@@ -66,10 +67,10 @@ view Waiting(id: Text, roster: Roster) {
     <ul class="waiting" tabindex="-1">
       for student in roster.waiting {
         <li title={student.email}>
-          <span>{student.name}</span>
+          <span>{name_in(roster, student)}</span>
           <button
             class="ghost icon small"
-            aria-label="Remove {student.name}"
+            aria-label="Remove {name_in(roster, student)}"
             on.click={
               question = "Remove {student.name} ({student.email}) from this exercise?"
               if await dialog.confirm(question, accept: "Remove", is_destructive: true) {
@@ -135,7 +136,7 @@ view PlaceRow(id: Text, roster: Roster, team: ListedTeam, place: Place, can_chan
   <li>
     <StationChip station={place.station}/>
     if place.owner is some(owner) {
-      <span class="name">{owner.name}</span>
+      <span class="name">{name_in(roster, owner)}</span>
     } else {
       <span class="name muted">"Free"</span>
     }

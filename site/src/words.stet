@@ -1,6 +1,7 @@
-// How lengths, points, stages and marks are written.
+// How lengths, points, students, stages and marks are written.
 import ../../share/grid { Km, Point }
 import ../../src/marking { Mark }
+import ../../src/roster { Roster, Student }
 import ../../src/state { Stage }
 
 // Leaves off the zeros after the point, as in "8" or "3.5".
@@ -15,6 +16,11 @@ pub fn plain<D: Decimal>(number: D) -> Text {
 
 pub fn position(point: Point) -> Text {
   "{plain(point.east)} km east, {plain(point.north)} km north"
+}
+
+// The roster may be on a projector, so an address is only shown where a name isn't enough.
+pub fn name_in(roster: Roster, student: Student) -> Text {
+  if roster.namesakes.has(student.id) { "{student.name} ({student.email})" } else { student.name }
 }
 
 pub fn miss(error: Km) -> Text {
