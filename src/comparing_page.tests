@@ -155,3 +155,9 @@ test "freeing an absent student's station lets the rest go on, with a warning to
     expect class.worksheet("Cy").count(css(".range")) == 0
   })
 }
+
+test "a member can read where a teammate's station is, with no mouse" {
+  play(() => {
+    expect class_with_a_slip().worksheet("Ann").screen().contains("160 km east, 170 km north")
+  })
+}
