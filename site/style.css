@@ -44,6 +44,10 @@ hgroup > .row { margin-top: 0.5rem }
 .pin.named path { stroke: var(--foreground); stroke-width: 2.5 }
 .map .pin .halo { stroke: var(--card); stroke-width: 5 }
 .epicenter path { fill: var(--primary-text); stroke: var(--card); stroke-width: 1.5 }
+.station-list { display: flex; flex-wrap: wrap; gap: 0.35rem 1.25rem; margin: 0; padding: 0; list-style: none; font-size: 0.8rem }
+.station-list li { display: flex; align-items: center; gap: 0.4rem; margin: 0 }
+.station-list .station-chip { width: 1.25rem; height: 1.25rem; border-radius: 0.3rem }
+.map-pane .station-list { justify-content: center }
 
 /* A column of work, with the map kept in view beside it. */
 .beside-map { display: grid; gap: 2rem; align-items: start }

@@ -8,7 +8,7 @@ import ../../src/worksheet { Assignment }
 import ./board_map { BoardMap }
 import ./circles_card { CirclesCard }
 import ./layout { Field }
-import ./map { point_under }
+import ./map { StationList, point_under }
 import ./station_card { RedoForm, StationCard }
 import ./words { plain, position }
 
@@ -59,6 +59,7 @@ pub view Comparing(id: Text, setup: Setup, own: Assignment, board: Board) {
           <BoardMap setup={setup} board={board} pin={@pin} aria-label="Your team's circles"/>
         </div>
       </Zoomable>
+      <StationList setup={setup}/>
       <figcaption>
         "Click where the circles cross to try a pin there. Only you see it until you name it."
       </figcaption>

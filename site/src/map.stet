@@ -71,6 +71,15 @@ pub view Stations(setup: Setup, used: List<Station>? = none) {
   }
 }
 
+// Goes with a map, whose tooltips can't be reached by a keyboard or a finger.
+pub view StationList(setup: Setup) {
+  <ul class="station-list" aria-label="Where the stations are">
+    for station, point in setup.stations key station {
+      <li><StationChip station={station}/>{position(point)}</li>
+    }
+  </ul>
+}
+
 // The inner <svg> cuts the circle off at the edge of the grid.
 pub view RangeCircle(setup: Setup, station: Station, radius: Km, is_replaced: Bool = false) {
   live center = setup.stations[station]

@@ -2,6 +2,7 @@
 import ../../share/setup { Plan }
 import ../../src/marks { MarkedTeam, Markbook }
 import ./board_map { BoardMap }
+import ./map { StationList }
 import ./station_card { RuleText }
 import ./words { MarkBadge, plain, position, scale }
 
@@ -16,6 +17,7 @@ pub view MapsPanel(book: Markbook) {
     <dt>"A location"</dt>
     <dd>{scale(book.plan.setup.location_tolerance)}</dd>
   </dl>
+  <StationList setup={book.plan.setup}/>
   if book.teams.is_empty() { <p class="empty">"Each team's map will be here."</p> }
   <ul class="card-grid">
     for team in book.teams { <TeamMap plan={book.plan} team={team}/> }

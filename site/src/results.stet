@@ -5,7 +5,7 @@ import ../../src/marking { CalculationMark, LocationMark }
 import ../../src/worksheet { Assignment, Outcome }
 import ./board_map { BoardMap }
 import ./circles_card { Radius }
-import ./map { StationChip }
+import ./map { StationChip, StationList }
 import ./words { MarkBadge, miss, plain, position, scale }
 
 pub view Results(setup: Setup, own: Assignment?, outcome: Outcome) {
@@ -28,6 +28,7 @@ pub view Results(setup: Setup, own: Assignment?, outcome: Outcome) {
         epicenter={outcome.epicenter}
         aria-label="The true epicenter, and your team's circles"
       />
+      <StationList setup={setup}/>
       <figcaption>"The star is the true epicenter, at {position(outcome.epicenter)}."</figcaption>
     </figure>
   </div>

@@ -2,7 +2,7 @@
 import ../../src/worksheet { Assignment, Worksheet }
 import ./comparing { Comparing }
 import ./layout { Shell }
-import ./map { GridMap, RangeCircle, Stations }
+import ./map { GridMap, RangeCircle, StationList, Stations }
 import ./members_card { MembersCard }
 import ./results { Results }
 import ./station_card { FirstDistanceForm, StationCard }
@@ -50,6 +50,7 @@ view Calculating(id: Text, sheet: Worksheet) {
         }
         <Stations setup={@setup} used={sheet.assignment?.members.map(it => it.station)}/>
       </GridMap>
+      <StationList setup={@setup}/>
       <figcaption>"Your teammates' circles appear once everyone has sent a distance."</figcaption>
     </figure>
   </div>
