@@ -67,6 +67,13 @@ hgroup > .row { margin-top: 0.5rem }
 .positions > .row { flex-wrap: nowrap }
 form:has(> .beside-map) { max-width: none }
 
+/* An earlier draft is quoted above the form, with a line for each coordinate. */
+form:has(> .beside-map) > div:not(.beside-map) > dl {
+  display: grid; grid-template-columns: repeat(2, auto minmax(0, 1fr)); align-items: baseline; gap: 0.1rem 1rem; max-width: 36rem;
+}
+form:has(> .beside-map) > div:not(.beside-map) > dl > * { margin: 0 }
+form:has(> .beside-map) > div:not(.beside-map) button + button { margin-inline-start: 0.5rem }
+
 /* The first screen */
 .card-grid {
   display: grid; grid-template-columns: repeat(auto-fill, minmax(min(19rem, 100%), 1fr)); gap: 1rem;
