@@ -161,3 +161,11 @@ test "a member can read where a teammate's station is, with no mouse" {
     expect class_with_a_slip().worksheet("Ann").screen().contains("160 km east, 170 km north")
   })
 }
+
+test "the map for comparing circles is large enough to read on a laptop" {
+  play(() => {
+    tab = class_with_a_slip().worksheet("Ann")
+    tab.resize(1_280, 800)
+    expect tab.bounding_box(css(".map")).width >= 550.0
+  })
+}
