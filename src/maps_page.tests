@@ -1,8 +1,8 @@
-// A marker's tooltip needs a mouse, so each screen that has a map also gives its positions as text.
+// What every map has to offer, whichever screen it's on.
 import test_tabs { BrowserTab, css }
 import server/scenarios
 import ../share/grid { at }
-import ./classroom { waiting_class }
+import ./classroom { running_class, waiting_class }
 import ./exercises
 import ./main { play }
 
@@ -18,7 +18,7 @@ const stations = [
 const pin = "86 km east, 118 km north"
 const epicenter = "80 km east, 110 km north"
 
-// `others` has the position of each marker that isn't a station.
+// A tooltip needs a mouse. `others` has the position of each marker that isn't a station.
 fn expect_in_words(tab: BrowserTab, others: [Str] = []) {
   expect tab.count(css(".map title")) == stations.size + others.size
   for position in stations { expect tab.screen().contains(position) }
@@ -39,5 +39,28 @@ test "at every stage, each marker's position is there to read" {
     class.close()
     expect_in_words(class.worksheet("Ann"), others: [pin, epicenter])
     expect_in_words(class.ines.open_tab("/teach/{class.id}?tab=maps"), others: [pin, epicenter])
+  })
+}
+
+fn expect_filled_pane(tab: BrowserTab) {
+  for width in [390, 800, 1_280] {
+    tab.resize(width, 800)
+    (drawn, pane) = (tab.bounding_box(css(".map")), tab.bounding_box(css(".map-pane")))
+    expect 0.9 * pane.width <= drawn.width <= pane.width
+  }
+
+  tab.close()
+}
+
+test "at every stage and on any screen, the map fills its pane" {
+  set_time_limit(2m)
+  play(() => {
+    class = running_class()
+    expect_filled_pane(class.ines.open_tab("/new"))
+    expect_filled_pane(class.worksheet("Ann"))
+    class.send_distances([("Ann", 50), ("Bo", 100), ("Cy", 65)])
+    expect_filled_pane(class.worksheet("Ann"))
+    class.close()
+    expect_filled_pane(class.worksheet("Ann"))
   })
 }
