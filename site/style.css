@@ -44,10 +44,9 @@ hgroup > .row { margin-top: 0.5rem }
 .pin.named path { stroke: var(--foreground); stroke-width: 2.5 }
 .map .pin .halo { stroke: var(--card); stroke-width: 5 }
 .epicenter path { fill: var(--primary-text); stroke: var(--card); stroke-width: 1.5 }
-.station-list { display: flex; flex-wrap: wrap; gap: 0.35rem 1.25rem; margin: 0; padding: 0; list-style: none; font-size: 0.8rem }
+.station-list { display: grid; grid-template-columns: repeat(auto-fill, minmax(11rem, 1fr)); gap: 0.35rem; margin: 0; padding: 0; list-style: none; font-size: 0.8rem }
 .station-list li { display: flex; align-items: center; gap: 0.4rem; margin: 0 }
 .station-list .station-chip { width: 1.25rem; height: 1.25rem; border-radius: 0.3rem }
-.map-pane .station-list { justify-content: center }
 
 /* A column of work, with the map kept in view beside it. */
 .beside-map { display: grid; gap: 2rem; align-items: start }
@@ -55,7 +54,7 @@ hgroup > .row { margin-top: 0.5rem }
 .map-pane figcaption { color: var(--muted-foreground); font-size: 0.875rem; text-align: center }
 @media (width >= 56rem) {
   .beside-map { grid-template-columns: minmax(0, 26rem) minmax(0, 1fr) }
-  .beside-map > .map-pane { position: sticky; top: 4.5rem; max-width: calc(100dvh - 10rem); min-width: 24rem }
+  .beside-map > .map-pane { position: sticky; top: 4.5rem; max-width: calc(100dvh - 13rem); min-width: 24rem }
 }
 
 /* Setting an exercise */
@@ -127,7 +126,8 @@ form:has(> .beside-map) > div:not(.beside-map) button + button { margin-inline-s
 @media (width < 56rem) { .map-pane.leads { order: -1 } }
 .roomy-zoom { padding-bottom: 1.5rem }  /* for its buttons, which would cover the axis */
 .redo-alert { max-width: none; margin-bottom: 1.5rem }
-.pickable { cursor: crosshair }
+.map-pane.leads { container-type: inline-size }
+.pickable { width: 100cqw; cursor: crosshair }  /* A zoomable frame would shrink the map to 300px. */
 .circles > li { min-height: 2.5rem }
 .fit { display: block; color: var(--muted-foreground) }
 .radius { font-weight: 600; font-variant-numeric: tabular-nums; white-space: nowrap }

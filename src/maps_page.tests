@@ -46,7 +46,7 @@ fn expect_filled_pane(tab: BrowserTab) {
   for width in [390, 800, 1_280] {
     tab.resize(width, 800)
     (drawn, pane) = (tab.bounding_box(css(".map")), tab.bounding_box(css(".map-pane")))
-    expect 0.9 * pane.width <= drawn.width <= pane.width
+    expect 0.9 * pane.width <= drawn.width <= pane.width < F64(width)
   }
 
   tab.close()
