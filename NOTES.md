@@ -5,7 +5,11 @@ The brief is silent on these. Each says what the app does today.
 
 - **Is a team's location final?** No. Any member can move it until the exercise closes, so one hasty click can't fix a team's mark. Nobody learns whether it's right before then.
 - **Does a team see each other's delays?** No, only the circles. Otherwise one member could do everyone's sums.
-- **What if a member never sends a distance?** The instructor gives that station to a student who is waiting, or frees it. The team then goes on with the circles that it has, even if that's fewer than three.
+- **What if a member never sends a distance?** The instructor gives that station to a student who is waiting, or frees it. The team then goes on with the circles that it has, even if that's only one. Nobody can join it once it has seen them, and it's marked like any other.
+- **May a student see a second delay?** Yes, if the instructor takes their station away after the start and gives them another. With three, they could find the epicenter alone. Refusing that would stop a student who was thought absent from taking a free station.
+- **Should each team have its own earthquake?** They all have the same one. So everyone at station A has the same delay, and one team's answer is every team's.
+- **May an instructor disable another's student?** Yes, any student, even in the middle of an exercise. That student's team then waits until they're enabled or their station is freed. Keeping this to admins would prevent it.
+- **How forgiving must a layout be?** It's only refused if correct circles could lead to no marks. One where they could lead to half marks is accepted, and so is an epicenter right at a station, whose delay of 0 gives it away.
 - **What if an instructor leaves?** Only they can see or close their exercises, so one that's running stays open until an admin gives them back their role.
 - **What is a mark?** Full within the instructor's tolerance, half within twice that, and otherwise none. A student's two marks are never added together.
 - **Should a mark be stored at the close?** It isn't. Delays and marks are worked out whenever they're shown, so a release that changes the sums also changes them for exercises that have run.
@@ -46,7 +50,7 @@ The brief is silent on these. Each says what the app does today.
 - A rule may give at most 20 km for each second of delay.
 - A team that's smaller than the list of stations is dealt the first ones.
 - Students can join until the close. After the start, only one who is waiting can be given a station, in a team that's still calculating or in a new team.
-- A student whose station is taken away goes back to waiting, and sees a second delay if they're given another. Only a waiting student can be removed, and the code lets them join again.
+- A student whose station is taken away goes back to waiting. Only a waiting student can be removed, and the code lets them join again.
 - A plan that hasn't been saved stays on the instructor's device until they save it, cancel or sign out.
 - An exercise can only be edited or deleted before it starts. Taking a station off its map sends that station's owners back to wait.
 - The instructor sees the marks while the exercise runs. Their Teams tab shows no distances or epicenter, so it can be projected. It shows an email address only where two students have the same name.

@@ -49,7 +49,7 @@ For the instructor:
 - Only an exercise's own instructor is sent its plan, its roster or its markbook, and the roster never reads the epicenter.
 - The markbook leaves out nobody who has joined. It gives each team member the mark for their own first distance, and each team its own circles and the mark for its own location.
 - Creating or revising an exercise only saves a plan that has everything on the grid, and no three stations on one line.
-- In a plan that's saved, any place that's on three stations' correct circles earns half marks or better. That's to the nearest 0.1 km, so it says nothing of a team whose distances are a little out, or that's left with fewer than three.
+- In a plan that's saved, any place that's on three stations' correct circles earns half marks or better. This says nothing of a team whose distances are a little out or that's left with fewer than three circles, or of a plan that another build saved.
 - Each team that's dealt has at least three members. There are enough teams to fit everyone in, if any number would.
 
 So that refusing everything wouldn't pass:
@@ -62,9 +62,9 @@ So that refusing everything wouldn't pass:
 - That each student has one station, in an exercise that they've joined, is checked on every change.
 - That no other reply or refusal gives away the epicenter or another team's work is tested, by playing a scene with two different secrets and comparing the replies. So is that a teammate's distance doesn't leak before the circles do. The compiler checks that the epicenter is only read for the plan, a student's own delay and a closed exercise.
 - Keeping classes and instructors apart on every route, and students off the staff's routes, is tested with generated requests. They can't make up a valid pair of wave speeds, so they only copy the set-up's.
-- That an instructor's other valid requests are accepted, that a deal uses every place that it can, and who may join or trade stations when, are tested in scenes.
+- That an instructor's other valid requests are accepted, that a plan is saved as it was sent, that a deal uses every place that it can, and who may join or trade stations when, are tested in scenes.
 - Members who act at once are tested in simulation. With `--thorough`, each race runs in some 200 orders, and one compares a whole team and its instructor with a plain model. Lost replies, restarts and screens that are out of date have scenes of their own.
-- Nothing about the page or the spreadsheet is proved. Their tests read back the figures, the lists and the positions on the map.
+- Nothing about the page or the spreadsheet is proved. Their tests read back the figures, the lists and the positions on the map. They also check that an unsaved plan outlasts a reload, that students of one name can be told apart, and that each map's positions can be read without a mouse.
 
 Nothing stops students from telling each other their delays. All of an exercise's teams have the same earthquake.
 
