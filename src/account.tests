@@ -18,7 +18,8 @@ pub fn joined(name: Str, shown_as: Str? = none) -> TestClient {
 pub fn address_of(name: Str) -> Text { "{name.lower_ascii()}@example.com" }
 
 fn post_join(name: Str, code: Text?, shown_as: Str? = none) -> Reply {
-  anonymous().post_call(Server.account.join(shown_as else name, address_of(name), "a-password", code))
+  anonymous()
+    .post_call(Server.account.join(shown_as else name, address_of(name), "a-password", code))
 }
 
 // Returns the code in the newest mail to them, which starts with that or with a link that ends in

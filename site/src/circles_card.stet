@@ -57,11 +57,7 @@ view RedoButton(id: Text, circle: Circle) {
     skip if running
 
     detail = "Your team gets only one redo, so agree on it first."
-    if await dialog.confirm(
-      "{@request}?",
-      detail: detail,
-      accept: "Use our redo",
-    ) {
+    if await dialog.confirm("{@request}?", detail: detail, accept: "Use our redo") {
       await Server.worksheet.ask_redo(id, circle.station)
     }
   }

@@ -14,8 +14,8 @@ data Candidate { student: Student, whereabouts: Text }
 pub view OwnerDialog(id: Text, roster: Roster, team: ListedTeam, place: Place, on.close) {
   live decision = calls.deciding_on(place)
   live heading = "Station {letter(place.station)} of team {place.team}"
-  live matches =
-    candidates(roster, place).filter(it => text_search.contains(name_in(roster, it.student), @search))
+  live matches = candidates(roster, place)
+    .filter(it => text_search.contains(name_in(roster, it.student), @search))
   var search = ""
 
   action give_to(student_id: Text?) {

@@ -61,7 +61,15 @@ view NewPlanForm(start: Plan) {
     <PlanFields plan={edit @draft}/>
     <footer>
       <button class="primary">"Create exercise"</button>
-      <button type="button" on.click={form.reset(); router.push("/")}>"Cancel"</button>
+      <button
+        type="button"
+        on.click={
+          form.reset()
+          router.push("/")
+        }
+      >
+        "Cancel"
+      </button>
     </footer>
   </form>
 }
@@ -84,7 +92,15 @@ view ReviseScreen(id: Text) at "/teach/{id}/edit" in Shell {
     <PlanFields plan={edit @draft}/>
     <footer>
       <button class="primary">"Save changes"</button>
-      <button type="button" on.click={form.reset(); router.push("/teach/{id}")}>"Cancel"</button>
+      <button
+        type="button"
+        on.click={
+          form.reset()
+          router.push("/teach/{id}")
+        }
+      >
+        "Cancel"
+      </button>
     </footer>
   </form>
 }
