@@ -1,0 +1,81 @@
+// These scenes start on a data folder that an earlier build wrote, in a scene of its own. It has
+// rows that no request could save today, so don't make it afresh.
+//
+// Ines has five exercises with the sample layout and a distance tolerance of 1 km. In each, team 1
+// began as Ann, Bo and Cy. "At station A" has its epicenter there, and hasn't started. In the rest,
+// Ann sent 50 km, Bo sent 100 km, Cy's station was freed, and the pair saw its two circles:
+// - In "Closed" they named (80, 110), and then it closed.
+// - In "Named" they named (64, 198).
+// - In "Redoing" Ann asked for Bo's redo, which hasn't come.
+// - In "Undecided" they did neither.
+import test_tabs { css }
+import server/scenarios
+import ../share/grid { at }
+import ./account { signed_in }
+import ./classroom { Class }
+import ./exercises
+import ./main { play }
+import ./marks
+import ./worksheet
+
+with scenarios, test_tabs
+
+const folder = embed "earlier_data/"
+
+fn play_saved(scene: fn()) {
+  paths = folder.map(((name, _)) => "data/{name}")
+  play(files: List.filled_by(folder.size, i => (paths[i][..], folder[i].1[..])), () => {
+    // Every scene draws the same idempotency keys, so those that were saved have to expire.
+    scenarios.wait(scenarios.day * 8, jumps: 8)
+    scene()
+  })
+}
+
+fn saved_class(title: Str) -> Class {
+  ines = signed_in("Ines")
+  listed = ines.send(Server.exercises.list())
+  id = listed.first_where(it => it.title == title)?.id else panic("it wasn't saved")
+  var class = Class { id, ines }
+  for name in ["Ann", "Bo", "Cy"] { class.students[name] = signed_in(name) }
+  class
+}
+
+test "a closed exercise keeps its delays and marks, though its team had two circles" {
+  play_saved(() => {
+    class = saved_class("Closed")
+    expect class.radii("Ann") == [50, 100] and class.outcome("Bo")?.location?.mark == :full
+
+    team = copy class.ines.send(Server.marks.show(class.id)).teams[0]
+    expect team.members.map(it => it.calculation.delay) == [6.25, 12.5]
+    expect team.members.all(it => it.calculation.mark == :full) and team.location.mark == :full
+  })
+}
+
+test "a pair that had named a location goes on with its two circles" {
+  play_saved(() => {
+    class = saved_class("Named")
+    ann = class.worksheet("Ann")
+    expect ann.count(css(".range")) == 2 and ann.has_text(css(".alert.warning"), "fewer than three")
+    ines = class.ines.open_tab("/teach/{class.id}")
+    expect ines.texts(css(".team-card")) == ["Team 1 Location named A Ann Sent B Bo Sent"]
+    expect class.assign(1, 2, "Cy") fails e and e.message.contains("has seen its circles")
+
+    class.student("Bo").send(Server.worksheet.ask_redo(class.id, 0))
+    class.name_location("Bo", at(80, 110))
+    class.close()
+    expect class.outcome("Ann")?.location?.mark == :full
+  })
+}
+
+test "so does a pair that had asked for a redo" {
+  play_saved(() => {
+    class = saved_class("Redoing")
+    expect class.roster().teams[0].progress == :redoing
+    expect class.assign(1, 2, "Cy") fails e and e.message.contains("has seen its circles")
+
+    class.student("Bo").send(Server.worksheet.send_redo(class.id, 1, 101))
+    expect class.radii("Ann") == [50, 101]
+    class.name_location("Ann", at(80, 110))
+    expect class.roster().teams[0].progress == :located
+  })
+}

@@ -1,0 +1,2 @@
+
+1660971217 46422 89 2 5005
