@@ -93,6 +93,11 @@ pub State is saved_state.Stored {
     )
     proved require kept_decisions
 
+    on_three =
+      all_team_changes(before, after, (_, was, now) => team_rules.first_decides_on_three(was, now))
+    kept_evidence = tx.keeps_rule("a team needs three distances to begin deciding", on_three)
+    proved require kept_evidence
+
     by_instructor = all_team_changes(before, after, (id, was, now) => {
       team_rules.keeps_owners(was, now)
         or (before.instructor_of(id) == tx.user_id and not was.is_all_in())

@@ -167,6 +167,22 @@ test "only a member decides for a team, once all of its distances are in" {
   expect team_refusal(sample_team(2), "cy", it => it = copy early) == rule
 }
 
+// Ann and Bo have sent their distances, and Cy's station has been freed.
+fn without_cy(take team: Team) -> Team {
+  _ = team.seats.swap_remove(2)
+  team
+}
+
+test "a team needs three distances to begin deciding" {
+  decided = without_cy(each(with_redo(1), with_location(at(1, 2))))
+  expect team_refusal(without_cy(sample_team(3)), "ann", it => it = copy decided)
+    == "a team needs three distances to begin deciding"
+
+  // An earlier build let a pair begin, and it may go on.
+  moved = Answer { point: at(3, 4), named_by: "bo" }
+  expect team_refusal(decided, "bo", it => it.answer = moved) is none
+}
+
 test "only the instructor gives out stations, until a team has seen its circles" {
   rule = "only the instructor gives out stations, until a team has seen its circles"
   di = Seat { student_id: "di" }

@@ -39,6 +39,14 @@ pub fn decisions_are_from(user_id: Str, was: Team, now: Team) -> Bool {
     and (now.answer == was.answer or (may_decide and now.answer?.named_by == user_id))
 }
 
+// A team's first redo or location rests on three distances or more.
+pub fn first_decides_on_three(was: Team, now: Team) -> Bool {
+  was.redo is not none
+    or was.answer is not none
+    or (now.redo is none and now.answer is none)
+    or (was.seats.size >= 3 and every _, seat in was.seats { seat.first is not none })
+}
+
 pub fn adds_no_work(was: Team, now: Team) -> Bool {
   now.redo == was.redo and now.answer == was.answer and keeps_firsts(now, was)
 }

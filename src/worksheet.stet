@@ -36,6 +36,12 @@ export query show(user: User, db: State, id: Text) -> Worksheet {
   // The epicenter and the marks come with the close, and no sooner.
   claim if succeeds { (result.outcome is not none) == (result.stage == :closed) }
 
+  // Two circles cross twice, so a team is never left to choose from fewer than three. Only one that
+  // has already asked for a redo or named a location is let off, and rules.stet allows no new ones.
+  claim if succeeds and result.stage != :closed and result.assignment?.board is some(shown) {
+    shown.circles.size >= 3 or shown.redo is not none or shown.location is not none
+  }
+
   // Whoever has joined is sent the exercise as it's saved.
   claim succeeds == (db.has_joined(id, user.id) and db.saved_exercise(id) is not none)
   claim if succeeds {
