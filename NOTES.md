@@ -3,7 +3,6 @@
 ## Open questions
 The brief is silent on these. Each says what the app does today.
 
-- **What if a member never sends a distance?** The instructor gives that station to a student who is waiting, or frees it. The team then goes on with the circles that it has, even if that's only one. Nobody can join it once it has seen them, and it's marked like any other.
 - **May an instructor disable another's student?** Yes, any student, even in the middle of an exercise. That student's team then waits until they're enabled or their station is freed. Keeping this to admins would prevent it.
 - **How forgiving must a layout be?** It's only refused if correct circles could lead to no marks. An epicenter right at a station is accepted, though its delay of 0 gives it away.
 
@@ -27,12 +26,13 @@ The brief is silent on these. Each says what the app does today.
 
 ### So that those mean something
 - Only an exercise's own instructor can change it, or say who has which station.
+- While an exercise runs, no team begins to compare circles with fewer than three distances.
 - Three correct circles never meet at a place that would get no marks.
 - Nobody takes part in an exercise that they set.
 - The earthquake, the stations, the rule and the tolerances are fixed once the exercise starts.
 - No release may change the delays or marks of an exercise that has started. They're worked out whenever they're shown, so the sums have to stay as they are.
 - Work is only taken while the exercise is running, and a closed exercise never changes or reopens.
-- Once a team has seen its circles, its members stay as they are.
+- Once a team is comparing its circles, its members stay as they are.
 - A team starts with at least three members, at stations that its exercise has. Its redo is for one of those that has an owner, and its location is on the grid.
 - A student's delay is their own station's, and their circles and marks are their own and their team's. A redo replaces only its own station's circle.
 
@@ -46,7 +46,11 @@ The brief is silent on these. Each says what the app does today.
 - No three stations may be on one line. Nor may a place that would get no marks be as far from three of them as the epicenter is, to within 0.2 km. A layout whose correct circles could lead to half marks is accepted. A plan is checked when it's saved, and not again at the start.
 - A rule may give at most 20 km for each second of delay.
 - A team that's smaller than the list of stations is dealt the first ones.
-- Students can join until the close. After the start, only one who is waiting can be given a station, in a team that's still calculating or in a new team.
+- Students can join until the close. After the start, only one who is waiting can be given a station, in a team that isn't yet comparing circles or in a new team.
+- If a member never sends a distance, the instructor gives that station to a student who is waiting, or frees it. A team that's left with nobody is removed.
+- A team that's left with one or two members waits for more. Until it has three distances and all of its members', it sees no circles, and can't ask for a redo or name a location. Its worksheets and the Teams tab say how many members it needs.
+- If the exercise closes first, such a team sees the circles that it has and each member's own mark, and its location counts as not sent.
+- A short team that an earlier build let ask for a redo or name a location goes on with the circles that it has. One that had only seen them waits like any other.
 - A student whose station is taken away goes back to waiting, and may be given another, even though they then see a second delay. Only a waiting student can be removed, and the code lets them join again.
 - A plan that hasn't been saved stays on the instructor's device until they save it, cancel or sign out.
 - An exercise can only be edited or deleted before it starts. Taking a station off its map sends that station's owners back to wait.

@@ -4,7 +4,7 @@ A classroom exercise in locating an earthquake. Each student turns one station's
 
 1. An **instructor** places an earthquake and three to six stations on a grid, and gives a rule: one factor, or both waves' speeds.
 2. **Students** join with a code. The instructor deals them into teams, moves anyone by hand, and starts.
-3. Each student sends a distance. When a team's last one is in, it sees its circles, may ask one member for a redo, and names a location.
+3. Each student sends a distance. Once a team has all of its members', and at least three, it sees its circles, may ask one member for a redo, and names a location.
 4. The instructor closes the exercise. Each student then sees the epicenter, their own mark and their team's. The instructor has a table of marks, a spreadsheet and each team's map.
 
 NOTES.md has the rules, and the questions that the brief left open.
@@ -27,10 +27,10 @@ For every mutation, including any that's added later:
 - Only a station's owner can enter its first distance or its redo.
 - A first distance is never changed or removed.
 - A team gets one redo, which is never taken back or moved, and whose distance is sent once.
-- Only a member can ask for a team's redo or name its location, and only once all of its distances are in.
+- Only a member can ask for a team's redo or name its location, and only once all of its distances are in. Its first redo or location takes at least three.
 - A team's stations are ones that its exercise has, its redo is for a station that has an owner, and its location is on the grid.
 - An exercise only starts if it has teams, and each has at least three members. A team that's made later begins with at least three too.
-- Only an exercise's instructor can change it or give out its stations, and a team that's all in keeps its members.
+- Only an exercise's instructor can change it or give out its stations, and a team that's comparing circles keeps its members.
 - An exercise's setup and epicenter are fixed once it starts. Work is only taken while it runs, and nothing that's saved of it changes once it has closed.
 
 For the sums:
@@ -40,7 +40,7 @@ For the sums:
 
 For the worksheet that a student is sent:
 - It's sent to those who have joined, and nobody else. It has the student's own station and team, and from the start, that station's delay.
-- It has circles just when all of the team's distances are in, or the exercise has closed. They're that team's, one for each distance, and a redo replaces only its own station's.
+- It has circles just when all of the team's distances are in and there are at least three, or the exercise has closed. A short team that an earlier build let ask for a redo or name a location keeps its circles too. They're that team's, one for each distance, and a redo replaces only its own station's.
 - It has the epicenter and the marks just when the exercise has closed. They're for the student's own first distance, and their own team's location.
 - Until then, it's the same for any two epicenters that give the student's own station the same delay. Before the start, or with no station, it's the same for all of them.
 - Nothing that another team does makes any difference to it.
@@ -49,7 +49,7 @@ For the instructor:
 - Only an exercise's own instructor is sent its plan, its roster or its markbook, and the roster never reads the epicenter.
 - The markbook leaves out nobody who has joined. It gives each team member the mark for their own first distance, and each team its own circles and the mark for its own location.
 - Creating or revising an exercise only saves a plan that has everything on the grid, and no three stations on one line.
-- In a plan that's saved, any place that's on three stations' correct circles earns half marks or better. This says nothing of a team whose distances are a little out or that's left with fewer than three circles, or of a plan that another build saved.
+- In a plan that's saved, any place that's on three stations' correct circles earns half marks or better. This says nothing of a team whose distances are a little out, or of a plan that another build saved.
 - Each team that's dealt has at least three members. There are enough teams to fit everyone in, if any number would.
 
 So that refusing everything wouldn't pass:
@@ -64,6 +64,7 @@ So that refusing everything wouldn't pass:
 - Keeping classes and instructors apart on every route, and students off the staff's routes, is tested with generated requests. They can't make up a valid pair of wave speeds, so they only copy the set-up's.
 - That an instructor's other valid requests are accepted, that a plan is saved as it was sent, that a deal uses every place that it can, and who may join or trade stations when, are tested in scenes.
 - Members who act at once are tested in simulation. With `--thorough`, each race runs in some 200 orders, and one compares a whole team and its instructor with a plain model. Lost replies, restarts and screens that are out of date have scenes of their own.
+- That saved data still opens with the same delays and marks is tested on a folder that an earlier build wrote, in src/earlier_data/.
 - Nothing about the page or the spreadsheet is proved. Their tests read back the figures, the lists and the positions on the map. They also check that an unsaved plan outlasts a reload, that students of one name can be told apart, and that each map's positions can be read without a mouse.
 
 Nothing stops students from telling each other their delays. All of an exercise's teams have the same earthquake.

@@ -283,7 +283,7 @@ pub fn State.revealed_plan(self, attending: Attending) -> Plan? {
 }
 
 pub fn Attending.may_see_circles(self, team: Team) -> Bool {
-  team.has_member(@student_id) and (team.is_all_in() or @exercise.stage == :closed)
+  team.has_member(@student_id) and (team.may_compare() or @exercise.stage == :closed)
 }
 
 // Takes a step in the student's own team, if the exercise is running.

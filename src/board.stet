@@ -14,6 +14,7 @@ pub data Board { circles: List<Circle>, redo: AskedRedo?, location: Location? }
 
 pub fn of(db: State, team: Team) -> Board {
   claim result.shows(db, team)
+  claim if team.may_compare() { result.has_three_circles_or_a_decision() }
 
   Board {
     circles: circles(db, team),
@@ -31,6 +32,7 @@ pub fn of(db: State, team: Team) -> Board {
 
 fn circles(db: State, team: Team) -> List<Circle> {
   claim are_circles_of(result, db, team)
+  claim if team.is_all_in() and team.seats.size >= 3 { result.size >= 3 }
 
   var found = List<Circle>()
   for station in 0..most_stations {
@@ -43,6 +45,13 @@ fn circles(db: State, team: Team) -> List<Circle> {
     }
 
     if circle(db, team, station) is some(drawn) { found.push(drawn) }
+  }
+
+  spec stations = team.seats.keys()
+  prove if team.is_all_in() and team.seats.size >= 3 {
+    (any circle in found { circle.station == stations[0] })
+      and (any circle in found { circle.station == stations[1] })
+      and (any circle in found { circle.station == stations[2] })
   }
 
   found
@@ -76,6 +85,11 @@ pub spec fn Board.shows(self, db: State, team: Team) -> Bool {
         and shown.point == answer.point
         and shown.named_by == db.saved_name(answer.named_by)
     }
+}
+
+pub spec fn Board.has_three_circles_or_a_decision(self) -> Bool {
+  opaque
+  @circles.size >= 3 or @redo is not none or @location is not none
 }
 
 // There's one circle for each distance, in the order of the stations.

@@ -25,8 +25,12 @@ pub fn waiting_class(names: [Str], plan: Plan = sample_plan()) -> Class {
 }
 
 // The exercise is running. The first students are team 1, with stations A, B, C and so on in order.
-pub fn running_class(names: [Str] = ["Ann", "Bo", "Cy"], team_size: Int = 3) -> Class {
-  class = waiting_class(names)
+pub fn running_class(
+  names: [Str] = ["Ann", "Bo", "Cy"],
+  team_size: Int = 3,
+  plan: Plan = sample_plan(),
+) -> Class {
+  class = waiting_class(names, plan: plan)
   class.form_teams(names, team_size)
   class.ines.send(Server.exercises.start(class.id))
   class

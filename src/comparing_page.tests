@@ -137,25 +137,6 @@ test "a circle that misses the grid altogether is pointed out" {
   })
 }
 
-test "freeing an absent student's station lets the rest go on, with a warning to each" {
-  play(() => {
-    class = running_class()
-    class.send_distances([("Ann", 50), ("Bo", 100)])
-    ines = class.ines.open_tab("/teach/{class.id}")
-    ines.click("Change station C of team 1")
-    expect ines.has_text(
-      css("dialog"),
-      "too few circles to fix a point. It would see its circles at once",
-    )
-    ines.click("Take it from Cy")
-    expect ines.texts(css(".team-card .badge")) == ["Comparing circles"]
-
-    ann = class.worksheet("Ann")
-    expect ann.count(css(".range")) == 2 and ann.has_text(css(".alert"), "fewer than three circles")
-    expect class.worksheet("Cy").count(css(".range")) == 0
-  })
-}
-
 test "a member can read where a teammate's station is, with no mouse" {
   play(() => {
     expect class_with_a_slip().worksheet("Ann").screen().contains("160 km east, 170 km north")

@@ -79,3 +79,13 @@ test "so does a pair that had asked for a redo" {
     expect class.roster().teams[0].progress == :located
   })
 }
+
+test "a pair that had done neither waits for a third member" {
+  play_saved(() => {
+    class = saved_class("Undecided")
+    expect class.assignment("Ann").board is none
+    class.assign(1, 2, "Cy")
+    class.send_distance("Cy", 65)
+    expect class.radii("Ann") == [50, 100, 65]
+  })
+}

@@ -75,7 +75,7 @@ pub fn student(db: State, teaching: Teaching, id: Str) -> Student {
 }
 
 fn progress(team: Team) -> Progress {
-  if not team.is_all_in() { return :calculating }
+  if not team.may_compare() { return :calculating }
   if team.answer is not none { return :located }
   if team.redo is some(redo) and redo.distance is none { :redoing } else { :comparing }
 }

@@ -100,7 +100,7 @@ pub State is saved_state.Stored {
 
     by_instructor = all_team_changes(before, after, (id, was, now) => {
       team_rules.keeps_owners(was, now)
-        or (before.instructor_of(id) == tx.user_id and not was.is_all_in())
+        or (before.instructor_of(id) == tx.user_id and not was.may_compare())
     })
 
     kept_seating = tx.keeps_rule(
@@ -118,7 +118,7 @@ pub State is saved_state.Stored {
     kept_timing = tx.keeps_rule("work is only taken while the exercise is running", in_time)
     proved require kept_timing
 
-    // Stations can be freed later, so this is only about how a team begins.
+    // Stations can be freed later, and a team that's left short then waits for new members.
     begin_with_three = exercises.all_changes(before.exercises, (id, _, _) => {
       after.stage_of(id) != :running or before.stage_of(id) == :running or after.is_ready(id)
     })

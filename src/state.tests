@@ -190,6 +190,7 @@ test "only the instructor gives out stations, until a team has seen its circles"
   expect team_refusal(sample_team(2), each("di", "ivan"), it => it.seats[each(2, 3)] = di) == rule
   expect team_refusal(sample_team(2), "ann", it => _ = it.seats.swap_remove(2)) == rule
   expect team_refusal(sample_team(3), "ines", it => it.seats[3] = di) == rule
+  expect team_refusal(without_cy(sample_team(3)), "ines", it => it.seats[3] = di) is none
 }
 
 test "work is only taken while the exercise is running" {

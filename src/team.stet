@@ -2,7 +2,7 @@
 // student would understand, and claims exactly when it's accepted.
 import calls
 import ../share/grid { Km, Point }
-import ../share/setup { Station, letter }
+import ../share/setup { Station, least_stations, letter }
 
 // A distance may be far too long for the grid. That's a mistake to be marked, and not refused.
 pub type Distance = Km where 0 <= it <= 100_000, "Enter a distance from 0 to 100,000 km."
@@ -51,6 +51,14 @@ pub fn Team.station_of(self, student_id: Str) -> Station? {
 
 pub fn Team.is_all_in(self) -> Bool { are_all_in(@seats) }
 
+// Until this is true, a team sees no circles and can take new members. An earlier build let a short
+// team ask for a redo or name a location, and one that did goes on.
+pub fn Team.may_compare(self) -> Bool {
+  claim result == (@redo is not none or @answer is not none or (@seats.size >= 3 and @is_all_in()))
+
+  @is_all_in() and (@seats.size >= least_stations or @redo is not none or @answer is not none)
+}
+
 // A station's second distance, if it was asked for and has been sent.
 pub fn Team.redone(self, station: Station) -> Distance? {
   if @redo?.station == station { @redo?.distance } else { none }
@@ -62,14 +70,14 @@ pub fn Team.has_no_work(self) -> Bool {
 
 // The instructor gives a station to a student, or frees it.
 pub fn Team.set_owner(edit self, station: Station, owner: Text?) {
-  claim succeeds == ((old @seats).get(station)?.first is none and not old @is_all_in())
+  claim succeeds == ((old @seats).get(station)?.first is none and not old @may_compare())
   claim if succeeds { @seats.get(station)?.student_id == owner }
 
   if @seats.get(station)?.first is not none {
     fail calls.invalid("That station's distance is in, so it stays with its owner.")
   }
 
-  if @is_all_in() {
+  if @may_compare() {
     fail calls.invalid("That team has seen its circles, so nobody can join it.")
   }
 
@@ -94,7 +102,7 @@ pub fn Team.send_first(edit self, student_id: Str, station: Station, distance: D
 pub fn Team.ask_redo(edit self, student_id: Str, station: Station) {
   claim succeeds
     == (old @has_member(student_id)
-      and old @is_all_in()
+      and old @may_compare()
       and old @redo is none
       and (old @seats).has(station))
   claim if succeeds { @redo == some(Redo { station, asked_by: student_id }) }
@@ -130,7 +138,7 @@ pub fn Team.send_redo(edit self, student_id: Str, station: Station, distance: Di
 
 // A redo that's still awaited doesn't hold this up, since its owner may have left the room.
 pub fn Team.name_location(edit self, student_id: Str, point: Point) {
-  claim succeeds == (old @has_member(student_id) and old @is_all_in())
+  claim succeeds == (old @has_member(student_id) and old @may_compare())
   claim if succeeds { @answer?.point == point }
 
   @check_ready(student_id)
@@ -147,6 +155,10 @@ fn Team.check_ready(self, student_id: Str) {
   if not @has_member(student_id) { fail calls.forbidden("You aren't in this team.") }
   if not @is_all_in() {
     fail calls.invalid("Wait until everyone in your team has sent a distance.")
+  }
+
+  if not @may_compare() {
+    fail calls.invalid("It takes three circles to fix a point, so wait until your team has three.")
   }
 }
 

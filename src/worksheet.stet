@@ -39,7 +39,7 @@ export query show(user: User, db: State, id: Text) -> Worksheet {
   // Two circles cross twice, so a team is never left to choose from fewer than three. Only one that
   // has already asked for a redo or named a location is let off, and rules.stet allows no new ones.
   claim if succeeds and result.stage != :closed and result.assignment?.board is some(shown) {
-    shown.circles.size >= 3 or shown.redo is not none or shown.location is not none
+    shown.has_three_circles_or_a_decision()
   }
 
   // Whoever has joined is sent the exercise as it's saved.
@@ -80,9 +80,9 @@ export query show(user: User, db: State, id: Text) -> Worksheet {
 }
 
 // The distance is the student's own, and the members and circles are this team's. The circles are
-// sent just when all of its distances are in, or the exercise has closed.
+// sent just when it may compare them, or the exercise has closed.
 spec fn Assignment.shows(self, db: State, team: Team, stage: Stage) -> Bool {
-  may_compare = stage == :closed or every _, seat in team.seats { seat.first is not none }
+  may_see = stage == :closed or team.may_compare()
   @first == team.seats.get(@station)?.first
     and @members.size == team.seats.size
     and (every station, _ in team.seats {
@@ -93,7 +93,7 @@ spec fn Assignment.shows(self, db: State, team: Team, stage: Stage) -> Bool {
         and member.name == db.saved_name(seat.student_id)
         and member.is_in == (seat.first is not none)
     })
-    and if @board is some(shown) { may_compare and shown.shows(db, team) } else { not may_compare }
+    and if @board is some(shown) { may_see and shown.shows(db, team) } else { not may_see }
 }
 
 // The marks are for the first distance at the student's own station, and their own team's location.
@@ -172,7 +172,7 @@ export mutation ask_redo(user: User, edit db: State, id: Text, station: Station)
   claim every number: Int {
     if (old db).is_working_in(id, user.id, number)
         and (old db).saved_team(id, number) is some(was) {
-      succeeds == (was.is_all_in() and was.redo is none and was.seats.has(station))
+      succeeds == (was.may_compare() and was.redo is none and was.seats.has(station))
         and if succeeds {
           db.saved_team(id, number)?.redo == Redo { station, asked_by: user.id }
         }
@@ -215,7 +215,7 @@ export mutation name_location(
     if (old db).is_working_in(id, user.id, number)
         and (old db).saved_team(id, number) is some(was) {
       succeeds
-          == (was.is_all_in()
+          == (was.may_compare()
             and seen.value == was.answer?.point
             and (old db).saved_exercise(id) is some(exercise)
             and point.is_on_grid(exercise.setup.grid_size))

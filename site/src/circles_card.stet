@@ -33,6 +33,7 @@ pub view CirclesCard(id: Text, setup: Setup, own: Assignment, board: Board, pin:
         </li>
       }
     </ul>
+    // Only an earlier build let a team get this far with so few.
     if board.circles.size < least_stations {
       <p class="alert warning">
         "With fewer than three circles, more than one point can fit. Pick the likeliest."

@@ -1,6 +1,7 @@
 // A student's team, while its distances are coming in.
 import ../../src/worksheet { Assignment }
 import ./map { StationChip }
+import ./words { missing_members }
 
 pub view MembersCard(own: Assignment, has_started: Bool) {
   <section class="card stack">
@@ -28,5 +29,10 @@ pub view MembersCard(own: Assignment, has_started: Bool) {
         </li>
       }
     </ul>
+    if missing_members(own.members.size) is some(missing) {
+      <p class="alert warning" role="status">
+        "Your team needs {missing}, since it takes three circles to fix a point."
+      </p>
+    }
   </section>
 }

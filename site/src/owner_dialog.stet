@@ -3,10 +3,10 @@ import calls
 import text_search
 import widgets/combobox
 import widgets/dialog
-import ../../share/setup { least_stations, letter }
+import ../../share/setup { letter }
 import ../../src/roster { ListedTeam, Place, Roster, Student }
 import ../../src/seating
-import ./words { name_in }
+import ./words { missing_members, name_in }
 
 // `whereabouts` is where the student is now.
 data Candidate { student: Student, whereabouts: Text }
@@ -52,7 +52,7 @@ pub view OwnerDialog(id: Text, roster: Roster, team: ListedTeam, place: Place, o
       if roster.stage == :running
           and place.owner is not none
           and cost_of_freeing(team, place) is some(cost) {
-        <p class="alert warning">{cost}</p>
+        <p class="alert warning">"Think before leaving this station free. {cost}"</p>
       }
       <div class="row">
         if place.owner is some(owner) {
@@ -82,14 +82,14 @@ fn candidates(roster: Roster, place: Place) -> List<Candidate> {
 
 fn cost_of_freeing(team: ListedTeam, place: Place) -> Text? {
   rest = team.places.filter(other => other != place and other.owner is not none)
-  var costs: List<Text> = []
-  if rest.size < least_stations {
-    costs.push("The team would have too few circles to fix a point.")
+  if rest.is_empty() {
+    return "The team would have nobody left, so it would be removed."
   }
 
-  if not rest.is_empty() and rest.all(other => other.is_in) {
-    costs.push("It would see its circles at once, and nobody could join it after that.")
+  if missing_members(rest.size) is some(missing) {
+    return "The team would need {missing}, and would see no circles until it has three distances."
   }
 
-  if costs.is_empty() { none } else { "Think before leaving this station free. {costs.join(" ")}" }
+  if not rest.all(other => other.is_in) { return none }
+  "The team would see its circles at once, and nobody could join it after that."
 }

@@ -8,7 +8,7 @@ import ../../src/roster { ListedTeam, Place, Progress, Roster }
 import ../../src/seating
 import ./map { StationChip }
 import ./owner_dialog { OwnerDialog }
-import ./words { name_in }
+import ./words { missing_members, name_in }
 
 pub view TeamsPanel(id: Text, roster: Roster) {
   if roster.stage != :closed {
@@ -103,26 +103,28 @@ view Waiting(id: Text, roster: Roster) {
 
 view TeamCard(id: Text, roster: Roster, team: ListedTeam) {
   live can_change = roster.stage != :closed and team.progress == :calculating
+  live members = team.places.count(place => place.owner is not none)
 
   <li class="card stack team-card">
     <div class="row">
       <h3>"Team {team.number}"</h3>
-      if roster.stage != :preparing { <ProgressBadge team={team}/> }
+      if roster.stage != :preparing { <ProgressBadge team={team} members={@members}/> }
     </div>
     <ul class="places">
       for place in team.places if @can_change or place.owner is not none key place.station {
         <PlaceRow id={id} roster={roster} team={team} place={place} can_change={@can_change}/>
       }
     </ul>
+    if @can_change and missing_members(@members) is some(missing) {
+      <p class="alert warning">"This team needs {missing}."</p>
+    }
   </li>
 }
 
-view ProgressBadge(team: ListedTeam) {
-  live members = team.places.count(place => place.owner is not none)
-
+view ProgressBadge(team: ListedTeam, members: Int) {
   match team.progress {
     :calculating => <span class="badge end">
-      "{team.places.count(place => place.is_in)} of {@members} in"
+      "{team.places.count(place => place.is_in)} of {members} in"
     </span>
     :comparing => <span class="badge end hue-1">"Comparing circles"</span>
     :redoing => <span class="badge end warning">"Redo asked for"</span>

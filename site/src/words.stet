@@ -1,4 +1,4 @@
-// How lengths, points, students, stages and marks are written.
+// How lengths, points, students, teams, stages and marks are written.
 import ../../share/grid { Km, Point }
 import ../../src/marking { Mark }
 import ../../src/roster { Roster, Student }
@@ -21,6 +21,13 @@ pub fn position(point: Point) -> Text {
 // The roster may be on a projector, so an address is only shown where a name isn't enough.
 pub fn name_in(roster: Roster, student: Student) -> Text {
   if roster.namesakes.has(student.id) { "{student.name} ({student.email})" } else { student.name }
+}
+
+// What a team of this many lacks, in words that follow "needs".
+pub table missing_members(members: Int) -> Str? {
+  1    => "two more members"
+  2    => "one more member"
+  else => none
 }
 
 pub fn miss(error: Km) -> Text {

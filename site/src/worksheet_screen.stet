@@ -51,7 +51,9 @@ view Calculating(id: Text, sheet: Worksheet) {
         <Stations setup={@setup} used={sheet.assignment?.members.map(it => it.station)}/>
       </GridMap>
       <StationList setup={@setup}/>
-      <figcaption>"Your teammates' circles appear once everyone has sent a distance."</figcaption>
+      <figcaption>
+        "Your teammates' circles appear once everyone has sent a distance, and there are at least three."
+      </figcaption>
     </figure>
   </div>
 }
