@@ -9,6 +9,8 @@ import server/scenarios
 import ../share/grid { Km, at }
 import ./classroom { Class, running_class }
 import ./main { play }
+import ./roster { Place }
+import ./seating
 import ./worksheet
 
 with scenarios
@@ -23,6 +25,8 @@ type Step =
   | send_redo(station: Int, km: Km)
   | name(seen: Km?, east: Km)
   | look
+  | free_c
+  | give_c_back
   | close
 
 data Request { member: Int, step: Step }
@@ -31,6 +35,7 @@ type Answer = accepted | refused | shown(View)
 
 data Model {
   firsts: List<Km?>,
+  is_c_free: Bool = false,
   redo: Int? = none,
   redone: Km? = none,
   east: Km? = none,
@@ -38,16 +43,19 @@ data Model {
 }
 
 fn Model.answer(edit self, request: Request) -> Answer {
-  is_all_in = @firsts.all(first => first is not none)
+  has_three = @firsts.all(first => first is not none)
   match request.step {
-    :look => return :shown(@view(request.member, is_all_in or @is_closed))
+    :look => return :shown(@view(request.member, has_three or @is_closed))
     _ if @is_closed => return :refused
+    :free_c if not @is_c_free and @firsts[2] is none => @is_c_free = true
+    :give_c_back if @is_c_free => @is_c_free = false
+    :send(2, _) if @is_c_free => return :refused
     :send(station, km) if station == request.member and @firsts[station] is none =>
       @firsts[station] = km
-    :ask_redo(station) if is_all_in and @redo is none => @redo = station
+    :ask_redo(station) if has_three and @redo is none => @redo = station
     :send_redo(station, km) if station == request.member and @redo == station and @redone is none =>
       @redone = km
-    :name(seen, east) if is_all_in and seen == @east => @east = east
+    :name(seen, east) if has_three and seen == @east => @east = east
     :close => @is_closed = true
     else => return :refused
   }
@@ -62,14 +70,15 @@ fn Model.view(self, member: Int, has_circles: Bool) -> View {
 
   View {
     first: @firsts[member],
-    radii: if has_circles { radii } else { none },
+    radii: if has_circles and not (member == 2 and @is_c_free) { radii } else { none },
     redo: @redo,
     east: @east,
     is_marked: @is_closed,
   }
 }
 
-fn ask_server(class: Class, request: Request) -> Answer {
+// `cy` is station C as it is before Cy sends a distance.
+fn ask_server(class: Class, cy: Place, request: Request) -> Answer {
   (id, student) = (class.id, class.student(names[request.member]))
   _ = match request.step {
     :send(station, km) => student.send(Server.worksheet.send_distance(id, station, km))
@@ -78,6 +87,9 @@ fn ask_server(class: Class, request: Request) -> Answer {
     :name(seen, east) => student.send(
       Server.worksheet.name_location(id, Seen.of(seen.map(it => at(it, 0))), at(east, 0))
     )
+    :free_c => class.ines.send(Server.seating.assign(id, Seen.of(cy), none))
+    :give_c_back =>
+      class.ines.send(Server.seating.assign(id, Seen.of(Place { ..cy, owner: none }), cy.owner?.id))
     :close => class.close()
     :look => {
       sheet = student.send(Server.worksheet.show(id))
@@ -112,31 +124,45 @@ fn any_step(member: Int) -> Step {
   }
 }
 
-// Each member's requests, and then the instructor's.
-fn requests_of(caller: Int) -> List<Request> {
-  if caller == 3 { return [Request { member: 0, step: :close }] }
+fn requests_of(member: Int) -> List<Request> {
   steps =
-    [Step.send(caller, Km(60 + caller))] + List.filled_by(6, _ => any_step(caller)) + [Step.look]
-  steps.map(step => Request { member: caller, step })
+    [Step.send(member, Km(60 + member))] + List.filled_by(6, _ => any_step(member)) + [Step.look]
+  steps.map(step => Request { member, step })
+}
+
+// Cy begins after `cy_delay`, and Ines leaves `gap` before each of her steps.
+fn race(ines_steps: [Step], gap: Duration, cy_delay: Duration = 0ms) {
+  class = running_class(names)
+  cy = class.place(1, 2)
+  history = concurrency_check.merge(tasks.map_index(4, caller => {
+    if caller == 2 { scenarios.wait(cy_delay) }
+    pace = Timing { gaps: if caller == 3 { [gap] } else { [0ms, 0ms, 1ms, 5ms] } }
+    requests = if caller == 3 {
+      ines_steps.map(step => Request { member: 0, step })
+    } else {
+      requests_of(caller)
+    }
+
+    requests.map(request => concurrency_check.call(request, pace, it => ask_server(class, cy, it)))
+  }))
+
+  expect history.all(call => call.result is not none)
+  violation = concurrency_check.find_violation(
+    Model { firsts: [none, none, none] },
+    history,
+    (model, call) => model.answer(call.request) == call.result,
+  )
+  expect violation?.request is none
 }
 
 test "whatever a team and its instructor do at once, they take turns" (_order: sim.Seed) {
   set_time_limit(5m)
-  play(() => {
-    class = running_class(names)
-    close_after = 1ms * Sim.below(100)
-    history = concurrency_check.merge(tasks.map_index(4, caller => {
-      pace = Timing { gaps: if caller == 3 { [close_after] } else { [0ms, 0ms, 1ms, 5ms] } }
-      requests_of(caller)
-        .map(request => concurrency_check.call(request, pace, it => ask_server(class, it)))
-    }))
+  play(() => race([:close], 1ms * Sim.below(100)))
+}
 
-    expect history.all(call => call.result is not none)
-    violation = concurrency_check.find_violation(
-      Model { firsts: [none, none, none] },
-      history,
-      (model, call) => model.answer(call.request) == call.result,
-    )
-    expect violation?.request is none
-  })
+test "so they do as a slow member's station is freed and given back" (_order: sim.Seed) {
+  set_time_limit(5m)
+  play(
+    () => race([:free_c, :give_c_back, :close], 1ms * Sim.below(30), cy_delay: 1ms * Sim.below(50))
+  )
 }
