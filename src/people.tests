@@ -1,6 +1,7 @@
 import test_tabs { open_tab }
 import server/scenarios { TestClient, anonymous, checkpoint }
 import ./account { address_of, mailed_code, signed_in }
+import ./classroom { running_class }
 import ./main { play }
 import ./people
 import ./reset
@@ -55,5 +56,40 @@ test "an admin can disable another, even the first, but not themselves" with sce
     ann.send(Server.people.set_disabled(id_of(ann, "admin"), true))
     expect first.send(Server.people.list()) fails e and e.kind is :signed_out
     expect ann.send(Server.people.set_disabled(ann_id, true)) fails e and e.kind is :forbidden
+  })
+}
+
+test "only an admin can disable a student, or enable one" with scenarios {
+  play(() => {
+    (class, (ivo, _), admin) = (running_class(), invited("Ivo", :instructor), signed_in("admin"))
+    (bo_id, cy_id) = (class.id_of("Bo"), class.id_of("Cy"))
+    for instructor in [copy ivo, copy class.ines] {
+      expect instructor.send(Server.people.set_disabled(cy_id, true)) fails e
+        and e.kind is :forbidden
+    }
+
+    class.send_distance("Cy", 65)
+    expect class.assignment("Cy").first == 65
+
+    admin.send(Server.people.set_disabled(bo_id, true))
+    expect class.ines.send(Server.people.set_disabled(bo_id, false)) fails e
+      and e.kind is :forbidden
+    expect anonymous().send(Server.account.sign_in(address_of("Bo"), "a-password")) fails _
+    admin.send(Server.people.set_disabled(bo_id, false))
+    expect signed_in("Bo").send(Server.account.my_name()) == "Bo"
+  })
+}
+
+// Otherwise they could invite that address afresh, which would give it an account that works.
+test "an instructor can't withdraw an invitation that an admin has disabled" with scenarios {
+  play(() => {
+    ((ivo, _), admin) = (invited("Ivo", :instructor), signed_in("admin"))
+    ivo.send(Server.people.invite("Di", address_of("Di"), :student))
+    di_id = id_of(admin, "Di")
+    admin.send(Server.people.set_disabled(di_id, true))
+    expect ivo.send(Server.people.withdraw(di_id)) fails e and e.kind is :forbidden
+    expect ivo.send(Server.people.invite("Di", address_of("Di"), :student)) fails e
+      and e.code == "taken"
+    admin.send(Server.people.withdraw(di_id))
   })
 }
