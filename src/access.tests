@@ -73,10 +73,8 @@ const only_for_staff: List<Text> = [
 ]
 
 // List what a lower role may use after `except`, so that a route that's added later is refused too.
-const only_for_admins = """
-  /_calls/people/* except /_calls/people/list /_calls/people/invite /_calls/people/withdraw
-  /_calls/people/set_disabled
-  """
+const only_for_admins =
+  "/_calls/people/* except /_calls/people/list /_calls/people/invite /_calls/people/withdraw"
 
 // This is called for each of two classes, on one server.
 fn set_up_users(name: Str) -> Customer {

@@ -10,6 +10,7 @@ import server/compression
 import server/config
 import server/earlier_pages
 import server/http
+import server/members
 import server/private_rows
 import server/saved_state
 import ./people
@@ -23,6 +24,11 @@ claim never uses private_rows.read_as except [
   state.State.own_delay,
   state.State.revealed_plan,
 ]
+
+// Every way to disable or enable an account goes through one mutation, which claims that its caller
+// is an admin.
+claim never uses members.disable except [people.set_disabled]
+claim never uses members.enable except [people.set_disabled]
 
 fn main() {
   system.private_file_modes()  // so that this machine's other users can't read what it saves
