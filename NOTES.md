@@ -3,7 +3,6 @@
 ## Open questions
 The brief is silent on these. Each says what the app does today.
 
-- **May an instructor disable another's student?** Yes, any student, even in the middle of an exercise. That student's team then waits until they're enabled or their station is freed. Keeping this to admins would prevent it.
 - **How forgiving must a layout be?** It's only refused if correct circles could lead to no marks. An epicenter right at a station is accepted, though its delay of 0 gives it away.
 
 ## Rules that must always hold
@@ -12,7 +11,7 @@ The brief is silent on these. Each says what the app does today.
 - A **visitor** can only sign in or create an account, which makes them a student.
 - A **student** joins an exercise with its code. They see its grid, stations and rule, their own delay, and their own team. They see their teammates' circles, but never a teammate's delay or marks, or another team's work.
 - An **instructor** sets exercises, forms their teams, starts and closes them, and sees all the work in them. Another instructor's exercise is as closed to them as it is to a stranger.
-- An **admin** is an instructor who can also give out roles.
+- An **admin** is an instructor who can also give out roles. Only an admin can disable or enable an account.
 
 ### From the brief
 - Each team member has one station, and each of a team's stations has one owner.
@@ -57,3 +56,4 @@ The brief is silent on these. Each says what the app does today.
 - An exercise whose instructor has been demoted or disabled waits until an admin restores them. Nobody else can close it.
 - The instructor sees the marks while the exercise runs. Their Teams tab shows no distances or epicenter, so it can be projected. It shows an email address only where two students have the same name.
 - The spreadsheet gives a mark as 1, 0.5 or 0, and leaves it blank if the work wasn't sent.
+- An instructor can see the list of people and who is disabled, invite students, and withdraw those invitations. Once an admin has disabled an invited account, only an admin can withdraw it, since inviting that address again would undo their decision.

@@ -52,6 +52,9 @@ For the instructor:
 - In a plan that's saved, any place that's on three stations' correct circles earns half marks or better. This says nothing of a team whose distances are a little out, or of a plan that another build saved.
 - Each team that's dealt has at least three members. There are enough teams to fit everyone in, if any number would.
 
+For accounts:
+- Only an admin can disable or enable one.
+
 So that refusing everything wouldn't pass:
 - A member's distance, redo or location is accepted whenever the rules allow it, and is saved as it was sent. An instructor's start or close is accepted whenever they allow that.
 
@@ -62,6 +65,7 @@ So that refusing everything wouldn't pass:
 - That each student has one station, in an exercise that they've joined, is checked on every change.
 - That no other reply or refusal gives away the epicenter or another team's work is tested, by playing a scene with two different secrets and comparing the replies. So is that a teammate's distance doesn't leak before the circles do. The compiler checks that the epicenter is only read for the plan, a student's own delay and a closed exercise.
 - Keeping classes and instructors apart on every route, and students off the staff's routes, is tested with generated requests. They can't make up a valid pair of wave speeds, so they only copy the set-up's.
+- That an admin can disable an account, and that an instructor can't undo that by withdrawing an invitation, are tested in scenes.
 - That an instructor's other valid requests are accepted, that a plan is saved as it was sent, that a deal uses every place that it can, and who may join or trade stations when, are tested in scenes.
 - Members who act at once are tested in simulation. With `--thorough`, each race runs in some 200 orders, and one compares a whole team and its instructor with a plain model. Lost replies, restarts and screens that are out of date have scenes of their own.
 - That saved data still opens with the same delays and marks is tested on a folder that an earlier build wrote, in src/earlier_data/.
@@ -74,7 +78,7 @@ Nothing stops students from telling each other their delays. All of an exercise'
 The page uses the starter's look, extra/data_table, extra/zoomable, icons, and the dialog, tabs, toasts and combobox widgets. It leaves out extra/sortable for arranging teams, since a team's stations are fixed places that may be free or locked, and not a list whose rows shift. Only the map for placing a pin zooms. On the instructor's form, a drag moves a station instead.
 
 ## Putting it online
-Stet's pages are experimental. Admins can demote or disable each other, and instructors can see every account's address, invite students and disable them.
+Stet's pages are experimental. Admins can demote or disable each other, and instructors can see every account's address and invite students.
 
 For a hosting service, run `stet release --verify --target x86_64-linux-gnu` and then `stet deploy docker`, which adds a Dockerfile and out/backup. Ship everything in out/, and give it these settings. `stet doc DEPLOY BACKUPS` has the rest.
 - HOST=0.0.0.0 serves other machines, and PORT is 8080 by default. HOSTS lists the names that people call it by, separated by commas, such as notes.example.com or a router's nas.lan or nas.fritz.box. The server refuses any other, apart from an address or a local name such as localhost.

@@ -1,4 +1,4 @@
-import test_tabs { open_tab }
+import test_tabs { css, open_tab }
 import server/scenarios { TestClient, anonymous, checkpoint }
 import ./account { address_of, mailed_code, signed_in }
 import ./classroom { running_class }
@@ -91,5 +91,37 @@ test "an instructor can't withdraw an invitation that an admin has disabled" wit
     expect ivo.send(Server.people.invite("Di", address_of("Di"), :student)) fails e
       and e.code == "taken"
     admin.send(Server.people.withdraw(di_id))
+  })
+}
+
+test "an instructor's list of people only offers to invite, and to withdraw that"
+    with scenarios, test_tabs {
+  play(() => {
+    ((ivo, _), (_, bo_id), admin) = (invited("Ivo", :instructor), invited("Bo"), signed_in("admin"))
+    _ = invited("Cy")
+    admin.send(Server.people.invite("Ed", address_of("Ed"), :student))
+    for id in [bo_id, id_of(admin, "Ed")] { admin.send(Server.people.set_disabled(id, true)) }
+
+    tab = ivo.open_tab("/people")
+    listed = tab.texts(css(".list li"))
+    expect listed == [
+      "Admin (admin@example.com) admin",
+      "Ivo (ivo@example.com) instructor",
+      "Bo (bo@example.com) student, disabled",
+      "Cy (cy@example.com) student",
+      "Ed (ed@example.com) student, invited, disabled",
+    ]
+
+    tab.type("Their name", "Di")
+    tab.type("Their email", "di@example.com")
+    tab.click("Invite")
+    expect tab.texts(css(".list li")) == listed + ["Di (di@example.com) student, invited Delete"]
+    tab.click("Delete di@example.com")
+    expect tab.texts(css(".list li")) == listed
+
+    office = admin.open_tab("/people")
+    office.click("Enable bo@example.com")
+    expect office.is_visible("Disable bo@example.com")
+      and office.is_visible("Delete ed@example.com")
   })
 }
