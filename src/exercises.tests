@@ -72,3 +72,24 @@ test "another instructor, even an admin, can't see or change an exercise" with s
     expect admin.send(Server.exercises.delete(id)) fails e and e.kind is :not_found
   })
 }
+
+test "an exercise isn't saved if naming a station would get full marks" with scenarios {
+  play(() => {
+    (ines, _) = invited("Ines", :instructor)
+
+    // The second is 5.0 km from station A.
+    for epicenter in [at(50, 150), at(53, 146)] {
+      expect ines.send(Server.exercises.create(sample_plan(epicenter: epicenter))) fails e
+        and e.message.starts_with("Station A ")
+    }
+
+    plan = sample_plan(epicenter: at(53.1, 146))
+    id = ines.send(Server.exercises.create(plan))
+    var wider = copy plan
+    wider.setup.location_tolerance = 5.1
+    expect ines.send(Server.exercises.revise(id, Edit.of(plan, wider))) fails e
+      and e.message.starts_with("Station A ")
+    expect ines.send(Server.exercises.plan(id)) == plan
+    expect ines.send(Server.exercises.list()).size == 1
+  })
+}
