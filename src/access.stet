@@ -46,6 +46,7 @@ pub fn State.plan(self, teaching: Teaching) -> Plan {
 pub fn State.add_exercise(edit self, tx: saved_state.Tx, id: Str, code: Str, plan: Plan) {
   proved require setup.is_well_placed(plan.setup.grid_size, plan.setup.stations, plan.epicenter)
   proved require plan.rewards_right_circles()
+  proved require marking.rewards_no_station(plan)
 
   @exercises.insert(id, Exercise { instructor_id: tx.user_id, code, setup: plan.setup })
   @earthquakes.insert(id, Private(tx.user_id, Earthquake { epicenter: plan.epicenter }))
@@ -54,6 +55,7 @@ pub fn State.add_exercise(edit self, tx: saved_state.Tx, id: Str, code: Str, pla
 pub fn State.save_plan(edit self, teaching: Teaching, plan: Plan) {
   proved require setup.is_well_placed(plan.setup.grid_size, plan.setup.stations, plan.epicenter)
   proved require plan.rewards_right_circles()
+  proved require marking.rewards_no_station(plan)
 
   @exercises.put(teaching.id, Exercise { ..teaching.exercise, setup: plan.setup })
   earthquake = Earthquake { epicenter: plan.epicenter }

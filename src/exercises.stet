@@ -3,6 +3,7 @@ import calls { Edit }
 import server/backend { Staff, Tx }
 import ../share/setup { Plan, Setup, least_stations }
 import ./join_code
+import ./marking
 import ./state { Exercise, Stage, State }
 
 pub data Listed { key id: Text, title: Text, stage: Stage, student_count: Int }
@@ -98,6 +99,7 @@ export mutation delete(_: Staff, edit db: State, edit tx: Tx, id: Text) {
 
 fn check_layout(proposed: Plan) {
   claim if succeeds { proposed.rewards_right_circles() }
+  claim if succeeds { marking.rewards_no_station(proposed) }
 
   Plan { setup: layout, epicenter } = proposed
   if setup.layout_problem(layout.grid_size, layout.stations, epicenter, layout.location_tolerance)

@@ -93,6 +93,16 @@ spec fn is_earned(mark: Mark, tenths_out: Int, tolerance: Tolerance) -> Bool {
   }
 }
 
+// No team gets full marks by naming a station's own position, which takes no working out.
+pub spec fn rewards_no_station(plan: Plan) -> Bool {
+  opaque
+  every team: Team {
+    if team.answer is some(answer) and plan.setup.stations.has(answer.point) {
+      location(plan, team).mark != :full
+    }
+  }
+}
+
 // Nobody's own mark is raised or lowered by a redo, a teammate's distance or the team's location.
 pub proof fn own_mark_rests_on_first_distance(
   plan: Plan,

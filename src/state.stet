@@ -14,6 +14,7 @@ import server/store
 import ../share/grid { Point }
 import ../share/setup { Plan, Setup, Station }
 import ../share/waves { Seconds }
+import ./marking
 import ./roles { Role }
 import ./team { Team }
 import ./team_rules
