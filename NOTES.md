@@ -1,9 +1,7 @@
 # Notes
 
 ## Open questions
-The brief is silent on these. Each says what the app does today.
-
-- **How forgiving must a layout be?** It's only refused if correct circles could lead to no marks. An epicenter right at a station is accepted, though its delay of 0 gives it away.
+There are none.
 
 ## Rules that must always hold
 
@@ -27,6 +25,7 @@ The brief is silent on these. Each says what the app does today.
 - Only an exercise's own instructor can change it, or say who has which station.
 - While an exercise runs, no team begins to compare circles with fewer than three distances.
 - Three correct circles never meet at a place that would get no marks.
+- No plan is saved in which a station's position would get full marks for the location.
 - Nobody takes part in an exercise that they set.
 - The earthquake, the stations, the rule and the tolerances are fixed once the exercise starts.
 - No release may change the delays or marks of an exercise that has started. They're worked out whenever they're shown, so the sums have to stay as they are.
@@ -42,7 +41,8 @@ The brief is silent on these. Each says what the app does today.
 - A location is marked on its distance from the epicenter, rounded to 0.1 km. A distance may be far too long for the grid, and is marked like any other.
 - Any member can move the team's location until the exercise closes.
 - A member may ask for their own redo, and a team may ask after it has named a location. A redo that's still awaited doesn't stop it naming one.
-- No three stations may be on one line. Nor may a place that would get no marks be as far from three of them as the epicenter is, to within 0.2 km. A layout whose correct circles could lead to half marks is accepted. A plan is checked when it's saved, and not again at the start.
+- No three stations may be on one line. Nor may a place that would get no marks be as far from three of them as the epicenter is, to within 0.2 km. A layout whose correct circles could lead to half marks is accepted, and so is one where a station's position would get half.
+- A plan is checked when it's created or revised, and not again at the start. The form and the refusal give one problem at a time: something off the grid, then stations in line, then the first station that's too near the epicenter, and then a second place that fits.
 - A rule may give at most 20 km for each second of delay.
 - A team that's smaller than the list of stations is dealt the first ones.
 - Students can join until the close. After the start, only one who is waiting can be given a station, in a team that isn't yet comparing circles or in a new team.

@@ -50,6 +50,7 @@ For the instructor:
 - The markbook leaves out nobody who has joined. It gives each team member the mark for their own first distance, and each team its own circles and the mark for its own location.
 - Creating or revising an exercise only saves a plan that has everything on the grid, and no three stations on one line.
 - In a plan that's saved, any place that's on three stations' correct circles earns half marks or better. This says nothing of a team whose distances are a little out, or of a plan that another build saved.
+- In a plan that this build saves, naming a station's own position never earns full marks.
 - Each team that's dealt has at least three members. There are enough teams to fit everyone in, if any number would.
 
 For accounts:

@@ -31,8 +31,8 @@ pub data Setup {
 
 pub data Plan { setup: Setup, epicenter: Point }
 
-// Says why a team couldn't find this earthquake, or returns none if any three of its stations
-// could. `tolerance` is the one for a location.
+// Says why a team couldn't find this earthquake or wouldn't have to, or returns none if it takes
+// three stations to find it and any three will do. `tolerance` is the one for a location.
 pub fn layout_problem(
   grid_size: GridSize,
   stations: [Point],
@@ -41,19 +41,29 @@ pub fn layout_problem(
 ) -> Text? {
   claim (result is none)
     == (is_well_placed(grid_size, stations, epicenter)
+      and (every point in stations { point.distance_to(epicenter) > tolerance })
       and not lookalike.exists(grid_size, stations, epicenter, tolerance * 2))
+
+  if placement_problem(grid_size, stations, epicenter) is some(problem) { return problem }
+  if stations.find_where(point => point.distance_to(epicenter) <= tolerance) is some(station) {
+    return "Station {letter(station)} is so near the epicenter that naming its position would get full marks. Move one of them, or allow a location less room."
+  }
+
+  (three, place) = try lookalike.find(grid_size, stations, epicenter, tolerance * 2)
+  "Stations {letters(three)} can't tell the epicenter from {place.east} km east, {place.north} km north, which would get no marks. Move one of them, or allow a location more room."
+}
+
+// The problems that don't depend on the tolerance.
+pub fn placement_problem(grid_size: GridSize, stations: [Point], epicenter: Point) -> Text? {
+  claim (result is none) == is_well_placed(grid_size, stations, epicenter)
 
   if not epicenter.is_on_grid(grid_size) { return "The epicenter is off the grid." }
   if stations.find_where(point => not point.is_on_grid(grid_size)) is some(station) {
     return "Station {letter(station)} is off the grid."
   }
 
-  if three_in_line(stations) is some(three) {
-    return "Stations {letters(three)} are on one line, so their circles can't fix a point. Move one of them."
-  }
-
-  (three, place) = try lookalike.find(grid_size, stations, epicenter, tolerance * 2)
-  "Stations {letters(three)} can't tell the epicenter from {place.east} km east, {place.north} km north, which would get no marks. Move one of them, or allow a location more room."
+  three = try three_in_line(stations)
+  "Stations {letters(three)} are on one line, so their circles can't fix a point. Move one of them."
 }
 
 fn letters(three: (Int, Int, Int)) -> Text {

@@ -31,6 +31,20 @@ test "a layout is refused if something is off the grid, or any three stations ar
   expect layout_problem(100, corners + [at(0, 0)], at(9, 9), 5) is not none
 }
 
+test "the first station whose position would get full marks is named" {
+  corners = [at(0, 0), at(100, 0), at(0, 100)]
+  expect layout_problem(100, corners, at(60, 60), 72) is none
+
+  // B and C are both 72.1 km away, and A is 84.9 km.
+  expect layout_problem(100, corners, at(60, 60), each(72.1, 84.8)) is some(problem)
+    and problem.starts_with("Station B is so near")
+  expect layout_problem(100, corners, at(60, 60), 84.9) is some(problem)
+    and problem.starts_with("Station A is so near")
+
+  // This is 5.02 km from A, which is marked as 5.0.
+  expect layout_problem(100, corners, at(5, 0.5), 5) is not none
+}
+
 test "stations that are bunched together need a wide tolerance for a distant earthquake" {
   bunched = [at(10, 10), at(14, 10), at(10, 14)]
   expect layout_problem(200, bunched, at(12, 12), 0.5) is none

@@ -8,6 +8,7 @@
 // - In "Named" they named (64, 198).
 // - In "Redoing" Ann asked for Bo's redo, which hasn't come.
 // - In "Undecided" they did neither.
+import calls { Edit }
 import test_tabs { css }
 import server/scenarios
 import ../share/grid { at }
@@ -87,5 +88,16 @@ test "a pair that had done neither waits for a third member" {
     class.assign(1, 2, "Cy")
     class.send_distance("Cy", 65)
     expect class.radii("Ann") == [50, 100, 65]
+  })
+}
+
+test "a plan with its epicenter at a station can still be started, but not revised as it is" {
+  play_saved(() => {
+    class = saved_class("At station A")
+    plan = class.ines.send(Server.exercises.plan(class.id))
+    expect class.ines.send(Server.exercises.revise(class.id, Edit.of(plan, plan))) fails e
+      and e.message.starts_with("Station A is so near")
+    class.ines.send(Server.exercises.start(class.id))
+    expect class.assignment("Ann").delay == 0
   })
 }

@@ -67,6 +67,30 @@ test "the form explains a layout or a rule that can't be used" {
   })
 }
 
+test "the form names a station that's too near the epicenter for its tolerance" {
+  play(() => {
+    class = waiting_class([])
+    tab = class.ines.open_tab("/teach/{class.id}/edit")
+    tab.type("Epicenter, km east", "53.1")
+    tab.type("Epicenter, km north", "146")
+    expect tab.count(css(".map-pane .alert")) == 0
+
+    // While the tolerance is being retyped, only what doesn't depend on it is pointed out.
+    tab.type("A location (km)", "")
+    expect tab.count(css(".map-pane .alert")) == 0
+    tab.type("Station B, km east", "201")
+    expect tab.is_visible("Station B is off the grid.")
+    tab.type("Station B, km east", "160")
+
+    tab.type("A location (km)", "5.1")
+    near = "Station A is so near the epicenter that naming its position would get full marks. Move one of them, or allow a location less room."
+    expect tab.texts(css(".map-pane .alert")) == [near]
+    tab.click("Save changes")
+    expect tab.texts(css(".form-error")) == [near]
+    expect class.ines.send(Server.exercises.plan(class.id)) == sample_plan()
+  })
+}
+
 test "a student isn't offered the form, and can't send it" {
   play(() => {
     ann = joined("Ann")

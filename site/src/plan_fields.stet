@@ -3,7 +3,7 @@ import editing { Draft }
 import icons { Icon }
 import ../../share/grid { GridSize, Point }
 import ../../share/setup {
-  Plan, Setup, Tolerance, layout_problem, least_stations, letter, most_stations,
+  Plan, Setup, Tolerance, layout_problem, least_stations, letter, most_stations, placement_problem,
 }
 import ../../share/waves { Rule }
 import ./layout { Field }
@@ -161,7 +161,7 @@ view LayoutMap(edit plan: Draft<Plan>) {
   live size: GridSize = @plan.setup.grid_size.value() else 200
   live stations = @plan.setup.stations.map(point => point.value())
   live epicenter = @plan.epicenter.value()
-  live tolerance: Tolerance = @plan.setup.location_tolerance.value() else 100  // the widest
+  live tolerance = @plan.setup.location_tolerance.value()
   live problem = problem_so_far(@size, @stations, @epicenter, @tolerance)
   var held: Marker? = none
 
@@ -197,15 +197,19 @@ view LayoutMap(edit plan: Draft<Plan>) {
   </figure>
 }
 
-// A point is none while one of its fields is blank or half typed.
+// A point or the tolerance is none while a field is blank or half typed.
 fn problem_so_far(
   size: GridSize,
   stations: [Point?],
   epicenter: Point?,
-  tolerance: Tolerance,
+  tolerance: Tolerance?,
 ) -> Text? {
   if stations.has(none) { return none }
-  layout_problem(size, stations.filter_map(point => point), try epicenter, tolerance)
+  placed = stations.filter_map(point => point)
+  match tolerance {
+    some(km) => layout_problem(size, placed, try epicenter, km)
+    none => placement_problem(size, placed, try epicenter)
+  }
 }
 
 fn nearest_marker(pressed: Point, stations: [Point?], epicenter: Point?) -> Marker? {
