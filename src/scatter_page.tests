@@ -1,6 +1,9 @@
 // The layouts that the forms for a plan suggest.
 import test_tabs { BrowserTab, css }
 import server/scenarios
+import ../share/grid { at }
+import ../share/setup { sample_plan }
+import ./classroom { waiting_class }
 import ./exercises
 import ./main { play }
 import ./people { invited }
@@ -24,5 +27,41 @@ test "on the smallest grid with six stations, Scatter always gives a plan that c
     tab.click("Create exercise")
     saved = ines.send(Server.exercises.plan(ines.send(Server.exercises.list())[0].id)).setup
     expect saved.grid_size == 50 and saved.stations.size == 6 and saved.location_tolerance == 5
+  })
+}
+
+test "Scatter suits whichever grid, tolerance and number of stations the form has" {
+  set_time_limit(5m)
+  size = each(50, 100, 200, 500, 1_000)
+  play(() => {
+    tab = invited("Ines", :instructor).0.open_tab("/new")
+    tab.type("Grid", "{size} × {size} km")
+    tab.click("Add a station")
+    for stations in reverse 3..=6 {
+      for tolerance in ["0.5", "{min(size / 5, 100)}"] {
+        tab.type("A location (km)", tolerance)
+        for _ in 0..4 {
+          tab.click("Scatter")
+          expect problems(tab) == []
+        }
+      }
+
+      if stations > 3 { tab.click("Remove the last") }
+    }
+  })
+}
+
+test "an exercise that's used again gets an epicenter that suits its stations" {
+  play(() => {
+    // Most of the places that might be suggested are within 25 km of a station.
+    var plan = sample_plan(epicenter: at(100, 100))
+    plan.setup.stations = [at(70, 70), at(130, 72), at(72, 130), at(131, 133)]
+    plan.setup.location_tolerance = 25
+    class = waiting_class([], plan: plan)
+    for _ in 0..10 {
+      tab = class.ines.open_tab("/teach/{class.id}/copy")
+      expect tab.is_visible("Create exercise") and problems(tab) == []
+      tab.close()
+    }
   })
 }
