@@ -43,6 +43,7 @@ There are none.
 - A member may ask for their own redo, and a team may ask after it has named a location. A redo that's still awaited doesn't stop it naming one.
 - No three stations may be on one line. Nor may a place that would get no marks be as far from three of them as the epicenter is, to within 0.2 km. A layout whose correct circles could lead to half marks is accepted, and so is one where a station's position would get half.
 - A plan is checked when it's created or revised, and not again at the start. The form and the refusal give one problem at a time: something off the grid, then stations in line, then the first station that's too near the epicenter, and then a second place that fits.
+- Scatter tries up to 100 layouts for one that can be saved with the form's grid and tolerance, or with 5 km if that field isn't filled in. If none can, the form shows the last and its refusal. A new plan's first layout, and the new epicenter of an exercise that's used again, are chosen in the same way.
 - A rule may give at most 20 km for each second of delay.
 - A team that's smaller than the list of stations is dealt the first ones.
 - Students can join until the close. After the start, only one who is waiting can be given a station, in a team that isn't yet comparing circles or in a new team.

@@ -65,3 +65,14 @@ test "an exercise that's used again gets an epicenter that suits its stations" {
     }
   })
 }
+
+test "if no layout would do, Scatter gives up and the form says why" {
+  play(() => {
+    tab = invited("Ines", :instructor).0.open_tab("/new")
+    tab.type("Grid", "50 × 50 km")
+    tab.click("Add a station")
+    tab.type("A location (km)", "100")
+    tab.click("Scatter")
+    expect problems(tab) is [problem] and problem.starts_with("Station A is so near the epicenter")
+  })
+}

@@ -33,8 +33,10 @@ view PositionFields(edit plan: Draft<Plan>) {
   live count = @plan.setup.stations.size
 
   fn scatter_all() {
-    @plan.epicenter.set(scatter.epicenter(@size))
-    for i in 0..@count { @plan.setup.stations[i].set(scatter.station(i, @size)) }
+    tolerance = @plan.setup.location_tolerance.value() else scatter.usual_tolerance
+    layout = scatter.layout(@count, @size, tolerance)
+    @plan.epicenter.set(layout.epicenter)
+    for i, point in layout.stations { @plan.setup.stations[i].set(point) }
   }
 
   <section class="card stack">

@@ -30,10 +30,7 @@ view CopyScreen(id: Text) at "/teach/{id}/copy" in Shell {
   var suggestion: Plan? = none
 
   task suggest {
-    @suggestion = Plan {
-      setup: @original.setup,
-      epicenter: scatter.epicenter(@original.setup.grid_size),
-    }
+    @suggestion = Plan { setup: @original.setup, epicenter: scatter.epicenter_for(@original.setup) }
   }
 
   <title>"New exercise"</title>

@@ -1,11 +1,16 @@
 // Suggested layouts. They're random, so that students can't guess an epicenter from the last one.
 import ../../share/grid { GridSize, Point }
-import ../../share/setup { Plan, Setup }
+import ../../share/setup { Plan, Setup, Tolerance, layout_problem }
 import ./map { point_at_share }
 
 // Each station is this much further round the middle than the last, in radians. Any number of them
 // then surround it, so a small team's circles cross as clearly as a large one's.
 const golden_angle = 2.4
+
+// Some tolerances suit no layout at all, so a suggestion has to give up.
+const most_tries = 100
+
+pub const usual_tolerance: Tolerance = 5
 
 fn between(low: F64, high: F64) -> F64 { low + (high - low) * F64(Random.below(1_000)) / 1_000.0 }
 
@@ -14,21 +19,45 @@ pub fn station(number: Int, size: GridSize) -> Point {
   point_at_share(0.5 + reach * angle.cos(), 0.5 + reach * angle.sin(), size)
 }
 
-pub fn epicenter(size: GridSize) -> Point {
-  point_at_share(between(0.25, 0.75), between(0.25, 0.75), size)
+pub data Layout { stations: List<Point>, epicenter: Point }
+
+pub fn layout(station_count: Int, size: GridSize, tolerance: Tolerance) -> Layout {
+  try_layouts(size, tolerance, () => List.filled_by(station_count, number => station(number, size)))
+}
+
+pub fn epicenter_for(setup: Setup) -> Point {
+  try_layouts(setup.grid_size, setup.location_tolerance, () => copy setup.stations).epicenter
+}
+
+// Returns the first layout that can be saved, or else the last that was tried.
+fn try_layouts(
+  size: GridSize,
+  tolerance: Tolerance,
+  place_stations: fn() -> List<Point>,
+) -> Layout {
+  var tries = 0
+  loop {
+    stations = place_stations()
+    epicenter = point_at_share(between(0.25, 0.75), between(0.25, 0.75), size)
+    tries += 1
+    if tries == most_tries or layout_problem(size, stations, epicenter, tolerance) is none {
+      return Layout { stations, epicenter }
+    }
+  }
 }
 
 // Any class of three or more can be split into teams for five stations.
 pub fn first_plan() -> Plan {
+  Layout { stations, epicenter } = layout(5, 200, usual_tolerance)
   setup = Setup {
     title: "Practice earthquake",
     briefing: "",
     grid_size: 200,
-    stations: List.filled_by(5, number => station(number, 200)),
+    stations,
     rule: :factor(8),
     distance_tolerance: 1,
-    location_tolerance: 5,
+    location_tolerance: usual_tolerance,
   }
 
-  Plan { setup, epicenter: epicenter(200) }
+  Plan { setup, epicenter }
 }
