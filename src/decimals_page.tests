@@ -1,11 +1,14 @@
 // A phone's keypad may have only a comma for decimals.
-import test_tabs { BrowserTab, css }
+import test_tabs { BrowserTab, css, wait }
 import server/scenarios
 import ../share/grid { at }
-import ./classroom { running_class }
+import ../share/setup { sample_plan }
+import ../share/waves { WaveSpeeds }
+import ./classroom { running_class, waiting_class }
 import ./exercises
 import ./main { play }
 import ./people { invited }
+import ./worksheet
 
 with scenarios, test_tabs
 
@@ -32,7 +35,7 @@ test "a student types a distance and a location with decimal commas" {
     expect class.assignment("Ann").first == 50.5 and tab.is_visible("You sent 50.5 km.")
 
     class.send_distances([("Bo", 100), ("Cy", 65)])
-    test_tabs.wait(2s)
+    wait(2s)
     tab.type("Km east", "80,5")
     tab.type("Km north", "110")
     tab.click("Name this location")
@@ -49,5 +52,96 @@ test "an instructor types a factor with a decimal comma" {
     tab.click("Create exercise")
     saved = ines.send(Server.exercises.list()).map(it => ines.send(Server.exercises.plan(it.id)))
     expect saved.map(plan => plan.setup.rule) == [:factor(8.25)]
+  })
+}
+
+// Types into each of these fields, which have to be all of the screen's that take a decimal.
+fn fill_all(tab: BrowserTab, entries: [(Text, Text)], mark: Str) {
+  expect tab.count(css("input[inputmode=decimal]")) == entries.size
+  for (label, number) in entries { tab.type(label, number.replace(".", mark)) }
+}
+
+test "every field of a student's reads a comma as it does a point" {
+  mark = each(".", ",")
+  play(() => {
+    class = running_class()
+    tab = class.worksheet("Ann")
+    fill_all(tab, [("Distance to the earthquake", "49.5")], mark)
+    tab.click("Send distance")
+    tab.click("Send it")
+    class.send_distances([("Bo", 100), ("Cy", 65)])
+    class.student("Bo").send(Server.worksheet.ask_redo(class.id, 0))
+    wait(2s)
+
+    fill_all(
+      tab,
+      [("Your second distance", "50.1"), ("Km east", "50.0"), ("Km north", "100.2")],
+      mark,
+    )
+    expect tab.texts(css(".fit"))[0] == "0.3 km short of the pin"
+    tab.click("Name this location")
+    expect tab.value("Km east") == "" and tab.value("Km north") == ""
+    tab.click("Send redo")
+    tab.click("Send it")
+    own = class.assignment("Ann")
+    expect own.first == 49.5 and class.radii("Ann")[0] == 50.1
+    expect own.board?.location?.point == at(50, 100.2)
+  })
+}
+
+test "so does every field of a plan" {
+  (mark, has_speeds) = (each(".", ","), each(false, true))
+  var plan = sample_plan(epicenter: at(80.1, 110.2))
+  plan.setup.stations = [at(50.3, 150.4), at(160.5, 170.6), at(55.7, 50.8), at(152.9, 89.1)]
+  plan.setup.rule = if has_speeds { :speeds(WaveSpeeds { p: 6.25, s: 3.5 }) } else { :factor(8.75) }
+  (plan.setup.distance_tolerance, plan.setup.location_tolerance) = (0.5, 4.5)
+
+  var entries: List<(Text, Text)> = [("A distance (km)", "0.5"), ("A location (km)", "4.5")]
+  if has_speeds {
+    entries.extend([("P wave (km/s)", "6.25"), ("S wave (km/s)", "3.5")])
+  } else {
+    entries.push(("Km for each second of delay", "8.75"))
+  }
+
+  for i, point in plan.setup.stations + [plan.epicenter] {
+    name = if i < 4 { "Station {setup.letter(i)}" } else { "Epicenter" }
+    entries.extend([("{name}, km east", "{point.east}"), ("{name}, km north", "{point.north}")])
+  }
+
+  play(() => {
+    class = waiting_class([])
+    tab = class.ines.open_tab("/teach/{class.id}/edit")
+    if has_speeds { tab.type("Students are given", "The speeds of both waves") }
+    fill_all(tab, entries, mark)
+
+    // They're read in the same way when an unsaved plan comes back.
+    wait(2s)
+    tab.reload()
+    wait(2s)
+    tab.click("Save changes")
+    expect class.ines.send(Server.exercises.plan(class.id)) == plan
+  })
+}
+
+// What the page takes this to mean as a distance, or none if it's refused.
+fn reading(tab: BrowserTab, typed: Str) -> Text? {
+  offer_distance(tab, typed)
+  question = try tab.texts(css("dialog.confirm h2")).first()
+  tab.click("Cancel")
+  question.replace("Send ", "").replace(" km for station A?", "")
+}
+
+test "only a lone comma before one or two digits is taken for a point" {
+  play(() => {
+    tab = running_class().worksheet("Ann")
+    expect ["1,000", "12,345", "1,000.5", "50"].map(it => reading(tab, it) else "")
+      == ["1000", "12345", "1000.5", "50"]
+    for typed in ["1,000,5", "1.000,5", "1,5.5", "5,,5", "50,", "5,0000", "5,e1", "-5,5"] {
+      expect reading(tab, typed) is none
+    }
+
+    for typed in ["0,5", ",5", " 50,5 ", "+50,5", "1000,5", "50,50"] {
+      expect reading(tab, typed) == reading(tab, typed.replace(",", "."))
+    }
   })
 }
