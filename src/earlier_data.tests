@@ -24,8 +24,11 @@ with scenarios, test_tabs
 const folder = embed "earlier_data/"
 
 fn play_saved(scene: fn()) {
-  paths = folder.map(((name, _)) => "data/{name}")
-  play(files: List.filled_by(folder.size, i => (paths[i][..], folder[i].1[..])), () => {
+  play(() => {
+    scenarios.kill()
+    for (name, bytes) in folder { scenarios.write_file("data/{name}", bytes) }
+    scenarios.start([])
+
     // Every scene draws the same idempotency keys, so those that were saved have to expire.
     scenarios.wait(scenarios.day * 8, jumps: 8)
     scene()
