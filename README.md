@@ -70,7 +70,7 @@ So that refusing everything wouldn't pass:
 - That an instructor's other valid requests are accepted, that a plan is saved as it was sent, that a deal uses every place that it can, and who may join or trade stations when, are tested in scenes.
 - Members who act at once are tested in simulation. With `--thorough`, each race runs in some 200 orders, and one compares a whole team and its instructor with a plain model. Lost replies, restarts and screens that are out of date have scenes of their own.
 - That saved data still opens with the same delays and marks is tested on a folder that an earlier build wrote, in src/earlier_data/.
-- Nothing about the page or the spreadsheet is proved. Their tests read back the figures, the lists and the positions on the map. They also check that Scatter's layouts can be saved, that an unsaved plan outlasts a reload, that students of one name can be told apart, and that each map's positions can be read without a mouse.
+- Nothing about the page or the spreadsheet is proved. Their tests read back the figures, the lists and the positions on the map. They also check that every field for a decimal takes a comma, that Scatter's layouts can be saved, that an unsaved plan outlasts a reload, that students of one name can be told apart, and that each map's positions can be read without a mouse.
 
 Nothing stops students from telling each other their delays. All of an exercise's teams have the same earthquake.
 

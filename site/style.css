@@ -119,7 +119,7 @@ form:has(> .beside-map) > div:not(.beside-map) button + button { margin-inline-s
 .figure { font-size: 1.6rem; font-weight: 700 }
 .distance-field { display: grid; grid-template-columns: minmax(0, 1fr) auto; align-items: end; gap: 0.5rem; margin: 0; padding: 0; border: 0 }
 .distance-field .input { padding-inline-end: 0.75rem }
-.distance-field .field-error { grid-column: 1 / -1 }
+.distance-field .field-error { grid-column: 1 / -1; order: 1 }
 .station-card form { gap: 0.5rem }
 
 /* Comparing circles */

@@ -145,3 +145,25 @@ test "only a lone comma before one or two digits is taken for a point" {
     }
   })
 }
+
+test "a comma's meaning follows each key, and a location that doesn't read says why" {
+  play(() => {
+    class = running_class()
+    class.send_distances([("Ann", 50), ("Bo", 100), ("Cy", 65)])
+    tab = class.worksheet("Ann")
+    tab.type("Km north", "110")
+    tab.type("Km east", "1")
+
+    // A kilometer is 2.5 units.
+    for (keys, pin) in [(",0", "translate(2.5 225)"), ("00", "translate(2500 225)")] {
+      for key in keys.chars { tab.press("{key}") }
+      expect tab.attribute(css(".pin"), "transform") == pin
+    }
+
+    expect tab.value("Km east") == "1,000"
+    tab.type("Km east", "80,55")
+    tab.click("Name this location")
+    expect tab.has_text(css(".field-error"), "at most 1 decimal place")
+    expect class.assignment("Ann").board?.location is none
+  })
+}

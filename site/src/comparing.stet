@@ -1,21 +1,23 @@
 // Once all of a team's distances are in, it compares its circles and names a location.
 import calls
+import editing { Draft }
 import extra/zoomable { Zoomable }
-import ../../share/grid { Coordinate, Point }
+import ../../share/grid { Point }
 import ../../share/setup { Setup }
 import ../../src/board { Board, Location }
 import ../../src/worksheet { Assignment }
 import ./board_map { BoardMap }
 import ./circles_card { CirclesCard }
-import ./layout { Field }
+import ./decimal_fields { CoordinateInput }
+import ./layout { Labeled }
 import ./map { StationList, point_under }
 import ./station_card { RedoForm, StationCard }
 import ./words { plain, position }
 
 pub view Comparing(id: Text, setup: Setup, own: Assignment, board: Board) {
-  var east: Coordinate? = none
-  var north: Coordinate? = none
-  live pin = point_of(@east, @north)
+  var draft = Draft<Point>.blank()
+  live pin = @draft.value()
+  live decision = calls.deciding_on(board.location?.point)
   live awaited_by = if board.redo is some(redo)
       and redo.station == own.station
       and not redo.is_sent {
@@ -23,8 +25,6 @@ pub view Comparing(id: Text, setup: Setup, own: Assignment, board: Board) {
   } else {
     none
   }
-
-  fn move_pin(to: Point) { (@east, @north) = (to.east, to.north) }
 
   if @awaited_by is some(name) {
     <p class="alert warning redo-alert" role="status">
@@ -43,7 +43,17 @@ pub view Comparing(id: Text, setup: Setup, own: Assignment, board: Board) {
         board={board}
         pin={if @pin is none { board.location?.point } else { @pin }}
       />
-      <LocationCard id={id} location={board.location} east={edit @east} north={edit @north}/>
+      <form
+        class="card"
+        edits={edit @draft}
+        key={id}
+        on.submit={
+          await Server.worksheet.name_location(id, @decision.seen, form)
+          form.reset()
+        }
+      >
+        <LocationFields location={board.location} point={edit @draft}/>
+      </form>
       if @awaited_by is none {
         <OwnStation id={id} setup={setup} own={own} is_redoing={false}/>
       }
@@ -54,7 +64,7 @@ pub view Comparing(id: Text, setup: Setup, own: Assignment, board: Board) {
         <div
           class="pickable"
           role="presentation"
-          on.click={move_pin(point_under(event, setup.grid_size))}
+          on.click={@draft.set(point_under(event, setup.grid_size))}
         >
           <BoardMap setup={setup} board={board} pin={@pin} aria-label="Your team's circles"/>
         </div>
@@ -67,10 +77,6 @@ pub view Comparing(id: Text, setup: Setup, own: Assignment, board: Board) {
   </div>
 }
 
-fn point_of(east: Coordinate?, north: Coordinate?) -> Point? {
-  Point { east: try east, north: try north }
-}
-
 view OwnStation(id: Text, setup: Setup, own: Assignment, is_redoing: Bool) {
   delay = own.delay else return
   first = own.first else return
@@ -81,30 +87,23 @@ view OwnStation(id: Text, setup: Setup, own: Assignment, is_redoing: Bool) {
   </StationCard>
 }
 
-view LocationCard(id: Text, location: Location?, edit east: Coordinate?, edit north: Coordinate?) {
-  live decision = calls.deciding_on(location?.point)
-
-  <form
-    class="card"
-    on.submit={
-      point = point_of(@east, @north) else return
-      await Server.worksheet.name_location(id, @decision.seen, point)
-      (@east, @north) = (none, none)
-    }
-  >
-    <h2>"Where was the earthquake?"</h2>
-    if location is some(named) {
-      <p class="alert success" role="status">"{named.named_by} named {position(named.point)}."</p>
-    }
-    <div class="pair">
-      <Field label="Km east" inputmode="decimal" autocomplete="off" value={edit @east} required/>
-      <Field label="Km north" inputmode="decimal" autocomplete="off" value={edit @north} required/>
-    </div>
-    <button class.primary={location is none}>
-      if location is none { "Name this location" } else { "Move it here" }
-    </button>
-    <small class="muted">
-      "This is the whole team's answer. Any of you can move it until the exercise closes."
-    </small>
-  </form>
+view LocationFields(location: Location?, edit point: Draft<Point>) {
+  <h2>"Where was the earthquake?"</h2>
+  if location is some(named) {
+    <p class="alert success" role="status">"{named.named_by} named {position(named.point)}."</p>
+  }
+  <div class="pair">
+    <Labeled label="Km east">
+      <CoordinateInput autocomplete="off" number={edit @point.east}/>
+    </Labeled>
+    <Labeled label="Km north">
+      <CoordinateInput autocomplete="off" number={edit @point.north}/>
+    </Labeled>
+  </div>
+  <button class.primary={location is none}>
+    if location is none { "Name this location" } else { "Move it here" }
+  </button>
+  <small class="muted">
+    "This is the whole team's answer. Any of you can move it until the exercise closes."
+  </small>
 }

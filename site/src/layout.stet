@@ -67,4 +67,5 @@ pub view Shell(children: view()) in Layout {
 
 // An input and its label. If what's typed is refused, Stet puts the reason after the label, inside
 // the div.
-pub view Field(label: Str, ...input) {<div><label>{label} <input .../></label></div>}
+pub view Labeled(label: Str, children: view()) { <div><label>{label} children()</label></div> }
+pub view Field(label: Str, ...input) {<Labeled label={label}><input .../></Labeled>}

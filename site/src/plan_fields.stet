@@ -6,7 +6,8 @@ import ../../share/setup {
   Plan, Setup, Tolerance, layout_problem, least_stations, letter, most_stations, placement_problem,
 }
 import ../../share/waves { Rule }
-import ./layout { Field }
+import ./decimal_fields { CoordinateInput, SpeedInput, ToleranceInput }
+import ./layout { Field, Labeled }
 import ./map { EpicenterMarker, GridMap, StationChip, StationMarker, point_under }
 import ./scatter
 
@@ -90,10 +91,10 @@ view PositionFields(edit plan: Draft<Plan>) {
 
 view PointFields(name: Str, edit point: Draft<Point>) {
   <div>
-    <input aria-label="{name}, km east" inputmode="decimal" value={edit @point.east} required/>
+    <CoordinateInput aria-label="{name}, km east" number={edit @point.east}/>
   </div>
   <div>
-    <input aria-label="{name}, km north" inputmode="decimal" value={edit @point.north} required/>
+    <CoordinateInput aria-label="{name}, km north" number={edit @point.north}/>
   </div>
 }
 
@@ -108,28 +109,17 @@ view RuleFields(edit rule: Draft<Rule>) {
       </select>
     </label>
     if @rule.factor.is_on() {
-      <Field
-        label="Km for each second of delay"
-        inputmode="decimal"
-        value={edit @rule.factor}
-        required
-      />
+      <Labeled label="Km for each second of delay">
+        <SpeedInput number={edit @rule.factor}/>
+      </Labeled>
     } else {
       <div class="pair">
-        <Field
-          label="P wave (km/s)"
-          inputmode="decimal"
-          placeholder="6"
-          value={edit @rule.speeds.p}
-          required
-        />
-        <Field
-          label="S wave (km/s)"
-          inputmode="decimal"
-          placeholder="3.5"
-          value={edit @rule.speeds.s}
-          required
-        />
+        <Labeled label="P wave (km/s)">
+          <SpeedInput placeholder="6" number={edit @rule.speeds.p}/>
+        </Labeled>
+        <Labeled label="S wave (km/s)">
+          <SpeedInput placeholder="3.5" number={edit @rule.speeds.s}/>
+        </Labeled>
       </div>
     }
   </section>
@@ -139,18 +129,12 @@ view ToleranceFields(edit setup: Draft<Setup>) {
   <section class="card stack">
     <h2>"Full marks within"</h2>
     <div class="pair">
-      <Field
-        label="A distance (km)"
-        inputmode="decimal"
-        value={edit @setup.distance_tolerance}
-        required
-      />
-      <Field
-        label="A location (km)"
-        inputmode="decimal"
-        value={edit @setup.location_tolerance}
-        required
-      />
+      <Labeled label="A distance (km)">
+        <ToleranceInput number={edit @setup.distance_tolerance}/>
+      </Labeled>
+      <Labeled label="A location (km)">
+        <ToleranceInput number={edit @setup.location_tolerance}/>
+      </Labeled>
     </div>
     <small class="muted">"An answer within twice that gets half marks."</small>
   </section>

@@ -1,10 +1,12 @@
 // A student's own station: its delay, the rule, and the field for their distance.
+import editing { Draft }
 import widgets/dialog
 import ../../share/grid { Km }
 import ../../share/setup { Setup, Station, letter }
 import ../../share/waves { Rule, Seconds }
 import ../../src/team { Distance }
 import ../../src/worksheet
+import ./decimal_fields { DistanceInput }
 import ./map { StationChip }
 import ./seismogram { Seismogram }
 import ./words { plain, position }
@@ -39,6 +41,8 @@ pub view RuleText(rule: Rule) {
 }
 
 pub view FirstDistanceForm(id: Text, station: Station, tolerance: Km) {
+  var draft = Draft<Distance>.blank()
+
   action send(distance: Distance) {
     skip if running
 
@@ -50,13 +54,19 @@ pub view FirstDistanceForm(id: Text, station: Station, tolerance: Km) {
     }
   }
 
-  <form on.submit={send(form)}>
-    <DistanceField label="Distance to the earthquake" button="Send distance"/>
+  <form edits={edit @draft} key={station} on.submit={send(form)}>
+    <DistanceField
+      label="Distance to the earthquake"
+      button="Send distance"
+      distance={edit @draft}
+    />
     <small class="muted">"Round to 0.1 km. Within {plain(tolerance)} km gets full marks."</small>
   </form>
 }
 
 pub view RedoForm(id: Text, station: Station) {
+  var draft = Draft<Distance>.blank()
+
   action send(distance: Distance) {
     skip if running
 
@@ -69,8 +79,8 @@ pub view RedoForm(id: Text, station: Station) {
     }
   }
 
-  <form on.submit={send(form)}>
-    <DistanceField label="Your second distance" button="Send redo"/>
+  <form edits={edit @draft} key={station} on.submit={send(form)}>
+    <DistanceField label="Your second distance" button="Send redo" distance={edit @draft}/>
   </form>
 }
 
@@ -79,12 +89,12 @@ fn confirm_sending(distance: Km, station: Station, detail: Str) -> Bool {
   await dialog.confirm(question, detail: detail, accept: "Send it")
 }
 
-view DistanceField(label: Str, button: Str) {
-  <fieldset name="distance" class="distance-field">
+view DistanceField(label: Str, button: Str, edit distance: Draft<Distance>) {
+  <fieldset class="distance-field">
     <label>
       {label}
       <span class="input">
-        <input name="distance" aria-label={label} inputmode="decimal" autocomplete="off" required/>
+        <DistanceInput aria-label={label} autocomplete="off" number={edit @distance}/>
         "km"
       </span>
     </label>

@@ -1,0 +1,67 @@
+// The fields that take a decimal. A phone's keypad may have only a comma, so they accept that as
+// the point. Anything else is left for Stet to read, which takes "1,000" for a thousand.
+//
+// What was typed stays in its field, since "1,0" may be on its way to "1,000". A view can't take
+// a draft of just any type, so each kind of number has its own.
+import decimal
+import editing { Draft }
+import unicode
+import ../../share/grid { Coordinate }
+import ../../share/setup { Tolerance }
+import ../../share/waves { Speed }
+import ../../src/team { Distance }
+
+// If this is a plain number with a comma before its last one or two digits, returns it with a point
+// there.
+fn with_point(typed: Str) -> Text? {
+  (whole, some(fraction)) = unicode.trim(typed).cut(',') else return none
+  if not (1 <= fraction.size <= 2 and fraction.bytes.all(it => it.is_digit())) { return none }
+  number = "{whole}.{fraction}"
+  if decimal.read(number, 2) is none { none } else { number }
+}
+
+view DecimalInput(...input) {<input inputmode="decimal" required .../>}
+
+pub view DistanceInput(edit number: Draft<Distance>, ...input) {
+  <DecimalInput
+    value={edit @number}
+    on.input={
+      typed = Text(@number.text())
+      if with_point(typed) is some(text) { editing.enter(edit @number, text, shown: typed) }
+    }
+    ...
+  />
+}
+
+pub view CoordinateInput(edit number: Draft<Coordinate>, ...input) {
+  <DecimalInput
+    value={edit @number}
+    on.input={
+      typed = Text(@number.text())
+      if with_point(typed) is some(text) { editing.enter(edit @number, text, shown: typed) }
+    }
+    ...
+  />
+}
+
+pub view SpeedInput(edit number: Draft<Speed>, ...input) {
+  <DecimalInput
+    value={edit @number}
+    on.input={
+      typed = Text(@number.text())
+      if with_point(typed) is some(text) { editing.enter(edit @number, text, shown: typed) }
+    }
+    ...
+  />
+}
+
+pub view ToleranceInput(edit number: Draft<Tolerance>, ...input) {
+  <DecimalInput
+    value={edit @number}
+    on.input={
+      typed = Text(@number.text())
+      if with_point(typed) is some(text) { editing.enter(edit @number, text, shown: typed) }
+    }
+    ...
+  />
+}
