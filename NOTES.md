@@ -38,7 +38,7 @@ There are none.
 - All of an exercise's teams share one earthquake.
 - A mark is full within the instructor's tolerance, half within twice that, and otherwise none. A student's two marks are never added together.
 - A distance is marked against what the rule gives for the delay as it was shown, so nobody pays for its rounding. Delays are given to the nearest 0.01 s, and distances to the nearest 0.1 km. A half is rounded up.
-- In every field that takes a decimal, a comma that's followed by just one or two digits is the decimal point, if the number has no other comma or point. Anything else is read by the browser's language, so in English "1,000" is a thousand. Numbers are shown and exported with a point.
+- In every field that takes a decimal, a comma that's followed by just one or two digits is the decimal point, if the number has no other comma or point. Anything else is read by the browser's language, so in English "1,000" is a thousand. Numbers are shown and exported with a point. After a reload, an unsent distance or location that has such a comma may be quoted in a notice instead of being put back in its field.
 - A location is marked on its distance from the epicenter, rounded to 0.1 km. A distance may be far too long for the grid, and is marked like any other.
 - Any member can move the team's location until the exercise closes.
 - A member may ask for their own redo, and a team may ask after it has named a location. A redo that's still awaited doesn't stop it naming one.

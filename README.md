@@ -4,7 +4,7 @@ A classroom exercise in locating an earthquake. Each student turns one station's
 
 1. An **instructor** places an earthquake and three to six stations on a grid, and gives a rule: one factor, or both waves' speeds.
 2. **Students** join with a code. The instructor deals them into teams, moves anyone by hand, and starts.
-3. Each student sends a distance. Once a team has all of its members', and at least three, it sees its circles, may ask one member for a redo, and names a location.
+3. Each student sends a distance. Once all of a team's are in, and there are at least three, it sees its circles, may ask one member for a redo, and names a location.
 4. The instructor closes the exercise. Each student then sees the epicenter, their own mark and their team's. The instructor has a table of marks, a spreadsheet and each team's map.
 
 NOTES.md has the rules, and the questions that the brief left open.
@@ -40,7 +40,7 @@ For the sums:
 
 For the worksheet that a student is sent:
 - It's sent to those who have joined, and nobody else. It has the student's own station and team, and from the start, that station's delay.
-- It has circles just when all of the team's distances are in and there are at least three, or the exercise has closed. A short team that an earlier build let ask for a redo or name a location keeps its circles too. They're that team's, one for each distance, and a redo replaces only its own station's.
+- It has circles just when all of the team's distances are in and there are at least three, or the exercise has closed. They're that team's, one for each distance, and a redo replaces only its own station's. The one exception is a short team that an earlier build let ask for a redo or name a location, which keeps its circles.
 - It has the epicenter and the marks just when the exercise has closed. They're for the student's own first distance, and their own team's location.
 - Until then, it's the same for any two epicenters that give the student's own station the same delay. Before the start, or with no station, it's the same for all of them.
 - Nothing that another team does makes any difference to it.

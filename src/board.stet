@@ -1,4 +1,4 @@
-// A team's circles and what it has decided, as they're shown once all of its distances are in.
+// A team's circles and what it has decided, as they're shown once it may compare them.
 import ../share/grid { Km, Point }
 import ../share/setup { Station, most_stations }
 import ./account

@@ -70,8 +70,7 @@ Invitation is backend.Change {
 
 // Removes someone who hasn't accepted, which ends their link and frees their address.
 export mutation withdraw(staff: Staff, edit db: State, edit tx: Tx, id: Text) {
-  // A disabled account's address could then be invited again, which would be as good as enabling
-  // it.
+  // Its address could then be invited again, which would be as good as enabling the account.
   if tx.members.get(id)?.disabled == true { roles.check_at_least(staff.role, :admin) }
   members.withdraw_invitation(edit tx, id, members.as_staff(staff), database)
   db.names.remove(id)

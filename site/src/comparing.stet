@@ -1,4 +1,4 @@
-// Once all of a team's distances are in, it compares its circles and names a location.
+// Once a team has all of its distances, and at least three, it compares them and names a location.
 import calls
 import editing { Draft }
 import extra/zoomable { Zoomable }

@@ -28,7 +28,7 @@ view WorksheetScreen(id: Text) at "/exercises/{id}" in Shell {
   }
 }
 
-// Everything up to the moment that the team's last distance comes in.
+// Everything up to the moment that the team sees its circles.
 view Calculating(id: Text, sheet: Worksheet) {
   live setup = sheet.setup
 
