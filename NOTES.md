@@ -21,13 +21,19 @@ There are none.
 - A student's calculation is marked separately from their team's location.
 - No student sees the true location, or a mark, until the instructor closes the exercise.
 
+### Where each team has its own earthquake
+- Naming one team's epicenter gets no marks for any other.
+- Once drawn, a team's earthquake never changes, and all of its delays and marks come from that one.
+- No student is sent their team's epicenter before the close, or another team's own at any time. Nor are they ever sent the star or the spread.
+- A team's epicenter is within the spread of the star, and is a place that would be accepted as the plan's epicenter. It can't be worked out from the exercise's code, its address or the team's number.
+
 ### So that those mean something
 - Only an exercise's own instructor can change it, or say who has which station.
 - While an exercise runs, no team begins to compare circles with fewer than three distances.
 - Three correct circles never meet at a place that would get no marks.
 - No plan is saved in which a station's position would get full marks for the location.
 - Nobody takes part in an exercise that they set.
-- The earthquake, the stations, the rule and the tolerances are fixed once the exercise starts.
+- The earthquake, the choice of one for each team, the spread, the stations, the rule and the tolerances are fixed once the exercise starts.
 - No release may change the delays or marks of an exercise that has started. They're worked out whenever they're shown, so the sums have to stay as they are.
 - Work is only taken while the exercise is running, and a closed exercise never changes or reopens.
 - Once a team is comparing its circles, its members stay as they are.
@@ -35,7 +41,14 @@ There are none.
 - A student's delay is their own station's, and their circles and marks are their own and their team's. A redo replaces only its own station's circle.
 
 ## Other rules
-- All of an exercise's teams share one earthquake.
+- An exercise has one earthquake for the class, unless its plan gives each team its own. That takes a spread of 1 to 1,000 km in tenths, and the star is still checked as an epicenter. "Use again" keeps the choice and the spread.
+- When one for each team is chosen, a blank spread is filled in with two fifths of the grid's side. It doesn't follow a later change of grid.
+- Teams' earthquakes are drawn at the start, and a later team's as it's dealt. Each is more than twice the location tolerance from every other team's, with distances rounded as they are for a mark. Two teams' delays may still be close.
+- If the tries run out before every team has a place, the start or the deal is refused and nothing changes. The refusal gives no position and no spread, and pressing again draws afresh.
+- A team keeps its earthquake whoever joins or leaves it. A removed team's goes with it, so a later team with the same number draws afresh.
+- From the start, a worksheet says if each team has its own earthquake. A student with no station then sees no epicenter at the close, and is told why.
+- A first distance is refused if its page showed another delay than the student now has. That uses nothing up, and they're told why.
+- Until teams' own earthquakes are drawn, the Marks and Maps tabs say so, and give no delays or correct distances. Afterward the Maps tab has each team's star and position, and one map of them all, numbered.
 - A mark is full within the instructor's tolerance, half within twice that, and otherwise none. A student's two marks are never added together.
 - A distance is marked against what the rule gives for the delay as it was shown, so nobody pays for its rounding. Delays are given to the nearest 0.01 s, and distances to the nearest 0.1 km. A half is rounded up.
 - In every field that takes a decimal, a comma that's followed by just one or two digits is the decimal point, if the number has no other comma or point. Anything else is read by the browser's language, so in English "1,000" is a thousand. Numbers are shown and exported with a point. After a reload, an unsent distance or location that has such a comma may be quoted in a notice instead of being put back in its field.
@@ -57,5 +70,5 @@ There are none.
 - An exercise can only be edited or deleted before it starts. Taking a station off its map sends that station's owners back to wait.
 - An exercise whose instructor has been demoted or disabled waits until an admin restores them. Nobody else can close it.
 - The instructor sees the marks while the exercise runs. Their Teams tab shows no distances or epicenter, so it can be projected. It shows an email address only where two students have the same name.
-- The spreadsheet gives a mark as 1, 0.5 or 0, and leaves it blank if the work wasn't sent.
+- The spreadsheet gives a mark as 1, 0.5 or 0, and leaves it blank if the work wasn't sent. Its last two columns are the team's epicenter, and are blank for a student who has no station or whose team's isn't drawn yet. One earthquake for the class is given before the start too, as its delays are.
 - An instructor can see the list of people and who is disabled, invite students, and withdraw those invitations. Once an admin has disabled an invited account, only an admin can withdraw it, since inviting that address again would undo their decision.
