@@ -18,6 +18,9 @@ pub type Title = Text
 pub type Briefing = Text where it.char_count() <= 1_000, "Keep this to 1,000 characters."
 pub type Tolerance = Km where 0.5 <= it <= 100, "Enter from 0.5 to 100 km."
 
+// How far from the plan's star a team's own epicenter may be.
+pub type Spread = Km where 1 <= it <= 1_000, "Enter a spread from 1 to 1,000 km."
+
 // The part that students may see.
 pub data Setup {
   title: Title,

@@ -1,0 +1,67 @@
+// Draws an epicenter at random for each team, where teams have their own earthquakes.
+import sha256
+import ../share/grid { Coordinate, GridSize, Km, Point }
+import ../share/setup { Setup, Spread, layout_problem }
+
+// There may be no room for every team, so a draw has to give up.
+const base_tries = 20_000
+const tries_per_team = 100
+
+// Checking a layout can take milliseconds, so there's only one check for each team and these.
+const spare_checks = 1_000
+
+// The first places may leave no room for the rest, so this many misses in a row start it afresh.
+const most_misses = 1_000
+
+// Returns `count` epicenters that keep clear of those that are `taken`, or none if it gives up.
+// They're as hard to guess as the seed is, even for someone who knows some of them.
+pub fn draw(
+  setup: Setup,
+  star: Point,
+  spread: Spread,
+  taken: [Point],
+  count: Size,
+  seed: Str,
+) -> List<Point>? {
+  var drawn = List<Point>(), checks = 0, misses = 0
+  for attempt in 0..base_tries + tries_per_team * count {
+    if drawn.size == count or checks == count + spare_checks { break }
+    if misses == most_misses {
+      drawn.clear()
+      misses = 0
+    }
+
+    misses += 1
+    place = place_around(star, spread, setup.grid_size, "{seed} {attempt}")
+    if place.distance_to(star) > spread { continue }
+    if not (is_clear_of(taken, place, setup) and is_clear_of(drawn, place, setup)) { continue }
+
+    checks += 1
+    if layout_problem(setup.grid_size, setup.stations, place, setup.location_tolerance) is none {
+      drawn.push(place)
+      misses = 0
+    }
+  }
+
+  if drawn.size == count { drawn } else { none }
+}
+
+fn is_clear_of(others: [Point], place: Point, setup: Setup) -> Bool {
+  others.all(other => place.distance_to(other) > setup.location_tolerance * 2)
+}
+
+// Any place that's on the grid, and in the square that just holds the spread.
+fn place_around(star: Point, spread: Spread, size: GridSize, seed: Str) -> Point {
+  bytes = sha256.sha256(seed)
+  Point {
+    east: coordinate_around(star.east, spread, size, bytes.load_le64(0)),
+    north: coordinate_around(star.north, spread, size, bytes.load_le64(8)),
+  }
+}
+
+fn coordinate_around(center: Coordinate, spread: Spread, size: GridSize, bits: u64) -> Coordinate {
+  require center <= Km(size)
+
+  (low, high) = (max(center - spread, 0), min(center + spread, Km(size)))
+  low + Km.units(Int(bits % u64((high - low).units + 1)))
+}
