@@ -32,7 +32,10 @@ pub data Setup {
   location_tolerance: Tolerance,
 } where least_stations <= stations.size <= most_stations, "Place from 3 to 6 stations."
 
-pub data Plan { setup: Setup, epicenter: Point }
+pub type Earthquakes = one_for_all | per_team(Spread)
+
+// If each team has its own earthquake, `epicenter` is the star that they're drawn around.
+pub data Plan { setup: Setup, epicenter: Point, earthquakes: Earthquakes = :one_for_all }
 
 // Says why a team couldn't find this earthquake or wouldn't have to, or returns none if it takes
 // three stations to find it and any three will do. `tolerance` is the one for a location.
@@ -151,7 +154,7 @@ pub proof fn no_lookalike_is_enough(plan: Plan) {
   )
   claim plan.rewards_right_circles()
 
-  Plan { setup, epicenter } = plan
+  Plan { setup, epicenter, .. } = plan
   prove every station in setup.stations {
     (
       setup.rule.distance(setup.rule.delay(epicenter, station)) - epicenter.distance_to(station)

@@ -16,8 +16,14 @@ pub fn sample_plan(epicenter: Point = at(80, 110)) -> Plan {
   Plan { setup, epicenter }
 }
 
+// The same layout, with an earthquake for each team and a distance tolerance of 1 km.
+pub fn per_team_plan(spread: Spread = 60, star: Point = at(80, 110)) -> Plan {
+  setup = Setup { ..sample_plan().setup, distance_tolerance: 1 }
+  Plan { setup, epicenter: star, earthquakes: :per_team(spread) }
+}
+
 test "each station has its own delay" {
-  Plan { setup, epicenter } = sample_plan()
+  Plan { setup, epicenter, .. } = sample_plan()
   expect [0, 1, 2, 3].map(station => setup.delay_at(station, epicenter)) == [6.25, 12.5, 8.13, 9.38]
 }
 

@@ -3,9 +3,21 @@
 part of state
 
 // A claim in main.stet lists the functions that may call this.
-fn State.epicenter(self, id: Str) -> Point {
-  stored = @earthquakes.get(id) else panic("an exercise is saved with its earthquake")
-  stored.read(private_rows.read_as(stored.owner))?.epicenter else panic("that's its owner")
+fn unsealed<T: Copy>(stored: Private<T>) -> T {
+  stored.read(private_rows.read_as(stored.owner)) else panic("that's its owner")
+}
+
+fn State.earthquake(self, id: Str) -> Earthquake {
+  unsealed(@earthquakes.get(id) else panic("an exercise is saved with its earthquake"))
+}
+
+// Where a team's delays and marks come from. It's none until the team's own has been drawn.
+fn State.epicenter_of(self, id: Str, number: Int) -> Point? {
+  earthquake = @earthquake(id)
+  match earthquake.earthquakes {
+    :one_for_all => earthquake.epicenter
+    :per_team(_) => unsealed(try @team_earthquakes.get((id, number))).epicenter
+  }
 }
 
 // ## An instructor's exercises
@@ -40,7 +52,13 @@ pub fn State.set_by(self, staff: Staff) -> List<Text> {
 }
 
 pub fn State.plan(self, teaching: Teaching) -> Plan {
-  Plan { setup: teaching.exercise.setup, epicenter: @epicenter(teaching.id) }
+  Earthquake { epicenter, earthquakes } = @earthquake(teaching.id)
+  Plan { setup: teaching.exercise.setup, epicenter, earthquakes }
+}
+
+// What a team is marked against, which is a plan with its epicenter as the only one.
+pub fn State.team_plan(self, teaching: Teaching, number: Int) -> Plan? {
+  Plan { setup: teaching.exercise.setup, epicenter: try @epicenter_of(teaching.id, number) }
 }
 
 pub fn State.add_exercise(edit self, tx: saved_state.Tx, id: Str, code: Str, plan: Plan) {
@@ -49,7 +67,8 @@ pub fn State.add_exercise(edit self, tx: saved_state.Tx, id: Str, code: Str, pla
   proved require marking.rewards_no_station(plan)
 
   @exercises.insert(id, Exercise { instructor_id: tx.user_id, code, setup: plan.setup })
-  @earthquakes.insert(id, Private(tx.user_id, Earthquake { epicenter: plan.epicenter }))
+  earthquake = Earthquake { epicenter: plan.epicenter, earthquakes: plan.earthquakes }
+  @earthquakes.insert(id, Private(tx.user_id, earthquake))
 }
 
 pub fn State.save_plan(edit self, teaching: Teaching, plan: Plan) {
@@ -58,7 +77,7 @@ pub fn State.save_plan(edit self, teaching: Teaching, plan: Plan) {
   proved require marking.rewards_no_station(plan)
 
   @exercises.put(teaching.id, Exercise { ..teaching.exercise, setup: plan.setup })
-  earthquake = Earthquake { epicenter: plan.epicenter }
+  earthquake = Earthquake { epicenter: plan.epicenter, earthquakes: plan.earthquakes }
   @earthquakes.put(teaching.id, Private(teaching.exercise.instructor_id, earthquake))
 }
 
@@ -150,6 +169,24 @@ pub fn State.set_owner(edit self, teaching: Teaching, number: Int, station: Stat
   var team = @teams.get((teaching.id, number)) else Team {}
   team.set_owner(station, owner)
   @save_team((teaching.id, number), team)
+  if team.seats.is_empty() { @team_earthquakes.remove((teaching.id, number)) }
+}
+
+// If teams have their own earthquakes, draws one for each of these. Returns false, with nothing
+// changed, if it can't find room for them all.
+pub fn State.draw_earthquakes(edit self, teaching: Teaching, numbers: [Int], seed: Str) -> Bool {
+  Earthquake { epicenter: star, earthquakes } = @earthquake(teaching.id)
+  :per_team(spread) = earthquakes else return true
+  taken =
+    @team_earthquakes.all().under(teaching.id).values().map(stored => unsealed(stored).epicenter)
+  drawn =
+    drawing.draw(teaching.exercise.setup, star, spread, taken, numbers.size, seed) else return false
+  for i, number in numbers {
+    stored = Private(teaching.exercise.instructor_id, TeamEarthquake { epicenter: drawn[i] })
+    @team_earthquakes.insert((teaching.id, number), stored)
+  }
+
+  true
 }
 
 // Frees this station and the later ones in every team, in an exercise that hasn't started.
@@ -269,19 +306,28 @@ pub fn State.own_delay(self, attending: Attending) -> Seconds? {
     attending.exercise.stage != :preparing
       and @own_place(attending) is some(own)
       and @is_seated_at(attending.id, attending.student_id, own.number, own.station)
-      and @is_delay_at(attending.id, own.station, delay)
+      and @is_delay_at(attending.id, own.number, own.station, delay)
   }
 
   if attending.exercise.stage == :preparing { return none }
   own = try @own_place(attending)
-  attending.exercise.setup.delay_at(own.station, @epicenter(attending.id))
+  epicenter = @epicenter_of(attending.id, own.number) else panic("it's drawn as the team begins")
+  attending.exercise.setup.delay_at(own.station, epicenter)
 }
 
+// What the student's team is marked against. One who has no station only sees the class's.
 pub fn State.revealed_plan(self, attending: Attending) -> Plan? {
-  claim (result is not none) == (attending.exercise.stage == :closed)
+  claim if result is not none { attending.exercise.stage == :closed }
 
   if attending.exercise.stage != :closed { return none }
-  Plan { setup: attending.exercise.setup, epicenter: @epicenter(attending.id) }
+  epicenter = match (@own_place(attending), @earthquake(attending.id)) {
+    (some(own), _) =>
+      @epicenter_of(attending.id, own.number) else panic("it's drawn as the team begins")
+    (none, Earthquake { epicenter: star, earthquakes: :one_for_all }) => star
+    (none, _) => return none
+  }
+
+  Plan { setup: attending.exercise.setup, epicenter }
 }
 
 pub fn Attending.may_see_circles(self, team: Team) -> Bool {

@@ -4,9 +4,11 @@ import test_tabs { BrowserTab }
 import server/scenarios { TestClient }
 import ../share/grid { Km, Point }
 import ../share/setup { Plan, sample_plan }
+import ../share/waves { Seconds }
 import ./account { joined }
 import ./enrollment
 import ./exercises
+import ./marks { Markbook }
 import ./people { invited }
 import ./roster { Place, Roster }
 import ./seating
@@ -93,6 +95,14 @@ pub fn Class.lineup(self) -> List<Text> {
   @roster().teams.map(team => team.places.map(place => place.owner?.name else "-").join(" "))
 }
 
+pub fn Class.markbook(self) -> Markbook { @ines.send(Server.marks.show(@id)) }
+
+// In the order of the teams, leaving out any that hasn't been drawn.
+pub fn Class.epicenters(self) -> List<Point> {
+  @markbook().teams.filter_map(team => team.epicenter)
+}
+
+pub fn Class.start(self) { @ines.send(Server.exercises.start(@id)) }
 pub fn Class.close(self) { @ines.send(Server.exercises.close(@id)) }
 
 // ## What students do
@@ -125,4 +135,25 @@ pub fn Class.name_location(self, name: Str, point: Point) {
 // The circles that a student is sent.
 pub fn Class.radii(self, name: Str) -> List<Km> {
   @assignment(name).board?.circles.map(circle => circle.radius) else []
+}
+
+// ## Sums for the sample layout, wherever its epicenter is
+
+// The delay is the distance over 8, to the nearest hundredth. Floats share nothing with the server.
+pub fn Class.expect_delay(self, name: Str, station: Int, epicenter: Point) {
+  point = sample_plan().setup.stations[station]
+  (across, up) = (F64(point.east) - F64(epicenter.east), F64(point.north) - F64(epicenter.north))
+  delay = @assignment(name).delay else panic("the exercise has started")
+  expect (F64(delay) - (across * across + up * up).sqrt() / 8.0).abs() <= 0.005_000_001
+}
+
+// What the rule gives, to the nearest tenth.
+pub fn right_distance(delay: Seconds?) -> Km {
+  Km.units(((delay?.units else panic("the exercise has started")) * 8 + 5) / 10)
+}
+
+pub fn Class.send_right_distances(self, names: [Str]) {
+  for name in names {
+    @send_distance(name, right_distance(@assignment(name).delay))
+  }
 }

@@ -50,8 +50,8 @@ test "a closed exercise keeps its delays and marks, though its team had two circ
     expect class.radii("Ann") == [50, 100] and class.outcome("Bo")?.location?.mark == :full
 
     team = copy class.ines.send(Server.marks.show(class.id)).teams[0]
-    expect team.members.map(it => it.calculation.delay) == [6.25, 12.5]
-    expect team.members.all(it => it.calculation.mark == :full) and team.location.mark == :full
+    expect team.members.map(it => it.calculation?.delay else 0) == [6.25, 12.5]
+    expect team.members.all(it => it.calculation?.mark == :full) and team.location?.mark == :full
   })
 }
 

@@ -2,6 +2,7 @@
 import calls { Edit }
 import server/backend { Staff, Tx }
 import ../share/setup { Plan, Setup, least_stations }
+import ./drawing
 import ./join_code
 import ./marking
 import ./state { Exercise, Stage, State }
@@ -50,17 +51,19 @@ export mutation revise(
   new_plan
 }
 
-// Gives each team member their delay.
+// Gives each team member their delay, from their team's own earthquake if the plan asks for that.
 export mutation start(_: Staff, edit db: State, edit tx: Tx, id: Text) {
-  claim succeeds
-    == ((old db).saved_exercise(id) is some(was)
-      and was.instructor_id == old tx.user_id
-      and was.stage == :preparing
-      and (any number: Int { (old db).saved_team(id, number) is not none })
-      and every number: Int {
-        (old db).saved_team(id, number) is not some(team) or team.seats.size >= 3
-      })
+  spec may_start = (old db).saved_exercise(id) is some(was)
+    and was.instructor_id == old tx.user_id
+    and was.stage == :preparing
+    and (any number: Int { (old db).saved_team(id, number) is not none })
+    and every number: Int {
+      (old db).saved_team(id, number) is not some(team) or team.seats.size >= 3
+    }
 
+  // The one other reason to refuse is that a draw finds no room.
+  claim succeeds == (may_start and not (drawing.draw returned none))
+  claim if (old db).saved_choice(id) == :one_for_all { succeeds == may_start }
   claim if succeeds { db.saved_exercise(id)?.stage == :running }
 
   teaching = db.managing(tx, id)
@@ -73,6 +76,12 @@ export mutation start(_: Staff, edit db: State, edit tx: Tx, id: Text) {
         "Team {number} needs at least three members, since it takes three circles to fix a point."
       )
     }
+  }
+
+  if not db.draw_earthquakes(teaching, teams.keys(), seed: tx.new_id()) {
+    fail calls.invalid(
+      "There isn't room to give every team its own earthquake. Try a wider spread, a smaller location tolerance or fewer teams."
+    )
   }
 
   db.set_stage(teaching, :running)
@@ -101,7 +110,7 @@ fn check_layout(proposed: Plan) {
   claim if succeeds { proposed.rewards_right_circles() }
   claim if succeeds { marking.rewards_no_station(proposed) }
 
-  Plan { setup: layout, epicenter } = proposed
+  Plan { setup: layout, epicenter, .. } = proposed
   if setup.layout_problem(layout.grid_size, layout.stations, epicenter, layout.location_tolerance)
       is some(problem) {
     fail calls.invalid(problem)

@@ -6,15 +6,31 @@ pub spec fn State.saved_name(self, user_id: Str) -> Text { @names.row(user_id) e
 pub spec fn State.saved_exercise(self, id: Str) -> Exercise? { @exercises.row(id) }
 pub spec fn State.saved_team(self, id: Str, number: Int) -> Team? { @teams.row((id, number)) }
 
-pub spec fn State.saved_epicenter(self, id: Str) -> Point? {
+pub spec fn State.saved_star(self, id: Str) -> Point? {
   stored = try @earthquakes.row(id)
   stored.read(private_rows.read_as(stored.owner))?.epicenter
+}
+
+pub spec fn State.saved_choice(self, id: Str) -> Earthquakes? {
+  stored = try @earthquakes.row(id)
+  stored.read(private_rows.read_as(stored.owner))?.earthquakes
+}
+
+pub spec fn State.drawn_epicenter(self, id: Str, number: Int) -> Point? {
+  stored = try @team_earthquakes.row((id, number))
+  stored.read(private_rows.read_as(stored.owner))?.epicenter
+}
+
+// The class's epicenter, or else the one that was drawn for this team.
+pub spec fn State.saved_epicenter(self, id: Str, number: Int) -> Point? {
+  if @saved_choice(id) == :one_for_all { @saved_star(id) } else { @drawn_epicenter(id, number) }
 }
 
 pub spec fn State.is_saved_plan(self, id: Str, plan: Plan) -> Bool {
   @saved_exercise(id) is some(exercise)
     and identical(exercise.setup, plan.setup)
-    and @saved_epicenter(id) == plan.epicenter
+    and @saved_star(id) == plan.epicenter
+    and @saved_choice(id) == plan.earthquakes
 }
 
 pub spec fn State.saved_email(self, id: Str, student_id: Str) -> Text? {
@@ -47,10 +63,10 @@ pub spec fn State.is_working_in(self, id: Str, student_id: Str, number: Int) -> 
     and @is_in_team(id, student_id, number)
 }
 
-// Whether this is the delay, to the nearest hundredth, from the exercise's epicenter to a station.
-pub spec fn State.is_delay_at(self, id: Str, station: Int, delay: Seconds) -> Bool {
+// Whether this is the delay, to the nearest hundredth, from a team's epicenter to a station.
+pub spec fn State.is_delay_at(self, id: Str, number: Int, station: Int, delay: Seconds) -> Bool {
   @saved_exercise(id) is some(exercise)
-    and @saved_epicenter(id) is some(epicenter)
+    and @saved_epicenter(id, number) is some(epicenter)
     and exercise.setup.stations.get(station) is some(point)
     and exercise.setup.rule.is_nearest_delay(delay, epicenter, point)
 }

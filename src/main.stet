@@ -17,12 +17,14 @@ import ./people
 import ./routes
 import ./state { database }
 
-// An epicenter only leaves its table in its instructor's plan, as a student's own delay, or once
-// its exercise has closed.
+// An epicenter only leaves its table for its instructor, as a student's own delay, or once its
+// exercise has closed. A draw reads them too, and only says whether it found room.
 claim never uses private_rows.read_as except [
   state.State.plan,
+  state.State.team_plan,
   state.State.own_delay,
   state.State.revealed_plan,
+  state.State.draw_earthquakes,
 ]
 
 // Every way to disable or enable an account goes through one mutation, which claims that its caller

@@ -1,7 +1,7 @@
 // Everyone's work and marks, for the instructor. They're there to see while the exercise runs too.
 import server/backend { Staff }
-import ../share/grid { Km }
-import ../share/setup { Plan, Station }
+import ../share/grid { Km, Point }
+import ../share/setup { Plan, Setup, Station }
 import ./board { Board }
 import ./marking { CalculationMark, LocationMark }
 import ./roster { Student }
@@ -11,15 +11,17 @@ import ./team { Team }
 pub data MarkedMember {
   student: Student,
   station: Station,
-  calculation: CalculationMark,
+  calculation: CalculationMark?,
   redone: Km?,
 }
 
+// A team has no epicenter and no marks until its own earthquake is drawn.
 pub data MarkedTeam {
   key number: Int,
+  epicenter: Point?,
   members: List<MarkedMember>,
   board: Board,
-  location: LocationMark,
+  location: LocationMark?,
 }
 
 pub data Markbook { plan: Plan, teams: List<MarkedTeam>, without_station: List<Student> }
@@ -28,11 +30,11 @@ export query show(staff: Staff, db: State, id: Text) -> Markbook {
   claim succeeds == (db.saved_exercise(id)?.instructor_id == staff.id)
   claim if succeeds { db.is_saved_plan(id, result.plan) }
 
-  // Every team is listed, with the marks for its own work.
+  // Every team is listed, with its own epicenter, and the marks for its own work against that.
   claim if succeeds {
     every listed in result.teams {
       db.saved_team(id, listed.number) is some(team)
-        and is_marked(db, id, result.plan, listed, team)
+        and is_marked(db, id, result.plan.setup, listed, team)
     }
   }
 
@@ -52,18 +54,20 @@ export query show(staff: Staff, db: State, id: Text) -> Markbook {
 
   teaching = db.teaching(staff, id)
   plan = db.plan(teaching)
-  teams = db.teams_in(teaching).map((number, team) => marked_team(db, teaching, plan, number, team))
+  teams = db.teams_in(teaching).map((number, team) => marked_team(db, teaching, number, team))
   without_station = db.waiting(teaching).map(student_id => roster.student(db, teaching, student_id))
   Markbook { plan, teams, without_station }
 }
 
-fn marked_team(db: State, teaching: Teaching, plan: Plan, number: Int, team: Team) -> MarkedTeam {
-  claim result.number == number and is_marked(db, teaching.id, plan, result, team)
+fn marked_team(db: State, teaching: Teaching, number: Int, team: Team) -> MarkedTeam {
+  claim result.number == number
+    and is_marked(db, teaching.id, teaching.exercise.setup, result, team)
 
+  plan = db.team_plan(teaching, number)
   members = team.seats.map((station, seat) => MarkedMember {
     student: roster.student(db, teaching, seat.student_id),
     station,
-    calculation: marking.calculation(plan, team, station),
+    calculation: plan.map(it => marking.calculation(it, team, station)),
     redone: team.redone(station),
   })
 
@@ -71,20 +75,26 @@ fn marked_team(db: State, teaching: Teaching, plan: Plan, number: Int, team: Tea
   prove are_marked(db, teaching.id, plan, members, team)
   MarkedTeam {
     number,
+    epicenter: plan?.epicenter,
     members: members.sorted_by(member => member.station),
     board: board.of(db, team),
-    location: marking.location(plan, team),
+    location: plan.map(it => marking.location(it, team)),
   }
 }
 
-spec fn is_marked(db: State, id: Str, plan: Plan, listed: MarkedTeam, team: Team) -> Bool {
-  listed.location.is_for(plan, team.answer?.point)
+spec fn is_marked(db: State, id: Str, setup: Setup, listed: MarkedTeam, team: Team) -> Bool {
+  plan = listed.epicenter.map(epicenter => Plan { setup, epicenter })
+  listed.epicenter == db.saved_epicenter(id, listed.number)
+    and match plan {
+      none => listed.location is none
+      some(own) => listed.location is some(mark) and mark.is_for(own, team.answer?.point)
+    }
     and listed.board.shows(db, team)
     and are_marked(db, id, plan, listed.members, team)
 }
 
 // Each member is listed once, under their own name, with the mark for their own first distance.
-spec fn are_marked(db: State, id: Str, plan: Plan, members: [MarkedMember], team: Team) -> Bool {
+spec fn are_marked(db: State, id: Str, plan: Plan?, members: [MarkedMember], team: Team) -> Bool {
   members.size == team.seats.size
     and (every station, _ in team.seats {
       any member in members { member.station == station }
@@ -94,7 +104,11 @@ spec fn are_marked(db: State, id: Str, plan: Plan, members: [MarkedMember], team
         and member.student.id == seat.student_id
         and member.student.name == db.saved_name(seat.student_id)
         and member.student.email == db.saved_email(id, seat.student_id)
-        and member.calculation.is_for(plan, member.station, seat.first)
+        and match plan {
+          none => member.calculation is none
+          some(own) =>
+            member.calculation is some(mark) and mark.is_for(own, member.station, seat.first)
+        }
         and member.redone
           == if team.redo?.station == member.station { team.redo?.distance } else { none }
     }

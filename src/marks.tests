@@ -28,8 +28,8 @@ test "a redo can save the team's mark, but not its sender's" {
     expect outcomes.all(it => it.location?.mark == :full and it.epicenter == at(80, 110))
 
     team = copy class.ines.send(Server.marks.show(class.id)).teams[0]
-    expect team.members.map(it => it.calculation.mark) == [:full, :zero, :half]
-    expect team.location.error == 5 and team.members[1].redone == 100
+    expect team.members.map(it => it.calculation?.mark else :missing) == [:full, :zero, :half]
+    expect team.location?.error == 5 and team.members[1].redone == 100
   })
 }
 

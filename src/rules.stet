@@ -9,7 +9,7 @@ pub State is saved_state.Stored {
   staff_role = Role.instructor.rank()  // The lowest rank for an export that takes `Staff`.
 
   fn rules(before: State, after: State, edit tx: saved_state.Tx) {
-    State { names, exercises, earthquakes, enrollments, teams } = after
+    State { names, exercises, earthquakes, enrollments, teams, team_earthquakes: _ } = after
     is_staff = tx.role >= Role.instructor.rank()
 
     only_own_name = names.all_changes(before.names, (member_id, _, _) => member_id == tx.user_id)

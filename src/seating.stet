@@ -17,7 +17,15 @@ export mutation deal(_: Staff, edit db: State, edit tx: Tx, id: Text, size: Team
   }
 
   last_number = db.teams_in(teaching).keys().max() else 0
-  for i, team in dealt { db.add_team(teaching, last_number + 1 + i, team) }
+  numbers = List.filled_by(dealt.size, i => last_number + 1 + i)
+  if teaching.exercise.stage == :running
+      and not db.draw_earthquakes(teaching, numbers, seed: tx.new_id()) {
+    fail calls.invalid(
+      "There isn't room to give every new team its own earthquake. Try larger teams, or give these students free stations."
+    )
+  }
+
+  for i, team in dealt { db.add_team(teaching, numbers[i], team) }
 }
 
 // Sends everyone back to wait.

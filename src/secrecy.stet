@@ -20,7 +20,7 @@ pub fn hides_epicenter(db: State, user: User, id: Text, elsewhere: Point) -> Pro
     or every station, point in exercise.setup.stations {
       every number: Int {
         if db.is_seated_at(id, user.id, number, station) {
-          db.saved_epicenter(id) is some(epicenter)
+          db.saved_star(id) is some(epicenter)
             and exercise.setup.rule.delay(epicenter, point)
               == exercise.setup.rule.delay(elsewhere, point)
         }
@@ -35,7 +35,7 @@ pub fn hides_epicenter(db: State, user: User, id: Text, elsewhere: Point) -> Pro
   // Only the delay reads the epicenter.
   attending = db.attending(user, id) catch _ { return proof_only(identical(before, after)) }
   (delay, new_delay) = (db.own_delay(attending), moved.own_delay(attending))
-  prove moved.saved_epicenter(id) == elsewhere
+  prove moved.saved_star(id) == elsewhere
   prove if has_same_delay { delay == new_delay }
   prove if delay == new_delay { identical(before, after) }
   proof_only(not has_same_delay or identical(before, after))

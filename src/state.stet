@@ -12,8 +12,9 @@ import server/private_rows { Private }
 import server/saved_state
 import server/store
 import ../share/grid { Point }
-import ../share/setup { Plan, Setup, Station }
+import ../share/setup { Earthquakes, Plan, Setup, Station }
 import ../share/waves { Seconds }
+import ./drawing
 import ./marking
 import ./roles { Role }
 import ./team { Team }
@@ -78,7 +79,10 @@ pub TeamIndexes is store.Indexes<(Text, Int), Team> {
   }
 }
 
-pub data Earthquake { epicenter: Point }
+// The part of a plan that's hidden from students.
+pub data Earthquake { epicenter: Point, earthquakes: Earthquakes = :one_for_all }
+
+pub data TeamEarthquake { epicenter: Point }
 
 // Apart from the names, these tables can only be reached through access.stet.
 pub type State {
@@ -95,6 +99,9 @@ pub type State {
 
   // By exercise and the team's number.
   teams: store.Table<(Text, Int), Team, store.InMemory, TeamIndexes> = store.Table(),
+
+  // By the same key, for teams that have their own earthquakes. The instructor owns these too.
+  team_earthquakes: store.Table<(Text, Int), Private<TeamEarthquake>> = store.Table(),
 }
 
 pub State is store.Tables

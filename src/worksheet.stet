@@ -21,8 +21,8 @@ pub data Assignment {
   board: Board?,  // none until the student may see their teammates' circles
 }
 
-// A student who had no station has no marks.
-pub data Outcome { epicenter: Point, calculation: CalculationMark?, location: LocationMark? }
+// A student who had no station has no marks, and no epicenter either if each team had its own.
+pub data Outcome { epicenter: Point?, calculation: CalculationMark?, location: LocationMark? }
 
 pub data Worksheet {
   setup: Setup,
@@ -56,7 +56,8 @@ export query show(user: User, db: State, id: Text) -> Worksheet {
       none => db.has_no_station(id, user.id)
       some(own) => db.is_seated_at(id, user.id, own.team, own.station) and match own.delay {
         none => result.stage == :preparing
-        some(delay) => result.stage != :preparing and db.is_delay_at(id, own.station, delay)
+        some(delay) =>
+          result.stage != :preparing and db.is_delay_at(id, own.team, own.station, delay)
       }
     }
   }
@@ -97,16 +98,21 @@ spec fn Assignment.shows(self, db: State, team: Team, stage: Stage) -> Bool {
 }
 
 // The marks are for the first distance at the student's own station, and their own team's location.
+// The epicenter that's shown, and that they're marked against, is that team's.
 spec fn has_own_marks(db: State, id: Str, sheet: Worksheet, shown: Outcome) -> Bool {
-  plan = Plan { setup: sheet.setup, epicenter: shown.epicenter }
-  db.is_saved_plan(id, plan) and match sheet.assignment {
-    none => shown.calculation is none and shown.location is none
-    some(own) => db.saved_team(id, own.team) is some(team)
-      and shown.calculation is some(calculation)
-      and calculation.is_for(plan, own.station, team.seats.get(own.station)?.first)
-      and shown.location is some(location)
-      and location.is_for(plan, team.answer?.point)
-  }
+  own = sheet.assignment
+    else return shown.calculation is none
+      and shown.location is none
+      and shown.epicenter
+        == if db.saved_choice(id) == :one_for_all { db.saved_star(id) } else { none }
+  epicenter = shown.epicenter else return false
+  plan = Plan { setup: sheet.setup, epicenter }
+  db.saved_epicenter(id, own.team) == epicenter
+    and db.saved_team(id, own.team) is some(team)
+    and shown.calculation is some(calculation)
+    and calculation.is_for(plan, own.station, team.seats.get(own.station)?.first)
+    and shown.location is some(location)
+    and location.is_for(plan, team.answer?.point)
 }
 
 fn assignment(db: State, attending: Attending) -> Assignment? {
@@ -134,7 +140,9 @@ fn assignment(db: State, attending: Attending) -> Assignment? {
 }
 
 fn outcome(db: State, attending: Attending) -> Outcome? {
-  plan = try db.revealed_plan(attending)
+  if attending.exercise.stage != :closed { return none }
+  plan = db.revealed_plan(attending)
+    else return Outcome { epicenter: none, calculation: none, location: none }
   own = db.own_place(attending)
   Outcome {
     epicenter: plan.epicenter,

@@ -27,16 +27,16 @@ pub view MapsPanel(book: Markbook) {
 view TeamMap(plan: Plan, team: MarkedTeam) {
   <li class="card stack team-map">
     <div class="row">
-      <h3>"Team {team.number}"</h3><MarkBadge mark={team.location.mark} class="end"/>
+      <h3>"Team {team.number}"</h3><MarkBadge mark={team.location?.mark else :missing} class="end"/>
     </div>
     <BoardMap
       setup={plan.setup}
       board={team.board}
-      epicenter={plan.epicenter}
+      epicenter={team.epicenter}
       aria-label="Team {team.number}'s circles"
     />
     <p>
-      if team.location.point is some(point) and team.location.error is some(error) {
+      if team.location?.point is some(point) and team.location?.error is some(error) {
         "Named {position(point)}, {plain(error)} km off."
       } else {
         "No location named."

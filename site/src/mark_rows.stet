@@ -25,20 +25,21 @@ pub data MarkRow {
 
 pub MarkRow is fields.Fields
 
+// No work can be sent before a team's earthquake is drawn, so its marks are missing until then.
 pub fn rows(book: Markbook) -> List<MarkRow> {
   seated = book.teams.flat_map(team => team.members.map(member => MarkRow {
     name: member.student.name,
     email: member.student.email,
     team: team.number,
     station: letter(member.station),
-    delay: member.calculation.delay,
-    correct: member.calculation.correct,
-    first: member.calculation.first,
-    error: member.calculation.error,
-    own_mark: member.calculation.mark,
+    delay: member.calculation?.delay,
+    correct: member.calculation?.correct,
+    first: member.calculation?.first,
+    error: member.calculation?.error,
+    own_mark: member.calculation?.mark else :missing,
     redone: member.redone,
-    team_error: team.location.error,
-    team_mark: team.location.mark,
+    team_error: team.location?.error,
+    team_mark: team.location?.mark else :missing,
   }))
 
   seated + book.without_station.map(student => MarkRow { name: student.name, email: student.email })

@@ -29,7 +29,10 @@ pub view MarksPanel(book: Markbook) {
 
   <dl class="stats">
     <Tally label="Calculations with full marks" marks={@rows.filter_map(row => row.own_mark)}/>
-    <Tally label="Locations with full marks" marks={book.teams.map(team => team.location.mark)}/>
+    <Tally
+      label="Locations with full marks"
+      marks={book.teams.map(team => team.location?.mark else :missing)}
+    />
     <div>
       <dt>"Teams that used their redo"</dt>
       <dd>"{book.teams.count(team => team.board.redo is not none)} of {book.teams.size}"</dd>

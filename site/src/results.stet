@@ -26,10 +26,22 @@ pub view Results(setup: Setup, own: Assignment?, outcome: Outcome) {
         setup={setup}
         board={@board}
         epicenter={outcome.epicenter}
-        aria-label="The true epicenter, and your team's circles"
+        aria-label={
+          if outcome.epicenter is none {
+            "The stations"
+          } else {
+            "The true epicenter, and your team's circles"
+          }
+        }
       />
       <StationList setup={setup}/>
-      <figcaption>"The star is the true epicenter, at {position(outcome.epicenter)}."</figcaption>
+      <figcaption>
+        if outcome.epicenter is some(point) {
+          "The star is the true epicenter, at {position(point)}."
+        } else {
+          "Each team had its own earthquake. You weren't in a team, so there's no epicenter to show you."
+        }
+      </figcaption>
     </figure>
   </div>
 }
