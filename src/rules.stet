@@ -9,7 +9,7 @@ pub State is saved_state.Stored {
   staff_role = Role.instructor.rank()  // The lowest rank for an export that takes `Staff`.
 
   fn rules(before: State, after: State, edit tx: saved_state.Tx) {
-    State { names, exercises, earthquakes, enrollments, teams, team_earthquakes: _ } = after
+    State { names, exercises, earthquakes, enrollments, teams, team_earthquakes } = after
     is_staff = tx.role >= Role.instructor.rank()
 
     only_own_name = names.all_changes(before.names, (member_id, _, _) => member_id == tx.user_id)
@@ -23,6 +23,9 @@ pub State is saved_state.Stored {
     })
       and earthquakes.all_changes(before.earthquakes, (id, _, _) => {
         before.instructor_of(id) == tx.user_id or after.instructor_of(id) == tx.user_id
+      })
+      and team_earthquakes.all_changes(before.team_earthquakes, (ids, _, _) => {
+        before.instructor_of(ids.0) == tx.user_id
       })
 
     kept_ownership =
@@ -131,6 +134,39 @@ pub State is saved_state.Stored {
 
     kept_sizes = tx.keeps_rule("a team starts with at least three members", begin_with_three)
     proved require kept_sizes
+
+    // There are none to remove before the start, but a proof begins from any rows at all.
+    earthquakes_stay = team_earthquakes.all_changes(before.team_earthquakes, (ids, was, now) => {
+      match (was, now, before.stage_of(ids.0)) {
+        (none, _, _) => teams.has(ids) and after.stage_of(ids.0) == :running
+        (_, none, some(:running)) => not teams.has(ids)
+        (_, none, some(:preparing)) => true
+        else => false
+      }
+    })
+
+    kept_earthquakes = tx.keeps_rule(
+      "a running team's earthquake is drawn once, and never changes",
+      earthquakes_stay,
+    )
+    proved require kept_earthquakes
+
+    go_with_teams = exercises.all_changes(before.exercises, (id, _, _) => {
+      after.stage_of(id) != :running
+        or before.stage_of(id) == :running
+        or teams.keys_in(:under(id)).all(ids => after.has_earthquake(ids))
+    })
+      and teams.all_changes(before.teams, (ids, was, now) => {
+        after.stage_of(ids.0) != :running or match (was, now) {
+          (none, _) => after.has_earthquake(ids)
+          (_, none) => not team_earthquakes.has(ids)
+          else => true
+        }
+      })
+
+    kept_draws =
+      tx.keeps_rule("a team begins with an earthquake, which goes when it does", go_with_teams)
+    proved require kept_draws
   }
 
   // Unlike the rules above, these are also tested on all the rows that a new release starts with.
@@ -169,6 +205,24 @@ pub State is saved_state.Stored {
 
     // Those three only read what changed, which is enough to keep them true of every team.
     proved require if before.has_sound_teams() and checks.have_passed() { after.has_sound_teams() }
+
+    are_apart = after.team_earthquakes.all_changes(before.team_earthquakes, (ids, _, now) => {
+      now is not some(stored) or after.is_far_from_others(ids, unsealed(stored).epicenter)
+    })
+
+    kept_gaps = checks.keeps_rule("teams' epicenters are over twice the tolerance apart", are_apart)
+    proved require kept_gaps
+
+    keeps_tolerance = after.exercises.all_changes(before.exercises, (id, was, now) => {
+      was is none
+        or was?.setup == now?.setup
+        or after.team_earthquakes.keys_in(:under(id)).is_empty()
+    })
+
+    checks.guard_rule("a setup stays as it was when its earthquakes were drawn", keeps_tolerance)
+    proved require if before.has_distinct_earthquakes() and checks.have_passed() {
+      after.has_distinct_earthquakes()
+    }
   }
 }
 
@@ -183,7 +237,22 @@ spec fn State.has_sound_teams(self) -> Bool {
   }
 }
 
-pub proof fn new_state_is_sound() { claim State {}.has_sound_teams() }
+pub spec fn State.has_distinct_earthquakes(self) -> Bool {
+  every ids: (Text, Int) {
+    every other: Int {
+      if other != ids.1
+          and @drawn_epicenter(ids.0, ids.1) is some(own)
+          and @drawn_epicenter(ids.0, other) is some(theirs) {
+        @exercises.row(ids.0) is some(exercise)
+          and own.distance_to(theirs) > exercise.setup.location_tolerance * 2
+      }
+    }
+  }
+}
+
+pub proof fn new_state_is_sound() {
+  claim State {}.has_sound_teams() and State {}.has_distinct_earthquakes()
+}
 
 // Tests each team that changed, given its exercise's id. One that didn't exist, or no longer does,
 // counts as empty.
@@ -219,6 +288,19 @@ fn State.is_fit(self, id: Str, team: Team, fits: fn(Setup, Team) -> Bool) -> Boo
 fn State.is_ready(self, id: Str) -> Bool {
   keys = @teams.keys_in(:under(id))
   not keys.is_empty() and keys.all(ids => @teams.get(ids) is some(team) and team.seats.size >= 3)
+}
+
+fn State.has_earthquake(self, ids: (Text, Int)) -> Bool {
+  @team_earthquakes.has(ids) or @earthquake(ids.0).earthquakes == :one_for_all
+}
+
+fn State.is_far_from_others(self, ids: (Text, Int), epicenter: Point) -> Bool {
+  exercise = @exercises.get(ids.0) else return false
+  @team_earthquakes.keys_in(:under(ids.0)).all(other => {
+    other == ids
+      or @team_earthquakes.get(other) is not some(stored)
+      or epicenter.distance_to(unsealed(stored).epicenter) > exercise.setup.location_tolerance * 2
+  })
 }
 
 fn State.instructor_of(self, id: Str) -> Text? { @exercises.get(id)?.instructor_id }

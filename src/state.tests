@@ -271,3 +271,74 @@ test "a team starts with at least three members" {
 }
 
 fn start_quake(edit db: State) { db.exercises.put("quake", set_by("ines", :running)) }
+
+// ## Teams' own earthquakes
+
+fn draw_at(edit db: State, number: Int, epicenter: Point) {
+  db.team_earthquakes.put(("quake", number), Private("ines", TeamEarthquake { epicenter }))
+}
+
+// Team 1 has its own earthquake at (80, 110), unless the exercise hasn't started.
+fn per_team_state(stage: Stage) -> State {
+  var db = with_team(stage, sample_team(0))
+  earthquake = Earthquake { epicenter: at(90, 90), earthquakes: :per_team(60) }
+  db.earthquakes.put("quake", Private("ines", earthquake))
+  for id in ["ed", "flo"] { enroll(edit db, id) }
+  if stage != :preparing { draw_at(edit db, 1, at(80, 110)) }
+  db
+}
+
+fn add_second_team(edit db: State, epicenter: Point?) {
+  var second = Team {}
+  for i, student_id in ["di", "ed", "flo"] { second.seats[i] = Seat { student_id } }
+  db.teams.put(("quake", 2), second)
+  if epicenter is some(point) { draw_at(edit db, 2, point) }
+}
+
+test "a running team's earthquake is drawn once, and never changes" {
+  rule = "a running team's earthquake is drawn once, and never changes"
+  started = per_team_state(each(Stage.running, Stage.closed))
+  expect refusal(started, "ines", db => draw_at(edit db, 1, at(80, 110.1))) == rule
+  expect refusal(started, "ines", db => db.team_earthquakes.remove(("quake", 1))) == rule
+  expect refusal(started, "ines", db => draw_at(edit db, 2, at(20, 20))) == rule
+  expect refusal(per_team_state(:preparing), "ines", db => draw_at(edit db, 1, at(20, 20))) == rule
+  expect refusal(started, each("ann", "ivan"), db => draw_at(edit db, 1, at(20, 20)))
+    == "only its own instructor can set or change an exercise"
+}
+
+test "a team begins with an earthquake, which goes when it does" {
+  rule = "a team begins with an earthquake, which goes when it does"
+  (preparing, running) = (per_team_state(:preparing), per_team_state(:running))
+  expect refusal(preparing, "ines", start_quake) == rule
+  expect refusal(preparing, "ines", db => {
+    start_quake(edit db)
+    draw_at(edit db, 1, at(20, 20))
+  }) is none
+
+  expect refusal(preparing, "ines", db => add_second_team(edit db, none)) is none
+  expect refusal(running, "ines", db => add_second_team(edit db, none)) == rule
+  expect refusal(running, "ines", db => db.teams.remove(("quake", 1))) == rule
+  expect refusal(running, "ines", db => {
+    db.teams.remove(("quake", 1))
+    db.team_earthquakes.remove(("quake", 1))
+  }) is none
+}
+
+test "teams' epicenters are over twice the tolerance apart" {
+  before = per_team_state(:running)
+  expect refusal(before, "ines", db => add_second_team(edit db, at(90.1, 110))) is none
+
+  // The last is 10.04 km away, which is marked as 10.0.
+  near = each(at(80, 110), at(90, 110), at(90, 110.9))
+  expect refusal(before, "ines", db => add_second_team(edit db, near))
+    == "teams' epicenters are over twice the tolerance apart"
+}
+
+test "a setup stays as it was when its earthquakes were drawn" {
+  var before = per_team_state(:preparing), revised = set_by("ines")
+  revised.setup.location_tolerance = 50
+  expect refusal(before, "ines", db => db.exercises.put("quake", revised)) is none
+  draw_at(edit before, 1, at(80, 110))
+  expect refusal(before, "ines", db => db.exercises.put("quake", revised))
+    == "a setup stays as it was when its earthquakes were drawn"
+}
