@@ -49,8 +49,8 @@ pub fn practiced_class(names: [Str]) -> Class {
 }
 
 // Another exercise that's running, with the same students in teams of three.
-pub fn Class.next_exercise(self, names: [Str]) -> Class {
-  next = Class { ..self, id: @ines.send(Server.exercises.create(sample_plan())) }
+pub fn Class.next_exercise(self, names: [Str], plan: Plan = sample_plan()) -> Class {
+  next = Class { ..self, id: @ines.send(Server.exercises.create(plan)) }
   for _, student in @students { _ = student.send(Server.enrollment.join(next.roster().code)) }
   next.form_teams(names, 3)
   @ines.send(Server.exercises.start(next.id))
@@ -120,7 +120,10 @@ pub fn Class.outcome(self, name: Str) -> Outcome? {
 }
 
 pub fn Class.send_distance(self, name: Str, distance: Distance) {
-  @student(name).send(Server.worksheet.send_distance(@id, @assignment(name).station, distance))
+  own = @assignment(name)
+
+  // Before the start there's no delay to quote, and the server refuses any.
+  @student(name).send(Server.worksheet.send_distance(@id, own.station, own.delay else 0, distance))
 }
 
 pub fn Class.send_distances(self, distances: [(Str, Distance)]) {

@@ -7,6 +7,7 @@ import sim
 import tasks
 import server/scenarios
 import ../share/grid { Km, at }
+import ../share/waves { Seconds }
 import ./classroom { Class, running_class }
 import ./main { play }
 import ./roster { Place }
@@ -17,6 +18,7 @@ with scenarios
 
 // A member is known by their station.
 const names = ["Ann", "Bo", "Cy"]
+const delays: List<Seconds> = [6.25, 12.5, 8.13]
 
 // There are few numbers, so that steps often collide. A location is known by how far east it is.
 type Step =
@@ -81,7 +83,8 @@ fn Model.view(self, member: Int, has_circles: Bool) -> View {
 fn ask_server(class: Class, cy: Place, request: Request) -> Answer {
   (id, student) = (class.id, class.student(names[request.member]))
   _ = match request.step {
-    :send(station, km) => student.send(Server.worksheet.send_distance(id, station, km))
+    :send(station, km) =>
+      student.send(Server.worksheet.send_distance(id, station, delays[station], km))
     :ask_redo(station) => student.send(Server.worksheet.ask_redo(id, station))
     :send_redo(station, km) => student.send(Server.worksheet.send_redo(id, station, km))
     :name(seen, east) => student.send(

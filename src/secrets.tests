@@ -45,13 +45,13 @@ test "a teammate's distance is hidden while another is still out" {
     _ = worlds.secretly_either(
       owner: ann,
       outsiders: [class.student("Bo")],
-      () => ann.post_call(Server.worksheet.send_distance(class.id, 0, 50)),
-      () => ann.post_call(Server.worksheet.send_distance(class.id, 0, 70)),
+      () => ann.post_call(Server.worksheet.send_distance(class.id, 0, 6.25, 50)),
+      () => ann.post_call(Server.worksheet.send_distance(class.id, 0, 6.25, 70)),
     )
 
     // A refusal mustn't give it away either.
     bo = class.student("Bo")
-    _ = bo.post_call(Server.worksheet.send_distance(class.id, 0, 50))
+    _ = bo.post_call(Server.worksheet.send_distance(class.id, 0, 6.25, 50))
     _ = bo.post_call(Server.worksheet.ask_redo(class.id, 0))
     _ = bo.post_call(Server.worksheet.name_location(class.id, Seen.of(none), at(80, 110)))
   })

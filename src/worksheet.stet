@@ -155,25 +155,39 @@ fn outcome(db: State, attending: Attending) -> Outcome? {
 // A server that refused everything would keep the store's rules. So each step claims exactly when a
 // member's request is accepted, and that what they sent is what's saved.
 
-// The page says which station it showed, since the instructor may have given the student another.
+// The page says which station and delay it showed, since the instructor may have given the student
+// another station, or the same one in a team with another earthquake.
 export mutation send_distance(
   user: User,
   edit db: State,
   id: Text,
   station: Station,
+  shown_delay: Seconds,
   distance: Distance,
 ) {
   claim every number: Int {
     if (old db).is_working_in(id, user.id, number)
         and (old db).saved_team(id, number) is some(was) {
-      succeeds == (was.seats.get(station) == Seat { student_id: user.id, first: none })
+      succeeds
+          == (was.seats.get(station) == Seat { student_id: user.id, first: none }
+            and (old db).is_delay_at(id, number, station, shown_delay))
         and if succeeds {
           db.saved_team(id, number)?.seats.get(station)?.first == distance
         }
     }
   }
 
-  db.work_in_team(db.attending(user, id), team => team.send_first(user.id, station, distance))
+  attending = db.attending(user, id)
+  delay = db.own_delay(attending)
+  db.work_in_team(attending, team => {
+    if team.owns(user.id, station) and delay != shown_delay {
+      fail calls.invalid(
+        "Your delay has changed, because your team now has a different earthquake. That distance wasn't taken, so work it out again from your new delay."
+      )
+    }
+
+    team.send_first(user.id, station, distance)
+  })
 }
 
 export mutation ask_redo(user: User, edit db: State, id: Text, station: Station) {

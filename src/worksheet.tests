@@ -26,7 +26,7 @@ test "each member gets their own station's delay, once the exercise starts" {
 test "nobody but a station's owner can enter its distance" {
   play(() => {
     var class = running_class()
-    for_station_a = Server.worksheet.send_distance(class.id, 0, 1)
+    for_station_a = Server.worksheet.send_distance(class.id, 0, 6.25, 1)
     expect class.student("Bo").send(for_station_a) fails e and e.kind is :forbidden
     expect class.admit("Di").send(for_station_a) fails e
       and e.message == "You have no station in this exercise, so ask your instructor for one."
@@ -81,7 +81,7 @@ test "of two distances that a student sends at once, one is kept and the other i
       replies = tasks.map_index(
         2,
         i => class.student("Ann")
-          .post_call(Server.worksheet.send_distance(class.id, 0, Km(50 + i))),
+          .post_call(Server.worksheet.send_distance(class.id, 0, 6.25, Km(50 + i))),
       )
       expect replies.count(reply => reply.contains("You've already sent")) == 1
       winner = replies.find_where(reply => reply.status() < 300) else panic("one is kept")
@@ -129,7 +129,7 @@ test "an absent student's station goes to a latecomer, and a sent one stays put"
     expect class.assign(1, 0, "Di") fails e and e.message.contains("stays with its owner")
     class.assign(1, 2, "Di")
     expect class.assignment("Ann").board is none
-    expect class.student("Cy").send(Server.worksheet.send_distance(class.id, 2, 65)) fails _
+    expect class.student("Cy").send(Server.worksheet.send_distance(class.id, 2, 8.13, 65)) fails _
 
     class.send_distance("Di", 64)
     expect class.radii("Ann") == [50, 100, 64]

@@ -40,21 +40,21 @@ pub view RuleText(rule: Rule) {
   }
 }
 
-pub view FirstDistanceForm(id: Text, station: Station, tolerance: Km) {
+pub view FirstDistanceForm(id: Text, station: Station, delay: Seconds, tolerance: Km) {
   var draft = Draft<Distance>.blank()
 
   action send(distance: Distance) {
     skip if running
 
     // The instructor may give the student another station while the question is open.
-    asked_about = station
+    (asked_about, shown_delay) = (station, delay)
     detail = "This is the distance that you're marked on, and it can't be changed."
     if await confirm_sending(distance, station, detail) {
-      await Server.worksheet.send_distance(id, asked_about, distance)
+      await Server.worksheet.send_distance(id, asked_about, shown_delay, distance)
     }
   }
 
-  <form edits={edit @draft} key={station} on.submit={send(form)}>
+  <form edits={edit @draft} key="{station} {delay}" on.submit={send(form)}>
     <DistanceField
       label="Distance to the earthquake"
       button="Send distance"

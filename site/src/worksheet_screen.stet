@@ -67,6 +67,7 @@ view OwnStation(id: Text, sheet: Worksheet, own: Assignment) {
         <FirstDistanceForm
           id={id}
           station={own.station}
+          delay={delay}
           tolerance={sheet.setup.distance_tolerance}
         />
       }
