@@ -125,7 +125,7 @@ form:has(> .beside-map) > div:not(.beside-map) button + button { margin-inline-s
 /* Comparing circles */
 @media (width < 56rem) { .map-pane.leads { order: -1 } }
 .roomy-zoom { padding-bottom: 1.5rem }  /* for its buttons, which would cover the axis */
-.redo-alert { max-width: none; margin-bottom: 1.5rem }
+.redo-alert, .own-earthquakes { max-width: none; margin-bottom: 1.5rem }
 .map-pane.leads { container-type: inline-size }
 .pickable { width: 100cqw; cursor: crosshair }  /* A zoomable frame would shrink the map to 300px. */
 .circles > li { min-height: 2.5rem }

@@ -300,6 +300,11 @@ pub fn State.own_place(self, attending: Attending) -> OwnPlace? {
   @place_of(attending.id, attending.student_id)
 }
 
+// Students are told this from the start, but never the star or the spread.
+pub fn State.has_own_earthquakes(self, attending: Attending) -> Bool {
+  attending.exercise.stage != :preparing and @earthquake(attending.id).earthquakes != :one_for_all
+}
+
 // Until the exercise closes, this one number is all that a student gets from the epicenter.
 pub fn State.own_delay(self, attending: Attending) -> Seconds? {
   claim if result is some(delay) and @saved_exercise(attending.id) == attending.exercise {

@@ -116,11 +116,13 @@ fn teach(instructor: TestClient, name: Str) -> List<TestClient> {
   instructor.send(Server.seating.remove(undealt.id, undealt.id_of(cy)))
   _ = students[2].send(Server.enrollment.join(undealt.roster().code))
 
-  // A station can be given to its own owner any number of times.
+  // A station can be given to its own owner any number of times. Starting this one draws its team's
+  // earthquake.
   dealt = set_for(students, instructor, plan)
   instructor.send(Server.seating.deal(dealt.id, 3))
   dealt.assign(1, 0, dealt.place(1, 0).owner?.name)
-  _ = instructor.send(Server.exercises.revise(dealt.id, Edit.of(plan, with_speeds)))
+  per_team = Plan { ..with_speeds, earthquakes: :per_team(60) }
+  _ = instructor.send(Server.exercises.revise(dealt.id, Edit.of(plan, per_team)))
   _ = set_for([], instructor, with_speeds)
 
   var class = set_for(students, instructor, plan)

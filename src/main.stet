@@ -18,13 +18,13 @@ import ./routes
 import ./state { database }
 
 // An epicenter only leaves its table for its instructor, as a student's own delay, or once its
-// exercise has closed. A draw reads them too, and only says whether it found room. So do the
-// store's rules, which only pass or refuse a change.
+// exercise has closed. The last four only say yes or no.
 claim never uses private_rows.read_as except [
   state.State.plan,
   state.State.team_plan,
   state.State.own_delay,
   state.State.revealed_plan,
+  state.State.has_own_earthquakes,
   state.State.draw_earthquakes,
   state.State.rules,
   state.State.invariants,

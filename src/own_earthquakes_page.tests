@@ -1,14 +1,75 @@
 // The screens of an exercise in which each team has its own earthquake. Team 1 is Ann, Bo and Cy,
 // and team 2 is Di, Ed and Flo. On a map, a kilometer is 2.5 units.
-import test_tabs { becomes_true, css, wait }
+import test_tabs { BrowserTab, becomes_true, css, wait }
 import server/scenarios
+import ../share/grid { Point, at }
 import ../share/setup { per_team_plan }
-import ./classroom { Class, right_distance, running_class }
+import ./classroom { Class, right_distance, running_class, waiting_class }
 import ./main { play }
 
 with scenarios, test_tabs
 
 const six = ["Ann", "Bo", "Cy", "Di", "Ed", "Flo"]
+
+fn in_words(point: Point) -> Text {
+  "{point.east} km east, {point.north} km north".replace(".0 ", " ")
+}
+
+fn on_map(point: Point) -> Text {
+  "translate({F64(point.east.units) / 4.0} {500.0 - F64(point.north.units) / 4.0})"
+}
+
+// Which of these points the tab has been sent.
+fn sent_to(tab: BrowserTab, points: [Point]) -> List<Point> {
+  points.filter(
+    it => tab.received_text().contains(`"east":` + "{it.east}," + `"north":` + "{it.north}")
+  )
+}
+
+test "a worksheet says from the start that each team has its own earthquake" {
+  is_per_team = each(false, true)
+  play(() => {
+    class =
+      waiting_class(six[..4], plan: if is_per_team { per_team_plan() } else { setup.sample_plan() })
+    class.form_teams(six[..3], 3)
+    tabs = [class.worksheet("Ann"), class.worksheet("Di")]
+    expect tabs.all(tab => not tab.screen().contains("its own earthquake"))
+    class.start()
+    wait(2s)
+    expect tabs.all(tab => tab.screen().contains("Each team has its own earthquake") == is_per_team)
+  })
+}
+
+test "a student is sent their own team's epicenter at the close, and never any other" {
+  play(() => {
+    var class = running_class(six, plan: per_team_plan(spread: 61.7))
+    _ = class.admit("Gus")
+    [first, second] = class.epicenters() else panic("there are two teams")
+    secrets = [at(80, 110), first, second]
+    (ann, di, gus) = (class.worksheet("Ann"), class.worksheet("Di"), class.worksheet("Gus"))
+    ines = class.ines.open_tab("/teach/{class.id}")
+    for name in six { class.send_distance(name, 50) }
+    wait(2s)
+    expect [copy ann, copy di, copy gus, copy ines].all(tab => sent_to(tab, secrets) == [])
+    expect [copy ann, copy di, copy gus, copy ines].all(
+      tab => not tab.received_text().contains("61.7")
+    )
+
+    class.close()
+    wait(2s)
+    for (tab, own) in [(copy ann, first), (copy di, second)] {
+      expect sent_to(tab, secrets) == [own] and not tab.received_text().contains("per_team")
+      expect tab.attribute(css(".epicenter"), "transform") == on_map(own)
+      expect tab.is_visible("The star is the true epicenter, at {in_words(own)}.")
+    }
+
+    expect sent_to(gus, secrets) == [] and gus.count(css(".epicenter")) == 0
+    expect gus.has_text(
+      css("figcaption"),
+      "Each team had its own earthquake. You weren't in a team",
+    )
+  })
+}
 
 // Two teams' delays may be the same by chance, so this starts exercises until C's differ.
 fn class_with_two_delays_at_c() -> Class {

@@ -4,11 +4,12 @@ import calls { Edit, Seen }
 import server/scenarios { anonymous }
 import server/two_worlds
 import ../share/grid { at }
-import ../share/setup { sample_plan }
+import ../share/setup { per_team_plan, sample_plan }
 import ./account { signed_in }
 import ./classroom { practiced_class, running_class, waiting_class }
 import ./exercises
 import ./main { play }
+import ./seating
 import ./worksheet
 
 with scenarios
@@ -72,6 +73,60 @@ test "another team's work stays hidden, even after the exercise closes" {
 
     class.student("Di").send(Server.worksheet.ask_redo(class.id, 0))
     class.student("Di").send(Server.worksheet.send_redo(class.id, 0, 51))
+    if is_closed { class.close() }
+  })
+}
+
+test "the star and the spread stay hidden from a student with no station, even after the close" {
+  set_time_limit(10m)
+  is_closed = each(false, true)
+  two_worlds.run(play, worlds => {
+    (first, second) = (per_team_plan(), per_team_plan(spread: 30, star: at(100, 90)))
+    var class = waiting_class(["Ann", "Bo", "Cy"], plan: first)
+    class.form_teams(["Ann", "Bo", "Cy"], 3)
+    outsiders = [class.admit("Gus"), signed_in("admin")]
+    _ = worlds.secretly_either(
+      owner: class.ines,
+      outsiders: outsiders,
+      () => class.ines.post_call(Server.exercises.revise(class.id, Edit.of(first, first))),
+      () => class.ines.post_call(Server.exercises.revise(class.id, Edit.of(first, second))),
+    )
+
+    class.start()
+
+    // The test can't make up arguments for these.
+    for outsider in outsiders {
+      _ = outsider.post_call(Server.worksheet.send_distance(class.id, 0, 6.25, 50))
+      _ = outsider.post_call(Server.worksheet.ask_redo(class.id, 0))
+      _ = outsider.post_call(Server.worksheet.send_redo(class.id, 0, 50))
+      _ = outsider.post_call(Server.worksheet.name_location(class.id, Seen.of(none), at(80, 110)))
+    }
+
+    if is_closed { class.close() }
+  })
+}
+
+test "another team's own epicenter stays hidden, even after the close" {
+  set_time_limit(10m)
+  is_closed = each(false, true)
+  two_worlds.run(play, worlds => {
+    class = running_class(["Ann", "Bo", "Cy", "Di", "Ed", "Flo"], plan: per_team_plan())
+
+    // Team 2 draws afresh in one world.
+    _ = worlds.secretly(owner: class.ines, outsiders: [class.student("Ann")], () => {
+      for station in 0..3 { class.assign(2, station, none) }
+      class.ines.post_call(Server.seating.deal(class.id, 3))
+    })
+
+    class.send_right_distances(["Ann", "Bo", "Cy"])
+    ann = class.student("Ann")
+    ann.send(Server.worksheet.ask_redo(class.id, 0))
+    ann.send(Server.worksheet.send_redo(class.id, 0, 50))
+    class.name_location("Ann", at(80, 110))
+
+    // The test can't make up arguments for these.
+    _ = ann.post_call(Server.seating.clear(class.id))
+    _ = ann.post_call(Server.seating.remove(class.id, class.id_of("Di")))
     if is_closed { class.close() }
   })
 }

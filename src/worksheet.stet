@@ -28,8 +28,9 @@ pub data Worksheet {
   setup: Setup,
   instructor: Text,
   stage: Stage,
-  assignment: Assignment?,  // none while the student waits for a station
-  outcome: Outcome?,        // none until the exercise closes
+  has_own_earthquakes: Bool,  // whether each team has its own, and false until the start
+  assignment: Assignment?,    // none while the student waits for a station
+  outcome: Outcome?,          // none until the exercise closes
 }
 
 export query show(user: User, db: State, id: Text) -> Worksheet {
@@ -48,6 +49,8 @@ export query show(user: User, db: State, id: Text) -> Worksheet {
     db.saved_exercise(id) is some(saved)
       and result.stage == saved.stage
       and result.setup == saved.setup
+      and result.has_own_earthquakes
+        == (saved.stage != :preparing and db.saved_choice(id) is some(:per_team(_)))
   }
 
   // A student is shown the station that they own, and from the start, that station's delay.
@@ -75,6 +78,7 @@ export query show(user: User, db: State, id: Text) -> Worksheet {
     setup: exercise.setup,
     instructor: account.name_of(db, exercise.instructor_id),
     stage: exercise.stage,
+    has_own_earthquakes: db.has_own_earthquakes(attending),
     assignment: assignment(db, attending),
     outcome: outcome(db, attending),
   }

@@ -19,6 +19,11 @@ view WorksheetScreen(id: Text) at "/exercises/{id}" in Shell {
     </hgroup>
   </header>
   if not @sheet.setup.briefing.is_blank() { <p class="briefing">{@sheet.setup.briefing}</p> }
+  if @sheet.has_own_earthquakes {
+    <p class="alert own-earthquakes">
+      "Each team has its own earthquake, so another team's distances and location won't fit yours."
+    </p>
+  }
   if @sheet.outcome is some(outcome) {
     <Results setup={@sheet.setup} own={@sheet.assignment} outcome={outcome}/>
   } else if @sheet.assignment is some(own) and own.board is some(board) {
