@@ -44,6 +44,7 @@ hgroup > .row { margin-top: 0.5rem }
 .pin.named path { stroke: var(--foreground); stroke-width: 2.5 }
 .map .pin .halo { stroke: var(--card); stroke-width: 5 }
 .epicenter path { fill: var(--primary-text); stroke: var(--card); stroke-width: 1.5 }
+.spread { fill: var(--primary-text); fill-opacity: 0.1; stroke: var(--primary-text); stroke-opacity: 0.4 }
 .station-list { display: grid; grid-template-columns: repeat(auto-fill, minmax(11rem, 1fr)); gap: 0.35rem; margin: 0; padding: 0; list-style: none; font-size: 0.8rem }
 .station-list li { display: flex; align-items: center; gap: 0.4rem; margin: 0 }
 .station-list .station-chip { width: 1.25rem; height: 1.25rem; border-radius: 0.3rem }

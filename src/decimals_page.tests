@@ -95,8 +95,11 @@ test "so does every field of a plan" {
   plan.setup.stations = [at(50.3, 150.4), at(160.5, 170.6), at(55.7, 50.8), at(152.9, 89.1)]
   plan.setup.rule = if has_speeds { :speeds(WaveSpeeds { p: 6.25, s: 3.5 }) } else { :factor(8.75) }
   (plan.setup.distance_tolerance, plan.setup.location_tolerance) = (0.5, 4.5)
+  plan.earthquakes = :per_team(60.5)
 
-  var entries: List<(Text, Text)> = [("A distance (km)", "0.5"), ("A location (km)", "4.5")]
+  var entries: List<(Text, Text)> = [
+    ("A distance (km)", "0.5"), ("A location (km)", "4.5"), ("Spread (km)", "60.5"),
+  ]
   if has_speeds {
     entries.extend([("P wave (km/s)", "6.25"), ("S wave (km/s)", "3.5")])
   } else {
@@ -112,6 +115,7 @@ test "so does every field of a plan" {
     class = waiting_class([])
     tab = class.ines.open_tab("/teach/{class.id}/edit")
     if has_speeds { tab.type("Students are given", "The speeds of both waves") }
+    tab.type("Earthquakes", "One for each team")
     fill_all(tab, entries, mark)
 
     // They're read in the same way when an unsaved plan comes back.

@@ -3,7 +3,7 @@ import random
 import test_tabs { BrowserTab, css, wait }
 import server/scenarios
 import ../share/grid { at }
-import ../share/setup { sample_plan }
+import ../share/setup { per_team_plan, sample_plan }
 import ../share/waves { Rule, WaveSpeeds }
 import ./account { joined }
 import ./classroom { running_class, waiting_class }
@@ -113,6 +113,78 @@ test "an exercise is used again with a new epicenter, a new code and no students
   })
 }
 
+test "a plan has one earthquake until each team is given its own, within two fifths of the grid" {
+  (size, spread) = each((50, "20.0"), (200, "80.0"), (1_000, "400.0"))
+  play(() => {
+    tab = invited("Ines", :instructor).0.open_tab("/new")
+    expect tab.value("Earthquakes") == "one_for_all"
+    expect not tab.is_visible("Spread (km)") and tab.count(css(".spread")) == 0
+    tab.type("Grid", "{size} × {size} km")
+    tab.type("Earthquakes", "One for each team")
+    expect tab.value("Spread (km)") == spread and tab.attribute(css(".spread"), "r") == "200"
+  })
+}
+
+test "a spread is shaded around the star, and only counts while it's chosen" {
+  play(() => {
+    class = waiting_class([], plan: per_team_plan())
+    tab = class.ines.open_tab("/teach/{class.id}/edit")
+    tab.type("Epicenter, km east", "90")
+    expect ["cx", "cy", "r"].map(it => tab.attribute(css(".spread"), it) else "")
+      == ["225", "225", "150"]
+
+    tab.type("Earthquakes", "One for the class")
+    tab.type("Earthquakes", "One for each team")
+    expect tab.value("Spread (km)") == "60.0"
+
+    tab.type("Spread (km)", "wide")
+    tab.type("Earthquakes", "One for the class")
+    expect tab.count(css(".spread")) == 0
+    tab.click("Save changes")
+    expect class.ines.send(Server.exercises.plan(class.id)).earthquakes == :one_for_all
+  })
+}
+
+test "a spread that's too narrow to start is widened, and is kept when it's used again" {
+  play(() => {
+    names = ["Ann", "Bo", "Cy", "Di", "Ed", "Flo"]
+    class = waiting_class(names)
+    class.form_teams(names, 3)
+    tab = class.ines.open_tab("/teach/{class.id}/edit")
+    tab.type("Earthquakes", "One for each team")
+    for typed in ["0.9", "1000.1", "", "4.05"] {
+      tab.type("Spread (km)", typed)
+      tab.click("Save changes")
+      expect tab.count(css(".field-error")) == 1
+      expect tab.is_visible("Enter a spread from 1 to 1,000 km.") == (typed is "0.9" | "1000.1")
+      expect class.ines.send(Server.exercises.plan(class.id)) == sample_plan()
+    }
+
+    tab.type("Spread (km)", "4")
+    tab.click("Save changes")
+    expect class.ines.send(Server.exercises.plan(class.id)).earthquakes == :per_team(4)
+    tab.click("Start exercise")
+    tab.click("Start")
+    expect tab.screen().contains("Try a wider spread, a smaller location tolerance or fewer teams.")
+    expect tab.is_visible("Not started")
+
+    tab.click("Edit")
+    tab.type("Spread (km)", "60,5")
+    tab.click("Save changes")
+    expect class.ines.send(Server.exercises.plan(class.id)).earthquakes == :per_team(60.5)
+    tab.click("Start exercise")
+    tab.click("Start")
+    expect tab.is_visible("Running") and not tab.is_visible("Edit")
+
+    tab.click("Use again")
+    expect tab.value("Earthquakes") == "per_team" and tab.value("Spread (km)") == "60.5"
+    tab.click("Create exercise")
+    copied = class.ines.send(Server.exercises.list())[0].id
+    expect copied != class.id
+    expect class.ines.send(Server.exercises.plan(copied)).earthquakes == :per_team(60.5)
+  })
+}
+
 test "a layout that hasn't been saved is still there after a reload" {
   play(() => {
     (ines, _) = invited("Ines", :instructor)
@@ -129,7 +201,18 @@ test "a layout that hasn't been saved is still there after a reload" {
   })
 }
 
-type FormEdit = title | briefing | grid | scatter | add | remove | position | rule | tolerance
+type FormEdit =
+  | title
+  | briefing
+  | grid
+  | scatter
+  | add
+  | remove
+  | position
+  | rule
+  | tolerance
+  | per_team
+
 type Interruption = reload | link_and_back | closed_tab
 
 fn make_edit(tab: BrowserTab, change: FormEdit) {
@@ -143,6 +226,7 @@ fn make_edit(tab: BrowserTab, change: FormEdit) {
     :position => tab.type("Station B, km north", "12.5")
     :rule => tab.type("Students are given", "The speeds of both waves")
     :tolerance => tab.type("A location (km)", "7")
+    :per_team => tab.type("Earthquakes", "One for each team")
   }
 }
 
@@ -151,9 +235,11 @@ fn contents(tab: BrowserTab) -> List<Text> {
     "Title",
     "Briefing for students",
     "Grid",
+    "Earthquakes",
     "Students are given",
     "A location (km)",
   ]
+  if tab.is_visible("Spread (km)") { labels.push("Spread (km)") }
   stations = tab.texts(css(".positions .station-chip")).map(letter => "Station {letter}")
   for point in stations + ["Epicenter"] { labels.extend(["{point}, km east", "{point}, km north"]) }
   labels.map(label => tab.value(label))

@@ -7,7 +7,7 @@ import decimal
 import editing { Draft }
 import unicode
 import ../../share/grid { Coordinate }
-import ../../share/setup { Tolerance }
+import ../../share/setup { Spread, Tolerance }
 import ../../share/waves { Speed }
 import ../../src/team { Distance }
 
@@ -56,6 +56,17 @@ pub view SpeedInput(edit number: Draft<Speed>, ...input) {
 }
 
 pub view ToleranceInput(edit number: Draft<Tolerance>, ...input) {
+  <DecimalInput
+    value={edit @number}
+    on.input={
+      typed = Text(@number.text())
+      if with_point(typed) is some(text) { editing.enter(edit @number, text, shown: typed) }
+    }
+    ...
+  />
+}
+
+pub view SpreadInput(edit number: Draft<Spread>, ...input) {
   <DecimalInput
     value={edit @number}
     on.input={

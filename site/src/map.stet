@@ -95,6 +95,18 @@ pub view RangeCircle(setup: Setup, station: Station, radius: Km, is_replaced: Bo
   </svg>
 }
 
+// Where teams' own epicenters may be drawn. It's cut off in the same way.
+pub view SpreadArea(size: GridSize, center: Point, spread: Km) {
+  <svg width={side} height={side}>
+    <circle
+      class="spread"
+      cx={x_of(center, size)}
+      cy={y_of(center, size)}
+      r={scaled(spread, size)}
+    />
+  </svg>
+}
+
 pub const star =
   "M0 -15 L4 -5 L14.3 -4.6 L6.3 2 L8.8 12.1 L0 6.5 L-8.8 12.1 L-6.3 2 L-14.3 -4.6 L-4 -5 Z"
 

@@ -1,14 +1,15 @@
 // The fields of an exercise, beside a map on which its stations and epicenter can be dragged.
 import editing { Draft }
 import icons { Icon }
-import ../../share/grid { GridSize, Point }
+import ../../share/grid { GridSize, Km, Point }
 import ../../share/setup {
-  Plan, Setup, Tolerance, layout_problem, least_stations, letter, most_stations, placement_problem,
+  Earthquakes, Plan, Setup, Tolerance, layout_problem, least_stations, letter, most_stations,
+  placement_problem,
 }
 import ../../share/waves { Rule }
-import ./decimal_fields { CoordinateInput, SpeedInput, ToleranceInput }
+import ./decimal_fields { CoordinateInput, SpeedInput, SpreadInput, ToleranceInput }
 import ./layout { Field, Labeled }
-import ./map { EpicenterMarker, GridMap, StationChip, StationMarker, point_under }
+import ./map { EpicenterMarker, GridMap, SpreadArea, StationChip, StationMarker, point_under }
 import ./scatter
 
 const grid_sizes: List<GridSize> = [50, 100, 200, 500, 1_000]
@@ -22,6 +23,10 @@ pub view PlanFields(edit plan: Draft<Plan>) {
         <textarea value={edit @plan.setup.briefing} placeholder="Optional"></textarea>
       </label>
       <PositionFields plan={edit @plan}/>
+      <EarthquakeFields
+        earthquakes={edit @plan.earthquakes}
+        size={@plan.setup.grid_size.value() else 200}
+      />
       <RuleFields rule={edit @plan.setup.rule}/>
       <ToleranceFields setup={edit @plan.setup}/>
     </div>
@@ -98,6 +103,31 @@ view PointFields(name: Str, edit point: Draft<Point>) {
   </div>
 }
 
+view EarthquakeFields(edit earthquakes: Draft<Earthquakes>, size: GridSize) {
+  fn suggest_spread() {
+    if @earthquakes.per_team.is_on() and @earthquakes.per_team.text().is_blank() {
+      @earthquakes.per_team.set(Km.units(4 * size))  // two fifths of the side
+    }
+  }
+
+  <section class="card stack">
+    <h2>"For the class or for each team"</h2>
+    <label>
+      "Earthquakes"
+      <select value={edit @earthquakes} on.change={suggest_spread()}>
+        <option value="one_for_all">"One for the class"</option>
+        <option value="per_team">"One for each team"</option>
+      </select>
+    </label>
+    if @earthquakes.per_team.is_on() {
+      <Labeled label="Spread (km)"><SpreadInput number={edit @earthquakes.per_team}/></Labeled>
+      <small class="muted">
+        "At the start, each team gets a random epicenter within this far of the star. A large class needs a wide spread."
+      </small>
+    }
+  </section>
+}
+
 view RuleFields(edit rule: Draft<Rule>) {
   <section class="card stack">
     <h2>"From delay to distance"</h2>
@@ -169,6 +199,9 @@ view LayoutMap(edit plan: Draft<Plan>) {
       on.pointerup={@held = none}
       on.pointercancel={@held = none}
     >
+      if @epicenter is some(point) and @plan.earthquakes.value() is some(:per_team(spread)) {
+        <SpreadArea size={@size} center={point} spread={spread}/>
+      }
       for i, station in @stations key i {
         if station is some(point) {
           <StationMarker size={@size} station={i} point={point}/>
@@ -178,7 +211,11 @@ view LayoutMap(edit plan: Draft<Plan>) {
     </GridMap>
     if @problem is some(problem) { <p class="alert warning" role="status">{problem}</p> }
     <figcaption>
-      "Drag a station or the star. Students won't see the star until you close the exercise."
+      if @plan.earthquakes.per_team.is_on() {
+        "Drag a station or the star. Each team's epicenter will be in the shaded area. Students never see that, or the star."
+      } else {
+        "Drag a station or the star. Students won't see the star until you close the exercise."
+      }
     </figcaption>
   </figure>
 }

@@ -30,7 +30,7 @@ view CopyScreen(id: Text) at "/teach/{id}/copy" in Shell {
   var suggestion: Plan? = none
 
   task suggest {
-    @suggestion = Plan { setup: @original.setup, epicenter: scatter.epicenter_for(@original.setup) }
+    @suggestion = Plan { ..@original, epicenter: scatter.epicenter_for(@original.setup) }
   }
 
   <title>"New exercise"</title>
