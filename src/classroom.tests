@@ -102,6 +102,13 @@ pub fn Class.epicenters(self) -> List<Point> {
   @markbook().teams.filter_map(team => team.epicenter)
 }
 
+// The students' rows, as Ines downloads them.
+pub fn Class.spreadsheet(self) -> List<Text> {
+  tab = @ines.open_tab("/teach/{@id}?tab=marks")
+  tab.click("Download CSV")
+  tab.downloads()[0].text().replace(`"`, "").lines()[1..].map(line => Text(line))
+}
+
 pub fn Class.start(self) { @ines.send(Server.exercises.start(@id)) }
 pub fn Class.close(self) { @ines.send(Server.exercises.close(@id)) }
 

@@ -17,6 +17,7 @@ import ./classroom { Class }
 import ./exercises
 import ./main { play }
 import ./marks
+import ./seating
 import ./worksheet
 
 with scenarios, test_tabs
@@ -102,5 +103,27 @@ test "a plan with its epicenter at a station can still be started, but not revis
       and e.message.starts_with("Station A is so near")
     class.ines.send(Server.exercises.start(class.id))
     expect class.assignment("Ann").delay == 0
+  })
+}
+
+test "an exercise that was running keeps its one earthquake, for a team that's dealt now too" {
+  play_saved(() => {
+    var class = saved_class("Undecided")
+    class.assign(1, 2, "Cy")
+    for name in ["Hal", "Ida", "Jo"] { _ = class.admit(name) }
+    class.ines.send(Server.seating.deal(class.id, 3))
+    _ = class.admit("Kit")
+    for team in [["Ann", "Bo", "Cy"], ["Hal", "Ida", "Jo"]] {
+      places = team.map(name => class.assignment(name)).sorted_by(own => own.station)
+      expect places.filter_map(own => own.delay) == [6.25, 12.5, 8.13]
+    }
+
+    class.close()
+    kit = class.worksheet("Kit")
+    expect kit.is_visible("The star is the true epicenter, at 80 km east, 110 km north.")
+    expect not kit.screen().contains("its own earthquake")
+    rows = class.spreadsheet()
+    expect rows[..6].all(row => row.ends_with(",80.0,110.0"))
+    expect rows[6..] == ["Kit,kit@example.com,,,,,,,,,,,,"]
   })
 }

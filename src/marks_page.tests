@@ -46,14 +46,16 @@ test "the table and the spreadsheet have each student's two marks" {
 
     tab.click("Download CSV")
     expect tab.downloads()[0].name == "Basin quake marks.csv"
-    expect tab.downloads()[0].text().replace(`"`, "").lines()[1..] == [
-      `Ann,ann@example.com,1,A,6.25,50.0,50.0,0.0,1,,10.0,0.5`,
-      `Bo,bo@example.com,1,B,12.50,100.0,80.0,-20.0,0,100.0,10.0,0.5`,
-      `Cy,cy@example.com,1,C,8.13,65.0,68.0,3.0,0.5,,10.0,0.5`,
-      `Di,di@example.com,2,A,6.25,50.0,49.5,-0.5,1,,,`,
-      `Ed,ed@example.com,2,B,12.50,100.0,101.0,1.0,1,,,`,
-      `Flo,flo@example.com,2,C,8.13,65.0,,,,,,`,
-      `'=Gus,'=gus@example.com,,,,,,,,,,`,
+    lines = tab.downloads()[0].text().replace(`"`, "").lines().map(line => Text(line))
+    expect lines[0].ends_with("Team's mark,Epicenter east (km),Epicenter north (km)")
+    expect lines[1..] == [
+      `Ann,ann@example.com,1,A,6.25,50.0,50.0,0.0,1,,10.0,0.5,80.0,110.0`,
+      `Bo,bo@example.com,1,B,12.50,100.0,80.0,-20.0,0,100.0,10.0,0.5,80.0,110.0`,
+      `Cy,cy@example.com,1,C,8.13,65.0,68.0,3.0,0.5,,10.0,0.5,80.0,110.0`,
+      `Di,di@example.com,2,A,6.25,50.0,49.5,-0.5,1,,,,80.0,110.0`,
+      `Ed,ed@example.com,2,B,12.50,100.0,101.0,1.0,1,,,,80.0,110.0`,
+      `Flo,flo@example.com,2,C,8.13,65.0,,,,,,,80.0,110.0`,
+      `'=Gus,'=gus@example.com,,,,,,,,,,,,`,
     ]
   })
 }

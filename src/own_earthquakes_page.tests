@@ -71,6 +71,45 @@ test "a student is sent their own team's epicenter at the close, and never any o
   })
 }
 
+test "until the start, the marks and the maps have no earthquake, delay or correct distance" {
+  play(() => {
+    class = waiting_class(six[..3], plan: per_team_plan())
+    class.form_teams(six[..3], 3)
+    notice = "The earthquakes aren't drawn yet. Each team gets its own when you start."
+    tab = class.ines.open_tab("/teach/{class.id}?tab=marks")
+    expect tab.is_visible(notice)
+    expect tab.texts(css("tbody tr"))[0] == "Ann ann@example.com 1 A Not sent Not sent"
+    expect class.spreadsheet()[0] == "Ann,ann@example.com,1,A,,,,,,,,,,"
+    tab.click("Maps")
+    expect tab.is_visible(notice) and tab.count(css(".epicenter")) == 0
+
+    class.start()
+    expect becomes_true(2s, () => not tab.is_visible(notice))
+  })
+}
+
+test "the spreadsheet gives each student their own team's delay, marks and epicenter" {
+  play(() => {
+    var class = running_class(six, plan: per_team_plan())
+    _ = class.admit("Gus")
+    epicenters = class.epicenters()
+    class.send_right_distances(six)
+    for name in ["Ann", "Di"] { class.name_location(name, epicenters[0]) }
+    class.close()
+
+    rows = class.spreadsheet()
+    for i, name in six {
+      own = epicenters[i / 3]
+      delay = class.assignment(name).delay else panic("the exercise has started")
+      km = right_distance(delay)
+      team_cells = if i < 3 { "0.0,1" } else { "{own.distance_to(epicenters[0])},0" }
+      expect rows[i].ends_with(",{delay},{km},{km},0.0,1,,{team_cells},{own.east},{own.north}")
+    }
+
+    expect rows[6..] == ["Gus,gus@example.com,,,,,,,,,,,,"]
+  })
+}
+
 // Two teams' delays may be the same by chance, so this starts exercises until C's differ.
 fn class_with_two_delays_at_c() -> Class {
   var class = running_class(six, plan: per_team_plan())

@@ -21,6 +21,8 @@ pub data MarkRow {
   redone: Km? = none,
   team_error: Km? = none,
   team_mark: Mark? = none,
+  east: Km? = none,
+  north: Km? = none,
 }
 
 pub MarkRow is fields.Fields
@@ -40,6 +42,8 @@ pub fn rows(book: Markbook) -> List<MarkRow> {
     redone: member.redone,
     team_error: team.location?.error,
     team_mark: team.location?.mark else :missing,
+    east: team.epicenter?.east,
+    north: team.epicenter?.north,
   }))
 
   seated + book.without_station.map(student => MarkRow { name: student.name, email: student.email })
@@ -48,6 +52,7 @@ pub fn rows(book: Markbook) -> List<MarkRow> {
 const headings: List<Text> = [
   "Name", "Email", "Team", "Station", "Delay (s)", "Correct distance (km)", "First distance (km)",
   "Error (km)", "Own mark", "Redo (km)", "Team's error (km)", "Team's mark",
+  "Epicenter east (km)", "Epicenter north (km)",
 ]
 
 // The byte-order mark at the start has Excel read accented names correctly.
@@ -68,6 +73,8 @@ pub fn spreadsheet(book: Markbook) -> Text {
       cell(row.redone),
       cell(row.team_error),
       points(row.team_mark),
+      cell(row.east),
+      cell(row.north),
     ])
   }
 

@@ -5,6 +5,7 @@ import widgets/tabs
 import ../../src/exercises
 import ../../src/marks
 import ../../src/roster { Roster }
+import ../../src/state { Stage }
 import ./layout { Shell }
 import ./maps_panel { MapsPanel }
 import ./marks_panel { MarksPanel }
@@ -43,16 +44,16 @@ view TeachScreen(id: Text, edit tab: Tab = :teams) at "/teach/{id}" in Shell {
     if @tab == :teams {
       <TeamsPanel id={id} roster={@roster}/>
     } else {
-      <Answers id={id} tab={@tab} is_closed={@roster.stage == :closed}/>
+      <Answers id={id} tab={@tab} stage={@roster.stage}/>
     }
   </tabs.Panel>
 }
 
 // The epicenter is only fetched for these two tabs, so the first is safe to show to the class.
-view Answers(id: Text, tab: Tab, is_closed: Bool) {
+view Answers(id: Text, tab: Tab, stage: Stage) {
   live markbook = Server.marks.show(id)
 
-  if not is_closed {
+  if stage != :closed {
     <p class="alert warning">
       "This gives the answers away, so keep it off the projector until you close the exercise."
     </p>
@@ -60,6 +61,9 @@ view Answers(id: Text, tab: Tab, is_closed: Bool) {
 
   book = @markbook else return
 
+  if stage == :preparing and book.plan.earthquakes != :one_for_all {
+    <p class="alert">"The earthquakes aren't drawn yet. Each team gets its own when you start."</p>
+  }
   if tab == :marks { <MarksPanel book={book}/> } else { <MapsPanel book={book}/> }
 }
 
