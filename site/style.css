@@ -44,6 +44,8 @@ hgroup > .row { margin-top: 0.5rem }
 .pin.named path { stroke: var(--foreground); stroke-width: 2.5 }
 .map .pin .halo { stroke: var(--card); stroke-width: 5 }
 .epicenter path { fill: var(--primary-text); stroke: var(--card); stroke-width: 1.5 }
+.team-marker circle { fill: var(--primary-text); stroke: var(--card); stroke-width: 1.5 }
+.map .team-marker text { fill: var(--card); font-size: 11px; font-weight: 700 }
 .spread { fill: var(--primary-text); fill-opacity: 0.1; stroke: var(--primary-text); stroke-opacity: 0.4 }
 .station-list { display: grid; grid-template-columns: repeat(auto-fill, minmax(11rem, 1fr)); gap: 0.35rem; margin: 0; padding: 0; list-style: none; font-size: 0.8rem }
 .station-list li { display: flex; align-items: center; gap: 0.4rem; margin: 0 }
@@ -137,6 +139,7 @@ form:has(> .beside-map) > div:not(.beside-map) button + button { margin-inline-s
 
 /* Marks */
 .email { display: block; color: var(--muted-foreground); font-weight: 400 }
+.all-epicenters { max-width: 40rem }
 .team-map p { margin: 0 }
 .team-map { --gap: 0.5rem; align-content: start }
 .team-map .map text:is(.tick, .axis) { font-size: 16px }

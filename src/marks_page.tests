@@ -72,7 +72,7 @@ test "each team's map has its own circles and pin" {
     ]
     expect tab.texts(css(".team-map > p"))
       == ["Named 86 km east, 118 km north, 10 km off.", "No location named."]
-    expect tab.count(css(".team-map:first-child .range")) == 4
+    expect tab.count(css(".team-map:first-child .range")) == 4 and tab.count(css(".map")) == 2
     expect tab.attribute(css(".team-map:last-child .range.station-1"), "r") == "252.5"
     expect tab.attribute(css(".pin"), "transform") == "translate(215 205)"
     expect tab.attribute(css(".team-map:last-child .epicenter"), "transform")

@@ -6,6 +6,7 @@ import ../share/grid { Point, at }
 import ../share/setup { per_team_plan }
 import ./classroom { Class, right_distance, running_class, waiting_class }
 import ./main { play }
+import ./seating
 
 with scenarios, test_tabs
 
@@ -81,10 +82,35 @@ test "until the start, the marks and the maps have no earthquake, delay or corre
     expect tab.texts(css("tbody tr"))[0] == "Ann ann@example.com 1 A Not sent Not sent"
     expect class.spreadsheet()[0] == "Ann,ann@example.com,1,A,,,,,,,,,,"
     tab.click("Maps")
-    expect tab.is_visible(notice) and tab.count(css(".epicenter")) == 0
+    expect tab.is_visible(notice) and tab.count(css(".epicenter, .all-epicenters")) == 0
 
     class.start()
     expect becomes_true(2s, () => not tab.is_visible(notice))
+  })
+}
+
+test "each team's map has its own star, and one more has them all by number" {
+  play(() => {
+    var class = running_class(six, plan: per_team_plan())
+
+    // Team 3 comes late and team 2 is removed, so a team's number isn't its place in the list.
+    for name in ["Gus", "Hal", "Ida"] { _ = class.admit(name) }
+    class.ines.send(Server.seating.deal(class.id, 3))
+    for station in 0..3 { class.assign(2, station, none) }
+    [first, third] = class.epicenters() else panic("there are two teams")
+
+    tab = class.ines.open_tab("/teach/{class.id}?tab=maps")
+    expect tab.texts(css(".plan-summary dd"))[0]
+      == "One for each team, within 60 km of 80 km east, 110 km north"
+    expect tab.texts(css(".team-marker text")) == ["1", "3"]
+    for (which, epicenter) in [("first", first), ("last", third)] {
+      expect tab.attribute(css(".team-map:{which}-child .epicenter"), "transform")
+        == on_map(epicenter)
+      expect tab.has_text(css(".team-map:{which}-child"), "Epicenter at {in_words(epicenter)}.")
+    }
+
+    expect tab.attribute(css(".team-marker", text: "1"), "transform") == on_map(first)
+    expect tab.attribute(css(".team-marker", text: "3"), "transform") == on_map(third)
   })
 }
 

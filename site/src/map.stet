@@ -117,6 +117,15 @@ pub view EpicenterMarker(size: GridSize, point: Point) {
   </g>
 }
 
+// One of many teams' epicenters. It's smaller than the star, so that a lecture's fit on one map.
+pub view TeamMarker(size: GridSize, team: Int, point: Point) {
+  <g class="team-marker" transform="translate({x_of(point, size)} {y_of(point, size)})">
+    <title>"Team {team}'s epicenter, {position(point)}"</title>
+    <circle r="11"/>
+    <text y="4">"{team}"</text>
+  </g>
+}
+
 // It's open in the middle, so that the circles and the star show through.
 const crosshair =
   "M-11 0 a11 11 0 1 0 22 0 a11 11 0 1 0 -22 0 M0 -18 V-6 M0 6 V18 M-18 0 H-6 M6 0 H18"
