@@ -65,10 +65,7 @@ test "a student is sent their own team's epicenter at the close, and never any o
     }
 
     expect sent_to(gus, secrets) == [] and gus.count(css(".epicenter")) == 0
-    expect gus.has_text(
-      css("figcaption"),
-      "Each team had its own earthquake. You weren't in a team",
-    )
+    expect gus.has_text(css(".empty"), "Each team had its own earthquake, so there's no epicenter")
   })
 }
 

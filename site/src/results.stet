@@ -16,7 +16,12 @@ pub view Results(setup: Setup, own: Assignment?, outcome: Outcome) {
       if outcome.calculation is some(result) {
         <CalculationCard setup={setup} result={result} was_redone={was_redone(@board, own)}/>
       } else {
-        <p class="empty">"You had no station in this exercise, so you have no marks."</p>
+        <p class="empty">
+          "You had no station in this exercise, so you have no marks."
+          if outcome.epicenter is none {
+            " Each team had its own earthquake, so there's no epicenter to show you."
+          }
+        </p>
       }
       if outcome.location is some(result) { <LocationCard setup={setup} result={result}/> }
       if not @board.circles.is_empty() { <Circles board={@board}/> }
@@ -35,13 +40,9 @@ pub view Results(setup: Setup, own: Assignment?, outcome: Outcome) {
         }
       />
       <StationList setup={setup}/>
-      <figcaption>
-        if outcome.epicenter is some(point) {
-          "The star is the true epicenter, at {position(point)}."
-        } else {
-          "Each team had its own earthquake. You weren't in a team, so there's no epicenter to show you."
-        }
-      </figcaption>
+      if outcome.epicenter is some(point) {
+        <figcaption>"The star is the true epicenter, at {position(point)}."</figcaption>
+      }
     </figure>
   </div>
 }
