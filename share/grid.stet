@@ -27,6 +27,12 @@ pub fn Point.distance_to(self, other: Point) -> Km {
   Km.units(((4 * @squared_distance(other)).isqrt() + 1) / 2)
 }
 
+pub proof fn distances_are_mutual() {
+  claim every a: Point {
+    every b: Point { a.distance_to(b) == b.distance_to(a) }
+  }
+}
+
 // This counts in twentieths of a kilometer, and compares squares.
 pub spec fn Point.is_nearest_distance(self, distance: Km, other: Point) -> Bool {
   (across, up) = (2 * (@east.units - other.east.units), 2 * (@north.units - other.north.units))

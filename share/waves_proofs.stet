@@ -33,6 +33,28 @@ pub proof fn right_distance_is_near(rule: Rule, epicenter: Point, station: Point
   if rounded < halves - 4 { squares_grow(rounded + 1, halves - 3) }
 }
 
+// No other delay is as near as the one that's given.
+pub proof fn has_one_nearest_delay(rule: Rule, delay: Seconds) {
+  claim every epicenter: Point {
+    every station: Point {
+      rule.is_nearest_delay(delay, epicenter, station) == (delay == rule.delay(epicenter, station))
+    }
+  }
+
+  prove every epicenter: Point {
+    every station: Point {
+      rule.is_nearest_delay(delay, epicenter, station) == (delay == rule.delay(epicenter, station))
+    }
+  } by {
+    given = rule.delay(epicenter, station)
+    spec (low, high) =
+      (2 * min(delay.units, given.units) + 1, 2 * max(delay.units, given.units) - 1)
+    in_pace(rule, low, epicenter, station)
+    in_pace(rule, high, epicenter, station)
+    if 0 < low <= high { squares_grow(low * rule.pace().km, high * rule.pace().km) }
+  }
+}
+
 // A delay that was rounded down to `halves` gives the nearest hundredth.
 proof fn delay_fits(rule: Rule, delay: Seconds, epicenter: Point, station: Point, halves: Int) {
   spec pace = rule.pace()

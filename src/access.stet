@@ -8,11 +8,15 @@ fn unsealed<T: Copy>(stored: Private<T>) -> T {
 }
 
 fn State.earthquake(self, id: Str) -> Earthquake {
+  claim @saved_star(id) == result.epicenter and @saved_choice(id) == result.earthquakes
+
   unsealed(@earthquakes.get(id) else panic("an exercise is saved with its earthquake"))
 }
 
 // Where a team's delays and marks come from. It's none until the team's own has been drawn.
 fn State.epicenter_of(self, id: Str, number: Int) -> Point? {
+  claim result == @saved_epicenter(id, number)
+
   earthquake = @earthquake(id)
   match earthquake.earthquakes {
     :one_for_all => earthquake.epicenter
@@ -158,10 +162,27 @@ pub fn State.team_in(self, teaching: Teaching, number: Int) -> Team? {
   @teams.get((teaching.id, number))
 }
 
-pub fn State.add_team(edit self, teaching: Teaching, number: Int, team: Team) {
-  require team.has_no_work()
+pub fn State.add_teams(edit self, teaching: Teaching, numbers: [Int], teams: [Team]) {
+  require numbers.size == teams.size and teams.all(team => team.has_no_work())
+  claim @has_added(old self, teaching.id, numbers, teams)
 
-  @teams.insert((teaching.id, number), team)
+  for done, team in teams {
+    invariant @has_added(old self, teaching.id, numbers[..done], teams)
+
+    @teams.insert((teaching.id, numbers[done]), team)
+  }
+}
+
+// Each of these numbers was free and now has one of the teams, and no other row has changed.
+spec fn State.has_added(self, before: State, id: Str, numbers: [Int], teams: [Team]) -> Bool {
+  every ids: (Text, Int) {
+    (was, now) = (before.teams.row(ids), @teams.row(ids))
+    if ids.0 == id and numbers.has(ids.1) {
+      was is none and now is some(added) and any team in teams { identical(team, added) }
+    } else {
+      identical(was, now)
+    }
+  }
 }
 
 // Gives one of a team's stations to a student, or frees it.
@@ -175,18 +196,56 @@ pub fn State.set_owner(edit self, teaching: Teaching, number: Int, station: Stat
 // If teams have their own earthquakes, draws one for each of these. Returns false, with nothing
 // changed, if it can't find room for them all.
 pub fn State.draw_earthquakes(edit self, teaching: Teaching, numbers: [Int], seed: Str) -> Bool {
+  claim if @saved_choice(teaching.id) == :one_for_all { result }
+  claim every ids: (Text, Int) {
+    if result
+        and @saved_choice(teaching.id) != :one_for_all
+        and ids.0 == teaching.id
+        and numbers.has(ids.1) {
+      (old @team_earthquakes).row(ids) is none
+        and @is_drawn_apart(ids.0, ids.1, teaching.exercise.setup)
+    } else {
+      identical(@team_earthquakes.row(ids), (old @team_earthquakes).row(ids))
+    }
+  }
+
   Earthquake { epicenter: star, earthquakes } = @earthquake(teaching.id)
   :per_team(spread) = earthquakes else return true
-  taken =
-    @team_earthquakes.all().under(teaching.id).values().map(stored => unsealed(stored).epicenter)
+  taken = @drawn_epicenters(teaching.id)
   drawn =
     drawing.draw(teaching.exercise.setup, star, spread, taken, numbers.size, seed) else return false
-  for i, number in numbers {
-    stored = Private(teaching.exercise.instructor_id, TeamEarthquake { epicenter: drawn[i] })
-    @team_earthquakes.insert((teaching.id, number), stored)
+  for done, number in numbers {
+    invariant every i in 0..done {
+      (old @team_earthquakes).row((teaching.id, numbers[i])) is none
+        and @drawn_epicenter(teaching.id, numbers[i]) == drawn[i]
+    }
+
+    invariant every ids: (Text, Int) {
+      (ids.0 == teaching.id and numbers[..done].has(ids.1))
+        or identical(@team_earthquakes.row(ids), (old @team_earthquakes).row(ids))
+    }
+
+    @add_earthquake(teaching, number, drawn[done])
   }
 
   true
+}
+
+fn State.drawn_epicenters(self, id: Str) -> List<Point> {
+  claim every number: Int {
+    @drawn_epicenter(id, number) is not some(point) or result.has(point)
+  }
+
+  @team_earthquakes.all().under(id).values().map(stored => unsealed(stored).epicenter)
+}
+
+fn State.add_earthquake(edit self, teaching: Teaching, number: Int, epicenter: Point) {
+  proved require @saved_star(teaching.id) is some(star)
+    and @saved_choice(teaching.id) is some(:per_team(spread))
+    and drawing.is_fair(teaching.exercise.setup, star, spread, epicenter)
+
+  stored = Private(teaching.exercise.instructor_id, TeamEarthquake { epicenter })
+  @team_earthquakes.insert((teaching.id, number), stored)
 }
 
 // Frees this station and the later ones in every team, in an exercise that hasn't started.
@@ -302,27 +361,56 @@ pub fn State.own_place(self, attending: Attending) -> OwnPlace? {
 
 // Students are told this from the start, but never the star or the spread.
 pub fn State.has_own_earthquakes(self, attending: Attending) -> Bool {
+  claim result
+    == (attending.exercise.stage != :preparing
+      and @saved_choice(attending.id) is some(:per_team(_)))
+
   attending.exercise.stage != :preparing and @earthquake(attending.id).earthquakes != :one_for_all
 }
 
 // Until the exercise closes, this one number is all that a student gets from the epicenter.
-pub fn State.own_delay(self, attending: Attending) -> Seconds? {
+// It's none for a station that isn't theirs.
+pub fn State.own_delay(self, attending: Attending, station: Station) -> Seconds? {
+  claim if attending.exercise.stage != :preparing
+      and @own_place(attending) is some(own)
+      and own.team.owns(attending.student_id, station) {
+    @saved_epicenter(attending.id, own.number) is some(epicenter)
+      and result == attending.exercise.setup.delay_at(station, epicenter)
+  } else {
+    result is none
+  }
+
   claim if result is some(delay) and @saved_exercise(attending.id) == attending.exercise {
     attending.exercise.stage != :preparing
       and @own_place(attending) is some(own)
-      and @is_seated_at(attending.id, attending.student_id, own.number, own.station)
-      and @is_delay_at(attending.id, own.number, own.station, delay)
+      and @is_seated_at(attending.id, attending.student_id, own.number, station)
+      and @is_delay_at(attending.id, own.number, station, delay)
   }
 
   if attending.exercise.stage == :preparing { return none }
   own = try @own_place(attending)
+  if not own.team.owns(attending.student_id, station) { return none }
   epicenter = @epicenter_of(attending.id, own.number) else panic("it's drawn as the team begins")
-  attending.exercise.setup.delay_at(own.station, epicenter)
+  attending.exercise.setup.delay_at(station, epicenter)
 }
 
 // What the student's team is marked against. One who has no station only sees the class's.
 pub fn State.revealed_plan(self, attending: Attending) -> Plan? {
-  claim if result is not none { attending.exercise.stage == :closed }
+  claim if result is some(plan) {
+    attending.exercise.stage == :closed
+      and identical(plan, Plan { setup: attending.exercise.setup, epicenter: plan.epicenter })
+  }
+
+  claim if attending.exercise.stage == :closed {
+    result?.epicenter == match @own_place(attending) {
+      some(own) => @saved_epicenter(attending.id, own.number)
+      none => if @saved_choice(attending.id) == :one_for_all {
+        @saved_star(attending.id)
+      } else {
+        none
+      }
+    }
+  }
 
   if attending.exercise.stage != :closed { return none }
   epicenter = match (@own_place(attending), @earthquake(attending.id)) {

@@ -1,7 +1,10 @@
 // Draws an epicenter at random for each team, where teams have their own earthquakes.
 import sha256
 import ../share/grid { Coordinate, GridSize, Km, Point }
-import ../share/setup { Setup, Spread, layout_problem }
+import ../share/setup {
+  Plan, Setup, Spread, is_well_placed, layout_problem, no_lookalike_is_enough,
+}
+import ./marking
 
 // There may be no room for every team, so a draw has to give up.
 const base_tries = 20_000
@@ -23,8 +26,17 @@ pub fn draw(
   count: Size,
   seed: Str,
 ) -> List<Point>? {
+  claim if result is some(places) {
+    places.size == count
+      and (every place in places { is_fair(setup, star, spread, place) })
+      and are_apart(places, taken, setup)
+  }
+
   var drawn = List<Point>(), checks = 0, misses = 0
   for attempt in 0..base_tries + tries_per_team * count {
+    invariant every earlier in drawn { is_fair(setup, star, spread, earlier) }
+    invariant are_apart(drawn, taken, setup)
+
     if drawn.size == count or checks == count + spare_checks { break }
     if misses == most_misses {
       drawn.clear()
@@ -38,6 +50,7 @@ pub fn draw(
 
     checks += 1
     if layout_problem(setup.grid_size, setup.stations, place, setup.location_tolerance) is none {
+      proof no_lookalike_is_enough(Plan { setup, epicenter: place })
       drawn.push(place)
       misses = 0
     }
@@ -64,4 +77,25 @@ fn coordinate_around(center: Coordinate, spread: Spread, size: GridSize, bits: u
 
   (low, high) = (max(center - spread, 0), min(center + spread, Km(size)))
   low + Km.units(Int(bits % u64((high - low).units + 1)))
+}
+
+// ## What a draw has to give
+
+// The place is within the spread, and has all that's promised of a plan's epicenter.
+pub spec fn is_fair(setup: Setup, star: Point, spread: Spread, place: Point) -> Bool {
+  opaque
+  plan = Plan { setup, epicenter: place }
+  place.distance_to(star) <= spread
+    and is_well_placed(setup.grid_size, setup.stations, place)
+    and plan.rewards_right_circles()
+    and marking.rewards_no_station(plan)
+}
+
+// Each of the places is too far from the rest, and from those that were taken, to earn any marks.
+pub spec fn are_apart(places: [Point], taken: [Point], setup: Setup) -> Bool {
+  every i, place in places {
+    (every j, other in places {
+      i == j or place.distance_to(other) > setup.location_tolerance * 2
+    }) and every other in taken { place.distance_to(other) > setup.location_tolerance * 2 }
+  }
 }

@@ -78,6 +78,7 @@ export mutation start(_: Staff, edit db: State, edit tx: Tx, id: Text) {
     }
   }
 
+  prove db.saved_team(id, teams.keys()[0]) is not none
   if not db.draw_earthquakes(teaching, teams.keys(), seed: tx.new_id()) {
     fail calls.invalid(
       "There isn't room to give every team its own earthquake. Try a wider spread, a smaller location tolerance or fewer teams."

@@ -21,6 +21,15 @@ pub spec fn State.drawn_epicenter(self, id: Str, number: Int) -> Point? {
   stored.read(private_rows.read_as(stored.owner))?.epicenter
 }
 
+// Whether this team has its own epicenter, which would earn no marks for any other that has.
+pub spec fn State.is_drawn_apart(self, id: Str, number: Int, setup: Setup) -> Bool {
+  @drawn_epicenter(id, number) is some(own) and every other: Int {
+    other == number
+      or @drawn_epicenter(id, other) is not some(theirs)
+      or own.distance_to(theirs) > setup.location_tolerance * 2
+  }
+}
+
 // The class's epicenter, or else the one that was drawn for this team.
 pub spec fn State.saved_epicenter(self, id: Str, number: Int) -> Point? {
   if @saved_choice(id) == :one_for_all { @saved_star(id) } else { @drawn_epicenter(id, number) }

@@ -44,7 +44,22 @@ export query show(staff: Staff, db: State, id: Text) -> Markbook {
     }
   }
 
-  // So is everyone else who joined.
+  // Where teams have their own earthquakes, one that names another's epicenter gets no marks. The
+  // store's invariants keep the rows distinct.
+  claim if succeeds and db.has_distinct_earthquakes() and result.plan.earthquakes != :one_for_all {
+    every copier in result.teams {
+      every other in result.teams {
+        if copier.number != other.number
+            and copier.location is some(named)
+            and named.point is some(point)
+            and other.epicenter == point {
+          named.mark == :zero
+        }
+      }
+    }
+  }
+
+  // Everyone else who joined is listed too.
   claim if succeeds {
     every student_id: Text {
       result.without_station.any(student => student.id == student_id)

@@ -207,19 +207,17 @@ pub State is saved_state.Stored {
     proved require if before.has_sound_teams() and checks.have_passed() { after.has_sound_teams() }
 
     are_apart = after.team_earthquakes.all_changes(before.team_earthquakes, (ids, _, now) => {
-      now is not some(stored) or after.is_far_from_others(ids, unsealed(stored).epicenter)
+      now is none or after.is_far_from_others(ids)
     })
 
     kept_gaps = checks.keeps_rule("teams' epicenters are over twice the tolerance apart", are_apart)
     proved require kept_gaps
 
-    keeps_tolerance = after.exercises.all_changes(before.exercises, (id, was, now) => {
-      was is none
-        or was?.setup == now?.setup
-        or after.team_earthquakes.keys_in(:under(id)).is_empty()
-    })
-
-    checks.guard_rule("a setup stays as it was when its earthquakes were drawn", keeps_tolerance)
+    // A proof can't get from that rule to all the rows that a release starts with, so this walks
+    // them.
+    starts_apart = before.team_earthquakes.size() > 0 or after.are_all_far_apart()
+    checks.guard_rule("the saved teams' epicenters are apart too", starts_apart)
+    proof grid.distances_are_mutual()
     proved require if before.has_distinct_earthquakes() and checks.have_passed() {
       after.has_distinct_earthquakes()
     }
@@ -238,16 +236,13 @@ spec fn State.has_sound_teams(self) -> Bool {
 }
 
 pub spec fn State.has_distinct_earthquakes(self) -> Bool {
-  every ids: (Text, Int) {
-    every other: Int {
-      if other != ids.1
-          and @drawn_epicenter(ids.0, ids.1) is some(own)
-          and @drawn_epicenter(ids.0, other) is some(theirs) {
-        @exercises.row(ids.0) is some(exercise)
-          and own.distance_to(theirs) > exercise.setup.location_tolerance * 2
-      }
-    }
-  }
+  every ids: (Text, Int) { @team_earthquakes.row(ids) is none or @is_distinct(ids) }
+}
+
+spec fn State.is_distinct(self, ids: (Text, Int)) -> Bool {
+  @exercises.row(ids.0) is some(exercise)
+    and exercise.stage != :preparing
+    and @is_drawn_apart(ids.0, ids.1, exercise.setup)
 }
 
 pub proof fn new_state_is_sound() {
@@ -294,13 +289,29 @@ fn State.has_earthquake(self, ids: (Text, Int)) -> Bool {
   @team_earthquakes.has(ids) or @earthquake(ids.0).earthquakes == :one_for_all
 }
 
-fn State.is_far_from_others(self, ids: (Text, Int), epicenter: Point) -> Bool {
+fn State.are_all_far_apart(self) -> Bool {
+  claim if result { @has_distinct_earthquakes() }
+
+  @team_earthquakes.keys_in(:all).all(ids => @is_far_from_others(ids))
+}
+
+// Whether the team's exercise has started, and its epicenter would earn no marks for any other.
+fn State.is_far_from_others(self, ids: (Text, Int)) -> Bool {
+  claim result == @is_distinct(ids)
+
   exercise = @exercises.get(ids.0) else return false
+  if exercise.stage == :preparing { return false }
+  own = @team_epicenter(ids) else return false
   @team_earthquakes.keys_in(:under(ids.0)).all(other => {
     other == ids
-      or @team_earthquakes.get(other) is not some(stored)
-      or epicenter.distance_to(unsealed(stored).epicenter) > exercise.setup.location_tolerance * 2
+      or @team_epicenter(other) is not some(theirs)
+      or own.distance_to(theirs) > exercise.setup.location_tolerance * 2
   })
+}
+
+fn State.team_epicenter(self, ids: (Text, Int)) -> Point? {
+  stored = try @team_earthquakes.get(ids)
+  stored.read(private_rows.read_as(stored.owner))?.epicenter
 }
 
 fn State.instructor_of(self, id: Str) -> Text? { @exercises.get(id)?.instructor_id }

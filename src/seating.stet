@@ -25,7 +25,7 @@ export mutation deal(_: Staff, edit db: State, edit tx: Tx, id: Text, size: Team
     )
   }
 
-  for i, team in dealt { db.add_team(teaching, numbers[i], team) }
+  db.add_teams(teaching, numbers, dealt)
 }
 
 // Sends everyone back to wait.

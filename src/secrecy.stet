@@ -7,6 +7,10 @@ fn reply_to<T, E>(call: fn() -> T fails E) -> Reply<T, E> {
   :sent(call() catch refusal { return :refused(refusal) })
 }
 
+fn State.shown_delay(self, attending: Attending) -> Seconds? {
+  @own_delay(attending, (try @own_place(attending)).station)
+}
+
 // Until an exercise closes, moving its epicenter anywhere that gives a student's own station the
 // same delay makes no difference to their worksheet. So before the start, or to someone who has no
 // station, no move makes any difference.
@@ -27,18 +31,92 @@ pub fn hides_epicenter(db: State, user: User, id: Text, elsewhere: Point) -> Pro
       }
     }
 
-  moved =
-    db.with_earthquake(id, Private(exercise.instructor_id, Earthquake { epicenter: elsewhere }))
+  earthquake = Earthquake { ..db.earthquake(id), epicenter: elsewhere }
+  moved = db.with_earthquake(id, Private(exercise.instructor_id, earthquake))
+  prove moved.saved_star(id) == elsewhere and moved.saved_choice(id) == earthquake.earthquakes
   before = reply_to(() => worksheet.show(user, db, id))
   after = reply_to(() => worksheet.show(user, moved, id))
 
   // Only the delay reads the epicenter.
   attending = db.attending(user, id) catch _ { return proof_only(identical(before, after)) }
-  (delay, new_delay) = (db.own_delay(attending), moved.own_delay(attending))
-  prove moved.saved_star(id) == elsewhere
+  (delay, new_delay) = (db.shown_delay(attending), moved.shown_delay(attending))
+  prove identical(db.own_place(attending), moved.own_place(attending))
+  prove db.has_own_earthquakes(attending) == moved.has_own_earthquakes(attending)
   prove if has_same_delay { delay == new_delay }
   prove if delay == new_delay { identical(before, after) }
   proof_only(not has_same_delay or identical(before, after))
+}
+
+// Where teams have their own earthquakes, the star and the spread make no difference to a
+// worksheet, even after the close.
+pub fn hides_star_and_spread(
+  db: State,
+  user: User,
+  id: Text,
+  star: Point,
+  spread: Spread,
+) -> ProofOnly<Bool> fails nothing {
+  claim result
+
+  stored = db.earthquakes.get(id) else return proof_only(true)
+  if db.earthquake(id).earthquakes == :one_for_all { return proof_only(true) }
+  earthquake = Earthquake { epicenter: star, earthquakes: :per_team(spread) }
+  moved = db.with_earthquake(id, Private(stored.owner, earthquake))
+  before = reply_to(() => worksheet.show(user, db, id))
+  after = reply_to(() => worksheet.show(user, moved, id))
+  attending = db.attending(user, id) catch _ { return proof_only(identical(before, after)) }
+  (delay, new_delay) = (db.shown_delay(attending), moved.shown_delay(attending))
+  (plan, new_plan) = (db.revealed_plan(attending), moved.revealed_plan(attending))
+  prove db.has_own_earthquakes(attending) == moved.has_own_earthquakes(attending)
+  prove delay == new_delay and identical(plan, new_plan)
+  proof_only(identical(before, after))
+}
+
+// A team's own epicenter never makes a difference to the worksheet of a student who isn't in it.
+// Nor does it to a member's before the close, so long as their own station has the same delay.
+pub fn hides_team_epicenter(
+  db: State,
+  user: User,
+  id: Text,
+  ids: (Text, Int),
+  elsewhere: Point,
+) -> ProofOnly<Bool> fails nothing {
+  claim result
+
+  exercise = db.exercises.get(id) else return proof_only(true)
+  spec is_hidden = ids.0 != id
+    or not db.is_in_team(id, user.id, ids.1)
+    or (exercise.stage != :closed and every station, point in exercise.setup.stations {
+      if db.is_seated_at(id, user.id, ids.1, station) {
+        db.drawn_epicenter(id, ids.1) is some(epicenter)
+          and exercise.setup.rule.delay(epicenter, point)
+            == exercise.setup.rule.delay(elsewhere, point)
+      }
+    })
+
+  moved = db.with_team_earthquake(ids, Private(exercise.instructor_id, TeamEarthquake {
+    epicenter: elsewhere,
+  }))
+
+  before = reply_to(() => worksheet.show(user, db, id))
+  after = reply_to(() => worksheet.show(user, moved, id))
+  attending = db.attending(user, id) catch _ { return proof_only(identical(before, after)) }
+  (delay, new_delay) = (db.shown_delay(attending), moved.shown_delay(attending))
+  (plan, new_plan) = (db.revealed_plan(attending), moved.revealed_plan(attending))
+  prove moved.drawn_epicenter(ids.0, ids.1) == elsewhere
+  prove if is_hidden { delay == new_delay }
+  prove if is_hidden { identical(plan, new_plan) }
+  proof_only(not is_hidden or identical(before, after))
+}
+
+fn State.with_team_earthquake(
+  self,
+  ids: (Text, Int),
+  earthquake: Private<TeamEarthquake>,
+) -> State {
+  var changed = copy self
+  changed.team_earthquakes.put(ids, earthquake)
+  changed
 }
 
 fn State.with_earthquake(self, id: Str, earthquake: Private<Earthquake>) -> State {
@@ -72,7 +150,7 @@ pub fn hides_other_team(
   prove is_theirs or own?.number == new_own?.number
   prove is_theirs or identical(own?.team, new_own?.team)
   prove is_theirs or identical(own, new_own)
-  (delay, new_delay) = (db.own_delay(attending), changed.own_delay(attending))
+  (delay, new_delay) = (db.shown_delay(attending), changed.shown_delay(attending))
   prove is_theirs or delay == new_delay
   proof_only(is_theirs or identical(before, after))
 }

@@ -333,12 +333,3 @@ test "teams' epicenters are over twice the tolerance apart" {
   expect refusal(before, "ines", db => add_second_team(edit db, near))
     == "teams' epicenters are over twice the tolerance apart"
 }
-
-test "a setup stays as it was when its earthquakes were drawn" {
-  var before = per_team_state(:preparing), revised = set_by("ines")
-  revised.setup.location_tolerance = 50
-  expect refusal(before, "ines", db => db.exercises.put("quake", revised)) is none
-  draw_at(edit before, 1, at(80, 110))
-  expect refusal(before, "ines", db => db.exercises.put("quake", revised))
-    == "a setup stays as it was when its earthquakes were drawn"
-}

@@ -137,7 +137,7 @@ fn assignment(db: State, attending: Attending) -> Assignment? {
     team: own.number,
     members: members.sorted_by(member => member.station),
     station: own.station,
-    delay: db.own_delay(attending),
+    delay: db.own_delay(attending, own.station),
     first: own.team.seats.get(own.station)?.first,
     board: if attending.may_see_circles(own.team) { board.of(db, own.team) } else { none },
   }
@@ -182,9 +182,10 @@ export mutation send_distance(
   }
 
   attending = db.attending(user, id)
-  delay = db.own_delay(attending)
+  own_delay = db.own_delay(attending, station)
+  proof waves.has_one_nearest_delay(attending.exercise.setup.rule, shown_delay)
   db.work_in_team(attending, team => {
-    if team.owns(user.id, station) and delay != shown_delay {
+    if own_delay is some(delay) and delay != shown_delay {
       fail calls.invalid(
         "Your delay has changed, because your team now has a different earthquake. That distance wasn't taken, so work it out again from your new delay."
       )
