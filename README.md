@@ -2,12 +2,29 @@
 
 A classroom exercise in locating an earthquake. Each student turns one station's S − P delay into a distance, and their team finds the epicenter from the combined circles.
 
-1. An **instructor** places an earthquake and three to six stations on a grid, and gives a rule: one factor, or both waves' speeds.
+1. An **instructor** places an earthquake and three to six stations on a grid, and gives a rule: one factor, or both waves' speeds. The class shares that earthquake, or each team gets its own near it.
 2. **Students** join with a code. The instructor deals them into teams, moves anyone by hand, and starts.
 3. Each student sends a distance. Once all of a team's are in, and there are at least three, it sees its circles, may ask one member for a redo, and names a location.
-4. The instructor closes the exercise. Each student then sees the epicenter, their own mark and their team's. The instructor has a table of marks, a spreadsheet and each team's map.
+4. The instructor closes the exercise. Each student then sees their team's epicenter, their own mark and their team's. The instructor has a table of marks, a spreadsheet and each team's map.
 
 NOTES.md has the rules, and the questions that the brief left open.
+
+## An earthquake for each team
+
+With one earthquake, students can copy a distance from the same station in another team, or call out the location. To stop that, choose "One for each team" on the form. At the start, each team gets a random epicenter within the **spread** of the star, and more than twice the location tolerance from every other team's. Two teams' delays may still be close by chance.
+
+Roughly **half of (spread ÷ location tolerance)²** teams fit:
+
+| Spread | Location tolerance | About this many teams |
+|-|-|-|
+| 20 km | 5 km | 10 |
+| 40 km | 5 km | 35 |
+| 60 km | 5 km | 75 |
+| 80 km | 5 km | 130 |
+| 80 km | 10 km | 35 |
+| 80 km | 2.5 km | 480 |
+
+Fewer fit if the shaded area runs off the grid, or if the stations are bunched or nearly in line, so that they can't fix much of it. A whole 200 km grid holds about 250 at 5 km. Leave room for latecomers, since the spread is fixed at the start. If the teams don't fit, the start or the deal is refused. Either answer usually takes under a tenth of a second. The slowest that we could contrive took 2 s, and other changes wait meanwhile.
 
 ## Starting it
 
@@ -19,7 +36,7 @@ Open http://127.0.0.1:8081 and sign in as that admin, who can set exercises and 
     stet test --scripts    # runs the tests, some of them in Chromium
     stet accept            # records the saved types, after they change
 
-Start reading at src/team.stet, which has one team's steps. src/rules.stet says how saved data may change, src/access.stet who may see it, and src/marking.stet how it's marked. Claims read the saved rows through src/facts.stet. The screens are in site/src/, and share/ has the geometry that both sides use.
+Start reading at src/team.stet, which has one team's steps. src/rules.stet says how saved data may change, src/access.stet who may see it, src/marking.stet how it's marked, and src/drawing.stet how teams get their own earthquakes. Claims read the saved rows through src/facts.stet. The screens are in site/src/, and share/ has the geometry that both sides use.
 
 ## What's proved
 
@@ -31,7 +48,9 @@ For every mutation, including any that's added later:
 - A team's stations are ones that its exercise has, its redo is for a station that has an owner, and its location is on the grid.
 - An exercise only starts if it has teams, and each has at least three members. A team that's made later begins with at least three too.
 - Only an exercise's instructor can change it or give out its stations, and a team that's comparing circles keeps its members.
-- An exercise's setup and epicenter are fixed once it starts. Work is only taken while it runs, and nothing that's saved of it changes once it has closed.
+- An exercise's setup, its epicenter or star, its choice of earthquakes and its spread are fixed once it starts. Work is only taken while it runs, and nothing that's saved of it changes once it has closed.
+- Where teams have their own earthquakes, each has one from the start, or from when it's dealt if that's later. It never changes, and is removed just when its team is.
+- Those epicenters are more than twice the location tolerance apart.
 
 For the sums:
 - A delay is the nearest hundredth of a second to what the rule's formula gives, and the correct distance is the nearest tenth of a kilometer for that delay. So it's within 0.15 km of the station's true distance.
@@ -39,32 +58,37 @@ For the sums:
 - A student's own mark depends on their first distance and on nothing else that the team does, and the team's mark depends only on its location.
 
 For the worksheet that a student is sent:
-- It's sent to those who have joined, and nobody else. It has the student's own station and team, and from the start, that station's delay.
+- It's sent to those who have joined, and nobody else. It has the student's own station and team. From the start it has that station's delay for their team's epicenter, and says whether each team has its own.
 - It has circles just when all of the team's distances are in and there are at least three, or the exercise has closed. They're that team's, one for each distance, and a redo replaces only its own station's. The one exception is a short team that an earlier build let ask for a redo or name a location, which keeps its circles.
-- It has the epicenter and the marks just when the exercise has closed. They're for the student's own first distance, and their own team's location.
+- It has their team's epicenter and the marks just when the exercise has closed. They're for the student's own first distance, and their own team's location, against that epicenter. A student with no station gets the class's epicenter, or none if each team had its own.
 - Until then, it's the same for any two epicenters that give the student's own station the same delay. Before the start, or with no station, it's the same for all of them.
+- Where teams have their own earthquakes, it's the same whatever the star, the spread or another team's epicenter is, even after the close. That's with their own team's epicenter held still, which does hint at where the star may be.
 - Nothing that another team does makes any difference to it.
 
 For the instructor:
 - Only an exercise's own instructor is sent its plan, its roster or its markbook, and the roster never reads the epicenter.
-- The markbook leaves out nobody who has joined. It gives each team member the mark for their own first distance, and each team its own circles and the mark for its own location.
+- The markbook leaves out nobody who has joined. It gives each team member the mark for their own first distance, and each team its own circles, its own epicenter and the mark for its own location. The marks are against that epicenter, and there are none until it's drawn.
+- Where teams have their own earthquakes, the markbook gives no marks to a team that names another's epicenter.
 - Creating or revising an exercise only saves a plan that has everything on the grid, and no three stations on one line.
 - In a plan that's saved, any place that's on three stations' correct circles earns half marks or better. This says nothing of a team whose distances are a little out, or of a plan that another build saved.
 - In a plan that this build saves, naming a station's own position never earns full marks.
+- Each epicenter that's drawn for a team is on the grid and within the spread, and those last two promises hold of it too.
 - Each team that's dealt has at least three members. There are enough teams to fit everyone in, if any number would.
 
 For accounts:
 - Only an admin can disable or enable one.
 
 So that refusing everything wouldn't pass:
-- A member's distance, redo or location is accepted whenever the rules allow it, and is saved as it was sent. An instructor's start or close is accepted whenever they allow that.
+- A member's distance, redo or location is accepted whenever the rules allow it, and is saved as it was sent. A first distance is accepted only from a page that showed the student's present delay.
+- An instructor's start or close is accepted whenever the rules allow that, unless the start has to draw earthquakes and the draw gives up.
 
 **Where the proofs stop.** They go from the saved rows to what a query returns, and from a mutation's arguments to the rows. They take Stet's word for sign-in, the store and the transport, and say nothing of a call that panics or of how long one takes. The rules for every mutation are about this build's changes. Of rows that another build saved, a start only checks those in `State.invariants`.
 
 ## What's only checked or tested
 
 - That each student has one station, in an exercise that they've joined, is checked on every change.
-- That no other reply or refusal gives away the epicenter or another team's work is tested, by playing a scene with two different secrets and comparing the replies. So is that a teammate's distance doesn't leak before the circles do. The compiler checks that the epicenter is only read for the plan, a student's own delay and a closed exercise.
+- That no other reply or refusal gives away the epicenter or another team's work is tested, by playing a scene with two different secrets and comparing the replies. So is that a teammate's distance doesn't leak before the circles do. The star, the spread and other teams' own epicenters are tested in that way too. The compiler checks that those and the epicenter are only read for the instructor, a student's own delay, a closed exercise, the draw, the store's rules, and saying whether teams have their own.
+- That a draw finds room when there's plenty, can reach every place within the spread, and differs each time is tested. So is that its refusal changes nothing and gives no position. Nobody can predict a draw so long as Stet's ids can't be guessed, since it hashes a fresh one that's never shown.
 - Keeping classes and instructors apart on every route, and students off the staff's routes, is tested with generated requests. They can't make up a valid pair of wave speeds, so they only copy the set-up's.
 - That an admin can disable an account, and that an instructor can't undo that by withdrawing an invitation, are tested in scenes.
 - That an instructor's other valid requests are accepted, that a plan is saved as it was sent, that a deal uses every place that it can, and who may join or trade stations when, are tested in scenes.
@@ -72,11 +96,11 @@ So that refusing everything wouldn't pass:
 - That saved data still opens with the same delays and marks is tested on a folder that an earlier build wrote, in src/earlier_data/.
 - Nothing about the page or the spreadsheet is proved. Their tests read back the figures, the lists and the positions on the map. They also check that every field for a decimal takes a comma, that Scatter's layouts can be saved, that an unsaved plan outlasts a reload, that students of one name can be told apart, and that each map's positions can be read without a mouse.
 
-Nothing stops students from telling each other their delays. All of an exercise's teams have the same earthquake.
+Nothing stops students from telling each other their delays. With one earthquake for the class, every team has the same ones.
 
 ## Stet's parts
 
-The page uses the starter's look, extra/data_table, extra/zoomable, icons, and the dialog, tabs, toasts and combobox widgets. It leaves out extra/sortable for arranging teams, since a team's stations are fixed places that may be free or locked, and not a list whose rows shift. Only the map for placing a pin zooms. On the instructor's form, a drag moves a station instead.
+The page uses the starter's look, extra/data_table, extra/zoomable, icons, and the dialog, tabs, toasts and combobox widgets. It leaves out extra/sortable for arranging teams, since a team's stations are fixed places that may be free or locked, and not a list whose rows shift. Only the map for placing a pin zooms. Zooming would enlarge the markers too, so it wouldn't part two numbers that overlap on the map of every team's epicenter. On the instructor's form, a drag moves a station instead.
 
 ## Putting it online
 Stet's pages are experimental. Admins can demote or disable each other, and instructors can see every account's address and invite students.
