@@ -24,7 +24,7 @@ Roughly **half of (spread ÷ location tolerance)²** teams fit:
 | 80 km | 10 km | 35 |
 | 80 km | 2.5 km | 480 |
 
-Fewer fit if the shaded area runs off the grid, or if the stations are bunched or nearly in line, so that they can't fix much of it. A whole 200 km grid holds about 250 at 5 km. Leave room for latecomers, since the spread is fixed at the start. If the teams don't fit, the start or the deal is refused. Either answer usually takes under a tenth of a second. The slowest that we could contrive took 2 s, and other changes wait meanwhile.
+Fewer fit if the shaded area runs off the grid, or if the stations are bunched or nearly in line, so that they can't fix much of it. A whole 200 km grid holds about 250 at 5 km. Leave room for latecomers, since the spread is fixed at the start. If the teams don't fit, the start or the deal is refused. Either answer usually takes under a tenth of a second. The slowest that we could contrive took 3 s, and other changes wait meanwhile.
 
 ## Starting it
 
@@ -100,7 +100,7 @@ Nothing stops students from telling each other their delays. With one earthquake
 
 ## Stet's parts
 
-The page uses the starter's look, extra/data_table, extra/zoomable, icons, and the dialog, tabs, toasts and combobox widgets. It leaves out extra/sortable for arranging teams, since a team's stations are fixed places that may be free or locked, and not a list whose rows shift. Only the map for placing a pin zooms. Zooming would enlarge the markers too, so it wouldn't part two numbers that overlap on the map of every team's epicenter. On the instructor's form, a drag moves a station instead.
+The page uses the starter's look, extra/data_table, extra/zoomable, icons, and the dialog, tabs, toasts and combobox widgets. It leaves out extra/sortable for arranging teams, since a team's stations are fixed places that may be free or locked, and not a list whose rows shift. Only the map for placing a pin and the map of every team's epicenter zoom. On the instructor's form, a drag moves a station instead.
 
 ## Putting it online
 Stet's pages are experimental. Admins can demote or disable each other, and instructors can see every account's address and invite students.

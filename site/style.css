@@ -139,7 +139,8 @@ form:has(> .beside-map) > div:not(.beside-map) button + button { margin-inline-s
 
 /* Marks */
 .email { display: block; color: var(--muted-foreground); font-weight: 400 }
-.all-epicenters { max-width: 40rem }
+.all-epicenters { max-width: 40rem; container-type: inline-size }
+.all-epicenters .map { width: 100cqw }  /* as for .pickable */
 .team-map p { margin: 0 }
 .team-map { --gap: 0.5rem; align-content: start }
 .team-map .map text:is(.tick, .axis) { font-size: 16px }

@@ -209,3 +209,20 @@ test "a distance that was typed for one team's delay isn't left in the field for
     expect tab.value("Distance to the earthquake") == ""
   })
 }
+
+test "the numbers keep their size as the map of every epicenter is enlarged" {
+  set_time_limit(2m)
+  play(() => {
+    class = running_class(plan: per_team_plan())
+    tab = class.ines.open_tab("/teach/{class.id}?tab=maps")
+    (whole, marker) = (css(".all-epicenters .map"), css(".team-marker circle"))
+    (width, marker_width) = (tab.bounding_box(whole).width, tab.bounding_box(marker).width)
+    expect width >= 0.9 * tab.bounding_box(css(".all-epicenters")).width
+
+    tab.click("Zoom in")
+    expect becomes_true(5s, () => {
+      (tab.bounding_box(whole).width - 2.0 * width).abs() < 1.0
+        and (tab.bounding_box(marker).width - marker_width).abs() < 1.0
+    })
+  })
+}

@@ -118,11 +118,11 @@ pub view EpicenterMarker(size: GridSize, point: Point) {
 }
 
 // One of many teams' epicenters. It's smaller than the star, so that a lecture's fit on one map.
-pub view TeamMarker(size: GridSize, team: Int, point: Point) {
+// It keeps its size as the map is enlarged by `scale`, so that two that overlap come apart.
+pub view TeamMarker(size: GridSize, team: Int, point: Point, scale: F64) {
   <g class="team-marker" transform="translate({x_of(point, size)} {y_of(point, size)})">
     <title>"Team {team}'s epicenter, {position(point)}"</title>
-    <circle r="11"/>
-    <text y="4">"{team}"</text>
+    <g transform="scale({1.0 / scale})"><circle r="11"/><text y="4">"{team}"</text></g>
   </g>
 }
 

@@ -1,4 +1,5 @@
 // Each team's circles beside its true epicenter, for the instructor to go through with the class.
+import extra/zoomable { Zoom, Zoomable }
 import ../../share/setup { Plan }
 import ../../src/marks { MarkedTeam, Markbook }
 import ./board_map { BoardMap }
@@ -37,16 +38,19 @@ pub view MapsPanel(book: Markbook) {
 
 view AllEpicenters(book: Markbook) {
   live size = book.plan.setup.grid_size
+  var zoom = Zoom.new()
 
   <figure class="map-pane all-epicenters">
-    <GridMap size={@size} aria-label="Every team's epicenter">
-      <Stations setup={book.plan.setup}/>
-      for team in book.teams {
-        if team.epicenter is some(point) {
-          <TeamMarker size={@size} team={team.number} point={point}/>
+    <Zoomable class="roomy-zoom" label="Every team's epicenter" zoom={edit @zoom}>
+      <GridMap size={@size} aria-label="Every team's epicenter">
+        <Stations setup={book.plan.setup}/>
+        for team in book.teams {
+          if team.epicenter is some(point) {
+            <TeamMarker size={@size} team={team.number} point={point} scale={@zoom.scale}/>
+          }
         }
-      }
-    </GridMap>
+      </GridMap>
+    </Zoomable>
     <figcaption>
       "Every team's epicenter, by its number. Each one's position is under its own map."
     </figcaption>
