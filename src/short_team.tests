@@ -110,9 +110,9 @@ test "if the exercise closes first, it sees its circles and its own marks, and h
     ines.click("Marks")
     ines.click("Download CSV")
     expect ines.downloads()[0].text().replace(`"`, "").lines()[1..] == [
-      `Ann,ann@example.com,1,A,6.25,50.0,50.0,0.0,1,,,`,
-      `Bo,bo@example.com,1,B,12.50,100.0,101.5,1.5,0.5,,,`,
-      `Cy,cy@example.com,,,,,,,,,,`,
+      `Ann,ann@example.com,1,A,6.25,50.0,50.0,0.0,1,,,,80.0,110.0`,
+      `Bo,bo@example.com,1,B,12.50,100.0,101.5,1.5,0.5,,,,80.0,110.0`,
+      `Cy,cy@example.com,,,,,,,,,,,,`,
     ]
   })
 }
