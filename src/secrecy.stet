@@ -151,7 +151,14 @@ pub fn hides_other_team(
   prove is_theirs or identical(own?.team, new_own?.team)
   prove is_theirs or identical(own, new_own)
   (delay, new_delay) = (db.shown_delay(attending), changed.shown_delay(attending))
+  (plan, new_plan) = (db.revealed_plan(attending), changed.revealed_plan(attending))
   prove is_theirs or delay == new_delay
+  prove is_theirs or identical(plan, new_plan)
+  prove db.has_own_earthquakes(attending) == changed.has_own_earthquakes(attending)
+  prove if identical(own, new_own) and delay == new_delay and identical(plan, new_plan) {
+    identical(before, after)
+  }
+
   proof_only(is_theirs or identical(before, after))
 }
 
