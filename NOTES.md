@@ -1,7 +1,7 @@
 # Notes
 
 ## Open questions
-There are none.
+- **Should a corrected slip still cost the student their mark?** Today it does: one who sends 650 km and corrects it to 65 has a circle of 65, and is marked on 650. The ticket for corrections says that one "takes the place of" the distance that was sent, but names only the worksheet and the circle, and the brief says that marks use the first distance submitted. Both are saved, so this can be changed for exercises that haven't started.
 
 ## Rules that must always hold
 
@@ -17,7 +17,7 @@ There are none.
 - Nobody sees a teammate's circle until all of the team's distances are in, or the exercise has closed.
 - A team can't ask for a redo or name a location until all of its distances are in, and only its members can do either.
 - A team gets one redo, even if two members ask at once.
-- A first distance is never changed or removed, and it's the one that's marked.
+- A first distance is never changed or removed, and it's the one that's marked, even after a correction.
 - A student's calculation is marked separately from their team's location.
 - No student sees the true location, or a mark, until the instructor closes the exercise.
 
@@ -26,6 +26,11 @@ There are none.
 - Once drawn, a team's earthquake never changes, and all of its delays and marks come from that one.
 - No student is sent their team's epicenter before the close, or another team's own at any time. Nor are they ever sent the star or the spread.
 - A team's epicenter is within the spread of the star, and is a place that would be accepted as the plan's epicenter. It can't be worked out from the exercise's code, its address or the team's number.
+
+### Corrections
+- Nobody can correct someone else's distance.
+- A correction never changes a circle that the team has seen. It's in the circles from the moment that they appear, or it's refused.
+- A student is never sent a distance that a teammate has corrected away, or told that there was a correction.
 
 ### So that those mean something
 - Only an exercise's own instructor can change it, or say who has which station.
@@ -48,6 +53,9 @@ There are none.
 - A team keeps its earthquake whoever joins or leaves it. A removed team's goes with it, so a later team with the same number draws afresh.
 - From the start, a worksheet says if each team has its own earthquake. A student with no station then sees no epicenter at the close, and is told why.
 - A first distance is refused if its page showed another delay than the student now has. That uses nothing up, and they're told why.
+- A student whose distance is in may correct it any number of times, until their team's circles appear or the exercise closes. That includes a team that's waiting for more members. The last correction to arrive stands, and a refused one changes nothing and says why.
+- A correction is the radius of the student's circle, and is what a later redo is shown as replacing. It doesn't use up the redo.
+- A student who corrects is told that their first distance is still the one that's marked. The Marks tab and the spreadsheet have that one and not the correction, and the Teams tab says "Sent".
 - Until teams' own earthquakes are drawn, the Marks and Maps tabs say so, and give no delays or correct distances. Afterward the Maps tab has each team's star and position, and one map of them all, numbered.
 - A mark is full within the instructor's tolerance, half within twice that, and otherwise none. A student's two marks are never added together.
 - A distance is marked against what the rule gives for the delay as it was shown, so nobody pays for its rounding. Delays are given to the nearest 0.01 s, and distances to the nearest 0.1 km. A half is rounded up.
@@ -64,7 +72,7 @@ There are none.
 - If a member never sends a distance, the instructor gives that station to a student who is waiting, or frees it. A team that's left with nobody is removed.
 - A team that's left with one or two members waits for more. Until it has three distances and all of its members', it sees no circles, and can't ask for a redo or name a location. Its worksheets and the Teams tab say how many members it needs.
 - If the exercise closes first, such a team sees the circles that it has and each member's own mark, and its location counts as not sent.
-- A short team that an earlier build let ask for a redo or name a location goes on with the circles that it has. One that had only seen them waits like any other.
+- A short team that an earlier build let ask for a redo or name a location goes on with the circles that it has. One that had only seen them waits like any other, and may correct its distances, since nothing that was saved says that it saw them.
 - A student whose station is taken away goes back to waiting, and may be given another, even though they then see a second delay. Only a waiting student can be removed, and the code lets them join again.
 - A plan that hasn't been saved stays on the instructor's device until they save it, cancel or sign out.
 - An exercise can only be edited or deleted before it starts. Taking a station off its map sends that station's owners back to wait.
