@@ -24,10 +24,12 @@ with scenarios, test_tabs
 
 const folder = embed "earlier_data/"
 
-fn play_saved(scene: fn()) {
+fn play_saved(scene: fn()) { play_on(folder, scene) }
+
+fn play_on(files: [(Str, [u8])], scene: fn()) {
   play(() => {
     scenarios.kill()
-    for (name, bytes) in folder { scenarios.write_file("data/{name}", bytes) }
+    for (name, bytes) in files { scenarios.write_file("data/{name}", bytes) }
     scenarios.start([])
 
     // Every scene draws the same idempotency keys, so those that were saved have to expire.
@@ -125,5 +127,19 @@ test "an exercise that was running keeps its one earthquake, for a team that's d
     rows = class.spreadsheet()
     expect rows[..6].all(row => row.ends_with(",80.0,110.0"))
     expect rows[6..] == ["Kit,kit@example.com,,,,,,,,,,,,"]
+  })
+}
+
+// The last build that had no corrections wrote this one. "Basin quake" is running with an
+// earthquake for each team, and of Ann, Bo and Cy, only Ann has sent a distance.
+const per_team_folder = embed "earlier_per_team_data/"
+
+test "a running exercise keeps its team's own earthquake, and the distance that was in" {
+  play_on(per_team_folder, () => {
+    class = saved_class("Basin quake")
+    expect class.epicenters() == [at(74, 135.2)]
+    expect ["Ann", "Bo", "Cy"].filter_map(name => class.assignment(name).delay)
+      == [3.52, 11.6, 10.91]
+    expect class.worksheet("Ann").is_visible("You sent 70 km.")
   })
 }

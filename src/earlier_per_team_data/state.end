@@ -1,0 +1,2 @@
+
+3989531841 18473 34 2 5165
