@@ -129,7 +129,9 @@ fn teach(instructor: TestClient, name: Str) -> List<TestClient> {
   for i, student in [ann, bo, cy] { class.students[student] = copy students[i] }
   class.form_teams([ann, bo, cy], 3)
   instructor.send(Server.exercises.start(class.id))
-  class.send_distances([(ann, 50), (bo, 80), (cy, 65)])
+  class.send_distance(ann, 500)
+  class.correct(ann, 50)
+  class.send_distances([(bo, 80), (cy, 65)])
   students[0].send(Server.worksheet.ask_redo(class.id, 1))
   students[1].send(Server.worksheet.send_redo(class.id, 1, 100))
   class.name_location(ann, at(80, 110))

@@ -5,7 +5,8 @@ import ./account
 import ./state { State }
 import ./team { Team }
 
-// `radius` is the distance that now stands. If that's a redo, `replaced` is the first.
+// `radius` is the distance that now stands. If that's a redo, `replaced` is the one that the team
+// saw before. Nothing here says whether a distance was corrected.
 pub data Circle { key station: Station, owner: Text, radius: Km, replaced: Km? }
 
 pub data AskedRedo { station: Station, asked_by: Text, is_sent: Bool }
@@ -59,10 +60,10 @@ fn circles(db: State, team: Team) -> List<Circle> {
 
 fn circle(db: State, team: Team, station: Station) -> Circle? {
   seat = try team.seats.get(station)
-  (owner, first) = (account.name_of(db, seat.student_id), try seat.first)
+  (owner, standing) = (account.name_of(db, seat.student_id), try seat.standing())
   match team.redone(station) {
-    some(second) => Circle { station, owner, radius: second, replaced: first }
-    none => Circle { station, owner, radius: first, replaced: none }
+    some(second) => Circle { station, owner, radius: second, replaced: standing }
+    none => Circle { station, owner, radius: standing, replaced: none }
   }
 }
 
@@ -101,14 +102,15 @@ spec fn are_circles_of(drawn: [Circle], db: State, team: Team) -> Bool {
     })
 }
 
-// A circle has its owner's first distance, unless the redo was sent for that very station.
+// A circle has its owner's correction, or else their first distance, unless the redo was sent for
+// that very station.
 spec fn Circle.is_drawn_for(self, db: State, team: Team) -> Bool {
   team.seats.get(@station) is some(seat)
     and seat.first is some(first)
     and @owner == db.saved_name(seat.student_id)
     and if team.redo is some(redo) and redo.station == @station and redo.distance is some(second) {
-      @radius == second and @replaced == first
+      @radius == second and @replaced == (seat.correction else first)
     } else {
-      @radius == first and @replaced is none
+      @radius == (seat.correction else first) and @replaced is none
     }
 }

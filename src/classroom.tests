@@ -41,7 +41,9 @@ pub fn running_class(
 // The first of these three has taken every step, so a generated test has their requests to copy.
 pub fn practiced_class(names: [Str]) -> Class {
   class = running_class(names)
-  for name in names { class.send_distance(name, 60) }
+  class.send_distance(names[0], 600)
+  class.correct(names[0], 60)
+  for name in names[1..] { class.send_distance(name, 60) }
   class.student(names[0]).send(Server.worksheet.ask_redo(class.id, 0))
   class.student(names[0]).send(Server.worksheet.send_redo(class.id, 0, 55))
   class.name_location(names[0], grid.at(80, 110))
@@ -135,6 +137,11 @@ pub fn Class.send_distance(self, name: Str, distance: Distance) {
 
 pub fn Class.send_distances(self, distances: [(Str, Distance)]) {
   for (name, distance) in distances { @send_distance(name, distance) }
+}
+
+pub fn Class.correct(self, name: Str, distance: Distance) {
+  station = @assignment(name).station
+  @student(name).send(Server.worksheet.correct_distance(@id, station, distance))
 }
 
 pub fn Class.name_location(self, name: Str, point: Point) {

@@ -103,7 +103,8 @@ pub spec fn rewards_no_station(plan: Plan) -> Bool {
   }
 }
 
-// Nobody's own mark is raised or lowered by a redo, a teammate's distance or the team's location.
+// Nobody's own mark is raised or lowered by a correction, a redo, a teammate's distance or the
+// team's location.
 pub proof fn own_mark_rests_on_first_distance(
   plan: Plan,
   team: Team,

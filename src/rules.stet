@@ -82,6 +82,13 @@ pub State is saved_state.Stored {
     kept_firsts = tx.keeps_rule("a first distance is never changed or removed", firsts_stay)
     proved require kept_firsts
 
+    circles_stay = all_team_changes(before, after, (_, was, now) => {
+      not was.may_compare() or team_rules.keeps_distances(was, now)
+    })
+
+    kept_circles = tx.keeps_rule("no distance is corrected once the circles appear", circles_stay)
+    proved require kept_circles
+
     one_redo = all_team_changes(before, after, (_, was, now) => team_rules.keeps_redo(was, now))
     kept_redos = tx.keeps_rule("a team gets one redo", one_redo)
     proved require kept_redos

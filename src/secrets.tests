@@ -53,8 +53,35 @@ test "a teammate's distance is hidden while another is still out" {
     // A refusal mustn't give it away either.
     bo = class.student("Bo")
     _ = bo.post_call(Server.worksheet.send_distance(class.id, 0, 6.25, 50))
+    _ = bo.post_call(Server.worksheet.correct_distance(class.id, 0, 50))
     _ = bo.post_call(Server.worksheet.ask_redo(class.id, 0))
     _ = bo.post_call(Server.worksheet.name_location(class.id, Seen.of(none), at(80, 110)))
+  })
+}
+
+test "a teammate can't tell that a distance was corrected, or from what" {
+  set_time_limit(10m)
+  is_closed = each(false, true)
+  two_worlds.run(play, worlds => {
+    class = practiced_class(["Ann", "Bo", "Cy"]).next_exercise(["Ann", "Bo", "Cy"])
+    (ann, bo) = (class.student("Ann"), class.student("Bo"))
+    class.send_distance("Ann", 50)
+    _ = worlds.secretly_either(
+      owner: bo,
+      outsiders: [ann],
+      () => bo.post_call(Server.worksheet.send_distance(class.id, 1, 12.5, 80)),
+      () => {
+        class.send_distance("Bo", 17.3)
+        class.correct("Bo", 800)
+        bo.post_call(Server.worksheet.correct_distance(class.id, 1, 80))
+      },
+    )
+
+    _ = ann.post_call(Server.worksheet.correct_distance(class.id, 1, 80))
+    class.send_distance("Cy", 65)
+    ann.send(Server.worksheet.ask_redo(class.id, 1))
+    bo.send(Server.worksheet.send_redo(class.id, 1, 100))
+    if is_closed { class.close() }
   })
 }
 
@@ -63,7 +90,9 @@ test "another team's work stays hidden, even after the exercise closes" {
   is_closed = each(false, true)
   two_worlds.run(play, worlds => {
     class = running_class(["Ann", "Bo", "Cy", "Di", "Ed", "Flo"])
-    class.send_distances([("Bo", 100), ("Cy", 65), ("Di", 50), ("Ed", 100), ("Flo", 65)])
+    class.send_distances([("Bo", 100), ("Cy", 65), ("Di", 500)])
+    class.correct("Di", 50)
+    class.send_distances([("Ed", 100), ("Flo", 65)])
     ann = class.student("Ann")
     _ = worlds.secretly(owner: ann, outsiders: [class.student("Di")], () => {
       class.send_distance("Ann", 50)
@@ -97,6 +126,7 @@ test "the star and the spread stay hidden from a student with no station, even a
     // The test can't make up arguments for these.
     for outsider in outsiders {
       _ = outsider.post_call(Server.worksheet.send_distance(class.id, 0, 6.25, 50))
+      _ = outsider.post_call(Server.worksheet.correct_distance(class.id, 0, 50))
       _ = outsider.post_call(Server.worksheet.ask_redo(class.id, 0))
       _ = outsider.post_call(Server.worksheet.send_redo(class.id, 0, 50))
       _ = outsider.post_call(Server.worksheet.name_location(class.id, Seen.of(none), at(80, 110)))
@@ -118,7 +148,9 @@ test "another team's own epicenter stays hidden, even after the close" {
       class.ines.post_call(Server.seating.deal(class.id, 3))
     })
 
-    class.send_right_distances(["Ann", "Bo", "Cy"])
+    class.send_right_distances(["Ann"])
+    class.correct("Ann", 49)
+    class.send_right_distances(["Bo", "Cy"])
     ann = class.student("Ann")
     ann.send(Server.worksheet.ask_redo(class.id, 0))
     ann.send(Server.worksheet.send_redo(class.id, 0, 50))

@@ -142,6 +142,36 @@ test "a first distance is never changed or removed" {
   expect refusal(before, "ines", db => db.teams.remove(("quake", 1))) == rule
 }
 
+fn correct_for_ann(edit team: Team) { team.seats[0].correction = 70 }
+
+test "only its owner can correct a distance, while the exercise is running" {
+  expect team_refusal(sample_team(2), "ann", correct_for_ann) is none
+  expect team_refusal(sample_team(2), each("bo", "di", "ines"), correct_for_ann)
+    == "only a station's owner can enter its distance"
+  expect team_refusal(
+    sample_team(2),
+    "ann",
+    stage: each(Stage.preparing, Stage.closed),
+    correct_for_ann,
+  ) == "work is only taken while the exercise is running"
+
+  var corrected = sample_team(2)
+  correct_for_ann(edit corrected)
+  expect team_refusal(corrected, "bo", it => it = sample_team(2))
+    == "only a station's owner can enter its distance"
+}
+
+test "no distance is corrected once the circles appear" {
+  rule = "no distance is corrected once the circles appear"
+  var seen = each(sample_team(3), with_redo(0), without_cy(with_redo(1)))
+  expect team_refusal(seen, "ann", correct_for_ann) == rule
+  expect team_refusal(without_cy(sample_team(3)), "ann", correct_for_ann) is none
+
+  // Nor is a correction taken back.
+  correct_for_ann(edit seen)
+  expect team_refusal(seen, "ann", it => it.seats[0].correction = none) == rule
+}
+
 test "a team gets one redo" {
   rule = "a team gets one redo"
   expect team_refusal(sample_team(3), "ann", it => it = with_redo(1)) is none

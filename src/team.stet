@@ -7,8 +7,15 @@ import ../share/setup { Station, least_stations, letter }
 // A distance may be far too long for the grid. That's a mistake to be marked, and not refused.
 pub type Distance = Km where 0 <= it <= 100_000, "Enter a distance from 0 to 100,000 km."
 
-// A member's place at a station. `first` is the distance that's marked.
-pub data Seat { student_id: Text, first: Distance? = none }
+// A member's place at a station. `first` is the distance that's marked, and `correction` is the
+// latest that they've sent in its place.
+pub data Seat { student_id: Text, first: Distance? = none, correction: Distance? = none }
+  where correction is none or first is not none
+
+// The only one of a member's distances that their teammates may see, apart from a redo.
+pub fn Seat.standing(self) -> Distance? {
+  if @correction is none { @first } else { @correction }
+}
 
 // A second distance is kept here, so that it can't take the place of the first.
 pub data Redo { station: Station, asked_by: Text, distance: Distance? = none }
@@ -92,11 +99,31 @@ pub fn Team.send_first(edit self, student_id: Str, station: Station, distance: D
   claim if succeeds { @seats.get(station)?.first == distance }
 
   @check_owner(student_id, station)
-  if @seats.get(station)?.first is some(first) {
-    fail calls.invalid("You've already sent {first} km for this station.")
+  if @seats.get(station)?.standing() is some(sent) {
+    fail calls.invalid("You've already sent {sent} km for this station.")
   }
 
   @seats[station] = Seat { student_id, first: distance }
+}
+
+pub fn Team.correct(edit self, student_id: Str, station: Station, distance: Distance) {
+  spec first = (old @seats).get(station)?.first
+  claim succeeds
+    == (old @owns(student_id, station) and first is not none and not old @may_compare())
+  claim if succeeds {
+    @seats.get(station) == Seat { student_id, first, correction: distance }
+  }
+
+  @check_owner(student_id, station)
+  sent = @seats.get(station)?.first
+    else fail calls.invalid("You haven't sent a distance yet, so there's nothing to correct.")
+  if @may_compare() {
+    fail calls.invalid(
+      "Your team's circles have appeared, so it's too late to correct your distance."
+    )
+  }
+
+  @seats[station] = Seat { student_id, first: sent, correction: distance }
 }
 
 pub fn Team.ask_redo(edit self, student_id: Str, station: Station) {

@@ -20,6 +20,23 @@ test "a distance is sent once, by its station's owner" {
   expect team == sample_team(1)
 }
 
+test "a distance is corrected by its owner, from when it's in until the circles appear" {
+  var team = sample_team(2)
+  expect team.correct("bo", 0, 10) fails e and e.kind is :forbidden
+  expect team.correct("cy", 2, 10) fails e and e.message.contains("nothing to correct")
+  expect team == sample_team(2)
+
+  for distance in [Distance(0), Distance(100_000), Distance(60)] {
+    team.correct("ann", 0, distance)
+  }
+
+  expect team.send_first("ann", 0, 70) fails e
+    and e.message == "You've already sent 60.0 km for this station."
+  team.send_first("cy", 2, 50)
+  expect team.correct("ann", 0, 70) fails e and e.message.contains("circles have appeared")
+  expect team.seats.get(0) == Seat { student_id: "ann", first: 50, correction: 60 }
+}
+
 test "a redo and a location wait for the last distance" {
   var team = sample_team(2)
   wait = "Wait until everyone in your team has sent a distance."

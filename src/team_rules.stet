@@ -3,7 +3,8 @@
 import ../share/setup { Setup }
 import ./team { Team }
 
-// Every new distance, whether a first or a redo, is for a station that was already this user's.
+// Every new distance, whether a first, a correction or a redo, is for a station that was already
+// this user's.
 pub fn distances_are_from(user_id: Str, was: Team, now: Team) -> Bool {
   firsts = every station, seat in now.seats {
     seat.first is none
@@ -19,6 +20,16 @@ pub fn distances_are_from(user_id: Str, was: Team, now: Team) -> Bool {
 }
 
 pub fn keeps_firsts(was: Team, now: Team) -> Bool {
+  every station, seat in was.seats {
+    seat.first is none
+      or (now.seats.get(station) is some(kept)
+        and kept.student_id == seat.student_id
+        and kept.first == seat.first)
+  }
+}
+
+// Nothing about a seat changes once its distance is in, so there's no new correction either.
+pub fn keeps_distances(was: Team, now: Team) -> Bool {
   every station, seat in was.seats { seat.first is none or now.seats.get(station) == seat }
 }
 
@@ -48,7 +59,7 @@ pub fn first_decides_on_three(was: Team, now: Team) -> Bool {
 }
 
 pub fn adds_no_work(was: Team, now: Team) -> Bool {
-  now.redo == was.redo and now.answer == was.answer and keeps_firsts(now, was)
+  now.redo == was.redo and now.answer == was.answer and keeps_distances(now, was)
 }
 
 pub fn keeps_owners(was: Team, now: Team) -> Bool {

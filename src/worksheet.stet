@@ -18,6 +18,7 @@ pub data Assignment {
   station: Station,
   delay: Seconds?,  // none until the exercise starts
   first: Km?,
+  correction: Km?,
   board: Board?,  // none until the student may see their teammates' circles
 }
 
@@ -84,11 +85,12 @@ export query show(user: User, db: State, id: Text) -> Worksheet {
   }
 }
 
-// The distance is the student's own, and the members and circles are this team's. The circles are
+// The distances are the student's own, and the members and circles are this team's. The circles are
 // sent just when it may compare them, or the exercise has closed.
 spec fn Assignment.shows(self, db: State, team: Team, stage: Stage) -> Bool {
   may_see = stage == :closed or team.may_compare()
   @first == team.seats.get(@station)?.first
+    and @correction == team.seats.get(@station)?.correction
     and @members.size == team.seats.size
     and (every station, _ in team.seats {
       any member in @members { member.station == station }
@@ -139,6 +141,7 @@ fn assignment(db: State, attending: Attending) -> Assignment? {
     station: own.station,
     delay: db.own_delay(attending, own.station),
     first: own.team.seats.get(own.station)?.first,
+    correction: own.team.seats.get(own.station)?.correction,
     board: if attending.may_see_circles(own.team) { board.of(db, own.team) } else { none },
   }
 }
@@ -193,6 +196,35 @@ export mutation send_distance(
 
     team.send_first(user.id, station, distance)
   })
+}
+
+// A student whose distance is in keeps their station and their delay, so this needn't ask which
+// delay the page showed. Nor does it ask which distance, since the last correction to arrive
+// stands.
+export mutation correct_distance(
+  user: User,
+  edit db: State,
+  id: Text,
+  station: Station,
+  distance: Distance,
+) {
+  claim every number: Int {
+    if (old db).is_working_in(id, user.id, number)
+        and (old db).saved_team(id, number) is some(was) {
+      succeeds
+          == (was.seats.get(station)?.student_id == user.id
+            and was.seats.get(station)?.first is not none
+            and not was.may_compare())
+        and if succeeds {
+          db.saved_team(id, number) is some(now)
+            and now.seats.get(station)?.correction == distance
+            and now.redo is none
+            and not now.may_compare()
+        }
+    }
+  }
+
+  db.work_in_team(db.attending(user, id), team => team.correct(user.id, station, distance))
 }
 
 export mutation ask_redo(user: User, edit db: State, id: Text, station: Station) {
