@@ -1,5 +1,7 @@
 // A student corrects their distance while the team waits. Ann, Bo and Cy have stations A, B and C,
 // whose correct distances are 50, 100 and 65 km.
+import sim
+import tasks
 import server/scenarios { anonymous }
 import ./classroom { running_class }
 import ./main { play }
@@ -77,5 +79,35 @@ test "a correction neither raises nor lowers a mark, which is for the first dist
       == [:full, :zero]
     expect class.markbook().teams[0].board.circles.map(it => it.radius) == [500, 65]
     expect class.markbook().teams[0].members.filter_map(it => it.calculation?.first) == [50, 650]
+  })
+}
+
+test "a correction that races the last distance is in the circles from the first, or is refused" (
+  _order: sim.Seed,
+) {
+  set_time_limit(2m)
+  play(() => {
+    class = running_class()
+    class.send_distances([("Ann", 50), ("Bo", 80)])
+    (bo, cy) = (class.student("Bo"), class.student("Cy"))
+    simulate(only: [], () => {
+      // Each looks at the circles as soon as they have their reply.
+      results = tasks.map_index(2, i => {
+        reply = if i == 0 {
+          bo.post_call(Server.worksheet.correct_distance(class.id, 1, 100))
+        } else {
+          cy.post_call(Server.worksheet.send_distance(class.id, 2, 8.13, 65))
+        }
+
+        (reply, class.radii(["Bo", "Cy"][i]))
+      })
+
+      [(correction, shown_to_bo), (last, shown_to_cy)] = results else panic("there are two")
+      is_taken = correction.status() < 300
+      expect last.status() < 300 and (is_taken or correction.contains("circles have appeared"))
+      expect shown_to_cy == [50, if is_taken { 100 } else { 80 }, 65]
+      expect shown_to_bo == shown_to_cy or (is_taken and shown_to_bo.is_empty())
+      expect class.radii("Ann") == shown_to_cy
+    })
   })
 }

@@ -23,6 +23,7 @@ const delays: List<Seconds> = [6.25, 12.5, 8.13]
 // There are few numbers, so that steps often collide. A location is known by how far east it is.
 type Step =
   | send(station: Int, km: Km)
+  | correct(station: Int, km: Km)
   | ask_redo(station: Int)
   | send_redo(station: Int, km: Km)
   | name(seen: Km?, east: Km)
@@ -32,11 +33,12 @@ type Step =
   | close
 
 data Request { member: Int, step: Step }
-data View { first: Km?, radii: List<Km>?, redo: Int?, east: Km?, is_marked: Bool }
+data View { first: Km?, correction: Km?, radii: List<Km>?, redo: Int?, east: Km?, is_marked: Bool }
 type Answer = accepted | refused | shown(View)
 
 data Model {
   firsts: List<Km?>,
+  corrections: List<Km?> = [none, none, none],
   is_c_free: Bool = false,
   redo: Int? = none,
   redone: Km? = none,
@@ -54,6 +56,9 @@ fn Model.answer(edit self, request: Request) -> Answer {
     :send(2, _) if @is_c_free => return :refused
     :send(station, km) if station == request.member and @firsts[station] is none =>
       @firsts[station] = km
+    :correct(station, km)
+      if station == request.member and @firsts[station] is not none and not has_three =>
+        @corrections[station] = km
     :ask_redo(station) if has_three and @redo is none => @redo = station
     :send_redo(station, km) if station == request.member and @redo == station and @redone is none =>
       @redone = km
@@ -67,11 +72,13 @@ fn Model.answer(edit self, request: Request) -> Answer {
 
 fn Model.view(self, member: Int, has_circles: Bool) -> View {
   radii = [0, 1, 2].filter_map(station => {
-    if @redo == station and @redone is not none { @redone } else { @firsts[station] }
+    if @redo == station and @redone is not none { return @redone }
+    if @corrections[station] is not none { @corrections[station] } else { @firsts[station] }
   })
 
   View {
     first: @firsts[member],
+    correction: @corrections[member],
     radii: if has_circles and not (member == 2 and @is_c_free) { radii } else { none },
     redo: @redo,
     east: @east,
@@ -85,6 +92,7 @@ fn ask_server(class: Class, cy: Place, request: Request) -> Answer {
   _ = match request.step {
     :send(station, km) =>
       student.send(Server.worksheet.send_distance(id, station, delays[station], km))
+    :correct(station, km) => student.send(Server.worksheet.correct_distance(id, station, km))
     :ask_redo(station) => student.send(Server.worksheet.ask_redo(id, station))
     :send_redo(station, km) => student.send(Server.worksheet.send_redo(id, station, km))
     :name(seen, east) => student.send(
@@ -99,6 +107,7 @@ fn ask_server(class: Class, cy: Place, request: Request) -> Answer {
       board = sheet.assignment?.board
       return :shown(View {
         first: sheet.assignment?.first,
+        correction: sheet.assignment?.correction,
         radii: board.map(it => it.circles.map(circle => circle.radius)),
         redo: board?.redo?.station,
         east: board?.location?.point.east,
@@ -118,18 +127,19 @@ fn ask_server(class: Class, cy: Place, request: Request) -> Answer {
 fn any_step(member: Int) -> Step {
   station = if Sim.below(5) == 0 { Sim.below(3) } else { member }
   km = Km(50 + Sim.below(3))
-  match Sim.below(6) {
+  match Sim.below(7) {
     0 => :send(station, km)
     1 => :ask_redo(Sim.below(3))
     2 | 3 => :send_redo(station, km)
     4 => :name(if Sim.below(2) == 0 { none } else { Km(50 + Sim.below(3)) }, km)
+    5 => :correct(station, km)
     else => :look
   }
 }
 
 fn requests_of(member: Int) -> List<Request> {
-  steps =
-    [Step.send(member, Km(60 + member))] + List.filled_by(6, _ => any_step(member)) + [Step.look]
+  opening = [Step.send(member, Km(60 + member)), Step.correct(member, Km(70 + member))]
+  steps = opening + List.filled_by(6, _ => any_step(member)) + [Step.look]
   steps.map(step => Request { member, step })
 }
 
