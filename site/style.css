@@ -123,6 +123,7 @@ form:has(> .beside-map) > div:not(.beside-map) button + button { margin-inline-s
 .distance-field { display: grid; grid-template-columns: minmax(0, 1fr) auto; align-items: end; gap: 0.5rem; margin: 0; padding: 0; border: 0 }
 .distance-field .input { padding-inline-end: 0.75rem }
 .distance-field .field-error { grid-column: 1 / -1; order: 1 }
+.sent-distance .alert { flex: 1; margin: 0 }
 .station-card form { gap: 0.5rem }
 
 /* Comparing circles */

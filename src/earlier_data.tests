@@ -14,6 +14,7 @@ import server/scenarios
 import ../share/grid { at }
 import ./account { signed_in }
 import ./classroom { Class }
+import ./corrections_page { correct_by_form }
 import ./exercises
 import ./main { play }
 import ./marks
@@ -66,6 +67,7 @@ test "a pair that had named a location goes on with its two circles" {
     ines = class.ines.open_tab("/teach/{class.id}")
     expect ines.texts(css(".team-card")) == ["Team 1 Location named A Ann Sent B Bo Sent"]
     expect class.assign(1, 2, "Cy") fails e and e.message.contains("has seen its circles")
+    expect class.correct("Ann", 55) fails e and e.message.contains("circles have appeared")
 
     class.student("Bo").send(Server.worksheet.ask_redo(class.id, 0))
     class.name_location("Bo", at(80, 110))
@@ -141,5 +143,16 @@ test "a running exercise keeps its team's own earthquake, and the distance that 
     expect ["Ann", "Bo", "Cy"].filter_map(name => class.assignment(name).delay)
       == [3.52, 11.6, 10.91]
     expect class.worksheet("Ann").is_visible("You sent 70 km.")
+  })
+}
+
+test "that distance can be corrected" {
+  play_on(per_team_folder, () => {
+    class = saved_class("Basin quake")
+    ann = class.worksheet("Ann")
+    correct_by_form(ann, "72.4")
+    expect ann.is_visible("You corrected it to 72.4 km.") and ann.is_visible("3.52 s")
+    class.send_distances([("Bo", 92.8), ("Cy", 87.3)])
+    expect class.radii("Bo") == [72.4, 92.8, 87.3]
   })
 }

@@ -16,8 +16,8 @@ pub view BoardMap(
 
   <GridMap size={@size} ...>
     for circle in board.circles {
-      if circle.replaced is some(first) {
-        <RangeCircle setup={setup} station={circle.station} radius={first} is_replaced={true}/>
+      if circle.replaced is some(earlier) {
+        <RangeCircle setup={setup} station={circle.station} radius={earlier} is_replaced={true}/>
       }
       <RangeCircle setup={setup} station={circle.station} radius={circle.radius}/>
     }

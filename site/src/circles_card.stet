@@ -45,7 +45,7 @@ pub view CirclesCard(id: Text, setup: Setup, own: Assignment, board: Board, pin:
 
 pub view Radius(circle: Circle) {
   <span class="radius">
-    if circle.replaced is some(first) { <del>{plain(first)}</del>" " }
+    if circle.replaced is some(earlier) { <del>{plain(earlier)}</del>" " }
     "{plain(circle.radius)} km"
   </span>
 }
@@ -88,7 +88,7 @@ fn redo_news(board: Board) -> Text {
   owner = board.circles.first_where(circle => circle.station == redo.station)?.owner
     else panic("a redo is for one of the team's circles")
   if redo.is_sent {
-    "{owner} has redone their distance. The dashed circle is their first."
+    "{owner} has redone their distance. The dashed circle is the one that it replaced."
   } else {
     "{redo.asked_by} asked {owner} to redo station {letter(redo.station)}, which hasn't come yet."
   }

@@ -11,8 +11,8 @@ import ./circles_card { CirclesCard }
 import ./decimal_fields { CoordinateInput }
 import ./layout { Labeled }
 import ./map { StationList, point_under }
-import ./station_card { RedoForm, StationCard }
-import ./words { plain, position }
+import ./station_card { MarkedOn, RedoForm, StationCard }
+import ./words { position }
 
 pub view Comparing(id: Text, setup: Setup, own: Assignment, board: Board) {
   var draft = Draft<Point>.blank()
@@ -83,7 +83,7 @@ view OwnStation(id: Text, setup: Setup, own: Assignment, is_redoing: Bool) {
 
   <StationCard setup={setup} station={own.station} delay={delay}>
     if is_redoing { <RedoForm id={id} station={own.station}/> }
-    <p class="muted">"You're marked on your first distance, {plain(first)} km."</p>
+    <MarkedOn first={first}/>
   </StationCard>
 }
 

@@ -14,7 +14,12 @@ pub view Results(setup: Setup, own: Assignment?, outcome: Outcome) {
   <div class="beside-map">
     <div class="stack">
       if outcome.calculation is some(result) {
-        <CalculationCard setup={setup} result={result} was_redone={was_redone(@board, own)}/>
+        <CalculationCard
+          setup={setup}
+          result={result}
+          was_redone={was_redone(@board, own)}
+          was_corrected={own?.correction is not none}
+        />
       } else {
         <p class="empty">
           "You had no station in this exercise, so you have no marks."
@@ -51,7 +56,7 @@ fn was_redone(board: Board, own: Assignment?) -> Bool {
   board.redo is some(redo) and redo.is_sent and redo.station == own?.station
 }
 
-view CalculationCard(setup: Setup, result: CalculationMark, was_redone: Bool) {
+view CalculationCard(setup: Setup, result: CalculationMark, was_redone: Bool, was_corrected: Bool) {
   <section class="card stack own-mark">
     <div class="row"><h2>"Your calculation"</h2><MarkBadge mark={result.mark} class="end"/></div>
     <dl class="givens">
@@ -68,6 +73,8 @@ view CalculationCard(setup: Setup, result: CalculationMark, was_redone: Bool) {
       {scale(setup.distance_tolerance)}
       if was_redone {
         " Your redo went on the team's map, but it's your first distance that's marked."
+      } else if was_corrected {
+        " Your correction went on the team's map, but it's your first distance that's marked."
       }
     </small>
   </section>

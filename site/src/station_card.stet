@@ -48,7 +48,7 @@ pub view FirstDistanceForm(id: Text, station: Station, delay: Seconds, tolerance
 
     // The instructor may give the student another station while the question is open.
     (asked_about, shown_delay) = (station, delay)
-    detail = "This is the distance that you're marked on, and it can't be changed."
+    detail = "This is the distance that you're marked on. A correction or a redo won't change that."
     if await confirm_sending(distance, station, detail) {
       await Server.worksheet.send_distance(id, asked_about, shown_delay, distance)
     }
@@ -61,6 +61,60 @@ pub view FirstDistanceForm(id: Text, station: Station, delay: Seconds, tolerance
       distance={edit @draft}
     />
     <small class="muted">"Round to 0.1 km. Within {plain(tolerance)} km gets full marks."</small>
+  </form>
+}
+
+// What a student has sent, which they may correct for as long as their team is waiting.
+pub view SentDistance(id: Text, station: Station, first: Km, correction: Km?) {
+  var is_correcting = false
+
+  // This takes the focus when the form goes.
+  <div class="stack sent-distance" tabindex="-1">
+    <div class="row">
+      <p class="alert success" role="status">
+        if correction is some(latest) {
+          "You corrected it to {plain(latest)} km."
+        } else {
+          "You sent {plain(first)} km."
+        }
+      </p>
+      if not @is_correcting {
+        <button on.click={@is_correcting = true}>"Correct it"</button>
+      }
+    </div>
+    if @is_correcting {
+      <CorrectionForm id={id} station={station} on.close={@is_correcting = false}/>
+    }
+    if @is_correcting or correction is not none { <MarkedOn first={first}/> }
+  </div>
+}
+
+pub view MarkedOn(first: Km) {
+  <p class="muted">"You're marked on your first distance, {plain(first)} km."</p>
+}
+
+view CorrectionForm(id: Text, station: Station, on.close) {
+  var draft = Draft<Distance>.blank()
+
+  action send(distance: Distance) {
+    skip if running
+
+    if await confirm_sending(distance, station, "It changes your circle, but not your mark.") {
+      await Server.worksheet.correct_distance(id, station, distance)
+      on.close()
+    }
+  }
+
+  <form edits={edit @draft} key={station} on.submit={send(form)}>
+    <DistanceField
+      label="Your corrected distance"
+      button="Send correction"
+      distance={edit @draft}
+      autofocus
+    />
+    <div>
+      <button type="button" class="small" on.click={on.close()}>"Leave it as it is"</button>
+    </div>
   </form>
 }
 
@@ -89,12 +143,12 @@ fn confirm_sending(distance: Km, station: Station, detail: Str) -> Bool {
   await dialog.confirm(question, detail: detail, accept: "Send it")
 }
 
-view DistanceField(label: Str, button: Str, edit distance: Draft<Distance>) {
+view DistanceField(label: Str, button: Str, edit distance: Draft<Distance>, ...DistanceInput) {
   <fieldset class="distance-field">
     <label>
       {label}
       <span class="input">
-        <DistanceInput aria-label={label} autocomplete="off" number={edit @distance}/>
+        <DistanceInput aria-label={label} autocomplete="off" number={edit @distance} .../>
         "km"
       </span>
     </label>

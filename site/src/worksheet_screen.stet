@@ -5,8 +5,8 @@ import ./layout { Shell }
 import ./map { GridMap, RangeCircle, StationList, Stations }
 import ./members_card { MembersCard }
 import ./results { Results }
-import ./station_card { FirstDistanceForm, StationCard }
-import ./words { StageBadge, plain }
+import ./station_card { FirstDistanceForm, SentDistance, StationCard }
+import ./words { StageBadge }
 
 view WorksheetScreen(id: Text) at "/exercises/{id}" in Shell {
   live sheet = await Server.worksheet.show(id)
@@ -50,8 +50,8 @@ view Calculating(id: Text, sheet: Worksheet) {
     </div>
     <figure class="map-pane">
       <GridMap size={@setup.grid_size} aria-label="The stations">
-        if sheet.assignment is some(own) and own.first is some(radius) {
-          <RangeCircle setup={@setup} station={own.station} radius={radius}/>
+        if sheet.assignment is some(own) and own.first is some(first) {
+          <RangeCircle setup={@setup} station={own.station} radius={own.correction else first}/>
         }
         <Stations setup={@setup} used={sheet.assignment?.members.map(it => it.station)}/>
       </GridMap>
@@ -67,7 +67,7 @@ view OwnStation(id: Text, sheet: Worksheet, own: Assignment) {
   if own.delay is some(delay) {
     <StationCard setup={sheet.setup} station={own.station} delay={delay}>
       if own.first is some(first) {
-        <p class="alert success" role="status">"You sent {plain(first)} km."</p>
+        <SentDistance id={id} station={own.station} first={first} correction={own.correction}/>
       } else {
         <FirstDistanceForm
           id={id}
