@@ -33,10 +33,12 @@ pub fn of(db: State, team: Team) -> Board {
 
 fn circles(db: State, team: Team) -> List<Circle> {
   claim are_circles_of(result, db, team)
+  claim result == circles_before(db, team, most_stations)
   claim if team.is_all_in() and team.seats.size >= 3 { result.size >= 3 }
 
   var found = List<Circle>()
   for station in 0..most_stations {
+    invariant found == circles_before(db, team, station)
     invariant every earlier in found {
       earlier.station < station and earlier.is_drawn_for(db, team)
     }
@@ -113,4 +115,29 @@ spec fn Circle.is_drawn_for(self, db: State, team: Team) -> Bool {
     } else {
       @radius == (seat.correction else first) and @replaced is none
     }
+}
+
+// ## What a board hides
+
+spec fn circles_before(db: State, team: Team, end: Int) -> [Circle] {
+  decreases max(end, 0)
+
+  station = Station.of(end - 1) else return []
+  circles_before(db, team, station)
+    + if circle(db, team, station) is some(last) { [last] } else { [] }
+}
+
+// Two teams have the same circles if the same distances stand in both, however those came about.
+pub proof fn rests_on_standing_distances(db: State, other_db: State, team: Team, other: Team) {
+  require identical(db.names, other_db.names) and team.redo == other.redo
+  require every station: Station {
+    team.seats.get(station)?.student_id == other.seats.get(station)?.student_id
+      and team.seats.get(station)?.standing() == other.seats.get(station)?.standing()
+  }
+
+  claim of(db, team).circles == of(other_db, other).circles
+
+  prove every station: Station {
+    circle(db, team, station) == circle(other_db, other, station)
+  }
 }

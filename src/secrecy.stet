@@ -167,3 +167,61 @@ fn State.with_team(self, ids: (Text, Int), team: Team) -> State {
   changed.teams.put(ids, team)
   changed
 }
+
+// To everyone else, it's as if a student who corrected their distance had sent that one first. So a
+// worksheet has no trace of the slip, or of there having been one, even after the close.
+pub fn hides_correction(
+  db: State,
+  user: User,
+  id: Text,
+  ids: (Text, Int),
+  station: Station,
+) -> ProofOnly<Bool> fails nothing {
+  claim result
+
+  team = db.teams.get(ids) else return proof_only(true)
+  seat = team.seats.get(station) else return proof_only(true)
+  if seat.student_id == user.id or seat.correction is none { return proof_only(true) }
+  var without_slip = copy team
+  without_slip.seats[station] = Seat { student_id: seat.student_id, first: seat.correction }
+  changed = db.with_team(ids, without_slip)
+  before = reply_to(() => worksheet.show(user, db, id))
+  after = reply_to(() => worksheet.show(user, changed, id))
+  attending = db.attending(user, id) catch _ { return proof_only(identical(before, after)) }
+  (own, new_own) = (db.own_place(attending), changed.own_place(attending))
+  prove every number: Int {
+    db.is_in_team(id, user.id, number) == changed.is_in_team(id, user.id, number)
+  }
+
+  prove own?.number == new_own?.number
+  prove identical(team.seats.keys(), without_slip.seats.keys())
+  prove every owned: Station {
+    team.owns(user.id, owned) == without_slip.owns(user.id, owned)
+  }
+
+  prove team.station_of(user.id) == without_slip.station_of(user.id)
+  prove own?.station == new_own?.station
+  (delay, new_delay) = (db.shown_delay(attending), changed.shown_delay(attending))
+  (plan, new_plan) = (db.revealed_plan(attending), changed.revealed_plan(attending))
+  prove delay == new_delay and identical(plan, new_plan)
+  prove db.has_own_earthquakes(attending) == changed.has_own_earthquakes(attending)
+  prove identical(worksheet.members(db, team), worksheet.members(changed, without_slip))
+  if own is some(was) and new_own is some(now) {
+    prove (identical(was.team, team) and identical(now.team, without_slip))
+      or identical(was.team, now.team)
+    prove was.team.seats.get(was.station) == now.team.seats.get(now.station)
+    prove attending.may_see_circles(was.team) == attending.may_see_circles(now.team)
+    prove identical(worksheet.members(db, was.team), worksheet.members(changed, now.team))
+    proof board.rests_on_standing_distances(db, changed, was.team, now.team)
+    prove identical(board.of(db, was.team), board.of(changed, now.team))
+  }
+
+  if before is :sent(sheet) and after is :sent(new_sheet) {
+    prove identical(sheet.assignment, new_sheet.assignment)
+    prove identical(sheet.outcome?.location, new_sheet.outcome?.location)
+    prove identical(sheet.outcome?.calculation, new_sheet.outcome?.calculation)
+    prove identical(sheet, new_sheet)
+  }
+
+  proof_only(identical(before, after))
+}

@@ -14,10 +14,11 @@ import server/store
 import ../share/grid { Point }
 import ../share/setup { Earthquakes, Plan, Setup, Spread, Station }
 import ../share/waves { Seconds }
+import ./board
 import ./drawing
 import ./marking
 import ./roles { Role }
-import ./team { Team }
+import ./team { Seat, Team }
 import ./team_rules
 import ./worksheet
 

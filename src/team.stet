@@ -49,6 +49,9 @@ pub fn Team.station_of(self, student_id: Str) -> Station? {
     not @has_member(student_id)
   }
 
+  // It depends on nothing but who sits where.
+  claim result == @seats.keys().first_where(station => @owns(student_id, station))
+
   for station, seat in @seats {
     if seat.student_id == student_id { return station }
   }
@@ -72,6 +75,8 @@ pub fn Team.redone(self, station: Station) -> Distance? {
 }
 
 pub fn Team.has_no_work(self) -> Bool {
+  claim if result { not @may_compare() }
+
   @seats.all((_, seat) => seat.first is none) and @redo is none and @answer is none
 }
 
@@ -96,7 +101,9 @@ pub fn Team.set_owner(edit self, station: Station, owner: Text?) {
 
 pub fn Team.send_first(edit self, student_id: Str, station: Station, distance: Distance) {
   claim succeeds == ((old @seats).get(station) == some(Seat { student_id, first: none }))
-  claim if succeeds { @seats.get(station)?.first == distance }
+  claim if succeeds {
+    @seats.get(station) == Seat { student_id, first: distance, correction: none }
+  }
 
   @check_owner(student_id, station)
   if @seats.get(station)?.standing() is some(sent) {

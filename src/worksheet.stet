@@ -129,21 +129,25 @@ fn assignment(db: State, attending: Attending) -> Assignment? {
   }
 
   own = try db.own_place(attending)
-  members = own.team.seats.map((station, seat) => Member {
-    station,
-    name: account.name_of(db, seat.student_id),
-    is_in: seat.first is not none,
-  })
-
   Assignment {
     team: own.number,
-    members: members.sorted_by(member => member.station),
+    members: members(db, own.team),
     station: own.station,
     delay: db.own_delay(attending, own.station),
     first: own.team.seats.get(own.station)?.first,
     correction: own.team.seats.get(own.station)?.correction,
     board: if attending.may_see_circles(own.team) { board.of(db, own.team) } else { none },
   }
+}
+
+pub fn members(db: State, team: Team) -> List<Member> {
+  listed = team.seats.map((station, seat) => Member {
+    station,
+    name: account.name_of(db, seat.student_id),
+    is_in: seat.first is not none,
+  })
+
+  listed.sorted_by(member => member.station)
 }
 
 fn outcome(db: State, attending: Attending) -> Outcome? {
@@ -179,7 +183,8 @@ export mutation send_distance(
           == (was.seats.get(station) == Seat { student_id: user.id, first: none }
             and (old db).is_delay_at(id, number, station, shown_delay))
         and if succeeds {
-          db.saved_team(id, number)?.seats.get(station)?.first == distance
+          db.saved_team(id, number)?.seats.get(station)
+            == Seat { student_id: user.id, first: distance, correction: none }
         }
     }
   }
