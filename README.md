@@ -4,7 +4,7 @@ A classroom exercise in locating an earthquake. Each student turns one station's
 
 1. An **instructor** places an earthquake and three to six stations on a grid, and gives a rule: one factor, or both waves' speeds. The class shares that earthquake, or each team gets its own near it.
 2. **Students** join with a code. The instructor deals them into teams, moves anyone by hand, and starts.
-3. Each student sends a distance. Once all of a team's are in, and there are at least three, it sees its circles, may ask one member for a redo, and names a location.
+3. Each student sends a distance, and may correct it while their team waits. That changes their circle, but they're still marked on the first. Once all of a team's are in, and there are at least three, it sees its circles, may ask one member for a redo, and names a location.
 4. The instructor closes the exercise. Each student then sees their team's epicenter, their own mark and their team's. The instructor has a table of marks, a spreadsheet and each team's map.
 
 NOTES.md has the rules, and the questions that the brief left open.
@@ -41,8 +41,9 @@ Start reading at src/team.stet, which has one team's steps. src/rules.stet says 
 ## What's proved
 
 For every mutation, including any that's added later:
-- Only a station's owner can enter its first distance or its redo.
+- Only a station's owner can enter its first distance, its correction or its redo.
 - A first distance is never changed or removed.
+- No correction is added, changed or taken back once a team is comparing circles.
 - A team gets one redo, which is never taken back or moved, and whose distance is sent once.
 - Only a member can ask for a team's redo or name its location, and only once all of its distances are in. Its first redo or location takes at least three.
 - A team's stations are ones that its exercise has, its redo is for a station that has an owner, and its location is on the grid.
@@ -55,15 +56,16 @@ For every mutation, including any that's added later:
 For the sums:
 - A delay is the nearest hundredth of a second to what the rule's formula gives, and the correct distance is the nearest tenth of a kilometer for that delay. So it's within 0.15 km of the station's true distance.
 - A mark is full within its tolerance, half within twice that, and otherwise none. Work that wasn't sent is marked as missing.
-- A student's own mark depends on their first distance and on nothing else that the team does, and the team's mark depends only on its location.
+- A student's own mark depends on their first distance, and not on a correction or anything else that the team does, and the team's mark depends only on its location.
 
 For the worksheet that a student is sent:
-- It's sent to those who have joined, and nobody else. It has the student's own station and team. From the start it has that station's delay for their team's epicenter, and says whether each team has its own.
-- It has circles just when all of the team's distances are in and there are at least three, or the exercise has closed. They're that team's, one for each distance, and a redo replaces only its own station's. The one exception is a short team that an earlier build let ask for a redo or name a location, which keeps its circles.
+- It's sent to those who have joined, and nobody else. It has the student's own station, team, first distance and correction. From the start it has that station's delay for their team's epicenter, and says whether each team has its own.
+- It has circles just when all of the team's distances are in and there are at least three, or the exercise has closed. They're that team's, one for each distance, as that was last corrected. A redo replaces only its own station's, and is shown as replacing that one. The one exception is a short team that an earlier build let ask for a redo or name a location, which keeps its circles.
 - It has their team's epicenter and the marks just when the exercise has closed. They're for the student's own first distance, and their own team's location, against that epicenter. A student with no station gets the class's epicenter, or none if each team had its own.
 - Until then, it's the same for any two epicenters that give the student's own station the same delay. Before the start, or with no station, it's the same for all of them.
 - Where teams have their own earthquakes, it's the same whatever the star, the spread or another team's epicenter is, even after the close. That's with their own team's epicenter held still, which does hint at where the star may be.
 - Nothing that another team does makes any difference to it.
+- If someone else has corrected their distance, it's the same as if they had sent the corrected one first, even after the close.
 
 For the instructor:
 - Only an exercise's own instructor is sent its plan, its roster or its markbook, and the roster never reads the epicenter.
@@ -79,7 +81,7 @@ For accounts:
 - Only an admin can disable or enable one.
 
 So that refusing everything wouldn't pass:
-- A member's distance, redo or location is accepted whenever the rules allow it, and is saved as it was sent. A first distance is accepted only from a page that showed the student's present delay.
+- A member's distance, correction, redo or location is accepted whenever the rules allow it, and is saved as it was sent. A first distance is accepted only from a page that showed the student's present delay. A correction is accepted only while the team is waiting, and leaves it waiting, with its redo unused.
 - An instructor's start or close is accepted whenever the rules allow that, unless the start has to draw earthquakes and the draw gives up.
 
 **Where the proofs stop.** They go from the saved rows to what a query returns, and from a mutation's arguments to the rows. They take Stet's word for sign-in, the store and the transport, and say nothing of a call that panics or of how long one takes. The rules for every mutation are about this build's changes. Of rows that another build saved, a start only checks those in `State.invariants`.
@@ -87,13 +89,13 @@ So that refusing everything wouldn't pass:
 ## What's only checked or tested
 
 - That each student has one station, in an exercise that they've joined, is checked on every change.
-- That no other reply or refusal gives away the epicenter or another team's work is tested, by playing a scene with two different secrets and comparing the replies. So is that a teammate's distance doesn't leak before the circles do. The star, the spread and other teams' own epicenters are tested in that way too. The compiler checks that those and the epicenter are only read for the instructor, a student's own delay, a closed exercise, the draw, the store's rules, and saying whether teams have their own.
+- That no other reply or refusal gives away the epicenter or another team's work is tested, by playing a scene with two different secrets and comparing the replies. So is that a teammate's distance doesn't leak before the circles do, and that no other reply gives away their correction or what it replaced. The star, the spread and other teams' own epicenters are tested in that way too. The compiler checks that those and the epicenter are only read for the instructor, a student's own delay, a closed exercise, the draw, the store's rules, and saying whether teams have their own.
 - That a draw finds room when there's plenty, can reach every place within the spread, and differs each time is tested. So is that its refusal changes nothing and gives no position. Nobody can predict a draw so long as Stet's ids can't be guessed, since it hashes a fresh one that's never shown.
 - Keeping classes and instructors apart on every route, and students off the staff's routes, is tested with generated requests. They can't make up a valid pair of wave speeds, so they only copy the set-up's.
 - That an admin can disable an account, and that an instructor can't undo that by withdrawing an invitation, are tested in scenes.
 - That an instructor's other valid requests are accepted, that a plan is saved as it was sent, that a deal uses every place that it can, and who may join or trade stations when, are tested in scenes.
 - Members who act at once are tested in simulation. With `--thorough`, each race runs in some 200 orders, and one compares a whole team and its instructor with a plain model. Lost replies, restarts and screens that are out of date have scenes of their own.
-- That saved data still opens with the same delays and marks is tested on a folder that an earlier build wrote, in src/earlier_data/.
+- That saved data still opens with the same delays and marks is tested on folders that earlier builds wrote, in src/earlier_data/ and src/earlier_per_team_data/. So is correcting a distance that was saved then.
 - Nothing about the page or the spreadsheet is proved. Their tests read back the figures, the lists and the positions on the map. They also check that every field for a decimal takes a comma, that Scatter's layouts can be saved, that an unsaved plan outlasts a reload, that students of one name can be told apart, and that each map's positions can be read without a mouse.
 
 Nothing stops students from telling each other their delays. With one earthquake for the class, every team has the same ones.
