@@ -40,51 +40,56 @@ Start reading at src/team.stet, which has one team's steps. src/rules.stet says 
 
 ## What's proved
 
-For every mutation, including any that's added later:
+For every request that changes saved data, including any that's added later:
 - Only a station's owner can enter its first distance, its correction or its redo.
 - A first distance is never changed or removed.
-- No correction is added, changed or taken back once a team is comparing circles.
+- No correction is added, changed or taken back once a team's circles have appeared.
 - A team gets one redo, which is never taken back or moved, and whose distance is sent once.
-- Only a member can ask for a team's redo or name its location, and only once all of its distances are in. Its first redo or location takes at least three.
+- Only a member can ask for a team's redo or name its location, and only once all of its distances are in. There have to be at least three before it does either.
 - A team's stations are ones that its exercise has, its redo is for a station that has an owner, and its location is on the grid.
 - An exercise only starts if it has teams, and each has at least three members. A team that's made later begins with at least three too.
-- Only an exercise's instructor can change it or give out its stations, and a team that's comparing circles keeps its members.
+- Only an exercise's instructor can change it or give out its stations, and a team keeps its members once its circles have appeared.
 - An exercise's setup, its epicenter or star, its choice of earthquakes and its spread are fixed once it starts. Work is only taken while it runs, and nothing that's saved of it changes once it has closed.
-- Where teams have their own earthquakes, each has one from the start, or from when it's dealt if that's later. It never changes, and is removed just when its team is.
-- Those epicenters are more than twice the location tolerance apart.
+- Where teams have their own earthquakes, each has one from the start, or from when it's dealt if that's later. It never changes, is removed only with its team, and is more than twice the location tolerance from every other team's.
 
 For the sums:
 - A delay is the nearest hundredth of a second to what the rule's formula gives, and the correct distance is the nearest tenth of a kilometer for that delay. So it's within 0.15 km of the station's true distance.
 - A mark is full within its tolerance, half within twice that, and otherwise none. Work that wasn't sent is marked as missing.
-- A student's own mark depends on their first distance, and not on a correction or anything else that the team does, and the team's mark depends only on its location.
+- A student's own mark is for their first distance, whatever they correct or their team does. The team's mark is for its location alone.
 
 For the worksheet that a student is sent:
 - It's sent to those who have joined, and nobody else. It has the student's own station, team, first distance and correction. From the start it has that station's delay for their team's epicenter, and says whether each team has its own.
-- It has circles just when all of the team's distances are in and there are at least three, or the exercise has closed. They're that team's, one for each distance, as that was last corrected. A redo replaces only its own station's, and is shown as replacing that one. The one exception is a short team that an earlier build let ask for a redo or name a location, which keeps its circles.
+- It has circles just when all of the team's distances are in and there are at least three, or the exercise has closed. Each is a member's distance, as they last corrected it. A redo replaces only its own station's circle, and is shown with the distance that it replaced.
 - It has their team's epicenter and the marks just when the exercise has closed. They're for the student's own first distance, and their own team's location, against that epicenter. A student with no station gets the class's epicenter, or none if each team had its own.
-- Until then, it's the same for any two epicenters that give the student's own station the same delay. Before the start, or with no station, it's the same for all of them.
-- Where teams have their own earthquakes, it's the same whatever the star, the spread or another team's epicenter is, even after the close. That's with their own team's epicenter held still, which does hint at where the star may be.
+- Until the close, the student's own delay is all that it takes from the epicenter. Before the start, or with no station, it takes nothing.
+- Where teams have their own earthquakes, it takes nothing from the star, the spread or another team's epicenter, even after the close. Their own team's epicenter is near the star, though, so that's a hint.
 - Nothing that another team does makes any difference to it.
-- If someone else has corrected their distance, it's the same as if they had sent the corrected one first, even after the close.
+- A teammate's correction leaves no trace. It looks as if they had sent that distance first, even after the close.
 
 For the instructor:
-- Only an exercise's own instructor is sent its plan, its roster or its markbook, and the roster never reads the epicenter.
+- Only an exercise's own instructor is sent its plan, its roster (for the Teams tab) or its markbook (for the Marks and Maps tabs). The roster takes nothing from the epicenter.
 - The markbook leaves out nobody who has joined. It gives each team member the mark for their own first distance, and each team its own circles, its own epicenter and the mark for its own location. The marks are against that epicenter, and there are none until it's drawn.
 - Where teams have their own earthquakes, the markbook gives no marks to a team that names another's epicenter.
-- Creating or revising an exercise only saves a plan that has everything on the grid, and no three stations on one line.
-- In a plan that's saved, any place that's on three stations' correct circles earns half marks or better. This says nothing of a team whose distances are a little out, or of a plan that another build saved.
-- In a plan that this build saves, naming a station's own position never earns full marks.
-- Each epicenter that's drawn for a team is on the grid and within the spread, and those last two promises hold of it too.
-- Each team that's dealt has at least three members. There are enough teams to fit everyone in, if any number would.
+- A plan is only saved if everything is on the grid, and no three stations are on one line.
+- Each epicenter that's drawn for a team is on the grid and within the spread.
+- Whether an epicenter is the plan's or was drawn, any place on the grid that's on three stations' correct circles earns half marks or better. A team whose distances are a little out has no such promise.
+- For either kind of epicenter, naming a station's own position never earns full marks.
+- A deal makes teams of at least three, and enough of them to fit everyone in, if any number would. That it then gives every waiting student a station, where there's room, is only tested.
 
 For accounts:
 - Only an admin can disable or enable one.
 
 So that refusing everything wouldn't pass:
-- A member's distance, correction, redo or location is accepted whenever the rules allow it, and is saved as it was sent. A first distance is accepted only from a page that showed the student's present delay. A correction is accepted only while the team is waiting, and leaves it waiting, with its redo unused.
+- A member's distance, correction, redo or location is accepted whenever the rules allow it, and is saved as it was sent. A correction leaves the team waiting, with its redo unused.
+- A page that's out of date is the exception. A first distance is refused if the student's delay has changed, and a location is refused if a teammate has named another meanwhile.
 - An instructor's start or close is accepted whenever the rules allow that, unless the start has to draw earthquakes and the draw gives up.
 
-**Where the proofs stop.** They go from the saved rows to what a query returns, and from a mutation's arguments to the rows. They take Stet's word for sign-in, the store and the transport, and say nothing of a call that panics or of how long one takes. The rules for every mutation are about this build's changes. Of rows that another build saved, a start only checks those in `State.invariants`.
+**Where the proofs stop.** They go from the saved rows to the server's reply, and from a request's arguments to the rows, so they don't cover the page or the spreadsheet. They take Stet's word for sign-in, the store and the transport, and say nothing of a call that panics or of how long one takes.
+
+**Data from an earlier build** may not keep these rules, since the server only checks those in `State.invariants` when it opens it:
+- An old plan can be started even if its layout would now be refused.
+- A team of one or two that had asked for a redo or named a location keeps its circles.
+- One that had only seen its circles counts as waiting again. Its members can correct their distances, and so change a circle that the team has seen.
 
 ## What's only checked or tested
 
