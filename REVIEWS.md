@@ -33,3 +33,37 @@ I tried each of these. README.md or NOTES.md already names all but the last two.
 - **Strangers and repeats:** a visitor, an outsider and a student on the instructor's routes, distances out of range, an old correction repeated after a restart, and signing up with an invited address.
 - **Size:** 597 students on the Teams, Marks and Maps tabs, and draws of up to 199 teams. README.md's table held, though I didn't fill its last row. The slowest draw took 1.6 s.
 - **The page:** correcting from two tabs, offline, across a reload and as the circles appear; two editors of one plan; lost and late saves; a German browser; formulas and quotes in names, through to the spreadsheet; dragging off the map; and pins when zoomed in and on a phone.
+
+## 2027-01-09, second review, at a3f7468
+
+Two more small bugs: an unsaved plan can be lost, and a long title doesn't wrap. I found no wrong mark, loss of saved work, panic or leak to a student. The code hasn't changed since the review above, so its findings still stand.
+
+### Bugs, worst first
+
+1. **An unsaved plan is erased when the instructor's session ends without their signing out.**
+   - Input: Ines signed in 29 days and 23 hours ago. She opens "New exercise", types a title and a briefing, and closes the tab. Two hours later she opens it again, and signs in as she's asked to. The same happens, with no wait, if she changes her password on another device meanwhile.
+   - Right answer: "You typed this earlier", with her plan, as she gets if she's back within the hour. NOTES.md says that it "stays on the instructor's device until they save it, cancel or sign out", and she did none of those. If it should go, for a shared computer's sake, it's that line that's wrong.
+   - What it did: it showed a fresh "Practice earthquake", and "Your last change may not have been saved before you left. Please check." Her plan was gone. Seen in a scene for the 30 days, and in Chromium on the built server for the password.
+
+2. **A title that has no spaces runs off a phone's screen.**
+   - Input: an exercise called `GEOP2010_Lab03_Erdbebenlokalisierung_Gruppe_B`, opened on a phone that's 360 px wide.
+   - Right answer: the title wraps, and the page fits the screen. A title may have 80 characters.
+   - What it did: the worksheet, the results and the instructor's three tabs were all 694 px wide, with the student's work in the left half. `GEOP2010_Lab03_Earthquakes` is enough to overflow 390 px. Seen in Chromium on the built server.
+
+### For the owner to decide
+
+I tried each of these. README.md or NOTES.md names the first three.
+- **A team with three full marks can be led to no marks.** Stations at (20, 100), (60, 101) and (180, 100) are accepted, with the epicenter at (140, 125). The team sends 122.6, 84.1 and 47.2 km, of which only the second is out, by 0.6 km. At (140, 75) the page says "Right on the pin" for all three, and that's 50 km off. It takes stations that are nearly in line: none of 600 teams on Scatter's layouts had such a place.
+- **A distance that's copied from another team can still get full marks.** With 20 teams, their own earthquakes and the form's usual settings, a quarter of 1,800 stations were within 1 km of the same station's distance in some other team. The copier would have to pick that team.
+- **Nobody can be kept out of an exercise, or held to one place in it.** A removed student joins again with the same code, which can't be changed. Ann also joined as "Zoe" and "Yan", from ann+1@ and ann+2@, was dealt three stations and saw two different delays.
+- **A disabled student is dealt into a team, with no sign of it.** Cy joins, and an admin disables him. Ines deals and starts, and her Teams tab shows him like anyone else. His team waits until she replaces him.
+- **A suggested epicenter can now and then be worked out from one delay.** On the 200 km grid it's always at whole kilometers, from 50 to 150 each way. For someone who knows that, a delay usually leaves about nine places, and in 6 of 100 suggestions one station's left just one.
+- **Scrolling a phone over the plan's map moves a station.** A swipe that began on an empty corner took D from (152, 89) to (186, 128), and the page didn't scroll. Only Cancel undoes it, along with every other edit.
+- **No name can be changed once its account is in use.** A slip at sign-up stays in every spreadsheet, and the first admin's exercises are always "Set by Admin".
+
+### What I tried
+- **Accounts:** invitations that had expired, were disabled or were sent again by a lower role; inviting or signing up an address that's taken; a join link through sign-up; Back after signing out; and ADMIN_EMAIL set to a student's address, which adds no admin and logs why.
+- **A lecture at once:** 300 students signed up, signed in and sent distances from one address, while all of them polled for changes. The slowest distance took 27 ms. The Marks tab kept its sort and page, and a worksheet caught up after a kill. A correction caused no traffic at all on a teammate's open page.
+- **The data folder:** a second server on it, a changed bit and a missing file all stop the start. A log that's cut short loses its end, with a warning. A linked folder works.
+- **The page, in Chromium:** twelve ways to write a number in seven languages; long and right-to-left names on a phone; plain http, with its drafts and "Copy a link"; Back with a question open; "Use again" three times; an edit left unsaved across the start; a redo asked for while a location is half typed; and the station dialog as distances arrive.
+- **Not tried:** `stet deploy docker`, out/backup and the release's `--verify`, whose tools aren't on this machine. The rest of `stet release` passed.
