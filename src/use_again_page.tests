@@ -1,0 +1,94 @@
+// The last class has seen the old epicenter, so "Use again" keeps away from it or says that it
+// hasn't.
+import test_tabs { BrowserTab, css }
+import server/scenarios
+import ../share/grid { Km, Point, at }
+import ../share/setup { Plan, Tolerance, sample_plan }
+import ./classroom { waiting_class }
+import ./exercises
+import ./main { play }
+
+with scenarios, test_tabs
+
+const warning = "The epicenter is close to the last class's, so their answer could still earn marks. Move it further away."
+
+fn small_plan(tolerance: Tolerance = 5) -> Plan {
+  var plan = sample_plan(epicenter: at(25, 25))
+  plan.setup.grid_size = 50
+  plan.setup.stations = [at(5, 45), at(45, 42), at(8, 5), at(44, 8)]
+  plan.setup.location_tolerance = tolerance
+  plan
+}
+
+fn alerts(tab: BrowserTab) -> List<Text> { tab.texts(css("form .alert")) }
+
+fn shown_epicenter(tab: BrowserTab) -> Point {
+  [some(east), some(north)] = ["east", "north"].map(
+    way => Km.read(tab.value("Epicenter, km {way}"))
+  ) else panic("the form has an epicenter")
+  at(east, north)
+}
+
+fn type_epicenter(tab: BrowserTab, point: Point) {
+  tab.type("Epicenter, km east", "{point.east}")
+  tab.type("Epicenter, km north", "{point.north}")
+}
+
+test "on a small grid, every suggestion is more than twice the tolerance from the old epicenter" {
+  set_time_limit(5m)
+  plan = Plan { ..small_plan(), earthquakes: each(:one_for_all, :per_team(20)) }
+  play(() => {
+    class = waiting_class([], plan: plan)
+    tab = class.ines.open_tab("/")
+    var suggested = Set<Point>()
+    for _ in 0..100 {
+      tab.visit("/teach/{class.id}/copy")
+      point = shown_epicenter(tab)
+      expect point.distance_to(at(25, 25)) >= 10.1 and alerts(tab) == []
+      _ = class.ines.send(Server.exercises.create(Plan { ..plan, epicenter: point }))
+      suggested.add(point)
+    }
+
+    expect suggested.size > 1
+  })
+}
+
+test "an epicenter that's typed too near the old one gets a warning, and can still be saved" {
+  play(() => {
+    class = waiting_class([], plan: small_plan())
+    tab = class.ines.open_tab("/teach/{class.id}/copy")
+    type_epicenter(tab, at(31, 33))
+    expect alerts(tab) == [warning]
+    type_epicenter(tab, at(31, 33.1))
+    expect alerts(tab) == []
+    tab.type("A location (km)", "5.1")
+    expect alerts(tab) == [warning]
+
+    tab.click("Create exercise")
+    saved = class.ines.send(Server.exercises.plan(class.ines.send(Server.exercises.list())[0].id))
+    expect saved == Plan { ..small_plan(tolerance: 5.1), epicenter: at(31, 33.1) }
+  })
+}
+
+test "the other forms never give that warning" {
+  play(() => {
+    class = waiting_class([], plan: small_plan())
+    tab = class.ines.open_tab(each("/new", "/teach/{class.id}/edit"))
+    expect alerts(tab) == []
+    type_epicenter(tab, at(25, 26))
+    expect not tab.is_visible(warning)
+  })
+}
+
+test "if nowhere is far enough, the suggestion can still be saved, and has the warning" {
+  play(() => {
+    class = waiting_class([], plan: small_plan(tolerance: 18))
+    tab = class.ines.open_tab("/")
+    for _ in 0..10 {
+      tab.visit("/teach/{class.id}/copy")
+      expect alerts(tab) == [warning]
+      tab.click("Create exercise")
+      expect tab.is_visible("0 waiting for a station")
+    }
+  })
+}
