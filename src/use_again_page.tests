@@ -1,12 +1,15 @@
 // The last class has seen the old epicenter, so "Use again" keeps away from it or says that it
 // hasn't.
-import test_tabs { BrowserTab, css }
+import random
+import test_tabs { BrowserTab, css, wait }
 import server/scenarios
 import ../share/grid { Km, Point, at }
 import ../share/setup { Plan, Tolerance, sample_plan }
 import ./classroom { waiting_class }
 import ./exercises
 import ./main { play }
+import ./marking
+import ./team { Answer, Team, sample_team }
 
 with scenarios, test_tabs
 
@@ -89,6 +92,47 @@ test "if nowhere is far enough, the suggestion can still be saved, and has the w
       expect alerts(tab) == [warning]
       tab.click("Create exercise")
       expect tab.is_visible("0 waiting for a station")
+    }
+  })
+}
+
+// Marks a team that names the last class's epicenter, by the plan that's now on the form.
+fn expect_warning_if_marks_are_earned(tab: BrowserTab, last: Plan) {
+  var plan = Plan { ..last, epicenter: shown_epicenter(tab) }
+  plan.setup.location_tolerance =
+    Km.read(tab.value("A location (km)")) else panic("the form has a tolerance")
+  copier = Team { ..sample_team(3), answer: Answer { point: last.epicenter, named_by: "ann" } }
+  expect alerts(tab).has(warning) == (marking.location(plan, copier).mark != :zero)
+}
+
+type FormEdit = position | tolerance | scatter | blank_station | per_team | reload
+
+test "whatever is done to the form, it warns just when the old epicenter would earn marks" {
+  set_time_limit(5m)
+  var rng = random.new(u64(each(0..8)))
+  last = small_plan(tolerance: Km.units(5 + rng.below(150)))
+  play(() => {
+    class = waiting_class([], plan: last)
+    tab = class.ines.open_tab("/teach/{class.id}/copy")
+    expect_warning_if_marks_are_earned(tab, last)
+    for _ in 0..25 {
+      match FormEdit.all[rng.below(FormEdit.all.size)] {
+        // Some of these are off the grid, so the form has another problem too.
+        :position => type_epicenter(tab, at(Km.units(rng.below(550)), Km.units(rng.below(550))))
+        :tolerance => tab.type("A location (km)", "{Km.units(5 + rng.below(150))}")
+        :scatter => tab.click("Scatter")
+        :blank_station => tab.type("Station B, km east", "")
+        :per_team => tab.type("Earthquakes", "One for each team")
+        :reload => {
+          wait(2s)
+          tab.reload()
+          wait(2s)
+          expect_warning_if_marks_are_earned(tab, last)
+          if tab.is_visible("Continue here") { tab.click("Continue here") }
+        }
+      }
+
+      expect_warning_if_marks_are_earned(tab, last)
     }
   })
 }
