@@ -37,6 +37,7 @@
 - While an exercise runs, no team begins to compare circles with fewer than three distances.
 - Three correct circles never meet at a place that would get no marks.
 - No plan is saved in which a station's position would get full marks for the location.
+- "Use again" never offers an epicenter for which the old one would earn marks, without saying so.
 - Nobody takes part in an exercise that they set.
 - The earthquake, the choice of one for each team, the spread, the stations, the rule and the tolerances are fixed once the exercise starts.
 - No release may change the delays or marks of an exercise that has started. They're worked out whenever they're shown, so the sums have to stay as they are.
@@ -65,7 +66,9 @@
 - A member may ask for their own redo, and a team may ask after it has named a location. A redo that's still awaited doesn't stop it naming one.
 - No three stations may be on one line. Nor may a place that would get no marks be as far from three of them as the epicenter is, to within 0.2 km. A layout whose correct circles could lead to half marks is accepted, and so is one where a station's position would get half.
 - A plan is checked when it's created or revised, and not again at the start. The form and the refusal give one problem at a time: something off the grid, then stations in line, then the first station that's too near the epicenter, and then a second place that fits.
-- Scatter tries up to 100 layouts for one that can be saved with the form's grid and tolerance, or with 5 km if that field isn't filled in. If none can, the form shows the last and its refusal. A new plan's first layout, and the new epicenter of an exercise that's used again, are chosen in the same way.
+- Scatter tries up to 100 layouts for one that can be saved with the form's grid and tolerance, or with 5 km if that field isn't filled in. If none can, the form shows the last and its refusal. A new plan's first layout is chosen in the same way.
+- "Use again" suggests an epicenter that can be saved and is more than twice the location tolerance from the old epicenter or star, with the distance rounded as for a mark. Like Scatter, it only looks from a quarter to three quarters of the way across the grid and up it. If its tries find no such place, it chooses as Scatter does, but keeps the stations. Teams' own earthquakes aren't kept away from the last class's.
+- That form warns whenever its epicenter or star is within twice its own location tolerance of the old one, however it got there, and can still be saved. "New exercise" and "Edit" never give that warning.
 - A rule may give at most 20 km for each second of delay.
 - A team that's smaller than the list of stations is dealt the first ones.
 - Students can join until the close. After the start, only one who is waiting can be given a station, in a team that isn't yet comparing circles or in a new team.

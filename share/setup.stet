@@ -37,6 +37,11 @@ pub type Earthquakes = one_for_all | per_team(Spread)
 // If each team has its own earthquake, `epicenter` is the star that they're drawn around.
 pub data Plan { setup: Setup, epicenter: Point, earthquakes: Earthquakes = :one_for_all }
 
+// Whether a team that named `place` would get half marks or better.
+pub fn earns_marks(place: Point, epicenter: Point, tolerance: Tolerance) -> Bool {
+  place.distance_to(epicenter) <= tolerance * 2
+}
+
 // Says why a team couldn't find this earthquake or wouldn't have to, or returns none if it takes
 // three stations to find it and any three will do. `tolerance` is the one for a location.
 pub fn layout_problem(

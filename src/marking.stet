@@ -1,6 +1,6 @@
 // The two marks. They're worked out from the saved work whenever they're shown, and never stored.
 import ../share/grid { Km, Point }
-import ../share/setup { Plan, Station, Tolerance }
+import ../share/setup { Plan, Station, Tolerance, earns_marks }
 import ../share/waves { Seconds }
 import ./team { Distance, Team }
 
@@ -101,6 +101,13 @@ pub spec fn rewards_no_station(plan: Plan) -> Bool {
       location(plan, team).mark != :full
     }
   }
+}
+
+// The form for a plan can't call `location`, so it goes by `earns_marks`.
+pub proof fn form_agrees_with_mark(plan: Plan, team: Team) {
+  claim (location(plan, team).mark is :full | :half)
+    == (team.answer is some(answer)
+      and earns_marks(answer.point, plan.epicenter, plan.setup.location_tolerance))
 }
 
 // Nobody's own mark is raised or lowered by a correction, a redo, a teammate's distance or the

@@ -13,7 +13,8 @@ import ./team { Answer, Team, sample_team }
 
 with scenarios, test_tabs
 
-const warning = "The epicenter is close to the last class's, so their answer could still earn marks. Move it further away."
+const warning =
+  "The epicenter is close to the last class's, so their answer could still earn marks."
 
 fn small_plan(tolerance: Tolerance = 5) -> Plan {
   var plan = sample_plan(epicenter: at(25, 25))

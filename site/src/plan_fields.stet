@@ -3,8 +3,8 @@ import editing { Draft }
 import icons { Icon }
 import ../../share/grid { GridSize, Km, Point }
 import ../../share/setup {
-  Earthquakes, Plan, Setup, Tolerance, layout_problem, least_stations, letter, most_stations,
-  placement_problem,
+  Earthquakes, Plan, Setup, Tolerance, earns_marks, layout_problem, least_stations, letter,
+  most_stations, placement_problem,
 }
 import ../../share/waves { Rule }
 import ./decimal_fields { CoordinateInput, SpeedInput, SpreadInput, ToleranceInput }
@@ -14,7 +14,8 @@ import ./scatter
 
 const grid_sizes: List<GridSize> = [50, 100, 200, 500, 1_000]
 
-pub view PlanFields(edit plan: Draft<Plan>) {
+// `last_epicenter` is the epicenter or star of an exercise that's being used again.
+pub view PlanFields(edit plan: Draft<Plan>, last_epicenter: Point? = none) {
   <div class="beside-map">
     <div class="stack">
       <Field label="Title" value={edit @plan.setup.title} required/>
@@ -30,7 +31,7 @@ pub view PlanFields(edit plan: Draft<Plan>) {
       <RuleFields rule={edit @plan.setup.rule}/>
       <ToleranceFields setup={edit @plan.setup}/>
     </div>
-    <LayoutMap plan={edit @plan}/>
+    <LayoutMap plan={edit @plan} last_epicenter={last_epicenter}/>
   </div>
 }
 
@@ -173,7 +174,7 @@ view ToleranceFields(edit setup: Draft<Setup>) {
 type Marker = epicenter | station(Int)
 
 // A press takes hold of the nearest marker, so a finger needn't land right on one.
-view LayoutMap(edit plan: Draft<Plan>) {
+view LayoutMap(edit plan: Draft<Plan>, last_epicenter: Point?) {
   live size: GridSize = @plan.setup.grid_size.value() else 200
   live stations = @plan.setup.stations.map(point => point.value())
   live epicenter = @plan.epicenter.value()
@@ -209,6 +210,12 @@ view LayoutMap(edit plan: Draft<Plan>) {
       }
       if @epicenter is some(point) { <EpicenterMarker size={@size} point={point}/> }
     </GridMap>
+    if (last_epicenter, @epicenter, @tolerance) is (some(last), some(point), some(km))
+        and earns_marks(last, point, km) {
+      <p class="alert warning" role="status">
+        "The epicenter is close to the last class's, so their answer could still earn marks."
+      </p>
+    }
     if @problem is some(problem) { <p class="alert warning" role="status">{problem}</p> }
     <figcaption>
       if @plan.earthquakes.per_team.is_on() {

@@ -2,6 +2,7 @@
 import drafts
 import editing { Draft }
 import router
+import ../../share/grid { Point }
 import ../../share/setup { Plan }
 import ../../src/account
 import ../../src/exercises
@@ -30,7 +31,7 @@ view CopyScreen(id: Text) at "/teach/{id}/copy" in Shell {
   var suggestion: Plan? = none
 
   task suggest {
-    @suggestion = Plan { ..@original, epicenter: scatter.epicenter_for(@original.setup) }
+    @suggestion = Plan { ..@original, epicenter: scatter.epicenter_after(@original) }
   }
 
   <title>"New exercise"</title>
@@ -40,10 +41,12 @@ view CopyScreen(id: Text) at "/teach/{id}/copy" in Shell {
       <p>"This has the stations and rule of {@original.setup.title}, and a new epicenter."</p>
     </hgroup>
   </header>
-  if @suggestion is some(start) { <NewPlanForm start={start}/> }
+  if @suggestion is some(start) {
+    <NewPlanForm start={start} last_epicenter={@original.epicenter}/>
+  }
 }
 
-view NewPlanForm(start: Plan) {
+view NewPlanForm(start: Plan, last_epicenter: Point? = none) {
   var draft = Draft<Plan>.blank().preset((edit blank) => blank.set(start))
 
   <form
@@ -55,7 +58,7 @@ view NewPlanForm(start: Plan) {
     }
   >
     <drafts.Autosave name="plan"/>
-    <PlanFields plan={edit @draft}/>
+    <PlanFields plan={edit @draft} last_epicenter={last_epicenter}/>
     <footer>
       <button class="primary">"Create exercise"</button>
       <button
