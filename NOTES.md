@@ -69,6 +69,7 @@
 - Scatter tries up to 100 layouts for one that can be saved with the form's grid and tolerance, or with 5 km if that field isn't filled in. If none can, the form shows the last and its refusal. A new plan's first layout is chosen in the same way.
 - "Use again" suggests an epicenter that can be saved and is more than twice the location tolerance from the old epicenter or star, with the distance rounded as for a mark. Like Scatter, it only looks from a quarter to three quarters of the way across the grid and up it. If its tries find no such place, it chooses as Scatter does, but keeps the stations. Teams' own earthquakes aren't kept away from the last class's.
 - That form warns whenever its epicenter or star is within twice its own location tolerance of the old one, however it got there, and can still be saved. "New exercise" and "Edit" never give that warning.
+- On the plan's map, a touch that begins on a station or the star, or within 24 px of its point, drags the nearest. Any other scrolls the page and changes nothing. A pen counts as a finger, and a mouse takes the nearest marker from anywhere on the map.
 - A rule may give at most 20 km for each second of delay.
 - A team that's smaller than the list of stations is dealt the first ones.
 - Students can join until the close. After the start, only one who is waiting can be given a station, in a team that isn't yet comparing circles or in a new team.

@@ -28,7 +28,7 @@ hgroup > .row { margin-top: 0.5rem }
 
 /* The map */
 .map { display: block; width: 100%; height: auto; user-select: none }
-.map.draggable { touch-action: none; cursor: grab }
+.map.draggable { cursor: grab }
 .map .paper { fill: light-dark(#fffdf8, #1b1815); stroke: var(--muted-foreground) }
 .map .rule { stroke: var(--muted-foreground); opacity: 0.1 }
 .map .rule.major { opacity: 0.25 }

@@ -8,6 +8,8 @@ const side = 500.0
 const axis_room = 58.0  // to the left of the grid, and below it
 const margin = 22.0     // to the right of it, and above it
 const whole_side = axis_room + side + margin
+const marker_radius = 19.0  // to the corners of a station's triangle
+const fingertip_pixels = 24.0
 
 fn scaled(length: Km, size: GridSize) -> F64 { F64(length.units) * side / F64(10 * size) }
 fn x_of(point: Point, size: GridSize) -> F64 { scaled(point.east, size) }
@@ -18,6 +20,19 @@ pub fn point_under(event: PointerEvent, size: GridSize) -> Point {
   across = (event.x / event.width * whole_side - axis_room) / side
   down = (event.y / event.height * whole_side - margin) / side
   point_at_share(across, 1.0 - down, size)
+}
+
+// How far the pointer is from a point on the screen, for the same handlers.
+pub fn pixels_to(event: PointerEvent, point: Point, size: GridSize) -> F64 {
+  across = (axis_room + x_of(point, size)) / whole_side * event.width - event.x
+  down = (margin + y_of(point, size)) / whole_side * event.height - event.y
+  across.hypot(down)
+}
+
+// How many pixels a finger may be from a marker's point. On a large screen, a marker is itself
+// wider than a fingertip.
+pub fn finger_reach(event: PointerEvent) -> F64 {
+  max(fingertip_pixels, marker_radius / whole_side * event.width)
 }
 
 // The point that's this share of the way across the grid and up it, or else the nearest one on it.

@@ -9,7 +9,10 @@ import ../../share/setup {
 import ../../share/waves { Rule }
 import ./decimal_fields { CoordinateInput, SpeedInput, SpreadInput, ToleranceInput }
 import ./layout { Field, Labeled }
-import ./map { EpicenterMarker, GridMap, SpreadArea, StationChip, StationMarker, point_under }
+import ./map {
+  EpicenterMarker, GridMap, SpreadArea, StationChip, StationMarker, finger_reach, pixels_to,
+  point_under,
+}
 import ./scatter
 
 const grid_sizes: List<GridSize> = [50, 100, 200, 500, 1_000]
@@ -173,17 +176,24 @@ view ToleranceFields(edit setup: Draft<Setup>) {
 
 type Marker = epicenter | station(Int)
 
-// A press takes hold of the nearest marker, so a finger needn't land right on one.
+// A touch that takes hold of no marker is left to the browser, which scrolls the page.
 view LayoutMap(edit plan: Draft<Plan>, last_epicenter: Point?) {
   live size: GridSize = @plan.setup.grid_size.value() else 200
   live stations = @plan.setup.stations.map(point => point.value())
   live epicenter = @plan.epicenter.value()
   live tolerance = @plan.setup.location_tolerance.value()
   live problem = problem_so_far(@size, @stations, @epicenter, @tolerance)
-  var held: Marker? = none
+  var held = Map<Int, Marker>()  // by the id of the pointer that holds it
 
-  fn move_held(to: Point) {
-    match @held {
+  fn take_hold(event: PointerEvent) {
+    if pressed_marker(event, @size, @stations, @epicenter) is some(marker) {
+      @held[event.id] = marker
+    }
+  }
+
+  fn move_held(event: PointerEvent) {
+    to = point_under(event, @size)
+    match @held.get(event.id) {
       some(:epicenter) => @plan.epicenter.set(to)
       some(:station(i)) => @plan.setup.stations[i].set(to)
       none => {}
@@ -195,10 +205,11 @@ view LayoutMap(edit plan: Draft<Plan>, last_epicenter: Point?) {
       size={@size}
       class="draggable"
       aria-label="The stations and the epicenter"
-      on.pointerdown={@held = nearest_marker(point_under(event, @size), @stations, @epicenter)}
-      on.pointermove={move_held(point_under(event, @size))}
-      on.pointerup={@held = none}
-      on.pointercancel={@held = none}
+      on.pointerdown={take_hold(event)}
+      on.touchstart={if not @held.is_empty() { event.prevent_default() }}
+      on.pointermove={move_held(event)}
+      on.pointerup={_ = @held.swap_remove(event.id)}
+      on.pointercancel={_ = @held.swap_remove(event.id)}
     >
       if @epicenter is some(point) and @plan.earthquakes.value() is some(:per_team(spread)) {
         <SpreadArea size={@size} center={point} spread={spread}/>
@@ -242,12 +253,25 @@ fn problem_so_far(
   }
 }
 
-fn nearest_marker(pressed: Point, stations: [Point?], epicenter: Point?) -> Marker? {
+// A mouse takes the nearest marker from anywhere. A finger or a pen may mean to scroll instead, so
+// it has to be near.
+fn pressed_marker(
+  event: PointerEvent,
+  size: GridSize,
+  stations: [Point?],
+  epicenter: Point?,
+) -> Marker? {
   var markers: List<(Marker, Point)> = []
   if epicenter is some(point) { markers.push((:epicenter, point)) }
   for i, station in stations {
     if station is some(point) { markers.push((:station(i), point)) }
   }
 
+  if event.touch or event.pen {
+    (marker, point) = try markers.min_by(((_, it)) => pixels_to(event, it, size))
+    return if pixels_to(event, point, size) <= finger_reach(event) { marker } else { none }
+  }
+
+  pressed = point_under(event, size)
   markers.min_by(((_, point)) => point.squared_distance(pressed))?.0
 }
