@@ -1,4 +1,5 @@
-// Everyone in this class is called Sam, and no screen may leave it to a guess which one is meant.
+// No screen may leave it to a guess which of two students of one name is meant. The Teams tab may
+// be on a projector, though, so it shows nobody else's address.
 import test_tabs { BrowserTab, css }
 import unicode
 import server/scenarios
@@ -57,5 +58,28 @@ test "a team can tell whom it's asking for its one redo" {
     class.ines.send(Server.exercises.start(class.id))
     class.send_distances([("sam0", 50), ("sam1", 50), ("sam2", 50)])
     expect_no_two_alike(class.worksheet("sam0"), least: 6)
+  })
+}
+
+// Ann, Bo and two students called Cy are waiting.
+fn class_with_two_cys() -> Class {
+  class = waiting_class(["Ann", "Bo"])
+  for mailbox in ["cy.lee", "cy.roy"] {
+    _ = joined(mailbox, shown_as: "Cy").send(Server.enrollment.join(class.roster().code))
+  }
+
+  class
+}
+
+test "only a student who has a namesake is removed by their address" {
+  play(() => {
+    class = class_with_two_cys()
+    tab = class.ines.open_tab("/teach/{class.id}")
+    for name in ["Ann", "Bo", "Cy (cy.lee@example.com)", "Cy (cy.roy@example.com)"] {
+      expect tab.attribute(css(".waiting li", text: name), "title") == name
+      tab.click("Remove {name}")
+      expect tab.texts(css("dialog h2")) == ["Remove {name} from this exercise?"]
+      tab.click("Cancel")
+    }
   })
 }
