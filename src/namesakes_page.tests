@@ -1,5 +1,6 @@
 // No screen may leave it to a guess which of two students of one name is meant. The Teams tab may
 // be on a projector, though, so it shows nobody else's address.
+import random
 import test_tabs { BrowserTab, css }
 import unicode
 import server/scenarios
@@ -9,6 +10,7 @@ import ./enrollment
 import ./exercises
 import ./main { play }
 import ./seating
+import ./state { Stage }
 
 with scenarios, test_tabs
 
@@ -79,6 +81,53 @@ test "only a student who has a namesake is removed by their address" {
       expect tab.attribute(css(".waiting li", text: name), "title") == name
       tab.click("Remove {name}")
       expect tab.texts(css("dialog h2")) == ["Remove {name} from this exercise?"]
+      tab.click("Cancel")
+    }
+  })
+}
+
+// Looks in the text, and in each attribute that's shown or read out.
+fn shows(tab: BrowserTab, words: Str) -> Bool {
+  attributes = ["title", "aria-label", "aria-description", "alt", "placeholder", "value"]
+  tab.screen().contains(words)
+    or tab.title().contains(words)
+    or tab.count(css(attributes.map(name => "[{name}*='{words}']").join(", "))) > 0
+}
+
+// Student number i has the address si@example.com.
+fn expect_only_namesakes_addresses(tab: BrowserTab, names: [Str]) {
+  for i, name in names {
+    if names.count(other => other == name) == 1 { expect not shows(tab, "s{i}@") }
+  }
+}
+
+test "at any stage, and whatever is open, the Teams tab has only the addresses of namesakes" {
+  set_time_limit(5m)
+  stage = each(Stage.all)
+  var rng = random.new(u64(10 * Int(stage) + each(0..3)))
+  pool = ["Ann", "Bo", "Cy", "Di", "Ed", "Flo", "Gus", "Hal"]
+  names = List.filled_by(6, _ => pool[rng.below(pool.size)])
+  play(() => {
+    // The first three are a team, and the rest are waiting.
+    class = waiting_class([])
+    for i, name in names {
+      _ = joined("s{i}", shown_as: name).send(Server.enrollment.join(class.roster().code))
+      if i == 2 { class.ines.send(Server.seating.deal(class.id, 3)) }
+    }
+
+    if stage != :preparing { class.start() }
+    if stage == :closed { class.close() }
+    tab = class.ines.open_tab("/teach/{class.id}")
+    expect_only_namesakes_addresses(tab, names)
+
+    // There's a button for each of three waiting students and four stations.
+    buttons = tab.screen().split('[').list()[1..].map(rest => Text(rest.cut(']').0))
+    openers = buttons.filter(label => label.starts_with("Remove ") or label.starts_with("Change "))
+    expect openers.size == if stage == :closed { 0 } else { 7 }
+    for label in openers {
+      tab.click(label)
+      expect tab.count(css("dialog")) == 1
+      expect_only_namesakes_addresses(tab, names)
       tab.click("Cancel")
     }
   })
