@@ -10,6 +10,7 @@
 - A **student** joins an exercise with its code. They see its grid, stations and rule, their own delay, and their own team. They see their teammates' circles, but never a teammate's delay or marks, or another team's work.
 - An **instructor** sets exercises, forms their teams, starts and closes them, and sees all the work in them. Another instructor's exercise is as closed to them as it is to a stranger.
 - An **admin** is an instructor who can also give out roles. Only an admin can disable or enable an account.
+- The Teams tab shows an email address only where two students have the same name. That includes its tooltips, labels and questions.
 
 ### From the brief
 - Each team member has one station, and each of a team's stations has one owner.
@@ -81,6 +82,6 @@
 - A plan that hasn't been saved stays on the instructor's device until they save it, cancel or sign out.
 - An exercise can only be edited or deleted before it starts. Taking a station off its map sends that station's owners back to wait.
 - An exercise whose instructor has been demoted or disabled waits until an admin restores them. Nobody else can close it.
-- The instructor sees the marks while the exercise runs. Their Teams tab shows no distances or epicenter, so it can be projected. It shows an email address only where two students have the same name.
+- The instructor sees the marks while the exercise runs. Their Teams tab shows no distances or epicenter, so it can be projected.
 - The spreadsheet gives a mark as 1, 0.5 or 0, and leaves it blank if the work wasn't sent. Its last two columns are the team's epicenter, and are blank for a student who has no station or whose team's isn't drawn yet. One earthquake for the class is given before the start too, as its delays are.
 - An instructor can see the list of people and who is disabled, invite students, and withdraw those invitations. Once an admin has disabled an invited account, only an admin can withdraw it, since inviting that address again would undo their decision.

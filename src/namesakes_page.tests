@@ -29,12 +29,16 @@ fn class_of_sams() -> Class {
   class
 }
 
+// The screen has a button as "[label]", or as "[label: text]" if its text isn't in its label.
+fn button_labels(tab: BrowserTab) -> List<Text> {
+  tab.screen().split('[').list()[1..].map(rest => Text(rest.cut(']').0.cut(':').0))
+}
+
 // Checks everything on the screen that can be pressed or picked, and every row of a list.
 fn expect_no_two_alike(tab: BrowserTab, least: Int) {
-  buttons = tab.screen().split('[').list()[1..].map(rest => Text(rest.cut(']').0))
   lists = ["[role=option]", ".waiting li", ".team-card .name", ".circles li"]
   var checked = 0
-  for labels in lists.map(selector => tab.texts(css(selector))) + [buttons] {
+  for labels in lists.map(selector => tab.texts(css(selector))) + [button_labels(tab)] {
     sams = labels.map(label => unicode.name_key(label)).filter(label => label.contains("sam"))
     expect Set.of(sams).size == sams.size
     checked += sams.size
@@ -121,8 +125,8 @@ test "at any stage, and whatever is open, the Teams tab has only the addresses o
     expect_only_namesakes_addresses(tab, names)
 
     // There's a button for each of three waiting students and four stations.
-    buttons = tab.screen().split('[').list()[1..].map(rest => Text(rest.cut(']').0))
-    openers = buttons.filter(label => label.starts_with("Remove ") or label.starts_with("Change "))
+    openers = button_labels(tab)
+      .filter(label => label.starts_with("Remove ") or label.starts_with("Change "))
     expect openers.size == if stage == :closed { 0 } else { 7 }
     for label in openers {
       tab.click(label)

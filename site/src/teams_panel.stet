@@ -66,13 +66,14 @@ view Waiting(id: Text, roster: Roster) {
     if roster.waiting.is_empty() { <p class="muted">"Students appear here as they join."</p> }
     <ul class="waiting" tabindex="-1">
       for student in roster.waiting {
-        <li title={student.email}>
-          <span>{name_in(roster, student)}</span>
+        name = name_in(roster, student)
+        <li title={name}>
+          <span>{name}</span>
           <button
             class="ghost icon small"
-            aria-label="Remove {name_in(roster, student)}"
+            aria-label="Remove {name}"
             on.click={
-              question = "Remove {student.name} ({student.email}) from this exercise?"
+              question = "Remove {name} from this exercise?"
               if await dialog.confirm(question, accept: "Remove", is_destructive: true) {
                 await Server.seating.remove(id, student.id)
               }
