@@ -1,0 +1,86 @@
+// An instructor looks for students in the table of marks.
+import test_tabs { BrowserTab, css }
+import server/scenarios
+import ../share/setup { sample_plan }
+import ./classroom { Class, running_class }
+import ./main { play }
+
+with scenarios, test_tabs
+
+// Ann has no marks, Bo half and Di full. Cy has sent nothing, and Gus has no station.
+fn class_with_every_mark() -> Class {
+  var plan = sample_plan()
+  plan.setup.distance_tolerance = 1
+  var class = running_class(["Ann", "Bo", "Cy", "Di"], team_size: 4, plan: plan)
+  _ = class.admit("Gus")
+  class.send_distances([("Ann", 650), ("Bo", 101.5), ("Di", 75)])
+  class
+}
+
+fn Class.marks_tab(self) -> BrowserTab { @ines.open_tab("/teach/{@id}?tab=marks") }
+
+// The names in the table, as in "Ann Bo".
+fn listed(tab: BrowserTab) -> Text {
+  tab.texts(css("tbody tr:has(.email)")).map(row => Text(row.cut(' ').0)).join(" ")
+}
+
+fn search(tab: BrowserTab, words: Str) -> Text {
+  tab.type("Search", words)
+  listed(tab)
+}
+
+// Checks or unchecks one of a filter's choices.
+fn toggle_filter(tab: BrowserTab, column: Str, choice: Str) {
+  tab.click(css("button[aria-label^=\"Filter by {column}\"]"))
+  tab.click(choice)
+  tab.press("escape")
+}
+
+test "a search finds students by the words for their marks" {
+  play(() => {
+    tab = class_with_every_mark().marks_tab()
+    expect search(tab, "Half marks") == "Bo"
+    expect search(tab, "Full marks") == "Di"
+    expect search(tab, "No station") == "Gus"
+    expect search(tab, "Not sent") == "Ann Bo Cy Di"
+
+    // Each word is matched by itself, and the others have "Not sent" for their team.
+    expect search(tab, "No marks") == "Ann Bo Di"
+    expect search(tab, "zero") == "" and search(tab, "missing") == ""
+  })
+}
+
+test "each column of marks has a filter, which leaves the tallies and the spreadsheet whole" {
+  (column, choice, names) = each(
+    ("Own mark", "Full marks", "Di"),
+    ("Own mark", "Half marks", "Bo"),
+    ("Own mark", "No marks", "Ann"),
+    ("Own mark", "Not sent", "Cy"),
+    ("Own mark", "No station", "Gus"),
+    ("Team's mark", "Not sent", "Ann Bo Cy Di"),
+  )
+  play(() => {
+    class = class_with_every_mark()
+    tab = class.marks_tab()
+    tallies = tab.texts(css(".stats dd"))
+    toggle_filter(tab, column, choice)
+    expect listed(tab) == names and tab.texts(css(".stats dd")) == tallies
+
+    tab.click("Download CSV")
+    expect tab.downloads()[0]
+        .text()
+        .lines()[1..]
+        .map(line => Text(line.replace(`"`, "").cut(',').0))
+      == ["Ann", "Bo", "Cy", "Di", "Gus"]
+  })
+}
+
+test "marks sort from best to worst or back, and a student with no station comes last" {
+  play(() => {
+    tab = class_with_every_mark().marks_tab()
+    tab.click("Own mark")
+    expect listed(tab) == "Di Bo Ann Cy Gus"
+    tab.click("Own mark")
+    expect listed(tab) == "Cy Ann Bo Di Gus"
+  })
+}
