@@ -1,9 +1,12 @@
 // An instructor looks for students in the table of marks.
+import random
 import test_tabs { BrowserTab, css }
 import server/scenarios
+import ../share/grid { Km, at }
 import ../share/setup { sample_plan }
 import ./classroom { Class, running_class }
 import ./main { play }
+import ./marking { Mark }
 
 with scenarios, test_tabs
 
@@ -82,5 +85,65 @@ test "marks sort from best to worst or back, and a student with no station comes
     expect listed(tab) == "Di Bo Ann Cy Gus"
     tab.click("Own mark")
     expect listed(tab) == "Cy Ann Bo Di Gus"
+  })
+}
+
+// Three teams, with work that's drawn at random, and a student who has no station.
+fn drawn_class(seed: Int) -> Class {
+  var rng = random.new(u64(seed))
+  names = ["Ann", "Bo", "Cy", "Di", "Ed", "Flo", "Hal", "Ivy", "Jo"]
+  var class = running_class(names)
+  _ = class.admit("Gus")
+  for team in names.chunks(3) {
+    senders = team[..min(3, rng.below(8))]
+    for station, name in senders {
+      class.send_distance(name, Km([50, 100, 65][station] + [0, 3, 1_000][rng.below(3)]))
+    }
+
+    if senders.size == 3 {
+      class.name_location(team[0], at(Km(80 + 7 * rng.below(3)), 110))
+    }
+  }
+
+  class
+}
+
+test "a word finds just the rows that show it, whichever columns are hidden" {
+  set_time_limit(5m)
+  (seed, hidden) = each((1, []), (2, ["Own mark"]), (3, ["Team's mark", "First, km"]))
+  play(() => {
+    tab = drawn_class(seed).marks_tab()
+
+    // These are all the words in the table, and the program's own names for the marks.
+    shown = tab.texts(css("tbody tr")).join(" ").lower_ascii()
+    words = Set.of(shown.words().list().map(it => Text(it)) + Mark.all.map(mark => Text(mark.name)))
+    tab.click("Columns")
+    for column in hidden { tab.click(css("label", text: column)) }
+    tab.press("escape")
+
+    rows = tab.texts(css("tbody tr"))
+    for word in words {
+      expected = rows.filter(row => row.lower_ascii().contains(word))
+      _ = search(tab, word)
+      expect tab.texts(css("tbody tr:has(.email)")) == expected
+    }
+  })
+}
+
+test "a filter's choice leaves just the rows that show it in that column" {
+  set_time_limit(5m)
+  seed = each(1..=3)
+  play(() => {
+    tab = drawn_class(seed).marks_tab()
+    rows = tab.texts(css("tbody tr"))
+    for (column, position) in [("Own mark", 7), ("Team's mark", 10)] {
+      cells = tab.texts(css("tbody td:nth-child({position})"))
+      for choice in Set.of(cells.filter(cell => not cell.is_empty())) {
+        toggle_filter(tab, column, choice)
+        expect tab.texts(css("tbody tr:has(.email)"))
+          == rows.filter(row => rows.find(row) is some(i) and cells.get(i) == choice)
+        tab.click("Reset")
+      }
+    }
   })
 }
