@@ -1,6 +1,6 @@
 // An instructor looks for students in the table of marks.
 import random
-import test_tabs { BrowserTab, css }
+import test_tabs { BrowserTab, css, role }
 import server/scenarios
 import ../share/grid { Km, at }
 import ../share/setup { sample_plan }
@@ -75,6 +75,27 @@ test "each column of marks has a filter, which leaves the tallies and the spread
         .lines()[1..]
         .map(line => Text(line.replace(`"`, "").cut(',').0))
       == ["Ann", "Bo", "Cy", "Di", "Gus"]
+  })
+}
+
+test "the filters offer the words for marks, and a column that's shown again is searched again" {
+  play(() => {
+    tab = class_with_every_mark().marks_tab()
+    marks: List<Text> = ["Full marks", "Half marks", "No marks", "Not sent"]
+    for (column, choices) in [("Own mark", marks + ["No station"]), ("Team's mark", marks)] {
+      tab.click("Filter by {column}")
+      expect tab.count(role(:checkbox)) == choices.size
+      for choice in choices { expect tab.is_visible(role(:checkbox, choice)) }
+      tab.press("escape")
+    }
+
+    tab.type("Search", "Half")
+    tab.click("Columns")
+    expect tab.count(role(:checkbox)) == 9
+    for names in ["", "Bo"] {
+      tab.click(role(:checkbox, "Own mark"))
+      expect listed(tab) == names
+    }
   })
 }
 

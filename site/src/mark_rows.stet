@@ -6,6 +6,9 @@ import ../../share/setup { letter }
 import ../../share/waves { Seconds }
 import ../../src/marking { Mark }
 import ../../src/marks { Markbook }
+import ./words { mark_label }
+
+pub const no_station = "No station"
 
 // A student who has no station has only a name and an address.
 pub data MarkRow {
@@ -18,6 +21,7 @@ pub data MarkRow {
   first: Km? = none,
   error: Km? = none,
   own_mark: Mark? = none,
+  own_label: Text = no_station,  // what the table shows for `own_mark`
   redone: Km? = none,
   team_error: Km? = none,
   team_mark: Mark? = none,
@@ -39,6 +43,7 @@ pub fn rows(book: Markbook) -> List<MarkRow> {
     first: member.calculation?.first,
     error: member.calculation?.error,
     own_mark: member.calculation?.mark else :missing,
+    own_label: mark_label(member.calculation?.mark else :missing),
     redone: member.redone,
     team_error: team.location?.error,
     team_mark: team.location?.mark else :missing,
