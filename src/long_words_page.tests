@@ -1,10 +1,13 @@
 // Whatever people type, with spaces or without, has to wrap and fit on a small phone.
-import test_tabs { BrowserTab, css }
+import test_tabs { BrowserTab, css, wait }
 import server/scenarios
 import ../share/grid { at }
 import ../share/setup { sample_plan }
-import ./classroom { waiting_class }
+import ./classroom { Class, waiting_class }
+import ./exercises
 import ./main { play }
+import ./people { invited }
+import ./worksheet
 
 with scenarios, test_tabs
 
@@ -62,5 +65,86 @@ test "a title with no spaces fits wherever it's shown" {
       ines.click(button)
       expect_fits(ines, title)
     }
+  })
+}
+
+// Every text that someone typed has this in it, so wherever one is shown, it's checked.
+const wide = "WWWWWWWWWW"
+
+fn long_word(first: Str, size: Int) -> Text { first + "W".repeat(size - first.size) }
+
+// A name is also the start of an address, which can't be much longer than this.
+fn long_names() -> List<Text> { ["A", "B", "C", "D"].map(first => long_word(first, 60)) }
+
+// The first three students are a team, and the last is waiting.
+fn class_of_long_words() -> Class {
+  var plan = sample_plan()
+  plan.setup.title = long_word("T", 80)
+  plan.setup.briefing = long_word("B", 1_000)
+  (ines, _) = invited(long_word("I", 60), :instructor)
+  var class = Class { id: ines.send(Server.exercises.create(plan)), ines }
+  for name in long_names()[..3] { _ = class.admit(name) }
+  class.form_teams(long_names()[..3].map(name => name[..]), 3)
+  _ = class.admit(long_names()[3])
+  class
+}
+
+test "titles, briefings, names and addresses fit on every screen, at every stage" {
+  set_time_limit(5m)
+  [ann, bo, cy, di] = long_names() else panic("there are four")
+  play(() => {
+    class = class_of_long_words()
+    ines = on_phone(class.ines.open_tab("/people"))
+    expect_fits(ines, wide)
+    ines.visit("/teach/{class.id}")
+    for button in ["Remove {di}", "Change station A of team 1"] {
+      expect_question_fits(ines, button, wide)
+    }
+
+    students = [ann, di].map(name => on_phone(class.student(name).open_tab("/")))
+    for tab in students { expect_fits(tab, wide) }
+    for step in 0..5 {
+      if step == 1 { class.start() }
+      if step == 2 { class.send_distances([(ann, 50), (bo, 100), (cy, 65)]) }
+      if step == 3 {
+        expect_question_fits(students[0], "Ask {bo} to redo station B", wide)
+        class.student(bo).send(Server.worksheet.ask_redo(class.id, 0))
+        class.name_location(cy, at(80, 110))
+      }
+
+      if step == 4 { class.close() }
+      for tab in students {
+        tab.visit("/exercises/{class.id}")
+        expect_fits(tab, wide)
+      }
+
+      for part in ["teams", "marks", "maps"] {
+        ines.visit("/teach/{class.id}?tab={part}")
+        expect_fits(ines, wide)
+      }
+    }
+  })
+}
+
+test "a title fits where a form quotes it, as an earlier draft or as someone else's change" {
+  set_time_limit(5m)
+  play(() => {
+    class = waiting_class([])
+    tab = on_phone(class.ines.open_tab("/new"))
+    tab.type("Title", long_word("T", 80))
+    wait(2s)
+    tab.reload()
+    wait(2s)
+    expect tab.is_visible("Continue here") and tab.has_text(css("dd"), wide)
+    expect_fits(tab, wide)
+
+    tab.visit("/teach/{class.id}/edit")
+    tab.type("Title", long_word("U", 80))
+    other = class.ines.open_tab("/teach/{class.id}/edit")
+    other.type("Title", long_word("V", 80))
+    other.click("Save changes")
+    tab.click("Save changes")
+    expect tab.has_text(css("form"), long_word("V", 80))
+    expect_fits(tab, wide)
   })
 }
