@@ -85,5 +85,6 @@
 - The instructor sees the marks while the exercise runs. Their Teams tab shows no distances or epicenter, so it can be projected.
 - A search of the Marks tab finds the rows that show each of its words, or a longer one that contains it, so "No marks" also finds a row with "Not sent" and "Full marks". It doesn't read a column that has been hidden.
 - "Own mark" and "Team's mark" each have a filter, which offers all the words that its column can show, even if no row has them yet. Marks sort from full to not sent, or back, and a student with no station comes last either way. The tallies and the spreadsheet have everyone, whatever is searched for or filtered.
+- A title wraps wherever it's shown, even if it has no spaces, so that all of it can be read on a phone that's 360 px wide. So do names, addresses and briefings.
 - The spreadsheet gives a mark as 1, 0.5 or 0, and leaves it blank if the work wasn't sent. Its last two columns are the team's epicenter, and are blank for a student who has no station or whose team's isn't drawn yet. One earthquake for the class is given before the start too, as its delays are.
 - An instructor can see the list of people and who is disabled, invite students, and withdraw those invitations. Once an admin has disabled an invited account, only an admin can withdraw it, since inviting that address again would undo their decision.

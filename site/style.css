@@ -3,6 +3,9 @@
 /* The build works out the page's colors from this one, which is the rust of a seismograph's ink. */
 @palette { color: #b4461f; gray: warm }
 
+/* A title, a name or an address may have no spaces, and still has to fit a phone. */
+main, dialog { overflow-wrap: anywhere }
+
 .sign-in { width: 100%; max-width: 24rem; margin-inline: auto }
 .signed-out { visibility: hidden }
 .sign-in-again { width: 26rem; border: 0; background: none; box-shadow: none }
@@ -73,6 +76,7 @@ form:has(> .beside-map) { max-width: none }
 form:has(> .beside-map) > div:not(.beside-map) > dl {
   display: grid; grid-template-columns: repeat(2, auto minmax(0, 1fr)); align-items: baseline; gap: 0.1rem 1rem; max-width: 36rem;
 }
+@media (width < 36rem) { form:has(> .beside-map) > div:not(.beside-map) > dl { grid-template-columns: auto minmax(0, 1fr) } }
 form:has(> .beside-map) > div:not(.beside-map) > dl > * { margin: 0 }
 form:has(> .beside-map) > div:not(.beside-map) button + button { margin-inline-start: 0.5rem }
 
@@ -82,7 +86,7 @@ form:has(> .beside-map) > div:not(.beside-map) button + button { margin-inline-s
   margin: 0; padding: 0; list-style: none;
 }
 .card-grid:empty { display: none }
-.exercise-card { display: grid; gap: 0.4rem; height: 100%; color: inherit; text-decoration: none; overflow-wrap: anywhere }
+.exercise-card { display: grid; gap: 0.4rem; height: 100%; color: inherit; text-decoration: none }
 .exercise-card > * { margin: 0 }
 .exercise-card:hover { border-color: var(--primary) }
 .join-form { display: flex; flex-flow: row wrap; align-items: end; gap: 0.75rem; max-width: none }
@@ -98,16 +102,18 @@ form:has(> .beside-map) > div:not(.beside-map) button + button { margin-inline-s
 .waiting, .places { margin: 0; padding: 0; list-style: none }
 .waiting { display: flex; flex-wrap: wrap; gap: 0.4rem }
 .waiting:empty { display: none }
-.waiting li { overflow-wrap: anywhere; display: flex; align-items: center; padding-inline-start: 0.75rem; border-radius: 1rem; background: var(--muted) }
+.waiting li { display: flex; align-items: center; padding-inline-start: 0.75rem; border-radius: 1rem; background: var(--muted) }
 .deal select { width: auto; flex: none }
 .places { display: grid; gap: 0.35rem }
 .places > li { display: flex; align-items: center; gap: 0.6rem; min-height: 2rem }
-.places .name { flex: 1; min-width: 0; overflow-wrap: anywhere }
+.places .name { flex: 1; min-width: 0 }
 .owner-dialog { width: 28rem }
+.owner-dialog button { max-width: 100%; white-space: normal }
+.owner-dialog small { overflow-wrap: normal }  /* A long name beside it would squeeze it to a letter. */
 .owner-dialog [role=listbox] { max-height: 16rem; overflow-y: auto }
 
 /* A student's worksheet */
-.briefing { max-width: 48rem; margin-bottom: 1.5rem; white-space: pre-line; overflow-wrap: anywhere }
+.briefing { max-width: 48rem; margin-bottom: 1.5rem; white-space: pre-line }
 .seismogram { display: block; width: 100% }
 .seismogram .delay { fill: var(--station); opacity: 0.1 }
 .seismogram polyline { fill: none; stroke: var(--foreground); stroke-linejoin: round }

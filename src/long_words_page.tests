@@ -20,7 +20,9 @@ fn on_phone(tab: BrowserTab) -> BrowserTab {
 
 // The words are on the screen, and nothing that holds them is cut off or scrolls sideways.
 fn expect_fits(tab: BrowserTab, words: Str) {
-  holders = css("html, body *", showing: words)
+  // The table's box juts 10 px into the page's margins by design, so this skips the two around it.
+  holders =
+    css("html, body :not(.teach-panel:has(table), .teach-panel > :has(table))", showing: words)
   expect not tab.overflows_horizontally(holders)
   for box in tab.bounding_boxes(holders) {
     expect box.x >= 0.0 and box.x + box.width <= F64(phone_width)
