@@ -1,8 +1,5 @@
 # Notes
 
-## Open questions
-- **Should a corrected slip still cost the student their mark?** Today it does: one who sends 650 km and corrects it to 65 has a circle of 65, and is marked on 650. The ticket for corrections says that one "takes the place of" the distance that was sent, but names only the worksheet and the circle, and the brief says that marks use the first distance submitted. Both are saved, so this can be changed for exercises that haven't started.
-
 ## Rules that must always hold
 
 ### Who may see and do what
@@ -57,6 +54,7 @@
 - A first distance is refused if its page showed another delay than the student now has. That uses nothing up, and they're told why.
 - A student whose distance is in may correct it any number of times, until their team's circles appear or the exercise closes. That includes a team that's waiting for more members. The last correction to arrive stands, and a refused one changes nothing and says why.
 - A correction is the radius of the student's circle, and is what a later redo is shown as replacing. It doesn't use up the redo.
+- A corrected slip still costs the student their mark: one who sends 650 km and corrects it to 65 has a circle of 65, and is marked on 650.
 - A student who corrects is told that their first distance is still the one that's marked. The Marks tab and the spreadsheet have that one and not the correction, and the Teams tab says "Sent".
 - Until teams' own earthquakes are drawn, the Marks and Maps tabs say so, and give no delays or correct distances. Afterward the Maps tab has each team's star and position, and one map of them all, numbered.
 - A mark is full within the instructor's tolerance, half within twice that, and otherwise none. A student's two marks are never added together.
@@ -79,7 +77,7 @@
 - If the exercise closes first, such a team sees the circles that it has and each member's own mark, and its location counts as not sent.
 - A short team that an earlier build let ask for a redo or name a location goes on with the circles that it has. One that had only seen them waits like any other, and may correct its distances, since nothing that was saved says that it saw them.
 - A student whose station is taken away goes back to waiting, and may be given another, even though they then see a second delay. Only a waiting student can be removed, and the code lets them join again.
-- A plan that hasn't been saved stays on the instructor's device until they save it, cancel or sign out.
+- A plan that hasn't been saved stays on the instructor's device until they save it, cancel or sign out. It may also be erased when their session ends without their signing out, as after 30 days or a change of password on another device. That's right for a shared computer, since the plan has the epicenter.
 - An exercise can only be edited or deleted before it starts. Taking a station off its map sends that station's owners back to wait.
 - An exercise whose instructor has been demoted or disabled waits until an admin restores them. Nobody else can close it.
 - The instructor sees the marks while the exercise runs. Their Teams tab shows no distances or epicenter, so it can be projected.
