@@ -56,6 +56,7 @@ For the sums:
 - A delay is the nearest hundredth of a second to what the rule's formula gives, and the correct distance is the nearest tenth of a kilometer for that delay. So it's within 0.15 km of the station's true distance.
 - A mark is full within its tolerance, half within twice that, and otherwise none. Work that wasn't sent is marked as missing.
 - A student's own mark is for their first distance, whatever they correct or their team does. The team's mark is for its location alone.
+- The sum by which "Use again" judges an epicenter too close is true just when naming the old one would earn marks for it. That the form uses that sum, to suggest and to warn, is only tested.
 
 For the worksheet that a student is sent:
 - It's sent to those who have joined, and nobody else. It has the student's own station, team, first distance and correction. From the start it has that station's delay for their team's epicenter, and says whether each team has its own.
@@ -102,12 +103,13 @@ So that refusing everything wouldn't pass:
 - Members who act at once are tested in simulation. With `--thorough`, each race runs in some 200 orders, and one compares a whole team and its instructor with a plain model. Lost replies, restarts and screens that are out of date have scenes of their own.
 - That saved data still opens with the same delays and marks is tested on folders that earlier builds wrote, in src/earlier_data/ and src/earlier_per_team_data/. So is correcting a distance that was saved then.
 - Nothing about the page or the spreadsheet is proved. Their tests read back the figures, the lists and the positions on the map. They also check that every field for a decimal takes a comma, that Scatter's layouts can be saved, that an unsaved plan outlasts a reload, that students of one name can be told apart, and that each map's positions can be read without a mouse.
+- Drawn cases check that "Use again" warns just when the old epicenter would earn marks, that the Teams tab has only namesakes' addresses, and that the Marks tab's search and filters go by what its rows show. In Chromium, they check that a touch on the plan's map either drags a marker or scrolls, and long words are measured on a phone's screen. No real phone, Safari or pen has been tried.
 
 Nothing stops students from telling each other their delays. With one earthquake for the class, every team has the same ones.
 
 ## Stet's parts
 
-The page uses the starter's look, extra/data_table, extra/zoomable, icons, and the dialog, tabs, toasts and combobox widgets. It leaves out extra/sortable for arranging teams, since a team's stations are fixed places that may be free or locked, and not a list whose rows shift. Only the map for placing a pin and the map of every team's epicenter zoom. On the instructor's form, a drag moves a station instead.
+The page uses the starter's look, extra/data_table, extra/zoomable, icons, and the dialog, tabs, toasts and combobox widgets. It leaves out extra/sortable for arranging teams, since a team's stations are fixed places that may be free or locked, and not a list whose rows shift. Only the map for placing a pin and the map of every team's epicenter zoom. On the instructor's form, a drag moves a station instead, though a finger that starts away from every marker scrolls the page.
 
 ## Putting it online
 Stet's pages are experimental. Admins can demote or disable each other, and instructors can see every account's address and invite students.
