@@ -131,3 +131,16 @@ test "a second finger that's away from every marker doesn't disturb a drag" {
     expect positions(tab) == sample_positions()[..4] + [at(170, 60)]
   })
 }
+
+test "on a large screen, a touch on a station's far corner still drags it" {
+  play(() => {
+    tab = edit_on_phone(width: 890)
+
+    // This is just inside the triangle, and over 24 px from station D's point.
+    expect 15.5.hypot(9.5) * tab.bounding_box(css(".map")).width / 580.0 > 25.0
+    tab.finger_down(css(".map"), x_of(at(152, 89)) + 15.5, y_of(at(152, 89)) + 9.5)
+    slide_finger(tab, at(170, 60))
+    tab.finger_up()
+    expect positions(tab) == sample_positions()[..4] + [at(170, 60)]
+  })
+}
