@@ -45,44 +45,37 @@
 - A student's delay is their own station's, and their circles and marks are their own and their team's. A redo replaces only its own station's circle.
 
 ## Other rules
-- An exercise has one earthquake for the class, unless its plan gives each team its own. That takes a spread of 1 to 1,000 km in tenths, and the star is still checked as an epicenter. "Use again" keeps the choice and the spread.
-- When one for each team is chosen, a blank spread is filled in with two fifths of the grid's side. It doesn't follow a later change of grid.
-- Teams' earthquakes are drawn at the start, and a later team's as it's dealt. Each is more than twice the location tolerance from every other team's, with distances rounded as they are for a mark. Two teams' delays may still be close.
-- If the tries run out before every team has a place, the start or the deal is refused and nothing changes. The refusal gives no position and no spread, and pressing again draws afresh.
-- A team keeps its earthquake whoever joins or leaves it. A removed team's goes with it, so a later team with the same number draws afresh.
-- From the start, a worksheet says if each team has its own earthquake. A student with no station then sees no epicenter at the close, and is told why.
-- A first distance is refused if its page showed another delay than the student now has. That uses nothing up, and they're told why.
-- A student whose distance is in may correct it any number of times, until their team's circles appear or the exercise closes. That includes a team that's waiting for more members. The last correction to arrive stands, and a refused one changes nothing and says why.
-- A correction is the radius of the student's circle, and is what a later redo is shown as replacing. It doesn't use up the redo.
-- A corrected slip still costs the student their mark: one who sends 650 km and corrects it to 65 has a circle of 65, and is marked on 650.
-- A student who corrects is told that their first distance is still the one that's marked. The Marks tab and the spreadsheet have that one and not the correction, and the Teams tab says "Sent".
-- Until teams' own earthquakes are drawn, the Marks and Maps tabs say so, and give no delays or correct distances. Afterward the Maps tab has each team's star and position, and one map of them all, numbered.
-- A mark is full within the instructor's tolerance, half within twice that, and otherwise none. A student's two marks are never added together.
-- A distance is marked against what the rule gives for the delay as it was shown, so nobody pays for its rounding. Delays are given to the nearest 0.01 s, and distances to the nearest 0.1 km. A half is rounded up.
-- In every field that takes a decimal, a comma that's followed by just one or two digits is the decimal point, if the number has no other comma or point. Anything else is read by the browser's language, so in English "1,000" is a thousand. Numbers are shown and exported with a point. After a reload, an unsent distance or location that has such a comma may be quoted in a notice instead of being put back in its field.
-- A location is marked on its distance from the epicenter, rounded to 0.1 km. A distance may be far too long for the grid, and is marked like any other.
-- Any member can move the team's location until the exercise closes.
-- A member may ask for their own redo, and a team may ask after it has named a location. A redo that's still awaited doesn't stop it naming one.
-- No three stations may be on one line. Nor may a place that would get no marks be as far from three of them as the epicenter is, to within 0.2 km. A layout whose correct circles could lead to half marks is accepted, and so is one where a station's position would get half.
-- A plan is checked when it's created or revised, and not again at the start. The form and the refusal give one problem at a time: something off the grid, then stations in line, then the first station that's too near the epicenter, and then a second place that fits.
-- Scatter tries up to 100 layouts for one that can be saved with the form's grid and tolerance, or with 5 km if that field isn't filled in. If none can, the form shows the last and its refusal. A new plan's first layout is chosen in the same way.
-- "Use again" suggests an epicenter that can be saved and is more than twice the location tolerance from the old epicenter or star, with the distance rounded as for a mark. Like Scatter, it only looks from a quarter to three quarters of the way across the grid and up it. If its tries find no such place, it chooses as Scatter does, but keeps the stations. Teams' own earthquakes aren't kept away from the last class's.
-- That form warns whenever its epicenter or star is within twice its own location tolerance of the old one, however it got there, and can still be saved. "New exercise" and "Edit" never give that warning.
-- On the plan's map, a touch that begins on a station or the star, or within 24 px of its point, drags the nearest. Any other scrolls the page and changes nothing. A pen counts as a finger, and a mouse takes the nearest marker from anywhere on the map.
-- A rule may give at most 20 km for each second of delay.
-- A team that's smaller than the list of stations is dealt the first ones.
-- Students can join until the close. After the start, only one who is waiting can be given a station, in a team that isn't yet comparing circles or in a new team.
-- If a member never sends a distance, the instructor gives that station to a student who is waiting, or frees it. A team that's left with nobody is removed.
-- A team that's left with one or two members waits for more. Until it has three distances and all of its members', it sees no circles, and can't ask for a redo or name a location. Its worksheets and the Teams tab say how many members it needs.
-- If the exercise closes first, such a team sees the circles that it has and each member's own mark, and its location counts as not sent.
-- A short team that an earlier build let ask for a redo or name a location goes on with the circles that it has. One that had only seen them waits like any other, and may correct its distances, since nothing that was saved says that it saw them.
-- A student whose station is taken away goes back to waiting, and may be given another, even though they then see a second delay. Only a waiting student can be removed, and the code lets them join again.
-- A plan that hasn't been saved stays on the instructor's device until they save it, cancel or sign out. It may also be erased when their session ends without their signing out, as after 30 days or a change of password on another device. That's right for a shared computer, since the plan has the epicenter.
+
+### The plan
 - An exercise can only be edited or deleted before it starts. Taking a station off its map sends that station's owners back to wait.
-- An exercise whose instructor has been demoted or disabled waits until an admin restores them. Nobody else can close it.
-- The instructor sees the marks while the exercise runs. Their Teams tab shows no distances or epicenter, so it can be projected.
-- A search of the Marks tab finds the rows that show each of its words, or a longer one that contains it, so "No marks" also finds a row with "Not sent" and "Full marks". It doesn't read a column that has been hidden.
-- "Own mark" and "Team's mark" each have a filter, which offers all the words that its column can show, even if no row has them yet. Marks sort from full to not sent, or back, and a student with no station comes last either way. The tallies and the spreadsheet have everyone, whatever is searched for or filtered.
-- A title wraps wherever it's shown, even if it has no spaces, so that all of it can be read on a phone that's 360 px wide. So do names, addresses and briefings.
-- The spreadsheet gives a mark as 1, 0.5 or 0, and leaves it blank if the work wasn't sent. Its last two columns are the team's epicenter, and are blank for a student who has no station or whose team's isn't drawn yet. One earthquake for the class is given before the start too, as its delays are.
+- A rule may give at most 20 km for each second of delay. No three stations may be on one line, and no place that would get no marks may be as far from three of them as the epicenter is, to within 0.2 km. A star is checked as an epicenter. The form and the refusal give one problem at a time: something off the grid, then stations in line, then the first station that's too near the epicenter, and then a second place that fits.
+- A new plan and Scatter try up to 100 layouts for one that can be saved with the form's grid and tolerance, or with 5 km if that field isn't filled in. If none can, the form shows the last and its refusal. "Use again" keeps the rest of the old plan, and looks for an epicenter that's also more than twice the location tolerance from the old epicenter or star. If it finds none it settles for a nearer one, and that form alone warns whenever its epicenter is that near, but can still be saved. A suggested epicenter is always from a quarter to three quarters of the way across the grid and up it.
+- On the plan's map, a mouse takes the nearest marker from anywhere. A finger or a pen only does so if it begins on a marker or within 24 px of its point, and otherwise scrolls the page.
+- A plan that hasn't been saved stays on the instructor's device until they save it, cancel or sign out. Since it has the epicenter, it may also be erased when their session ends, as after 30 days or a change of password on another device.
+
+### Teams
+- Students can join until the close. Only a waiting student can be removed, and the code lets them join again.
+- A team that's smaller than the list of stations is dealt the first ones. After the start, only a waiting student can be given a station, in a new team or one that isn't yet comparing circles. A station whose distance isn't in can be freed or given to such a student. Its owner goes back to waiting, and may be given another, even though they then see a second delay.
+- A team that's left with nobody is removed. One that's left with one or two members waits for more, and its worksheets and the Teams tab say how many. If the exercise closes first, it sees the circles that it has and each member's own mark, and its location counts as not sent. A short team that an earlier build let ask for a redo or name a location can still do both.
+
+### Teams' own earthquakes
+- A spread is from 1 to 1,000 km, in tenths. When one for each team is chosen, a blank spread is filled in with two fifths of the grid's side, and doesn't follow a later change of grid.
+- A team's earthquake is drawn at the start, or as it's dealt if that's later. It keeps that whoever joins or leaves, but a later team with a removed one's number draws afresh. A draw that finds no room changes nothing, its refusal gives no position or spread, and pressing again draws afresh.
+- Until the draw, the Marks and Maps tabs say that it's still to come, and give no delays or correct distances. Afterward the Maps tab has each team's star and position, and one map of them all, numbered. From the start a worksheet says that each team has its own, and at the close a student with no station is told why they see no epicenter.
+
+### A student's work
+- A first distance is refused if its page showed another delay than the student now has. That uses nothing up, and they're told why.
+- A student may correct their distance any number of times, until their team's circles appear or the exercise closes, and is told that the first is still the one that's marked. The last correction to arrive stands, and a refused one changes nothing and says why. A correction doesn't use up the redo, and is what a later redo is shown as replacing.
+- Any member can move the team's location until the close. A member may ask for their own redo, a team may ask after it has named a location, and a redo that's still awaited doesn't stop it naming one.
+- In every field that takes a decimal, a comma that's followed by just one or two digits is the decimal point, if the number has no other comma or point. Anything else is read by the browser's language, so in English "1,000" is a thousand. Numbers are shown and exported with a point. After a reload, an unsent distance or location that has such a comma may be quoted in a notice instead of being put back in its field.
+
+### Marks
+- Delays are given to the nearest 0.01 s and distances to the nearest 0.1 km, with a half rounded up. That goes for a location's distance from the epicenter too, and wherever these notes compare a distance with a tolerance. A student's distance is marked against what the rule gives for the delay as it was shown, even if it's far too long for the grid. Their two marks are never added together.
+- The instructor sees the marks at any stage, with each student's first distance and not its correction. The Teams tab shows no distances or epicenter, so it can be projected.
+- A search of the Marks tab finds the rows that show each of its words, or a longer one that contains it, in a column that isn't hidden. So "No marks" also finds a row with "Not sent" and "Full marks". Each column of marks has a filter, which offers all the words that it can show. Marks sort from full to not sent, or back, and a student with no station comes last either way.
+- The tallies and the spreadsheet have everyone, whatever is searched for or filtered. The spreadsheet gives a mark as 1, 0.5 or 0, and leaves it blank if the work wasn't sent. Its last two columns are the team's epicenter, and are blank for a student who has no station or whose team's isn't drawn yet.
+
+### Accounts and screens
 - An instructor can see the list of people and who is disabled, invite students, and withdraw those invitations. Once an admin has disabled an invited account, only an admin can withdraw it, since inviting that address again would undo their decision.
+- An exercise whose instructor has been demoted or disabled waits until an admin restores them. Nobody else can close it.
+- Titles, names, addresses and briefings wrap wherever they're shown, even if they have no spaces, so that all of each can be read on a phone that's 360 px wide.

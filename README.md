@@ -7,7 +7,7 @@ A classroom exercise in locating an earthquake. Each student turns one station's
 3. Each student sends a distance, and may correct it while their team waits. That changes their circle, but they're still marked on the first. Once all of a team's are in, and there are at least three, it sees its circles, may ask one member for a redo, and names a location.
 4. The instructor closes the exercise. Each student then sees their team's epicenter, their own mark and their team's. The instructor has a table of marks, a spreadsheet and each team's map.
 
-NOTES.md has the rules, and the questions that the brief left open.
+NOTES.md has the rules that this page leaves out.
 
 ## An earthquake for each team
 
