@@ -13,7 +13,6 @@ import ./exercises
 import ./main { play }
 import ./people { invited }
 import ./seating
-import ./worksheet
 
 with scenarios
 
@@ -111,7 +110,7 @@ fn teach(instructor: TestClient, name: Str) -> List<TestClient> {
   // These students are left waiting, so they can be dealt again.
   undealt = set_for(students, instructor, with_speeds)
   _ = instructor.send(Server.exercises.revise(undealt.id, Edit.of(with_speeds, with_speeds)))
-  instructor.send(Server.seating.deal(undealt.id, 3))
+  undealt.deal()
   instructor.send(Server.seating.clear(undealt.id))
   instructor.send(Server.seating.remove(undealt.id, undealt.id_of(cy)))
   _ = students[2].send(Server.enrollment.join(undealt.roster().code))
@@ -119,7 +118,7 @@ fn teach(instructor: TestClient, name: Str) -> List<TestClient> {
   // A station can be given to its own owner any number of times. Starting this one draws its team's
   // earthquake.
   dealt = set_for(students, instructor, plan)
-  instructor.send(Server.seating.deal(dealt.id, 3))
+  dealt.deal()
   dealt.assign(1, 0, dealt.place(1, 0).owner?.name)
   per_team = Plan { ..with_speeds, earthquakes: :per_team(60) }
   _ = instructor.send(Server.exercises.revise(dealt.id, Edit.of(plan, per_team)))
@@ -128,12 +127,12 @@ fn teach(instructor: TestClient, name: Str) -> List<TestClient> {
   var class = set_for(students, instructor, plan)
   for i, student in [ann, bo, cy] { class.students[student] = copy students[i] }
   class.form_teams([ann, bo, cy], 3)
-  instructor.send(Server.exercises.start(class.id))
+  class.start()
   class.send_distance(ann, 500)
   class.correct(ann, 50)
   class.send_distances([(bo, 80), (cy, 65)])
-  students[0].send(Server.worksheet.ask_redo(class.id, 1))
-  students[1].send(Server.worksheet.send_redo(class.id, 1, 100))
+  class.ask_redo(ann, 1)
+  class.send_redo(bo, 100)
   class.name_location(ann, at(80, 110))
   students
 }

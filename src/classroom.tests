@@ -15,6 +15,9 @@ import ./seating
 import ./team { Distance }
 import ./worksheet { Assignment, Outcome }
 
+// In teams of three, Ann, Bo and Cy are team 1, and Di, Ed and Flo are team 2.
+pub const six = ["Ann", "Bo", "Cy", "Di", "Ed", "Flo"]
+
 // Ines is the instructor of the exercise `id`.
 pub data Class { id: Text, ines: TestClient, students: Map<Text, TestClient> = Map() }
 
@@ -34,7 +37,7 @@ pub fn running_class(
 ) -> Class {
   class = waiting_class(names, plan: plan)
   class.form_teams(names, team_size)
-  class.ines.send(Server.exercises.start(class.id))
+  class.start()
   class
 }
 
@@ -44,8 +47,8 @@ pub fn practiced_class(names: [Str]) -> Class {
   class.send_distance(names[0], 600)
   class.correct(names[0], 60)
   for name in names[1..] { class.send_distance(name, 60) }
-  class.student(names[0]).send(Server.worksheet.ask_redo(class.id, 0))
-  class.student(names[0]).send(Server.worksheet.send_redo(class.id, 0, 55))
+  class.ask_redo(names[0], 0)
+  class.send_redo(names[0], 55)
   class.name_location(names[0], grid.at(80, 110))
   class
 }
@@ -55,12 +58,14 @@ pub fn Class.next_exercise(self, names: [Str], plan: Plan = sample_plan()) -> Cl
   next = Class { ..self, id: @ines.send(Server.exercises.create(plan)) }
   for _, student in @students { _ = student.send(Server.enrollment.join(next.roster().code)) }
   next.form_teams(names, 3)
-  @ines.send(Server.exercises.start(next.id))
+  next.start()
   next
 }
 
+pub fn Class.deal(self, size: Int = 3) { @ines.send(Server.seating.deal(@id, size)) }
+
 pub fn Class.form_teams(self, names: [Str], size: Int) {
-  @ines.send(Server.seating.deal(@id, size))
+  @deal(size: size)
   for i, name in names { @assign(i / size + 1, i % size, name) }
 }
 
@@ -73,6 +78,12 @@ pub fn Class.admit(edit self, name: Str) -> TestClient {
 
 pub fn Class.student(self, name: Str) -> TestClient {
   @students.get(name) else panic("they aren't in the class")
+}
+
+pub fn Class.plan(self) -> Plan { @ines.send(Server.exercises.plan(@id)) }
+
+pub fn newest_plan(instructor: TestClient) -> Plan {
+  instructor.send(Server.exercises.plan(instructor.send(Server.exercises.list())[0].id))
 }
 
 pub fn Class.roster(self) -> Roster { @ines.send(Server.roster.show(@id)) }
@@ -142,6 +153,15 @@ pub fn Class.send_distances(self, distances: [(Str, Distance)]) {
 pub fn Class.correct(self, name: Str, distance: Distance) {
   station = @assignment(name).station
   @student(name).send(Server.worksheet.correct_distance(@id, station, distance))
+}
+
+pub fn Class.ask_redo(self, name: Str, station: Int) {
+  @student(name).send(Server.worksheet.ask_redo(@id, station))
+}
+
+pub fn Class.send_redo(self, name: Str, distance: Distance) {
+  station = @assignment(name).station
+  @student(name).send(Server.worksheet.send_redo(@id, station, distance))
 }
 
 pub fn Class.name_location(self, name: Str, point: Point) {

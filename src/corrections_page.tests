@@ -3,7 +3,6 @@ import test_tabs { BrowserTab, becomes_true, css, wait }
 import server/scenarios
 import ./classroom { running_class }
 import ./main { play }
-import ./worksheet
 
 with scenarios, test_tabs
 
@@ -164,8 +163,8 @@ test "a redo is shown as replacing the distance that the team saw" {
     wait(2s)
     correct_by_form(bo, "80")
     class.send_distances([("Ann", 50), ("Cy", 65)])
-    class.student("Ann").send(Server.worksheet.ask_redo(class.id, 1))
-    class.student("Bo").send(Server.worksheet.send_redo(class.id, 1, 100))
+    class.ask_redo("Ann", 1)
+    class.send_redo("Bo", 100)
     for is_closed in [false, true] {
       if is_closed { class.close() }
       wait(2s)

@@ -8,7 +8,6 @@ import ./classroom { running_class, waiting_class }
 import ./exercises
 import ./main { play }
 import ./people { invited }
-import ./worksheet
 
 with scenarios, test_tabs
 
@@ -70,7 +69,7 @@ test "every field of a student's reads a comma as it does a point" {
     tab.click("Send distance")
     tab.click("Send it")
     class.send_distances([("Bo", 100), ("Cy", 65)])
-    class.student("Bo").send(Server.worksheet.ask_redo(class.id, 0))
+    class.ask_redo("Bo", 0)
     wait(2s)
 
     fill_all(
@@ -123,7 +122,7 @@ test "so does every field of a plan" {
     tab.reload()
     wait(2s)
     tab.click("Save changes")
-    expect class.ines.send(Server.exercises.plan(class.id)) == plan
+    expect class.plan() == plan
   })
 }
 

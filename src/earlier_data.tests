@@ -17,9 +17,6 @@ import ./classroom { Class }
 import ./corrections_page { correct_by_form }
 import ./exercises
 import ./main { play }
-import ./marks
-import ./seating
-import ./worksheet
 
 with scenarios, test_tabs
 
@@ -53,7 +50,7 @@ test "a closed exercise keeps its delays and marks, though its team had two circ
     class = saved_class("Closed")
     expect class.radii("Ann") == [50, 100] and class.outcome("Bo")?.location?.mark == :full
 
-    team = copy class.ines.send(Server.marks.show(class.id)).teams[0]
+    team = copy class.markbook().teams[0]
     expect team.members.map(it => it.calculation?.delay else 0) == [6.25, 12.5]
     expect team.members.all(it => it.calculation?.mark == :full) and team.location?.mark == :full
   })
@@ -69,7 +66,7 @@ test "a pair that had named a location goes on with its two circles" {
     expect class.assign(1, 2, "Cy") fails e and e.message.contains("has seen its circles")
     expect class.correct("Ann", 55) fails e and e.message.contains("circles have appeared")
 
-    class.student("Bo").send(Server.worksheet.ask_redo(class.id, 0))
+    class.ask_redo("Bo", 0)
     class.name_location("Bo", at(80, 110))
     class.close()
     expect class.outcome("Ann")?.location?.mark == :full
@@ -82,7 +79,7 @@ test "so does a pair that had asked for a redo" {
     expect class.roster().teams[0].progress == :redoing
     expect class.assign(1, 2, "Cy") fails e and e.message.contains("has seen its circles")
 
-    class.student("Bo").send(Server.worksheet.send_redo(class.id, 1, 101))
+    class.send_redo("Bo", 101)
     expect class.radii("Ann") == [50, 101]
     class.name_location("Ann", at(80, 110))
     expect class.roster().teams[0].progress == :located
@@ -102,10 +99,10 @@ test "a pair that had done neither waits for a third member" {
 test "a plan with its epicenter at a station can still be started, but not revised as it is" {
   play_saved(() => {
     class = saved_class("At station A")
-    plan = class.ines.send(Server.exercises.plan(class.id))
+    plan = class.plan()
     expect class.ines.send(Server.exercises.revise(class.id, Edit.of(plan, plan))) fails e
       and e.message.starts_with("Station A is so near")
-    class.ines.send(Server.exercises.start(class.id))
+    class.start()
     expect class.assignment("Ann").delay == 0
   })
 }
@@ -115,7 +112,7 @@ test "an exercise that was running keeps its one earthquake, for a team that's d
     var class = saved_class("Undecided")
     class.assign(1, 2, "Cy")
     for name in ["Hal", "Ida", "Jo"] { _ = class.admit(name) }
-    class.ines.send(Server.seating.deal(class.id, 3))
+    class.deal()
     _ = class.admit("Kit")
     for team in [["Ann", "Bo", "Cy"], ["Hal", "Ida", "Jo"]] {
       places = team.map(name => class.assignment(name)).sorted_by(own => own.station)

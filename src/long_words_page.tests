@@ -7,7 +7,6 @@ import ./classroom { Class, waiting_class }
 import ./exercises
 import ./main { play }
 import ./people { invited }
-import ./worksheet
 
 with scenarios, test_tabs
 
@@ -110,7 +109,7 @@ test "titles, briefings, names and addresses fit on every screen, at every stage
       if step == 2 { class.send_distances([(ann, 50), (bo, 100), (cy, 65)]) }
       if step == 3 {
         expect_question_fits(students[0], "Ask {bo} to redo station B", wide)
-        class.student(bo).send(Server.worksheet.ask_redo(class.id, 0))
+        class.ask_redo(bo, 0)
         class.name_location(cy, at(80, 110))
       }
 

@@ -3,7 +3,6 @@ import test_tabs { BrowserTab, css }
 import server/scenarios
 import ../share/grid { at }
 import ./classroom { running_class, waiting_class }
-import ./exercises
 import ./main { play }
 
 with scenarios, test_tabs
@@ -31,7 +30,7 @@ test "at every stage, each marker's position is there to read" {
     class = waiting_class(names)
     expect_in_words(class.worksheet("Ann"))
     class.form_teams(names, 3)
-    class.ines.send(Server.exercises.start(class.id))
+    class.start()
     expect_in_words(class.worksheet("Ann"))
     class.send_distances([("Ann", 50), ("Bo", 100), ("Cy", 65)])
     class.name_location("Bo", at(86, 118))

@@ -4,7 +4,7 @@ import tasks
 import server/scenarios
 import ../share/grid { at }
 import ./account { joined }
-import ./classroom { running_class }
+import ./classroom { running_class, six }
 import ./enrollment
 import ./exercises
 import ./main { play }
@@ -17,8 +17,8 @@ test "a redo can save the team's mark, but not its sender's" {
   play(() => {
     class = running_class()
     class.send_distances([("Ann", 50), ("Bo", 80), ("Cy", 68)])
-    class.student("Ann").send(Server.worksheet.ask_redo(class.id, 1))
-    class.student("Bo").send(Server.worksheet.send_redo(class.id, 1, 100))
+    class.ask_redo("Ann", 1)
+    class.send_redo("Bo", 100)
     class.name_location("Cy", at(83, 114))
     expect class.outcome("Bo") is none
 
@@ -27,7 +27,7 @@ test "a redo can save the team's mark, but not its sender's" {
     expect outcomes.map(it => it.calculation?.mark else :missing) == [:full, :zero, :half]
     expect outcomes.all(it => it.location?.mark == :full and it.epicenter == at(80, 110))
 
-    team = copy class.ines.send(Server.marks.show(class.id)).teams[0]
+    team = copy class.markbook().teams[0]
     expect team.members.map(it => it.calculation?.mark else :missing) == [:full, :zero, :half]
     expect team.location?.error == 5 and team.members[1].redone == 100
   })
@@ -35,25 +35,23 @@ test "a redo can save the team's mark, but not its sender's" {
 
 test "nothing changes in an exercise that has closed" {
   play(() => {
-    var class = running_class(["Ann", "Bo", "Cy", "Di", "Ed", "Flo"])
+    var class = running_class(six)
     class.send_distances([("Ann", 50), ("Bo", 80), ("Cy", 65)])
-    class.student("Ann").send(Server.worksheet.ask_redo(class.id, 1))
+    class.ask_redo("Ann", 1)
     for name in ["Gus", "Hal", "Ida"] { _ = class.admit(name) }
     class.close()
 
-    (id, closed) = (class.id, "This exercise has closed.")
+    closed = "This exercise has closed."
     expect class.send_distance("Di", 50) fails e and e.message == closed
-    expect class.student("Bo").send(Server.worksheet.send_redo(id, 1, 100)) fails e
-      and e.message == closed
-    expect class.student("Di").send(Server.worksheet.ask_redo(id, 1)) fails e
-      and e.message == closed
+    expect class.send_redo("Bo", 100) fails e and e.message == closed
+    expect class.ask_redo("Di", 1) fails e and e.message == closed
     expect class.name_location("Ann", at(80, 110)) fails e and e.message == closed
     expect class.assign(2, 0, "Gus") fails e and e.message == closed
-    expect class.ines.send(Server.seating.deal(id, 3)) fails e and e.message == closed
-    expect class.ines.send(Server.seating.remove(id, class.id_of("Gus"))) fails e
+    expect class.deal() fails e and e.message == closed
+    expect class.ines.send(Server.seating.remove(class.id, class.id_of("Gus"))) fails e
       and e.message == closed
-    expect class.ines.send(Server.exercises.start(id)) fails e and e.kind is :invalid
-    expect class.ines.send(Server.exercises.delete(id)) fails e and e.kind is :invalid
+    expect class.start() fails e and e.kind is :invalid
+    expect class.ines.send(Server.exercises.delete(class.id)) fails e and e.kind is :invalid
     expect joined("Jo").send(Server.enrollment.join(class.roster().code)) fails e
       and e.message == "That exercise has closed."
   })

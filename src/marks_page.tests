@@ -2,19 +2,18 @@
 import test_tabs { css }
 import server/scenarios
 import ../share/grid { at }
-import ./classroom { Class, running_class }
+import ./classroom { Class, running_class, six }
 import ./main { play }
-import ./worksheet
 
 with scenarios, test_tabs
 
 // Team 1 has finished after a redo, team 2 is waiting for Flo, and Gus came too late.
 fn busy_class() -> Class {
-  var class = running_class(["Ann", "Bo", "Cy", "Di", "Ed", "Flo"])
+  var class = running_class(six)
   _ = class.admit("=Gus")
   class.send_distances([("Ann", 50), ("Bo", 80), ("Cy", 68), ("Di", 49.5), ("Ed", 101)])
-  class.student("Ann").send(Server.worksheet.ask_redo(class.id, 1))
-  class.student("Bo").send(Server.worksheet.send_redo(class.id, 1, 100))
+  class.ask_redo("Ann", 1)
+  class.send_redo("Bo", 100)
   class.name_location("Cy", at(86, 118))
   class
 }

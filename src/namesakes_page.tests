@@ -7,9 +7,7 @@ import server/scenarios
 import ./account { joined }
 import ./classroom { Class, waiting_class }
 import ./enrollment
-import ./exercises
 import ./main { play }
-import ./seating
 import ./state { Stage }
 
 with scenarios, test_tabs
@@ -23,7 +21,7 @@ fn class_of_sams() -> Class {
     student = joined("sam{i}", shown_as: spelling)
     _ = student.send(Server.enrollment.join(class.roster().code))
     class.students["sam{i}"] = student
-    if i == 2 { class.ines.send(Server.seating.deal(class.id, 3)) }
+    if i == 2 { class.deal() }
   }
 
   class
@@ -50,7 +48,7 @@ fn expect_no_two_alike(tab: BrowserTab, least: Int) {
 test "the instructor can tell each student from the others" {
   play(() => {
     class = class_of_sams()
-    if each(false, true) { class.ines.send(Server.exercises.start(class.id)) }
+    if each(false, true) { class.start() }
     tab = class.ines.open_tab("/teach/{class.id}")
     expect_no_two_alike(tab, least: 9)
     tab.click("Change station A of team 1")
@@ -61,7 +59,7 @@ test "the instructor can tell each student from the others" {
 test "a team can tell whom it's asking for its one redo" {
   play(() => {
     class = class_of_sams()
-    class.ines.send(Server.exercises.start(class.id))
+    class.start()
     class.send_distances([("sam0", 50), ("sam1", 50), ("sam2", 50)])
     expect_no_two_alike(class.worksheet("sam0"), least: 6)
   })
@@ -116,7 +114,7 @@ test "at any stage, and whatever is open, the Teams tab has only the addresses o
     class = waiting_class([])
     for i, name in names {
       _ = joined("s{i}", shown_as: name).send(Server.enrollment.join(class.roster().code))
-      if i == 2 { class.ines.send(Server.seating.deal(class.id, 3)) }
+      if i == 2 { class.deal() }
     }
 
     if stage != :preparing { class.start() }

@@ -6,7 +6,7 @@ import tasks
 import server/scenarios
 import ../share/grid { at }
 import ../share/setup { per_team_plan }
-import ./classroom { Class, running_class, waiting_class }
+import ./classroom { Class, running_class, six, waiting_class }
 import ./drawing { expect_fair }
 import ./enrollment
 import ./exercises
@@ -14,8 +14,6 @@ import ./main { play }
 import ./seating
 
 with scenarios
-
-const six = ["Ann", "Bo", "Cy", "Di", "Ed", "Flo"]
 
 test "a team's delays and marks are for its own epicenter, and another's gets it no marks" {
   play(() => {
@@ -55,7 +53,7 @@ test "a lecture's fifty epicenters are fair, outlast a restart and aren't drawn 
     code = next.roster().code
     for _, student in class.students { _ = student.send(Server.enrollment.join(code)) }
     for exercise in [copy class, copy next] {
-      exercise.ines.send(Server.seating.deal(exercise.id, 3))
+      exercise.deal()
       exercise.start()
       expect exercise.epicenters().size == 50
       expect_fair(exercise.epicenters(), 80)
@@ -86,7 +84,7 @@ test "a start that finds no room changes nothing, and a wider spread lets it thr
     expect class.epicenters().size == 2
     expect class.ines.send(Server.exercises.revise(class.id, Edit.of(wide, narrow))) fails e
       and e.message == "This exercise has started, so it can't be changed."
-    expect class.ines.send(Server.exercises.plan(class.id)) == wide
+    expect class.plan() == wide
   })
 }
 
@@ -103,7 +101,7 @@ test "latecomers that there's no room for go on waiting, and can join a team's e
     var class = running_class(plan: per_team_plan(spread: 4))
     (drawn, delay) = (class.epicenters(), class.assignment("Ann").delay)
     for name in six[3..] { _ = class.admit(name) }
-    expect class.ines.send(Server.seating.deal(class.id, 3)) fails e
+    expect class.deal() fails e
       and e.message
         == "There isn't room to give every new team its own earthquake. Try larger teams, or give these students free stations."
     expect class.roster().waiting.map(it => it.name) == ["Di", "Ed", "Flo"]
@@ -122,7 +120,7 @@ test "a team keeps its earthquake until it's removed, and a new one with its num
     expect class.epicenters() == drawn
 
     class.assign(2, 2, none)
-    class.ines.send(Server.seating.deal(class.id, 3))
+    class.deal()
     [first, second] = class.epicenters() else panic("there are two teams")
     expect class.assignment("Di").team == 2 and first == drawn[0] and second != drawn[1]
     expect_fair([first, second], 60)
@@ -134,7 +132,7 @@ test "a removed team's earthquake leaves room for another" {
   play(() => {
     class = running_class(plan: per_team_plan(spread: 4))
     for station in 0..3 { class.assign(1, station, none) }
-    class.ines.send(Server.seating.deal(class.id, 3))
+    class.deal()
     expect class.epicenters().size == 1
   })
 }

@@ -4,13 +4,10 @@ import test_tabs { BrowserTab, becomes_true, css, wait }
 import server/scenarios
 import ../share/grid { Point, at }
 import ../share/setup { per_team_plan }
-import ./classroom { Class, right_distance, running_class, waiting_class }
+import ./classroom { Class, right_distance, running_class, six, waiting_class }
 import ./main { play }
-import ./seating
 
 with scenarios, test_tabs
-
-const six = ["Ann", "Bo", "Cy", "Di", "Ed", "Flo"]
 
 fn in_words(point: Point) -> Text {
   "{point.east} km east, {point.north} km north".replace(".0 ", " ")
@@ -92,7 +89,7 @@ test "each team's map has its own star, and one more has them all by number" {
 
     // Team 3 comes late and team 2 is removed, so a team's number isn't its place in the list.
     for name in ["Gus", "Hal", "Ida"] { _ = class.admit(name) }
-    class.ines.send(Server.seating.deal(class.id, 3))
+    class.deal()
     for station in 0..3 { class.assign(2, station, none) }
     [first, third] = class.epicenters() else panic("there are two teams")
 

@@ -6,7 +6,7 @@ import ../share/grid { at }
 import ../share/setup { per_team_plan, sample_plan }
 import ../share/waves { Rule, WaveSpeeds }
 import ./account { joined }
-import ./classroom { running_class, waiting_class }
+import ./classroom { newest_plan, running_class, six, waiting_class }
 import ./exercises
 import ./main { play }
 import ./people { invited }
@@ -33,7 +33,7 @@ test "an instructor sets an exercise by typing and by dragging" {
     tab.pointer_up()
     tab.click("Create exercise")
 
-    saved = ines.send(Server.exercises.plan(ines.send(Server.exercises.list())[0].id))
+    saved = newest_plan(ines)
     expect saved.setup.title == "Rift quake" and saved.setup.stations.size == 4
     expect saved.epicenter == at(80, 140)
     expect saved.setup.rule == Rule.speeds(WaveSpeeds { p: 6, s: 3.5 })
@@ -87,7 +87,7 @@ test "the form names a station that's too near the epicenter for its tolerance" 
     expect tab.texts(css(".map-pane .alert")) == [near]
     tab.click("Save changes")
     expect tab.texts(css(".form-error")) == [near]
-    expect class.ines.send(Server.exercises.plan(class.id)) == sample_plan()
+    expect class.plan() == sample_plan()
   })
 }
 
@@ -108,7 +108,7 @@ test "an exercise is used again with a new epicenter, a new code and no students
     tab.click("Create exercise")
     expect tab.is_visible("0 waiting for a station") and not tab.is_visible(class.roster().code)
 
-    copied = class.ines.send(Server.exercises.plan(class.ines.send(Server.exercises.list())[0].id))
+    copied = newest_plan(class.ines)
     expect copied.setup == sample_plan().setup and copied.epicenter != sample_plan().epicenter
   })
 }
@@ -141,15 +141,14 @@ test "a spread is shaded around the star, and only counts while it's chosen" {
     tab.type("Earthquakes", "One for the class")
     expect tab.count(css(".spread")) == 0
     tab.click("Save changes")
-    expect class.ines.send(Server.exercises.plan(class.id)).earthquakes == :one_for_all
+    expect class.plan().earthquakes == :one_for_all
   })
 }
 
 test "a spread that's too narrow to start is widened, and is kept when it's used again" {
   play(() => {
-    names = ["Ann", "Bo", "Cy", "Di", "Ed", "Flo"]
-    class = waiting_class(names)
-    class.form_teams(names, 3)
+    class = waiting_class(six)
+    class.form_teams(six, 3)
     tab = class.ines.open_tab("/teach/{class.id}/edit")
     tab.type("Earthquakes", "One for each team")
     for typed in ["0.9", "1000.1", "", "4.05"] {
@@ -157,12 +156,12 @@ test "a spread that's too narrow to start is widened, and is kept when it's used
       tab.click("Save changes")
       expect tab.count(css(".field-error")) == 1
       expect tab.is_visible("Enter a spread from 1 to 1,000 km.") == (typed is "0.9" | "1000.1")
-      expect class.ines.send(Server.exercises.plan(class.id)) == sample_plan()
+      expect class.plan() == sample_plan()
     }
 
     tab.type("Spread (km)", "4")
     tab.click("Save changes")
-    expect class.ines.send(Server.exercises.plan(class.id)).earthquakes == :per_team(4)
+    expect class.plan().earthquakes == :per_team(4)
     tab.click("Start exercise")
     tab.click("Start")
     expect tab.screen().contains("Try a wider spread, a smaller location tolerance or fewer teams.")
@@ -171,7 +170,7 @@ test "a spread that's too narrow to start is widened, and is kept when it's used
     tab.click("Edit")
     tab.type("Spread (km)", "60,5")
     tab.click("Save changes")
-    expect class.ines.send(Server.exercises.plan(class.id)).earthquakes == :per_team(60.5)
+    expect class.plan().earthquakes == :per_team(60.5)
     tab.click("Start exercise")
     tab.click("Start")
     expect tab.is_visible("Running") and not tab.is_visible("Edit")

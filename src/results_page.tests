@@ -4,7 +4,6 @@ import server/scenarios
 import ../share/grid { at }
 import ./classroom { running_class }
 import ./main { play }
-import ./worksheet
 
 with scenarios, test_tabs
 
@@ -12,8 +11,8 @@ test "closing shows a student the epicenter and two separate marks" {
   play(() => {
     class = running_class()
     class.send_distances([("Ann", 50), ("Bo", 80), ("Cy", 68)])
-    class.student("Ann").send(Server.worksheet.ask_redo(class.id, 1))
-    class.student("Bo").send(Server.worksheet.send_redo(class.id, 1, 100))
+    class.ask_redo("Ann", 1)
+    class.send_redo("Bo", 100)
     class.name_location("Cy", at(83, 114))
     bo = class.worksheet("Bo")
     expect bo.count(css(".epicenter")) == 0 and not bo.received_text().contains(`"epicenter":`)

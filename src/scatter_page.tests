@@ -3,8 +3,7 @@ import test_tabs { BrowserTab, css }
 import server/scenarios
 import ../share/grid { at }
 import ../share/setup { sample_plan }
-import ./classroom { waiting_class }
-import ./exercises
+import ./classroom { newest_plan, waiting_class }
 import ./main { play }
 import ./people { invited }
 
@@ -25,7 +24,7 @@ test "on the smallest grid with six stations, Scatter always gives a plan that c
     }
 
     tab.click("Create exercise")
-    saved = ines.send(Server.exercises.plan(ines.send(Server.exercises.list())[0].id)).setup
+    saved = newest_plan(ines).setup
     expect saved.grid_size == 50 and saved.stations.size == 6 and saved.location_tolerance == 5
   })
 }

@@ -1,13 +1,11 @@
 import calls { Edit }
 import server/scenarios
 import ../share/setup { sample_plan }
-import ./classroom { running_class, waiting_class }
+import ./classroom { running_class, six, waiting_class }
 import ./exercises
 import ./main { play }
 
 with scenarios
-
-const six = ["Ann", "Bo", "Cy", "Di", "Ed", "Flo"]
 
 test "before the start, students trade stations, move to free ones, and can be dealt again" {
   play(() => {
@@ -18,22 +16,20 @@ test "before the start, students trade stations, move to free ones, and can be d
     class.assign(1, 3, "Di")
     class.assign(1, 1, "Cy")
     expect class.lineup() == ["Flo Cy Bo Di", "- Ed Ann -"]
-    expect class.ines.send(Server.exercises.start(class.id)) fails e
+    expect class.start() fails e
       and e.message
         == "Team 2 needs at least three members, since it takes three circles to fix a point."
 
     class.ines.send(Server.seating.clear(class.id))
     expect class.roster().waiting.map(it => it.name).join(" ") == "Ann Bo Cy Di Ed Flo"
-    expect class.ines.send(Server.exercises.start(class.id)) fails e
-      and e.message == "Make at least one team first."
+    expect class.start() fails e and e.message == "Make at least one team first."
   })
 }
 
 test "two students aren't enough to deal" {
   play(() => {
     class = waiting_class(["Ann", "Bo"])
-    expect class.ines.send(Server.seating.deal(class.id, 3)) fails e
-      and e.message == "It takes three waiting students to make a team."
+    expect class.deal() fails e and e.message == "It takes three waiting students to make a team."
   })
 }
 
@@ -70,7 +66,7 @@ test "after the start, latecomers get free stations or a team of their own, and 
     var class = running_class()
     for name in ["Di", "Ed", "Flo", "Gus"] { _ = class.admit(name) }
     class.assign(1, 3, "Di")
-    class.ines.send(Server.seating.deal(class.id, 3))
+    class.deal()
     expect class.lineup().size == 2 and class.lineup()[0] == "Ann Bo Cy Di"
     expect class.assign(1, 0, "Ed") fails e and e.message.contains("only a waiting student")
     expect class.ines.send(Server.seating.clear(class.id)) fails e and e.kind is :invalid

@@ -6,7 +6,7 @@ import server/two_worlds
 import ../share/grid { at }
 import ../share/setup { per_team_plan, sample_plan }
 import ./account { signed_in }
-import ./classroom { practiced_class, running_class, waiting_class }
+import ./classroom { practiced_class, running_class, six, waiting_class }
 import ./exercises
 import ./main { play }
 import ./seating
@@ -30,9 +30,9 @@ test "a student can't tell two epicenters apart if both give their own delay" {
       () => class.ines.post_call(Server.exercises.revise(class.id, Edit.of(first, second))),
     )
 
-    class.ines.send(Server.exercises.start(class.id))
+    class.start()
     class.send_distances([("Ann", 50), ("Bo", 80), ("Cy", 65)])
-    class.student("Ann").send(Server.worksheet.ask_redo(class.id, 0))
+    class.ask_redo("Ann", 0)
     class.name_location("Ann", at(80, 110))
   })
 }
@@ -79,8 +79,8 @@ test "a teammate can't tell that a distance was corrected, or from what" {
 
     _ = ann.post_call(Server.worksheet.correct_distance(class.id, 1, 80))
     class.send_distance("Cy", 65)
-    ann.send(Server.worksheet.ask_redo(class.id, 1))
-    bo.send(Server.worksheet.send_redo(class.id, 1, 100))
+    class.ask_redo("Ann", 1)
+    class.send_redo("Bo", 100)
     if is_closed { class.close() }
   })
 }
@@ -89,19 +89,19 @@ test "another team's work stays hidden, even after the exercise closes" {
   set_time_limit(10m)
   is_closed = each(false, true)
   two_worlds.run(play, worlds => {
-    class = running_class(["Ann", "Bo", "Cy", "Di", "Ed", "Flo"])
+    class = running_class(six)
     class.send_distances([("Bo", 100), ("Cy", 65), ("Di", 500)])
     class.correct("Di", 50)
     class.send_distances([("Ed", 100), ("Flo", 65)])
     ann = class.student("Ann")
     _ = worlds.secretly(owner: ann, outsiders: [class.student("Di")], () => {
       class.send_distance("Ann", 50)
-      ann.send(Server.worksheet.ask_redo(class.id, 1))
+      class.ask_redo("Ann", 1)
       ann.post_call(Server.worksheet.name_location(class.id, Seen.of(none), at(80, 110)))
     })
 
-    class.student("Di").send(Server.worksheet.ask_redo(class.id, 0))
-    class.student("Di").send(Server.worksheet.send_redo(class.id, 0, 51))
+    class.ask_redo("Di", 0)
+    class.send_redo("Di", 51)
     if is_closed { class.close() }
   })
 }
@@ -140,7 +140,7 @@ test "another team's own epicenter stays hidden, even after the close" {
   set_time_limit(10m)
   is_closed = each(false, true)
   two_worlds.run(play, worlds => {
-    class = running_class(["Ann", "Bo", "Cy", "Di", "Ed", "Flo"], plan: per_team_plan())
+    class = running_class(six, plan: per_team_plan())
 
     // Team 2 draws afresh in one world.
     _ = worlds.secretly(owner: class.ines, outsiders: [class.student("Ann")], () => {
@@ -151,12 +151,12 @@ test "another team's own epicenter stays hidden, even after the close" {
     class.send_right_distances(["Ann"])
     class.correct("Ann", 49)
     class.send_right_distances(["Bo", "Cy"])
-    ann = class.student("Ann")
-    ann.send(Server.worksheet.ask_redo(class.id, 0))
-    ann.send(Server.worksheet.send_redo(class.id, 0, 50))
+    class.ask_redo("Ann", 0)
+    class.send_redo("Ann", 50)
     class.name_location("Ann", at(80, 110))
 
     // The test can't make up arguments for these.
+    ann = class.student("Ann")
     _ = ann.post_call(Server.seating.clear(class.id))
     _ = ann.post_call(Server.seating.remove(class.id, class.id_of("Di")))
     if is_closed { class.close() }

@@ -5,7 +5,6 @@ import ../share/grid { at }
 import ../share/setup { sample_plan }
 import ./classroom { Class, running_class }
 import ./main { play }
-import ./worksheet
 
 with scenarios, test_tabs
 
@@ -15,8 +14,7 @@ test "a team that's left with two distances waits for a third member" {
     class.send_distances([("Ann", 50), ("Bo", 100)])
     class.assign(1, 2, none)
     expect ["Ann", "Bo"].all(name => class.assignment(name).board is none)
-    expect class.student("Ann").send(Server.worksheet.ask_redo(class.id, 1)) fails e
-      and e.kind is :invalid
+    expect class.ask_redo("Ann", 1) fails e and e.kind is :invalid
     expect class.name_location("Bo", at(64, 198)) fails e and e.kind is :invalid
 
     _ = class.admit("Di")

@@ -2,7 +2,7 @@
 import test_tabs { becomes_true, css, wait }
 import server/scenarios
 import ./account { joined }
-import ./classroom { running_class, waiting_class }
+import ./classroom { running_class, six, waiting_class }
 import ./main { play }
 import ./enrollment
 
@@ -27,7 +27,7 @@ test "an instructor watches the class join, deals it, trades two students and st
     tab.click("Deal into teams")
     expect tab.is_visible("2 teams") and tab.is_visible("0 waiting for a station")
 
-    for i, name in ["Ann", "Bo", "Cy", "Di", "Ed", "Flo"] { class.assign(i / 3 + 1, i % 3, name) }
+    for i, name in six { class.assign(i / 3 + 1, i % 3, name) }
     wait(2s)
     tab.click("Change station B of team 1")
     tab.type("Give it to", "fl")

@@ -5,7 +5,7 @@ import test_tabs { BrowserTab, css, wait }
 import server/scenarios
 import ../share/grid { Km, Point, at }
 import ../share/setup { Plan, Tolerance, sample_plan }
-import ./classroom { waiting_class }
+import ./classroom { newest_plan, waiting_class }
 import ./exercises
 import ./main { play }
 import ./marking
@@ -69,7 +69,7 @@ test "an epicenter that's typed too near the old one gets a warning, and can sti
     expect alerts(tab) == [warning]
 
     tab.click("Create exercise")
-    saved = class.ines.send(Server.exercises.plan(class.ines.send(Server.exercises.list())[0].id))
+    saved = newest_plan(class.ines)
     expect saved == Plan { ..small_plan(tolerance: 5.1), epicenter: at(31, 33.1) }
   })
 }

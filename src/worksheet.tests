@@ -3,8 +3,7 @@ import tasks
 import server/scenarios { anonymous, kill, start }
 import ../share/grid { at }
 import ./account { joined }
-import ./classroom { running_class, waiting_class }
-import ./exercises
+import ./classroom { running_class, six, waiting_class }
 import ./main { play }
 
 with scenarios
@@ -18,7 +17,7 @@ test "each member gets their own station's delay, once the exercise starts" {
     expect class.send_distance("Ann", 50) fails e
       and e.message == "This exercise hasn't started yet."
 
-    class.ines.send(Server.exercises.start(class.id))
+    class.start()
     expect names.map(name => class.assignment(name).delay else 0) == [6.25, 12.5, 8.13]
   })
 }
@@ -39,10 +38,10 @@ test "nobody but a station's owner can enter its distance" {
 
 test "a team sees its circles when its own last distance is in, whatever other teams do" {
   play(() => {
-    class = running_class(["Ann", "Bo", "Cy", "Di", "Ed", "Flo"])
+    class = running_class(six)
     class.send_distances([("Ann", 50), ("Bo", 80), ("Di", 1)])
     expect class.assignment("Ann").board is none
-    expect class.student("Ann").send(Server.worksheet.ask_redo(class.id, 1)) fails _
+    expect class.ask_redo("Ann", 1) fails _
     expect class.name_location("Ann", at(80, 110)) fails _
 
     class.send_distance("Cy", 65)
@@ -99,9 +98,9 @@ test "a redo outlasts a restart, and isn't granted again" {
     kill()
     start([])
     retrying.send(Server.worksheet.ask_redo(class.id, 1))
-    expect class.student("Cy").send(Server.worksheet.ask_redo(class.id, 0)) fails _
+    expect class.ask_redo("Cy", 0) fails _
 
-    class.student("Bo").send(Server.worksheet.send_redo(class.id, 1, 100))
+    class.send_redo("Bo", 100)
     expect class.radii("Cy") == [50, 100, 65] and class.assignment("Bo").first == 80
   })
 }

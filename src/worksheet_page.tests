@@ -5,7 +5,6 @@ import ../share/setup { sample_plan }
 import ../share/waves { WaveSpeeds }
 import ./account { joined }
 import ./classroom { running_class, waiting_class }
-import ./exercises
 import ./main { play }
 
 with scenarios, test_tabs
@@ -25,7 +24,7 @@ test "a student joins, waits for a team, gets their delay and sends a distance" 
     class.form_teams(["Ann", "Bo", "Cy"], 3)
     expect becomes_true(2s, () => tab.texts(css(".places li")) == ["A Ann", "B Bo (you)", "C Cy"])
 
-    class.ines.send(Server.exercises.start(class.id))
+    class.start()
     class.send_distance("Cy", 65)
     expect becomes_true(2s, () => tab.is_visible("1 of 3 in"))
     expect tab.texts(css(".givens dd")) == ["12.50 s", "distance = delay × 8 km/s"]
@@ -45,9 +44,7 @@ test "a rule of two speeds is spelled out" {
   play(() => {
     var plan = sample_plan()
     plan.setup.rule = :speeds(WaveSpeeds { p: 6, s: 3.5 })
-    class = waiting_class(["Ann", "Bo", "Cy"], plan: plan)
-    class.form_teams(["Ann", "Bo", "Cy"], 3)
-    class.ines.send(Server.exercises.start(class.id))
+    class = running_class(plan: plan)
 
     // In 50 km, the S wave takes 14.286 s and the P wave 8.333 s.
     expect class.worksheet("Ann").texts(css(".givens dd"))
