@@ -115,15 +115,28 @@ pub fn Class.epicenters(self) -> List<Point> {
   @markbook().teams.filter_map(team => team.epicenter)
 }
 
-// The students' rows, as Ines downloads them.
-pub fn Class.spreadsheet(self) -> List<Text> {
-  tab = @ines.open_tab("/teach/{@id}?tab=marks")
-  tab.click("Download CSV")
-  tab.downloads()[0].text().replace(`"`, "").lines()[1..].map(line => Text(line))
-}
-
 pub fn Class.start(self) { @ines.send(Server.exercises.start(@id)) }
 pub fn Class.close(self) { @ines.send(Server.exercises.close(@id)) }
+
+// ## Ines's screens
+
+// `rest` is what follows the exercise's own address, such as "/edit".
+pub fn Class.address(self, rest: Str = "") -> Text { "/teach/{@id}{rest}" }
+
+pub fn Class.teams_tab(self) -> BrowserTab { @ines.open_tab(@address()) }
+pub fn Class.marks_tab(self) -> BrowserTab { @ines.open_tab(@address(rest: "?tab=marks")) }
+pub fn Class.maps_tab(self) -> BrowserTab { @ines.open_tab(@address(rest: "?tab=maps")) }
+pub fn Class.edit_form(self) -> BrowserTab { @ines.open_tab(@address(rest: "/edit")) }
+pub fn Class.use_again_form(self) -> BrowserTab { @ines.open_tab(@address(rest: "/copy")) }
+
+// The students' rows, as Ines downloads them.
+pub fn Class.spreadsheet(self) -> List<Text> { download_marks(@marks_tab())[1..] }
+
+// The spreadsheet's lines with no quotes, beginning with its headings.
+pub fn download_marks(marks_tab: BrowserTab) -> List<Text> {
+  marks_tab.click("Download CSV")
+  marks_tab.downloads()[0].text().replace(`"`, "").lines().map(line => Text(line))
+}
 
 // ## What students do
 

@@ -36,7 +36,7 @@ test "the circles appear with the last distance, and a redo replaces one of them
     ann.click("Ask Bo to redo station B")
     ann.click("Use our redo")
     expect ann.is_visible("Ann asked Bo to redo station B, which hasn't come yet.")
-    expect class.ines.open_tab("/teach/{class.id}").is_visible("Redo asked for")
+    expect class.teams_tab().is_visible("Redo asked for")
     expect not ann.is_visible("Ask Cy to redo station C") and not ann.is_visible("Send redo")
     expect becomes_true(2s, () => bo.is_visible("Ann has asked you to redo your distance."))
     wait(1s)

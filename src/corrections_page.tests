@@ -46,7 +46,7 @@ test "a corrected distance is the one that everyone sees, and the redo is still 
       expect cy.attribute(css(".range"), "r") == "162.5" and not cy.is_visible("Send correction")
     }
 
-    ines = class.ines.open_tab("/teach/{class.id}")
+    ines = class.teams_tab()
     expect ines.texts(css(".team-card li"))
       == ["A Ann Change", "B Bo Change", "C Cy Sent", "D Free Fill"]
     expect ines.texts(css(".team-card .badge")) == ["1 of 3 in"]

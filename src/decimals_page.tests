@@ -112,7 +112,7 @@ test "so does every field of a plan" {
 
   play(() => {
     class = waiting_class([])
-    tab = class.ines.open_tab("/teach/{class.id}/edit")
+    tab = class.edit_form()
     if has_speeds { tab.type("Students are given", "The speeds of both waves") }
     tab.type("Earthquakes", "One for each team")
     fill_all(tab, entries, mark)

@@ -61,7 +61,7 @@ test "a pair that had named a location goes on with its two circles" {
     class = saved_class("Named")
     ann = class.worksheet("Ann")
     expect ann.count(css(".range")) == 2 and ann.has_text(css(".alert.warning"), "fewer than three")
-    ines = class.ines.open_tab("/teach/{class.id}")
+    ines = class.teams_tab()
     expect ines.texts(css(".team-card")) == ["Team 1 Location named A Ann Sent B Bo Sent"]
     expect class.assign(1, 2, "Cy") fails e and e.message.contains("has seen its circles")
     expect class.correct("Ann", 55) fails e and e.message.contains("circles have appeared")

@@ -97,7 +97,7 @@ test "titles, briefings, names and addresses fit on every screen, at every stage
     class = class_of_long_words()
     ines = on_phone(class.ines.open_tab("/people"))
     expect_fits(ines, wide)
-    ines.visit("/teach/{class.id}")
+    ines.visit(class.address())
     for button in ["Remove {di}", "Change station A of team 1"] {
       expect_question_fits(ines, button, wide)
     }
@@ -120,7 +120,7 @@ test "titles, briefings, names and addresses fit on every screen, at every stage
       }
 
       for part in ["teams", "marks", "maps"] {
-        ines.visit("/teach/{class.id}?tab={part}")
+        ines.visit(class.address(rest: "?tab={part}"))
         expect_fits(ines, wide)
       }
     }
@@ -139,9 +139,9 @@ test "a title fits where a form quotes it, as an earlier draft or as someone els
     expect tab.is_visible("Continue here") and tab.has_text(css("dd"), wide)
     expect_fits(tab, wide)
 
-    tab.visit("/teach/{class.id}/edit")
+    tab.visit(class.address(rest: "/edit"))
     tab.type("Title", long_word("U", 80))
-    other = class.ines.open_tab("/teach/{class.id}/edit")
+    other = class.edit_form()
     other.type("Title", long_word("V", 80))
     other.click("Save changes")
     tab.click("Save changes")

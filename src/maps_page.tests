@@ -37,7 +37,7 @@ test "at every stage, each marker's position is there to read" {
     expect_in_words(class.worksheet("Ann"), others: [pin])
     class.close()
     expect_in_words(class.worksheet("Ann"), others: [pin, epicenter])
-    expect_in_words(class.ines.open_tab("/teach/{class.id}?tab=maps"), others: [pin, epicenter])
+    expect_in_words(class.maps_tab(), others: [pin, epicenter])
   })
 }
 

@@ -2,7 +2,7 @@
 import test_tabs { css }
 import server/scenarios
 import ../share/grid { at }
-import ./classroom { Class, running_class, six }
+import ./classroom { Class, download_marks, running_class, six }
 import ./main { play }
 
 with scenarios, test_tabs
@@ -21,7 +21,7 @@ fn busy_class() -> Class {
 test "the table and the spreadsheet have each student's two marks" {
   play(() => {
     class = busy_class()
-    tab = class.ines.open_tab("/teach/{class.id}")
+    tab = class.teams_tab()
     expect tab.texts(css(".team-card .badge")) == ["Location named", "2 of 3 in"]
     expect not tab.received_text().contains(`"epicenter":`)  // This tab can be projected.
 
@@ -43,9 +43,8 @@ test "the table and the spreadsheet have each student's two marks" {
       "=Gus =gus@example.com No station",
     ]
 
-    tab.click("Download CSV")
+    lines = download_marks(tab)
     expect tab.downloads()[0].name == "Basin quake marks.csv"
-    lines = tab.downloads()[0].text().replace(`"`, "").lines().map(line => Text(line))
     expect lines[0].ends_with("Team's mark,Epicenter east (km),Epicenter north (km)")
     expect lines[1..] == [
       `Ann,ann@example.com,1,A,6.25,50.0,50.0,0.0,1,,10.0,0.5,80.0,110.0`,
@@ -62,7 +61,7 @@ test "the table and the spreadsheet have each student's two marks" {
 test "each team's map has its own circles and pin" {
   play(() => {
     class = busy_class()
-    tab = class.ines.open_tab("/teach/{class.id}?tab=maps")
+    tab = class.maps_tab()
     expect tab.texts(css(".plan-summary dd")) == [
       "80 km east, 110 km north",
       "distance = delay × 8 km/s",
@@ -82,7 +81,7 @@ test "each team's map has its own circles and pin" {
 test "an exercise that nobody has joined has empty marks and maps" {
   play(() => {
     class = classroom.waiting_class([])
-    tab = class.ines.open_tab("/teach/{class.id}?tab=marks")
+    tab = class.marks_tab()
     expect tab.is_visible("Nobody has joined yet.")
     tab.click("Maps")
     expect tab.is_visible("Each team's map will be here.")

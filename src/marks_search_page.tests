@@ -4,7 +4,7 @@ import test_tabs { BrowserTab, css, role }
 import server/scenarios
 import ../share/grid { Km, at }
 import ../share/setup { sample_plan }
-import ./classroom { Class, running_class }
+import ./classroom { Class, download_marks, running_class }
 import ./main { play }
 import ./marking { Mark }
 
@@ -19,8 +19,6 @@ fn class_with_every_mark() -> Class {
   class.send_distances([("Ann", 650), ("Bo", 101.5), ("Di", 75)])
   class
 }
-
-fn Class.marks_tab(self) -> BrowserTab { @ines.open_tab("/teach/{@id}?tab=marks") }
 
 // The names in the table, as in "Ann Bo".
 fn listed(tab: BrowserTab) -> Text {
@@ -68,12 +66,7 @@ test "each column of marks has a filter, which leaves the tallies and the spread
     tallies = tab.texts(css(".stats dd"))
     toggle_filter(tab, column, choice)
     expect listed(tab) == names and tab.texts(css(".stats dd")) == tallies
-
-    tab.click("Download CSV")
-    expect tab.downloads()[0]
-        .text()
-        .lines()[1..]
-        .map(line => Text(line.replace(`"`, "").cut(',').0))
+    expect download_marks(tab)[1..].map(line => Text(line.cut(',').0))
       == ["Ann", "Bo", "Cy", "Di", "Gus"]
   })
 }

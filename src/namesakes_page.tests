@@ -49,7 +49,7 @@ test "the instructor can tell each student from the others" {
   play(() => {
     class = class_of_sams()
     if each(false, true) { class.start() }
-    tab = class.ines.open_tab("/teach/{class.id}")
+    tab = class.teams_tab()
     expect_no_two_alike(tab, least: 9)
     tab.click("Change station A of team 1")
     expect_no_two_alike(tab, least: 4)
@@ -78,7 +78,7 @@ fn class_with_two_cys() -> Class {
 test "only a student who has a namesake is removed by their address" {
   play(() => {
     class = class_with_two_cys()
-    tab = class.ines.open_tab("/teach/{class.id}")
+    tab = class.teams_tab()
     for name in ["Ann", "Bo", "Cy (cy.lee@example.com)", "Cy (cy.roy@example.com)"] {
       expect tab.attribute(css(".waiting li", text: name), "title") == name
       tab.click("Remove {name}")
@@ -119,7 +119,7 @@ test "at any stage, and whatever is open, the Teams tab has only the addresses o
 
     if stage != :preparing { class.start() }
     if stage == :closed { class.close() }
-    tab = class.ines.open_tab("/teach/{class.id}")
+    tab = class.teams_tab()
     expect_only_namesakes_addresses(tab, names)
 
     // There's a button for each of three waiting students and four stations.

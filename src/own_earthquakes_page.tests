@@ -45,7 +45,7 @@ test "a student is sent their own team's epicenter at the close, and never any o
     [first, second] = class.epicenters() else panic("there are two teams")
     secrets = [at(80, 110), first, second]
     (ann, di, gus) = (class.worksheet("Ann"), class.worksheet("Di"), class.worksheet("Gus"))
-    ines = class.ines.open_tab("/teach/{class.id}")
+    ines = class.teams_tab()
     for name in six { class.send_distance(name, 50) }
     wait(2s)
     expect [copy ann, copy di, copy gus, copy ines].all(tab => sent_to(tab, secrets) == [])
@@ -71,7 +71,7 @@ test "until the start, the marks and the maps have no earthquake, delay or corre
     class = waiting_class(six[..3], plan: per_team_plan())
     class.form_teams(six[..3], 3)
     notice = "The earthquakes aren't drawn yet. Each team gets its own when you start."
-    tab = class.ines.open_tab("/teach/{class.id}?tab=marks")
+    tab = class.marks_tab()
     expect tab.is_visible(notice)
     expect tab.texts(css("tbody tr"))[0] == "Ann ann@example.com 1 A Not sent Not sent"
     expect class.spreadsheet()[0] == "Ann,ann@example.com,1,A,,,,,,,,,,"
@@ -93,7 +93,7 @@ test "each team's map has its own star, and one more has them all by number" {
     for station in 0..3 { class.assign(2, station, none) }
     [first, third] = class.epicenters() else panic("there are two teams")
 
-    tab = class.ines.open_tab("/teach/{class.id}?tab=maps")
+    tab = class.maps_tab()
     expect tab.texts(css(".plan-summary dd"))[0]
       == "One for each team, within 60 km of 80 km east, 110 km north"
     expect tab.texts(css(".team-marker text")) == ["1", "3"]
@@ -211,7 +211,7 @@ test "the numbers keep their size as the map of every epicenter is enlarged" {
   set_time_limit(2m)
   play(() => {
     class = running_class(plan: per_team_plan())
-    tab = class.ines.open_tab("/teach/{class.id}?tab=maps")
+    tab = class.maps_tab()
     (whole, marker) = (css(".all-epicenters .map"), css(".team-marker circle"))
     (width, marker_width) = (tab.bounding_box(whole).width, tab.bounding_box(marker).width)
     expect width >= 0.9 * tab.bounding_box(css(".all-epicenters")).width

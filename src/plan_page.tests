@@ -42,9 +42,8 @@ test "an instructor sets an exercise by typing and by dragging" {
 
 test "the form explains a layout or a rule that can't be used" {
   play(() => {
-    (ines, _) = invited("Ines", :instructor)
-    id = ines.send(Server.exercises.create(sample_plan()))
-    tab = ines.open_tab("/teach/{id}/edit")
+    class = waiting_class([])
+    tab = class.edit_form()
     expect tab.attribute(css(".station-marker.station-0"), "transform") == "translate(125 125)"
 
     tab.type("Station D, km east", "60")
@@ -63,14 +62,14 @@ test "the form explains a layout or a rule that can't be used" {
     tab.type("S wave (km/s)", "6")
     tab.click("Save changes")
     expect tab.has_text(css("form"), "The P wave has to be faster")
-    expect ines.send(Server.exercises.plan(id)) == sample_plan()
+    expect class.plan() == sample_plan()
   })
 }
 
 test "the form names a station that's too near the epicenter for its tolerance" {
   play(() => {
     class = waiting_class([])
-    tab = class.ines.open_tab("/teach/{class.id}/edit")
+    tab = class.edit_form()
     tab.type("Epicenter, km east", "53.1")
     tab.type("Epicenter, km north", "146")
     expect tab.count(css(".map-pane .alert")) == 0
@@ -103,7 +102,7 @@ test "a student isn't offered the form, and can't send it" {
 test "an exercise is used again with a new epicenter, a new code and no students" {
   play(() => {
     class = running_class()
-    tab = class.ines.open_tab("/teach/{class.id}")
+    tab = class.teams_tab()
     tab.click("Use again")
     tab.click("Create exercise")
     expect tab.is_visible("0 waiting for a station") and not tab.is_visible(class.roster().code)
@@ -128,7 +127,7 @@ test "a plan has one earthquake until each team is given its own, within two fif
 test "a spread is shaded around the star, and only counts while it's chosen" {
   play(() => {
     class = waiting_class([], plan: per_team_plan())
-    tab = class.ines.open_tab("/teach/{class.id}/edit")
+    tab = class.edit_form()
     tab.type("Epicenter, km east", "90")
     expect ["cx", "cy", "r"].map(it => tab.attribute(css(".spread"), it) else "")
       == ["225", "225", "150"]
@@ -149,7 +148,7 @@ test "a spread that's too narrow to start is widened, and is kept when it's used
   play(() => {
     class = waiting_class(six)
     class.form_teams(six, 3)
-    tab = class.ines.open_tab("/teach/{class.id}/edit")
+    tab = class.edit_form()
     tab.type("Earthquakes", "One for each team")
     for typed in ["0.9", "1000.1", "", "4.05"] {
       tab.type("Spread (km)", typed)
@@ -252,7 +251,7 @@ test "each form for a plan gives back whatever was done to it" {
   var rng = random.new(u64(10 * Int(interruption) + each(0..4)))
   play(() => {
     class = waiting_class([])
-    for path in ["/new", "/teach/{class.id}/copy", "/teach/{class.id}/edit"] {
+    for path in ["/new", class.address(rest: "/copy"), class.address(rest: "/edit")] {
       var tab = class.ines.open_tab(path)
       suggested = contents(tab)
       for _ in 0..=rng.below(6) { make_edit(tab, FormEdit.all[rng.below(FormEdit.all.size)]) }

@@ -17,7 +17,7 @@ test "closing shows a student the epicenter and two separate marks" {
     bo = class.worksheet("Bo")
     expect bo.count(css(".epicenter")) == 0 and not bo.received_text().contains(`"epicenter":`)
 
-    ines = class.ines.open_tab("/teach/{class.id}")
+    ines = class.teams_tab()
     ines.click("Close exercise")
     ines.click("Close it")
     expect becomes_true(2s, () => bo.is_visible("Closed"))
@@ -44,7 +44,7 @@ test "an exercise can close on a team that hasn't finished" {
     var class = running_class()
     _ = class.admit("Di")
     class.send_distance("Ann", 50)
-    ines = class.ines.open_tab("/teach/{class.id}")
+    ines = class.teams_tab()
     ines.click("Close exercise")
     expect ines.has_text(css("dialog"), "1 team hasn't named a location.")
     ines.click("Close it")

@@ -58,7 +58,7 @@ test "an exercise that's used again gets an epicenter that suits its stations" {
     plan.setup.location_tolerance = 25
     class = waiting_class([], plan: plan)
     for _ in 0..10 {
-      tab = class.ines.open_tab("/teach/{class.id}/copy")
+      tab = class.use_again_form()
       expect tab.is_visible("Create exercise") and problems(tab) == []
       tab.close()
     }

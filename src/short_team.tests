@@ -38,13 +38,11 @@ fn free_by_dialog(tab: BrowserTab, station: Str, owner: Str) -> List<Text> {
 
 fn warnings(tab: BrowserTab) -> List<Text> { tab.texts(css(".alert.warning")) }
 
-fn teams_tab(class: Class) -> BrowserTab { class.ines.open_tab("/teach/{class.id}") }
-
 test "its worksheets and the Teams tab say what it needs, until it has that" {
   play(() => {
     var class = running_class()
     class.send_distances([("Ann", 50), ("Bo", 100)])
-    (ines, ann) = (teams_tab(class), class.worksheet("Ann"))
+    (ines, ann) = (class.teams_tab(), class.worksheet("Ann"))
     expect warnings(ines).is_empty() and warnings(ann).is_empty()
     expect free_by_dialog(ines, "C", "Cy") == [
       "The team would need one more member, and would see no circles until it has three distances.",
@@ -74,7 +72,7 @@ test "its worksheets and the Teams tab say what it needs, until it has that" {
 test "the warning before each station is freed says what then happens" {
   play(() => {
     class = running_class(["Ann", "Bo", "Cy", "Di"], team_size: 4)
-    ines = teams_tab(class)
+    ines = class.teams_tab()
     expect free_by_dialog(ines, "D", "Di").is_empty()
     expect free_by_dialog(ines, "C", "Cy")[0].starts_with("The team would need one more member,")
     expect free_by_dialog(ines, "B", "Bo")[0].starts_with("The team would need two more members,")
@@ -103,11 +101,8 @@ test "if the exercise closes first, it sees its circles and its own marks, and h
       expect tab.texts(css(".mark")) == [mark, "Not sent"] and warnings(tab).is_empty()
     }
 
-    ines = teams_tab(class)
-    expect warnings(ines).is_empty()
-    ines.click("Marks")
-    ines.click("Download CSV")
-    expect ines.downloads()[0].text().replace(`"`, "").lines()[1..] == [
+    expect warnings(class.teams_tab()).is_empty()
+    expect class.spreadsheet() == [
       `Ann,ann@example.com,1,A,6.25,50.0,50.0,0.0,1,,,,80.0,110.0`,
       `Bo,bo@example.com,1,B,12.50,100.0,101.5,1.5,0.5,,,,80.0,110.0`,
       `Cy,cy@example.com,,,,,,,,,,,,`,
@@ -119,7 +114,7 @@ test "a team that's left with three distances sees its circles at once, and is t
   play(() => {
     class = running_class(["Ann", "Bo", "Cy", "Di"], team_size: 4)
     class.send_distances([("Ann", 50), ("Bo", 100), ("Cy", 65)])
-    ines = teams_tab(class)
+    ines = class.teams_tab()
     expect free_by_dialog(ines, "D", "Di")
       == ["The team would see its circles at once, and nobody could join it after that."]
     expect ines.texts(css(".team-card .badge")) == ["Comparing circles"]

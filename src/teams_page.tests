@@ -49,7 +49,7 @@ test "an instructor can tell which of two students of one name gets a station" {
       _ = joined(mailbox, shown_as: "Sam").send(Server.enrollment.join(class.roster().code))
     }
 
-    tab = class.ines.open_tab("/teach/{class.id}")
+    tab = class.teams_tab()
     tab.click("Change station C of team 1")
     expect tab.texts(css("[role=option]"))
       == ["Sam (sam.lee@example.com) Waiting", "Sam (sam.roy@example.com) Waiting"]
@@ -62,7 +62,7 @@ test "an instructor can tell which of two students of one name gets a station" {
 test "the copied link fills in the code" {
   play(() => {
     class = waiting_class([])
-    tab = class.ines.open_tab("/teach/{class.id}")
+    tab = class.teams_tab()
     tab.click("Copy a link")
     address = "/?code={class.roster().code}"
     expect tab.copied() is some(link) and link.starts_with("http") and link.ends_with(address)
@@ -75,7 +75,7 @@ test "an instructor deletes an exercise" {
   play(() => {
     class = waiting_class(["Ann", "Bo", "Cy"])
     class.form_teams(["Ann", "Bo", "Cy"], 3)
-    tab = class.ines.open_tab("/teach/{class.id}")
+    tab = class.teams_tab()
     tab.click("Delete")
     tab.click("Delete it")
     expect tab.is_visible("You haven't set an exercise yet.")

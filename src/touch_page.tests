@@ -40,7 +40,7 @@ fn scroll_to_map(tab: BrowserTab) { tab.scroll_by(css(".map"), 0.0, map_top(tab)
 
 fn edit_on_phone(width: Int = 390) -> BrowserTab {
   class = waiting_class([])
-  tab = class.ines.open_tab("/teach/{class.id}/edit")
+  tab = class.edit_form()
   tab.resize(width, width + 310)
   scroll_to_map(tab)
   tab

@@ -46,7 +46,7 @@ test "on a small grid, every suggestion is more than twice the tolerance from th
     tab = class.ines.open_tab("/")
     var suggested = Set<Point>()
     for _ in 0..100 {
-      tab.visit("/teach/{class.id}/copy")
+      tab.visit(class.address(rest: "/copy"))
       point = shown_epicenter(tab)
       expect point.distance_to(at(25, 25)) >= 10.1 and alerts(tab) == []
       _ = class.ines.send(Server.exercises.create(Plan { ..plan, epicenter: point }))
@@ -60,7 +60,7 @@ test "on a small grid, every suggestion is more than twice the tolerance from th
 test "an epicenter that's typed too near the old one gets a warning, and can still be saved" {
   play(() => {
     class = waiting_class([], plan: small_plan())
-    tab = class.ines.open_tab("/teach/{class.id}/copy")
+    tab = class.use_again_form()
     type_epicenter(tab, at(31, 33))
     expect alerts(tab) == [warning]
     type_epicenter(tab, at(31, 33.1))
@@ -77,7 +77,7 @@ test "an epicenter that's typed too near the old one gets a warning, and can sti
 test "the other forms never give that warning" {
   play(() => {
     class = waiting_class([], plan: small_plan())
-    tab = class.ines.open_tab(each("/new", "/teach/{class.id}/edit"))
+    tab = class.ines.open_tab(each("/new", class.address(rest: "/edit")))
     expect alerts(tab) == []
     type_epicenter(tab, at(25, 26))
     expect not tab.is_visible(warning)
@@ -89,7 +89,7 @@ test "if nowhere is far enough, the suggestion can still be saved, and has the w
     class = waiting_class([], plan: small_plan(tolerance: 18))
     tab = class.ines.open_tab("/")
     for _ in 0..10 {
-      tab.visit("/teach/{class.id}/copy")
+      tab.visit(class.address(rest: "/copy"))
       expect alerts(tab) == [warning]
       tab.click("Create exercise")
       expect tab.is_visible("0 waiting for a station")
@@ -114,7 +114,7 @@ test "whatever is done to the form, it warns just when the old epicenter would e
   last = small_plan(tolerance: Km.units(5 + rng.below(150)))
   play(() => {
     class = waiting_class([], plan: last)
-    tab = class.ines.open_tab("/teach/{class.id}/copy")
+    tab = class.use_again_form()
     expect_warning_if_marks_are_earned(tab, last)
     for _ in 0..25 {
       match FormEdit.all[rng.below(FormEdit.all.size)] {
