@@ -2,23 +2,12 @@
 import test_tabs { BrowserTab, becomes_true, css, wait }
 import server/scenarios
 import ./classroom { running_class }
+import ./forms { correct_by_form, offer_correction, offer_distance }
 import ./main { play }
 
 with scenarios, test_tabs
 
 const too_late = "Your team's circles have appeared, so it's too late to correct your distance."
-
-fn offer_correction(tab: BrowserTab, typed: Str) {
-  if not tab.is_visible("Send correction") { tab.click("Correct it") }
-  tab.type("Your corrected distance", typed)
-  tab.click("Send correction")
-}
-
-pub fn correct_by_form(tab: BrowserTab, typed: Str) {
-  offer_correction(tab, typed)
-  tab.click("Send it")
-  wait(1s)  // A quicker press would be dropped, as half of a double click.
-}
 
 fn radii(tab: BrowserTab) -> List<Text> { tab.texts(css(".radius")) }
 
@@ -182,8 +171,7 @@ test "a student is told at each stage that it's their first distance that's mark
   play(() => {
     class = running_class()
     cy = class.worksheet("Cy")
-    cy.type("Distance to the earthquake", "650")
-    cy.click("Send distance")
+    offer_distance(cy, "650")
     expect cy.has_text(css("dialog"), "you're marked on. A correction or a redo won't change that.")
     cy.click("Send it")
     wait(1s)

@@ -6,15 +6,11 @@ import ../share/setup { sample_plan }
 import ../share/waves { WaveSpeeds }
 import ./classroom { running_class, waiting_class }
 import ./exercises
+import ./forms { offer_distance }
 import ./main { play }
 import ./people { invited }
 
 with scenarios, test_tabs
-
-fn offer_distance(tab: BrowserTab, typed: Str) {
-  tab.type("Distance to the earthquake", typed)
-  tab.click("Send distance")
-}
 
 test "a student types a distance and a location with decimal commas" {
   play(() => {

@@ -1,26 +1,31 @@
-// These scenes start on a data folder that an earlier build wrote, in a scene of its own. It has
-// rows that no request could save today, so don't make it afresh.
+// These scenes start on one of two data folders that earlier builds wrote, each in a scene of its
+// own. They're evidence of what those builds saved, so don't make them afresh.
 //
-// Ines has five exercises with the sample layout and a distance tolerance of 1 km. In each, team 1
-// began as Ann, Bo and Cy. "At station A" has its epicenter there, and hasn't started. In the rest,
-// Ann sent 50 km, Bo sent 100 km, Cy's station was freed, and the pair saw its two circles:
+// earlier_data/ has rows that no request could save today. Ines has five exercises with the sample
+// layout and a distance tolerance of 1 km. In each, team 1 began as Ann, Bo and Cy. "At station A"
+// has its epicenter there, and hasn't started. In the rest, Ann sent 50 km, Bo sent 100 km, Cy's
+// station was freed, and the pair saw its two circles:
 // - In "Closed" they named (80, 110), and then it closed.
 // - In "Named" they named (64, 198).
 // - In "Redoing" Ann asked for Bo's redo, which hasn't come.
 // - In "Undecided" they did neither.
+//
+// earlier_per_team_data/ is from the last build that had no corrections. "Basin quake" is running
+// with an earthquake for each team, and of Ann, Bo and Cy, only Ann has sent a distance.
 import calls { Edit }
 import test_tabs { css }
 import server/scenarios
 import ../share/grid { at }
 import ./account { signed_in }
 import ./classroom { Class }
-import ./corrections_page { correct_by_form }
 import ./exercises
+import ./forms { correct_by_form }
 import ./main { play }
 
 with scenarios, test_tabs
 
 const folder = embed "earlier_data/"
+const per_team_folder = embed "earlier_per_team_data/"
 
 fn play_saved(scene: fn()) { play_on(folder, scene) }
 
@@ -128,10 +133,6 @@ test "an exercise that was running keeps its one earthquake, for a team that's d
     expect rows[6..] == ["Kit,kit@example.com,,,,,,,,,,,,"]
   })
 }
-
-// The last build that had no corrections wrote this one. "Basin quake" is running with an
-// earthquake for each team, and of Ann, Bo and Cy, only Ann has sent a distance.
-const per_team_folder = embed "earlier_per_team_data/"
 
 test "a running exercise keeps its team's own earthquake, and the distance that was in" {
   play_on(per_team_folder, () => {

@@ -5,6 +5,7 @@ import server/scenarios
 import ../share/grid { Point, at }
 import ../share/setup { per_team_plan }
 import ./classroom { Class, right_distance, running_class, six, waiting_class }
+import ./forms { offer_distance, send_by_form }
 import ./main { play }
 
 with scenarios, test_tabs
@@ -152,8 +153,7 @@ test "a distance for the delay that a student had in another team is refused, an
     old_delay = class.assignment("Cy").delay
     new_delay = class.assignment("Flo").delay else panic("the exercise has started")
     tab = class.worksheet("Cy")
-    tab.type("Distance to the earthquake", "{right_distance(old_delay)}")
-    tab.click("Send distance")
+    offer_distance(tab, "{right_distance(old_delay)}")
 
     tab.set_network(:offline)
     move_cy_to_team_2(class)
@@ -165,9 +165,7 @@ test "a distance for the delay that a student had in another team is refused, an
     expect tab.is_visible("{new_delay} s") and tab.value("Distance to the earthquake") == ""
 
     wait(1s)
-    tab.type("Distance to the earthquake", "{right_distance(new_delay)}")
-    tab.click("Send distance")
-    tab.click("Send it")
+    send_by_form(tab, "{right_distance(new_delay)}")
     class.close()
     expect class.outcome("Cy")?.calculation?.error == 0
     expect class.outcome("Cy")?.calculation?.mark == :full
@@ -178,8 +176,7 @@ test "a question about the old delay is withdrawn once the page has the new one"
   play(() => {
     class = class_with_two_delays_at_c()
     tab = class.worksheet("Cy")
-    tab.type("Distance to the earthquake", "65")
-    tab.click("Send distance")
+    offer_distance(tab, "65")
     tab.set_network(:offline)
     move_cy_to_team_2(class)
     tab.set_network(:ok)

@@ -99,19 +99,6 @@ test "a student isn't offered the form, and can't send it" {
   })
 }
 
-test "an exercise is used again with a new epicenter, a new code and no students" {
-  play(() => {
-    class = running_class()
-    tab = class.teams_tab()
-    tab.click("Use again")
-    tab.click("Create exercise")
-    expect tab.is_visible("0 waiting for a station") and not tab.is_visible(class.roster().code)
-
-    copied = newest_plan(class.ines)
-    expect copied.setup == sample_plan().setup and copied.epicenter != sample_plan().epicenter
-  })
-}
-
 test "a plan has one earthquake until each team is given its own, within two fifths of the grid" {
   (size, spread) = each((50, "20.0"), (200, "80.0"), (1_000, "400.0"))
   play(() => {
@@ -144,7 +131,7 @@ test "a spread is shaded around the star, and only counts while it's chosen" {
   })
 }
 
-test "a spread that's too narrow to start is widened, and is kept when it's used again" {
+test "a spread that's too narrow to start is widened" {
   play(() => {
     class = waiting_class(six)
     class.form_teams(six, 3)
@@ -173,13 +160,6 @@ test "a spread that's too narrow to start is widened, and is kept when it's used
     tab.click("Start exercise")
     tab.click("Start")
     expect tab.is_visible("Running") and not tab.is_visible("Edit")
-
-    tab.click("Use again")
-    expect tab.value("Earthquakes") == "per_team" and tab.value("Spread (km)") == "60.5"
-    tab.click("Create exercise")
-    copied = class.ines.send(Server.exercises.list())[0].id
-    expect copied != class.id
-    expect class.ines.send(Server.exercises.plan(copied)).earthquakes == :per_team(60.5)
   })
 }
 

@@ -1,8 +1,6 @@
-// The layouts that the forms for a plan suggest.
+// The layouts that Scatter suggests.
 import test_tabs { BrowserTab, css }
 import server/scenarios
-import ../share/grid { at }
-import ../share/setup { sample_plan }
 import ./classroom { newest_plan, waiting_class }
 import ./main { play }
 import ./people { invited }
@@ -46,21 +44,6 @@ test "Scatter suits whichever grid, tolerance and number of stations the form ha
       }
 
       if stations > 3 { tab.click("Remove the last") }
-    }
-  })
-}
-
-test "an exercise that's used again gets an epicenter that suits its stations" {
-  play(() => {
-    // Most of the places that might be suggested are within 25 km of a station.
-    var plan = sample_plan(epicenter: at(100, 100))
-    plan.setup.stations = [at(70, 70), at(130, 72), at(72, 130), at(131, 133)]
-    plan.setup.location_tolerance = 25
-    class = waiting_class([], plan: plan)
-    for _ in 0..10 {
-      tab = class.use_again_form()
-      expect tab.is_visible("Create exercise") and problems(tab) == []
-      tab.close()
     }
   })
 }

@@ -5,6 +5,7 @@ import server/scenarios
 import ../share/grid { Km, Point, at }
 import ../share/setup { sample_plan }
 import ./classroom { waiting_class }
+import ./forms { shown_position }
 import ./main { play }
 
 with scenarios, test_tabs
@@ -13,13 +14,7 @@ const marker_names = ["Epicenter", "Station A", "Station B", "Station C", "Stati
 
 fn sample_positions() -> List<Point> { [sample_plan().epicenter] + sample_plan().setup.stations }
 
-fn positions(tab: BrowserTab) -> List<Point> {
-  marker_names.map(name => {
-    [some(east), some(north)] = ["east", "north"].map(way => Km.read(tab.value("{name}, km {way}")))
-      else panic("every marker has a position")
-    at(east, north)
-  })
-}
+fn positions(tab: BrowserTab) -> List<Point> { marker_names.map(name => shown_position(tab, name)) }
 
 // On the map, a kilometer is 2.5 units, and north is up.
 fn x_of(point: Point) -> F64 { 2.5 * F64(point.east) }

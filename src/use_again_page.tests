@@ -1,12 +1,13 @@
-// The last class has seen the old epicenter, so "Use again" keeps away from it or says that it
-// hasn't.
+// "Use again" copies an exercise's plan. The last class has seen the old epicenter, so the copy
+// keeps away from it or says that it hasn't.
 import random
 import test_tabs { BrowserTab, css, wait }
 import server/scenarios
 import ../share/grid { Km, Point, at }
-import ../share/setup { Plan, Tolerance, sample_plan }
-import ./classroom { newest_plan, waiting_class }
+import ../share/setup { Plan, Tolerance, per_team_plan, sample_plan }
+import ./classroom { newest_plan, running_class, waiting_class }
 import ./exercises
+import ./forms { shown_position, type_position }
 import ./main { play }
 import ./marking
 import ./team { Answer, Team, sample_team }
@@ -26,16 +27,44 @@ fn small_plan(tolerance: Tolerance = 5) -> Plan {
 
 fn alerts(tab: BrowserTab) -> List<Text> { tab.texts(css("form .alert")) }
 
-fn shown_epicenter(tab: BrowserTab) -> Point {
-  [some(east), some(north)] = ["east", "north"].map(
-    way => Km.read(tab.value("Epicenter, km {way}"))
-  ) else panic("the form has an epicenter")
-  at(east, north)
+test "an exercise is used again with a new epicenter, a new code and no students" {
+  play(() => {
+    class = running_class()
+    tab = class.teams_tab()
+    tab.click("Use again")
+    tab.click("Create exercise")
+    expect tab.is_visible("0 waiting for a station") and not tab.is_visible(class.roster().code)
+
+    copied = newest_plan(class.ines)
+    expect copied.setup == sample_plan().setup and copied.epicenter != sample_plan().epicenter
+  })
 }
 
-fn type_epicenter(tab: BrowserTab, point: Point) {
-  tab.type("Epicenter, km east", "{point.east}")
-  tab.type("Epicenter, km north", "{point.north}")
+test "it keeps an earthquake for each team, and the spread" {
+  play(() => {
+    class = running_class(plan: per_team_plan(spread: 60.5))
+    tab = class.teams_tab()
+    tab.click("Use again")
+    expect tab.value("Earthquakes") == "per_team" and tab.value("Spread (km)") == "60.5"
+    tab.click("Create exercise")
+    expect class.ines.send(Server.exercises.list())[0].id != class.id
+    expect newest_plan(class.ines).earthquakes == :per_team(60.5)
+  })
+}
+
+test "an exercise that's used again gets an epicenter that suits its stations" {
+  play(() => {
+    // Most of the places that might be suggested are within 25 km of a station.
+    var plan = sample_plan(epicenter: at(100, 100))
+    plan.setup.stations = [at(70, 70), at(130, 72), at(72, 130), at(131, 133)]
+    plan.setup.location_tolerance = 25
+    class = waiting_class([], plan: plan)
+    for _ in 0..10 {
+      tab = class.use_again_form()
+      expect tab.is_visible("Create exercise") and alerts(tab) == []
+      tab.close()
+    }
+  })
 }
 
 test "on a small grid, every suggestion is more than twice the tolerance from the old epicenter" {
@@ -47,7 +76,7 @@ test "on a small grid, every suggestion is more than twice the tolerance from th
     var suggested = Set<Point>()
     for _ in 0..100 {
       tab.visit(class.address(rest: "/copy"))
-      point = shown_epicenter(tab)
+      point = shown_position(tab, "Epicenter")
       expect point.distance_to(at(25, 25)) >= 10.1 and alerts(tab) == []
       _ = class.ines.send(Server.exercises.create(Plan { ..plan, epicenter: point }))
       suggested.add(point)
@@ -61,9 +90,9 @@ test "an epicenter that's typed too near the old one gets a warning, and can sti
   play(() => {
     class = waiting_class([], plan: small_plan())
     tab = class.use_again_form()
-    type_epicenter(tab, at(31, 33))
+    type_position(tab, "Epicenter", at(31, 33))
     expect alerts(tab) == [warning]
-    type_epicenter(tab, at(31, 33.1))
+    type_position(tab, "Epicenter", at(31, 33.1))
     expect alerts(tab) == []
     tab.type("A location (km)", "5.1")
     expect alerts(tab) == [warning]
@@ -79,7 +108,7 @@ test "the other forms never give that warning" {
     class = waiting_class([], plan: small_plan())
     tab = class.ines.open_tab(each("/new", class.address(rest: "/edit")))
     expect alerts(tab) == []
-    type_epicenter(tab, at(25, 26))
+    type_position(tab, "Epicenter", at(25, 26))
     expect not tab.is_visible(warning)
   })
 }
@@ -99,7 +128,7 @@ test "if nowhere is far enough, the suggestion can still be saved, and has the w
 
 // Marks a team that names the last class's epicenter, by the plan that's now on the form.
 fn expect_warning_if_marks_are_earned(tab: BrowserTab, last: Plan) {
-  var plan = Plan { ..last, epicenter: shown_epicenter(tab) }
+  var plan = Plan { ..last, epicenter: shown_position(tab, "Epicenter") }
   plan.setup.location_tolerance =
     Km.read(tab.value("A location (km)")) else panic("the form has a tolerance")
   copier = Team { ..sample_team(3), answer: Answer { point: last.epicenter, named_by: "ann" } }
@@ -119,7 +148,8 @@ test "whatever is done to the form, it warns just when the old epicenter would e
     for _ in 0..25 {
       match FormEdit.all[rng.below(FormEdit.all.size)] {
         // Some of these are off the grid, so the form has another problem too.
-        :position => type_epicenter(tab, at(Km.units(rng.below(550)), Km.units(rng.below(550))))
+        :position =>
+          type_position(tab, "Epicenter", at(Km.units(rng.below(550)), Km.units(rng.below(550))))
         :tolerance => tab.type("A location (km)", "{Km.units(5 + rng.below(150))}")
         :scatter => tab.click("Scatter")
         :blank_station => tab.type("Station B, km east", "")

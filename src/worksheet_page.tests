@@ -5,15 +5,10 @@ import ../share/setup { sample_plan }
 import ../share/waves { WaveSpeeds }
 import ./account { joined }
 import ./classroom { running_class, waiting_class }
+import ./forms { offer_distance, send_by_form }
 import ./main { play }
 
 with scenarios, test_tabs
-
-fn send_by_form(tab: BrowserTab, distance: Str) {
-  tab.type("Distance to the earthquake", distance)
-  tab.click("Send distance")
-  tab.click("Send it")
-}
 
 test "a student joins, waits for a team, gets their delay and sends a distance" {
   play(() => {
@@ -57,13 +52,11 @@ test "a slip of the fingers isn't sent" {
     class = running_class()
     tab = class.worksheet("Ann")
     for typed in ["fifty", "-50", "50.04"] {
-      tab.type("Distance to the earthquake", typed)
-      tab.click("Send distance")
+      offer_distance(tab, typed)
       expect tab.count(css(".field-error")) == 1 and not tab.is_visible("Send it")
     }
 
-    tab.type("Distance to the earthquake", "500")
-    tab.click("Send distance")
+    offer_distance(tab, "500")
     expect tab.is_visible("Send 500 km for station A?")
     tab.click("Cancel")
     expect class.assignment("Ann").first is none
@@ -85,8 +78,7 @@ test "a distance worked out for one station isn't taken for another" {
   play(() => {
     class = running_class()
     tab = class.worksheet("Ann")
-    tab.type("Distance to the earthquake", "50")
-    tab.click("Send distance")
+    offer_distance(tab, "50")
     class.assign(1, 0, none)
     class.assign(1, 3, "Ann")
     test_tabs.wait(2s)
