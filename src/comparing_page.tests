@@ -1,9 +1,10 @@
-// A team compares its circles through the page. On the map, a kilometer is 2.5 units.
+// A team compares its circles through the page.
 import test_tabs { BrowserTab, becomes_true, css, wait }
 import server/scenarios
-import ../share/grid { at }
+import ../share/grid { Km, at }
 import ./classroom { Class, running_class }
 import ./main { play }
+import ./map_scale { expect_marker, expect_range, move_mouse }
 
 with scenarios, test_tabs
 
@@ -14,11 +15,6 @@ fn class_with_a_slip() -> Class {
   class
 }
 
-// Each circle as its center and radius.
-fn drawn(tab: BrowserTab, selector: Str) -> Text {
-  ["cx", "cy", "r"].map(name => tab.attribute(css(selector), name) else "").join(" ")
-}
-
 test "the circles appear with the last distance, and a redo replaces one of them" {
   play(() => {
     class = running_class()
@@ -27,8 +23,7 @@ test "the circles appear with the last distance, and a redo replaces one of them
     expect ann.count(css(".range")) == 1
     class.send_distance("Cy", 65)
     expect becomes_true(2s, () => ann.count(css(".range")) == 3)
-    expect [0, 1, 2].map(n => drawn(ann, ".range.station-{n}"))
-      == ["125 125 125", "400 75 200", "137.5 375 162.5"]
+    for n, km in [50, 80, 65] { expect_range(ann, css(".range.station-{n}"), n, Km(km)) }
     expect ann.texts(css(".radius")) == ["50 km", "80 km", "65 km"]
     expect ann.texts(css(".unused text")) == ["D"]
 
@@ -46,8 +41,8 @@ test "the circles appear with the last distance, and a redo replaces one of them
     expect bo.is_visible("You're marked on your first distance, 80 km.")
 
     expect becomes_true(2s, () => ann.texts(css(".radius")) == ["50 km", "80 100 km", "65 km"])
-    expect drawn(ann, ".range.replaced") == "400 75 200"
-    expect drawn(ann, ".range.station-1:not(.replaced)") == "400 75 250"
+    expect_range(ann, css(".range.replaced"), 1, 80)
+    expect_range(ann, css(".range.station-1:not(.replaced)"), 1, 100)
   })
 }
 
@@ -85,27 +80,27 @@ test "a pin shows how far each circle is from it, and becomes the team's locatio
 
     ann.click("Name this location")
     expect becomes_true(2s, () => cy.is_visible("Ann named 80 km east, 110 km north."))
-    expect cy.attribute(css(".pin.named"), "transform") == "translate(200 225)"
+    expect_marker(cy, css(".pin.named"), at(80, 110))
   })
 }
 
 test "a click on the map puts the pin there, even when it's zoomed in" {
   play(() => {
     tab = class_with_a_slip().worksheet("Ann")
-    tab.point_at(css(".map"), 200.0, 225.0)
+    move_mouse(tab, at(80, 110))
     tab.pointer_down()
     tab.pointer_up()
     expect (tab.value("Km east"), tab.value("Km north")) == ("80.0", "110.0")
 
     tab.click("Zoom in")
-    tab.point_at(css(".map"), 300.0, 275.0)
+    move_mouse(tab, at(120, 90))
     tab.pointer_down()
     tab.pointer_up()
     expect (tab.value("Km east"), tab.value("Km north")) == ("120.0", "90.0")
 
     // Dragging only moves the map.
     tab.pointer_down()
-    tab.point_at(css(".map"), 250.0, 250.0)
+    move_mouse(tab, at(100, 100))
     tab.pointer_up()
     expect (tab.value("Km east"), tab.value("Km north")) == ("120.0", "90.0")
   })

@@ -1,9 +1,11 @@
-// A student corrects their distance through the page. On the map, a kilometer is 2.5 units.
+// A student corrects their distance through the page.
 import test_tabs { BrowserTab, becomes_true, css, wait }
 import server/scenarios
+import ../share/grid { Km }
 import ./classroom { running_class }
 import ./forms { correct_by_form, offer_correction, offer_distance }
 import ./main { play }
+import ./map_scale { expect_range }
 
 with scenarios, test_tabs
 
@@ -32,7 +34,8 @@ test "a corrected distance is the one that everyone sees, and the redo is still 
       if step > 0 { cy.reload() }
       expect cy.texts(css(".sent-distance .row > *"))
         == ["You corrected it to 65 km.", "Correct it"]
-      expect cy.attribute(css(".range"), "r") == "162.5" and not cy.is_visible("Send correction")
+      expect_range(cy, css(".range"), 2, 65)
+      expect not cy.is_visible("Send correction")
     }
 
     ines = class.teams_tab()
@@ -47,8 +50,7 @@ test "a corrected distance is the one that everyone sees, and the redo is still 
     }
 
     ines.click("Maps")
-    expect [0, 1, 2].map(n => ines.attribute(css(".range.station-{n}"), "r") else "")
-      == ["125", "250", "162.5"]
+    for n, km in [50, 100, 65] { expect_range(ines, css(".range.station-{n}"), n, Km(km)) }
     expect ines.count(css(".range")) == 3
     expect was_sent(cy, "650") and not was_sent(ann, "650") and not was_sent(bo, "650")
 
@@ -159,7 +161,7 @@ test "a redo is shown as replacing the distance that the team saw" {
       wait(2s)
       for tab in [ann, bo, cy] {
         expect radii(tab) == ["50 km", "80 100 km", "65 km"]
-        expect tab.attribute(css(".range.replaced"), "r") == "200"
+        expect_range(tab, css(".range.replaced"), 1, 80)
       }
     }
 

@@ -8,6 +8,7 @@ import ./classroom { running_class, waiting_class }
 import ./exercises
 import ./forms { offer_distance }
 import ./main { play }
+import ./map_scale { expect_marker }
 import ./people { invited }
 
 with scenarios, test_tabs
@@ -152,11 +153,9 @@ test "a comma's meaning follows each key, and a location that doesn't read says 
     tab = class.worksheet("Ann")
     tab.type("Km north", "110")
     tab.type("Km east", "1")
-
-    // A kilometer is 2.5 units.
-    for (keys, pin) in [(",0", "translate(2.5 225)"), ("00", "translate(2500 225)")] {
+    for (keys, pin) in [(",0", at(1, 110)), ("00", at(1_000, 110))] {
       for key in keys.chars { tab.press("{key}") }
-      expect tab.attribute(css(".pin"), "transform") == pin
+      expect_marker(tab, css(".pin"), pin)
     }
 
     expect tab.value("Km east") == "1,000"

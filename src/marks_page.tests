@@ -1,9 +1,10 @@
-// An instructor reads the marks through the page. On the map, a kilometer is 2.5 units.
+// An instructor reads the marks through the page.
 import test_tabs { css }
 import server/scenarios
 import ../share/grid { at }
 import ./classroom { Class, download_marks, running_class, six }
 import ./main { play }
+import ./map_scale { expect_marker, expect_range }
 
 with scenarios, test_tabs
 
@@ -71,10 +72,9 @@ test "each team's map has its own circles and pin" {
     expect tab.texts(css(".team-map > p"))
       == ["Named 86 km east, 118 km north, 10 km off.", "No location named."]
     expect tab.count(css(".team-map:first-child .range")) == 4 and tab.count(css(".map")) == 2
-    expect tab.attribute(css(".team-map:last-child .range.station-1"), "r") == "252.5"
-    expect tab.attribute(css(".pin"), "transform") == "translate(215 205)"
-    expect tab.attribute(css(".team-map:last-child .epicenter"), "transform")
-      == "translate(200 225)"
+    expect_range(tab, css(".team-map:last-child .range.station-1"), 1, 101)
+    expect_marker(tab, css(".pin"), at(86, 118))
+    expect_marker(tab, css(".team-map:last-child .epicenter"), at(80, 110))
   })
 }
 

@@ -1,5 +1,5 @@
 // The screens of an exercise in which each team has its own earthquake. Team 1 is Ann, Bo and Cy,
-// and team 2 is Di, Ed and Flo. On a map, a kilometer is 2.5 units.
+// and team 2 is Di, Ed and Flo.
 import test_tabs { BrowserTab, becomes_true, css, wait }
 import server/scenarios
 import ../share/grid { Point, at }
@@ -7,15 +7,12 @@ import ../share/setup { per_team_plan }
 import ./classroom { Class, right_distance, running_class, six, waiting_class }
 import ./forms { offer_distance, send_by_form }
 import ./main { play }
+import ./map_scale { expect_marker }
 
 with scenarios, test_tabs
 
 fn in_words(point: Point) -> Text {
   "{point.east} km east, {point.north} km north".replace(".0 ", " ")
-}
-
-fn on_map(point: Point) -> Text {
-  "translate({F64(point.east.units) / 4.0} {500.0 - F64(point.north.units) / 4.0})"
 }
 
 // Which of these points the tab has been sent.
@@ -58,7 +55,7 @@ test "a student is sent their own team's epicenter at the close, and never any o
     wait(2s)
     for (tab, own) in [(copy ann, first), (copy di, second)] {
       expect sent_to(tab, secrets) == [own] and not tab.received_text().contains("per_team")
-      expect tab.attribute(css(".epicenter"), "transform") == on_map(own)
+      expect_marker(tab, css(".epicenter"), own)
       expect tab.is_visible("The star is the true epicenter, at {in_words(own)}.")
     }
 
@@ -99,13 +96,12 @@ test "each team's map has its own star, and one more has them all by number" {
       == "One for each team, within 60 km of 80 km east, 110 km north"
     expect tab.texts(css(".team-marker text")) == ["1", "3"]
     for (which, epicenter) in [("first", first), ("last", third)] {
-      expect tab.attribute(css(".team-map:{which}-child .epicenter"), "transform")
-        == on_map(epicenter)
+      expect_marker(tab, css(".team-map:{which}-child .epicenter"), epicenter)
       expect tab.has_text(css(".team-map:{which}-child"), "Epicenter at {in_words(epicenter)}.")
     }
 
-    expect tab.attribute(css(".team-marker", text: "1"), "transform") == on_map(first)
-    expect tab.attribute(css(".team-marker", text: "3"), "transform") == on_map(third)
+    expect_marker(tab, css(".team-marker", text: "1"), first)
+    expect_marker(tab, css(".team-marker", text: "3"), third)
   })
 }
 

@@ -9,6 +9,7 @@ import ./account { joined }
 import ./classroom { newest_plan, running_class, six, waiting_class }
 import ./exercises
 import ./main { play }
+import ./map_scale { expect_circle, expect_marker, map_side, move_mouse }
 import ./people { invited }
 
 with scenarios, test_tabs
@@ -26,10 +27,9 @@ test "an instructor sets an exercise by typing and by dragging" {
     tab.type("P wave (km/s)", "6")
     tab.type("S wave (km/s)", "3.5")
 
-    // A kilometer is 2.5 units, and north is up.
-    tab.point_at(css(".map"), 250.0, 250.0)
+    move_mouse(tab, at(100, 100))
     tab.pointer_down()
-    tab.point_at(css(".map"), 200.0, 150.0)
+    move_mouse(tab, at(80, 140))
     tab.pointer_up()
     tab.click("Create exercise")
 
@@ -44,7 +44,7 @@ test "the form explains a layout or a rule that can't be used" {
   play(() => {
     class = waiting_class([])
     tab = class.edit_form()
-    expect tab.attribute(css(".station-marker.station-0"), "transform") == "translate(125 125)"
+    expect_marker(tab, css(".station-marker.station-0"), at(50, 150))
 
     tab.type("Station D, km east", "60")
     tab.type("Station D, km north", "-50")
@@ -107,7 +107,8 @@ test "a plan has one earthquake until each team is given its own, within two fif
     expect not tab.is_visible("Spread (km)") and tab.count(css(".spread")) == 0
     tab.type("Grid", "{size} × {size} km")
     tab.type("Earthquakes", "One for each team")
-    expect tab.value("Spread (km)") == spread and tab.attribute(css(".spread"), "r") == "200"
+    expect tab.value("Spread (km)") == spread
+    expect tab.attribute(css(".spread"), "r") == "{map_side * 2.0 / 5.0}"
   })
 }
 
@@ -116,8 +117,7 @@ test "a spread is shaded around the star, and only counts while it's chosen" {
     class = waiting_class([], plan: per_team_plan())
     tab = class.edit_form()
     tab.type("Epicenter, km east", "90")
-    expect ["cx", "cy", "r"].map(it => tab.attribute(css(".spread"), it) else "")
-      == ["225", "225", "150"]
+    expect_circle(tab, css(".spread"), at(90, 110), 60)
 
     tab.type("Earthquakes", "One for the class")
     tab.type("Earthquakes", "One for each team")

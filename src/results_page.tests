@@ -1,9 +1,10 @@
-// Students see their marks through the page. On the map, a kilometer is 2.5 units.
+// Students see their marks through the page.
 import test_tabs { becomes_true, css }
 import server/scenarios
 import ../share/grid { at }
 import ./classroom { running_class }
 import ./main { play }
+import ./map_scale { expect_marker }
 
 with scenarios, test_tabs
 
@@ -22,7 +23,7 @@ test "closing shows a student the epicenter and two separate marks" {
     ines.click("Close it")
     expect becomes_true(2s, () => bo.is_visible("Closed"))
     expect bo.received_text().contains(`"epicenter":`)
-    expect bo.attribute(css(".epicenter"), "transform") == "translate(200 225)"
+    expect_marker(bo, css(".epicenter"), at(80, 110))
     expect bo.is_visible("The star is the true epicenter, at 80 km east, 110 km north.")
     expect bo.texts(css(".own-mark dd")) == ["12.50 s", "100 km", "80 km, 20 km too short"]
     expect bo.texts(css(".team-mark dd")) == ["83 km east, 114 km north", "5 km"]

@@ -7,6 +7,7 @@ import ../share/setup { sample_plan }
 import ./classroom { waiting_class }
 import ./forms { shown_position }
 import ./main { play }
+import ./map_scale { move_mouse, units_per_km, x_of, y_of }
 
 with scenarios, test_tabs
 
@@ -15,10 +16,6 @@ const marker_names = ["Epicenter", "Station A", "Station B", "Station C", "Stati
 fn sample_positions() -> List<Point> { [sample_plan().epicenter] + sample_plan().setup.stations }
 
 fn positions(tab: BrowserTab) -> List<Point> { marker_names.map(name => shown_position(tab, name)) }
-
-// On the map, a kilometer is 2.5 units, and north is up.
-fn x_of(point: Point) -> F64 { 2.5 * F64(point.east) }
-fn y_of(point: Point) -> F64 { 500.0 - 2.5 * F64(point.north) }
 
 fn put_finger(tab: BrowserTab, point: Point, finger: Int = 1) {
   tab.finger_down(css(".map"), x_of(point), y_of(point), finger: finger)
@@ -67,9 +64,9 @@ test "a swipe from an empty corner of the map scrolls the page, and a tap there 
 test "a mouse takes hold of the nearest marker from anywhere on the map" {
   play(() => {
     tab = edit_on_phone()
-    tab.point_at(css(".map"), x_of(at(192, 8)), y_of(at(192, 8)))
+    move_mouse(tab, at(192, 8))
     tab.pointer_down()
-    tab.point_at(css(".map"), x_of(at(186, 128)), y_of(at(186, 128)))
+    move_mouse(tab, at(186, 128))
     tab.pointer_up()
     expect positions(tab) == sample_positions()[..4] + [at(186, 128)]
   })
@@ -102,7 +99,10 @@ test "a touch drags the nearest marker if that's within 24 px, and otherwise onl
       }
 
       // The finger goes straight up or down, as it would to scroll.
-      to = at(Km(((x / 2.5).round()).to_int_clamped(0, 200)), if y < 250.0 { 40 } else { 160 })
+      to = at(
+        Km(((x / units_per_km).round()).to_int_clamped(0, 200)),
+        if y < 250.0 { 40 } else { 160 },
+      )
       tab.finger_down(css(".map"), x, y)
       slide_finger(tab, to)
       tab.finger_up()

@@ -1,4 +1,4 @@
-// A student works out their distance through the page. On the map, a kilometer is 2.5 units.
+// A student works out their distance through the page.
 import test_tabs { BrowserTab, becomes_true, css }
 import server/scenarios
 import ../share/setup { sample_plan }
@@ -7,6 +7,7 @@ import ./account { joined }
 import ./classroom { running_class, waiting_class }
 import ./forms { offer_distance, send_by_form }
 import ./main { play }
+import ./map_scale { expect_range }
 
 with scenarios, test_tabs
 
@@ -30,8 +31,7 @@ test "a student joins, waits for a team, gets their delay and sends a distance" 
     send_by_form(tab, "99.5")
     expect tab.is_visible("You sent 99.5 km.") and not tab.is_visible("Send distance")
     expect tab.texts(css(".places li")) == ["A Ann Working", "B Bo (you) Sent", "C Cy Sent"]
-    expect ["cx", "cy", "r"].map(it => tab.attribute(css(".range"), it) else "")
-      == ["400", "75", "248.75"]
+    expect_range(tab, css(".range"), 1, 99.5)
   })
 }
 
