@@ -16,10 +16,16 @@ pub fn sample_plan(epicenter: Point = at(80, 110)) -> Plan {
   Plan { setup, epicenter }
 }
 
-// The same layout, with an earthquake for each team and a distance tolerance of 1 km.
+// The same, with a distance tolerance of 1 km.
+pub fn strict_plan() -> Plan {
+  var plan = sample_plan()
+  plan.setup.distance_tolerance = 1
+  plan
+}
+
+// That, with an earthquake for each team.
 pub fn per_team_plan(spread: Spread = 60, star: Point = at(80, 110)) -> Plan {
-  setup = Setup { ..sample_plan().setup, distance_tolerance: 1 }
-  Plan { setup, epicenter: star, earthquakes: :per_team(spread) }
+  Plan { setup: strict_plan().setup, epicenter: star, earthquakes: :per_team(spread) }
 }
 
 test "each station has its own delay" {

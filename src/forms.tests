@@ -1,5 +1,5 @@
 // How scenes fill in the page's forms, and read them back.
-import test_tabs { BrowserTab, wait }
+import test_tabs { BrowserTab, css, wait }
 import ../share/grid { Km, Point, at }
 
 // ## A student's distance
@@ -40,3 +40,5 @@ pub fn type_position(tab: BrowserTab, marker: Str, point: Point) {
   tab.type("{marker}, km east", "{point.east}")
   tab.type("{marker}, km north", "{point.north}")
 }
+
+pub fn warnings(tab: BrowserTab) -> List<Text> { tab.texts(css("form .alert")) }

@@ -19,6 +19,13 @@ pub fn move_mouse(tab: BrowserTab, point: Point) {
   tab.point_at(css(".map"), x_of(point), y_of(point))
 }
 
+pub fn drag(tab: BrowserTab, from: Point, to: Point) {
+  move_mouse(tab, from)
+  tab.pointer_down()
+  move_mouse(tab, to)
+  tab.pointer_up()
+}
+
 // For a station, a star, a pin or a team's number.
 pub fn expect_marker(tab: BrowserTab, target: Str, point: Point) {
   expect tab.attribute(target, "transform") == "translate({x_of(point)} {y_of(point)})"

@@ -3,7 +3,7 @@ import random
 import test_tabs { BrowserTab, css, role }
 import server/scenarios
 import ../share/grid { Km, at }
-import ../share/setup { sample_plan }
+import ../share/setup { strict_plan }
 import ./classroom { Class, download_marks, running_class }
 import ./main { play }
 import ./marking { Mark }
@@ -12,9 +12,7 @@ with scenarios, test_tabs
 
 // Ann has no marks, Bo half and Di full. Cy has sent nothing, and Gus has no station.
 fn class_with_every_mark() -> Class {
-  var plan = sample_plan()
-  plan.setup.distance_tolerance = 1
-  var class = running_class(["Ann", "Bo", "Cy", "Di"], team_size: 4, plan: plan)
+  var class = running_class(["Ann", "Bo", "Cy", "Di"], team_size: 4, plan: strict_plan())
   _ = class.admit("Gus")
   class.send_distances([("Ann", 650), ("Bo", 101.5), ("Di", 75)])
   class

@@ -3,13 +3,14 @@ import random
 import test_tabs { BrowserTab, css, wait }
 import server/scenarios
 import ../share/grid { at }
-import ../share/setup { per_team_plan, sample_plan }
+import ../share/setup { per_team_plan, sample_plan, strict_plan }
 import ../share/waves { Rule, WaveSpeeds }
 import ./account { joined }
 import ./classroom { newest_plan, running_class, six, waiting_class }
 import ./exercises
+import ./forms { type_position, warnings }
 import ./main { play }
-import ./map_scale { expect_circle, expect_marker, map_side, move_mouse }
+import ./map_scale { drag, expect_circle, expect_marker, map_side }
 import ./people { invited }
 
 with scenarios, test_tabs
@@ -27,10 +28,7 @@ test "an instructor sets an exercise by typing and by dragging" {
     tab.type("P wave (km/s)", "6")
     tab.type("S wave (km/s)", "3.5")
 
-    move_mouse(tab, at(100, 100))
-    tab.pointer_down()
-    move_mouse(tab, at(80, 140))
-    tab.pointer_up()
+    drag(tab, at(100, 100), at(80, 140))
     tab.click("Create exercise")
 
     saved = newest_plan(ines)
@@ -87,6 +85,86 @@ test "the form names a station that's too near the epicenter for its tolerance" 
     tab.click("Save changes")
     expect tab.texts(css(".form-error")) == [near]
     expect class.plan() == sample_plan()
+  })
+}
+
+fn fields_of(tab: BrowserTab, marker: Str) -> (Text, Text) {
+  (tab.value("{marker}, km east"), tab.value("{marker}, km north"))
+}
+
+test "a drag stops at the edge and at whole kilometers, and Cancel undoes it" {
+  play(() => {
+    class = waiting_class([], plan: strict_plan())
+    tab = class.edit_form()
+    drag(tab, at(152, 89), at(206, 60.4))
+    expect fields_of(tab, "Station D") == ("200.0", "60.0")
+    drag(tab, at(80, 110), at(90.4, 100.4))
+    expect fields_of(tab, "Epicenter") == ("90.0", "100.0")
+
+    tab.click("Cancel")
+    expect tab.address() == class.address() and class.plan() == strict_plan()
+    tab.click("Edit")
+    expect fields_of(tab, "Station D") == ("152.0", "89.0")
+  })
+}
+
+test "on a grid of 100 km, a drag keeps its tenths" {
+  play(() => {
+    tab = waiting_class([], plan: strict_plan()).edit_form()
+    tab.type("Grid", "100 × 100 km")
+    type_position(tab, "Epicenter", at(20, 20))
+
+    // This grid is drawn at twice the sample's scale.
+    drag(tab, at(40, 40), at(80.8, 120.8))
+    expect fields_of(tab, "Epicenter") == ("40.4", "60.4")
+  })
+}
+
+test "a smaller grid moves nothing until Scatter does, which needs no tolerance" {
+  play(() => {
+    class = waiting_class([], plan: strict_plan())
+    tab = class.edit_form()
+    tab.type("Earthquakes", "One for each team")
+    expect tab.value("Spread (km)") == "80.0"
+    tab.type("Grid", "100 × 100 km")
+    expect tab.value("Spread (km)") == "80.0" and tab.value("Station B, km east") == "160.0"
+    expect warnings(tab) == ["The epicenter is off the grid."]
+
+    tab.type("A location (km)", "")
+    tab.click("Scatter")
+    tab.type("A location (km)", "5")
+    expect warnings(tab) == []
+    tab.click("Save changes")
+    saved = class.plan()
+    expect saved.setup.grid_size == 100 and saved.setup.stations.size == 4
+    expect saved.earthquakes == :per_team(80)
+  })
+}
+
+test "every field that's past its limit is pointed out at once, and the limits can be saved" {
+  set_time_limit(2m)
+  play(() => {
+    class = waiting_class([], plan: strict_plan())
+    tab = class.edit_form()
+    labels = ["Title", "Briefing for students", "Km for each second of delay", "A distance (km)"]
+    for i, typed in ["a".repeat(81), "b".repeat(1_001), "20.01", "0.4"] {
+      tab.type(labels[i], typed)
+    }
+
+    tab.click("Save changes")
+    expect tab.texts(css(".field-error")) == [
+      "Enter a title of up to 80 characters.",
+      "Keep this to 1,000 characters.",
+      "Enter a number from 1 to 20.",
+      "Enter from 0.5 to 100 km.",
+    ]
+    expect class.plan() == strict_plan()
+
+    for i, typed in ["a".repeat(80), "b".repeat(1_000), "20", "0.5"] { tab.type(labels[i], typed) }
+    tab.click("Save changes")
+    saved = class.plan().setup
+    expect saved.title == "a".repeat(80) and saved.briefing == "b".repeat(1_000)
+    expect saved.rule == :factor(20) and saved.distance_tolerance == 0.5
   })
 }
 

@@ -2,12 +2,11 @@
 import test_tabs { BrowserTab, css }
 import server/scenarios
 import ./classroom { newest_plan, waiting_class }
+import ./forms { warnings }
 import ./main { play }
 import ./people { invited }
 
 with scenarios, test_tabs
-
-fn problems(tab: BrowserTab) -> List<Text> { tab.texts(css(".map-pane .alert")) }
 
 test "on the smallest grid with six stations, Scatter always gives a plan that can be saved" {
   set_time_limit(2m)
@@ -18,7 +17,7 @@ test "on the smallest grid with six stations, Scatter always gives a plan that c
     tab.click("Add a station")
     for _ in 0..200 {
       tab.click("Scatter")
-      expect problems(tab) == []
+      expect warnings(tab) == []
     }
 
     tab.click("Create exercise")
@@ -39,7 +38,7 @@ test "Scatter suits whichever grid, tolerance and number of stations the form ha
         tab.type("A location (km)", tolerance)
         for _ in 0..4 {
           tab.click("Scatter")
-          expect problems(tab) == []
+          expect warnings(tab) == []
         }
       }
 
@@ -55,6 +54,6 @@ test "if no layout would do, Scatter gives up and the form says why" {
     tab.click("Add a station")
     tab.type("A location (km)", "100")
     tab.click("Scatter")
-    expect problems(tab) is [problem] and problem.starts_with("Station A is so near the epicenter")
+    expect warnings(tab) is [problem] and problem.starts_with("Station A is so near the epicenter")
   })
 }

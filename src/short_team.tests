@@ -2,7 +2,7 @@
 import test_tabs { BrowserTab, becomes_true, css, wait }
 import server/scenarios
 import ../share/grid { at }
-import ../share/setup { sample_plan }
+import ../share/setup { strict_plan }
 import ./classroom { Class, running_class }
 import ./main { play }
 
@@ -86,9 +86,7 @@ test "the warning before each station is freed says what then happens" {
 
 test "if the exercise closes first, it sees its circles and its own marks, and has no location" {
   play(() => {
-    var plan = sample_plan()
-    plan.setup.distance_tolerance = 1
-    class = running_class(plan: plan)
+    class = running_class(plan: strict_plan())
     class.assign(1, 2, none)
     class.send_distances([("Ann", 50), ("Bo", 101.5)])
     expect ["Ann", "Bo"].all(name => class.assignment(name).board is none)

@@ -1,6 +1,7 @@
 // An instructor forms teams through the page.
-import test_tabs { becomes_true, css, wait }
+import test_tabs { BrowserTab, becomes_true, css, wait }
 import server/scenarios
+import ../share/setup { strict_plan }
 import ./account { joined }
 import ./classroom { running_class, six, waiting_class }
 import ./main { play }
@@ -79,5 +80,50 @@ test "an instructor deletes an exercise" {
     tab.click("Delete")
     tab.click("Delete it")
     expect tab.is_visible("You haven't set an exercise yet.")
+  })
+}
+
+test "the instructor is told who has no station, and can send everyone back to wait" {
+  play(() => {
+    var class = waiting_class(six[..3], plan: strict_plan())
+    class.form_teams(six[..3], 3)
+    _ = class.admit("Di")
+    tab = class.teams_tab()
+    expect tab.is_visible(
+      "A new team takes three. Until then, give them a free station or an absent student's."
+    )
+    expect question_before(tab, "Start exercise").ends_with(" One student has no station yet.")
+
+    _ = class.admit("Ed")
+    wait(2s)
+    expect question_before(tab, "Start exercise").ends_with(" 2 students have no station yet.")
+
+    tab.click("Clear teams")
+    expect tab.is_visible("Send everyone back to wait?")
+    tab.click("Clear")
+    expect tab.is_visible("0 teams") and tab.is_visible("5 waiting for a station")
+    expect tab.is_disabled("Start exercise")
+    expect tab.texts(css("select[name=size] option")) == ["About 3 each", "About 4 each"]
+    expect tab.value("Team size") == "4"
+  })
+}
+
+// Presses a button, and returns the detail of its question, which it then cancels.
+fn question_before(tab: BrowserTab, button: Str) -> Text {
+  tab.click(button)
+  detail = tab.texts(css("dialog p")).join(" ")
+  tab.click("Cancel")
+  detail
+}
+
+test "once it's running, unfinished teams are counted, and only a waiting student is offered" {
+  play(() => {
+    tab = running_class(six, plan: strict_plan()).teams_tab()
+    expect question_before(tab, "Close exercise").starts_with("2 teams haven't named a location. ")
+
+    tab.click("Change station D of team 1")
+    expect tab.count(css("[role=option]")) == 0 and not tab.screen().contains("Nobody")
+    tab.type("Give it to", "Flo")
+    expect tab.count(css("[role=option]")) == 0 and tab.is_visible("Nobody has that name.")
   })
 }

@@ -7,7 +7,7 @@ import ../share/setup { sample_plan }
 import ./classroom { waiting_class }
 import ./forms { shown_position }
 import ./main { play }
-import ./map_scale { move_mouse, units_per_km, x_of, y_of }
+import ./map_scale { drag, units_per_km, x_of, y_of }
 
 with scenarios, test_tabs
 
@@ -64,10 +64,7 @@ test "a swipe from an empty corner of the map scrolls the page, and a tap there 
 test "a mouse takes hold of the nearest marker from anywhere on the map" {
   play(() => {
     tab = edit_on_phone()
-    move_mouse(tab, at(192, 8))
-    tab.pointer_down()
-    move_mouse(tab, at(186, 128))
-    tab.pointer_up()
+    drag(tab, at(192, 8), at(186, 128))
     expect positions(tab) == sample_positions()[..4] + [at(186, 128)]
   })
 }

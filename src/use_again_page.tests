@@ -7,7 +7,7 @@ import ../share/grid { Km, Point, at }
 import ../share/setup { Plan, Tolerance, per_team_plan, sample_plan }
 import ./classroom { newest_plan, running_class, waiting_class }
 import ./exercises
-import ./forms { shown_position, type_position }
+import ./forms { shown_position, type_position, warnings }
 import ./main { play }
 import ./marking
 import ./team { Answer, Team, sample_team }
@@ -24,8 +24,6 @@ fn small_plan(tolerance: Tolerance = 5) -> Plan {
   plan.setup.location_tolerance = tolerance
   plan
 }
-
-fn alerts(tab: BrowserTab) -> List<Text> { tab.texts(css("form .alert")) }
 
 test "an exercise is used again with a new epicenter, a new code and no students" {
   play(() => {
@@ -61,7 +59,7 @@ test "an exercise that's used again gets an epicenter that suits its stations" {
     class = waiting_class([], plan: plan)
     for _ in 0..10 {
       tab = class.use_again_form()
-      expect tab.is_visible("Create exercise") and alerts(tab) == []
+      expect tab.is_visible("Create exercise") and warnings(tab) == []
       tab.close()
     }
   })
@@ -77,7 +75,7 @@ test "on a small grid, every suggestion is more than twice the tolerance from th
     for _ in 0..100 {
       tab.visit(class.address(rest: "/copy"))
       point = shown_position(tab, "Epicenter")
-      expect point.distance_to(at(25, 25)) >= 10.1 and alerts(tab) == []
+      expect point.distance_to(at(25, 25)) >= 10.1 and warnings(tab) == []
       _ = class.ines.send(Server.exercises.create(Plan { ..plan, epicenter: point }))
       suggested.add(point)
     }
@@ -91,11 +89,14 @@ test "an epicenter that's typed too near the old one gets a warning, and can sti
     class = waiting_class([], plan: small_plan())
     tab = class.use_again_form()
     type_position(tab, "Epicenter", at(31, 33))
-    expect alerts(tab) == [warning]
+    expect warnings(tab) == [warning]
     type_position(tab, "Epicenter", at(31, 33.1))
-    expect alerts(tab) == []
+    expect warnings(tab) == []
     tab.type("A location (km)", "5.1")
-    expect alerts(tab) == [warning]
+    expect warnings(tab) == [warning]
+    tab.type("Station B, km east", "51")
+    expect warnings(tab) == [warning, "Station B is off the grid."]
+    tab.type("Station B, km east", "45")
 
     tab.click("Create exercise")
     saved = newest_plan(class.ines)
@@ -107,7 +108,7 @@ test "the other forms never give that warning" {
   play(() => {
     class = waiting_class([], plan: small_plan())
     tab = class.ines.open_tab(each("/new", class.address(rest: "/edit")))
-    expect alerts(tab) == []
+    expect warnings(tab) == []
     type_position(tab, "Epicenter", at(25, 26))
     expect not tab.is_visible(warning)
   })
@@ -119,7 +120,7 @@ test "if nowhere is far enough, the suggestion can still be saved, and has the w
     tab = class.ines.open_tab("/")
     for _ in 0..10 {
       tab.visit(class.address(rest: "/copy"))
-      expect alerts(tab) == [warning]
+      expect warnings(tab) == [warning]
       tab.click("Create exercise")
       expect tab.is_visible("0 waiting for a station")
     }
@@ -132,7 +133,7 @@ fn expect_warning_if_marks_are_earned(tab: BrowserTab, last: Plan) {
   plan.setup.location_tolerance =
     Km.read(tab.value("A location (km)")) else panic("the form has a tolerance")
   copier = Team { ..sample_team(3), answer: Answer { point: last.epicenter, named_by: "ann" } }
-  expect alerts(tab).has(warning) == (marking.location(plan, copier).mark != :zero)
+  expect warnings(tab).has(warning) == (marking.location(plan, copier).mark != :zero)
 }
 
 type FormEdit = position | tolerance | scatter | blank_station | per_team | reload

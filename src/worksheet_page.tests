@@ -1,10 +1,11 @@
 // A student works out their distance through the page.
 import test_tabs { BrowserTab, becomes_true, css }
 import server/scenarios
-import ../share/setup { sample_plan }
+import ../share/setup { sample_plan, strict_plan }
 import ../share/waves { WaveSpeeds }
 import ./account { joined }
 import ./classroom { running_class, waiting_class }
+import ./exercises
 import ./forms { offer_distance, send_by_form }
 import ./main { play }
 import ./map_scale { expect_range }
@@ -85,5 +86,20 @@ test "a distance worked out for one station isn't taken for another" {
     if tab.is_visible("Send it") { tab.click("Send it") }
     expect class.assignment("Ann").first is none
     expect tab.is_visible("9.38 s") and tab.value("Distance to the earthquake") == ""
+  })
+}
+
+test "before the start a worksheet has no delay, and a stranger's looks like a deleted one" {
+  play(() => {
+    class = waiting_class(["Ann", "Bo", "Cy"], plan: strict_plan())
+    class.form_teams(["Ann", "Bo", "Cy"], 3)
+    ann = class.worksheet("Ann")
+    expect ann.is_visible("You'll get your station's delay when Ines starts the exercise.")
+    expect class.spreadsheet()[0] == "Ann,ann@example.com,1,A,6.25,50.0,,,,,,,80.0,110.0"
+
+    gone = "That exercise has been deleted, or you aren't part of it."
+    expect joined("Zoe").open_tab(ann.address()).is_visible(gone)
+    class.ines.send(Server.exercises.delete(class.id))
+    expect becomes_true(3s, () => ann.is_visible(gone))
   })
 }
