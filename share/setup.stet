@@ -34,8 +34,18 @@ pub data Setup {
 
 pub type Earthquakes = one_for_all | per_team(Spread)
 
-// If each team has its own earthquake, `epicenter` is the star that they're drawn around.
+// What the instructor chose. If each team has its own earthquake, `epicenter` is only the star that
+// they're drawn around, so nobody is marked against a Plan.
 pub data Plan { setup: Setup, epicenter: Point, earthquakes: Earthquakes = :one_for_all }
+
+// What one team is marked against. `epicenter` is where its delays come from.
+pub data AnswerKey { setup: Setup, epicenter: Point }
+
+// A star has to be as fair as a team's epicenter, and claims use this to say so. No code that runs
+// can call it.
+pub spec fn Plan.key_at_star(self) -> AnswerKey {
+  AnswerKey { setup: @setup, epicenter: @epicenter }
+}
 
 // Whether a team that named `place` would get half marks or better.
 pub fn earns_marks(place: Point, epicenter: Point, tolerance: Tolerance) -> Bool {
@@ -127,7 +137,7 @@ pub fn Setup.delay_at(self, station: Station, epicenter: Point) -> Seconds {
 
 // A team that gets its sums right is never led to no marks. Whichever three stations it has, every
 // place that's on all of their circles is near enough to the epicenter for half marks or better.
-pub spec fn Plan.rewards_right_circles(self) -> Bool {
+pub spec fn AnswerKey.rewards_right_circles(self) -> Bool {
   opaque
   every place: Point {
     every c in 0..@setup.stations.size {
@@ -145,21 +155,21 @@ pub spec fn Plan.rewards_right_circles(self) -> Bool {
   }
 }
 
-spec fn Plan.is_on_right_circle(self, place: Point, station: Point) -> Bool {
+spec fn AnswerKey.is_on_right_circle(self, place: Point, station: Point) -> Bool {
   place.distance_to(station) == @setup.rule.distance(@setup.rule.delay(@epicenter, station))
 }
 
 // A place that's on three right circles is as far from those stations as the epicenter is.
-pub proof fn no_lookalike_is_enough(plan: Plan) {
+pub proof fn no_lookalike_is_enough(key: AnswerKey) {
   require not lookalike.exists(
-    plan.setup.grid_size,
-    plan.setup.stations,
-    plan.epicenter,
-    plan.setup.location_tolerance * 2,
+    key.setup.grid_size,
+    key.setup.stations,
+    key.epicenter,
+    key.setup.location_tolerance * 2,
   )
-  claim plan.rewards_right_circles()
+  claim key.rewards_right_circles()
 
-  Plan { setup, epicenter, .. } = plan
+  AnswerKey { setup, epicenter } = key
   prove every station in setup.stations {
     (
       setup.rule.distance(setup.rule.delay(epicenter, station)) - epicenter.distance_to(station)

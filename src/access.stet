@@ -60,15 +60,15 @@ pub fn State.plan(self, teaching: Teaching) -> Plan {
   Plan { setup: teaching.exercise.setup, epicenter, earthquakes }
 }
 
-// What a team is marked against, which is a plan with its epicenter as the only one.
-pub fn State.team_plan(self, teaching: Teaching, number: Int) -> Plan? {
-  Plan { setup: teaching.exercise.setup, epicenter: try @epicenter_of(teaching.id, number) }
+// It's none until the team's own earthquake has been drawn.
+pub fn State.answer_key(self, teaching: Teaching, number: Int) -> AnswerKey? {
+  AnswerKey { setup: teaching.exercise.setup, epicenter: try @epicenter_of(teaching.id, number) }
 }
 
 pub fn State.add_exercise(edit self, tx: saved_state.Tx, id: Str, code: Str, plan: Plan) {
   proved require setup.is_well_placed(plan.setup.grid_size, plan.setup.stations, plan.epicenter)
-  proved require plan.rewards_right_circles()
-  proved require marking.rewards_no_station(plan)
+  proved require plan.key_at_star().rewards_right_circles()
+  proved require marking.rewards_no_station(plan.key_at_star())
 
   @exercises.insert(id, Exercise { instructor_id: tx.user_id, code, setup: plan.setup })
   earthquake = Earthquake { epicenter: plan.epicenter, earthquakes: plan.earthquakes }
@@ -77,8 +77,8 @@ pub fn State.add_exercise(edit self, tx: saved_state.Tx, id: Str, code: Str, pla
 
 pub fn State.save_plan(edit self, teaching: Teaching, plan: Plan) {
   proved require setup.is_well_placed(plan.setup.grid_size, plan.setup.stations, plan.epicenter)
-  proved require plan.rewards_right_circles()
-  proved require marking.rewards_no_station(plan)
+  proved require plan.key_at_star().rewards_right_circles()
+  proved require marking.rewards_no_station(plan.key_at_star())
 
   @exercises.put(teaching.id, Exercise { ..teaching.exercise, setup: plan.setup })
   earthquake = Earthquake { epicenter: plan.epicenter, earthquakes: plan.earthquakes }
@@ -395,10 +395,9 @@ pub fn State.own_delay(self, attending: Attending, station: Station) -> Seconds?
 }
 
 // What the student's team is marked against. One who has no station only sees the class's.
-pub fn State.revealed_plan(self, attending: Attending) -> Plan? {
-  claim if result is some(plan) {
-    attending.exercise.stage == :closed
-      and identical(plan, Plan { setup: attending.exercise.setup, epicenter: plan.epicenter })
+pub fn State.revealed_key(self, attending: Attending) -> AnswerKey? {
+  claim if result is some(key) {
+    attending.exercise.stage == :closed and identical(key.setup, attending.exercise.setup)
   }
 
   claim if attending.exercise.stage == :closed {
@@ -420,7 +419,7 @@ pub fn State.revealed_plan(self, attending: Attending) -> Plan? {
     (none, _) => return none
   }
 
-  Plan { setup: attending.exercise.setup, epicenter }
+  AnswerKey { setup: attending.exercise.setup, epicenter }
 }
 
 pub fn Attending.may_see_circles(self, team: Team) -> Bool {

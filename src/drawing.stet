@@ -2,7 +2,7 @@
 import sha256
 import ../share/grid { Coordinate, GridSize, Km, Point }
 import ../share/setup {
-  Plan, Setup, Spread, is_well_placed, layout_problem, no_lookalike_is_enough,
+  AnswerKey, Setup, Spread, is_well_placed, layout_problem, no_lookalike_is_enough,
 }
 import ./marking
 
@@ -50,7 +50,7 @@ pub fn draw(
 
     checks += 1
     if layout_problem(setup.grid_size, setup.stations, place, setup.location_tolerance) is none {
-      proof no_lookalike_is_enough(Plan { setup, epicenter: place })
+      proof no_lookalike_is_enough(AnswerKey { setup, epicenter: place })
       drawn.push(place)
       misses = 0
     }
@@ -84,11 +84,11 @@ fn coordinate_around(center: Coordinate, spread: Spread, size: GridSize, bits: u
 // The place is within the spread, and has all that's promised of a plan's epicenter.
 pub spec fn is_fair(setup: Setup, star: Point, spread: Spread, place: Point) -> Bool {
   opaque
-  plan = Plan { setup, epicenter: place }
+  key = AnswerKey { setup, epicenter: place }
   place.distance_to(star) <= spread
     and is_well_placed(setup.grid_size, setup.stations, place)
-    and plan.rewards_right_circles()
-    and marking.rewards_no_station(plan)
+    and key.rewards_right_circles()
+    and marking.rewards_no_station(key)
 }
 
 // Each of the places is too far from the rest, and from those that were taken, to earn any marks.

@@ -108,8 +108,8 @@ export mutation delete(_: Staff, edit db: State, edit tx: Tx, id: Text) {
 }
 
 fn check_layout(proposed: Plan) {
-  claim if succeeds { proposed.rewards_right_circles() }
-  claim if succeeds { marking.rewards_no_station(proposed) }
+  claim if succeeds { proposed.key_at_star().rewards_right_circles() }
+  claim if succeeds { marking.rewards_no_station(proposed.key_at_star()) }
 
   Plan { setup: layout, epicenter, .. } = proposed
   if setup.layout_problem(layout.grid_size, layout.stations, epicenter, layout.location_tolerance)
@@ -117,5 +117,5 @@ fn check_layout(proposed: Plan) {
     fail calls.invalid(problem)
   }
 
-  proof setup.no_lookalike_is_enough(proposed)
+  proof setup.no_lookalike_is_enough(proposed.key_at_star())
 }

@@ -21,9 +21,9 @@ import ./state { database }
 // exercise has closed. The last four only say yes or no.
 claim never uses private_rows.read_as except [
   state.State.plan,
-  state.State.team_plan,
+  state.State.answer_key,
   state.State.own_delay,
-  state.State.revealed_plan,
+  state.State.revealed_key,
   state.State.has_own_earthquakes,
   state.State.draw_earthquakes,
   state.State.rules,

@@ -2,11 +2,15 @@ import ../share/grid { at }
 import ../share/setup { sample_plan }
 import ./team { Answer, Distance, Seat, sample_team }
 
+fn sample_key() -> AnswerKey {
+  AnswerKey { setup: sample_plan().setup, epicenter: at(80, 110) }
+}
+
 // Station B's right answer is 100 km, and the tolerance is 2 km.
 fn mark_at_b(first: Distance?) -> Mark {
   var team = sample_team(0)
   team.seats[1] = Seat { student_id: "bo", first }
-  calculation(sample_plan(), team, 1).mark
+  calculation(sample_key(), team, 1).mark
 }
 
 test "a distance on the edge of a tolerance is inside it" {
@@ -18,7 +22,7 @@ test "a distance on the edge of a tolerance is inside it" {
 
 // The epicenter is at (80, 110), and the tolerance is 5 km.
 fn mark_at(point: Point) -> Mark {
-  location(sample_plan(), Team { ..sample_team(3), answer: Answer { point, named_by: "ann" } }).mark
+  location(sample_key(), Team { ..sample_team(3), answer: Answer { point, named_by: "ann" } }).mark
 }
 
 test "a location is marked on its straight-line distance, as that's shown" {
@@ -26,5 +30,5 @@ test "a location is marked on its straight-line distance, as that's shown" {
   expect mark_at(each(at(83, 114), at(80, 105), at(85, 110.5))) == :full
   expect mark_at(each(at(84, 114), at(74, 102))) == :half
   expect mark_at(each(at(88, 118), at(110, 80))) == :zero
-  expect location(sample_plan(), sample_team(3)).mark == :missing
+  expect location(sample_key(), sample_team(3)).mark == :missing
 }

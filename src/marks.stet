@@ -1,7 +1,7 @@
 // Everyone's work and marks, for the instructor. They're there to see while the exercise runs too.
 import server/backend { Staff }
 import ../share/grid { Km, Point }
-import ../share/setup { Plan, Setup, Station }
+import ../share/setup { AnswerKey, Plan, Setup, Station }
 import ./board { Board }
 import ./marking { CalculationMark, LocationMark }
 import ./roster { Student }
@@ -78,38 +78,44 @@ fn marked_team(db: State, teaching: Teaching, number: Int, team: Team) -> Marked
   claim result.number == number
     and is_marked(db, teaching.id, teaching.exercise.setup, result, team)
 
-  plan = db.team_plan(teaching, number)
+  key = db.answer_key(teaching, number)
   members = team.seats.map((station, seat) => MarkedMember {
     student: roster.student(db, teaching, seat.student_id),
     station,
-    calculation: plan.map(it => marking.calculation(it, team, station)),
+    calculation: key.map(it => marking.calculation(it, team, station)),
     redone: team.redone(station),
   })
 
   // Sorting keeps each member, and so what's true of them.
-  prove are_marked(db, teaching.id, plan, members, team)
+  prove are_marked(db, teaching.id, key, members, team)
   MarkedTeam {
     number,
-    epicenter: plan?.epicenter,
+    epicenter: key?.epicenter,
     members: members.sorted_by(member => member.station),
     board: board.of(db, team),
-    location: plan.map(it => marking.location(it, team)),
+    location: key.map(it => marking.location(it, team)),
   }
 }
 
 spec fn is_marked(db: State, id: Str, setup: Setup, listed: MarkedTeam, team: Team) -> Bool {
-  plan = listed.epicenter.map(epicenter => Plan { setup, epicenter })
+  key = listed.epicenter.map(epicenter => AnswerKey { setup, epicenter })
   listed.epicenter == db.saved_epicenter(id, listed.number)
-    and match plan {
+    and match key {
       none => listed.location is none
       some(own) => listed.location is some(mark) and mark.is_for(own, team.answer?.point)
     }
     and listed.board.shows(db, team)
-    and are_marked(db, id, plan, listed.members, team)
+    and are_marked(db, id, key, listed.members, team)
 }
 
 // Each member is listed once, under their own name, with the mark for their own first distance.
-spec fn are_marked(db: State, id: Str, plan: Plan?, members: [MarkedMember], team: Team) -> Bool {
+spec fn are_marked(
+  db: State,
+  id: Str,
+  key: AnswerKey?,
+  members: [MarkedMember],
+  team: Team,
+) -> Bool {
   members.size == team.seats.size
     and (every station, _ in team.seats {
       any member in members { member.station == station }
@@ -119,7 +125,7 @@ spec fn are_marked(db: State, id: Str, plan: Plan?, members: [MarkedMember], tea
         and member.student.id == seat.student_id
         and member.student.name == db.saved_name(seat.student_id)
         and member.student.email == db.saved_email(id, seat.student_id)
-        and match plan {
+        and match key {
           none => member.calculation is none
           some(own) =>
             member.calculation is some(mark) and mark.is_for(own, member.station, seat.first)

@@ -66,9 +66,9 @@ pub fn hides_star_and_spread(
   after = reply_to(() => worksheet.show(user, moved, id))
   attending = db.attending(user, id) catch _ { return proof_only(identical(before, after)) }
   (delay, new_delay) = (db.shown_delay(attending), moved.shown_delay(attending))
-  (plan, new_plan) = (db.revealed_plan(attending), moved.revealed_plan(attending))
+  (key, new_key) = (db.revealed_key(attending), moved.revealed_key(attending))
   prove db.has_own_earthquakes(attending) == moved.has_own_earthquakes(attending)
-  prove delay == new_delay and identical(plan, new_plan)
+  prove delay == new_delay and identical(key, new_key)
   proof_only(identical(before, after))
 }
 
@@ -102,10 +102,10 @@ pub fn hides_team_epicenter(
   after = reply_to(() => worksheet.show(user, moved, id))
   attending = db.attending(user, id) catch _ { return proof_only(identical(before, after)) }
   (delay, new_delay) = (db.shown_delay(attending), moved.shown_delay(attending))
-  (plan, new_plan) = (db.revealed_plan(attending), moved.revealed_plan(attending))
+  (key, new_key) = (db.revealed_key(attending), moved.revealed_key(attending))
   prove moved.drawn_epicenter(ids.0, ids.1) == elsewhere
   prove if is_hidden { delay == new_delay }
-  prove if is_hidden { identical(plan, new_plan) }
+  prove if is_hidden { identical(key, new_key) }
   proof_only(not is_hidden or identical(before, after))
 }
 
@@ -151,11 +151,11 @@ pub fn hides_other_team(
   prove is_theirs or identical(own?.team, new_own?.team)
   prove is_theirs or identical(own, new_own)
   (delay, new_delay) = (db.shown_delay(attending), changed.shown_delay(attending))
-  (plan, new_plan) = (db.revealed_plan(attending), changed.revealed_plan(attending))
+  (key, new_key) = (db.revealed_key(attending), changed.revealed_key(attending))
   prove is_theirs or delay == new_delay
-  prove is_theirs or identical(plan, new_plan)
+  prove is_theirs or identical(key, new_key)
   prove db.has_own_earthquakes(attending) == changed.has_own_earthquakes(attending)
-  prove if identical(own, new_own) and delay == new_delay and identical(plan, new_plan) {
+  prove if identical(own, new_own) and delay == new_delay and identical(key, new_key) {
     identical(before, after)
   }
 
@@ -202,8 +202,8 @@ pub fn hides_correction(
   prove team.station_of(user.id) == without_slip.station_of(user.id)
   prove own?.station == new_own?.station
   (delay, new_delay) = (db.shown_delay(attending), changed.shown_delay(attending))
-  (plan, new_plan) = (db.revealed_plan(attending), changed.revealed_plan(attending))
-  prove delay == new_delay and identical(plan, new_plan)
+  (key, new_key) = (db.revealed_key(attending), changed.revealed_key(attending))
+  prove delay == new_delay and identical(key, new_key)
   prove db.has_own_earthquakes(attending) == changed.has_own_earthquakes(attending)
   prove identical(worksheet.members(db, team), worksheet.members(changed, without_slip))
   if own is some(was) and new_own is some(now) {

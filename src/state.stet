@@ -12,7 +12,7 @@ import server/private_rows { Private }
 import server/saved_state
 import server/store
 import ../share/grid { Point }
-import ../share/setup { Earthquakes, Plan, Setup, Spread, Station }
+import ../share/setup { AnswerKey, Earthquakes, Plan, Setup, Spread, Station }
 import ../share/waves { Seconds }
 import ./board
 import ./drawing

@@ -4,7 +4,7 @@ import random
 import test_tabs { BrowserTab, css, wait }
 import server/scenarios
 import ../share/grid { Km, Point, at }
-import ../share/setup { Plan, Tolerance, per_team_plan, sample_plan }
+import ../share/setup { AnswerKey, Plan, Tolerance, per_team_plan, sample_plan }
 import ./classroom { newest_plan, running_class, waiting_class }
 import ./exercises
 import ./forms { shown_position, type_position, warnings }
@@ -127,13 +127,13 @@ test "if nowhere is far enough, the suggestion can still be saved, and has the w
   })
 }
 
-// Marks a team that names the last class's epicenter, by the plan that's now on the form.
+// Marks a team that names the last class's epicenter, against the epicenter that's now on the form.
 fn expect_warning_if_marks_are_earned(tab: BrowserTab, last: Plan) {
-  var plan = Plan { ..last, epicenter: shown_position(tab, "Epicenter") }
-  plan.setup.location_tolerance =
+  var key = AnswerKey { setup: last.setup, epicenter: shown_position(tab, "Epicenter") }
+  key.setup.location_tolerance =
     Km.read(tab.value("A location (km)")) else panic("the form has a tolerance")
   copier = Team { ..sample_team(3), answer: Answer { point: last.epicenter, named_by: "ann" } }
-  expect warnings(tab).has(warning) == (marking.location(plan, copier).mark != :zero)
+  expect warnings(tab).has(warning) == (marking.location(key, copier).mark != :zero)
 }
 
 type FormEdit = position | tolerance | scatter | blank_station | per_team | reload

@@ -2,7 +2,7 @@
 import calls { Seen }
 import server/backend { User }
 import ../share/grid { Km, Point }
-import ../share/setup { Plan, Setup, Station }
+import ../share/setup { AnswerKey, Setup, Station }
 import ../share/waves { Seconds }
 import ./account
 import ./board { Board }
@@ -112,13 +112,13 @@ spec fn has_own_marks(db: State, id: Str, sheet: Worksheet, shown: Outcome) -> B
       and shown.epicenter
         == if db.saved_choice(id) == :one_for_all { db.saved_star(id) } else { none }
   epicenter = shown.epicenter else return false
-  plan = Plan { setup: sheet.setup, epicenter }
+  key = AnswerKey { setup: sheet.setup, epicenter }
   db.saved_epicenter(id, own.team) == epicenter
     and db.saved_team(id, own.team) is some(team)
     and shown.calculation is some(calculation)
-    and calculation.is_for(plan, own.station, team.seats.get(own.station)?.first)
+    and calculation.is_for(key, own.station, team.seats.get(own.station)?.first)
     and shown.location is some(location)
-    and location.is_for(plan, team.answer?.point)
+    and location.is_for(key, team.answer?.point)
 }
 
 fn assignment(db: State, attending: Attending) -> Assignment? {
@@ -152,13 +152,13 @@ pub fn members(db: State, team: Team) -> List<Member> {
 
 fn outcome(db: State, attending: Attending) -> Outcome? {
   if attending.exercise.stage != :closed { return none }
-  plan = db.revealed_plan(attending)
+  key = db.revealed_key(attending)
     else return Outcome { epicenter: none, calculation: none, location: none }
   own = db.own_place(attending)
   Outcome {
-    epicenter: plan.epicenter,
-    calculation: own.map(it => marking.calculation(plan, it.team, it.station)),
-    location: own.map(it => marking.location(plan, it.team)),
+    epicenter: key.epicenter,
+    calculation: own.map(it => marking.calculation(key, it.team, it.station)),
+    location: own.map(it => marking.location(key, it.team)),
   }
 }
 
