@@ -6,14 +6,14 @@ import ./team { Team }
 // Every new distance, whether a first, a correction or a redo, is for a station that was already
 // this user's.
 pub fn distances_are_from(user_id: Str, was: Team, now: Team) -> Bool {
-  firsts = every station, seat in now.seats {
+  seats_are_theirs = every station, seat in now.seats {
     seat.first is none
       or was.seats.get(station) == seat
       or was.seats.get(station)?.student_id == user_id
   }
 
-  redo = now.redo else return firsts
-  firsts
+  redo = now.redo else return seats_are_theirs
+  seats_are_theirs
     and (redo.distance is none
       or was.redo == redo
       or was.seats.get(redo.station)?.student_id == user_id)
@@ -28,8 +28,9 @@ pub fn keeps_firsts(was: Team, now: Team) -> Bool {
   }
 }
 
-// Nothing about a seat changes once its distance is in, so there's no new correction either.
-pub fn keeps_distances(was: Team, now: Team) -> Bool {
+// A seat whose distance is in stays just as it is, so it gets no new correction either. A redo's
+// distance isn't in a seat, and is left to `keeps_redo`.
+pub fn keeps_sent_seats(was: Team, now: Team) -> Bool {
   every station, seat in was.seats { seat.first is none or now.seats.get(station) == seat }
 }
 
@@ -59,7 +60,12 @@ pub fn first_decides_on_three(was: Team, now: Team) -> Bool {
 }
 
 pub fn adds_no_work(was: Team, now: Team) -> Bool {
-  now.redo == was.redo and now.answer == was.answer and keeps_distances(now, was)
+  now.redo == was.redo and now.answer == was.answer and adds_no_distance(was, now)
+}
+
+// Each seat that has a distance was already just as it is.
+fn adds_no_distance(was: Team, now: Team) -> Bool {
+  every station, seat in now.seats { seat.first is none or was.seats.get(station) == seat }
 }
 
 pub fn keeps_owners(was: Team, now: Team) -> Bool {
