@@ -2,7 +2,7 @@
 import sha256
 import ../share/grid { Coordinate, GridSize, Km, Point }
 import ../share/setup {
-  AnswerKey, Setup, Spread, is_well_placed, layout_problem, no_lookalike_is_enough,
+  AnswerKey, Setup, Spread, earns_marks, is_well_placed, layout_problem, no_lookalike_is_enough,
 }
 import ./marking
 
@@ -60,7 +60,7 @@ pub fn draw(
 }
 
 fn is_clear_of(others: [Point], place: Point, setup: Setup) -> Bool {
-  others.all(other => place.distance_to(other) > setup.location_tolerance * 2)
+  others.all(other => not earns_marks(place, other, setup.location_tolerance))
 }
 
 // Any place that's on the grid, and in the square that just holds the spread.

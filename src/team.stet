@@ -1,6 +1,7 @@
 // One team's work, from its first distance to its location. Each step refuses in words that a
 // student would understand, and claims exactly when it's accepted.
 import calls
+import ../share/corrections
 import ../share/grid { Km, Point }
 import ../share/setup { Station, least_stations, letter }
 
@@ -13,9 +14,7 @@ pub data Seat { student_id: Text, first: Distance? = none, correction: Distance?
   where correction is none or first is not none
 
 // The only one of a member's distances that their teammates may see, apart from a redo.
-pub fn Seat.standing(self) -> Distance? {
-  if @correction is none { @first } else { @correction }
-}
+pub fn Seat.standing(self) -> Distance? { corrections.standing(@first, @correction) }
 
 // A second distance is kept here, so that it can't take the place of the first.
 pub data Redo { station: Station, asked_by: Text, distance: Distance? = none }

@@ -1,4 +1,5 @@
 // Where a student works on one exercise.
+import ../../share/corrections { standing }
 import ../../src/worksheet { Assignment, Worksheet }
 import ./comparing { Comparing }
 import ./layout { Shell }
@@ -50,8 +51,8 @@ view Calculating(id: Text, sheet: Worksheet) {
     </div>
     <figure class="map-pane">
       <GridMap size={@setup.grid_size} aria-label="The stations">
-        if sheet.assignment is some(own) and own.first is some(first) {
-          <RangeCircle setup={@setup} station={own.station} radius={own.correction else first}/>
+        if sheet.assignment is some(own) and standing(own.first, own.correction) is some(radius) {
+          <RangeCircle setup={@setup} station={own.station} radius={radius}/>
         }
         <Stations setup={@setup} used={sheet.assignment?.members.map(it => it.station)}/>
       </GridMap>
