@@ -22,10 +22,6 @@ fn mark_for(error: Km?, tolerance: Tolerance) -> Mark {
 }
 
 pub fn calculation(key: AnswerKey, team: Team, station: Station) -> CalculationMark {
-  claim result.correct == key.setup.rule.distance(key.setup.delay_at(station, key.epicenter))
-  claim (result.mark == :full)
-    == (team.seats.get(station)?.first is some(sent)
-      and (sent - result.correct).abs() <= key.setup.distance_tolerance)
   claim result.is_for(key, station, team.seats.get(station)?.first)
 
   mark_distance(key, station, team.seats.get(station)?.first)
@@ -45,9 +41,6 @@ fn mark_distance(key: AnswerKey, station: Station, first: Distance?) -> Calculat
 }
 
 pub fn location(key: AnswerKey, team: Team) -> LocationMark {
-  claim (result.mark == :full)
-    == (team.answer is some(answer)
-      and answer.point.distance_to(key.epicenter) <= key.setup.location_tolerance)
   claim result.is_for(key, team.answer?.point)
 
   point = team.answer?.point

@@ -109,6 +109,7 @@ pub fn Team.send_first(edit self, student_id: Str, station: Station, distance: D
     fail calls.invalid("You've already sent {sent} km for this station.")
   }
 
+  // allow(slow-guard): a team with a distance still out has no redo or location, so Team's `where` stops before its loop.
   @seats[station] = Seat { student_id, first: distance }
 }
 

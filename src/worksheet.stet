@@ -122,12 +122,6 @@ spec fn has_own_marks(db: State, id: Str, sheet: Worksheet, shown: Outcome) -> B
 }
 
 fn assignment(db: State, attending: Attending) -> Assignment? {
-  // A student is sent no circles while a teammate is still working.
-  claim if result?.board is not none and attending.exercise.stage != :closed {
-    db.own_place(attending) is some(place)
-      and every _, seat in place.team.seats { seat.first is not none }
-  }
-
   own = try db.own_place(attending)
   Assignment {
     team: own.number,

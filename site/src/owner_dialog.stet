@@ -34,13 +34,7 @@ pub view OwnerDialog(id: Text, roster: Roster, team: ListedTeam, place: Place, o
         mode={:always_open}
         text={@search}
         options={@matches}
-        no_options={
-          if @search.is_empty() {
-            "Nobody is waiting for a station."
-          } else {
-            "Nobody has that name."
-          }
-        }
+        no_options="Nobody has that name."
         on.input={@search = value}
         on.pick={give_to(value.student.id)}
       >
