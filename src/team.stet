@@ -84,6 +84,13 @@ pub fn Team.set_owner(edit self, station: Station, owner: Text?) {
   claim succeeds == ((old @seats).get(station)?.first is none and not old @may_compare())
   claim if succeeds { @seats.get(station)?.student_id == owner }
 
+  // It adds no distance, and leaves the other stations alone.
+  claim if succeeds {
+    every other, seat in @seats {
+      if other == station { seat.first is none } else { (old @seats).get(other) == seat }
+    }
+  }
+
   if @seats.get(station)?.first is not none {
     fail calls.invalid("That station's distance is in, so it stays with its owner.")
   }
