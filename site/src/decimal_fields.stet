@@ -1,8 +1,8 @@
 // The fields that take a decimal. A phone's keypad may have only a comma, so they accept that as
 // the point. Anything else is left for Stet to read, which takes "1,000" for a thousand.
 //
-// What was typed stays in its field, since "1,0" may be on its way to "1,000". A view can't take
-// a draft of just any type, so each kind of number has its own.
+// What was typed stays in its field, since "1,0" may be on its way to "1,000". Neither a view nor
+// a function can take a draft of just any type, so each kind of number has a view that stores it.
 import decimal
 import editing { Draft }
 import unicode
@@ -20,15 +20,22 @@ fn with_point(typed: Str) -> Text? {
   if decimal.read(number, 2) is none { none } else { number }
 }
 
-view DecimalInput(...input) {<input inputmode="decimal" required .../>}
+// What was typed, and the same number with a point.
+data Reading { typed: Text, number: Text }
+
+view DecimalInput(on.comma: Reading, ...input) {
+  <input
+    inputmode="decimal"
+    required
+    on.input={if with_point(value) is some(number) { on.comma(Reading { typed: value, number }) }}
+    ...
+  />
+}
 
 pub view DistanceInput(edit number: Draft<Distance>, ...input) {
   <DecimalInput
     value={edit @number}
-    on.input={
-      typed = Text(@number.text())
-      if with_point(typed) is some(text) { editing.enter(edit @number, text, shown: typed) }
-    }
+    on.comma={editing.enter(edit @number, value.number, shown: value.typed)}
     ...
   />
 }
@@ -36,10 +43,7 @@ pub view DistanceInput(edit number: Draft<Distance>, ...input) {
 pub view CoordinateInput(edit number: Draft<Coordinate>, ...input) {
   <DecimalInput
     value={edit @number}
-    on.input={
-      typed = Text(@number.text())
-      if with_point(typed) is some(text) { editing.enter(edit @number, text, shown: typed) }
-    }
+    on.comma={editing.enter(edit @number, value.number, shown: value.typed)}
     ...
   />
 }
@@ -47,10 +51,7 @@ pub view CoordinateInput(edit number: Draft<Coordinate>, ...input) {
 pub view SpeedInput(edit number: Draft<Speed>, ...input) {
   <DecimalInput
     value={edit @number}
-    on.input={
-      typed = Text(@number.text())
-      if with_point(typed) is some(text) { editing.enter(edit @number, text, shown: typed) }
-    }
+    on.comma={editing.enter(edit @number, value.number, shown: value.typed)}
     ...
   />
 }
@@ -58,10 +59,7 @@ pub view SpeedInput(edit number: Draft<Speed>, ...input) {
 pub view ToleranceInput(edit number: Draft<Tolerance>, ...input) {
   <DecimalInput
     value={edit @number}
-    on.input={
-      typed = Text(@number.text())
-      if with_point(typed) is some(text) { editing.enter(edit @number, text, shown: typed) }
-    }
+    on.comma={editing.enter(edit @number, value.number, shown: value.typed)}
     ...
   />
 }
@@ -69,10 +67,7 @@ pub view ToleranceInput(edit number: Draft<Tolerance>, ...input) {
 pub view SpreadInput(edit number: Draft<Spread>, ...input) {
   <DecimalInput
     value={edit @number}
-    on.input={
-      typed = Text(@number.text())
-      if with_point(typed) is some(text) { editing.enter(edit @number, text, shown: typed) }
-    }
+    on.comma={editing.enter(edit @number, value.number, shown: value.typed)}
     ...
   />
 }
