@@ -1,50 +1,37 @@
-// The fields of an exercise, beside a map on which its stations and epicenter can be dragged.
+// The fields of an exercise's plan.
 import editing { Draft }
 import icons { Icon }
 import ../../share/grid { GridSize, Km, Point }
-import ../../share/setup {
-  Earthquakes, Plan, Setup, Tolerance, earns_marks, layout_problem, least_stations, letter,
-  most_stations, placement_problem,
-}
+import ../../share/setup { Earthquakes, Plan, Setup, least_stations, letter, most_stations }
 import ../../share/waves { Rule }
 import ./decimal_fields { CoordinateInput, SpeedInput, SpreadInput, ToleranceInput }
 import ./layout { Field, Labeled }
-import ./map {
-  EpicenterMarker, GridMap, SpreadArea, StationChip, StationMarker, finger_reach, pixels_to,
-  point_under,
-}
+import ./map { StationChip }
 import ./scatter
 
 const grid_sizes: List<GridSize> = [50, 100, 200, 500, 1_000]
 
-// `last_epicenter` is the epicenter or star of an exercise that's being used again.
-pub view PlanFields(edit plan: Draft<Plan>, last_epicenter: Point? = none) {
-  <div class="beside-map">
-    <div class="stack">
-      <Field label="Title" value={edit @plan.setup.title} required/>
-      <label>
-        "Briefing for students"
-        <textarea value={edit @plan.setup.briefing} placeholder="Optional"></textarea>
-      </label>
-      <PositionFields plan={edit @plan}/>
-      <EarthquakeFields
-        earthquakes={edit @plan.earthquakes}
-        size={@plan.setup.grid_size.value() else 200}
-      />
-      <RuleFields rule={edit @plan.setup.rule}/>
-      <ToleranceFields setup={edit @plan.setup}/>
-    </div>
-    <LayoutMap plan={edit @plan} last_epicenter={last_epicenter}/>
+// `size` is that of the grid that's chosen.
+pub view PlanFields(edit plan: Draft<Plan>, size: GridSize) {
+  <div class="stack">
+    <Field label="Title" value={edit @plan.setup.title} required/>
+    <label>
+      "Briefing for students"
+      <textarea value={edit @plan.setup.briefing} placeholder="Optional"></textarea>
+    </label>
+    <PositionFields plan={edit @plan} size={size}/>
+    <EarthquakeFields earthquakes={edit @plan.earthquakes} size={size}/>
+    <RuleFields rule={edit @plan.setup.rule}/>
+    <ToleranceFields setup={edit @plan.setup}/>
   </div>
 }
 
-view PositionFields(edit plan: Draft<Plan>) {
-  live size: GridSize = @plan.setup.grid_size.value() else 200
+view PositionFields(edit plan: Draft<Plan>, size: GridSize) {
   live count = @plan.setup.stations.size
 
   fn scatter_all() {
     tolerance = @plan.setup.location_tolerance.value() else scatter.usual_tolerance
-    layout = scatter.layout(@count, @size, tolerance)
+    layout = scatter.layout(@count, size, tolerance)
     @plan.epicenter.set(layout.epicenter)
     for i, point in layout.stations { @plan.setup.stations[i].set(point) }
   }
@@ -78,7 +65,7 @@ view PositionFields(edit plan: Draft<Plan>) {
         type="button"
         disabled={@count >= most_stations}
         on.click={
-          point = scatter.station(@count, @size)
+          point = scatter.station(@count, size)
           @plan.setup.stations.push(Draft.of(point))
         }
       >
@@ -172,106 +159,4 @@ view ToleranceFields(edit setup: Draft<Setup>) {
     </div>
     <small class="muted">"An answer within twice that gets half marks."</small>
   </section>
-}
-
-type Marker = epicenter | station(Int)
-
-// A touch that takes hold of no marker is left to the browser, which scrolls the page.
-view LayoutMap(edit plan: Draft<Plan>, last_epicenter: Point?) {
-  live size: GridSize = @plan.setup.grid_size.value() else 200
-  live stations = @plan.setup.stations.map(point => point.value())
-  live epicenter = @plan.epicenter.value()
-  live tolerance = @plan.setup.location_tolerance.value()
-  live problem = problem_so_far(@size, @stations, @epicenter, @tolerance)
-  var held = Map<Int, Marker>()  // by the id of the pointer that holds it
-
-  fn take_hold(event: PointerEvent) {
-    if pressed_marker(event, @size, @stations, @epicenter) is some(marker) {
-      @held[event.id] = marker
-    }
-  }
-
-  fn move_held(event: PointerEvent) {
-    to = point_under(event, @size)
-    match @held.get(event.id) {
-      some(:epicenter) => @plan.epicenter.set(to)
-      some(:station(i)) => @plan.setup.stations[i].set(to)
-      none => {}
-    }
-  }
-
-  <figure class="map-pane">
-    <GridMap
-      size={@size}
-      class="draggable"
-      aria-label="The stations and the epicenter"
-      on.pointerdown={take_hold(event)}
-      on.touchstart={if not @held.is_empty() { event.prevent_default() }}
-      on.pointermove={move_held(event)}
-      on.pointerup={_ = @held.swap_remove(event.id)}
-      on.pointercancel={_ = @held.swap_remove(event.id)}
-    >
-      if @epicenter is some(point) and @plan.earthquakes.value() is some(:per_team(spread)) {
-        <SpreadArea size={@size} center={point} spread={spread}/>
-      }
-      for i, station in @stations key i {
-        if station is some(point) {
-          <StationMarker size={@size} station={i} point={point}/>
-        }
-      }
-      if @epicenter is some(point) { <EpicenterMarker size={@size} point={point}/> }
-    </GridMap>
-    if (last_epicenter, @epicenter, @tolerance) is (some(last), some(point), some(km))
-        and earns_marks(last, point, km) {
-      <p class="alert warning" role="status">
-        "The epicenter is close to the last class's, so their answer could still earn marks."
-      </p>
-    }
-    if @problem is some(problem) { <p class="alert warning" role="status">{problem}</p> }
-    <figcaption>
-      if @plan.earthquakes.per_team.is_on() {
-        "Drag a station or the star. Each team's epicenter will be in the shaded area. Students never see that, or the star."
-      } else {
-        "Drag a station or the star. Students won't see the star until you close the exercise."
-      }
-    </figcaption>
-  </figure>
-}
-
-// A point or the tolerance is none while a field is blank or half typed.
-fn problem_so_far(
-  size: GridSize,
-  stations: [Point?],
-  epicenter: Point?,
-  tolerance: Tolerance?,
-) -> Text? {
-  if stations.has(none) { return none }
-  placed = stations.filter_map(point => point)
-  match tolerance {
-    some(km) => layout_problem(size, placed, try epicenter, km)
-    none => placement_problem(size, placed, try epicenter)
-  }
-}
-
-// A mouse takes the nearest marker from anywhere. A finger or a pen may mean to scroll instead, so
-// it has to be near.
-fn pressed_marker(
-  event: PointerEvent,
-  size: GridSize,
-  stations: [Point?],
-  epicenter: Point?,
-) -> Marker? {
-  var markers: List<(Marker, Point)> = []
-  if epicenter is some(point) { markers.push((:epicenter, point)) }
-  for i, station in stations {
-    if station is some(point) { markers.push((:station(i), point)) }
-  }
-
-  if event.touch or event.pen {
-    (marker, point) = try markers.min_by(((_, it)) => pixels_to(event, it, size))
-    return if pixels_to(event, point, size) <= finger_reach(event) { marker } else { none }
-  }
-
-  pressed = point_under(event, size)
-  markers.min_by(((_, point)) => point.squared_distance(pressed))?.0
 }

@@ -7,8 +7,9 @@ import ../../share/setup { Plan }
 import ../../src/account
 import ../../src/exercises
 import ./layout { Shell }
-import ./plan_fields { PlanFields }
+import ./plan_editor { PlanEditor }
 import ./scatter
+import ./sketch { Sketch }
 
 view NewExerciseScreen() at "/new" in Shell {
   live is_staff = await Server.account.is_staff()
@@ -46,6 +47,9 @@ view CopyScreen(id: Text) at "/teach/{id}/copy" in Shell {
   }
 }
 
+// `last_epicenter` is the epicenter or star of an exercise that's being used again. This can't
+// share its <form> with ReviseScreen, since a form's draft has to be declared in the form's own
+// view.
 view NewPlanForm(start: Plan, last_epicenter: Point? = none) {
   var draft = Draft<Plan>.blank().preset((edit blank) => blank.set(start))
 
@@ -58,19 +62,13 @@ view NewPlanForm(start: Plan, last_epicenter: Point? = none) {
     }
   >
     <drafts.Autosave name="plan"/>
-    <PlanFields plan={edit @draft} last_epicenter={last_epicenter}/>
-    <footer>
-      <button class="primary">"Create exercise"</button>
-      <button
-        type="button"
-        on.click={
-          form.reset()
-          router.push("/")
-        }
-      >
-        "Cancel"
-      </button>
-    </footer>
+    <PlanEditor plan={edit @draft} save="Create exercise" on.cancel={router.push("/")}>
+      if last_epicenter is some(last) and Sketch.of(@draft).rewards(last) {
+        <p class="alert warning" role="status">
+          "The epicenter is close to the last class's, so their answer could still earn marks."
+        </p>
+      }
+    </PlanEditor>
   </form>
 }
 
@@ -89,18 +87,6 @@ view ReviseScreen(id: Text) at "/teach/{id}/edit" in Shell {
     }
   >
     <drafts.Autosave name="plan"/>
-    <PlanFields plan={edit @draft}/>
-    <footer>
-      <button class="primary">"Save changes"</button>
-      <button
-        type="button"
-        on.click={
-          form.reset()
-          router.push("/teach/{id}")
-        }
-      >
-        "Cancel"
-      </button>
-    </footer>
+    <PlanEditor plan={edit @draft} save="Save changes" on.cancel={router.push("/teach/{id}")}/>
   </form>
 }

@@ -13,6 +13,7 @@ const most_tries = 100
 // Measuring a place is far quicker than trying its layout, so one that's too near uses up no try.
 const most_places = 1_000
 
+pub const usual_size: GridSize = 200
 pub const usual_tolerance: Tolerance = 5
 
 fn between(low: F64, high: F64) -> F64 { low + (high - low) * F64(Random.below(1_000)) / 1_000.0 }
@@ -62,11 +63,11 @@ fn try_layouts(
 
 // Any class of three or more can be split into teams for five stations.
 pub fn first_plan() -> Plan {
-  Layout { stations, epicenter } = layout(5, 200, usual_tolerance)
+  Layout { stations, epicenter } = layout(5, usual_size, usual_tolerance)
   setup = Setup {
     title: "Practice earthquake",
     briefing: "",
-    grid_size: 200,
+    grid_size: usual_size,
     stations,
     rule: :factor(8),
     distance_tolerance: 1,
