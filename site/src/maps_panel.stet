@@ -4,6 +4,7 @@ import ../../share/setup { Plan }
 import ../../src/marks { MarkedTeam, Markbook }
 import ./board_map { BoardMap }
 import ./map { GridMap, StationList, Stations, TeamMarker }
+import ./mark_rows { team_mark }
 import ./station_card { RuleText }
 import ./words { MarkBadge, plain, position, scale }
 
@@ -60,7 +61,7 @@ view AllEpicenters(book: Markbook) {
 view TeamMap(plan: Plan, team: MarkedTeam) {
   <li class="card stack team-map">
     <div class="row">
-      <h3>"Team {team.number}"</h3><MarkBadge mark={team.location?.mark else :missing} class="end"/>
+      <h3>"Team {team.number}"</h3><MarkBadge mark={team_mark(team)} class="end"/>
     </div>
     <BoardMap
       setup={plan.setup}

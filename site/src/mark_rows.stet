@@ -5,10 +5,7 @@ import ../../share/grid { Km }
 import ../../share/setup { letter }
 import ../../share/waves { Seconds }
 import ../../src/marking { Mark }
-import ../../src/marks { Markbook }
-import ./words { mark_label }
-
-pub const no_station = "No station"
+import ../../src/marks { MarkedMember, MarkedTeam, Markbook }
 
 // A student who has no station has only a name and an address.
 pub data MarkRow {
@@ -21,7 +18,6 @@ pub data MarkRow {
   first: Km? = none,
   error: Km? = none,
   own_mark: Mark? = none,
-  own_label: Text = no_station,  // what the table shows for `own_mark`
   redone: Km? = none,
   team_error: Km? = none,
   team_mark: Mark? = none,
@@ -32,6 +28,9 @@ pub data MarkRow {
 pub MarkRow is fields.Fields
 
 // No work can be sent before a team's earthquake is drawn, so its marks are missing until then.
+fn own_mark(member: MarkedMember) -> Mark { member.calculation?.mark else :missing }
+pub fn team_mark(team: MarkedTeam) -> Mark { team.location?.mark else :missing }
+
 pub fn rows(book: Markbook) -> List<MarkRow> {
   seated = book.teams.flat_map(team => team.members.map(member => MarkRow {
     name: member.student.name,
@@ -42,11 +41,10 @@ pub fn rows(book: Markbook) -> List<MarkRow> {
     correct: member.calculation?.correct,
     first: member.calculation?.first,
     error: member.calculation?.error,
-    own_mark: member.calculation?.mark else :missing,
-    own_label: mark_label(member.calculation?.mark else :missing),
+    own_mark: own_mark(member),
     redone: member.redone,
     team_error: team.location?.error,
-    team_mark: team.location?.mark else :missing,
+    team_mark: team_mark(team),
     east: team.epicenter?.east,
     north: team.epicenter?.north,
   }))
