@@ -1,17 +1,59 @@
 # One Station Each
 
-A classroom exercise in locating an earthquake. Each student turns one station's S − P delay into a distance, and their team finds the epicenter from the combined circles.
+One Station Each is a web app for teaching a geophysics class to locate an earthquake. An instructor places a practice earthquake and three to six recording stations on a grid. Each student gets one station's delay between the P wave and the S wave, and turns it into a distance. Their team then draws those distances as circles, and names the place where they cross.
 
-1. An **instructor** places an earthquake and three to six stations on a grid, and gives a rule: one factor, or both waves' speeds. The class shares that earthquake, or each team gets its own near it.
-2. **Students** join with a code. The instructor deals them into teams, moves anyone by hand, and starts.
-3. Each student sends a distance, and may correct it while their team waits. That changes their circle, but they're still marked on the first. Once all of a team's are in, and there are at least three, it sees its circles, may ask one member for a redo, and names a location.
-4. The instructor closes the exercise. Each student then sees their team's epicenter, their own mark and their team's. The instructor has a table of marks, a spreadsheet and each team's map.
+Each student gets one mark for their own first distance, and another for their team's location. A mark is full within the instructor's tolerance, half within twice that, and otherwise none. Students don't see the true location or their marks until the exercise closes. NOTES.md has the rules that this page leaves out.
 
-NOTES.md has the rules that this page leaves out.
+## A first exercise
+
+You need Stet and Node 22.15 or later. You'll play an instructor and three students, so give each their own browser profile, or sign out and in as you go.
+
+1. **Start the server** from this folder, and leave it running. It saves its data in data/.
+
+       ADMIN_EMAIL=you@example.com ADMIN_PASSWORD=a-password stet run --watch
+
+2. **Set an exercise.** Open http://127.0.0.1:8081, sign in with that address and password, and press "New exercise". Call it "Basin quake", press "Remove the last" twice to leave three stations, and type these positions:
+
+   | | km east | km north |
+   |-|-|-|
+   | Epicenter | 80 | 110 |
+   | Station A | 50 | 150 |
+   | Station B | 160 | 170 |
+   | Station C | 55 | 50 |
+
+   Leave the rest as it is. The rule is then 8 km for each second of delay, and the tolerances are 1 km for a distance and 5 km for a location. Press "Create exercise", and the page shows the code that students join with.
+
+3. **Have three students join.** Each opens the same address, presses "Create an account", fills in the form and presses "Join". Any email address will do, such as ann@example.com, since the server prints its mail in your terminal. They enter the code from that mail and press "Join" again. Once they're signed in, they enter the exercise's code and press its "Join".
+
+4. **Start the exercise.** As the instructor, press "Deal into teams", then "Start exercise" and "Start". The three students are now a team, with their stations dealt at random.
+
+5. **Send the distances.** Each student multiplies their delay by 8, types the answer, and presses "Send distance" and "Send it". Let the student at B make a slip:
+
+   | Station | Delay | What the rule gives | What to send |
+   |-|-|-|-|
+   | A | 6.25 s | 50 km | 50 |
+   | B | 12.50 s | 100 km | 80 |
+   | C | 8.13 s | 65 km | 65 |
+
+   A student may correct their circle while the team waits. All three circles appear with the last distance, and B's misses both places where the other two cross.
+
+6. **Name the location.** A team gets one redo, so have any member press "Redo" beside B, and then "Use our redo". The student at B types 100, and presses "Send redo" and "Send it". Any member then types 82 km east and 111 km north, and presses "Name this location".
+
+7. **Close it and read the marks.** As the instructor, press "Close exercise" and "Close it". Each student now sees the true epicenter and their two marks, and your Marks tab has everyone's:
+
+   | Station | Correct, km | First, km | Error, km | Own mark | Redo, km | Team off by, km | Team's mark |
+   |-|-|-|-|-|-|-|-|
+   | A | 50.0 | 50.0 | 0.0 | Full marks | | 2.2 | Full marks |
+   | B | 100.0 | 80.0 | -20.0 | No marks | 100.0 | 2.2 | Full marks |
+   | C | 65.0 | 65.0 | 0.0 | Full marks | | 2.2 | Full marks |
+
+   The redo helped the team, but B is still marked on the first distance. "Download CSV" gives the marks as a spreadsheet, and the Maps tab shows each team's circles.
+
+The account that you signed in with is an admin, who can make other people instructors at /people. For a real class, you can also move students between stations by hand, and give both waves' speeds in place of one factor.
 
 ## An earthquake for each team
 
-With one earthquake, students can copy a distance from the same station in another team, or call out the location. To stop that, choose "One for each team" on the form. At the start, each team gets a random epicenter within the **spread** of the star, and more than twice the location tolerance from every other team's. Two teams' delays may still be close by chance.
+With one earthquake, students can copy a distance from the same station in another team, or call out the location. To stop that, choose "One for each team" on the form. At the start, each team gets a random epicenter within the **spread** of the star, and more than twice the location tolerance from every other team's. Two teams' delays may still be close by chance, and nothing stops students from telling each other theirs.
 
 Roughly **half of (spread ÷ location tolerance)²** teams fit:
 
@@ -26,86 +68,37 @@ Roughly **half of (spread ÷ location tolerance)²** teams fit:
 
 Fewer fit if the shaded area runs off the grid, or if the stations are bunched or nearly in line, so that they can't fix much of it. A whole 200 km grid holds about 250 at 5 km. Leave room for latecomers, since the spread is fixed at the start. If the teams don't fit, the start or the deal is refused. Either answer usually takes under a tenth of a second. The slowest that we could contrive took 3 s, and other changes wait meanwhile.
 
-## Starting it
+## What's proved
 
-    ADMIN_EMAIL=you@example.com ADMIN_PASSWORD=a-password stet run --watch
+Stet's prover checks these statements about the server for every input.
 
-Open http://127.0.0.1:8081 and sign in as that admin, who can set exercises and make instructors at /people. Anyone else who creates an account is a student. `stet run` prints the mail with their sign-up code, and needs Node 22.15 or later. The server also starts with no settings, but nobody can set an exercise until it has an admin.
+- **Work.** Only a station's owner can enter its distance, correction or redo. A first distance is never changed or removed, and nothing is corrected once the circles appear. A team gets one redo. Only a member can ask for it or name a location, and only once all of the team's distances are in, and there are at least three. Work is only taken while the exercise runs.
+- **Exercises.** Only an exercise's own instructor can change it or give out its stations, or is sent its plan, its roster or its table of marks. A team begins with at least three members, and keeps them once its circles appear. The plan is fixed at the start, and nothing changes after the close. Only an admin can disable or enable an account.
+- **Marks.** Delays, correct distances and marks follow the exercise's rule and tolerances. A student's own mark is for their first distance, and their team's is for its location alone. Both are against that team's epicenter, in what's sent for a student's worksheet and for the instructor's table, which leaves nobody out.
+- **Secrets.** A worksheet has no teammate's circle until all of the team's distances are in and there are at least three, or the exercise closes. Until the close it has no marks, and the student's own delay is all that it takes from the epicenter. It never depends on another team's work, and has no trace of a teammate's correction. Where teams have their own earthquakes, it takes nothing from the star, the spread or another team's epicenter, though their own is a hint of where the star is.
+- **Layouts.** A plan is only saved if everything is on the grid, and no three stations are on one line. Any place on the grid that's on three correct circles earns half marks or better, though distances that are a little out have no such promise. No station's own position earns full marks. Those two also hold for a team's own epicenter, which is on the grid and within the spread, never changes, and earns no marks for any other team.
+- **Fair requests.** A member's distance, correction, redo or location is saved as it was sent whenever the rules allow it, unless their page is out of date. A start or a close is accepted whenever they allow that, unless the draw of earthquakes finds no room.
+
+The proofs go from a request to the saved rows, and from those to the reply. They take Stet's word for sign-in, the store and the transport, and say nothing of a call that panics or of how long one takes.
+
+Data from an earlier build may not keep every rule. A plan isn't checked again at the start, so an old one can be started even if it would now be refused. A team of one or two that had asked for a redo or named a location keeps its circles. One that had only seen them counts as waiting again, so its members can correct a circle that the team has seen.
+
+## What's only tested
+
+- Nothing about the page or the spreadsheet is proved. Their tests read back the figures, the lists and the positions on the map, and one follows the example above. Touch and narrow screens are tested in Chromium, but no real phone, Safari or pen has been tried.
+- That no other reply or refusal gives a secret away is tested by playing a scene with two different secrets, and comparing the replies. Generated requests test that classes and instructors are kept apart on every route.
+- Members who act at once are tested in simulation against a plain model. Lost replies, restarts and screens that are out of date have scenes of their own.
+- Scenes test the instructor's other requests, who may join or trade stations, and that a deal uses every place that it can. They also test that a draw finds room when there's plenty, and differs each time. That nobody can predict one rests on Stet's ids being impossible to guess.
+- That saved data still opens with the same delays and marks is tested on two folders that earlier builds wrote.
+- That each student has one station, in an exercise that they've joined, isn't proved, but is checked on every change.
+
+## Working on it
 
     stet prove             # proves the claims
     stet test --scripts    # runs the tests, some of them in Chromium
     stet accept            # records the saved types, after they change
 
-Start reading at src/team.stet, which has one team's steps. src/rules.stet says how saved data may change, src/access.stet who may see it, src/marking.stet how it's marked, and src/drawing.stet how teams get their own earthquakes. Claims read the saved rows through src/facts.stet. The screens are in site/src/, and share/ has the geometry that both sides use.
-
-## What's proved
-
-For every request that changes saved data, including any that's added later:
-- Only a station's owner can enter its first distance, its correction or its redo.
-- A first distance is never changed or removed.
-- No correction is added, changed or taken back once a team's circles have appeared.
-- A team gets one redo, which is never taken back or moved, and whose distance is sent once.
-- Only a member can ask for a team's redo or name its location, and only once all of its distances are in. There have to be at least three before it does either.
-- A team's stations are ones that its exercise has, its redo is for a station that has an owner, and its location is on the grid.
-- An exercise only starts if it has teams, and each has at least three members. A team that's made later begins with at least three too.
-- Only an exercise's instructor can change it or give out its stations, and a team keeps its members once its circles have appeared.
-- An exercise's setup, its epicenter or star, its choice of earthquakes and its spread are fixed once it starts. Work is only taken while it runs, and nothing that's saved of it changes once it has closed.
-- Where teams have their own earthquakes, each has one from the start, or from when it's dealt if that's later. It never changes, is removed only with its team, and is more than twice the location tolerance from every other team's.
-
-For the sums:
-- A delay is the nearest hundredth of a second to what the rule's formula gives, and the correct distance is the nearest tenth of a kilometer for that delay. So it's within 0.15 km of the station's true distance.
-- A mark is full within its tolerance, half within twice that, and otherwise none. Work that wasn't sent is marked as missing.
-- A student's own mark is for their first distance, whatever they correct or their team does. The team's mark is for its location alone.
-- The sum by which "Use again" judges an epicenter too close is true just when naming the old one would earn marks for it. That the form uses that sum, to suggest and to warn, is only tested.
-
-For the worksheet that a student is sent:
-- It's sent to those who have joined, and nobody else. It has the student's own station, team, first distance and correction. From the start it has that station's delay for their team's epicenter, and says whether each team has its own.
-- It has circles just when all of the team's distances are in and there are at least three, or the exercise has closed. Each is a member's distance, as they last corrected it. A redo replaces only its own station's circle, and is shown with the distance that it replaced.
-- It has their team's epicenter and the marks just when the exercise has closed. They're for the student's own first distance, and their own team's location, against that epicenter. A student with no station gets the class's epicenter, or none if each team had its own.
-- Until the close, the student's own delay is all that it takes from the epicenter. Before the start, or with no station, it takes nothing.
-- Where teams have their own earthquakes, it takes nothing from the star, the spread or another team's epicenter, even after the close. Their own team's epicenter is near the star, though, so that's a hint.
-- Nothing that another team does makes any difference to it.
-- A teammate's correction leaves no trace. It looks as if they had sent that distance first, even after the close.
-
-For the instructor:
-- Only an exercise's own instructor is sent its plan, its roster (for the Teams tab) or its markbook (for the Marks and Maps tabs). The roster takes nothing from the epicenter.
-- The markbook leaves out nobody who has joined. It gives each team member the mark for their own first distance, and each team its own circles, its own epicenter and the mark for its own location. The marks are against that epicenter, and there are none until it's drawn.
-- Where teams have their own earthquakes, the markbook gives no marks to a team that names another's epicenter.
-- A plan is only saved if everything is on the grid, and no three stations are on one line.
-- Each epicenter that's drawn for a team is on the grid and within the spread.
-- Whether an epicenter is the plan's or was drawn, any place on the grid that's on three stations' correct circles earns half marks or better. A team whose distances are a little out has no such promise.
-- For either kind of epicenter, naming a station's own position never earns full marks.
-- A deal makes teams of at least three, and enough of them to fit everyone in, if any number would. That it then gives every waiting student a station, where there's room, is only tested.
-
-For accounts:
-- Only an admin can disable or enable one.
-
-So that refusing everything wouldn't pass:
-- A member's distance, correction, redo or location is accepted whenever the rules allow it, and is saved as it was sent. A correction leaves the team waiting, with its redo unused.
-- A page that's out of date is the exception. A first distance is refused if the student's delay has changed, and a location is refused if a teammate has named another meanwhile.
-- An instructor's start or close is accepted whenever the rules allow that, unless the start has to draw earthquakes and the draw gives up.
-
-**Where the proofs stop.** They go from the saved rows to the server's reply, and from a request's arguments to the rows, so they don't cover the page or the spreadsheet. They take Stet's word for sign-in, the store and the transport, and say nothing of a call that panics or of how long one takes.
-
-**Data from an earlier build** may not keep these rules, since the server only checks those in `State.invariants` when it opens it:
-- An old plan can be started even if its layout would now be refused.
-- A team of one or two that had asked for a redo or named a location keeps its circles.
-- One that had only seen its circles counts as waiting again. Its members can correct their distances, and so change a circle that the team has seen.
-
-## What's only checked or tested
-
-- That each student has one station, in an exercise that they've joined, is checked on every change.
-- That no other reply or refusal gives away the epicenter or another team's work is tested, by playing a scene with two different secrets and comparing the replies. So is that a teammate's distance doesn't leak before the circles do, and that no other reply gives away their correction or what it replaced. The star, the spread and other teams' own epicenters are tested in that way too. The compiler checks that those and the epicenter are only read for the instructor, a student's own delay, a closed exercise, the draw, the store's rules, and saying whether teams have their own.
-- That a draw finds room when there's plenty, can reach every place within the spread, and differs each time is tested. So is that its refusal changes nothing and gives no position. Nobody can predict a draw so long as Stet's ids can't be guessed, since it hashes a fresh one that's never shown.
-- Keeping classes and instructors apart on every route, and students off the staff's routes, is tested with generated requests. They can't make up a valid pair of wave speeds, so they only copy the set-up's.
-- That an admin can disable an account, and that an instructor can't undo that by withdrawing an invitation, are tested in scenes.
-- That an instructor's other valid requests are accepted, that a plan is saved as it was sent, that a deal uses every place that it can, and who may join or trade stations when, are tested in scenes.
-- Members who act at once are tested in simulation. With `--thorough`, each race runs in some 200 orders, and one compares a whole team and its instructor with a plain model. Lost replies, restarts and screens that are out of date have scenes of their own.
-- That saved data still opens with the same delays and marks is tested on folders that earlier builds wrote, in src/earlier_data/ and src/earlier_per_team_data/. So is correcting a distance that was saved then.
-- Nothing about the page or the spreadsheet is proved. Their tests read back the figures, the lists and the positions on the map. They also check that every field for a decimal takes a comma, that Scatter's layouts can be saved, that an unsaved plan outlasts a reload, that students of one name can be told apart, and that each map's positions can be read without a mouse.
-- Drawn cases check that "Use again" warns just when the old epicenter would earn marks, that the Teams tab has only namesakes' addresses, and that the Marks tab's search and filters go by what its rows show. In Chromium, they check that a touch on the plan's map either drags a marker or scrolls, and long words are measured on a phone's screen. No real phone, Safari or pen has been tried.
-
-Nothing stops students from telling each other their delays. With one earthquake for the class, every team has the same ones.
+Read AGENTS.md, and then start at src/team.stet, which has one team's steps. src/rules.stet says how saved data may change, src/access.stet who may see it, src/marking.stet how it's marked, and src/drawing.stet how teams get their own earthquakes. The screens are in site/src/, and share/ has the sums that both sides use.
 
 ## Stet's parts
 
@@ -118,5 +111,5 @@ For a hosting service, run `stet release --verify --target x86_64-linux-gnu` and
 - HOST=0.0.0.0 serves other machines, and PORT is 8080 by default. HOSTS lists the names that people call it by, separated by commas, such as notes.example.com or a router's nas.lan or nas.fritz.box. The server refuses any other, apart from an address or a local name such as localhost.
 - STET_BEHIND_PROXY=https says that a proxy in front of it handles TLS. With no proxy, as on a local network, set it to `none`. Passwords and cookies then travel unencrypted.
 - DATA is the folder that it saves in, which has to be on a disk that lasts. After the first start, set DATA_THERE=1, so that it won't start empty if that disk is missing. Back it up with `out/backup --from FOLDER --to NEW_FOLDER`, and never with cp.
-- ADMIN_EMAIL and ADMIN_PASSWORD add an admin. Use an address that's yours, since its mail can reset the password. If no admin can sign in, a new address adds another.
+- ADMIN_EMAIL and ADMIN_PASSWORD add an admin. Use an address that's yours, since its mail can reset the password. If no admin can sign in, a new address adds another. The server starts without them, but nobody can set an exercise until it has an admin.
 - SMTP is the mail relay's HOST:PORT, and SMTP_LOGIN is user:password@HOST if it needs a login. MAIL_FROM is the sender's address, and SITE_URL is where a mail's links lead.
