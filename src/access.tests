@@ -132,7 +132,7 @@ fn teach(instructor: TestClient, name: Str) -> List<TestClient> {
   class.correct(ann, 50)
   class.send_distances([(bo, 80), (cy, 65)])
   class.ask_redo(ann, 1)
-  class.send_redo(bo, 100)
+  class.send_redo(bo, 1, 100)
   class.name_location(ann, at(80, 110))
   students
 }

@@ -48,7 +48,7 @@ pub fn practiced_class(names: [Str]) -> Class {
   class.correct(names[0], 60)
   for name in names[1..] { class.send_distance(name, 60) }
   class.ask_redo(names[0], 0)
-  class.send_redo(names[0], 55)
+  class.send_redo(names[0], 0, 55)
   class.name_location(names[0], grid.at(80, 110))
   class
 }
@@ -172,8 +172,7 @@ pub fn Class.ask_redo(self, name: Str, station: Int) {
   @student(name).send(Server.worksheet.ask_redo(@id, station))
 }
 
-pub fn Class.send_redo(self, name: Str, distance: Distance) {
-  station = @assignment(name).station
+pub fn Class.send_redo(self, name: Str, station: Int, distance: Distance) {
   @student(name).send(Server.worksheet.send_redo(@id, station, distance))
 }
 

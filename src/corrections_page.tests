@@ -155,7 +155,7 @@ test "a redo is shown as replacing the distance that the team saw" {
     correct_by_form(bo, "80")
     class.send_distances([("Ann", 50), ("Cy", 65)])
     class.ask_redo("Ann", 1)
-    class.send_redo("Bo", 100)
+    class.send_redo("Bo", 1, 100)
     for is_closed in [false, true] {
       if is_closed { class.close() }
       wait(2s)

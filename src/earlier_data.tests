@@ -84,7 +84,7 @@ test "so does a pair that had asked for a redo" {
     expect class.roster().teams[0].progress == :redoing
     expect class.assign(1, 2, "Cy") fails e and e.message.contains("has seen its circles")
 
-    class.send_redo("Bo", 101)
+    class.send_redo("Bo", 1, 101)
     expect class.radii("Ann") == [50, 101]
     class.name_location("Ann", at(80, 110))
     expect class.roster().teams[0].progress == :located

@@ -18,7 +18,7 @@ test "a redo can save the team's mark, but not its sender's" {
     class = running_class()
     class.send_distances([("Ann", 50), ("Bo", 80), ("Cy", 68)])
     class.ask_redo("Ann", 1)
-    class.send_redo("Bo", 100)
+    class.send_redo("Bo", 1, 100)
     class.name_location("Cy", at(83, 114))
     expect class.outcome("Bo") is none
 
@@ -43,7 +43,7 @@ test "nothing changes in an exercise that has closed" {
 
     closed = "This exercise has closed."
     expect class.send_distance("Di", 50) fails e and e.message == closed
-    expect class.send_redo("Bo", 100) fails e and e.message == closed
+    expect class.send_redo("Bo", 1, 100) fails e and e.message == closed
     expect class.ask_redo("Di", 1) fails e and e.message == closed
     expect class.name_location("Ann", at(80, 110)) fails e and e.message == closed
     expect class.assign(2, 0, "Gus") fails e and e.message == closed

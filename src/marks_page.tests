@@ -14,7 +14,7 @@ fn busy_class() -> Class {
   _ = class.admit("=Gus")
   class.send_distances([("Ann", 50), ("Bo", 80), ("Cy", 68), ("Di", 49.5), ("Ed", 101)])
   class.ask_redo("Ann", 1)
-  class.send_redo("Bo", 100)
+  class.send_redo("Bo", 1, 100)
   class.name_location("Cy", at(86, 118))
   class
 }

@@ -14,7 +14,7 @@ test "closing shows a student the epicenter and two separate marks" {
     class = running_class()
     class.send_distances([("Ann", 50), ("Bo", 80), ("Cy", 68)])
     class.ask_redo("Ann", 1)
-    class.send_redo("Bo", 100)
+    class.send_redo("Bo", 1, 100)
     class.name_location("Cy", at(83, 114))
     bo = class.worksheet("Bo")
     expect bo.count(css(".epicenter")) == 0 and not bo.received_text().contains(`"epicenter":`)
@@ -90,7 +90,7 @@ test "a student who corrects and then redoes a distance is told that the redo we
     class.correct("Bo", 80)
     class.send_distances([("Ann", 50), ("Cy", 65)])
     class.ask_redo("Ann", 1)
-    class.send_redo("Bo", 100)
+    class.send_redo("Bo", 1, 100)
     expect class.worksheet("Ann")
       .is_visible("Bo has redone their distance. The dashed circle is the one that it replaced.")
     class.close()

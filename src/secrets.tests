@@ -80,7 +80,7 @@ test "a teammate can't tell that a distance was corrected, or from what" {
     _ = ann.post_call(Server.worksheet.correct_distance(class.id, 1, 80))
     class.send_distance("Cy", 65)
     class.ask_redo("Ann", 1)
-    class.send_redo("Bo", 100)
+    class.send_redo("Bo", 1, 100)
     if is_closed { class.close() }
   })
 }
@@ -101,7 +101,7 @@ test "another team's work stays hidden, even after the exercise closes" {
     })
 
     class.ask_redo("Di", 0)
-    class.send_redo("Di", 51)
+    class.send_redo("Di", 0, 51)
     if is_closed { class.close() }
   })
 }
@@ -152,7 +152,7 @@ test "another team's own epicenter stays hidden, even after the close" {
     class.correct("Ann", 49)
     class.send_right_distances(["Bo", "Cy"])
     class.ask_redo("Ann", 0)
-    class.send_redo("Ann", 50)
+    class.send_redo("Ann", 0, 50)
     class.name_location("Ann", at(80, 110))
 
     // The test can't make up arguments for these.

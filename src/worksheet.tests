@@ -100,7 +100,7 @@ test "a redo outlasts a restart, and isn't granted again" {
     retrying.send(Server.worksheet.ask_redo(class.id, 1))
     expect class.ask_redo("Cy", 0) fails _
 
-    class.send_redo("Bo", 100)
+    class.send_redo("Bo", 1, 100)
     expect class.radii("Cy") == [50, 100, 65] and class.assignment("Bo").first == 80
   })
 }
